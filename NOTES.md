@@ -1,0 +1,14 @@
+# Notes
+
+## Open questions about the spec
+- **Which text and background pairs are "known"?** The command sees no HTML. It takes the pairs that the selectors imply, which README.md lists. Two unrelated classes that meet only in the markup aren't known.
+- **What about a pair that's below the threshold already?** Its colors may be replaced, but its contrast may not drop any further.
+- **What does a replacement look like?** `var(--name)`, with no fallback. The pages have to load the tokens' definitions, which the command prints.
+
+## Rules that must always hold
+1. A token is used only for the purpose that I declared for it.
+2. A value is replaced only by a token within the distance that I allow, and by the nearest one that's safe.
+3. No known text and background pair drops below my contrast threshold, and one that was already below it gets no worse.
+4. Only the replaced values change. Selectors, comments and addresses stay the same, byte for byte.
+5. Every value with no close token shows up in the report.
+6. A dry run changes no file, and a failure never leaves a stylesheet half written.
