@@ -1,0 +1,26 @@
+import ./color
+import ./length
+import ./palette { Palette, Value }
+import ./token_file
+
+// Builds a token file from entries such as "ink text #222", and any other members in `settings`.
+pub fn token_json(entries: [Str], settings: Str = "") -> Text {
+  objects = entries.map(entry => {
+    words = entry.words().list()
+    [name, purpose, ..] = words else panic("an entry starts with a name and a purpose")
+    value = words[2..].join(" ")
+    "\{\"name\": \"{name}\", \"purpose\": \"{purpose}\", \"value\": \"{value}\"}"
+  })
+
+  separator = if settings.is_empty() { "" } else { ", " }
+  "\{{settings}{separator}\"tokens\": [{objects.join(", ")}]}"
+}
+
+pub fn palette_of(entries: [Str], settings: Str = "") -> Palette {
+  token_file.parse(token_json(entries, settings)) catch e { panic("{e.message}") }
+}
+
+pub fn value_of(text: Str) -> Value {
+  if color.parse(text) is some(parsed) { return :color(parsed) }
+  :size(length.parse(text, 16) else panic("{text} is a color or a size"))
+}

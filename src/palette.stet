@@ -1,0 +1,72 @@
+// The designer's tokens and limits, and the rule for which tokens may replace a value.
+import ./color { Color, Contrast }
+import ./length { Length }
+
+// A size for text is a font size, and a size for a border is its width.
+pub table Purpose | takes_colors: Bool | takes_sizes: Bool {
+  text            | true               | true
+  background      | true               | false
+  border          | true               | true
+  shadow          | true               | false
+  icon            | true               | false
+  spacing         | false              | true
+  radius          | false              | true
+}
+
+pub type Value = color(Color) | size(Length)
+
+// `written` is the value as the designer wrote it.
+pub data Token { name: Text, purpose: Purpose, value: Value, written: Text }
+
+// ΔE*76. No two colors are 300 apart.
+pub type ColorDistance = Decimal(3) where 0 <= it <= 300
+pub type Hundredths = Decimal(2)
+pub type Percent = Hundredths where 0 <= it <= 100
+
+// A percentage is of the value that's being replaced.
+pub type SizeDistance = pixels(Length) | percent(Percent)
+
+pub data Limits { color_distance: ColorDistance, size_distance: SizeDistance, contrast: Contrast }
+
+// `rem` is none unless the designer gave the root font size.
+pub data Palette { tokens: List<Token>, limits: Limits, rem: Length? }
+
+// Orders values by how far they are from this one, or returns none if they can't be compared. An
+// opaque color is never comparable with a translucent one.
+pub fn Value.gap(self, other: Value) -> Int? {
+  match (self, other) {
+    (:color(a), :color(b)) if a.is_opaque() == b.is_opaque() => a.squared_distance(b)
+    (:size(a), :size(b)) => (a.units - b.units).abs()
+    else => none
+  }
+}
+
+pub fn Limits.allow(self, found: Value, replacement: Value) -> Bool {
+  gap = found.gap(replacement) else return false
+  match (found, @size_distance) {
+    (:color(_), _) => gap <= @color_distance.units * @color_distance.units
+    (:size(_), :pixels(most)) => gap <= most.units
+    (:size(size), :percent(most)) => gap * 10_000 <= size.units * most.units
+  }
+}
+
+pub fn Palette.suits(self, token: Token, purpose: Purpose, found: Value) -> Bool {
+  token.purpose == purpose and @limits.allow(found, token.value)
+}
+
+// The positions of the tokens that may replace `found`, nearest first. Of two that are equally
+// near, the one that the designer listed first comes first.
+pub fn Palette.candidates(self, purpose: Purpose, found: Value) -> List<Size> {
+  var positions = List<Size>()
+  for position, token in @tokens {
+    if @suits(token, purpose, found) { positions.push(position) }
+  }
+
+  positions.sorted_by(position => found.gap(@tokens[position].value) else panic("it's allowed"))
+}
+
+// The CSS that the pages have to load for `var(--name)` to mean anything.
+pub fn Palette.definitions(self) -> Text {
+  lines = @tokens.map(token => "  --{token.name}: {token.written};\n")
+  ":root \{\n{lines.join("")}}\n"
+}

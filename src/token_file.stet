@@ -1,0 +1,106 @@
+// Reads the designer's JSON file of tokens and limits.
+import json { Json }
+import ./color
+import ./length { Length }
+import ./palette { ColorDistance, Limits, Palette, Percent, Purpose, SizeDistance, Token, Value }
+
+pub data Invalid { message: Text }
+
+type Threshold = palette.Hundredths where 1 <= it <= 21
+
+data TokenFile {
+  tokens: List<Entry>,
+  color_distance: ColorDistance = 3,
+  size_distance: Text = "10%",
+  contrast: Threshold = 4.5,
+  root_font_size: Text?,
+}
+
+data Entry { name: Text, purpose: Text, value: Text }
+
+TokenFile is Json
+
+const name_bytes = ascii_set_where(c => c is 'a'..='z' | 'A'..='Z' | '0'..='9' | '-' | '_')
+
+pub fn parse(source: [u8]) -> Palette {
+  file = json.decode_strict<TokenFile>(source) catch e { fail Invalid { message: "{e}" } }
+  rem: Length? = if file.root_font_size is some(text) { parse_root_size(text) } else { none }
+
+  var tokens = List<Token>(), names = Set<Text>()
+  for entry in file.tokens {
+    token = parse_token(entry, rem else length.default_rem)
+    if names.has(token.name) {
+      fail Invalid { message: "two tokens are named {token.name}" }
+    }
+
+    names.add(token.name)
+    tokens.push(token)
+  }
+
+  limits = Limits {
+    color_distance: file.color_distance,
+    size_distance: parse_size_distance(file.size_distance, rem else length.default_rem),
+    contrast: file.contrast.units * 10_000,
+  }
+
+  Palette { tokens, limits, rem }
+}
+
+fn parse_root_size(text: Str) -> Length {
+  if text.strip_suffix("px") is some(number) and length.scaled(number, 1) is some(size) {
+    if size > 0 { return size }
+  }
+
+  fail Invalid { message: `root_font_size must be a size in px, such as "16px"` }
+}
+
+fn parse_size_distance(text: Str, rem: Length) -> SizeDistance {
+  if text.strip_suffix("%") is some(number) and palette.Hundredths.read(number) is some(share) {
+    if Percent.of(share) is some(percent) { return :percent(percent) }
+  }
+
+  if length.parse(text, rem) is some(pixels) and pixels >= 0 { return :pixels(pixels) }
+
+  fail Invalid { message: `size_distance must be a size such as "2px", or from "0%" to "100%"` }
+}
+
+fn parse_token(entry: Entry, rem: Length) -> Token {
+  name = entry.name.trim_prefix("--")
+  if name.is_empty() or not name.bytes.all(byte => name_bytes.has(byte)) {
+    fail Invalid { message: "the name \"{entry.name}\" must be ASCII letters, digits, - and _" }
+  }
+
+  purpose = Purpose.from_name(entry.purpose) else {
+    known = Purpose.all.map(each => each.name).join(", ")
+    fail Invalid { message: "{name}: its purpose must be one of {known}" }
+  }
+
+  value = parse_value(entry.value, purpose, rem) catch Invalid(problem) {
+    fail Invalid { message: "{name}: \"{entry.value}\" {problem.message}" }
+  }
+
+  Token { name, purpose, value, written: entry.value }
+}
+
+fn parse_value(text: Str, purpose: Purpose, rem: Length) -> Value {
+  if color.parse(text) is some(parsed) {
+    if not purpose.takes_colors {
+      fail Invalid { message: "is a color, but a {purpose.name} token must be a size" }
+    }
+
+    if color.may_be_clipped(text, parsed) {
+      fail Invalid { message: "may be outside sRGB, so write it in hex" }
+    }
+
+    return :color(parsed)
+  }
+
+  size = length.parse(if text == "0" { "0px" } else { text }, rem)
+    else fail Invalid { message: "isn't a color, or a size in px or rem" }
+  if not purpose.takes_sizes {
+    fail Invalid { message: "is a size, but this purpose takes only colors" }
+  }
+
+  if size < 0 { fail Invalid { message: "is negative" } }
+  :size(size)
+}
