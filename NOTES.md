@@ -12,3 +12,8 @@
 4. Only the replaced values change. Selectors, comments and addresses stay the same, byte for byte.
 5. Every value with no close token shows up in the report.
 6. A dry run changes no file, and a failure never leaves a stylesheet half written.
+
+## Other rules
+- A stylesheet with an unclosed comment, string or bracket, a stray bracket or a zero byte is refused, although a browser would guess its way past it.
+- Only style rules are edited, including those inside `@media`, `@supports`, `@container`, `@layer`, `@scope`, `@starting-style` and `@keyframes`.
+- Of two tokens that are equally near, the one that's listed first wins.
