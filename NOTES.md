@@ -17,3 +17,4 @@
 - A stylesheet with an unclosed comment, string or bracket, a stray bracket or a zero byte is refused, although a browser would guess its way past it.
 - Only style rules are edited, including those inside `@media`, `@supports`, `@container`, `@layer`, `@scope`, `@starting-style` and `@keyframes`.
 - Of two tokens that are equally near, the one that's listed first wins.
+- A stylesheet is refused if its blocks nest more than 64 deep, or if one nested rule, written out in full, has more than about 10,000 selector parts.

@@ -110,6 +110,17 @@ pub fn Stylesheet.has_at(self, piece: Size, expected: Str) -> Bool {
 // A piece, and if it opens a bracket, everything up to the one that closes it.
 pub fn Stylesheet.group(self, piece: Size) -> Run { Run { first: piece, end: @pieces[piece].next } }
 
+// The pieces of a run that aren't inside its brackets.
+pub fn Stylesheet.outermost(self, run: Run) -> List<Size> {
+  var found = List<Size>(), piece = run.first
+  while piece < run.end {
+    found.push(piece)
+    piece = @pieces[piece].next
+  }
+
+  found
+}
+
 // The text of a run without its comments, and with one space wherever it has any.
 pub fn Stylesheet.tidy(self, run: Run) -> Text {
   var text = ""
