@@ -1,0 +1,69 @@
+// Finds the colors, sizes and variables in a declaration's value.
+import ./color { Color }
+import ./length { Length }
+import ./stylesheet { Run, Stylesheet }
+
+pub type Subject = color(Color) | size(Length) | variable(Text)
+
+pub type Context =
+  | plain    // in the value itself, or a stop of its gradient
+  | choice   // one of several that may show, as in light-dark() or a fallback of var()
+  | formula  // an input to something else, as in calc() or color-mix()
+
+pub data Mention { piece: Size, subject: Subject, context: Context, is_in_gradient: Bool }
+
+// A bracket that's open up to the piece `end`.
+data Bracket { end: Size, context: Context, is_in_gradient: Bool }
+
+pub fn find(sheet: Stylesheet, value: Run, rem: Length) -> List<Mention> {
+  var found = List<Mention>(), piece = value.first
+  var brackets: List<Bracket> = [Bracket { end: value.end, context: :plain, is_in_gradient: false }]
+  while piece < value.end {
+    while brackets[brackets.size - 1].end <= piece { _ = brackets.pop() }
+    around = brackets[brackets.size - 1]
+
+    if subject_at(sheet, piece, rem) is some(subject) {
+      Bracket { context, is_in_gradient, .. } = around
+      found.push(Mention { piece, subject, context, is_in_gradient })
+    }
+
+    if sheet.pieces[piece].kind is :function | :open { brackets.push(enter(sheet, piece, around)) }
+    piece += 1
+  }
+
+  found
+}
+
+fn enter(sheet: Stylesheet, piece: Size, around: Bracket) -> Bracket {
+  name = sheet.lower(piece)
+  is_gradient = name.ends_with("gradient(")
+  context: Context = if is_gradient or around.context is :formula {
+    around.context
+  } else if name is "var(" | "light-dark(" {
+    :choice
+  } else {
+    :formula
+  }
+
+  Bracket {
+    end: sheet.pieces[piece].next,
+    context,
+    is_in_gradient: is_gradient or around.is_in_gradient,
+  }
+}
+
+fn subject_at(sheet: Stylesheet, piece: Size, rem: Length) -> Subject? {
+  match sheet.pieces[piece].kind {
+    :number => :size(try length.parse(sheet.text(piece), rem))
+    :word | :hash => :color(try color.parse(sheet.text(piece)))
+    :function if sheet.has_at(piece, "var(") => :variable(sheet.text(piece + 1))
+    :function if is_flat(sheet, piece) => :color(try color.parse(sheet.tidy(sheet.group(piece))))
+    else => none
+  }
+}
+
+// Whether a function holds no other, as a color's never does.
+fn is_flat(sheet: Stylesheet, function: Size) -> Bool {
+  inside = sheet.pieces[function + 1..sheet.pieces[function].next]
+  not inside.any(piece => piece.kind is :function | :open)
+}
