@@ -20,3 +20,4 @@
 - A stylesheet is refused if its blocks nest more than 64 deep, or if one nested rule, written out in full, has more than about 10,000 selector parts.
 - Zero, `transparent`, and sizes in units other than px and rem are neither replaced nor reported. Nor are positions, widths, heights, line heights or a shadow's offsets.
 - Declarations are taken to be valid CSS. One that a browser would drop for a typo may still have its values replaced.
+- Values are decided in the order of the files and their text. If a text color and its background could each be replaced but not both, the earlier one is.

@@ -24,7 +24,7 @@ const channel_light: List<u32> = List.filled_by(256, channel => {
   u32(light.round().to_int() else panic("the light is between 0 and 1"))
 })
 
-pub const white: colors.Color = colors.rgb(255, 255, 255)
+const white: colors.Color = colors.rgb(255, 255, 255)
 
 // Reads any notation of CSS Color 4 that doesn't depend on the page.
 pub fn parse(text: Str) -> Color? { Color.of(try colors.parse(text)) }
@@ -86,7 +86,7 @@ pub fn may_be_clipped(text: Str, parsed: Color) -> Bool {
 }
 
 // The opaque color that shows when `top` is painted over the opaque color `beneath`.
-pub fn over(top: colors.Color, beneath: colors.Color) -> colors.Color {
+fn over(top: colors.Color, beneath: colors.Color) -> colors.Color {
   colors.rgb(
     blend(top.red(), beneath.red(), top.alpha()),
     blend(top.green(), beneath.green(), top.alpha()),
@@ -107,9 +107,16 @@ fn luminance(color: colors.Color) -> Int {
 }
 
 // The contrast of text, which may be translucent, on an opaque background.
-pub fn contrast(text: colors.Color, background: colors.Color) -> Contrast {
+fn contrast(text: colors.Color, background: colors.Color) -> Contrast {
   flare = 50_000_000
   first = luminance(over(text, background)) + flare
   second = luminance(background) + flare
   max(first, second) * 1_000_000 / min(first, second)
+}
+
+// The contrast of text on backgrounds that are painted in this order on a white page.
+pub fn contrast_on_layers(text: colors.Color, layers: [colors.Color]) -> Contrast {
+  var background = white
+  for layer in layers { background = over(layer, background) }
+  contrast(text, background)
 }

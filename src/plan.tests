@@ -1,0 +1,61 @@
+import ./helpers { palette_of, value_of }
+import ./literals { Span }
+import ./pair { Paint }
+
+// Decides for a text color in the first stylesheet, and its background in the one at `sheet`.
+fn decide_pair(entries: [Str], text: Str, background: Str, sheet: Size = 0) -> Text {
+  tokens = palette_of(entries)
+  found = [
+    Literal { span: Span { sheet: 0, start: 0, end: 1 }, purpose: :text, value: value_of(text) },
+    Literal {
+      span: Span { sheet, start: 1, end: 2 },
+      purpose: :background,
+      value: value_of(background),
+    },
+  ]
+
+  pairs = [Pair { text: paint(found, 0), backgrounds: [paint(found, 1)] }]
+  decide(tokens, found, pairs).map(outcome => show(tokens, outcome)).join(", ")
+}
+
+fn paint(found: [Literal], literal: Size) -> Paint {
+  :color(shade) = found[literal].value else panic("it's a color")
+  Paint { span: found[literal].span, rgba: shade.rgba, literal }
+}
+
+fn show(tokens: Palette, outcome: Outcome) -> Text {
+  match outcome {
+    :replaced(token) => tokens.tokens[token].name
+    :held(harm) => "not {tokens.tokens[harm.token].name} at {harm.contrast / 10_000}"
+    :no_close_token => "none"
+  }
+}
+
+test "the nearest token is passed over if it would break the threshold" {
+  expect decide_pair(["near text #777"], "#767676", "#fff") == "not near at 447, none"
+  expect decide_pair(["near text #777", "safe text #727272"], "#767676", "#fff") == "safe, none"
+  expect decide_pair(["near text #777"], "#767676", "#000") == "near, none"
+}
+
+test "a background can't break the threshold either" {
+  expect decide_pair(["paper background #fafafa"], "#767676", "#fff") == "none, not paper at 435"
+}
+
+test "two replacements that are each safe aren't both made if together they aren't" {
+  entries = ["ink text #757575", "paper background #fafafa"]
+  expect decide_pair(entries[..1], "#707070", "#fff") == "ink, none"
+  expect decide_pair(entries[1..], "#707070", "#fff") == "none, paper"
+  expect decide_pair(entries, "#707070", "#fff") == "ink, not paper at 441"
+}
+
+test "a pair that's already below the threshold may improve, and may not get worse" {
+  expect decide_pair(["darker text #969696"], "#999", "#fff") == "darker, none"
+  expect decide_pair(["same text #999"], "#999", "#fff") == "same, none"
+  expect decide_pair(["lighter text #9a9a9a"], "#999", "#fff") == "not lighter at 281, none"
+}
+
+test "a lighter background makes room for lighter text, unless it's saved later" {
+  entries = ["ink text #767676", "paper background #fff"]
+  expect decide_pair(entries, "#727272", "#fafafa") == "ink, paper"
+  expect decide_pair(entries, "#727272", "#fafafa", sheet: 1) == "not ink at 435, paper"
+}
