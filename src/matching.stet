@@ -1,0 +1,77 @@
+// Works out which selectors apply to an element, when all that's known of it is another selector.
+import ./selectors { Selector, Step }
+
+// An element and its ancestors, outermost first, beginning with html and body.
+pub type Lineage = List<Step>
+
+// A state, such as ":hover", of the element at this position in a lineage.
+pub data State { level: Size, part: Text }
+
+pub fn lineage_of(selector: Selector) -> Lineage {
+  var steps = copy selector.steps
+  if not steps[0].parts.has("html") { steps.insert(0, Step { parts: ["html"] }) }
+
+  has_body = steps.any(step => step.parts.has("body"))
+  if not has_body and steps.size > 1 and not steps[1].is_child {
+    steps.insert(1, Step { parts: ["body"] })
+  }
+
+  steps
+}
+
+// Whether any element that the rest of the step matches could come to match this part too. A page
+// has just one html and one body, so a class on those, such as a theme's, is a state as well.
+fn is_state(step: Step, part: Str) -> Bool {
+  if step.parts.has("html") or step.parts.has("body") { return part is not "html" | "body" }
+  is_pseudo_class(part) and not step.parts.all(other => is_pseudo_class(other))
+}
+
+fn is_pseudo_class(part: Str) -> Bool { part.starts_with(":") and not part.starts_with("::") }
+
+fn can_match(step: Step, element: Step) -> Bool {
+  step.parts.all(part => element.parts.has(part) or is_state(step, part))
+    and element.parts.all(part => not part.starts_with("::") or step.parts.has(part))
+}
+
+// The states in which the selector applies to the element at `level`, or none if it isn't known to.
+pub fn states_needed(selector: Selector, lineage: [Step], level: Size) -> List<State>? {
+  var states = List<State>(), at = level
+  for position, step in reverse selector.steps {
+    if position + 1 < selector.steps.size {
+      is_parent = selector.steps[position + 1].is_child
+      if is_parent and (at == 0 or not lineage[at].is_child) { return none }
+      at = if is_parent {
+        at - 1
+      } else {
+        try lineage[..at].find_last_where(up => can_match(step, up))
+      }
+    }
+
+    if not can_match(step, lineage[at]) { return none }
+    for part in step.parts {
+      if not lineage[at].parts.has(part) { states.push(State { level: at, part }) }
+    }
+  }
+
+  states
+}
+
+// Files each selector under one part that it can't match without, so that an element is tried
+// against few of them. One that has no such part is under "".
+pub data Index { by_part: Map<Text, List<Size>> = Map() }
+
+pub fn Index.add(edit self, selector: Selector, id: Size) {
+  required = selector.steps.flat_map(step => step.parts.filter(part => not is_state(step, part)))
+  rarest: Text = required.min_by(part => @by_part.get(part)?.size else 0) else ""
+  @by_part.get_or_insert(rarest, []).push(id)
+}
+
+// The ids of all the selectors that might apply somewhere in this lineage, in order.
+pub fn Index.lookup(self, lineage: [Step]) -> List<Size> {
+  var ids = List<Size>()
+  for part in Set.of(lineage.flat_map(step => copy step.parts) + [""]) {
+    if @by_part.get(part) is some(filed) { ids.extend(filed) }
+  }
+
+  ids.sorted()
+}

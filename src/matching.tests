@@ -1,0 +1,68 @@
+import ./stylesheet
+
+fn selector_of(text: Str) -> Selector {
+  copy selectors.of_blocks(stylesheet.parse("a.css", concat([text, "\{}"])))[0][0]
+}
+
+// The states in which `selector` applies to what `element` selects, or "never".
+fn applies(selector: Str, element: Str) -> Text {
+  lineage = lineage_of(selector_of(element))
+  states = states_needed(selector_of(selector), lineage, lineage.size - 1) else return "never"
+
+  var index = Index {}
+  index.add(selector_of(selector), 7)
+  if index.lookup(lineage) != [7] { return "missing from the index" }
+  if states.is_empty() { "always" } else { states.map(state => state.part).join(" ") }
+}
+
+test "a selector applies to what a narrower one selects" {
+  (selector, element) = each(
+    (".a", "p.a.b:hover"),
+    (".a .c", ".a > .b .c"),
+    (".a > .b", ".a:hover > .b"),
+    ("input + label", "input:checked + label"),
+    (":root body .a", ".a"),
+    ("*", ".a"),
+    ("::before", ".a:before"),
+  )
+
+  expect applies(selector, element) == "always"
+}
+
+test "a selector isn't known to apply to anything else" {
+  (selector, element) = each(
+    (".a.b", ".a"),
+    (".a", ".a .b"),
+    (".b .a", ".a .b"),
+    (".a > .b", ".a .b"),
+    (".a > .c", ".a > .b > .c"),
+    (".a .b", ".a + .b"),
+    (":hover", ".a"),
+    ("*", ".a::before"),
+    (".a", ".A"),
+  )
+
+  expect applies(selector, element) == "never"
+}
+
+test "a state or a theme may come to apply" {
+  expect applies(".a:hover", ".a.b") == ":hover"
+  expect applies("tr:nth-child(odd) td:focus", "tr td") == ":focus :nth-child(odd)"
+  expect applies("body.dark .a", ".a") == ".dark"
+}
+
+table Fragment   | text: Str {
+  class          | ".a"
+  state          | ":hover"
+  body           | " body"
+  root           | " :root"
+  descendant     | " .a"
+  child          | ">*"
+  sibling        | "+.a"
+  pseudo_element | "::after"
+}
+
+test "every selector applies to what it selects" (fragments: List<Fragment>) {
+  text = "*" + fragments.map(fragment => fragment.text).join("")
+  expect applies(text, text) == "always"
+}
