@@ -21,3 +21,4 @@
 - Zero, `transparent`, and sizes in units other than px and rem are neither replaced nor reported. Nor are positions, widths, heights, line heights or a shadow's offsets.
 - Declarations are taken to be valid CSS. One that a browser would drop for a typo may still have its values replaced.
 - Values are decided in the order of the files and their text. If a text color and its background could each be replaced but not both, the earlier one is.
+- A token isn't used at all if a stylesheet defines its name with another value, as a theme does, or registers it with `@property`. The report says where.

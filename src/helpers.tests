@@ -1,6 +1,8 @@
 import ./color
 import ./length
 import ./palette { Palette, Value }
+import ./project { Project }
+import ./stylesheet
 import ./token_file
 
 // Builds a token file from entries such as "ink text #222", and any other members in `settings`.
@@ -23,4 +25,14 @@ pub fn palette_of(entries: [Str], settings: Str = "") -> Palette {
 pub fn value_of(text: Str) -> Value {
   if color.parse(text) is some(parsed) { return :color(parsed) }
   :size(length.parse(text, 16) else panic("{text} is a color or a size"))
+}
+
+// The stylesheets are named 0.css, 1.css and so on.
+pub fn project_of(sources: [Str], entries: [Str] = [], settings: Str = "") -> Project {
+  var sheets = List<stylesheet.Stylesheet>()
+  for position, source in sources {
+    sheets.push(stylesheet.parse("{position}.css", copy source.bytes))
+  }
+
+  Project.of(sheets, palette_of(entries, settings))
 }

@@ -56,7 +56,7 @@ pub fn Found.add_sheet(
   }
 }
 
-fn span_of(position: Size, sheet: Stylesheet, piece: Size) -> Span {
+pub fn span_of(position: Size, sheet: Stylesheet, piece: Size) -> Span {
   last = sheet.pieces[piece].next - 1
   Span { sheet: position, start: sheet.pieces[piece].start, end: sheet.pieces[last].end }
 }

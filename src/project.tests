@@ -1,0 +1,32 @@
+import ./color { Color }
+import ./helpers { project_of }
+
+fn usable_tokens(source: Str) -> Text {
+  project = project_of([source], ["ink text #333", "gap spacing 16px"])
+  project.palette.tokens.map(token => token.name).join(" ")
+}
+
+test "a token isn't used if a stylesheet gives its name another meaning" {
+  expect usable_tokens(`:root { --ink: rgb(51, 51, 51); --gap: 1rem; --INK: red }`) == "ink gap"
+  expect usable_tokens(`:root { --ink: #333 } .dark { --ink: #eee }`) == "gap"
+  expect usable_tokens(`.a { --gap: calc(16px * 2) }`) == "ink"
+  expect usable_tokens(`@property --gap { syntax: "<color>" }`) == "ink"
+}
+
+test "a variable stands for every color in its definitions, even through a cycle" {
+  sources = [`a { --a: var(--b, red) }`, `b { --b: var(--a) } c { --b: var(--ink) }`]
+  found = project_of(sources, ["ink text #333"]).variables.colors_of("--a")
+  expect found.map(rgba => Color.of(rgba).hex()) == ["#ff0000", "#333333"]
+}
+
+test "another root font size has to be given with the tokens" {
+  source = each(`html { font-size: 62.5% }`, `:root { font: 10px/16px a }`)
+  expect project_of([source]) fails stylesheet.Refused { .. }
+  expect project_of([source], settings: `"root_font_size": "10px"`).rem == 10
+}
+
+test "the usual root font size needs no setting" {
+  source =
+    `html { font-size: 100%; font: 400 16px/1.5 a } * { font: inherit } body { font-size: 9px }`
+  expect project_of([source]).rem == 16
+}

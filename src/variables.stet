@@ -1,0 +1,88 @@
+// What the stylesheets' own custom properties hold.
+import colors
+import ./color
+import ./length { Length }
+import ./literals { Span }
+import ./mentions
+import ./palette { Token, Value }
+import ./stylesheet { Stylesheet }
+
+// Every color and variable that's in any definition of one variable.
+data Definitions { colors: List<colors.Color> = [], variables: List<Text> = [] }
+
+pub type Variables { by_name: Map<Text, Definitions> }
+
+pub fn Variables.of(sheets: [Stylesheet], tokens: [Token], rem: Length) -> Variables {
+  var by_name = Map<Text, Definitions>()
+  for token in tokens {
+    if token.value is :color(shade) {
+      by_name["--{token.name}"] = Definitions { colors: [shade.rgba] }
+    }
+  }
+
+  for sheet in sheets {
+    for declaration in sheet.declarations {
+      if not declaration.property.starts_with("--") { continue }
+
+      edit definitions = by_name.get_or_insert(declaration.property, Definitions {})
+      for mention in mentions.find(sheet, declaration.value, rem) {
+        if mention.context is :formula { continue }
+        match mention.subject {
+          :color(shade) => _ = definitions.colors.push_unique(shade.rgba)
+          :variable(name) => _ = definitions.variables.push_unique(name)
+          :size(_) => {}
+        }
+      }
+    }
+  }
+
+  Variables { by_name }
+}
+
+// Every color that var(name) is known to stand for somewhere.
+pub fn Variables.colors_of(self, name: Str) -> List<colors.Color> {
+  var found = List<colors.Color>(), seen = Set<Text>(), waiting: List<Text> = [name]
+  while waiting.pop() is some(next) {
+    if seen.has(next) { continue }
+    seen.add(next)
+
+    definitions = @by_name.get(next) else continue
+    found.extend(definitions.colors)
+    waiting.extend(definitions.variables)
+  }
+
+  found
+}
+
+// Finds the tokens whose names the stylesheets give another meaning, and the first place where each
+// is given one. var(--name) might be any distance from such a token's value.
+pub fn clashes(sheets: [Stylesheet], tokens: [Token], rem: Length) -> Map<Text, Span> {
+  values = Map.of(tokens, token => (token.name, token.value))
+  var found = Map<Text, Span>()
+  for position, sheet in sheets {
+    for declaration in sheet.declarations {
+      name = declaration.property.strip_prefix("--") else continue
+      value = values.get(name) else continue
+      if found.has(name) or means(sheet.tidy(declaration.value), value, rem) { continue }
+      found[name] = literals.span_of(position, sheet, declaration.value.first - 2)
+    }
+
+    // A registered property may refuse the token's value, or not inherit it.
+    for block in sheet.blocks {
+      if block.at_rule != "@property" { continue }
+      variable = sheet.text(block.prelude.first + 1)
+      name = variable.trim_prefix("--")
+      if not values.has(name) or found.has(name) { continue }
+      found[name] = literals.span_of(position, sheet, block.prelude.first + 1)
+    }
+  }
+
+  found
+}
+
+fn means(text: Str, value: Value, rem: Length) -> Bool {
+  match value {
+    :color(shade) => color.parse(text) == shade and not color.may_be_clipped(text, shade)
+    :size(size) => length.parse(text, rem) == size or (text == "0" and size == 0)
+  }
+}
