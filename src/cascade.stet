@@ -1,0 +1,178 @@
+// Finds the known pairs. Each selector stands for an element, which gets its text color and its
+// background from the rules that are known to apply to it or to its ancestors.
+import ./coats { Coats, Surface }
+import ./color { Contrast }
+import ./matching { Index, State }
+import ./pair { Pair }
+import ./project { Project }
+import ./selectors { Selector, Specificity, Step }
+
+// Each further one multiplies the combinations.
+const most_translucent_layers = 3
+
+// A coat, under one of its rule's selectors.
+data Entry { coat: Size, selector: Selector }
+
+// Something that isn't always so: a state such as :hover, or an at-rule such as @media print.
+type Circumstance = state(State) | condition(Text)
+
+// A coat that applies to the element or ancestor at `level`, in some circumstances.
+data Match { coat: Size, specificity: Specificity?, level: Size, needs: List<Circumstance> }
+
+// The paints that may show on one surface of one element.
+data Shown { level: Size, surface: Surface, paints: List<Size>, is_see_through: Bool }
+
+// A selector's element may hold no text, or sit on a background that only the markup reveals. So a
+// pair that's pieced together from several rules, and that nobody could read, is taken for one that
+// never shows.
+table Source     | least_believable: Contrast {
+  own_text       | 1_500_000
+  inherited_text | 3_000_000
+}
+
+type Search {
+  coats: Coats,
+  threshold: Contrast,
+  entries: List<Entry> = [],
+  index: Index = Index {},
+  seen: Set<(Size, List<Size>)> = Set(),
+  pairs: List<Pair> = [],
+}
+
+// Leaves out the pairs in which nothing can be replaced.
+pub fn known_pairs(project: Project) -> List<Pair> {
+  var search = Search { coats: Coats.of(project), threshold: project.palette.limits.contrast }
+  search.index_coats(project)
+  search.pair_within_rules()
+
+  var elements = Set<(List<Step>, List<Text>)>()
+  for position, sheet in project.sheets {
+    for block, list in project.selectors[position] {
+      conditions = coats.scope_of(sheet, block).conditions
+      for selector in list { elements.add((matching.lineage_of(selector), conditions)) }
+    }
+  }
+
+  for (lineage, conditions) in elements { search.pair_on_element(lineage, conditions) }
+  search.pairs
+}
+
+fn Search.index_coats(edit self, project: Project) {
+  for position, coat in @coats.all {
+    for selector in project.selectors[coat.sheet][coat.block] {
+      @index.add(selector, @entries.size)
+      @entries.push(Entry { coat: position, selector })
+    }
+  }
+}
+
+// Colors that are written in one rule are a pair even if another rule overrides one of them.
+fn Search.pair_within_rules(edit self) {
+  for _, rule in @coats.all.group_by(coat => (coat.sheet, coat.block)) {
+    texts = rule.filter(coat => coat.surface is :text).flat_map(coat => copy coat.paints)
+    backgrounds = rule.filter(coat => coat.surface is not :text).flat_map(coat => copy coat.paints)
+    for background in backgrounds {
+      if not @is_opaque(background) { continue }
+      for text in texts { @add(text, [background], :own_text) }
+    }
+  }
+}
+
+fn Search.is_opaque(self, paint: Size) -> Bool { @coats.paints[paint].rgba.alpha() == 255 }
+
+// Tries the element as it is, and then in the circumstances that each other rule for it needs.
+fn Search.pair_on_element(edit self, lineage: [Step], conditions: [Text]) {
+  matches = @matches(lineage, conditions)
+  for circumstances in Set.of([List<Circumstance>()] + matches.map(each => copy each.needs)) {
+    shown = @resolve(matches, circumstances)
+    stacks = @stacks(shown.filter(each => each.surface is not :text), most_translucent_layers)
+    for texts in shown.filter(each => each.surface is :text) {
+      source: Source = if texts.level == lineage.size - 1 { :own_text } else { :inherited_text }
+      for text in texts.paints {
+        for stack in stacks { @add(text, stack, source) }
+      }
+
+      if not texts.is_see_through { break }
+    }
+  }
+}
+
+// From the element outward, and on each element from the top surface down.
+fn Search.matches(self, lineage: [Step], conditions: [Text]) -> List<Match> {
+  var found = List<Match>()
+  for id in @index.lookup(lineage) {
+    Entry { coat, selector } = @entries[id]
+    for level in 0..lineage.size {
+      states = matching.states_needed(selector, lineage, level) else continue
+      unmet = @coats.all[coat].scope.conditions.filter(each => not conditions.has(each))
+      needs = states.map(each => Circumstance.state(each))
+        + unmet.map(each => Circumstance.condition(each))
+      found.push(Match { coat, specificity: selector.specificity, level, needs })
+    }
+  }
+
+  found.sorted_by(each => (-each.level, Int(@coats.all[each.coat].surface)))
+}
+
+fn Search.resolve(self, matches: [Match], circumstances: [Circumstance]) -> List<Shown> {
+  active = matches.filter(each => each.needs.all(need => circumstances.has(need)))
+  active.chunks_by(each => (each.level, @coats.all[each.coat].surface)).map(rivals => {
+    winners = @winners(rivals)
+    Shown {
+      level: rivals[0].level,
+      surface: @coats.all[rivals[0].coat].surface,
+      paints: winners.flat_map(each => copy @coats.all[each.coat].paints),
+      is_see_through: winners.any(each => @coats.all[each.coat].is_see_through),
+    }
+  })
+}
+
+fn Search.winners(self, rivals: [Match]) -> List<Match> {
+  var winners = List<Match>()
+  for rival in rivals {
+    if winners.any(winner => @beats(winner, rival)) { continue }
+    winners.retain(winner => not @beats(rival, winner))
+    winners.push(rival)
+  }
+
+  winners
+}
+
+fn Search.beats(self, one: Match, other: Match) -> Bool {
+  @coats.all[one.coat].beats(one.specificity, @coats.all[other.coat], other.specificity)
+}
+
+// Each way in which these backgrounds can show, as its paints from the bottom up.
+fn Search.stacks(self, backgrounds: [Shown], translucent_left: Int) -> List<List<Size>> {
+  var stacks = List<List<Size>>()
+  for position, shown in backgrounds {
+    for paint in shown.paints {
+      if @is_opaque(paint) {
+        stacks.push([paint])
+      } else if translucent_left > 0 {
+        beneath = backgrounds[position + 1..]
+        if beneath.all(lower => lower.paints.is_empty()) { stacks.push([paint]) }
+        for stack in @stacks(beneath, translucent_left - 1) { stacks.push(stack + [paint]) }
+      }
+    }
+
+    if not shown.is_see_through { break }
+  }
+
+  stacks
+}
+
+fn Search.add(edit self, text: Size, stack: [Size], source: Source) {
+  if @seen.has((text, copy stack)) { return }
+
+  pair = Pair { text: @coats.paints[text], backgrounds: stack.map(paint => @coats.paints[paint]) }
+  if pair.text.literal is none and pair.backgrounds.all(paint => paint.literal is none) { return }
+
+  is_one_rule = @coats.rules[text] == @coats.rules[stack[stack.size - 1]]
+  if not is_one_rule and pair.contrast_before() < min(source.least_believable, @threshold) {
+    return
+  }
+
+  @seen.add((text, copy stack))
+  @pairs.push(pair)
+}

@@ -1,0 +1,82 @@
+import ./helpers { project_of }
+
+fn pairs_across(sources: [Str]) -> Text {
+  project = project_of(sources, ["ink text #333"])
+  known_pairs(project)
+    .map(pair => {
+      paints = [pair.text] + pair.backgrounds.reversed()
+      paints.map(paint => project.text(paint.span)).join(" on ")
+    })
+    .sorted()
+    .join(", ")
+}
+
+fn pairs_in(source: Str) -> Text { pairs_across([source]) }
+
+test "text and a background meet through the cascade" {
+  source = each(
+    `.a { color: #111; background: url(x.png) #eee }`,
+    `.a { color: #111 } .b, .a { background-color: #eee }`,
+    `.a { color: #111 } .a:hover { background: #eee }`,
+    `.a:focus { color: #111 } .a:hover { background: #eee }`,
+    `.a { color: #111 } .b { background: #eee } .a.b { margin: 0 }`,
+    `.a { background: #eee } .a > p em { color: #111 }`,
+    `.a { color: #111 } .a p { color: inherit; background: #eee }`,
+    `.a:hover { background: #eee } .a p { color: #111; background: none }`,
+    `.a { background: #eee; &::placeholder { color: #111 } }`,
+    `.a { color: #111; @media print { background: #eee } }`,
+    `@media print { .a { color: #111 } } @media (width > 1px) { .a { background: #eee } }`,
+    `body { background: #eee } .a { color: #111 }`,
+    `body.light { background: #eee } .a { color: #111 }`,
+    `:root { color: #111 } .a { background: #eee }`,
+  )
+
+  expect pairs_in(source) == "#111 on #eee"
+}
+
+test "unrelated rules make no pair" {
+  expect pairs_in(`.a { color: #111 } .b { background: #eee } .b + p { color: #222 }`) == ""
+}
+
+test "the nearest background hides the page's" {
+  expect pairs_in(`body { background: #fff } .a { background: #eee } .a p { color: #111 }`)
+    == "#111 on #eee"
+}
+
+test "a rule that wins the cascade hides the one that loses" {
+  button = `.a { color: #111; background: #eee } .a.b { color: #fff; background: #06c }`
+  expect pairs_in(button + `.a.b:hover { background: #05b }`)
+    == "#111 on #eee, #fff on #05b, #fff on #06c"
+  expect pairs_in(`.a { color: #111 !important } .a.b { color: #222; background: #eee }`)
+    == "#111 on #eee, #222 on #eee"
+}
+
+test "a dark scheme is paired with its own text" {
+  light = `body { background: #fff } a { color: #666 } b { color: #777 }`
+  dark = `@media (prefers-color-scheme: dark) { body { background: #000 } a { color: #aaa } }`
+  expect pairs_in(light + dark) == "#666 on #fff, #777 on #000, #777 on #fff, #aaa on #000"
+}
+
+test "where the winner isn't known, both count" {
+  expect pairs_across([`a { background: #eee }`, `a { background: #ddd }`, `a b { color: #111 }`])
+    == "#111 on #ddd, #111 on #eee"
+  expect pairs_in(`a { color: #111 } @layer x { a.b { color: #222; background: #eee } }`)
+    == "#111 on #eee, #222 on #eee"
+}
+
+test "gradients, translucent backgrounds and variables count" {
+  expect pairs_in(`a { color: #111; background: linear-gradient(#eee, #ddd) }`)
+    == "#111 on #ddd, #111 on #eee"
+  expect pairs_in(`a { background: #000 } a b { color: #eee; background: #fff2 }`)
+    == "#eee on #fff2 on #000"
+  expect pairs_in(`a { color: var(--ink); background: #eee }`) == "var(--ink) on #eee"
+  expect pairs_in(`b { --x: #eee } a { color: #111; background: var(--x) }`) == "#111 on var(--x)"
+}
+
+test "an unreadable pair counts only if it's written in one rule" {
+  expect pairs_in(`a { color: #fff; background: #fdfdfd }`) == "#fff on #fdfdfd"
+  expect pairs_in(`a { color: #fff; background: #0001 }`) == "#fff on #0001"
+  expect pairs_in(`body { background: #fdfdfd } a { color: #fff }`) == ""
+  expect pairs_in(`body { background: #fff } a { color: #aaa }`) == "#aaa on #fff"
+  expect pairs_in(`body { color: #333 } hr { background: #06c }`) == ""
+}
