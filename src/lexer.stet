@@ -78,9 +78,7 @@ fn is_pair(open: u8, close: u8) -> Bool { (open, close) is ('(', ')') | ('[', ']
 
 // Returns the kind of the piece that starts at `at`, and where it ends.
 fn scan(source: [u8], at: Size) -> (Kind, Size) {
-  if number_end(source, at) is some(end) {
-    return (:number, if source.get(end) == '%' { end + 1 } else { name_end(source, end) })
-  }
+  if number_end(source, at) is some(end) { return (:number, unit_end(source, end)) }
 
   match source[at] {
     '"' | '\'' => (:string, string_end(source, at))
@@ -144,6 +142,12 @@ fn number_end(source: [u8], from: Size) -> Size? {
   }
 
   at
+}
+
+// In "0-8px", the minus starts another number and not a unit.
+fn unit_end(source: [u8], from: Size) -> Size {
+  if source.get(from) == '%' { return from + 1 }
+  if number_end(source, from) is none { name_end(source, from) } else { from }
 }
 
 fn after_sign(source: [u8], at: Size) -> Size {

@@ -7,6 +7,7 @@ test "each kind of piece" {
   expect shown("@media a#b:f(-1.5e2px)")
     == "at_word<@media> word<a> hash<#b> symbol<:> function<f(> number<-1.5e2px> close<)>"
   expect shown("1em.5px+50% -x") == "number<1em> number<.5px> number<+50%> word<-x>"
+  expect shown("0-.5px 1px-2px") == "number<0> number<-.5px> number<1px-2px>"
   expect shown("\u{feff}é /* red */ b") == "word<é> word<b>"
 }
 

@@ -1,0 +1,76 @@
+// Puts the chosen tokens into the stylesheets' bytes.
+import ./literals { Literal }
+import ./palette { Token }
+import ./plan { Outcome }
+import ./project { Project }
+import ./stylesheet { Stylesheet }
+
+// Replaces the bytes from `start` up to `end`.
+data Edit { start: Size, end: Size, text: List<u8> }
+
+// Returns each stylesheet's new contents.
+pub fn apply(project: Project, outcomes: [Outcome]) -> List<List<u8>> {
+  var edits = List.filled(project.sheets.size, List<Edit>())
+  for position, literal in project.found.literals {
+    :replaced(token) = outcomes[position] else continue
+    sheet = literal.span.sheet
+    edits[sheet].push(
+      edit_for(project.sheets[sheet].source, literal, project.palette.tokens[token])
+    )
+  }
+
+  List.filled_by(project.sheets.size, sheet => edited(project.sheets[sheet], edits[sheet]))
+}
+
+pub fn reference(literal: Literal, token: Token) -> Text {
+  if literal.is_negative { "calc(-1 * var(--{token.name}))" } else { "var(--{token.name})" }
+}
+
+const separators = ascii_set(" \t\r\n:,(/)")
+
+// Minified CSS may have nothing before a value, and "solid#ccc" mustn't become "solidvar(…)".
+fn edit_for(source: [u8], literal: Literal, token: Token) -> Edit {
+  start = literal.span.start
+  space = if separators.has(source[start - 1]) { "" } else { " " }
+  Edit { start, end: literal.span.end, text: concat([space, reference(literal, token)]) }
+}
+
+// Reads the result back, so that a mistake in finding the values stops the run before any save.
+fn edited(sheet: Stylesheet, edits: [Edit]) -> List<u8> {
+  contents = splice(sheet.source, edits)
+  after = stylesheet.parse(sheet.name, contents) catch _ { panic("an edit broke the stylesheet") }
+  if protected_parts(after) != protected_parts(sheet) { panic("an edit strayed from its value") }
+  contents
+}
+
+// The edits are in order, and don't overlap.
+fn splice(source: [u8], edits: [Edit]) -> List<u8> {
+  var contents = List<u8>(), done: Size = 0
+  for change in edits {
+    contents.extend(source[done..change.start])
+    contents.extend(change.text)
+    done = change.end
+  }
+
+  contents.extend(source[done..])
+  contents
+}
+
+// Every selector and at-rule's prelude, and then every comment, string and address.
+fn protected_parts(sheet: Stylesheet) -> List<List<u8>> {
+  var parts = List<List<u8>>(), done: Size = 0
+  for block in sheet.blocks {
+    start = sheet.pieces[block.prelude.first].start
+    parts.push(copy sheet.source[start..sheet.pieces[block.prelude.end].start])
+  }
+
+  for piece in sheet.pieces {
+    between = sheet.source[done..piece.start].trim()
+    if between.contains("/*") { parts.push(copy between) }
+    if piece.kind is :string | :address { parts.push(copy sheet.source[piece.start..piece.end]) }
+    done = piece.end
+  }
+
+  parts.push(copy sheet.source[done..])
+  parts
+}
