@@ -2,14 +2,28 @@
 import cli
 import io
 import system
+import ./cascade
 import ./palette { Palette }
+import ./plan
+import ./project { Project }
+import ./report
+import ./rewrite
+import ./stylesheet { Stylesheet }
 import ./token_file
 
 // Replaces hard-coded colors and sizes in stylesheets with design tokens.
 type Command =
-  | define(tokens: cli.File)  // print the CSS that defines the tokens
+  | apply(tokens: cli.File, stylesheets: Files, Apply)  // replace values in place, and report
+  | define(tokens: cli.File)                            // print the CSS that defines the tokens
+
+type Files = List<cli.File> where it.size > 0
+
+data Apply {
+  is_dry_run: Bool,  // only print the report
+}
 
 Command is cli.Cli
+Apply is cli.Cli { is_dry_run as "-n --dry-run" }
 
 // Each case holds the message for the user.
 type Failure = bad_input(Text) | not_written(Text)
@@ -23,6 +37,71 @@ fn read_palette(file: cli.File) -> Palette {
   token_file.parse(source) catch e { fail Failure.bad_input("{file.text()}: {e.message}") }
 }
 
+// Leaves out a file that was named already, even by another path.
+fn distinct_files(files: [cli.File]) -> List<cli.File> {
+  var seen = Set<(Int, Int)>(), kept = List<cli.File>()
+  for file in files {
+    found = io.stat(file.path()) catch e { fail Failure.bad_input("{e.unquoted()}") }
+    stat = found else fail Failure.bad_input("{file.text()}: no such file or folder")
+    if not seen.has((stat.device, stat.inode)) { kept.push(file) }
+    seen.add((stat.device, stat.inode))
+  }
+
+  kept
+}
+
+// Sass and Less have comments and arithmetic of their own, which an edit could spoil.
+fn read_stylesheet(file: cli.File) -> Stylesheet {
+  if not file.text().lower_ascii().ends_with(".css") {
+    fail Failure.bad_input("{file.text()}: only .css files are read")
+  }
+
+  stylesheet.parse(file.text(), read(file))
+}
+
+fn read_project(tokens: cli.File, files: [cli.File]) -> Project {
+  given = read_palette(tokens)
+  Project.of(files.map(file => read_stylesheet(file)), given) catch stylesheet.Refused(e) {
+    fail Failure.bad_input(e.message)
+  }
+}
+
+// Fails if someone has edited the file since it was read. A file that needs no change is only
+// synced, since an interrupted run may have rewritten it without doing so.
+fn save(file: cli.File, before: [u8], after: [u8]) {
+  path = file.path()
+  {
+    if after == before {
+      io.sync(path)
+      return io.sync_parent(path)
+    }
+
+    io.update(path, current => {
+      if current != before { fail io.error(path, :changed) }
+      copy after
+    })
+  } catch e {
+    fail Failure.not_written("{e.unquoted()}. Only the stylesheets named before it are done")
+  }
+}
+
+fn apply(tokens: cli.File, named: [cli.File], is_dry_run: Bool) {
+  files = distinct_files(named)
+  project = read_project(tokens, files)
+  pairs = cascade.known_pairs(project)
+  outcomes = plan.decide(project.palette, project.found.literals, pairs)
+  contents = rewrite.apply(project, outcomes)
+
+  // The plan protects contrast after each save, provided that they're made in this order.
+  if not is_dry_run {
+    for position, file in files {
+      save(file, project.sheets[position].source, contents[position])
+    }
+  }
+
+  print(report.describe(project, pairs, outcomes, is_dry_run))
+}
+
 fn print(text: Str) {
   io.with_stdout(add => add(text)) catch e {
     fail Failure.not_written("the output is incomplete: {e.text()}")
@@ -31,6 +110,7 @@ fn print(text: Str) {
 
 fn run(command: Command) {
   match command {
+    :apply(tokens, stylesheets, options) => apply(tokens, stylesheets, options.is_dry_run)
     :define(tokens) => print(read_palette(tokens).definitions())
   }
 }

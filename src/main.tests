@@ -1,5 +1,6 @@
 // These tests run the real main on a simulated machine.
-import server/scenarios { CommandResult, run_command, write_file }
+import server/scenarios { CommandResult, check_all_or_nothing, check_concurrent, read_file }
+import server/scenarios { read_file_bytes, run_command, write_file }
 import ./helpers { token_json }
 
 // Runs a test's commands on a machine that starts with a file of tokens.
@@ -24,5 +25,103 @@ test "a missing or wrong token file is refused" with scenarios {
     expect run_command("define x.json") == refusal("x.json: no such file or folder")
     write_file("x.json", token_json(["gap spacing -1px"]))
     expect run_command("define x.json") == refusal(`x.json: gap: "-1px" is negative`)
+  })
+}
+
+const page = """
+  body \{ color: #343434; background: #fff }
+  .hint \{ color: #767676; margin: 15px calc(2 * 16px) }
+  """
+
+fn page_report(verb: Str) -> Text {
+  """
+    {verb}:
+      a.css:1:15 #343434 -> var(--ink), 0.46 away
+      a.css:1:36 #fff -> var(--paper), exact
+      a.css:2:33 15px -> var(--gap), 1px away
+
+    Kept to protect contrast:
+      a.css:2:16 #767676: --muted would take its contrast with a.css:1:36 #fff from 4.54 to 4.47
+
+    Skipped:
+      a.css:2:47 16px: it's inside a function
+
+    {verb} 3 values. Kept for contrast: 1. No close token: 0. Skipped: 1.
+
+    """
+}
+
+test "apply rewrites in place and reports, and a second run changes nothing" with scenarios {
+  with_tool(() => {
+    write_file("a.css", page)
+    expect run_command("apply tokens.json a.css ./a.css")
+      == CommandResult { stdout: page_report("Replaced") }
+
+    expected = """
+      body \{ color: var(--ink); background: var(--paper) }
+      .hint \{ color: #767676; margin: var(--gap) calc(2 * 16px) }
+      """
+    expect read_file("a.css") == expected
+    expect run_command("apply tokens.json a.css").stdout.contains("Replaced 0 values")
+    expect read_file("a.css") == expected
+  })
+}
+
+test "a dry run gives the same report and changes nothing" with scenarios {
+  with_tool(() => {
+    write_file("a.css", page)
+    expect run_command("apply -n tokens.json a.css")
+      == CommandResult { stdout: page_report("Would replace") }
+    expect read_file("a.css") == page
+  })
+}
+
+test "a pair is protected across stylesheets, and a clash is reported" with scenarios {
+  with_tool(() => {
+    write_file("a.css", `p { color: #767676 } b { color: #333 }`)
+    write_file("b.css", `body { background: white; --ink: red }`)
+    output = run_command("apply tokens.json a.css b.css").stdout
+    expect output.contains("Tokens that weren't used:\n  b.css:1:27 --ink has another meaning here")
+    expect read_file("a.css") == `p { color: #767676 } b { color: #333 }`
+    expect read_file("b.css") == `body { background: var(--paper); --ink: red }`
+  })
+}
+
+test "bytes that aren't UTF-8 come through" with scenarios {
+  with_tool(() => {
+    latin: List<u8> = ['/', '*', 0xe9, '*', '/', '.', 0xe9]
+    write_file("a.css", concat([latin, `{color:#333}`]))
+    expect run_command("apply tokens.json a.css").exit_code == 0
+    expect read_file_bytes("a.css") == concat([latin, `{color:var(--ink)}`])
+  })
+}
+
+test "if one stylesheet is refused, none is changed" with scenarios {
+  with_tool(() => {
+    for name in ["a.css", "a.scss"] { write_file(name, page) }
+    write_file("cut.css", "a \{ color: red")
+    (name, message) = each(
+      ("cut.css", "cut.css:1:3: this bracket is never closed"),
+      ("a.scss", "a.scss: only .css files are read"),
+      ("gone.css", "gone.css: no such file or folder"),
+    )
+
+    expect run_command("apply tokens.json a.css {name}") == refusal(message)
+    expect read_file("a.css") == page
+  })
+}
+
+test "whatever fails, a stylesheet is the old one or the new one" with scenarios {
+  with_tool(() => {
+    write_file("a.css", page)
+    check_all_or_nothing("apply tokens.json a.css")
+  })
+}
+
+test "two runs at once don't undo each other's work" with scenarios {
+  with_tool(() => {
+    write_file("a.css", page)
+    write_file("other.json", token_json(["hint text #767676"]))
+    check_concurrent("apply tokens.json a.css", "apply other.json a.css", busy: ["changed"])
   })
 }

@@ -1,0 +1,72 @@
+// Tells the designer what was replaced, and what wasn't and why.
+import printf
+import ./color { Contrast }
+import ./length { Pixels }
+import ./literals { Literal, Span }
+import ./pair { Pair }
+import ./palette { Value }
+import ./plan { Harm, Outcome }
+import ./project { Project }
+import ./rewrite
+
+pub fn describe(project: Project, pairs: [Pair], outcomes: [Outcome], is_dry_run: Bool) -> Text {
+  var replaced = List<Text>(), held = List<Text>()
+  for position, literal in project.found.literals {
+    match outcomes[position] {
+      :replaced(token) => replaced.push(replacement_line(project, literal, token))
+      :held(harm) => held.push(held_line(project, literal, harm, pairs[harm.pair]))
+      :no_close_token => {}
+    }
+  }
+
+  skipped = project.found.skipped.map(each => "{quote(project, each.span)}: {each.obstacle.reason}")
+  clashes = project.clashes.map((_, span) => "{quote(project, span)} has another meaning here")
+  verb = if is_dry_run { "Would replace" } else { "Replaced" }
+  without_token = outcomes.count(outcome => outcome is :no_close_token)
+
+  section(verb, replaced)
+    + section("Kept to protect contrast", held)
+    + section("Skipped", skipped)
+    + section("Tokens that weren't used", clashes)
+    + "{verb} {replaced.size.with_noun("value", "values")}. Kept for contrast: {held.size}. "
+    + "No close token: {without_token}. Skipped: {skipped.size}.\n"
+}
+
+// The lines quote the stylesheets, which mustn't be able to control the terminal.
+fn section(title: Str, lines: [Text]) -> Text {
+  if lines.is_empty() { return "" }
+  "{title}:\n{lines.map(line => "  {printf.replace_control_chars(line)}\n").join("")}\n"
+}
+
+fn quote(project: Project, span: Span) -> Text {
+  "{project.place(span)} {project.text(span).words().list().join(" ")}"
+}
+
+fn replacement_line(project: Project, literal: Literal, position: Size) -> Text {
+  token = project.palette.tokens[position]
+  distance = show_distance(literal.value, token.value)
+  "{quote(project, literal.span)} -> {rewrite.reference(literal, token)}, {distance}"
+}
+
+fn held_line(project: Project, literal: Literal, harm: Harm, pair: Pair) -> Text {
+  is_text = pair.text.span == literal.span
+  other = if is_text { pair.backgrounds[pair.backgrounds.size - 1] } else { pair.text }
+  "{quote(project, literal.span)}: --{project.palette.tokens[harm.token].name} would take its "
+    + "contrast with {quote(project, other.span)} "
+    + "from {show_contrast(pair.contrast_before())} to {show_contrast(harm.contrast)}"
+}
+
+// Rounds down, so that a ratio that misses 4.5 never shows as 4.50.
+fn show_contrast(contrast: Contrast) -> Text {
+  "{contrast / 1_000_000}.{(contrast / 10_000 % 100).zero_pad(2)}"
+}
+
+fn show_distance(found: Value, other: Value) -> Text {
+  gap = found.gap(other) else panic("only values of one kind are compared")
+  if gap == 0 { return "exact" }
+
+  match found {
+    :color(_) => "{(F64(gap).sqrt() / 1000.0).to_fixed(2)} away"
+    :size(_) => "{length.show(Pixels.units(gap))} away"
+  }
+}
