@@ -125,3 +125,26 @@ test "two runs at once don't undo each other's work" with scenarios {
     check_concurrent("apply tokens.json a.css", "apply other.json a.css", busy: ["changed"])
   })
 }
+
+test "values with no close token are grouped into suggestions" with scenarios {
+  with_tool(() => {
+    write_file(
+      "a.css",
+      `a { color: #9a9a9a; border-radius: 2.5px } b, i { color: #999 } p { color: #999 }`,
+    )
+    expected = """
+      Missing from the palette:
+        \{"name": "text-999999", "purpose": "text", "value": "#999999"}
+          is close to 3 uses. The nearest token is --muted, 13.19 away.
+          #999999 at a.css:1:58, a.css:1:76
+          #9a9a9a at a.css:1:12
+        \{"name": "radius-2_5px", "purpose": "radius", "value": "2.5px"}
+          is close to 1 use. There's no token of this kind.
+          2.5px at a.css:1:36
+
+      Replaced 0 values. Kept for contrast: 0. No close token: 4. Skipped: 0.
+
+      """
+    expect run_command("apply tokens.json a.css") == CommandResult { stdout: expected }
+  })
+}

@@ -31,6 +31,13 @@ pub data Limits { color_distance: ColorDistance, size_distance: SizeDistance, co
 // `rem` is none unless the designer gave the root font size.
 pub data Palette { tokens: List<Token>, limits: Limits, rem: Length? }
 
+pub fn Value.css(self) -> Text {
+  match self {
+    :color(shade) => shade.hex()
+    :size(size) => length.show(size)
+  }
+}
+
 // Orders values by how far they are from this one, or returns none if they can't be compared. An
 // opaque color is never comparable with a translucent one.
 pub fn Value.gap(self, other: Value) -> Int? {

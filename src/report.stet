@@ -1,6 +1,7 @@
 // Tells the designer what was replaced, and what wasn't and why.
 import printf
 import ./color { Contrast }
+import ./gaps { Gap, Stray }
 import ./length { Pixels }
 import ./literals { Literal, Span }
 import ./pair { Pair }
@@ -21,6 +22,7 @@ pub fn describe(project: Project, pairs: [Pair], outcomes: [Outcome], is_dry_run
 
   skipped = project.found.skipped.map(each => "{quote(project, each.span)}: {each.obstacle.reason}")
   clashes = project.clashes.map((_, span) => "{quote(project, span)} has another meaning here")
+  missing = gaps.find(project.found.literals, outcomes, project.palette.limits)
   verb = if is_dry_run { "Would replace" } else { "Replaced" }
   without_token = outcomes.count(outcome => outcome is :no_close_token)
 
@@ -28,6 +30,7 @@ pub fn describe(project: Project, pairs: [Pair], outcomes: [Outcome], is_dry_run
     + section("Kept to protect contrast", held)
     + section("Skipped", skipped)
     + section("Tokens that weren't used", clashes)
+    + section("Missing from the palette", missing.flat_map(gap => gap_lines(project, gap)))
     + "{verb} {replaced.size.with_noun("value", "values")}. Kept for contrast: {held.size}. "
     + "No close token: {without_token}. Skipped: {skipped.size}.\n"
 }
@@ -54,6 +57,32 @@ fn held_line(project: Project, literal: Literal, harm: Harm, pair: Pair) -> Text
   "{quote(project, literal.span)}: --{project.palette.tokens[harm.token].name} would take its "
     + "contrast with {quote(project, other.span)} "
     + "from {show_contrast(pair.contrast_before())} to {show_contrast(harm.contrast)}"
+}
+
+// Begins with a token that's ready to paste into the token file.
+fn gap_lines(project: Project, gap: Gap) -> List<Text> {
+  Stray { purpose, value, .. } = gap.suggestion()
+  css = value.css()
+  name = "{purpose.name}-{css.trim_prefix("#").replace(".", "_")}"
+  heading: List<Text> = [
+    "\{\"name\": \"{name}\", \"purpose\": \"{purpose.name}\", \"value\": \"{css}\"}",
+    "  is close to {gap.use_count().with_noun("use", "uses")}. {nearest_token(project, gap.suggestion())}",
+  ]
+
+  heading + gap.strays.map(stray => {
+    places = stray.uses.map(literal => project.place(project.found.literals[literal].span))
+    "  {stray.value.css()} at {places.join(", ")}"
+  })
+}
+
+fn nearest_token(project: Project, stray: Stray) -> Text {
+  comparable = project.palette.tokens.filter(token => {
+    token.purpose == stray.purpose and stray.value.gap(token.value) is not none
+  })
+
+  nearest = comparable.min_by(token => stray.value.gap(token.value) else panic("it's comparable"))
+    else return "There's no token of this kind."
+  "The nearest token is --{nearest.name}, {show_distance(stray.value, nearest.value)}."
 }
 
 // Rounds down, so that a ratio that misses 4.5 never shows as 4.50.
