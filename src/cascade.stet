@@ -1,11 +1,11 @@
 // Finds the known pairs. Each selector stands for an element, which gets its text color and its
 // background from the rules that are known to apply to it or to its ancestors.
-import ./coats { Coats, Surface }
+import ./coats { Coat, Coats, Surface }
 import ./color { Contrast }
 import ./matching { Index, State }
 import ./pair { Pair }
 import ./project { Project }
-import ./selectors { Selector, Specificity, Step }
+import ./selectors { Selector, Step }
 
 // Each further one multiplies the combinations.
 const most_translucent_layers = 3
@@ -16,8 +16,8 @@ data Entry { coat: Size, selector: Selector }
 // Something that isn't always so: a state such as :hover, or an at-rule such as @media print.
 type Circumstance = state(State) | condition(Text)
 
-// A coat that applies to the element or ancestor at `level`, in some circumstances.
-data Match { coat: Size, specificity: Specificity?, level: Size, needs: List<Circumstance> }
+// An entry that applies to the element or ancestor at `level`, in some circumstances.
+data Match { entry: Size, surface: Surface, level: Size, needs: List<Circumstance> }
 
 // The paints that may show on one surface of one element.
 data Shown { level: Size, surface: Surface, paints: List<Size>, is_see_through: Bool }
@@ -37,6 +37,11 @@ type Search {
   index: Index = Index {},
   seen: Set<(Size, List<Size>)> = Set(),
   pairs: List<Pair> = [],
+
+  // Every element meets the page's own rules, of which each stylesheet may have one. These keep
+  // that work from being done again: the winners among some rivals, and the colors already paired.
+  contests: Map<List<Size>, List<Size>> = Map(),
+  combined: Set<(List<Size>, List<List<Size>>, Source)> = Set(),
 }
 
 // Leaves out the pairs in which nothing can be replaced.
@@ -88,10 +93,7 @@ fn Search.pair_on_element(edit self, lineage: [Step], conditions: [Text]) {
     stacks = @stacks(shown.filter(each => each.surface is not :text), most_translucent_layers)
     for texts in shown.filter(each => each.surface is :text) {
       source: Source = if texts.level == lineage.size - 1 { :own_text } else { :inherited_text }
-      for text in texts.paints {
-        for stack in stacks { @add(text, stack, source) }
-      }
-
+      @add_all(texts.paints, stacks, source)
       if not texts.is_see_through { break }
     }
   }
@@ -107,39 +109,50 @@ fn Search.matches(self, lineage: [Step], conditions: [Text]) -> List<Match> {
       unmet = @coats.all[coat].scope.conditions.filter(each => not conditions.has(each))
       needs = states.map(each => Circumstance.state(each))
         + unmet.map(each => Circumstance.condition(each))
-      found.push(Match { coat, specificity: selector.specificity, level, needs })
+      found.push(Match { entry: id, surface: @coats.all[coat].surface, level, needs })
     }
   }
 
-  found.sorted_by(each => (-each.level, Int(@coats.all[each.coat].surface)))
+  found.sorted_by(each => (-each.level, Int(each.surface)))
 }
 
-fn Search.resolve(self, matches: [Match], circumstances: [Circumstance]) -> List<Shown> {
+fn Search.resolve(edit self, matches: [Match], circumstances: [Circumstance]) -> List<Shown> {
   active = matches.filter(each => each.needs.all(need => circumstances.has(need)))
-  active.chunks_by(each => (each.level, @coats.all[each.coat].surface)).map(rivals => {
-    winners = @winners(rivals)
+  active.chunks_by(each => (each.level, each.surface)).map(rivals => {
+    winners = @winners(rivals.map(each => each.entry))
     Shown {
       level: rivals[0].level,
-      surface: @coats.all[rivals[0].coat].surface,
-      paints: winners.flat_map(each => copy @coats.all[each.coat].paints),
-      is_see_through: winners.any(each => @coats.all[each.coat].is_see_through),
+      surface: rivals[0].surface,
+      paints: winners.flat_map(entry => copy @coat_of(entry).paints),
+      is_see_through: winners.any(entry => @coat_of(entry).is_see_through),
     }
   })
 }
 
-fn Search.winners(self, rivals: [Match]) -> List<Match> {
-  var winners = List<Match>()
+fn Search.coat_of(self, entry: Size) -> read Coat { @coats.all[@entries[entry].coat] }
+
+// The entries that no rival beats.
+fn Search.winners(edit self, take rivals: List<Size>) -> List<Size> {
+  if rivals.size == 1 { return rivals }
+  if @contests.get(rivals) is some(known) { return known }
+
+  var winners = List<Size>()
   for rival in rivals {
     if winners.any(winner => @beats(winner, rival)) { continue }
     winners.retain(winner => not @beats(rival, winner))
     winners.push(rival)
   }
 
+  @contests[rivals] = winners
   winners
 }
 
-fn Search.beats(self, one: Match, other: Match) -> Bool {
-  @coats.all[one.coat].beats(one.specificity, @coats.all[other.coat], other.specificity)
+fn Search.beats(self, one: Size, other: Size) -> Bool {
+  @coat_of(one).beats(
+    @entries[one].selector.specificity,
+    @coat_of(other),
+    @entries[other].selector.specificity,
+  )
 }
 
 // Each way in which these backgrounds can show, as its paints from the bottom up.
@@ -160,6 +173,17 @@ fn Search.stacks(self, backgrounds: [Shown], translucent_left: Int) -> List<List
   }
 
   stacks
+}
+
+fn Search.add_all(edit self, texts: List<Size>, stacks: List<List<Size>>, source: Source) {
+  if texts.size > 1 and stacks.size > 1 {
+    if @combined.has((texts, stacks, source)) { return }
+    @combined.add((texts, stacks, source))
+  }
+
+  for text in texts {
+    for stack in stacks { @add(text, stack, source) }
+  }
 }
 
 fn Search.add(edit self, text: Size, stack: [Size], source: Source) {

@@ -31,8 +31,8 @@ pub fn describe(project: Project, pairs: [Pair], outcomes: [Outcome], is_dry_run
     + section("Skipped", skipped)
     + section("Tokens that weren't used", clashes)
     + section("Missing from the palette", missing.flat_map(gap => gap_lines(project, gap)))
-    + "{verb} {replaced.size.with_noun("value", "values")}. Kept for contrast: {held.size}. "
-    + "No close token: {without_token}. Skipped: {skipped.size}.\n"
+    + "{verb} {replaced.size.with_noun("value", "values")}. Kept for contrast: {held.size.with_commas()}. "
+    + "No close token: {without_token.with_commas()}. Skipped: {skipped.size.with_commas()}.\n"
 }
 
 // The lines quote the stylesheets, which mustn't be able to control the terminal.

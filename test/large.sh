@@ -1,0 +1,38 @@
+#!/bin/sh
+# Runs the built program on 100,000 rules in one stylesheet, and on 100 stylesheets that each style
+# the page.
+set -eu
+
+cat > tokens.json <<'JSON'
+{"tokens": [
+  {"name": "ink", "purpose": "text", "value": "#333"},
+  {"name": "muted", "purpose": "text", "value": "#777"},
+  {"name": "paper", "purpose": "background", "value": "#fff"},
+  {"name": "gap", "purpose": "spacing", "value": "16px"}
+]}
+JSON
+
+# Writes $1 groups of four rules, with $2, $3 and $4 as the values that have a safe token.
+stylesheet() {
+  awk -v groups="$1" -v ink="$2" -v paper="$3" -v gap="$4" -v name="$5" 'BEGIN {
+    printf "body { color: %s; background: %s }\n", ink, paper
+    for (i = 0; i < groups; i++) {
+      printf ".%s%d { margin: %s 40px } /* #343434 */\n", name, i, gap
+      printf ".%s%d a { color: %s; background: url(a#fff) }\n", name, i, ink
+      printf ".%s%d a:hover { color: #767676 }\n", name, i
+      printf "@media print { .%s%d { padding: 0 } }\n", name, i
+    }
+  }'
+}
+
+stylesheet 25000 '#343434' white 15px a > one.css
+stylesheet 25000 'var(--ink)' 'var(--paper)' 'var(--gap)' a > expected
+"$PROGRAM" apply tokens.json one.css > out
+cmp expected one.css
+grep -qF 'Replaced 50,002 values. Kept for contrast: 25,000. No close token: 25,000.' out
+
+for n in $(seq 100); do stylesheet 25 '#343434' white 15px "a$n-" > "part$n.css"; done
+"$PROGRAM" apply tokens.json part*.css > out
+for n in $(seq 100); do
+  stylesheet 25 'var(--ink)' 'var(--paper)' 'var(--gap)' "a$n-" | cmp - "part$n.css"
+done
