@@ -86,6 +86,9 @@ fn save(file: cli.File, before: [u8], after: [u8]) {
 }
 
 fn apply(tokens: cli.File, named: [cli.File], is_dry_run: Bool) {
+  claim if is_dry_run { save never called }
+  claim never uses files except [files.read, save]
+
   files = distinct_files(named)
   project = read_project(tokens, files)
   pairs = cascade.known_pairs(project)

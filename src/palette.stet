@@ -48,7 +48,32 @@ pub fn Value.gap(self, other: Value) -> Int? {
   }
 }
 
+// The allowed distance, as README.md gives it.
+pub spec fn is_within(limits: Limits, found: Value, replacement: Value) -> Bool {
+  match (found, replacement) {
+    (:color(x), :color(y)) => {
+      (x.rgba.alpha() == 255) == (y.rgba.alpha() == 255)
+        and squared(x.lightness - y.lightness)
+            + squared(x.a - y.a)
+            + squared(x.b - y.b)
+            + squared(x.opacity - y.opacity)
+          <= squared(limits.color_distance.units)
+    }
+    (:size(x), :size(y)) => match limits.size_distance {
+      :pixels(most) => x.units - most.units <= y.units <= x.units + most.units
+      :percent(most) => {
+        x.units * (10_000 - most.units) <= y.units * 10_000 <= x.units * (10_000 + most.units)
+      }
+    }
+    else => false
+  }
+}
+
+spec fn squared(n: Int) -> Int { n * n }
+
 pub fn Limits.allow(self, found: Value, replacement: Value) -> Bool {
+  claim result == is_within(self, found, replacement)
+
   gap = found.gap(replacement) else return false
   match (found, @size_distance) {
     (:color(_), _) => gap <= @color_distance.units * @color_distance.units
@@ -57,16 +82,23 @@ pub fn Limits.allow(self, found: Value, replacement: Value) -> Bool {
   }
 }
 
-pub fn Palette.suits(self, token: Token, purpose: Purpose, found: Value) -> Bool {
-  token.purpose == purpose and @limits.allow(found, token.value)
+pub spec fn Palette.suits(self, token: Int, purpose: Purpose, found: Value) -> Bool {
+  0 <= token < @tokens.size
+    and @tokens[token].purpose == purpose
+    and is_within(@limits, found, @tokens[token].value)
 }
 
 // The positions of the tokens that may replace `found`, nearest first. Of two that are equally
 // near, the one that the designer listed first comes first.
 pub fn Palette.candidates(self, purpose: Purpose, found: Value) -> List<Size> {
+  claim every token in result { @suits(token, purpose, found) }
+  claim every token in 0..@tokens.size {
+    if @suits(token, purpose, found) { result.has(token) }
+  }
+
   var positions = List<Size>()
   for position, token in @tokens {
-    if @suits(token, purpose, found) { positions.push(position) }
+    if token.purpose == purpose and @limits.allow(found, token.value) { positions.push(position) }
   }
 
   positions.sorted_by(position => found.gap(@tokens[position].value) else panic("it's allowed"))

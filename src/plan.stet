@@ -14,6 +14,13 @@ pub type Outcome =
 
 // Returns an outcome for each literal.
 pub fn decide(palette: Palette, literals: [Literal], pairs: [Pair]) -> List<Outcome> {
+  claim result.size == literals.size
+
+  // A token is used only for its purpose, and only within the allowed distance.
+  claim every at, literal in literals {
+    if result[at] is :replaced(token) { palette.suits(token, literal.purpose, literal.value) }
+  }
+
   candidates = literals.map(literal => palette.candidates(literal.purpose, literal.value))
   pairs_of = index_pairs(literals.size, pairs)
   var outcomes: List<Outcome> = List.filled(literals.size, Outcome.no_close_token)

@@ -37,16 +37,36 @@ fn edit_for(source: [u8], literal: Literal, token: Token) -> Edit {
 
 // Reads the result back, so that a mistake in finding the values stops the run before any save.
 fn edited(sheet: Stylesheet, edits: [Edit]) -> List<u8> {
+  claim result == splice(sheet.source, edits)
+  claim protected_parts(stylesheet.parse(sheet.name, result)) == protected_parts(sheet)
+
   contents = splice(sheet.source, edits)
   after = stylesheet.parse(sheet.name, contents) catch _ { panic("an edit broke the stylesheet") }
   if protected_parts(after) != protected_parts(sheet) { panic("an edit strayed from its value") }
   contents
 }
 
-// The edits are in order, and don't overlap.
+fn end_of(edits: [Edit]) -> Size { edits.last()?.end else 0 }
+
+// The text as far as the last edit: each edit's text, after the source's own bytes since the one
+// before.
+spec fn through_edits(source: [u8], edits: [Edit]) -> [u8] {
+  last = edits.last() else return []
+  earlier = edits[..edits.size - 1]
+  through_edits(source, earlier) + (source.slice(end_of(earlier), last.start) else []) + last.text
+}
+
 fn splice(source: [u8], edits: [Edit]) -> List<u8> {
+  require every at, change in edits {
+    end_of(edits[..at]) <= change.start <= change.end <= source.size
+  }
+
+  claim result == through_edits(source, edits) + source[end_of(edits)..]
+
   var contents = List<u8>(), done: Size = 0
-  for change in edits {
+  for at, change in edits {
+    invariant done == end_of(edits[..at]) and contents == through_edits(source, edits[..at])
+
     contents.extend(source[done..change.start])
     contents.extend(change.text)
     done = change.end
