@@ -28,20 +28,72 @@ pub fn Pair.contrast_after(self, replacements: [Value?], last_saved: Int) -> Con
   color.contrast_on_layers(@text.shown(replacements, last_saved), layers)
 }
 
-// The stylesheets are saved one at a time and in order, and a run may stop after any of them. So a
-// pair that spans several is only as good as it is at the worst of those points.
+// The stylesheets are saved one at a time and in order, and a run may stop after any of them. So
+// the pair has to hold after each one that has any of its colors.
+pub fn Pair.is_safe(self, replacements: [Value?], threshold: Contrast) -> Bool {
+  @holds(replacements, threshold, @text.span.sheet)
+    and @backgrounds.all(paint => @holds(replacements, threshold, paint.span.sheet))
+}
+
+// A pair that's below the threshold to begin with may not get worse.
+fn Pair.holds(self, replacements: [Value?], threshold: Contrast, last_saved: Int) -> Bool {
+  after = @contrast_after(replacements, last_saved)
+  after >= threshold or after >= @contrast_before()
+}
+
+// The contrast at the worst of those points.
 pub fn Pair.lowest_contrast(self, replacements: [Value?]) -> Contrast {
   var lowest = @contrast_after(replacements, @text.span.sheet)
   for paint in @backgrounds {
-    if paint.span.sheet == @text.span.sheet { continue }
     lowest = min(lowest, @contrast_after(replacements, paint.span.sheet))
   }
 
   lowest
 }
 
-// A pair that's below the threshold to begin with may not get worse.
-pub fn Pair.is_safe(self, replacements: [Value?], threshold: Contrast) -> Bool {
-  lowest = @lowest_contrast(replacements)
-  lowest >= threshold or lowest >= @contrast_before()
+pub spec fn Pair.has(self, literal: Int) -> Bool {
+  (@text.literal is some(own) and own == literal)
+    or any paint in @backgrounds { paint.literal is some(other) and other == literal }
+}
+
+pub proof fn untouched_pair_is_safe(pair: Pair, replacements: [Value?], threshold: Contrast) {
+  require every replacement in replacements { replacement is none }
+  claim pair.is_safe(replacements, threshold)
+}
+
+pub proof fn only_its_literals_matter(
+  pair: Pair,
+  before: [Value?],
+  after: [Value?],
+  threshold: Contrast,
+) {
+  require before.size == after.size
+  require every literal in 0..before.size {
+    if pair.has(literal) { before[literal] == after[literal] }
+  }
+
+  claim pair.is_safe(after, threshold) == pair.is_safe(before, threshold)
+}
+
+// What is_safe means: however many stylesheets have been saved, including all of them, the pair is
+// at or above the threshold, or else no worse than it was.
+pub proof fn holds_after_every_save(
+  pair: Pair,
+  replacements: [Value?],
+  threshold: Contrast,
+  last_saved: Int,
+) {
+  require pair.is_safe(replacements, threshold)
+  claim pair.contrast_after(replacements, last_saved) >= min(threshold, pair.contrast_before())
+  decreases max(last_saved + 1, 0)
+
+  // Saving a stylesheet that has none of the pair's colors changes nothing.
+  spec layers = pair.backgrounds.map(paint => paint.shown(replacements, last_saved))
+  if last_saved < 0 {
+    prove layers == pair.backgrounds.map(paint => paint.rgba)
+  } else if pair.text.span.sheet != last_saved
+      and every paint in pair.backgrounds { paint.span.sheet != last_saved } {
+    holds_after_every_save(pair, replacements, threshold, last_saved - 1)
+    prove layers == pair.backgrounds.map(paint => paint.shown(replacements, last_saved - 1))
+  }
 }

@@ -88,12 +88,20 @@ pub spec fn Palette.suits(self, token: Int, purpose: Purpose, found: Value) -> B
     and is_within(@limits, found, @tokens[token].value)
 }
 
+pub spec fn Palette.gap_to(self, token: Int, found: Value) -> Int {
+  if 0 <= token < @tokens.size { found.gap(@tokens[token].value) else 0 } else { 0 }
+}
+
 // The positions of the tokens that may replace `found`, nearest first. Of two that are equally
 // near, the one that the designer listed first comes first.
 pub fn Palette.candidates(self, purpose: Purpose, found: Value) -> List<Size> {
   claim every token in result { @suits(token, purpose, found) }
   claim every token in 0..@tokens.size {
     if @suits(token, purpose, found) { result.has(token) }
+  }
+
+  claim every i in 0..result.size {
+    every j in i..result.size { @gap_to(result[i], found) <= @gap_to(result[j], found) }
   }
 
   var positions = List<Size>()

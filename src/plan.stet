@@ -1,7 +1,7 @@
 // Chooses a token for each literal: the nearest that suits it and harms no pair.
 import ./color { Contrast }
 import ./literals { Literal }
-import ./pair { Pair }
+import ./pair { Pair, only_its_literals_matter, untouched_pair_is_safe }
 import ./palette { Palette, Value }
 
 // Using the token at position `token` would take the pair at position `pair` down to `contrast`.
@@ -21,46 +21,114 @@ pub fn decide(palette: Palette, literals: [Literal], pairs: [Pair]) -> List<Outc
     if result[at] is :replaced(token) { palette.suits(token, literal.purpose, literal.value) }
   }
 
+  // No pair is harmed.
+  claim all_safe(pairs, replacements_of(palette, result), palette.limits.contrast)
+
+  // Each literal gets the nearest token that's safe, given what all the others got.
+  claim every at, literal in literals {
+    is_best(palette, pairs, replacements_of(palette, result), at, literal, result[at])
+  }
+
   candidates = literals.map(literal => palette.candidates(literal.purpose, literal.value))
   pairs_of = index_pairs(literals.size, pairs)
   var outcomes: List<Outcome> = List.filled(literals.size, Outcome.no_close_token)
   var replacements = List<Value?>.filled(literals.size, none)
+  prove every pair in pairs { pair.is_safe(replacements, palette.limits.contrast) } by {
+    untouched_pair_is_safe(pair, replacements, palette.limits.contrast)
+  }
 
   // One replacement can make room for another, as when a background gets lighter and its text can
-  // follow. A literal only ever moves to a nearer token, so this ends.
+  // follow. A literal's token stays safe, so it only ever moves to a nearer one, and this ends.
   loop {
+    invariant outcomes.size == literals.size
+      and is_sound(palette, candidates, pairs, outcomes, replacements)
+
     var has_moved = false
-    for literal in 0..literals.size {
-      for rank, token in candidates[literal] {
-        if outcomes[literal] == :replaced(token) { break }
-
-        previous = replace(edit replacements[literal], palette.tokens[token].value)
-        harmed = first_harmed(
-          pairs,
-          pairs_of[literal],
-          replacements,
-          palette.limits.contrast,
-        ) else {
-          outcomes[literal] = :replaced(token)
-          has_moved = true
-          break
-        }
-
-        if rank == 0 and outcomes[literal] is not :replaced(_) {
-          contrast = pairs[harmed].lowest_contrast(replacements)
-          outcomes[literal] = :held(Harm { token, pair: harmed, contrast })
-        }
-
-        replacements[literal] = previous
+    for at in 0..literals.size {
+      invariant outcomes.size == literals.size
+        and is_sound(palette, candidates, pairs, outcomes, replacements)
+      invariant has_moved or every done in 0..at {
+        is_best(palette, pairs, replacements, done, literals[done], outcomes[done])
       }
+
+      outcome = choose(palette, candidates[at], pairs, pairs_of[at], at, edit replacements)
+      if outcome is :replaced(_) and outcome != outcomes[at] { has_moved = true }
+      outcomes[at] = outcome
     }
 
     if not has_moved { return outcomes }
   }
 }
 
+// Gives the literal at `at` the first of its candidates that harms none of its pairs, if any.
+fn choose(
+  palette: Palette,
+  candidates: [Size],
+  pairs: [Pair],
+  own_pairs: [Size],
+  at: Size,
+  edit replacements: List<Value?>,
+) -> Outcome {
+  spec threshold = palette.limits.contrast
+  proved require at < replacements.size and all_safe(pairs, replacements, threshold)
+  proved require every position, pair in pairs {
+    if pair.has(at) { own_pairs.has(position) }
+  }
+
+  proved require every token in candidates { token < palette.tokens.size }
+  claim all_safe(pairs, replacements, threshold)
+  claim (result is :no_close_token) == candidates.is_empty()
+  claim if result is :replaced(token) {
+    replacements == (old replacements).with_item_at(at, palette.tokens[token].value)
+      and any rank in 0..candidates.size {
+        candidates[rank] == token and every earlier in candidates[..rank] {
+          is_harmful(palette, pairs, old replacements, at, earlier)
+        }
+      }
+  } else {
+    replacements == old replacements
+      and every token in candidates { is_harmful(palette, pairs, old replacements, at, token) }
+  }
+
+  var outcome = Outcome.no_close_token
+  for rank, token in candidates {
+    invariant replacements == old replacements
+    invariant outcome is not :replaced(_) and (outcome is :no_close_token) == (rank == 0)
+    invariant every earlier in candidates[..rank] {
+      is_harmful(palette, pairs, old replacements, at, earlier)
+    }
+
+    previous = replace(edit replacements[at], palette.tokens[token].value)
+    prove replacements == (old replacements).with_item_at(at, palette.tokens[token].value)
+    prove every pair in pairs { pair.has(at) or pair.is_safe(replacements, threshold) } by {
+      if not pair.has(at) {
+        only_its_literals_matter(pair, old replacements, replacements, threshold)
+      }
+    }
+
+    harmed = own_pairs.first_where(
+      position => not pairs[position].is_safe(replacements, palette.limits.contrast)
+    ) else return :replaced(token)
+    if rank == 0 {
+      outcome =
+        :held(Harm { token, pair: harmed, contrast: pairs[harmed].lowest_contrast(replacements) })
+    }
+
+    replacements[at] = previous
+  }
+
+  outcome
+}
+
 // For each literal, the positions of the pairs that it's in.
 fn index_pairs(literal_count: Size, pairs: [Pair]) -> List<List<Size>> {
+  claim result.size == literal_count
+  claim every literal in 0..literal_count {
+    every position, pair in pairs {
+      if pair.has(literal) { result[literal].has(position) }
+    }
+  }
+
   var pairs_of = List.filled(literal_count, List<Size>())
   for position, pair in pairs {
     if pair.text.literal is some(literal) { pairs_of[literal].push(position) }
@@ -72,15 +140,72 @@ fn index_pairs(literal_count: Size, pairs: [Pair]) -> List<List<Size>> {
   pairs_of
 }
 
-fn first_harmed(
-  pairs: [Pair],
-  positions: [Size],
-  replacements: [Value?],
-  threshold: Contrast,
-) -> Size? {
-  for position in positions {
-    if not pairs[position].is_safe(replacements, threshold) { return position }
-  }
+spec fn replacements_of(palette: Palette, outcomes: [Outcome]) -> [Value?] {
+  outcomes.map(outcome => replacement_of(palette, outcome))
+}
 
-  none
+spec fn replacement_of(palette: Palette, outcome: Outcome) -> Value? {
+  if outcome is :replaced(token) and token < palette.tokens.size {
+    palette.tokens[token].value
+  } else {
+    none
+  }
+}
+
+spec fn all_safe(pairs: [Pair], replacements: [Value?], threshold: Contrast) -> Bool {
+  every pair in pairs { pair.is_safe(replacements, threshold) }
+}
+
+// Whether some pair would be harmed if the literal at `at` had this token.
+spec fn is_harmful(
+  palette: Palette,
+  pairs: [Pair],
+  replacements: [Value?],
+  at: Int,
+  token: Int,
+) -> Bool {
+  0 <= at < replacements.size
+    and 0 <= token < palette.tokens.size
+    and not all_safe(
+      pairs,
+      replacements.with_item_at(at, palette.tokens[token].value),
+      palette.limits.contrast,
+    )
+}
+
+// Every suitable token that's nearer than the outcome is harmful, and a literal is only said to
+// have no close token if that's so.
+spec fn is_best(
+  palette: Palette,
+  pairs: [Pair],
+  replacements: [Value?],
+  at: Int,
+  literal: Literal,
+  outcome: Outcome,
+) -> Bool {
+  (outcome is :no_close_token) == (every token in 0..palette.tokens.size {
+    not palette.suits(token, literal.purpose, literal.value)
+  })
+    and every token in 0..palette.tokens.size {
+      if palette.suits(token, literal.purpose, literal.value) {
+        (outcome is :replaced(chosen)
+            and palette.gap_to(chosen, literal.value) <= palette.gap_to(token, literal.value))
+          or is_harmful(palette, pairs, replacements, at, token)
+      }
+    }
+}
+
+spec fn is_sound(
+  palette: Palette,
+  candidates: [List<Size>],
+  pairs: [Pair],
+  outcomes: [Outcome],
+  replacements: [Value?],
+) -> Bool {
+  replacements.size == outcomes.size == candidates.size
+    and all_safe(pairs, replacements, palette.limits.contrast)
+    and every at, outcome in outcomes {
+      replacements[at] == replacement_of(palette, outcome)
+        and if outcome is :replaced(token) { candidates[at].has(token) }
+    }
 }
