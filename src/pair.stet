@@ -88,12 +88,9 @@ pub proof fn holds_after_every_save(
   decreases max(last_saved + 1, 0)
 
   // Saving a stylesheet that has none of the pair's colors changes nothing.
-  spec layers = pair.backgrounds.map(paint => paint.shown(replacements, last_saved))
-  if last_saved < 0 {
-    prove layers == pair.backgrounds.map(paint => paint.rgba)
-  } else if pair.text.span.sheet != last_saved
+  if last_saved >= 0
+      and pair.text.span.sheet != last_saved
       and every paint in pair.backgrounds { paint.span.sheet != last_saved } {
     holds_after_every_save(pair, replacements, threshold, last_saved - 1)
-    prove layers == pair.backgrounds.map(paint => paint.shown(replacements, last_saved - 1))
   }
 }

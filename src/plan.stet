@@ -92,14 +92,7 @@ fn choose(
 
   var outcome = Outcome.no_close_token
   for rank, token in candidates {
-    invariant replacements == old replacements
-    invariant outcome is not :replaced(_) and (outcome is :no_close_token) == (rank == 0)
-    invariant every earlier in candidates[..rank] {
-      is_harmful(palette, pairs, old replacements, at, earlier)
-    }
-
     previous = replace(edit replacements[at], palette.tokens[token].value)
-    prove replacements == (old replacements).with_item_at(at, palette.tokens[token].value)
     prove every pair in pairs { pair.has(at) or pair.is_safe(replacements, threshold) } by {
       if not pair.has(at) {
         only_its_literals_matter(pair, old replacements, replacements, threshold)
@@ -195,6 +188,7 @@ spec fn is_best(
     }
 }
 
+// What stays true while the literals move: the replacements match the outcomes, and harm no pair.
 spec fn is_sound(
   palette: Palette,
   candidates: [List<Size>],
