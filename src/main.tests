@@ -148,3 +148,17 @@ test "values with no close token are grouped into suggestions" with scenarios {
     expect run_command("apply tokens.json a.css") == CommandResult { stdout: expected }
   })
 }
+
+test "a save that fails stops the run, and leaves the later stylesheets alone" with scenarios {
+  with_tool(() => {
+    for name in ["a.css", "b.css", "c.css"] { write_file(name, `a { color: #333 }`) }
+    write_file("b.css", `a { color: #333 }`.repeat(100))
+    scenarios.main_host().edit_disk(disk => disk.free_bytes = 100)
+
+    result = run_command("apply tokens.json a.css b.css c.css")
+    expect result.exit_code == 3 and result.stderr.starts_with("retoken: b.css: ")
+    expect read_file("a.css") == `a { color: var(--ink) }`
+    expect read_file("b.css") == `a { color: #333 }`.repeat(100)
+    expect read_file("c.css") == `a { color: #333 }`
+  })
+}

@@ -22,6 +22,18 @@ echo '{"tokens": [{"name": "ink", "purpose": "text", "value": "#333"}]}' > token
 expect_exit 0 "$PROGRAM" define tokens.json
 expect_text out '--ink: #333;'
 
+# A stylesheet that's named by a link is rewritten where it is, and keeps its mode.
+mkdir styles
+echo 'a { color: #343434 }' > styles/a.css
+chmod 640 styles/a.css
+ln -s styles/a.css link.css
+expect_exit 0 "$PROGRAM" apply tokens.json link.css styles/a.css
+expect_text out 'Replaced 1 value.'
+expect_text styles/a.css 'a { color: var(--ink) }'
+test -L link.css
+test "$(ls -A styles)" = a.css
+test "$(ls -l styles/a.css | cut -c1-10)" = -rw-r-----
+
 expect_exit 2 "$PROGRAM" define missing.json
 expect_text err 'no such file or folder'
 
