@@ -25,3 +25,7 @@
 - A pair that's pieced together from several rules is taken never to show if its contrast is under 1.5, or under 3 when the text color is inherited, provided that it's also under the threshold. A pair that's written in one rule always counts.
 - A translucent background is blended with the known backgrounds beneath it, or else with white. Text on more than three translucent backgrounds isn't a known pair.
 - A gradient counts by its stops. A picture, or a color that can't be worked out, is looked through to the color behind it.
+- Stylesheets are saved one at a time, in the order they're named, and a pair that spans two has to hold in between. So a second run can sometimes replace a value that the first one kept.
+- A file that's named twice is handled once. One that someone edits during the run isn't overwritten, and the run stops there.
+- A negative margin becomes `calc(-1 * var(--name))`. In minified CSS, a space is added before a replacement that would run into what's before it.
+- A suggestion is the most used value of its group, and is within the allowed distance of all the others.
