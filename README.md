@@ -63,10 +63,10 @@ Classes that meet only in the markup, such as `.card` and `.card-title`, aren't 
 ## How sure it is
 **Proved,** for the values and pairs that were found:
 - A value only gets a token that has its purpose and is within the allowed distance. It gets the nearest one that harms no pair, given what the other values got. It's counted as having no close token only if there's none.
-- No pair is taken below the threshold, and none that was below it gets worse. That also holds if the run stops between two stylesheets.
+- No pair is taken below the threshold, and none that was below it gets worse. That also holds when only the first few stylesheets have been rewritten.
 - The new text is the old text, byte for byte, apart from the spans that are edited.
 - A dry run changes no file.
 
 **Checked on every run,** before anything is saved: the new text is read back, and has the same selectors, comments, strings and addresses.
 
-**Only tested:** reading the CSS and the token file, which purpose a property has, finding the pairs, the formulas for CIELAB and contrast, turning the chosen tokens into edits, the report, and that each stylesheet is saved whole or not at all. One test judges the written files by a separate model, and one runs 100,000 rules, which takes a few seconds.
+**Only tested:** reading the CSS and the token file, which purpose a property has, finding the pairs, the formulas for CIELAB and contrast, turning the chosen tokens into edits, the report, and that each stylesheet is saved in its turn, whole or not at all. One test judges the written files by a separate model, and one runs 100,000 rules, which takes a few seconds.
