@@ -38,18 +38,19 @@ fn judged(word: Str, before: Int, purpose: Str, tokens: [Int]) -> Int {
 
 test "purpose, distance and contrast hold in the files that are written" (
   page_ink: Ink,
-  page_paper: Paper,
+  body_paper: Paper?,
   rules: List<Rule>,
   inks: List<Ink>,
   papers: List<Paper>,
 ) with scenarios {
+  page_paper = body_paper else 255  // A browser's page is white.
   texts = Set.of(inks.map(gray => Int(gray))).keys()
   backgrounds = Set.of(papers.map(gray => Int(gray))).keys()
   entries = texts.map(gray => "text{gray} text {hex(gray)}")
     + backgrounds.map(gray => "background{gray} background {hex(gray)}")
     + ["decoy border {hex(page_ink)}"]
 
-  var source = css("body", Rule { ink: page_ink, paper: page_paper })
+  var source = css("body", Rule { ink: page_ink, paper: body_paper })
   for position, rule in rules { source += css(".c{position}", rule) }
 
   scenarios.run(main.main, autostart: false, () => {
@@ -60,7 +61,8 @@ test "purpose, distance and contrast hold in the files that are written" (
     written = read_file("a.css") else panic("it's there")
     lines = written.lines().map(line => line.words().list())
     new_page_ink = judged(lines[0][3], page_ink, "text", texts)
-    new_page_paper = judged(lines[0][6], page_paper, "background", backgrounds)
+    new_page_paper =
+      body_paper.map(gray => judged(lines[0][6], gray, "background", backgrounds)) else page_paper
     expect ratio(new_page_ink, new_page_paper) >= min(ratio(page_ink, page_paper), 4.5) - 1e-6
 
     for position, rule in rules {
