@@ -58,6 +58,8 @@ The command sees no HTML, so it follows the cascade as far as the selectors show
 - through an ancestor, as with `.card` and `.card .hint`, or through `body` and `html`
 - in any of those ways under a media query or a theme such as `body.dark`, or through a `var()` that the stylesheets or tokens define
 
+Text with no known background is judged as if `html` had a white one, which the report calls `the white page`. A background with no known text color makes no pair.
+
 Classes that meet only in the markup, such as `.card` and `.card-title`, aren't known to meet. NOTES.md has the finer rules.
 
 ## How sure it is

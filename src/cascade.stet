@@ -155,7 +155,8 @@ fn Search.beats(self, one: Size, other: Size) -> Bool {
   )
 }
 
-// Each way in which these backgrounds can show, as its paints from the bottom up.
+// Each way in which these backgrounds can show, as its paints from the bottom up. Where they all
+// can be seen through, one way has no paints, and is the white page.
 fn Search.stacks(self, backgrounds: [Shown], translucent_left: Int) -> List<List<Size>> {
   var stacks = List<List<Size>>()
   for position, shown in backgrounds {
@@ -164,14 +165,14 @@ fn Search.stacks(self, backgrounds: [Shown], translucent_left: Int) -> List<List
         stacks.push([paint])
       } else if translucent_left > 0 {
         beneath = backgrounds[position + 1..]
-        if beneath.all(lower => lower.paints.is_empty()) { stacks.push([paint]) }
         for stack in @stacks(beneath, translucent_left - 1) { stacks.push(stack + [paint]) }
       }
     }
 
-    if not shown.is_see_through { break }
+    if not shown.is_see_through { return stacks }
   }
 
+  stacks.push([])
   stacks
 }
 
@@ -192,7 +193,7 @@ fn Search.add(edit self, text: Size, stack: [Size], source: Source) {
   pair = Pair { text: @coats.paints[text], backgrounds: stack.map(paint => @coats.paints[paint]) }
   if pair.text.literal is none and pair.backgrounds.all(paint => paint.literal is none) { return }
 
-  is_one_rule = @coats.rules[text] == @coats.rules[stack[stack.size - 1]]
+  is_one_rule = stack.last() is some(top) and @coats.rules[text] == @coats.rules[top]
   if not is_one_rule and pair.contrast_before() < min(source.least_believable, @threshold) {
     return
   }

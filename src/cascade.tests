@@ -5,7 +5,8 @@ fn pairs_across(sources: [Str]) -> Text {
   known_pairs(project)
     .map(pair => {
       paints = [pair.text] + pair.backgrounds.reversed()
-      paints.map(paint => project.text(paint.span)).join(" on ")
+      page = if pair.backgrounds.is_empty() { " on the page" } else { "" }
+      paints.map(paint => project.text(paint.span)).join(" on ") + page
     })
     .sorted()
     .join(", ")
@@ -17,25 +18,39 @@ test "text and a background meet through the cascade" {
   source = each(
     `.a { color: #111; background: url(x.png) #eee }`,
     `.a { color: #111 } .b, .a { background-color: #eee }`,
-    `.a { color: #111 } .a:hover { background: #eee }`,
-    `.a:focus { color: #111 } .a:hover { background: #eee }`,
-    `.a { color: #111 } .b { background: #eee } .a.b { margin: 0 }`,
     `.a { background: #eee } .a > p em { color: #111 }`,
-    `.a { color: #111 } .a p { color: inherit; background: #eee }`,
-    `.a:hover { background: #eee } .a p { color: #111; background: none }`,
     `.a { background: #eee; &::placeholder { color: #111 } }`,
-    `.a { color: #111; @media print { background: #eee } }`,
-    `@media print { .a { color: #111 } } @media (width > 1px) { .a { background: #eee } }`,
     `body { background: #eee } .a { color: #111 }`,
-    `body.light { background: #eee } .a { color: #111 }`,
-    `:root { color: #111 } .a { background: #eee }`,
   )
 
   expect pairs_in(source) == "#111 on #eee"
 }
 
-test "unrelated rules make no pair" {
-  expect pairs_in(`.a { color: #111 } .b { background: #eee } .b + p { color: #222 }`) == ""
+test "text that isn't always on its background is on the white page too" {
+  source = each(
+    `.a { color: #111 } .a:hover { background: #eee }`,
+    `.a:focus { color: #111 } .a:hover { background: #eee }`,
+    `.a { color: #111 } .b { background: #eee } .a.b { margin: 0 }`,
+    `.a { color: #111 } .a p { color: inherit; background: #eee }`,
+    `.a:hover { background: #eee } .a p { color: #111; background: none }`,
+    `.a { color: #111; @media print { background: #eee } }`,
+    `@media print { .a { color: #111 } } @media (width > 1px) { .a { background: #eee } }`,
+    `body.light { background: #eee } .a { color: #111 }`,
+    `:root { color: #111 } .a { background: #eee }`,
+  )
+
+  expect pairs_in(source) == "#111 on #eee, #111 on the page"
+}
+
+test "the white page shows through whatever isn't a known color, but gives no text color" {
+  background = each("none", "transparent", "url(x.png)", "var(--unknown)")
+  expect pairs_in("html \{ background: {background} } a \{ color: #111 }") == "#111 on the page"
+  expect pairs_in(`a { background: #eee }`) == ""
+}
+
+test "unrelated rules make no pair with each other" {
+  expect pairs_in(`.a { color: #111 } .b { background: #eee } .b + p { color: #222 }`)
+    == "#111 on the page, #222 on the page"
 }
 
 test "the nearest background hides the page's" {
@@ -48,7 +63,7 @@ test "a rule that wins the cascade hides the one that loses" {
   expect pairs_in(button + `.a.b:hover { background: #05b }`)
     == "#111 on #eee, #fff on #05b, #fff on #06c"
   expect pairs_in(`.a { color: #111 !important } .a.b { color: #222; background: #eee }`)
-    == "#111 on #eee, #222 on #eee"
+    == "#111 on #eee, #111 on the page, #222 on #eee"
 }
 
 test "a dark scheme is paired with its own text" {
@@ -61,7 +76,7 @@ test "where the winner isn't known, both count" {
   expect pairs_across([`a { background: #eee }`, `a { background: #ddd }`, `a b { color: #111 }`])
     == "#111 on #ddd, #111 on #eee"
   expect pairs_in(`a { color: #111 } @layer x { a.b { color: #222; background: #eee } }`)
-    == "#111 on #eee, #222 on #eee"
+    == "#111 on #eee, #111 on the page, #222 on #eee"
 }
 
 test "gradients, translucent backgrounds and variables count" {
@@ -78,5 +93,7 @@ test "an unreadable pair counts only if it's written in one rule" {
   expect pairs_in(`a { color: #fff; background: #0001 }`) == "#fff on #0001"
   expect pairs_in(`body { background: #fdfdfd } a { color: #fff }`) == ""
   expect pairs_in(`body { background: #fff } a { color: #aaa }`) == "#aaa on #fff"
-  expect pairs_in(`body { color: #333 } hr { background: #06c }`) == ""
+  expect pairs_in(`body { color: #333 } hr { background: #06c }`) == "#333 on the page"
+  expect pairs_in(`html { color: #fdfdfd } a { color: #ddd } b { color: #aaa }`)
+    == "#aaa on the page"
 }

@@ -7,7 +7,8 @@ import ./palette { Value }
 // A color in a stylesheet. `literal` is its position among the literals, if it can be replaced.
 pub data Paint { span: Span, rgba: colors.Color, literal: Size? }
 
-// The backgrounds go from the bottom up. There's more than one if the top one is translucent.
+// The backgrounds go from the bottom up. There's more than one if the top one is translucent, and
+// none if the text is on the white page.
 pub data Pair { text: Paint, backgrounds: List<Paint> }
 
 // The color once the stylesheets up to position `last_saved` have been rewritten.

@@ -4,7 +4,7 @@ import ./color { Contrast }
 import ./gaps { Gap, Stray }
 import ./length { Pixels }
 import ./literals { Literal, Span }
-import ./pair { Pair }
+import ./pair { Paint, Pair }
 import ./palette { Value }
 import ./plan { Harm, Outcome }
 import ./project { Project }
@@ -53,9 +53,10 @@ fn replacement_line(project: Project, literal: Literal, position: Size) -> Text 
 
 fn held_line(project: Project, literal: Literal, harm: Harm, pair: Pair) -> Text {
   is_text = pair.text.span == literal.span
-  other = if is_text { pair.backgrounds[pair.backgrounds.size - 1] } else { pair.text }
+  other: Paint? = if is_text { pair.backgrounds.last() } else { pair.text }
+  other_name = other.map(paint => quote(project, paint.span)) else "the white page"
   "{quote(project, literal.span)}: --{project.palette.tokens[harm.token].name} would take its "
-    + "contrast with {quote(project, other.span)} "
+    + "contrast with {other_name} "
     + "from {show_contrast(pair.contrast_before())} to {show_contrast(harm.contrast)}"
 }
 
