@@ -36,3 +36,25 @@ test "text with no background is judged on the white page" with scenarios {
   entries = ["muted text #777777", "ink text #333333", "inverse text #ffffff"]
   expect_run(entries, source, report, [("#343434", "var(--ink)"), ("#fdfdfd", "var(--inverse)")])
 }
+
+// On black, #757575 is just readable and --dim isn't. The white page can't protect that pair.
+const dark_tokens: List<Str> = ["dim text #737373", "night background #000000"]
+
+test "a theme that's set above the body is followed" with scenarios {
+  source = """
+    [data-theme=dark] body \{ background: #000 }
+    [data-theme=dark] .hint \{ color: #757575 }
+    .note \{ color: #757575 }
+    """
+  report = """
+    Replaced:
+      a.css:1:38 #000 -> var(--night), exact
+
+    Kept to protect contrast:
+      a.css:2:34 #757575: --dim would take its contrast with a.css:1:38 #000 from 4.55 to 4.42
+      a.css:3:16 #757575: --dim would take its contrast with a.css:1:38 #000 from 4.55 to 4.42
+
+    Replaced 1 value. Kept for contrast: 2. No close token: 0. Skipped: 0.
+    """
+  expect_run(dark_tokens, source, report, [("#000", "var(--night)")])
+}
