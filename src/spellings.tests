@@ -50,3 +50,23 @@ test "a page is judged as if html had a white background" (rules: Rules, for_pri
     + for_print.map(rule => "@media print \{ {rule.css("body {rule.target.css}")} }").join("")
   expect pairs_in(source) == pairs_in(`html { --page: #fff; background: var(--page) }` + source)
 }
+
+table Theme | css: Str {
+  plain     | ""
+  class     | ".dark"
+  attribute | "[data-theme=light]"
+  both      | ".dark[data-theme=light]"
+  negated   | ":not(.dark)"
+}
+
+// Naming html in every rule adds the same to each one's specificity.
+test "what's asked of the body's ancestor is asked of html" (rules: List<(Theme, Bool, Rule)>) {
+  var implied = "", named = ""
+  for (theme, is_child, rule) in rules.first_items(8) {
+    combinator = if is_child { ">" } else { "" }
+    implied += rule.css("*{theme.css} {combinator} body {rule.target.css}")
+    named += rule.css("html{theme.css} body {rule.target.css}")
+  }
+
+  expect pairs_in(implied) == pairs_in(named)
+}
