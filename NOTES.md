@@ -23,6 +23,7 @@
 - Values are decided in the order of the files and their text. If a text color and its background could each be replaced but not both, the earlier one is.
 - A token isn't used at all if a stylesheet defines its name with another value, as a theme does, or registers it with `@property`. The report says where.
 - A pair that's pieced together from several rules is taken never to show if its contrast is under 1.5, or under 3 when the text color is inherited, provided that it's also under the threshold. That goes for text on the white page too. A pair that's written in one rule always counts.
+- What a selector asks of the ancestor of `body`, it asks of `html`, with the specificity that it's written with.
 - A translucent background is blended with the known backgrounds beneath it, or else with white. Text on more than three translucent backgrounds isn't a known pair.
 - A gradient counts by its stops. A picture, or a color that can't be worked out, is looked through to the color behind it.
 - Stylesheets are saved one at a time, in the order they're named, and a pair that spans two has to hold in between. So a second run can sometimes replace a value that the first one kept.

@@ -56,7 +56,7 @@ Longhands such as `border-top-color` count too. Colors may be hex, names, `rgb`,
 The command sees no HTML, so it follows the cascade as far as the selectors show it. Name all of a site's stylesheets in one run. A text color and a background are a known pair if they meet:
 - in one rule, or on one element, as with `.button` and `.button:hover`
 - through an ancestor, as with `.card` and `.card .hint`, or through `body` and `html`
-- in any of those ways under a media query or a theme such as `body.dark`, or through a `var()` that the stylesheets or tokens define
+- in any of those ways under a media query or a theme such as `body.dark`, `html.dark` or `[data-theme=dark] body`, or through a `var()` that the stylesheets or tokens define
 
 Text with no known background is judged as if `html` had a white one, which the report calls `the white page`. A background with no known text color makes no pair.
 

@@ -97,3 +97,9 @@ test "an unreadable pair counts only if it's written in one rule" {
   expect pairs_in(`html { color: #fdfdfd } a { color: #ddd } b { color: #aaa }`)
     == "#aaa on the page"
 }
+
+test "a theme above the body has the specificity that it's written with" {
+  themed = `a { color: #111 } .light body { background: #eee }`
+  expect pairs_in(themed + `html body { background: #ddd }`) == "#111 on #ddd, #111 on #eee"
+  expect pairs_in(themed + `:root body { background: #ddd }`) == "#111 on #ddd"
+}

@@ -16,6 +16,7 @@ pub fn lineage_of(selector: Selector) -> Lineage {
     steps.insert(1, Step { parts: ["body"] })
   }
 
+  if steps.size > 1 and steps[1].parts.has("body") { steps[1].is_child = true }
   steps
 }
 

@@ -40,6 +40,7 @@ test "a selector isn't known to apply to anything else" {
     (":hover", ".a"),
     ("*", ".a::before"),
     (".a", ".A"),
+    (".dark .b body .a", ".a"),
   )
 
   expect applies(selector, element) == "never"
@@ -49,6 +50,7 @@ test "a state or a theme may come to apply" {
   expect applies(".a:hover", ".a.b") == ":hover"
   expect applies("tr:nth-child(odd) td:focus", "tr td") == ":focus :nth-child(odd)"
   expect applies("body.dark .a", ".a") == ".dark"
+  expect applies(each(".dark body .a", ".dark > body .a", "html.dark > body .a"), ".a") == ".dark"
 }
 
 table Fragment   | text: Str {

@@ -99,7 +99,15 @@ fn parse(sheet: Stylesheet, run: Run, parent: read Selector?) -> Selector {
     }
   }
 
+  selector.name_root()
   selector
+}
+
+// The body's only ancestor is html, whether or not a selector calls it that.
+fn Selector.name_root(edit self) {
+  if @steps is [_, second, ..] and second.parts.has("body") {
+    _ = @steps[0].parts.push_unique("html")
+  }
 }
 
 fn Selector.subject(self) -> edit Step { @steps[@steps.size - 1] }
