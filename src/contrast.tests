@@ -58,3 +58,49 @@ test "a theme that's set above the body is followed" with scenarios {
     """
   expect_run(dark_tokens, source, report, [("#000", "var(--night)")])
 }
+
+test "a background counts under each definition of its channels" with scenarios {
+  source = """
+    :root \{ --bg: 0 0% 100% }
+    .dark \{ --bg: 0 0% 0% }
+    body \{ background: hsl(var(--bg)) }
+    .hint \{ color: #757575 }
+    """
+  report = """
+    Kept to protect contrast:
+      a.css:4:16 #757575: --dim would take its contrast with a.css:3:20 hsl(var(--bg)) from 4.55 to 4.42
+
+    Replaced 0 values. Kept for contrast: 1. No close token: 0. Skipped: 0.
+    """
+  expect_run(dark_tokens, source, report)
+}
+
+test "a text color counts with its channels and its opacity in variables" with scenarios {
+  source = """
+    :root \{ --ink-rgb: 118, 118, 118 }
+    .a \{ color: rgba(var(--ink-rgb), var(--o, 1)); background: #fff }
+    """
+  report = """
+    Kept to protect contrast:
+      a.css:2:60 #fff: --paper would take its contrast with a.css:2:13 rgba(var(--ink-rgb), var(--o, 1)) from 4.54 to 4.35
+
+    Replaced 0 values. Kept for contrast: 1. No close token: 0. Skipped: 0.
+    """
+  expect_run(["paper background #fafafa"], source, report)
+}
+
+test "a color whose opacity is a variable counts, and is reported" with scenarios {
+  source = """
+    .a \{ --o: 1; background-color: rgb(0 0 0 / var(--o)); color: #757575 }
+    """
+  report = """
+    Kept to protect contrast:
+      a.css:1:62 #757575: --dim would take its contrast with a.css:1:32 rgb(0 0 0 / var(--o)) from 4.55 to 4.42
+
+    Skipped:
+      a.css:1:32 rgb(0 0 0 / var(--o)): its opacity is a variable
+
+    Replaced 0 values. Kept for contrast: 1. No close token: 0. Skipped: 1.
+    """
+  expect_run(dark_tokens, source, report)
+}
