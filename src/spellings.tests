@@ -70,3 +70,54 @@ test "what's asked of the body's ancestor is asked of html" (rules: List<(Theme,
 
   expect pairs_in(implied) == pairs_in(named)
 }
+
+type Indirection = channels | opacity | both | fallback | alias | through_color | in_fallback
+
+// Writes the shade by way of variables whose names start with `name`, and then defines them.
+fn Shade.indirect(self, how: Indirection, name: Str) -> Text {
+  use = match how {
+    :channels => "rgb(var({name}-rgb) / {@opacity})"
+    :opacity => "RGB({@channels}/VAR({name}-o))"
+    :both => "rgba(var({name}-commas),var({name}-o))"
+    :fallback => "rgba(var(--unset, {@channels.replace(" ", ",")}), var(--unset, var({name}-o)))"
+    :alias => "rgb(var({name}-all))"
+    :through_color => "var({name})"
+    :in_fallback => "var(--unset, rgb(var({name}-all)))"
+  }
+
+  "{use}; {name}-rgb: {@channels}; {name}-commas: {@channels.replace(" ", ", /**/ ")}; "
+    + "{name}-o: {@opacity} !important; {name}-all: var({name}-rgb) / var({name}-o); "
+    + "{name}: rgb(var({name}-all))"
+}
+
+test "a color counts the same whichever part of it is in a variable" (
+  rules: Rules,
+  varying: List<(Target, Bool, Shade, Indirection)>,
+) {
+  var in_part = rules.map(rule => rule.css("body {rule.target.css}")).join("")
+  var whole = copy in_part
+  for position, (target, is_text, shade, how) in varying.first_items(4) {
+    start = "body {target.css} \{ {if is_text { "color" } else { "background" }}:"
+    in_part += "{start} {shade.indirect(how, "--v{position}")} }"
+    whole += "{start} var(--v{position}); --v{position}: {shade.css()} }"
+  }
+
+  expect pairs_in(in_part) == pairs_in(whole)
+}
+
+test "every definition of the channels counts with every one of the opacity" (
+  rules: Rules,
+  shades: List<Shade>,
+) {
+  var in_part = `.card { background: rgb(var(--c) / var(--o)) }`
+  var whole = `.card { background: var(--v) }`
+  for shade in shades {
+    in_part += "i \{ --c: {shade.channels}; --o: {shade.opacity} }"
+    for other in shades {
+      whole += "i \{ --v: rgb({shade.channels} / {other.opacity}) }"
+    }
+  }
+
+  others = rules.map(rule => rule.css("body {rule.target.css}")).join("")
+  expect pairs_in(in_part + others) == pairs_in(whole + others)
+}
