@@ -26,6 +26,8 @@
 - What a selector asks of the ancestor of `body`, it asks of `html`, with the specificity that it's written with.
 - A translucent background is blended with the known backgrounds beneath it, or else with white. Text on more than three translucent backgrounds isn't a known pair.
 - A gradient counts by its stops. A picture, or a color that can't be worked out, is looked through to the color behind it.
+- A variable that one color uses twice has the same definition both times. A color that can be worked out under only some definitions counts under those, and is looked through as well.
+- A color whose opacity is calculated from a variable is skipped with the same reason as one whose opacity is the variable itself.
 - Stylesheets are saved one at a time, in the order they're named, and a pair that spans two has to hold in between. So a second run can sometimes replace a value that the first one kept.
 - A file that's named twice is handled once. One that someone edits during the run isn't overwritten, and the run stops there.
 - A negative margin becomes `calc(-1 * var(--name))`. In minified CSS, a space is added before a replacement that would run into what's before it.

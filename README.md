@@ -43,7 +43,7 @@ It's JSON, like [example/tokens.json](example/tokens.json). Each of its `tokens`
 | `spacing` | | `margin`, `padding`, `gap`, `border-spacing` |
 | `radius` | | `border-radius` |
 
-Longhands such as `border-top-color` count too. Colors may be hex, names, `rgb`, `hsl`, `hwb`, `lab`, `lch`, `oklab`, `oklch` or `color`. The report lists those that are skipped, such as one inside `color-mix()` or in a custom property.
+Longhands such as `border-top-color` count too. Colors may be hex, names, `rgb`, `hsl`, `hwb`, `lab`, `lch`, `oklab`, `oklch` or `color`. The report lists those that are skipped, such as one inside `color-mix()`, one in a custom property, or one whose opacity is a variable.
 
 | Setting | Default | Meaning |
 |-|-|-|
@@ -57,6 +57,8 @@ The command sees no HTML, so it follows the cascade as far as the selectors show
 - in one rule, or on one element, as with `.button` and `.button:hover`
 - through an ancestor, as with `.card` and `.card .hint`, or through `body` and `html`
 - in any of those ways under a media query or a theme such as `body.dark`, `html.dark` or `[data-theme=dark] body`, or through a `var()` that the stylesheets or tokens define
+
+A color that gets its channels or its opacity from variables, such as `hsl(var(--bg))`, counts under each of their definitions and fallbacks, and is never edited. If it has more than 256 combinations, the first 256 count, and so does each rule's own, in which a variable that the rule doesn't set has its first definition. One that can't be worked out is looked through, as when it needs `calc()` or runs to more than 1,000 numbers, signs and variables.
 
 Text with no known background is judged as if `html` had a white one, which the report calls `the white page`. A background with no known text color makes no pair.
 

@@ -103,3 +103,15 @@ test "a theme above the body has the specificity that it's written with" {
   expect pairs_in(themed + `html body { background: #ddd }`) == "#111 on #ddd, #111 on #eee"
   expect pairs_in(themed + `:root body { background: #ddd }`) == "#111 on #ddd"
 }
+
+test "a varying color hides what's behind it, unless it can't always be worked out" {
+  (definitions, expected) = each(
+    (`a { --c: 221 221 221 }`, "#111 on rgb(var(--c))"),
+    (`a { --c: 221 221 221 } b { --c: calc(1) 2 3 }`, "#111 on #eee, #111 on rgb(var(--c))"),
+    ("", "#111 on #eee"),
+  )
+
+  background = each("rgb(var(--c))", "linear-gradient(rgb(var(--c)) 0 100%)")
+  page = `body { background: #eee }` + "a \{ color: #111; background: {background} }"
+  expect pairs_across([page, definitions]) == expected
+}

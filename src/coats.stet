@@ -5,6 +5,7 @@ import ./pair { Paint }
 import ./project { Project }
 import ./selectors { Specificity }
 import ./stylesheet { Declaration, Stylesheet }
+import ./variables
 
 // From the top down. A gradient is an image.
 pub type Surface = text | image | fill
@@ -71,12 +72,14 @@ fn shows_on(surface: Surface, property: Str, mention: Mention) -> Bool {
 }
 
 fn paints_of(project: Project, mention: Mention, span: Span, literal: Size?) -> List<Paint> {
-  match mention.subject {
-    :color(shade) => [Paint { span, rgba: shade.rgba, literal }]
-    :variable(name) =>
-      project.variables.colors_of(name).map(rgba => Paint { span, rgba, literal: none })
-    :size(_) => []
+  name = match mention.subject {
+    :color(shade) => return [Paint { span, rgba: shade.rgba, literal }]
+    :varying_color => variables.name_of(project.sheets[span.sheet], mention.piece)
+    :variable(variable) => variable
+    :size(_) => return []
   }
+
+  project.variables.colors_of(name).map(rgba => Paint { span, rgba, literal: none })
 }
 
 fn Coats.add_paints(edit self, edit coat: Coat, paints: [Paint]) {

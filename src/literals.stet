@@ -22,6 +22,7 @@ pub table Obstacle | reason: Str {
   beyond_srgb      | "it may be outside sRGB"
   has_comment      | "it has a comment inside"
   sets_rem         | "it sets the size of 1rem"
+  variable_opacity | "its opacity is a variable"
 }
 
 pub data Skipped { span: Span, obstacle: Obstacle }
@@ -47,6 +48,11 @@ pub fn Found.add_sheet(
         continue
       }
 
+      if has_variable_opacity(sheet, declaration.property, mention) {
+        @skipped.push(Skipped { span, obstacle: :variable_opacity })
+        continue
+      }
+
       literal = as_literal(sheet, declaration.property, mention, span) else continue
       match hindrance else mention_obstacle(sheet, mention, span) {
         some(obstacle) => @skipped.push(Skipped { span, obstacle })
@@ -59,6 +65,12 @@ pub fn Found.add_sheet(
 pub fn span_of(position: Size, sheet: Stylesheet, piece: Size) -> Span {
   last = sheet.pieces[piece].next - 1
   Span { sheet: position, start: sheet.pieces[piece].start, end: sheet.pieces[last].end }
+}
+
+fn has_variable_opacity(sheet: Stylesheet, property: Str, mention: Mention) -> Bool {
+  mention.subject is :varying_color
+    and properties.usage(property).color is not none
+    and mentions.has_fixed_channels(sheet, mention.piece)
 }
 
 // Zero and transparent mean "nothing", and aren't design choices.

@@ -43,3 +43,21 @@ test "a value that can't be replaced safely is skipped, with the reason" {
   expect found_in("color: rgb(1, /* g */ 2, 3)") == "has_comment rgb(1, /* g */ 2, 3)"
   expect found_in_sheet("html, body \{ font-size: 16px }") == "sets_rem 16px"
 }
+
+test "a color is reported if only its opacity is a variable" {
+  written = each(
+    "rgb(51 51 51 / var(--o))",
+    "rgba(51,51,51,var(--o, 1))",
+    "hsl(0 0% 20% / calc(var(--o) / 2))",
+    "color(srgb .2 .2 .2 / var(--o))",
+  )
+
+  expect found_in("color: {written}") == "variable_opacity {written}"
+  expect found_in("border: 1px solid {written}") == "border 1px, variable_opacity {written}"
+  expect found_in("--x: {written}; filter: drop-shadow(0 0 {written})") == ""
+}
+
+test "a color with a variable among its channels isn't hard-coded" {
+  written = each("rgb(var(--c))", "rgb(51, 51, var(--b))", "rgb(var(--r) 51 51 / var(--o))")
+  expect found_in("color: {written}") == ""
+}

@@ -3,7 +3,8 @@ import ./color { Color }
 import ./length { Length }
 import ./stylesheet { Run, Stylesheet }
 
-pub type Subject = color(Color) | size(Length) | variable(Text)
+// A varying color has a variable inside, as rgb(var(--channels)) does.
+pub type Subject = color(Color) | varying_color | size(Length) | variable(Text)
 
 pub type Context =
   | plain    // in the value itself, or a stop of its gradient
@@ -58,8 +59,34 @@ fn subject_at(sheet: Stylesheet, piece: Size, rem: Length) -> Subject? {
     :word | :hash => :color(try color.parse(sheet.text(piece)))
     :function if sheet.has_at(piece, "var(") => :variable(sheet.text(piece + 1))
     :function if is_flat(sheet, piece) => :color(try color.parse(sheet.tidy(sheet.group(piece))))
+    :function if is_varying_color(sheet, piece) => :varying_color
     else => none
   }
+}
+
+fn is_varying_color(sheet: Stylesheet, function: Size) -> Bool {
+  if not opens_color(sheet, function) { return false }
+
+  for piece in function + 1..sheet.pieces[function].next {
+    if sheet.has_at(piece, "var(") { return true }
+    if opens_color(sheet, piece) { break }
+  }
+
+  false
+}
+
+fn opens_color(sheet: Stylesheet, piece: Size) -> Bool {
+  sheet.lower(piece) is "rgb(" | "rgba(" | "hsl(" | "hsla(" | "hwb(" | "lab(" | "lch(" | "oklab("
+    | "oklch(" | "color("
+}
+
+// Whether a varying color has all three channels written out, so that only its opacity varies.
+pub fn has_fixed_channels(sheet: Stylesheet, function: Size) -> Bool {
+  var last = function
+  while sheet.pieces[last + 1].kind is not :function { last += 1 }
+
+  channels = sheet.tidy(Run { first: function, end: last })
+  sheet.text(last) is "/" | "," and color.parse("{channels})") is not none
 }
 
 // Whether a function holds no other, as a color's never does.

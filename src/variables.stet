@@ -5,15 +5,18 @@ import ./length { Length }
 import ./literals { Span }
 import ./mentions
 import ./palette { Token, Value }
+import ./properties
 import ./stylesheet { Stylesheet }
+import ./varying { Excerpt }
 
 // Every color and variable that's in any definition of one variable.
 data Definitions { colors: List<colors.Color> = [], variables: List<Text> = [] }
 
+// A varying color is filed under its text, as if that were a variable's name.
 pub type Variables { by_name: Map<Text, Definitions> }
 
 pub fn Variables.of(sheets: [Stylesheet], tokens: [Token], rem: Length) -> Variables {
-  var by_name = Map<Text, Definitions>()
+  var by_name = varying_colors(sheets, rem)
   for token in tokens {
     if token.value is :color(shade) {
       by_name["--{token.name}"] = Definitions { colors: [shade.rgba] }
@@ -29,6 +32,7 @@ pub fn Variables.of(sheets: [Stylesheet], tokens: [Token], rem: Length) -> Varia
         if mention.context is :formula { continue }
         match mention.subject {
           :color(shade) => _ = definitions.colors.push_unique(shade.rgba)
+          :varying_color => _ = definitions.variables.push_unique(name_of(sheet, mention.piece))
           :variable(name) => _ = definitions.variables.push_unique(name)
           :size(_) => {}
         }
@@ -37,6 +41,33 @@ pub fn Variables.of(sheets: [Stylesheet], tokens: [Token], rem: Length) -> Varia
   }
 
   Variables { by_name }
+}
+
+// The name that the varying color at `function` is filed under.
+pub fn name_of(sheet: Stylesheet, function: Size) -> Text { sheet.tidy(sheet.group(function)) }
+
+// Works out those that could be in a pair, and each just once.
+fn varying_colors(sheets: [Stylesheet], rem: Length) -> Map<Text, Definitions> {
+  definitions = varying.Definitions.of(sheets)
+  var by_name = Map<Text, Definitions>()
+  for position, sheet in sheets {
+    for declaration in sheet.declarations {
+      is_paired = properties.usage(declaration.property).color is some(:text | :background)
+      if not is_paired and not declaration.property.starts_with("--") { continue }
+
+      for mention in mentions.find(sheet, declaration.value, rem) {
+        if mention.subject is not :varying_color or mention.context is :formula { continue }
+
+        name = name_of(sheet, mention.piece)
+        if by_name.has(name) { continue }
+
+        function = Excerpt { sheet: position, run: sheet.group(mention.piece) }
+        by_name[name] = Definitions { colors: definitions.colors_of(sheets, function) }
+      }
+    }
+  }
+
+  by_name
 }
 
 // Every color that var(name) is known to stand for somewhere.

@@ -1,0 +1,129 @@
+// Works out a varying color, which is one with variables inside, such as rgb(var(--c) / var(--o)).
+import colors
+import ./stylesheet { Run, Stylesheet }
+
+// Each further variable multiplies the combinations.
+const most_combinations = 256
+
+// A definition may use itself, or double the one before it.
+const most_pieces = 1_000
+
+const transparent: colors.Color = colors.parse("transparent") else panic("it's a color")
+
+pub data Excerpt { sheet: Size, run: Run }
+
+// The definition that each variable is taken to have, or none if its fallback is taken.
+type Chosen = Map<Text, Excerpt?>
+
+// The custom properties. Of one variable's definitions that read alike, `by_name` has the first.
+pub type Definitions {
+  by_name: Map<Text, List<Excerpt>> = Map(),
+  by_rule: Map<(Size, Size), Map<Text, Excerpt>> = Map(),
+}
+
+// `met` has the variables that the color has turned out to depend on.
+data Search {
+  function: Excerpt,
+  chosen: Chosen = Map(),
+  found: Set<colors.Color> = Set(),
+  met: Set<Text> = Set(),
+}
+
+type Attempt = color(colors.Color) | needs(name: Text, has_fallback: Bool)
+
+pub fn Definitions.of(sheets: [Stylesheet]) -> Definitions {
+  var all = Definitions {}, seen = Set<(Text, Text)>()
+  for position, sheet in sheets {
+    for declaration in sheet.declarations {
+      name = declaration.property
+      if not name.starts_with("--") { continue }
+
+      value = Excerpt { sheet: position, run: declaration.value }
+      written = (name, sheet.tidy(value.run))
+      if not seen.has(written) { all.by_name.get_or_insert(name, []).push(value) }
+      seen.add(written)
+      all.by_rule.get_or_insert((position, declaration.block), Map())[name] = value
+    }
+  }
+
+  all
+}
+
+// The function's colors under its variables' definitions and fallbacks. One that can't be worked
+// out is transparent, so that it's looked through.
+pub fn Definitions.colors_of(self, sheets: [Stylesheet], function: Excerpt) -> List<colors.Color> {
+  var search = Search { function }
+  tried = @explore(sheets, edit search, most_combinations)
+  if tried < most_combinations { return search.found.keys() }
+
+  // There are too many to try, so try what each rule defines together, as a theme does.
+  for _, rule in @by_rule {
+    if not rule.any((name, _) => search.met.has(name)) { continue }
+
+    search.chosen =
+      Map.of(search.met.keys(), name => (name, rule.get(name) else @first(name, 1).first()))
+    _ = @explore(sheets, edit search, 1)
+  }
+
+  search.found.keys()
+}
+
+// Tries up to `limit` ways to choose for the remaining variables, and returns how many it tried.
+fn Definitions.explore(self, sheets: [Stylesheet], edit search: Search, limit: Int) -> Int {
+  match substitute(sheets, search.function, search.chosen) {
+    :color(rgba) => {
+      search.found.add(rgba)
+      1
+    }
+    :needs(name, has_fallback) => {
+      search.met.add(name)
+      var options = @first(name, limit).map(value => some(value)), tried = 0
+      if has_fallback or options.is_empty() { options.insert(0, none) }
+
+      for option in options {
+        if tried == limit { break }
+        search.chosen[name] = option
+        tried += @explore(sheets, edit search, limit - tried)
+      }
+
+      _ = search.chosen.swap_remove(name)
+      tried
+    }
+  }
+}
+
+// A variable's first definitions, up to `count` of them.
+fn Definitions.first(self, name: Str, count: Int) -> List<Excerpt> {
+  definitions = @by_name.get(name) else return []
+  definitions.first_items(count)
+}
+
+// Writes the function out, as far as the first variable that has no choice yet.
+fn substitute(sheets: [Stylesheet], function: Excerpt, chosen: Chosen) -> Attempt {
+  var text = "", waiting: List<Excerpt> = [function], pieces = 0
+  while waiting.pop() is some(next) {
+    Run { first, end } = next.run
+    if first == end { continue }
+
+    pieces += 1
+    if pieces > most_pieces { return :color(transparent) }
+
+    sheet = sheets[next.sheet]
+    if not sheet.has_at(first, "var(") {
+      text.add("{sheet.text(first)} ")
+      waiting.push(Excerpt { ..next, run: Run { first: first + 1, end } })
+      continue
+    }
+
+    name = sheet.text(first + 1)
+    has_fallback = sheet.pieces[first + 1].kind is :word and sheet.has_at(first + 2, ",")
+    choice = chosen.get(name) else return :needs(name, has_fallback)
+    if choice is none and not has_fallback { return :color(transparent) }
+
+    after = sheet.pieces[first].next
+    waiting.push(Excerpt { ..next, run: Run { first: after, end } })
+    waiting.push(choice else Excerpt { ..next, run: Run { first: first + 3, end: after - 1 } })
+  }
+
+  :color(colors.parse(text.trim()) else transparent)
+}
