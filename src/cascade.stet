@@ -2,8 +2,9 @@
 // background from the rules that are known to apply to it or to its ancestors.
 import ./coats { Coat, Coats, Surface }
 import ./color { Contrast }
+import ./combinations
 import ./matching { Index, State }
-import ./pair { Pair }
+import ./pair { Paint, Pair }
 import ./project { Project }
 import ./selectors { Selector, Step }
 
@@ -21,6 +22,15 @@ data Match { entry: Size, surface: Surface, level: Size, needs: List<Circumstanc
 
 // The paints that may show on one surface of one element.
 data Shown { level: Size, surface: Surface, paints: List<Size>, is_see_through: Bool }
+
+// Deals out stacks of backgrounds to the paints that go on top. Each paint gets them all, except
+// that the varying paints share the varying stacks if there are too many of both.
+data Meetings {
+  varying_paints: Size,
+  done: Size = 0,
+  fixed: List<Size> = [],
+  varying: List<Size> = [],
+}
 
 // A selector's element may hold no text, or sit on a background that only the markup reveals. So a
 // pair that's pieced together from several rules, and that nobody could read, is taken for one that
@@ -76,10 +86,8 @@ fn Search.pair_within_rules(edit self) {
   for _, rule in @coats.all.group_by(coat => (coat.sheet, coat.block)) {
     texts = rule.filter(coat => coat.surface is :text).flat_map(coat => copy coat.paints)
     backgrounds = rule.filter(coat => coat.surface is not :text).flat_map(coat => copy coat.paints)
-    for background in backgrounds {
-      if not @is_opaque(background) { continue }
-      for text in texts { @add(text, [background], :own_text) }
-    }
+    opaque = backgrounds.filter(paint => @is_opaque(paint))
+    @add_all(texts, opaque.map(paint => List.filled(1, paint)), :own_text)
   }
 }
 
@@ -160,12 +168,19 @@ fn Search.beats(self, one: Size, other: Size) -> Bool {
 fn Search.stacks(self, backgrounds: [Shown], translucent_left: Int) -> List<List<Size>> {
   var stacks = List<List<Size>>()
   for position, shown in backgrounds {
+    is_blended = translucent_left > 0 and not shown.paints.all(paint => @is_opaque(paint))
+    beneath = if is_blended {
+      @stacks(backgrounds[position + 1..], translucent_left - 1)
+    } else {
+      []
+    }
+
+    var meetings = @meetings(shown.paints.filter(paint => not @is_opaque(paint)), beneath)
     for paint in shown.paints {
       if @is_opaque(paint) {
         stacks.push([paint])
-      } else if translucent_left > 0 {
-        beneath = backgrounds[position + 1..]
-        for stack in @stacks(beneath, translucent_left - 1) { stacks.push(stack + [paint]) }
+      } else {
+        for stack in meetings.next(@coats.paints[paint]) { stacks.push(beneath[stack] + [paint]) }
       }
     }
 
@@ -176,14 +191,36 @@ fn Search.stacks(self, backgrounds: [Shown], translucent_left: Int) -> List<List
   stacks
 }
 
+fn Search.meetings(self, paints: [Size], stacks: [List<Size>]) -> Meetings {
+  var meetings = Meetings { varying_paints: paints.count(paint => @coats.paints[paint].is_varying) }
+  for position, stack in stacks {
+    is_varying = stack.any(paint => @coats.paints[paint].is_varying)
+    if is_varying { meetings.varying.push(position) } else { meetings.fixed.push(position) }
+  }
+
+  meetings
+}
+
+// The positions of the stacks that the next paint is tried on.
+fn Meetings.next(edit self, paint: Paint) -> List<Size> {
+  if not paint.is_varying {
+    return List.filled_by(@fixed.size + @varying.size, stack => stack)
+  }
+
+  partners = combinations.partners(@done, @varying_paints, @varying.size)
+  @done += 1
+  @fixed + partners.map(partner => @varying[partner])
+}
+
 fn Search.add_all(edit self, texts: List<Size>, stacks: List<List<Size>>, source: Source) {
   if texts.size > 1 and stacks.size > 1 {
     if @combined.has((texts, stacks, source)) { return }
     @combined.add((texts, stacks, source))
   }
 
+  var meetings = @meetings(texts, stacks)
   for text in texts {
-    for stack in stacks { @add(text, stack, source) }
+    for stack in meetings.next(@coats.paints[text]) { @add(text, stacks[stack], source) }
   }
 }
 

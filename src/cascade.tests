@@ -115,3 +115,10 @@ test "a varying color hides what's behind it, unless it can't always be worked o
   page = `body { background: #eee }` + "a \{ color: #111; background: {background} }"
   expect pairs_across([page, definitions]) == expected
 }
+
+test "only varying colors share out their combinations" {
+  themes = List.filled_by(40, n => "b \{ --c: {n} 0 0; --whole: rgb({n} 0 0 / 0.9) }").join("")
+  (background, count) = each(("rgb(var(--c) / 0.9)", 40), ("var(--whole)", 40 * 40))
+  source = themes + "a, a i \{ background: {background} } a i \{ color: #eee }"
+  expect known_pairs(project_of([source])).size == count
+}

@@ -79,7 +79,9 @@ fn paints_of(project: Project, mention: Mention, span: Span, literal: Size?) -> 
     :size(_) => return []
   }
 
-  project.variables.colors_of(name).map(rgba => Paint { span, rgba, literal: none })
+  project.variables.colors_of(name).map(known => {
+    Paint { span, rgba: known.rgba, literal: none, is_varying: known.is_varying }
+  })
 }
 
 fn Coats.add_paints(edit self, edit coat: Coat, paints: [Paint]) {

@@ -5,7 +5,8 @@ import ./literals { Span }
 import ./palette { Value }
 
 // A color in a stylesheet. `literal` is its position among the literals, if it can be replaced.
-pub data Paint { span: Span, rgba: colors.Color, literal: Size? }
+// `is_varying` says that it's one of the combinations of a color such as rgb(var(--channels)).
+pub data Paint { span: Span, rgba: colors.Color, literal: Size?, is_varying: Bool = false }
 
 // The backgrounds go from the bottom up. There's more than one if the top one is translucent, and
 // none if the text is on the white page.

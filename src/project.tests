@@ -16,7 +16,7 @@ test "a token isn't used if a stylesheet gives its name another meaning" {
 test "a variable stands for every color in its definitions, even through a cycle" {
   sources = [`a { --a: var(--b, red) }`, `b { --b: var(--a) } c { --b: var(--ink) }`]
   found = project_of(sources, ["ink text #333"]).variables.colors_of("--a")
-  expect found.map(rgba => Color.of(rgba).hex()) == ["#ff0000", "#333333"]
+  expect found.map(known => Color.of(known.rgba).hex()) == ["#ff0000", "#333333"]
 }
 
 test "another root font size has to be given with the tokens" {

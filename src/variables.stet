@@ -9,8 +9,11 @@ import ./properties
 import ./stylesheet { Stylesheet }
 import ./varying { Excerpt }
 
+// `is_varying` says that it's one of a varying color's combinations.
+pub data Known { rgba: colors.Color, is_varying: Bool = false }
+
 // Every color and variable that's in any definition of one variable.
-data Definitions { colors: List<colors.Color> = [], variables: List<Text> = [] }
+data Definitions { colors: List<Known> = [], variables: List<Text> = [] }
 
 // A varying color is filed under its text, as if that were a variable's name.
 pub type Variables { by_name: Map<Text, Definitions> }
@@ -19,7 +22,7 @@ pub fn Variables.of(sheets: [Stylesheet], tokens: [Token], rem: Length) -> Varia
   var by_name = varying_colors(sheets, rem)
   for token in tokens {
     if token.value is :color(shade) {
-      by_name["--{token.name}"] = Definitions { colors: [shade.rgba] }
+      by_name["--{token.name}"] = Definitions { colors: [Known { rgba: shade.rgba }] }
     }
   }
 
@@ -31,7 +34,7 @@ pub fn Variables.of(sheets: [Stylesheet], tokens: [Token], rem: Length) -> Varia
       for mention in mentions.find(sheet, declaration.value, rem) {
         if mention.context is :formula { continue }
         match mention.subject {
-          :color(shade) => _ = definitions.colors.push_unique(shade.rgba)
+          :color(shade) => _ = definitions.colors.push_unique(Known { rgba: shade.rgba })
           :varying_color => _ = definitions.variables.push_unique(name_of(sheet, mention.piece))
           :variable(name) => _ = definitions.variables.push_unique(name)
           :size(_) => {}
@@ -62,7 +65,8 @@ fn varying_colors(sheets: [Stylesheet], rem: Length) -> Map<Text, Definitions> {
         if by_name.has(name) { continue }
 
         function = Excerpt { sheet: position, run: sheet.group(mention.piece) }
-        by_name[name] = Definitions { colors: definitions.colors_of(sheets, function) }
+        found = definitions.colors_of(sheets, function)
+        by_name[name] = Definitions { colors: found.map(rgba => Known { rgba, is_varying: true }) }
       }
     }
   }
@@ -71,8 +75,8 @@ fn varying_colors(sheets: [Stylesheet], rem: Length) -> Map<Text, Definitions> {
 }
 
 // Every color that var(name) is known to stand for somewhere.
-pub fn Variables.colors_of(self, name: Str) -> List<colors.Color> {
-  var found = List<colors.Color>(), seen = Set<Text>(), waiting: List<Text> = [name]
+pub fn Variables.colors_of(self, name: Str) -> List<Known> {
+  var found = List<Known>(), seen = Set<Text>(), waiting: List<Text> = [name]
   while waiting.pop() is some(next) {
     if seen.has(next) { continue }
     seen.add(next)

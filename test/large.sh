@@ -1,6 +1,6 @@
 #!/bin/sh
-# Runs the built program on 100,000 rules in one stylesheet, and on 100 stylesheets that each style
-# the page.
+# Runs the built program on 100,000 rules in one stylesheet, on 100 stylesheets that each style the
+# page, and on stylesheets whose combinations multiply.
 set -eu
 
 cat > tokens.json <<'JSON'
@@ -36,3 +36,15 @@ for n in $(seq 100); do stylesheet 25 '#343434' white 15px "a$n-" > "part$n.css"
 for n in $(seq 100); do
   stylesheet 25 'var(--ink)' 'var(--paper)' 'var(--gap)' "a$n-" | cmp - "part$n.css"
 done
+
+# A framework's 30 themes and 8 opacities, on four backgrounds that lie on each other.
+awk 'BEGIN {
+  for (i = 0; i < 30; i++) printf ".theme%d { --c: 255 255 %d }\n", i, 255 - i
+  for (i = 3; i <= 10; i++) printf ".opacity%d { --o: %d0%% }\n", i, i
+  for (i = 0; i < 100; i++) {
+    printf ".a%d, .a%d b, .a%d b i, .a%d b i u { background: rgb(var(--c) / var(--o)) }\n", i, i, i, i
+    printf ".a%d b i u { color: #767676 }\n", i
+  }
+}' > themes.css
+"$PROGRAM" apply tokens.json themes.css > out
+grep -qF 'Replaced 0 values. Kept for contrast: 100.' out

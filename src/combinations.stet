@@ -1,0 +1,27 @@
+// Keeps two lists of alternatives from multiplying out of reach.
+
+const most_combinations = 1_024
+
+// Which of `other_count` items to combine with the item at `position` among `count`. That's all of
+// them, unless it would make too many. Then it's just enough that no item of either list is missed.
+pub fn partners(position: Size, count: Size, other_count: Size) -> List<Size> {
+  require position < count
+
+  if count * other_count <= most_combinations { return List.filled_by(other_count, other => other) }
+
+  first = position % other_count
+  List.filled_by((other_count - first).ceil_div(count), turn => first + turn * count)
+}
+
+test "every item has a partner, and up to the limit it has them all" {
+  count = each(1, 2, 32, 33, 2_000)
+  other_count = each(1, 2, 32, 33, 2_000)
+  lists = List.filled_by(count, position => partners(position, count, other_count))
+  expect lists.all(list => list.size > 0 and Set.of(list).size == list.size)
+  expect Set.of(lists.flat_map(list => copy list)).keys().sorted()
+    == List.filled_by(other_count, n => n)
+
+  is_few = count * other_count <= 1_024
+  expect lists.sum(list => list.size)
+    == if is_few { count * other_count } else { max(count, other_count) }
+}
