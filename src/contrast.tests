@@ -104,3 +104,42 @@ test "a color whose opacity is a variable counts, and is reported" with scenario
     """
   expect_run(dark_tokens, source, report)
 }
+
+test "each alternative of :is() makes its own pairs" with scenarios {
+  source = """
+    .card \{ background: #000 }
+    :is(.card, .panel) p \{ color: #757575 }
+    :is(.menu, .panel) em \{ color: #757575 }
+    """
+  report = """
+    Replaced:
+      a.css:1:21 #000 -> var(--night), exact
+      a.css:3:32 #757575 -> var(--dim), 0.80 away
+
+    Kept to protect contrast:
+      a.css:2:31 #757575: --dim would take its contrast with a.css:1:21 #000 from 4.55 to 4.42
+
+    Replaced 2 values. Kept for contrast: 1. No close token: 0. Skipped: 0.
+    """
+  expect_run(dark_tokens, source, report, [
+    ("#000", "var(--night)"),
+    (`em { color: #757575`, `em { color: var(--dim)`),
+  ])
+}
+
+test "each alternative of :where() makes its own pairs" with scenarios {
+  source = """
+    :where(.card, .panel) \{ background: #000 }
+    .card p \{ color: #757575 }
+    """
+  report = """
+    Replaced:
+      a.css:1:37 #000 -> var(--night), exact
+
+    Kept to protect contrast:
+      a.css:2:18 #757575: --dim would take its contrast with a.css:1:37 #000 from 4.55 to 4.42
+
+    Replaced 1 value. Kept for contrast: 1. No close token: 0. Skipped: 0.
+    """
+  expect_run(dark_tokens, source, report, [("#000", "var(--night)")])
+}
