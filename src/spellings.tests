@@ -121,3 +121,56 @@ test "every definition of the channels counts with every one of the opacity" (
   others = rules.map(rule => rule.css("body {rule.target.css}")).join("")
   expect pairs_in(in_part + others) == pairs_in(whole + others)
 }
+
+// Each has the specificity of one class.
+table Name | css: Str {
+  card     | ".card"
+  panel    | ".panel"
+  hovered  | ":hover"
+  root     | ":root"
+}
+
+// The ways to join two names.
+table Link  | css: Str {
+  same      | ""
+  inside    | " "
+  child     | " > "
+  sibling   | " + "
+  over_body | " body "
+}
+
+type Names = List<Name> where 1 <= it.size <= 3
+type Grouping = listed | doubled | nested | parent_inside
+
+data Grouped { first: Names, link: Link, second: Names, how: Grouping, rule: Rule }
+
+test "alternatives make the pairs that they would if they were written out" (rules: List<Grouped>) {
+  var grouped = "", written_out = ""
+  for Grouped { first, link, second, how, rule } in rules.first_items(6) {
+    (outer, inner) =
+      (first.map(name => name.css).join(", "), second.map(name => name.css).join(","))
+    grouped += match how {
+      :listed => rule.css(":is({outer}){link.css}:IS( {inner} )")
+      :doubled => rule.css(":is({first[0].css}, :where({outer})){link.css}:is(:is({inner}))")
+      :nested => ":is({outer}) \{ {rule.css("&{link.css}:is({inner})")} }"
+      :parent_inside => ":is({outer}) \{ {rule.css(":is(&){link.css}:is({inner})")} }"
+    }
+
+    list = first.flat_map(one => second.map(other => "{one.css}{link.css}{other.css}"))
+    written_out += rule.css(list.join(", "))
+  }
+
+  expect pairs_in(grouped) == pairs_in(written_out)
+}
+
+// The rules all tie on specificity either way.
+test ":where() adds nothing to a selector's specificity" (rules: List<(Names, Bool, Rule)>) {
+  var grouped = "", written_out = ""
+  for (names, is_repeated, rule) in rules.first_items(6) {
+    list = names.map(name => name.css.repeat(if is_repeated { 2 } else { 1 })).join(", ")
+    grouped += rule.css(":where({list}) {rule.target.css}")
+    written_out += rule.css(names.map(name => "{name.css} {rule.target.css}").join(", "))
+  }
+
+  expect pairs_in(grouped) == pairs_in(written_out)
+}
