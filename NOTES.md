@@ -4,6 +4,8 @@
 - **Which text and background pairs are "known"?** The command sees no HTML. It takes the pairs that the selectors imply, which README.md lists. Two unrelated classes that meet only in the markup aren't known.
 - **What about a pair that's below the threshold already?** Its colors may be replaced, but its contrast may not drop any further.
 - **What does a replacement look like?** `var(--name)`, with no fallback. The pages have to load the tokens' definitions, which the command prints.
+- **Is `.a:is(.b)` a state of `.a`, as `.a:hover` is?** It's taken as `.a.b`, as if it were written out. So its background makes a pair with text in `.a.b p`, and not with text in `.a p`.
+- **What about a selector whose `:is()` lists make more than 1,024 combinations?** It isn't refused. Every alternative is tried, but a pair that needs two particular alternatives together may not be known.
 
 ## Rules that must always hold
 1. A token is used only for the purpose that I declared for it.
@@ -12,6 +14,7 @@
 4. Only the replaced values change. Selectors, comments and addresses stay the same, byte for byte.
 5. Every value with no close token shows up in the report.
 6. A dry run changes no file, and a failure never leaves a stylesheet half written.
+7. Writing the same rule with its theme above `body`, with variables inside its color, or with `:is()` or `:where()` never loses a pair its protection, within the limits that README.md gives.
 
 ## Other rules
 - A stylesheet with an unclosed comment, string or bracket, a stray bracket or a zero byte is refused, although a browser would guess its way past it.

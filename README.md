@@ -58,6 +58,8 @@ The command sees no HTML, so it follows the cascade as far as the selectors show
 - through an ancestor, as with `.card` and `.card .hint`, or through `body` and `html`
 - in any of those ways under a media query or a theme such as `body.dark`, `html.dark` or `[data-theme=dark] body`, or through a `var()` that the stylesheets or tokens define
 
+Each alternative of `:is()` or `:where()` makes the pairs that it would if it were written out, with the specificity that CSS gives. One with a descendant or child combinator inside and no `&`, such as `:is(.a .b)`, is left unknown, and so are lists more than 64 deep inside each other. If a selector's lists make more than 1,024 combinations, only some are tried, with every alternative in at least one.
+
 A color that gets its channels or its opacity from variables, such as `hsl(var(--bg))`, counts under each of their definitions and fallbacks, and is never edited. If it has more than 256 combinations, the first 256 count, and so does each rule's own, in which a variable that the rule doesn't set has its first definition. Where one such color lies on others, as text or as a translucent background, and together they have more than 1,024 combinations, each of its values is tried on only some of theirs, with none left out. One that can't be worked out is looked through, as when it needs `calc()` or runs to more than 1,000 numbers, signs and variables.
 
 Text with no known background is judged as if `html` had a white one, which the report calls `the white page`. A background with no known text color makes no pair.

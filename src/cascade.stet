@@ -64,7 +64,9 @@ pub fn known_pairs(project: Project) -> List<Pair> {
   for position, sheet in project.sheets {
     for block, list in project.selectors[position] {
       conditions = coats.scope_of(sheet, block).conditions
-      for selector in list { elements.add((matching.lineage_of(selector), conditions)) }
+      for selector in list.flat_map(each => each.written_out()) {
+        elements.add((matching.lineage_of(selector), conditions))
+      }
     }
   }
 
@@ -74,7 +76,7 @@ pub fn known_pairs(project: Project) -> List<Pair> {
 
 fn Search.index_coats(edit self, project: Project) {
   for position, coat in @coats.all {
-    for selector in project.selectors[coat.sheet][coat.block] {
+    for selector in project.selectors[coat.sheet][coat.block].flat_map(each => each.written_out()) {
       @index.add(selector, @entries.size)
       @entries.push(Entry { coat: position, selector })
     }

@@ -1,6 +1,24 @@
-// Keeps two lists of alternatives from multiplying out of reach.
+// Keeps lists of alternatives from multiplying out of reach.
 
 const most_combinations = 1_024
+
+// The ways to pick one position in each of several lists, which have these sizes. If there are too
+// many, it returns just enough that no position is missed.
+pub fn of(counts: [Size]) -> List<List<Size>> {
+  require every count in counts { count > 0 }
+
+  var all: List<List<Size>> = [[]]
+  for count in counts {
+    if all.size * count > most_combinations {
+      longest = counts.max() else panic("there's a list")
+      return List.filled_by(longest, turn => counts.map(each => turn % each))
+    }
+
+    all = all.flat_map(picks => List.filled_by(count, pick => picks + [pick]))
+  }
+
+  all
+}
 
 // Which of `other_count` items to combine with the item at `position` among `count`. That's all of
 // them, unless it would make too many. Then it's just enough that no item of either list is missed.
@@ -12,6 +30,9 @@ pub fn partners(position: Size, count: Size, other_count: Size) -> List<Size> {
   first = position % other_count
   List.filled_by((other_count - first).ceil_div(count), turn => first + turn * count)
 }
+
+expect of([]) == [[]]
+expect of([2, 1, 2]) == [[0, 0, 0], [0, 0, 1], [1, 0, 0], [1, 0, 1]]
 
 test "every item has a partner, and up to the limit it has them all" {
   count = each(1, 2, 32, 33, 2_000)

@@ -1,4 +1,5 @@
 // Works out which selectors apply to an element, when all that's known of it is another selector.
+// Both have to be written out first.
 import ./selectors { Selector, Step }
 
 // An element and its ancestors, outermost first, beginning with html and body.

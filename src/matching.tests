@@ -1,7 +1,7 @@
 import ./stylesheet
 
 fn selector_of(text: Str) -> Selector {
-  copy selectors.of_blocks(stylesheet.parse("a.css", concat([text, "\{}"])))[0][0]
+  copy selectors.of_blocks(stylesheet.parse("a.css", concat([text, "\{}"])))[0][0].written_out()[0]
 }
 
 // The states in which `selector` applies to what `element` selects, or "never".

@@ -1,16 +1,20 @@
-// Reads selectors, and writes nested ones out in full.
+// Reads selectors, and writes out in full those that are nested or have alternatives.
+import ./combinations
 import ./stylesheet { Run, Stylesheet }
 
 // One element that a selector mentions. `parts` are such as "a", ".card" and ":hover". What's asked
 // of an earlier sibling is a part too, as in "+.card". A pseudo-element is a step of its own, as a
-// child of its element.
-pub data Step { parts: List<Text> = [], is_child: Bool = false }
+// child of its element. `choices` has one entry for each :is() or :where().
+pub data Step { parts: List<Text> = [], choices: List<Alternatives> = [], is_child: Bool = false }
+
+// These have no choices of their own.
+pub type Alternatives = List<Selector>
 
 // The numbers of ids, classes and types.
 pub type Specificity = (Int, Int, Int)
 
 // The steps go from the outermost ancestor to the element that's styled. `specificity` is none if
-// it depends on other selectors, as with :is().
+// it depends on other selectors, as with :not().
 pub data Selector { steps: List<Step>, specificity: Specificity? }
 
 // Nested lists multiply, so a few lines can stand for more selectors than fit in memory.
@@ -55,7 +59,11 @@ fn parse_list(sheet: Stylesheet, prelude: Run, outer: [Selector]) -> List<Select
   list
 }
 
-fn Selector.part_count(self) -> Int { @steps.sum(step => step.parts.size + 1) }
+fn Selector.part_count(self) -> Int {
+  @steps.sum(
+    step => step.parts.size + 1 + step.choices.sum(choice => choice.sum(each => each.part_count()))
+  )
+}
 
 fn split_at_commas(sheet: Stylesheet, list: Run) -> List<Run> {
   var runs = List<Run>(), first = list.first
@@ -69,14 +77,25 @@ fn split_at_commas(sheet: Stylesheet, list: Run) -> List<Run> {
   runs.filter(run => run.first < run.end)
 }
 
-fn ampersands(sheet: Stylesheet, run: Run) -> Int {
-  sheet.outermost(run).count(piece => sheet.has_at(piece, "&"))
+fn opens_choice(sheet: Stylesheet, piece: Size) -> Bool {
+  sheet.has_at(piece, "is(") or sheet.has_at(piece, "where(")
 }
 
-fn parse(sheet: Stylesheet, run: Run, parent: read Selector?) -> Selector {
+fn ampersands(sheet: Stylesheet, run: Run) -> Int {
+  var count = 0, piece = run.first
+  while piece < run.end {
+    if sheet.has_at(piece, "&") { count += 1 }
+    piece = if opens_choice(sheet, piece) { piece + 1 } else { sheet.pieces[piece].next }
+  }
+
+  count
+}
+
+// `depth` is the number of choices that the run is inside.
+fn parse(sheet: Stylesheet, run: Run, parent: read Selector?, depth: Int = 0) -> Selector {
   var selector = Selector { steps: [Step {}], specificity: (0, 0, 0) }
   var combinator: u8? = none, prefix = ""
-  if parent is some(outer) and ampersands(sheet, run) == 0 {
+  if parent is some(outer) and depth == 0 and ampersands(sheet, run) == 0 {
     selector.add_parent(outer)
     combinator = ' '
   }
@@ -91,6 +110,12 @@ fn parse(sheet: Stylesheet, run: Run, parent: read Selector?) -> Selector {
     }
 
     if combinator.take() is some(kind) { selector.combine(kind) }
+    if prefix == ":" and opens_choice(sheet, piece) and depth < max_nesting {
+      prefix.clear()
+      selector.add_choice(sheet, piece, parent, depth)
+      continue
+    }
+
     match text {
       "." | ":" => prefix.add(text)
       "*" => {}
@@ -99,7 +124,65 @@ fn parse(sheet: Stylesheet, run: Run, parent: read Selector?) -> Selector {
     }
   }
 
-  selector.name_root()
+  selector
+}
+
+fn Selector.add_choice(
+  edit self,
+  sheet: Stylesheet,
+  function: Size,
+  parent: read Selector?,
+  depth: Int,
+) {
+  inside = Run { first: function + 1, end: sheet.pieces[function].next - 1 }
+  var alternatives = List<Selector>(), highest: Specificity? = (0, 0, 0)
+  for run in split_at_commas(sheet, inside) {
+    alternative = parse(sheet, run, parent, depth + 1)
+    highest = match (highest, alternative.specificity) {
+      (some(a), some(b)) => if a > b { a } else { b }
+      else => none
+    }
+
+    is_followed = alternative.steps.size == 1 or ampersands(sheet, run) > 0
+    alternatives.append(if is_followed { alternative.expanded() } else { [unknown(sheet, run)] })
+  }
+
+  if alternatives.is_empty() { alternatives.push(unknown(sheet, inside)) }
+  @subject().choices.push(alternatives)
+  if sheet.has_at(function, "is(") { @add_specificity(highest) }
+}
+
+// An alternative's ancestors could be anywhere among the selector's own, so one that has any stays
+// a pseudo-class, which may or may not apply.
+fn unknown(sheet: Stylesheet, alternative: Run) -> Selector {
+  Selector { steps: [Step { parts: [":is({sheet.tidy(alternative)})"] }], specificity: none }
+}
+
+// The selectors without choices that this one stands for. They all have its specificity.
+pub fn Selector.written_out(self) -> List<Selector> {
+  var all = @expanded()
+  for edit selector in all { selector.name_root() }
+  all
+}
+
+fn Selector.expanded(self) -> List<Selector> {
+  counts: List<Size> = @steps.flat_map(step => step.choices.map(alternatives => alternatives.size))
+  combinations.of(counts).map(picks => @picked(picks))
+}
+
+// `picks` has the position of one alternative for each choice.
+fn Selector.picked(self, picks: [Size]) -> Selector {
+  var selector = Selector { steps: [], specificity: @specificity }, choice = 0
+  for step in @steps {
+    selector.steps.push(Step { is_child: step.is_child })
+    for alternatives in step.choices {
+      selector.add_steps(alternatives[picks[choice]].steps)
+      choice += 1
+    }
+
+    selector.subject().parts.extend(step.parts)
+  }
+
   selector
 }
 
@@ -115,15 +198,27 @@ fn Selector.subject(self) -> edit Step { @steps[@steps.size - 1] }
 fn Selector.combine(edit self, combinator: u8) {
   if combinator is ' ' | '>' { return @steps.push(Step { is_child: combinator == '>' }) }
 
-  edit step = @subject()
-  step.parts = step.parts.map(part => "{Char(combinator)}{part}")
-  step.parts.push("{Char(combinator)}")
+  @subject().ask_of_sibling(combinator)
+  @subject().parts.push("{Char(combinator)}")
+}
+
+fn Step.ask_of_sibling(edit self, combinator: u8) {
+  @parts = @parts.map(part => "{Char(combinator)}{part}")
+  for edit alternatives in @choices {
+    for edit alternative in alternatives { alternative.subject().ask_of_sibling(combinator) }
+  }
 }
 
 fn Selector.add_parent(edit self, parent: Selector) {
-  @subject().parts.extend(parent.steps[0].parts)
-  @steps.extend(parent.steps[1..])
+  @add_steps(parent.steps)
   @add_specificity(parent.specificity)
+}
+
+// The first of them joins the subject.
+fn Selector.add_steps(edit self, steps: [Step]) {
+  @subject().parts.extend(steps[0].parts)
+  @subject().choices.extend(steps[0].choices)
+  @steps.extend(steps[1..])
 }
 
 fn Selector.add_part(edit self, written: Str) {
@@ -157,5 +252,6 @@ fn Selector.add_specificity(edit self, more: Specificity?) {
 
 // Whether this styles the root element, whose font size is what 1rem means.
 pub fn Selector.styles_root(self) -> Bool {
-  @steps is [only] and (only.parts.is_empty() or only.parts.has("html"))
+  @steps is [only]
+    and ((only.parts.is_empty() and only.choices.is_empty()) or only.parts.has("html"))
 }

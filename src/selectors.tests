@@ -1,6 +1,6 @@
 fn innermost(source: Str) -> List<Selector> {
   lists = of_blocks(stylesheet.parse("a.css", copy source.bytes))
-  copy lists[lists.size - 1]
+  lists[lists.size - 1].flat_map(selector => selector.written_out())
 }
 
 fn shown(source: Str) -> Text {
@@ -25,14 +25,49 @@ test "a nested selector is written out in full" {
 }
 
 test "specificity is counted where it's plain" {
-  expect innermost(`#a .b[c]:hover d::after, :root, :is(a) {}`).map(each => each.specificity)
-    == [some((1, 3, 2)), some((0, 1, 0)), none]
+  expect innermost(`#a .b[c]:hover d::after, :root, :is(a), :not(a) {}`)
+      .map(each => each.specificity)
+    == [some((1, 3, 2)), some((0, 1, 0)), some((0, 0, 1)), none]
   expect innermost(`.a { & b {} }`)[0].specificity == (0, 1, 1)
   expect innermost(`.a, #b { c {} }`)[0].specificity is none
 }
 
+test "alternatives are written out, unless they have ancestors" {
+  expect shown(`:is(a, :where(b, i)) > p {}`) == "(a) >(p), (b) >(p), (i) >(p)"
+  expect shown(`:is(a, b + i) ~ p {}`) == "(~a ~ p), (~+b ~+ ~i ~ p)"
+  expect shown(`a:where(.dark, .dark *), b:is() {}`) == "(.dark a), (:is(.dark *) a), (:is() b)"
+  expect shown(`:not(:is(a, b)) {}`) == "(:not(:is(a, b)))"
+  expect shown(`a > b { .c:where(&, i) {} }`) == "(a) >(b .c), (i .c)"
+}
+
+test ":is() has the highest specificity in its list, and :where() has none" {
+  (source, expected) = each(
+    (`:is(a, #b, .c.d) p {}`, some((1, 0, 1))),
+    (`:is(a, #b > .c) {}`, some((1, 1, 0))),
+    (`:where(#a, :not(b)) p {}`, some((0, 0, 1))),
+    (`:is(a, :where(#b)) {}`, some((0, 0, 1))),
+    (`:is(a, .b) { p {} }`, some((0, 1, 1))),
+    (`:is(a, :not(b)) {}`, none),
+  )
+
+  for selector in innermost(source) { expect selector.specificity == expected }
+}
+
+test "alternatives that multiply out of reach are each still tried" {
+  expect innermost(":is(a, b) ".repeat(10) + "\{}").size == 1_024
+
+  many = innermost(":is(a, b, i) ".repeat(40) + "\{}")
+  expect many.size == 3
+  for level in 0..40 {
+    expect Set.of(many.map(each => copy each.steps[level].parts)).size == 3
+  }
+
+  expect innermost(":is(".repeat(1_000) + "a" + ")".repeat(1_000) + "\{}").size == 1
+}
+
 test "nesting that multiplies out of reach is refused" {
-  (opener, depth) = each(("a, b \{", 40), ("& & \{", 40), ("@media print \{", 65))
+  (opener, depth) =
+    each(("a, b \{", 40), ("& & \{", 40), (":is(&, &) \{", 40), ("@media print \{", 65))
   expect innermost(opener.repeat(depth) + "}".repeat(depth)) fails stylesheet.Refused { .. }
 }
 

@@ -158,6 +158,7 @@ test "alternatives make the pairs that they would if they were written out" (rul
 
     list = first.flat_map(one => second.map(other => "{one.css}{link.css}{other.css}"))
     written_out += rule.css(list.join(", "))
+    if how is :nested | :parent_inside { written_out += "{outer} \{}" }
   }
 
   expect pairs_in(grouped) == pairs_in(written_out)

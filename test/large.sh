@@ -48,3 +48,12 @@ awk 'BEGIN {
 }' > themes.css
 "$PROGRAM" apply tokens.json themes.css > out
 grep -qF 'Replaced 0 values. Kept for contrast: 100.' out
+
+# A selector with 2 to the power of 41 combinations.
+awk 'BEGIN {
+  printf ".card { background: #fff } body { background: #000 } :is(.panel, .card)"
+  for (i = 0; i < 40; i++) printf " :where(.a%d, .b%d)", i, i
+  print " { color: #767676 }"
+}' > lists.css
+"$PROGRAM" apply tokens.json lists.css > out
+grep -qF 'Kept for contrast: 1.' out
