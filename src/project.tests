@@ -20,7 +20,12 @@ test "a variable stands for every color in its definitions, even through a cycle
 }
 
 test "another root font size has to be given with the tokens" {
-  source = each(`html { font-size: 62.5% }`, `:root { font: 10px/16px a }`)
+  source = each(
+    `html { font-size: 62.5% }`,
+    `:root { font: 10px/16px a }`,
+    `:where(:root) { font-size: 10px }`,
+    `:is(body, html) { font-size: 10px }`,
+  )
   expect project_of([source]) fails stylesheet.Refused { .. }
   expect project_of([source], settings: `"root_font_size": "10px"`).rem == 10
 }
