@@ -34,4 +34,5 @@ test "the usual root font size needs no setting" {
   source =
     `html { font-size: 100%; font: 400 16px/1.5 a } * { font: inherit } body { font-size: 9px }`
   expect project_of([source]).rem == 16
+  expect project_of([`:is(h1, h2) { font-size: 9px }`]).rem == 16
 }

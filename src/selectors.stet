@@ -252,6 +252,6 @@ fn Selector.add_specificity(edit self, more: Specificity?) {
 
 // Whether this styles the root element, whose font size is what 1rem means.
 pub fn Selector.styles_root(self) -> Bool {
-  @steps is [only]
-    and ((only.parts.is_empty() and only.choices.is_empty()) or only.parts.has("html"))
+  @expanded()
+    .any(each => each.steps is [only] and (only.parts.is_empty() or only.parts.has("html")))
 }
