@@ -75,4 +75,4 @@ Classes that meet only in the markup, such as `.card` and `.card-title`, aren't 
 
 **Checked on every run,** before anything is saved: the new text is read back, and has the same selectors, comments, strings and addresses.
 
-**Only tested:** reading the CSS and the token file, which purpose a property has, finding the pairs, the formulas for CIELAB and contrast, turning the chosen tokens into edits, the report, and that each stylesheet is saved in its turn, whole or not at all. One test judges the written files by a separate model, and one runs 100,000 rules, which takes a few seconds.
+**Only tested:** reading the CSS and the token file, which purpose a property has, finding the pairs, the formulas for CIELAB and contrast, turning the chosen tokens into edits, the report, and that each stylesheet is saved in its turn, whole or not at all. One test judges the written files by a separate model, and one runs 100,000 rules, which takes a few seconds. Others write a generated stylesheet in two ways, such as with `:is()` and without, and expect the same pairs.
