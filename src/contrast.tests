@@ -143,3 +143,158 @@ test "each alternative of :where() makes its own pairs" with scenarios {
     """
   expect_run(dark_tokens, source, report, [("#000", "var(--night)")])
 }
+
+const component_tokens: List<Str> = [
+  "dim text #737373",
+  "inverse text #ffffff",
+  "night background #000000",
+  "paper background #ffffff",
+  "tint background #f2f2f2",
+]
+
+test "a component is followed under a theme that names neither html nor body" with scenarios {
+  source = """
+    .card \{ background: #fff }
+    [data-theme=dark] .card \{ background: #000 }
+    .card p \{ color: #757575 }
+    """
+  report = """
+    Replaced:
+      a.css:1:21 #fff -> var(--paper), exact
+      a.css:2:39 #000 -> var(--night), exact
+
+    Kept to protect contrast:
+      a.css:3:18 #757575: --dim would take its contrast with a.css:2:39 #000 from 4.55 to 4.42
+
+    Replaced 2 values. Kept for contrast: 1. No close token: 0. Skipped: 0.
+    """
+  expect_run(component_tokens, source, report, [("#fff", "var(--paper)"), ("#000", "var(--night)")])
+}
+
+test "the cascade decides which text shows in a themed component" with scenarios {
+  source = """
+    .dark .card \{ background: #000 }
+    .card p \{ color: #757575 }
+    .dark p, .dark li \{ color: #fff }
+    .card li \{ color: #757575 }
+    """
+  report = """
+    Replaced:
+      a.css:1:27 #000 -> var(--night), exact
+      a.css:2:18 #757575 -> var(--dim), 0.80 away
+      a.css:3:28 #fff -> var(--inverse), exact
+
+    Kept to protect contrast:
+      a.css:4:19 #757575: --dim would take its contrast with a.css:1:27 #000 from 4.55 to 4.42
+
+    Replaced 3 values. Kept for contrast: 1. No close token: 0. Skipped: 0.
+    """
+  expect_run(component_tokens, source, report, [
+    ("#000", "var(--night)"),
+    ("#fff", "var(--inverse)"),
+    (`p { color: #757575`, `p { color: var(--dim)`),
+  ])
+}
+
+test "a component is followed with a further class or attribute" with scenarios {
+  source = """
+    .row.selected \{ background: #f2f2f2 }
+    .row .hint \{ color: #6e6e6e }
+    .tab[aria-selected=true] \{ background: #000 }
+    .tab > span \{ color: #757575 }
+    """
+  report = """
+    Replaced:
+      a.css:1:29 #f2f2f2 -> var(--tint), exact
+      a.css:3:40 #000 -> var(--night), exact
+
+    Kept to protect contrast:
+      a.css:2:21 #6e6e6e: --dim would take its contrast with a.css:1:29 #f2f2f2 from 4.55 to 4.23
+      a.css:4:22 #757575: --dim would take its contrast with a.css:3:40 #000 from 4.55 to 4.42
+
+    Replaced 2 values. Kept for contrast: 2. No close token: 0. Skipped: 0.
+    """
+  expect_run(component_tokens, source, report, [
+    ("#f2f2f2", "var(--tint)"),
+    ("#000", "var(--night)"),
+  ])
+}
+
+test "a component is followed into the alternatives of a nested rule" with scenarios {
+  source = """
+    .card \{
+      &:is(.open, .picked) \{ background: #000 }
+      ul a \{ color: #757575 }
+    }
+    """
+  report = """
+    Replaced:
+      a.css:2:38 #000 -> var(--night), exact
+
+    Kept to protect contrast:
+      a.css:3:17 #757575: --dim would take its contrast with a.css:2:38 #000 from 4.55 to 4.42
+
+    Replaced 1 value. Kept for contrast: 1. No close token: 0. Skipped: 0.
+    """
+  expect_run(component_tokens, source, report, [("#000", "var(--night)")])
+}
+
+test "text is inherited from a narrower form of a component" with scenarios {
+  source = """
+    .sidebar .menu \{ color: #757575 }
+    .menu li \{ background: #000 }
+    """
+  report = """
+    Replaced:
+      a.css:2:24 #000 -> var(--night), exact
+
+    Kept to protect contrast:
+      a.css:1:25 #757575: --dim would take its contrast with a.css:2:24 #000 from 4.55 to 4.42
+
+    Replaced 1 value. Kept for contrast: 1. No close token: 0. Skipped: 0.
+    """
+  expect_run(component_tokens, source, report, [("#000", "var(--night)")])
+}
+
+test "selectors of which neither is narrower make no pair" with scenarios {
+  source = """
+    .card.night \{ background: #000 }
+    .card.day p \{ color: #757575 }
+    .dark .panel \{ background: #000 }
+    .note p \{ color: #757575 }
+    """
+  report = """
+    Replaced:
+      a.css:1:27 #000 -> var(--night), exact
+      a.css:2:22 #757575 -> var(--dim), 0.80 away
+      a.css:3:28 #000 -> var(--night), exact
+      a.css:4:18 #757575 -> var(--dim), 0.80 away
+
+    Replaced 4 values. Kept for contrast: 0. No close token: 0. Skipped: 0.
+    """
+  expect_run(component_tokens, source, report, [
+    ("#000", "var(--night)"),
+    ("#757575", "var(--dim)"),
+  ])
+}
+
+test "a narrower form may be in another stylesheet" with scenarios {
+  report = """
+    Replaced:
+      card.css:1:18 #757575 -> var(--gray), exact
+
+    Kept to protect contrast:
+      theme.css:1:27 #000: --coal would take its contrast with card.css:1:18 #757575 from 4.55 to 4.44
+
+    Replaced 1 value. Kept for contrast: 1. No close token: 0. Skipped: 0.
+    """
+  scenarios.run(main.main, autostart: false, () => {
+    write_file("tokens.json", token_json(["gray text #757575", "coal background #040404"]))
+    write_file("theme.css", `.dark .card { background: #000 }`)
+    write_file("card.css", `.card p { color: #757575 }`)
+    expect run_command("apply tokens.json theme.css card.css")
+      == scenarios.CommandResult { stdout: "{report}\n" }
+    expect read_file("theme.css") == `.dark .card { background: #000 }`
+    expect read_file("card.css") == `.card p { color: var(--gray) }`
+  })
+}
