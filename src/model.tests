@@ -83,3 +83,47 @@ test "purpose, distance and contrast hold in the files that are written" (
     expect read_file("a.css") == written
   })
 }
+
+// Ways to restyle .card, and to select something inside it.
+table Restyling | css: Str {
+  class         | ".card.selected"
+  attribute     | "[aria-selected=true].card"
+  id            | "#first.card"
+  tag           | "section.card"
+  listed        | ".card:is(.open, .picked)"
+  theme         | "[data-theme=dark] .card"
+  parent        | ".sidebar > .card:hover"
+}
+
+table Inside     | css: Str {
+  descendant     | ".card p"
+  child          | ".card > p"
+  deep           | ".card ul a"
+  pseudo_element | ".card::after"
+}
+
+test "text stays readable however its component is restyled" (
+  restyling: Restyling,
+  inside: Inside,
+  is_inherited: Bool,
+  grays: (Ink, Paper),
+  tokens: (Ink, Paper),
+) with scenarios {
+  (ink, paper) = grays
+  var outer = Rule { ink: none, paper }, inner = Rule { ink, paper: none }
+  if is_inherited { swap(edit outer, edit inner) }
+
+  scenarios.run(main.main, autostart: false, () => {
+    text = "text{tokens.0} text {hex(tokens.0)}"
+    background = "background{tokens.1} background {hex(tokens.1)}"
+    write_file("tokens.json", token_json([text, background]))
+    write_file("a.css", css(restyling.css, outer) + css(inside.css, inner))
+    expect run_command("apply tokens.json a.css").exit_code == 0
+
+    written = read_file("a.css") else panic("it's there")
+    blocks = written.lines().map(line => line.words().list().reversed())
+    new_ink = judged(blocks[if is_inherited { 0 } else { 1 }][4], ink, "text", [tokens.0])
+    new_paper = judged(blocks[if is_inherited { 1 } else { 0 }][1], paper, "background", [tokens.1])
+    expect ratio(new_ink, new_paper) >= min(ratio(ink, paper), 4.5) - 1e-6
+  })
+}
