@@ -1,11 +1,7 @@
 # Notes
 
 ## Open questions about the spec
-- **Which text and background pairs are "known"?** The command sees no HTML. It takes the pairs that the selectors imply, which README.md lists. Two unrelated classes that meet only in the markup aren't known.
-- **What about a pair that's below the threshold already?** Its colors may be replaced, but its contrast may not drop any further.
-- **What does a replacement look like?** `var(--name)`, with no fallback. The pages have to load the tokens' definitions, which the command prints.
-- **Is `.a:is(.b)` a state of `.a`, as `.a:hover` is?** It's taken as `.a.b`, as if it were written out. So its background makes a pair with text in `.a.b p`, and not with text in `.a p`.
-- **What about a selector whose `:is()` lists make more than 1,024 combinations?** It isn't refused. Every alternative is tried, but a pair that needs two particular alternatives together may not be known.
+None.
 
 ## Rules that must always hold
 1. A token is used only for the purpose that I declared for it.
@@ -15,8 +11,10 @@
 5. Every value with no close token shows up in the report.
 6. A dry run changes no file, and a failure never leaves a stylesheet half written.
 7. Writing the same rule with its theme above `body`, with variables inside its color, or with `:is()` or `:where()` never loses a pair its protection, within the limits that README.md gives.
+8. Text inside a component is protected under each narrower form of that component, without my adding an empty rule to say so.
 
 ## Other rules
+- A replacement is `var(--name)`, with no fallback.
 - A stylesheet with an unclosed comment, string or bracket, a stray bracket or a zero byte is refused, although a browser would guess its way past it.
 - Only style rules are edited, including those inside `@media`, `@supports`, `@container`, `@layer`, `@scope`, `@starting-style` and `@keyframes`.
 - Of two tokens that are equally near, the one that's listed first wins.
@@ -27,6 +25,8 @@
 - A token isn't used at all if a stylesheet defines its name with another value, as a theme does, or registers it with `@property`. The report says where.
 - A pair that's pieced together from several rules is taken never to show if its contrast is under 1.5, or under 3 when the text color is inherited, provided that it's also under the threshold. That goes for text on the white page too. A pair that's written in one rule always counts.
 - What a selector asks of the ancestor of `body`, it asks of `html`, with the specificity that it's written with.
+- A narrower form counts if its rule sets a text color or a background, even to `none` or `inherit`. What it asks in addition may also be a state or an earlier sibling.
+- Every selector is a narrower form of the `*` in `* p`. `*::before` and `::selection` name no ancestor, and nor does the `*` in `* body`.
 - A translucent background is blended with the known backgrounds beneath it, or else with white. Text on more than three translucent backgrounds isn't a known pair.
 - A gradient counts by its stops. A picture, or a color that can't be worked out, is looked through to the color behind it.
 - A variable that one color uses twice has the same definition both times. A color that can be worked out under only some definitions counts under those, and is looked through as well.

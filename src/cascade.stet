@@ -4,6 +4,7 @@ import ./coats { Coat, Coats, Surface }
 import ./color { Contrast }
 import ./combinations
 import ./matching { Index, State }
+import ./narrowing { Forms, Inner }
 import ./pair { Paint, Pair }
 import ./project { Project }
 import ./selectors { Selector, Step }
@@ -60,17 +61,27 @@ pub fn known_pairs(project: Project) -> List<Pair> {
   search.index_coats(project)
   search.pair_within_rules()
 
-  var elements = Set<(List<Step>, List<Text>)>()
+  var elements = Set<(List<Step>, List<Text>)>(), inners = Set<Inner>()
   for position, sheet in project.sheets {
     for block, list in project.selectors[position] {
       conditions = coats.scope_of(sheet, block).conditions
       for selector in list.flat_map(each => each.written_out()) {
         elements.add((matching.lineage_of(selector), conditions))
       }
+
+      for selector in list.flat_map(each => each.expanded()) {
+        if selector.steps.size > 1 { inners.add(Inner { steps: selector.steps, conditions }) }
+      }
     }
   }
 
   for (lineage, conditions) in elements { search.pair_on_element(lineage, conditions) }
+
+  forms = Forms.of(Set.of(search.entries.map(entry => copy entry.selector.steps)))
+  forms.each_element(
+    inners.keys(),
+    (lineage, conditions) => search.pair_on_element(lineage, conditions),
+  )
   search.pairs
 }
 

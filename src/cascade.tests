@@ -123,6 +123,53 @@ test "only varying colors share out their combinations" {
   expect known_pairs(project_of([source])).size == count
 }
 
+test "an ancestor is tried in each of its narrower forms" {
+  (form, inner) = each(
+    (".dark .a", ".a p"),
+    (".a:is(.b)", ".a p"),
+    (".b + .a", ".a p + p"),
+    (".a.b", ":where(.a, .c) > p"),
+    (".a.b", ".a::placeholder"),
+    (".a > ul.b", ".a ul a"),
+    (".a > .b", ".a > * p"),
+    (".a.b", "body .a p"),
+    ("body.dark", ".dark p"),
+    (".dark.blue", ".dark body p"),
+    ("li:hover li a", "li:hover a b"),
+  )
+
+  expect pairs_in("{form} \{ background: #eee } {inner} \{ color: #111 }")
+    == "#111 on #eee, #111 on the page"
+}
+
+test "a selector that isn't a narrower form of an ancestor makes no pair through it" {
+  (other, inner) = each(
+    (".a.night", ".a.day p"),
+    (".night .a", ".day .a p"),
+    (".a.b", ".list .a p"),
+    (".list .a.b", ".list > .a p"),
+    (".dark", ".a p"),
+    (".a .b", ".a p"),
+    (".a.b::before", ".a p"),
+    (".a.b", ".a + p"),
+    (".a", "::selection"),
+    (".a", "* body p"),
+    (".a.dark", "html.dark body p"),
+  )
+
+  expect pairs_in("{other} \{ background: #eee } {inner} \{ color: #111 }") == "#111 on the page"
+}
+
+test "a narrower form counts in nested rules and under media queries" {
+  source = each(
+    `.a { .dark & { background: #eee } p { color: #111 } }`,
+    `@media print { .a.b { background: #eee } } .a p { color: #111 }`,
+    `@media print { .a.b { background: #eee } } @media (width > 1px) { .a p { color: #111 } }`,
+  )
+
+  expect pairs_in(source) == "#111 on #eee, #111 on the page"
+}
+
 // A slow model of narrower forms: it compares every two selectors, and writes out the empty rules.
 table Compound | css: Str      | asks: Str {
   card         | ".card"       | "card"

@@ -58,6 +58,27 @@ pub fn states_needed(selector: Selector, lineage: [Step], level: Size) -> List<S
   states
 }
 
+// Whether the lineage's element matches these steps as it is, in no further state. Any of its
+// ancestors may stand for a step, and not just the nearest that could.
+pub fn asks_all_of(lineage: [Step], steps: [Step]) -> Bool {
+  var levels: List<Size> = [lineage.size - 1]
+  for position, step in reverse steps {
+    levels.retain(at => {
+      step.parts.all(part => lineage[at].parts.has(part)) and can_match(step, lineage[at])
+    })
+
+    nearest = levels.last() else return false
+    if position == 0 { break }
+    levels = if step.is_child {
+      levels.filter(at => at > 0 and lineage[at].is_child).map(at => at - 1)
+    } else {
+      List.filled_by(nearest, at => at)
+    }
+  }
+
+  true
+}
+
 // Files each selector under one part that it can't match without, so that an element is tried
 // against few of them. One that has no such part is under "".
 pub data Index { by_part: Map<Text, List<Size>> = Map() }

@@ -165,7 +165,8 @@ pub fn Selector.written_out(self) -> List<Selector> {
   all
 }
 
-fn Selector.expanded(self) -> List<Selector> {
+// The same, except that the body's ancestor stays as it's written.
+pub fn Selector.expanded(self) -> List<Selector> {
   counts: List<Size> = @steps.flat_map(step => step.choices.map(alternatives => alternatives.size))
   combinations.of(counts).map(picks => @picked(picks))
 }
@@ -187,7 +188,7 @@ fn Selector.picked(self, picks: [Size]) -> Selector {
 }
 
 // The body's only ancestor is html, whether or not a selector calls it that.
-fn Selector.name_root(edit self) {
+pub fn Selector.name_root(edit self) {
   if @steps is [_, second, ..] and second.parts.has("body") {
     _ = @steps[0].parts.push_unique("html")
   }
