@@ -1,7 +1,7 @@
 # Notes
 
 ## Open questions about the spec
-None.
+- **In `.list .card p`, is the ancestor `.card` or `.list .card`?** `.card.selected` protects that text, as a narrower form of `.card`. `.dark .card` doesn't, since it and `.list .card` each ask for an ancestor that the other lacks, just as `.night .card` and `.day .card` do.
 
 ## Rules that must always hold
 1. A token is used only for the purpose that I declared for it.
@@ -26,7 +26,7 @@ None.
 - A pair that's pieced together from several rules is taken never to show if its contrast is under 1.5, or under 3 when the text color is inherited, provided that it's also under the threshold. That goes for text on the white page too. A pair that's written in one rule always counts.
 - What a selector asks of the ancestor of `body`, it asks of `html`, with the specificity that it's written with.
 - A narrower form counts if its rule sets a text color or a background, even to `none` or `inherit`. What it asks in addition may also be a state or an earlier sibling.
-- Every selector is a narrower form of the `*` in `* p`. `*::before` and `::selection` name no ancestor, and nor does the `*` in `* body`.
+- Every selector is a narrower form of the `*` in `* p`, but in `.list > * p` only those that ask for `.list >` are. `*::before` and `::selection` name no ancestor, and nor does the `*` in `* body`.
 - A translucent background is blended with the known backgrounds beneath it, or else with white. Text on more than three translucent backgrounds isn't a known pair.
 - A gradient counts by its stops. A picture, or a color that can't be worked out, is looked through to the color behind it.
 - A variable that one color uses twice has the same definition both times. A color that can be worked out under only some definitions counts under those, and is looked through as well.

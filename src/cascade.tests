@@ -132,6 +132,7 @@ test "an ancestor is tried in each of its narrower forms" {
     (".a.b", ".a::placeholder"),
     (".a > ul.b", ".a ul a"),
     (".a > .b", ".a > * p"),
+    (".a.b", ".list > .a p"),
     (".a.b", "body .a p"),
     ("body.dark", ".dark p"),
     (".dark.blue", ".dark body p"),
@@ -146,7 +147,7 @@ test "a selector that isn't a narrower form of an ancestor makes no pair through
   (other, inner) = each(
     (".a.night", ".a.day p"),
     (".night .a", ".day .a p"),
-    (".a.b", ".list .a p"),
+    (".a", ".list > * p"),
     (".list .a.b", ".list > .a p"),
     (".dark", ".a p"),
     (".a .b", ".a p"),
@@ -250,6 +251,15 @@ fn empty_rules(inner: Drawn, form: Drawn) -> Text {
   for count in 1..inner.links.size {
     if asks_all_of(page + form.asked(form.links.size), theme + inner.asked(count)) {
       rules += inner.in_medium("{form.selector()}{css_of(inner.links[count..])} \{}")
+    }
+
+    last = inner.links[count - 1]
+    is_alone = form.page is none and form.links.size == 1 and last.compound is not :anything
+    if is_alone
+        and asks_all_of(form.asked(1), [Asked { words: last.compound.asks, is_child: false }]) {
+      var narrowed = copy inner
+      narrowed.links[count - 1].compound = form.links[0].compound
+      rules += inner.in_medium("{narrowed.selector()} \{}")
     }
   }
 

@@ -12,8 +12,11 @@ data Form { steps: List<Step>, lineage: Lineage }
 // `by_part` has the positions of all the forms whose lineage has a part.
 pub type Forms { all: List<Form> = [], by_part: Map<Text, List<Size>> = Map() }
 
-// The first `depth` steps of the inner selectors at these positions, and their narrower forms.
-data Ancestor { depth: Size, inners: List<Size> = [], forms: List<Size> = [] }
+// The steps from `first` up to `end` of the inner selector at position `inner`.
+data Place { inner: Size, first: Size, end: Size }
+
+// The places that name one ancestor, and its narrower forms.
+data Ancestor { places: List<Place>, forms: List<Size> }
 
 pub fn Forms.of(colored: Set<List<Step>>) -> Forms {
   var forms = Forms {}
@@ -34,42 +37,58 @@ pub fn Forms.of(colored: Set<List<Step>>) -> Forms {
 
 // Visits each inner selector's element with one ancestor at a time in each of its narrower forms.
 pub fn Forms.each_element(self, inners: [Inner], visit: fn([Step], [Text])) {
-  var ancestors = ancestors_in(inners)
-  for edit ancestor in ancestors {
-    ancestor.forms = @narrower_than(inners[ancestor.inners[0]].steps[..ancestor.depth])
-  }
+  ancestors = places_by_ancestor(inners).filter_map(places => {
+    forms = @fitting(inners[places[0].inner], places[0])
+    if forms.is_empty() { none } else { Ancestor { places, forms } }
+  })
 
-  for ancestor in ancestors {
-    for position in ancestor.inners {
-      Inner { steps, conditions } = inners[position]
-      for form in ancestor.forms {
-        visit(@all[form].lineage_with(steps[ancestor.depth..]), conditions)
+  for Ancestor { places, forms } in ancestors {
+    for place in places {
+      inner = inners[place.inner]
+      for form in forms {
+        visit(inner.lineage_with(place, @all[form]), inner.conditions)
       }
     }
   }
 }
 
-// Each ancestor is filed under the one above it and its own step, so that no steps are repeated.
-fn ancestors_in(inners: [Inner]) -> List<Ancestor> {
-  var ancestors = List<Ancestor>(), positions = Map<(Size?, Step), Size>()
+// An ancestor is named both with all that's above it and by its own step alone. The first kind is
+// filed under the ancestor above it, so that a long selector's steps aren't repeated.
+fn places_by_ancestor(inners: [Inner]) -> List<List<Place>> {
+  var whole = List<List<Place>>(), positions = Map<(Size?, Step), Size>()
+  var alone = Map<List<Text>, List<Place>>()
   for position, inner in inners {
     var above: Size? = none
-    for depth in 1..inner.steps.size {
-      at = positions.get_or_insert((above, inner.steps[depth - 1]), ancestors.size)
-      if at == ancestors.size { ancestors.push(Ancestor { depth }) }
-      if depth > 1 or inner.names_first_step() { ancestors[at].inners.push(position) }
+    for level, step in inner.steps[..inner.steps.size - 1] {
+      at = positions.get_or_insert((above, step), whole.size)
+      if at == whole.size { whole.push([]) }
       above = at
+
+      place = Place { inner: position, first: 0, end: level + 1 }
+      if level > 0 or inner.names_first_step() { whole[at].push(place) }
+      if level > 0 and not step.parts.is_empty() {
+        alone.get_or_insert(step.parts, []).push(Place { ..place, first: level })
+      }
     }
   }
 
-  ancestors.retain(ancestor => not ancestor.inners.is_empty())
-  ancestors
+  whole.retain(places => not places.is_empty())
+  whole + alone.values()
 }
 
 // `::selection` and `* body` begin with a step that asks nothing, and that stands for no component.
 fn Inner.names_first_step(self) -> Bool {
   not @steps[0].parts.is_empty()
     or not @steps[1].parts.any(part => part == "body" or part.starts_with("::"))
+}
+
+// Below other steps, a form may have no ancestors of its own, since `.night .card` isn't known to
+// meet `.day .card p`.
+fn Forms.fitting(self, inner: Inner, place: Place) -> List<Size> {
+  if place.first == 0 { return @narrower_than(inner.steps[..place.end]) }
+
+  alone = Step { parts: inner.steps[place.first].parts }
+  @narrower_than([alone]).filter(form => @all[form].steps.size == 1)
 }
 
 // Only the forms that have the ancestor's rarest part are tried. Every lineage has html.
@@ -82,8 +101,10 @@ fn Forms.narrower_than(self, ancestor: [Step]) -> List<Size> {
   })
 }
 
-fn Form.lineage_with(self, inside: [Step]) -> Lineage {
-  var selector = Selector { steps: @steps + inside, specificity: none }
+fn Inner.lineage_with(self, place: Place, form: Form) -> Lineage {
+  steps = @steps[..place.first] + form.steps + @steps[place.end..]
+  var selector = Selector { steps, specificity: none }
+  selector.steps[place.first].is_child = @steps[place.first].is_child
   selector.name_root()
   matching.lineage_of(selector)
 }
