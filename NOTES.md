@@ -11,7 +11,7 @@
 5. Every value with no close token shows up in the report.
 6. A dry run changes no file, and a failure never leaves a stylesheet half written.
 7. Writing the same rule with its theme above `body`, with variables inside its color, or with `:is()` or `:where()` never loses a pair its protection, within the limits that README.md gives.
-8. Text inside a component is protected under each narrower form of that component, without my adding an empty rule to say so.
+8. Text inside a component is protected under each narrower form of that component, without my adding an empty rule to say so, within the limits that README.md gives.
 
 ## Other rules
 - A replacement is `var(--name)`, with no fallback.

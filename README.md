@@ -61,6 +61,8 @@ The command sees no HTML, so it follows the cascade as far as the selectors show
 
 A narrower form of `.card` asks all that `.card` asks, and more: further classes, attributes, an id, a tag or ancestors. If the stylesheets color `.dark .card`, then `.card p` is also tried as `.dark .card p`, under its own media queries, and the cascade decides what shows there. That goes for each ancestor that a selector names, with one narrower form at a time. So the text of `.list .card p` meets `.list.dark`, `.card.selected` and `.dark .list .card`. A form that has ancestors of its own has to ask for all of the selector's too, so `.night .card` makes no pair with `.day .card p`. Nor does `.card.night` with `.card.day p`, or a bare `.dark` with `.card p`.
 
+An ancestor makes a combination for each of its narrower forms with each selector that names it. Up to 500,000 of those are tried in a run, beginning with the ancestors that make the fewest. For an ancestor that no longer fits, only some are, with every form and every selector in at least one, so a pair can be missed there.
+
 Each alternative of `:is()` or `:where()` makes the pairs that it would if it were written out, with the specificity that CSS gives. One with a descendant or child combinator inside and no `&`, such as `:is(.a .b)`, is left unknown, and so are lists more than 64 deep inside each other. If a selector's lists make more than 1,024 combinations, only some are tried, with every alternative in at least one.
 
 A color that gets its channels or its opacity from variables, such as `hsl(var(--bg))`, counts under each of their definitions and fallbacks, and is never edited. If it has more than 256 combinations, the first 256 count, and so does each rule's own, in which a variable that the rule doesn't set has its first definition. Where one such color lies on others, as text or as a translucent background, and together they have more than 1,024 combinations, each of its values is tried on only some of theirs, with none left out. One that can't be worked out is looked through, as when it needs `calc()` or runs to more than 1,000 numbers, signs and variables.
@@ -78,4 +80,4 @@ Classes that meet only in the markup, such as `.card` and `.card-title`, aren't 
 
 **Checked on every run,** before anything is saved: the new text is read back, and has the same selectors, comments, strings and addresses.
 
-**Only tested:** reading the CSS and the token file, which purpose a property has, finding the pairs, the formulas for CIELAB and contrast, turning the chosen tokens into edits, the report, and that each stylesheet is saved in its turn, whole or not at all. One test judges the written files by a separate model, and one runs 100,000 rules, which takes a few seconds. Others write a generated stylesheet in two ways, such as with `:is()` and without, and expect the same pairs.
+**Only tested:** reading the CSS and the token file, which purpose a property has, finding the pairs, the formulas for CIELAB and contrast, turning the chosen tokens into edits, the report, and that each stylesheet is saved in its turn, whole or not at all. One test judges the written files by a separate model, and one runs 100,000 rules, which takes a few seconds. Others write a generated stylesheet in two ways, such as with `:is()` and without, and expect the same pairs. Narrower forms are compared with a slow model that writes out an empty rule for each.

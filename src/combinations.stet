@@ -21,11 +21,17 @@ pub fn of(counts: [Size]) -> List<List<Size>> {
 }
 
 // Which of `other_count` items to combine with the item at `position` among `count`. That's all of
-// them, unless it would make too many. Then it's just enough that no item of either list is missed.
+// them, unless it would make too many.
 pub fn partners(position: Size, count: Size, other_count: Size) -> List<Size> {
   require position < count
 
   if count * other_count <= most_combinations { return List.filled_by(other_count, other => other) }
+  spread(position, count, other_count)
+}
+
+// Just enough partners for the item at `position` that no item of either list is missed.
+pub fn spread(position: Size, count: Size, other_count: Size) -> List<Size> {
+  require position < count and other_count > 0
 
   first = position % other_count
   List.filled_by((other_count - first).ceil_div(count), turn => first + turn * count)

@@ -1,7 +1,11 @@
 // Finds the elements that no selector spells out. `.dark .card` is a narrower form of the ancestor
 // in `.card p`, so together they stand for `.dark .card p`.
+import ./combinations
 import ./matching { Lineage }
 import ./selectors { Selector, Step }
+
+// Forms and inner selectors multiply. This many, in a whole run, take a few seconds.
+const most_combinations = 500_000
 
 // A selector that has ancestors and no choices, and the at-rules that it's under.
 pub data Inner { steps: List<Step>, conditions: List<Text> }
@@ -36,16 +40,32 @@ pub fn Forms.of(colored: Set<List<Step>>) -> Forms {
 }
 
 // Visits each inner selector's element with one ancestor at a time in each of its narrower forms.
-pub fn Forms.each_element(self, inners: [Inner], visit: fn([Step], [Text])) {
-  ancestors = places_by_ancestor(inners).filter_map(places => {
+// The ancestors with the fewest combinations go first, so that a huge one costs the others nothing.
+pub fn Forms.each_element(
+  self,
+  inners: [Inner],
+  visit: fn([Step], [Text]),
+  limit: Int = most_combinations,
+) {
+  var ancestors = places_by_ancestor(inners).filter_map(places => {
     forms = @fitting(inners[places[0].inner], places[0])
     if forms.is_empty() { none } else { Ancestor { places, forms } }
   })
 
+  ancestors.sort_by(ancestor => ancestor.places.size * ancestor.forms.size)
+
+  var total = 0
   for Ancestor { places, forms } in ancestors {
-    for place in places {
+    total += places.size * forms.size
+    for turn, place in places {
+      tried = if total <= limit {
+        copy forms
+      } else {
+        combinations.spread(turn, places.size, forms.size).map(pick => forms[pick])
+      }
+
       inner = inners[place.inner]
-      for form in forms {
+      for form in tried {
         visit(inner.lineage_with(place, @all[form]), inner.conditions)
       }
     }

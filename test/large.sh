@@ -57,3 +57,27 @@ awk 'BEGIN {
 }' > lists.css
 "$PROGRAM" apply tokens.json lists.css > out
 grep -qF 'Kept for contrast: 1.' out
+
+# Writes $1 components named $2, each with $3 narrower forms and $4 rules inside. Every $5th form is
+# white, where the text can't be replaced. On the black page it could.
+components() {
+  awk -v count="$1" -v name="$2" -v forms="$3" -v rules="$4" -v every="$5" 'BEGIN {
+    print "body { background: #000 }"
+    for (c = 0; c < count; c++) {
+      for (i = 1; i <= forms; i++) {
+        printf ".form%d%s.%s%d", i, i % 2 ? " " : "", name, c
+        printf " { background: %s }\n", i % every ? "#000" : "#fff"
+      }
+      for (i = 0; i < rules; i++) printf ".%s%d .part%d { color: #767676 }\n", name, c, i
+    }
+  }'
+}
+
+components 20000 small 2 3 2 > small.css
+"$PROGRAM" apply tokens.json small.css > out
+grep -qF 'Kept for contrast: 60,000.' out
+
+# One with 100 million combinations gets a spread, and another beside it is still tried in full.
+{ components 1 huge 10000 10000 1; components 1 card 30 100 30; } > forms.css
+"$PROGRAM" apply tokens.json forms.css > out
+grep -qF 'Kept for contrast: 10,100.' out
