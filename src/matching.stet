@@ -79,22 +79,42 @@ pub fn asks_all_of(lineage: [Step], steps: [Step]) -> Bool {
   true
 }
 
+// `required` has the bits of all the parts that the selector can't match without.
+data Filed { id: Size, required: u64 }
+
 // Files each selector under one part that it can't match without, so that an element is tried
 // against few of them. One that has no such part is under "".
-pub data Index { by_part: Map<Text, List<Size>> = Map() }
+pub data Index { by_part: Map<Text, List<Filed>> = Map() }
 
 pub fn Index.add(edit self, selector: Selector, id: Size) {
   required = selector.steps.flat_map(step => step.parts.filter(part => not is_state(step, part)))
   rarest: Text = required.min_by(part => @by_part.get(part)?.size else 0) else ""
-  @by_part.get_or_insert(rarest, []).push(id)
+  @by_part.get_or_insert(rarest, []).push(Filed { id, required: bits_of(required) })
 }
 
 // The ids of all the selectors that might apply somewhere in this lineage, in order.
 pub fn Index.lookup(self, lineage: [Step]) -> List<Size> {
+  parts = lineage.flat_map(step => copy step.parts)
+  missing = ~bits_of(parts)
   var ids = List<Size>()
-  for part in Set.of(lineage.flat_map(step => copy step.parts) + [""]) {
-    if @by_part.get(part) is some(filed) { ids.extend(filed) }
+  for part in Set.of(parts + [""]) {
+    filed = @by_part.get(part) else continue
+    for Filed { id, required } in filed {
+      if (required & missing) == 0 { ids.push(id) }
+    }
   }
 
   ids.sorted()
+}
+
+// A Bloom filter: each part sets one bit, which its hash picks.
+fn bits_of(parts: [Text]) -> u64 {
+  var bits: u64 = 0
+  for part in parts {
+    var hash: u64 = 0
+    for byte in part.bytes { hash = (hash +% u64(byte)) *% 0x9e37_79b9_7f4a_7c15 }
+    bits |= u64(1) << (hash >> 58)
+  }
+
+  bits
 }
