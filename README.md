@@ -63,6 +63,8 @@ A narrower form of `.card` asks all that `.card` asks, and more: further classes
 
 An ancestor makes a combination for each of its narrower forms with each selector that names it. Up to 500,000 of those are tried in a run, beginning with the ancestors that make the fewest. For an ancestor that no longer fits, only some are, with every form and every selector in at least one, so a pair can be missed there.
 
+A step of a selector may stand for any ancestor that fits it, so `.menu > li a` applies to `.menu > li li a`, and `li:hover a` does when either `li` is hovered. If one selector can fit an element in more than 8 such ways, the 8 that use the nearest ancestors are tried.
+
 Each alternative of `:is()` or `:where()` makes the pairs that it would if it were written out, with the specificity that CSS gives. One with a descendant or child combinator inside and no `&`, such as `:is(.a .b)`, is left unknown, and so are lists more than 64 deep inside each other. If a selector's lists make more than 1,024 combinations, only some are tried, with every alternative in at least one.
 
 A color that gets its channels or its opacity from variables, such as `hsl(var(--bg))`, counts under each of their definitions and fallbacks, and is never edited. If it has more than 256 combinations, the first 256 count, and so does each rule's own, in which a variable that the rule doesn't set has its first definition. Where one such color lies on others, as text or as a translucent background, and together they have more than 1,024 combinations, each of its values is tried on only some of theirs, with none left out. One that can't be worked out is looked through, as when it needs `calc()` or runs to more than 1,000 numbers, signs and variables.

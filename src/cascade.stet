@@ -126,11 +126,12 @@ fn Search.matches(self, lineage: [Step], conditions: [Text]) -> List<Match> {
   for id in @index.lookup(lineage) {
     Entry { coat, selector } = @entries[id]
     for level in 0..lineage.size {
-      states = matching.states_needed(selector, lineage, level) else continue
-      unmet = @coats.all[coat].scope.conditions.filter(each => not conditions.has(each))
-      needs = states.map(each => Circumstance.state(each))
-        + unmet.map(each => Circumstance.condition(each))
-      found.push(Match { entry: id, surface: @coats.all[coat].surface, level, needs })
+      for way in matching.ways_to_apply(selector, lineage, level) {
+        unmet = @coats.all[coat].scope.conditions.filter(each => not conditions.has(each))
+        needs = way.states.map(each => Circumstance.state(each))
+          + unmet.map(each => Circumstance.condition(each))
+        found.push(Match { entry: id, surface: @coats.all[coat].surface, level, needs })
+      }
     }
   }
 
@@ -140,7 +141,9 @@ fn Search.matches(self, lineage: [Step], conditions: [Text]) -> List<Match> {
 fn Search.resolve(edit self, matches: [Match], circumstances: [Circumstance]) -> List<Shown> {
   active = matches.filter(each => each.needs.all(need => circumstances.has(need)))
   active.chunks_by(each => (each.level, each.surface)).map(rivals => {
-    winners = @winners(rivals.map(each => each.entry))
+    var entries = rivals.map(each => each.entry)
+    entries.dedup()  // One entry may apply in several ways.
+    winners = @winners(entries)
     Shown {
       level: rivals[0].level,
       surface: rivals[0].surface,

@@ -298,3 +298,20 @@ test "a narrower form may be in another stylesheet" with scenarios {
     expect read_file("card.css") == `.card p { color: var(--gray) }`
   })
 }
+
+test "a child step is followed past a nearer ancestor that only looks right" with scenarios {
+  source = """
+    .menu > li a \{ color: #757575 }
+    .menu > li li a \{ background: #000 }
+    """
+  report = """
+    Replaced:
+      a.css:2:31 #000 -> var(--night), exact
+
+    Kept to protect contrast:
+      a.css:1:23 #757575: --dim would take its contrast with a.css:2:31 #000 from 4.55 to 4.42
+
+    Replaced 1 value. Kept for contrast: 1. No close token: 0. Skipped: 0.
+    """
+  expect_run(dark_tokens, source, report, [("#000", "var(--night)")])
+}

@@ -8,6 +8,12 @@ pub type Lineage = List<Step>
 // A state, such as ":hover", of the element at this position in a lineage.
 pub data State { level: Size, part: Text }
 
+// Some steps, put on a lineage from the level `top` down, and the states that they need there.
+pub data Way { top: Size, states: List<State> }
+
+// Each further step that has a state multiplies the ways.
+const most_ways = 8
+
 pub fn lineage_of(selector: Selector) -> Lineage {
   var steps = copy selector.steps
   if not steps[0].parts.has("html") { steps.insert(0, Step { parts: ["html"] }) }
@@ -35,27 +41,58 @@ fn can_match(step: Step, element: Step) -> Bool {
     and element.parts.all(part => not part.starts_with("::") or step.parts.has(part))
 }
 
-// The states in which the selector applies to the element at `level`, or none if it isn't known to.
-pub fn states_needed(selector: Selector, lineage: [Step], level: Size) -> List<State>? {
-  var states = List<State>(), at = level
-  for position, step in reverse selector.steps {
-    if position + 1 < selector.steps.size {
-      is_parent = selector.steps[position + 1].is_child
-      if is_parent and (at == 0 or not lineage[at].is_child) { return none }
-      at = if is_parent {
-        at - 1
-      } else {
-        try lineage[..at].find_last_where(up => can_match(step, up))
-      }
-    }
+// The ways in which the selector applies to the element at `level`. There's none if it isn't known
+// to apply, and there are several if a state could be that of different ancestors.
+pub fn ways_to_apply(selector: Selector, lineage: [Step], level: Size) -> List<Way> {
+  // This turns most selectors away, and costs less than fitting a chain.
+  if not can_match(selector.steps[selector.steps.size - 1], lineage[level]) { return [] }
 
-    if not can_match(step, lineage[at]) { return none }
+  var first = chain_start(selector.steps)
+  last_chain = fit(selector.steps[first..], lineage, level) else return []
+  var ways: List<Way> = [last_chain]
+  while first > 0 and not ways.is_empty() {
+    end = first
+    first = chain_start(selector.steps[..end])
+    ways = extended(ways, selector.steps[first..end], lineage)
+  }
+
+  ways
+}
+
+// Where the last chain of these steps starts. A chain's steps are each the child of the one before.
+fn chain_start(steps: [Step]) -> Size { steps.find_last_where(step => not step.is_child) else 0 }
+
+// Puts a chain on the lineage, with its last step at `level`.
+fn fit(chain: [Step], lineage: [Step], level: Size) -> Way? {
+  top = try Size.of(level + 1 - chain.size)
+  var states = List<State>()
+  for position, step in reverse chain {
+    at = top + position
+    if not can_match(step, lineage[at]) or (at > top and not lineage[at].is_child) { return none }
     for part in step.parts {
       if not lineage[at].parts.has(part) { states.push(State { level: at, part }) }
     }
   }
 
-  states
+  Way { top, states }
+}
+
+// Puts a chain above each way. The nearest places come first. They leave the most room for the
+// chains that remain, so a selector that applies at all still does if the later ways are dropped.
+fn extended(ways: [Way], chain: [Step], lineage: [Step]) -> List<Way> {
+  var longer = List<Way>()
+  for way in ways {
+    for level in reverse 0..way.top {
+      above = fit(chain, lineage, level) else continue
+      longer.push(Way { top: above.top, states: way.states + above.states })
+      if longer.size == most_ways { return longer }
+
+      // No place further out could need less than this one.
+      if above.states.is_empty() { break }
+    }
+  }
+
+  longer
 }
 
 // Whether the lineage's element matches these steps as it is, in no further state. Any of its

@@ -7,12 +7,14 @@ fn selector_of(text: Str) -> Selector {
 // The states in which `selector` applies to what `element` selects, or "never".
 fn applies(selector: Str, element: Str) -> Text {
   lineage = lineage_of(selector_of(element))
-  states = states_needed(selector_of(selector), lineage, lineage.size - 1) else return "never"
+  ways = ways_to_apply(selector_of(selector), lineage, lineage.size - 1)
+  if ways.is_empty() { return "never" }
 
   var index = Index {}
   index.add(selector_of(selector), 7)
   if index.lookup(lineage) != [7] { return "missing from the index" }
-  if states.is_empty() { "always" } else { states.map(state => state.part).join(" ") }
+  if ways.any(way => way.states.is_empty()) { return "always" }
+  ways.map(way => way.states.map(state => state.part).join(" ")).join(" or ")
 }
 
 test "a selector applies to what a narrower one selects" {
@@ -20,6 +22,8 @@ test "a selector applies to what a narrower one selects" {
     (".a", "p.a.b:hover"),
     (".a .c", ".a > .b .c"),
     (".a > .b", ".a:hover > .b"),
+    (".menu > li a", ".menu > li li a"),
+    ("li:hover a", "li:hover li a"),
     ("input + label", "input:checked + label"),
     (":root body .a", ".a"),
     ("*", ".a"),
@@ -51,6 +55,18 @@ test "a state or a theme may come to apply" {
   expect applies("tr:nth-child(odd) td:focus", "tr td") == ":focus :nth-child(odd)"
   expect applies("body.dark .a", ".a") == ".dark"
   expect applies(each(".dark body .a", ".dark > body .a", "html.dark > body .a"), ".a") == ".dark"
+}
+
+test "a state may be that of any ancestor that fits" {
+  ways = ways_to_apply(selector_of("li:hover a"), lineage_of(selector_of("li ul li a")), 5)
+  expect ways.map(way => copy way.states)
+    == [[State { level: 4, part: ":hover" }], [State { level: 2, part: ":hover" }]]
+}
+
+test "a selector still applies when its ways multiply out of reach" {
+  lineage = lineage_of(selector_of(".menu > " + "li ".repeat(60)))
+  selector = selector_of(".menu > " + "li:hover ".repeat(30))
+  expect 1 <= ways_to_apply(selector, lineage, lineage.size - 1).size <= 8
 }
 
 table Fragment   | text: Str {
