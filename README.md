@@ -59,7 +59,7 @@ The command sees no HTML, so it follows the cascade as far as the selectors show
 - through a narrower form of an ancestor, as with `.card.selected` or `.dark .card`, and `.card .hint`
 - in any of those ways under a media query or a theme such as `body.dark`, `html.dark` or `[data-theme=dark] body`, or through a `var()` that the stylesheets or tokens define
 
-A narrower form of `.card` asks all that `.card` asks, and more: further classes, attributes, an id, a tag or ancestors. If the stylesheets color `.dark .card`, then `.card p` is also tried as `.dark .card p`, under its own media queries, and the cascade decides what shows there. That goes for each ancestor that a selector names, with one narrower form at a time. So the text of `.list .card p` meets `.list.dark`, `.card.selected` and `.dark .list .card`. A form that has ancestors of its own has to ask for all of the selector's too, so `.night .card` makes no pair with `.day .card p`. Nor does `.card.night` with `.card.day p`, or a bare `.dark` with `.card p`.
+A narrower form of `.card` asks all that `.card` asks, and more: further classes, attributes, an id, a tag or ancestors. If the stylesheets color `.dark .card`, then `.card p` is also tried as `.dark .card p`, under its own media queries, and the cascade decides what shows there. That goes for each ancestor that a selector names, with one narrower form at a time. So the text of `.list .card p` meets `.list.dark`, `.card.selected` and `.dark .list .card`. A form that has ancestors of its own has to ask for all of the selector's too, so `.night .card` makes no pair with `.day .card p`. Nor does `.card.night` with `.card.day p`, or a bare `.dark` with `.card p`. An ancestor that's nested in itself counts too, so the text of `.nav > ul a` meets `.nav > ul ul`, although that of `.nav > ul > a` doesn't.
 
 An ancestor makes a combination for each of its narrower forms with each selector that names it. Up to 500,000 of those are tried in a run, beginning with the ancestors that make the fewest. For an ancestor that no longer fits, only some are, with every form and every selector in at least one, so a pair can be missed there.
 

@@ -137,6 +137,8 @@ test "an ancestor is tried in each of its narrower forms" {
     ("body.dark", ".dark p"),
     (".dark.blue", ".dark body p"),
     ("li:hover li a", "li:hover a b"),
+    (".nav > ul ul", ".nav > ul a"),
+    (".nav > ul > li > ul.open", ".nav > ul li a"),
   )
 
   expect pairs_in("{form} \{ background: #eee } {inner} \{ color: #111 }")
@@ -156,6 +158,9 @@ test "a selector that isn't a narrower form of an ancestor makes no pair through
     (".a", "::selection"),
     (".a", "* body p"),
     (".a.dark", "html.dark body p"),
+    (".nav > ul ul", ".nav > ul > a"),
+    (".nav ol ul", ".nav > ul a"),
+    (".nav > ul ol", ".nav > ul a"),
   )
 
   expect pairs_in("{other} \{ background: #eee } {inner} \{ color: #111 }") == "#111 on the page"
@@ -249,11 +254,14 @@ fn empty_rules(inner: Drawn, form: Drawn) -> Text {
 
   var rules = ""
   for count in 1..inner.links.size {
-    if asks_all_of(page + form.asked(form.links.size), theme + inner.asked(count)) {
+    last = inner.links[count - 1]
+    (given, ancestor) = (page + form.asked(form.links.size), theme + inner.asked(count))
+    is_nested = not inner.links[count].is_child
+      and asks_all_of(given, ancestor + [Asked { words: last.compound.asks, is_child: false }])
+    if asks_all_of(given, ancestor) or is_nested {
       rules += inner.in_medium("{form.selector()}{css_of(inner.links[count..])} \{}")
     }
 
-    last = inner.links[count - 1]
     is_alone = form.page is none and form.links.size == 1 and last.compound is not :anything
     if is_alone
         and asks_all_of(form.asked(1), [Asked { words: last.compound.asks, is_child: false }]) {

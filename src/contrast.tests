@@ -315,3 +315,20 @@ test "a child step is followed past a nearer ancestor that only looks right" wit
     """
   expect_run(dark_tokens, source, report, [("#000", "var(--night)")])
 }
+
+test "text is followed into a component that's nested in itself" with scenarios {
+  source = """
+    .nav > ul a \{ color: #757575 }
+    .nav > ul ul \{ background: #000 }
+    """
+  report = """
+    Replaced:
+      a.css:2:28 #000 -> var(--night), exact
+
+    Kept to protect contrast:
+      a.css:1:22 #757575: --dim would take its contrast with a.css:2:28 #000 from 4.55 to 4.42
+
+    Replaced 1 value. Kept for contrast: 1. No close token: 0. Skipped: 0.
+    """
+  expect_run(dark_tokens, source, report, [("#000", "var(--night)")])
+}

@@ -47,10 +47,13 @@ pub fn Forms.each_element(
   visit: fn([Step], [Text]),
   limit: Int = most_combinations,
 ) {
-  var ancestors = places_by_ancestor(inners).filter_map(places => {
+  var ancestors = List<Ancestor>()
+  for places in take places_by_ancestor(inners) {
+    if @nested_in_itself(inners, places) is some(nested) { ancestors.push(nested) }
+
     forms = @fitting(inners[places[0].inner], places[0])
-    if forms.is_empty() { none } else { Ancestor { places, forms } }
-  })
+    if not forms.is_empty() { ancestors.push(Ancestor { places, forms }) }
+  }
 
   ancestors.sort_by(ancestor => ancestor.places.size * ancestor.forms.size)
 
@@ -111,14 +114,31 @@ fn Forms.fitting(self, inner: Inner, place: Place) -> List<Size> {
   @narrower_than([alone]).filter(form => @all[form].steps.size == 1)
 }
 
-// Only the forms that have the ancestor's rarest part are tried. Every lineage has html.
+// `.nav > ul ul` doesn't ask that its list be a child of `.nav`, but it's inside one that is. So
+// `.nav > ul a` reaches into it, just as `.nav ul a` does, although `.nav > ul > a` doesn't.
+fn Forms.nested_in_itself(self, inners: [Inner], places: [Place]) -> Ancestor? {
+  outer = inners[places[0].inner].steps[..places[0].end]
+  own = outer[outer.size - 1]
+  if places[0].first > 0 or not own.is_child { return none }
+
+  reaching = places.filter(place => not inners[place.inner].steps[place.end].is_child)
+  if reaching.is_empty() { return none }
+
+  forms = @asking_all_of(outer + [Step { parts: own.parts }])
+    .filter(form => not matching.asks_all_of(@all[form].lineage, outer))
+  if forms.is_empty() { none } else { Ancestor { places: reaching, forms } }
+}
+
 fn Forms.narrower_than(self, ancestor: [Step]) -> List<Size> {
+  @asking_all_of(ancestor).filter(form => @all[form].steps != ancestor)
+}
+
+// Only the forms that have the ancestor's rarest part are tried. Every lineage has html.
+fn Forms.asking_all_of(self, ancestor: [Step]) -> List<Size> {
   parts = ancestor.flat_map(step => copy step.parts)
   rarest: Text = parts.min_by(part => @by_part.get(part)?.size else 0) else "html"
   candidates = @by_part.get(rarest) else return []
-  candidates.filter(form => {
-    matching.asks_all_of(@all[form].lineage, ancestor) and @all[form].steps != ancestor
-  })
+  candidates.filter(form => matching.asks_all_of(@all[form].lineage, ancestor))
 }
 
 fn Inner.lineage_with(self, place: Place, form: Form) -> Lineage {
