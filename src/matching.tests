@@ -1,3 +1,4 @@
+import ./browser
 import ./stylesheet
 
 fn selector_of(text: Str) -> Selector {
@@ -83,4 +84,45 @@ table Fragment   | text: Str {
 test "every selector applies to what it selects" (fragments: List<Fragment>) {
   text = "*" + fragments.map(fragment => fragment.text).join("")
   expect applies(text, text) == "always"
+}
+
+// The selectors that leave out any of the path's ancestors, and that ask less or more of the rest.
+fn relatives(path: browser.Path, changes: [browser.Link?]) -> List<browser.Path> {
+  var links = copy path.links
+  for position, change in changes.first_items(links.size) {
+    if change is some(link) { links[position] = link }
+  }
+
+  browser.subsets(links).filter_map(some_links => {
+    browser.Path { root: path.root, links: try browser.Links.of(some_links) }
+  })
+}
+
+test "a selector applies just where a browser would apply it, in every state" (
+  element: browser.Path,
+  changes: List<browser.Link?>,
+  unrelated: browser.Path,
+) {
+  page = element.page()
+  named = page.named()
+  lineage = lineage_of(selector_of(element.css()))
+  worlds = browser.subsets(page.switches()).map(switches => page.switched(switches))
+
+  for path in relatives(element, changes) + [unrelated] {
+    selector = selector_of(path.css())
+    var index = Index {}
+    index.add(selector, 7)
+
+    for level, position in named {
+      ways = ways_to_apply(selector, lineage, level)
+      expect ways.is_empty() or index.lookup(lineage) == [7]
+      expect asks_all_of(lineage[..level + 1], selector.steps) == page.matches(path, position)
+
+      for world in worlds {
+        expect world.matches(path, position) == ways.any(
+          way => way.states.all(state => world.has(named[state.level], state.part[1..]))
+        )
+      }
+    }
+  }
 }
