@@ -1,5 +1,5 @@
-// A model of a browser, written from the CSS standards. It builds real pages and matches selectors
-// against them, and shares nothing with the program.
+// A model of a browser, written from the CSS standards. It builds real pages, matches selectors
+// against them and runs the cascade, and shares nothing with the program.
 
 // There are few of these, so that drawn selectors often meet.
 pub table Compound | css: Str      | asks: Str {
@@ -18,10 +18,10 @@ pub table Root | css: Str    | asks: Str {
 }
 
 pub data Link { compound: Compound, is_child: Bool }
-pub type Links = List<Link> where 1 <= it.size <= 4
+pub type Links = List<Link> where it.size <= 4
 
 // The first link's `is_child` only counts if the root is the body.
-pub data Path { root: Root?, links: Links }
+pub data Path { root: Root?, links: Links } where root is not none or links.size > 0
 
 data Demand { words: Str, is_child: Bool }
 
@@ -29,11 +29,16 @@ data Demand { words: Str, is_child: Bool }
 // selector names it.
 pub type Element = List<Text>?
 
-// One element and its ancestors, outermost first.
-pub data Page { elements: List<Element> }
+pub table Medium | css: Str {
+  print          | "@media print"
+  wide           | "@media (width > 9px)"
+}
+
+// One element and its ancestors, outermost first, and the media queries that hold.
+pub data Page { elements: List<Element>, media: List<Medium> = [] }
 
 // Something that may be so or not, without changing which elements there are.
-pub data Switch { position: Size, word: Text }
+pub type Switch = word(position: Size, word: Text) | medium(Medium)
 
 fn Path.demands(self) -> List<Demand> {
   var demands = List<Demand>()
@@ -60,7 +65,8 @@ pub fn Path.css(self) -> Text {
 pub fn Path.page(self) -> Page {
   html = if @root == :dark_html { "html dark" } else { "html" }
   body = if @root == :dark_body { "body dark" } else { "body" }
-  var elements: List<Element> = [element_of(html), element_of(body)]
+  var elements: List<Element> = [element_of(html)]
+  if @root != :dark_html or @links.size > 0 { elements.push(element_of(body)) }
   for demand in @demands().last_items(@links.size) {
     if not demand.is_child { elements.push(none) }
     elements.push(element_of(demand.words))
@@ -78,15 +84,23 @@ pub fn Page.named(self) -> List<Size> {
 
 // A theme may be set on html or body, and anything inside them may be hovered.
 pub fn Page.switches(self) -> List<Switch> {
-  @named()
-    .map(position => Switch { position, word: if position < 2 { "dark" } else { "hover" } })
-    .filter(switch => not @has(switch.position, switch.word))
+  var switches =
+    Medium.all.filter(medium => not @media.has(medium)).map(each => Switch.medium(each))
+  for position in @named() {
+    word = if position < 2 { "dark" } else { "hover" }
+    if not @has(position, word) { switches.push(:word(position, word)) }
+  }
+
+  switches
 }
 
 pub fn Page.switched(self, switches: [Switch]) -> Page {
   var page = copy self
-  for Switch { position, word } in switches {
-    if edit page.elements[position] is some(words) { words.push(word) }
+  for switch in switches {
+    match switch {
+      :word(position, word) => if edit page.elements[position] is some(words) { words.push(word) }
+      :medium(medium) => page.media.push(medium)
+    }
   }
 
   page
@@ -109,6 +123,80 @@ fn Page.meets(self, demands: [Demand], position: Size) -> Bool {
   }
 
   false
+}
+
+// `clear` is `inherit` or `none`.
+pub type Ink = solid | clear
+pub type Paper = solid | translucent | clear
+
+pub data Rule { path: Path, medium: Medium?, ink: Ink?, paper: Paper?, is_important: Bool }
+
+// Each color ends in its rule's number. Text is dark and backgrounds are light, so that no pair is
+// too faint to be believed.
+pub fn Rule.text_color(self, number: Int) -> Text? {
+  match try @ink {
+    :solid => "#11{number}"
+    :clear => "inherit"
+  }
+}
+
+pub fn Rule.background(self, number: Int) -> Text? {
+  match try @paper {
+    :solid => "#ee{number}"
+    :translucent => "#dd{number}8"
+    :clear => "none"
+  }
+}
+
+pub fn Rule.css(self, number: Int) -> Text {
+  end = if @is_important { " !important;" } else { ";" }
+  ink = @text_color(number).map(value => "color: {value}{end}") else ""
+  paper = @background(number).map(value => "background: {value}{end}") else ""
+  rule = "{@path.css()}\{ {ink} {paper} }"
+  if @medium is some(medium) { "{medium.css} \{ {rule} }\n" } else { "{rule}\n" }
+}
+
+pub fn Rule.page(self) -> Page {
+  Page { ..@path.page(), media: Medium.all.filter(medium => @medium == medium) }
+}
+
+pub fn Page.applies(self, rule: Rule, position: Size) -> Bool {
+  (rule.medium is not some(medium) or @media.has(medium)) and @matches(rule.path, position)
+}
+
+// Importance comes first, and then the numbers of classes and of tags.
+fn Rule.rank(self) -> (Bool, Int, Int) {
+  words = @path.demands().flat_map(demand => demand.words.words().list())
+  tags = words.count(word => word is "html" | "body" | "li")
+  (@is_important, words.size - tags, tags)
+}
+
+// The value that wins on one element. `order` has the rules' numbers as the page loads them.
+fn Page.winner(
+  self,
+  rules: [Rule],
+  order: [Size],
+  position: Size,
+  value: fn(Rule, Int) -> Text?,
+) -> Text? {
+  rivals = order.filter(n => value(rules[n], n) is not none and @applies(rules[n], position))
+  best = try rivals.sorted_by(n => rules[n].rank()).last()
+  value(rules[best], best)
+}
+
+// The innermost element's text color, and then the backgrounds that show behind it, nearest first.
+// It's none if no rule gives it a text color.
+pub fn Page.shown(self, rules: [Rule], order: [Size]) -> List<Text>? {
+  outward = @named().reversed()
+  inks = outward.filter_map(at => @winner(rules, order, at, (rule, n) => rule.text_color(n)))
+  var colors: List<Text> = [try inks.first_where(ink => ink != "inherit")]
+  for at in outward {
+    paper = @winner(rules, order, at, (rule, n) => rule.background(n)) else continue
+    if paper != "none" { colors.push(paper) }
+    if paper.starts_with("#ee") { break }
+  }
+
+  colors
 }
 
 pub fn subsets<T: Copy>(items: [T]) -> List<List<T>> {

@@ -1,3 +1,4 @@
+import ./browser { Medium }
 import ./helpers { project_of }
 
 fn pairs_across(sources: [Str]) -> Text {
@@ -191,11 +192,6 @@ table Page   | css: Str    | html: Str   | body: Str {
   body_theme | "body.dark" | "html"      | "body dark"
 }
 
-table Medium | css: Str {
-  print      | "@media print"
-  wide       | "@media (width > 9px)"
-}
-
 type Coloring = nothing | text | background | translucent | cleared
 
 data Link { compound: Compound, is_child: Bool }
@@ -318,4 +314,69 @@ test "narrower forms make just the pairs that empty rules for them would" (drawn
   (project, spelled_out) = (project_of([first, second]), project_of([first, second, empty]))
   expect colors_of(project, known_pairs(project))
     == colors_of(spelled_out, spelled_out_pairs(spelled_out))
+}
+
+// Each rule's number has to be one digit.
+type Rules = List<browser.Rule> where it.size <= 7
+
+// As the browser gives them: the text, and then the backgrounds from the top down.
+fn as_shown(project: Project, pairs: [Pair]) -> List<List<Text>> {
+  pairs.map(
+    pair => ([pair.text] + pair.backgrounds.reversed()).map(paint => project.text(paint.span))
+  )
+}
+
+// The smallest sets of switches that make the rule apply to some element of the page.
+fn needs_of(rule: browser.Rule, page: browser.Page) -> List<List<browser.Switch>> {
+  choices = browser.subsets(page.switches()).map(switches => (switches, page.switched(switches)))
+  page.named().flat_map(position => {
+    enough = choices.filter(((_, world)) => world.applies(rule, position)).map(each => copy each.0)
+    enough.filter(switches => {
+      not enough.any(fewer => fewer.size < switches.size and fewer.all(each => switches.has(each)))
+    })
+  })
+}
+
+// The page as it is, and with what each rule needs.
+fn promised_worlds(page: browser.Page, rules: [browser.Rule]) -> List<browser.Page> {
+  needs = rules
+    .filter(rule => rule.ink is not none or rule.paper is not none)
+    .flat_map(rule => needs_of(rule, page))
+  [page] + Set.of(needs).map(switches => page.switched(switches))
+}
+
+test "what a browser shows on a selector's element is a known pair" (
+  rules: Rules,
+  in_first_file: u8,
+) {
+  numbers = List.filled_by(rules.size, n => Size(n))
+  cut = Int(in_first_file) % (rules.size + 1)
+  (first, second) = (numbers[..cut], numbers[cut..])
+  sources = [first, second].map(file => file.map(n => rules[n].css(n)).join(""))
+  project = project_of(sources.map(source => source[..]))
+  known = as_shown(project, known_pairs(project))
+
+  for rule in rules {
+    for world in promised_worlds(rule.page(), rules) {
+      // A page may load the two files in either order.
+      for order in [first + second, second + first] {
+        colors = world.shown(rules, order) else continue
+        expect known.has(colors) or colors.count(color => color.starts_with("#dd")) > 3
+      }
+    }
+  }
+}
+
+test "a pair on a selector's element is one that a browser can show there" (rules: Rules) {
+  numbers = List.filled_by(rules.size, n => Size(n))
+  var possible = Set<List<Text>>()
+  for rule in rules {
+    page = rule.page()
+    for switches in browser.subsets(page.switches()) {
+      if page.switched(switches).shown(rules, numbers) is some(colors) { possible.add(colors) }
+    }
+  }
+
+  project = project_of([numbers.map(n => rules[n].css(n)).join("")])
+  for colors in as_shown(project, spelled_out_pairs(project)) { expect possible.has(colors) }
 }

@@ -93,9 +93,9 @@ fn relatives(path: browser.Path, changes: [browser.Link?]) -> List<browser.Path>
     if change is some(link) { links[position] = link }
   }
 
-  browser.subsets(links).filter_map(some_links => {
-    browser.Path { root: path.root, links: try browser.Links.of(some_links) }
-  })
+  browser.subsets(links)
+    .filter(kept => path.root is not none or kept.size > 0)
+    .map(kept => browser.Path { root: path.root, links: kept })
 }
 
 test "a selector applies just where a browser would apply it, in every state" (
