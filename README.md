@@ -63,6 +63,8 @@ A narrower form of `.card` asks all that `.card` asks, and more: further classes
 
 An ancestor makes a combination for each of its narrower forms with each selector that names it. Up to 500,000 of those are tried in a run, beginning with the ancestors that make the fewest. For an ancestor that no longer fits, only some are, with every form and every selector in at least one, so a pair can be missed there.
 
+Each selector's element is tried as it is, with the states, themes and media queries that each other rule needs, and with those that a text color and a background need between them. So `a:hover` meets a `.card` that's only dark under a media query, if some selector puts an `a` in a `.card`. That goes for the 8 nearest such text colors and the 8 nearest such backgrounds. A pair can be missed beyond those, or if it only shows when a third rule's state holds as well.
+
 A step of a selector may stand for any ancestor that fits it, so `.menu > li a` applies to `.menu > li li a`, and `li:hover a` does when either `li` is hovered. If one selector can fit an element in more than 8 such ways, the 8 that use the nearest ancestors are tried.
 
 Each alternative of `:is()` or `:where()` makes the pairs that it would if it were written out, with the specificity that CSS gives. One with a descendant or child combinator inside and no `&`, such as `:is(.a .b)`, is left unknown, and so are lists more than 64 deep inside each other. If a selector's lists make more than 1,024 combinations, only some are tried, with every alternative in at least one.

@@ -184,19 +184,25 @@ fn Page.winner(
   value(rules[best], best)
 }
 
+// A color, and the position of the element that it's set on.
+pub data Layer { position: Size, color: Text }
+
 // The innermost element's text color, and then the backgrounds that show behind it, nearest first.
 // It's none if no rule gives it a text color.
-pub fn Page.shown(self, rules: [Rule], order: [Size]) -> List<Text>? {
+pub fn Page.shown(self, rules: [Rule], order: [Size]) -> List<Layer>? {
   outward = @named().reversed()
-  inks = outward.filter_map(at => @winner(rules, order, at, (rule, n) => rule.text_color(n)))
-  var colors: List<Text> = [try inks.first_where(ink => ink != "inherit")]
-  for at in outward {
-    paper = @winner(rules, order, at, (rule, n) => rule.background(n)) else continue
-    if paper != "none" { colors.push(paper) }
-    if paper.starts_with("#ee") { break }
+  inks = outward.filter_map(position => {
+    Layer { position, color: try @winner(rules, order, position, (rule, n) => rule.text_color(n)) }
+  })
+
+  var layers: List<Layer> = [try inks.first_where(ink => ink.color != "inherit")]
+  for position in outward {
+    color = @winner(rules, order, position, (rule, n) => rule.background(n)) else continue
+    if color != "none" { layers.push(Layer { position, color }) }
+    if color.starts_with("#ee") { break }
   }
 
-  colors
+  layers
 }
 
 pub fn subsets<T: Copy>(items: [T]) -> List<List<T>> {

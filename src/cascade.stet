@@ -12,6 +12,9 @@ import ./selectors { Selector, Step }
 // Each further one multiplies the combinations.
 const most_translucent_layers = 3
 
+// This many text colors that need something are each tried with this many such backgrounds.
+const most_joined = 8
+
 // A coat, under one of its rule's selectors.
 data Entry { coat: Size, selector: Selector }
 
@@ -44,6 +47,7 @@ table Source     | least_believable: Contrast {
 type Search {
   coats: Coats,
   threshold: Contrast,
+  join_limit: Size = most_joined,
   entries: List<Entry> = [],
   index: Index = Index {},
   seen: Set<(Size, List<Size>)> = Set(),
@@ -56,8 +60,9 @@ type Search {
 }
 
 // Leaves out the pairs in which nothing can be replaced.
-pub fn known_pairs(project: Project) -> List<Pair> {
-  var search = Search { coats: Coats.of(project), threshold: project.palette.limits.contrast }
+pub fn known_pairs(project: Project, join_limit: Size = most_joined) -> List<Pair> {
+  threshold = project.palette.limits.contrast
+  var search = Search { coats: Coats.of(project), threshold, join_limit }
   search.index_coats(project)
   search.pair_within_rules()
 
@@ -106,10 +111,9 @@ fn Search.pair_within_rules(edit self) {
 
 fn Search.is_opaque(self, paint: Size) -> Bool { @coats.paints[paint].rgba.alpha() == 255 }
 
-// Tries the element as it is, and then in the circumstances that each other rule for it needs.
 fn Search.pair_on_element(edit self, lineage: [Step], conditions: [Text]) {
   matches = @matches(lineage, conditions)
-  for circumstances in Set.of([List<Circumstance>()] + matches.map(each => copy each.needs)) {
+  for circumstances in @worth_trying(matches) {
     shown = @resolve(matches, circumstances)
     stacks = @stacks(shown.filter(each => each.surface is not :text), most_translucent_layers)
     for texts in shown.filter(each => each.surface is :text) {
@@ -118,6 +122,59 @@ fn Search.pair_on_element(edit self, lineage: [Step], conditions: [Text]) {
       if not texts.is_see_through { break }
     }
   }
+}
+
+// No circumstances, then those that each rule needs, and then those that a text color and a
+// background need between them, as when a link is hovered while its card is dark.
+fn Search.worth_trying(self, matches: [Match]) -> Set<List<Circumstance>> {
+  var tried = Set.of([List<Circumstance>()] + matches.map(each => copy each.needs))
+  if tried.size < 3 { return tried }
+
+  (texts, backgrounds) = (@to_join(matches, is_text: true), @to_join(matches, is_text: false))
+  for text in texts {
+    for background in backgrounds {
+      is_pointless = text.needs == background.needs
+        or @is_overridden(text, texts, background.needs)
+        or @is_overridden(background, backgrounds, text.needs)
+      if not is_pointless { tried.add(copy text.needs + background.needs) }
+    }
+  }
+
+  tried
+}
+
+// The nearest text colors, or backgrounds, that only show in some circumstances.
+fn Search.to_join(self, matches: [Match], is_text: Bool) -> List<Match> {
+  var found = List<Match>()
+  for rivals in matches.chunks_by(each => (each.level, each.surface)) {
+    if (rivals[0].surface is :text) != is_text { continue }
+
+    for each in rivals {
+      if found.size == @join_limit { return found }
+      if each.needs.size > 0 and @coat_of(each.entry).paints.size > 0 { found.push(each) }
+    }
+
+    if @always_cover(rivals) { break }
+  }
+
+  found
+}
+
+// Whether one of them always applies, and nothing further out can show through any of them.
+fn Search.always_cover(self, rivals: [Match]) -> Bool {
+  rivals.any(each => each.needs.is_empty()) and rivals.all(each => {
+    coat = @coat_of(each.entry)
+    not coat.is_see_through and coat.paints.all(paint => @is_opaque(paint))
+  })
+}
+
+// This spares trying one theme's text on another's background, where each theme sets both.
+fn Search.is_overridden(self, loser: Match, rivals: [Match], needs: [Circumstance]) -> Bool {
+  rivals.any(rival => {
+    (rival.level, rival.surface) == (loser.level, loser.surface)
+      and rival.needs == needs
+      and @beats(rival.entry, loser.entry)
+  })
 }
 
 // From the element outward, and on each element from the top surface down.

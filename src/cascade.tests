@@ -1,4 +1,4 @@
-import ./browser { Medium }
+import ./browser { Layer, Medium, Switch }
 import ./helpers { project_of }
 
 fn pairs_across(sources: [Str]) -> Text {
@@ -177,6 +177,27 @@ test "a narrower form counts in nested rules and under media queries" {
   expect pairs_in(source) == "#111 on #eee, #111 on the page"
 }
 
+test "a rival that doesn't always win leaves text to meet a background that needs another state" {
+  rival = each(
+    `a:focus { color: #222 }`,
+    `@media print { a { color: #222 } }`,
+    `@media (width > 9px) { .list { color: #222 } }`,
+  )
+
+  source = `a:hover { color: #111 } @media print { .card { background: #eee } } .list .card a {}`
+  expect pairs_in(source + rival)
+    == "#111 on #eee, #111 on the page, #222 on #eee, #222 on the page"
+}
+
+test "the eight nearest text colors that need a state meet a background that needs another" {
+  states = List.filled_by(8, n => "a:nth-child({n}) \{ color: #11{n} }").join("")
+  source = `@media (width > 9px) { .list { color: #222 } } .list .card a {}`
+    + `@media print { .card { background: #eee } }`
+  expect pairs_in(source).contains("#222 on #eee")
+  expect pairs_in(source + states).count("on #eee") == 8
+  expect not pairs_in(source + states).contains("#222 on #eee")
+}
+
 // A slow model of narrower forms: it compares every two selectors, and writes out the empty rules.
 table Compound | css: Str      | asks: Str {
   card         | ".card"       | "card"
@@ -326,23 +347,41 @@ fn as_shown(project: Project, pairs: [Pair]) -> List<List<Text>> {
   )
 }
 
-// The smallest sets of switches that make the rule apply to some element of the page.
-fn needs_of(rule: browser.Rule, page: browser.Page) -> List<List<browser.Switch>> {
-  choices = browser.subsets(page.switches()).map(switches => (switches, page.switched(switches)))
+// A smallest set of switches that makes a rule color one element.
+data Need { layer: Layer, switches: List<Switch> }
+
+fn needs_of(page: browser.Page, rule: browser.Rule, value: Text?) -> List<Need> {
+  color = value else return []
+  worlds = browser.subsets(page.switches()).map(switches => (switches, page.switched(switches)))
   page.named().flat_map(position => {
-    enough = choices.filter(((_, world)) => world.applies(rule, position)).map(each => copy each.0)
-    enough.filter(switches => {
-      not enough.any(fewer => fewer.size < switches.size and fewer.all(each => switches.has(each)))
-    })
+    enough = worlds.filter(((_, world)) => world.applies(rule, position)).map(each => copy each.0)
+    enough
+      .filter(all => not enough.any(part => part != all and part.all(each => all.has(each))))
+      .map(switches => Need { layer: Layer { position, color }, switches })
   })
 }
 
-// The page as it is, and with what each rule needs.
-fn promised_worlds(page: browser.Page, rules: [browser.Rule]) -> List<browser.Page> {
-  needs = rules
-    .filter(rule => rule.ink is not none or rule.paper is not none)
-    .flat_map(rule => needs_of(rule, page))
-  [page] + Set.of(needs).map(switches => page.switched(switches))
+// What the browser shows on the page as it is, with what each rule needs, and where a text color
+// meets a background with just what those two need.
+fn promised(page: browser.Page, rules: [browser.Rule], order: [Size]) -> List<List<Text>> {
+  inks = order.flat_map(n => needs_of(page, rules[n], rules[n].text_color(n)))
+  papers = order.flat_map(n => needs_of(page, rules[n], rules[n].background(n)))
+  worlds = [page] + (inks + papers).map(need => page.switched(need.switches))
+  var all = worlds.filter_map(world => world.shown(rules, order))
+  for ink in inks {
+    for paper in papers {
+      layers = page.switched(ink.switches + paper.switches).shown(rules, order) else continue
+      if layers.has(ink.layer) and layers.has(paper.layer) { all.push(layers) }
+    }
+  }
+
+  all.map(layers => layers.map(layer => layer.color))
+}
+
+test "a theme's text meets its translucent background on another theme's" {
+  source = `li.card li:hover { color: #110 } html.dark { background: #dd18 }`
+    + `body.dark li:hover { color: #112; background: #dd28 }`
+  expect pairs_in(source).contains("#112 on #dd28 on #dd18")
 }
 
 test "what a browser shows on a selector's element is a known pair" (
@@ -354,13 +393,12 @@ test "what a browser shows on a selector's element is a known pair" (
   (first, second) = (numbers[..cut], numbers[cut..])
   sources = [first, second].map(file => file.map(n => rules[n].css(n)).join(""))
   project = project_of(sources.map(source => source[..]))
-  known = as_shown(project, known_pairs(project))
+  known = as_shown(project, known_pairs(project, join_limit: 1_000))
 
   for rule in rules {
-    for world in promised_worlds(rule.page(), rules) {
-      // A page may load the two files in either order.
-      for order in [first + second, second + first] {
-        colors = world.shown(rules, order) else continue
+    // A page may load the two files in either order.
+    for order in [first + second, second + first] {
+      for colors in promised(rule.page(), rules, order) {
         expect known.has(colors) or colors.count(color => color.starts_with("#dd")) > 3
       }
     }
@@ -373,7 +411,8 @@ test "a pair on a selector's element is one that a browser can show there" (rule
   for rule in rules {
     page = rule.page()
     for switches in browser.subsets(page.switches()) {
-      if page.switched(switches).shown(rules, numbers) is some(colors) { possible.add(colors) }
+      layers = page.switched(switches).shown(rules, numbers) else continue
+      possible.add(layers.map(layer => layer.color))
     }
   }
 

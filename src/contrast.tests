@@ -332,3 +332,21 @@ test "text is followed into a component that's nested in itself" with scenarios 
     """
   expect_run(dark_tokens, source, report, [("#000", "var(--night)")])
 }
+
+test "text in one state meets a background that needs another" with scenarios {
+  source = """
+    @media (prefers-color-scheme: dark) \{ .card \{ background: #000 } }
+    .card a \{ text-decoration: none }
+    a:hover \{ color: #757575 }
+    """
+  report = """
+    Replaced:
+      a.css:1:59 #000 -> var(--night), exact
+
+    Kept to protect contrast:
+      a.css:3:18 #757575: --dim would take its contrast with a.css:1:59 #000 from 4.55 to 4.42
+
+    Replaced 1 value. Kept for contrast: 1. No close token: 0. Skipped: 0.
+    """
+  expect_run(dark_tokens, source, report, [("#000", "var(--night)")])
+}
