@@ -6,13 +6,12 @@ import colors
 // A position along one axis of CIELAB, in thousandths. Lightness goes from 0 to 100.
 type Coordinate = Int where -200_000 <= it <= 200_000
 
-// A color together with its position in CIELAB, where opacity in percent is a fourth axis.
+// A color together with its position in CIELAB.
 pub type Color {
   pub readonly rgba: colors.Color,
   pub readonly lightness: Coordinate,
   pub readonly a: Coordinate,
   pub readonly b: Coordinate,
-  pub readonly opacity: Coordinate,
 }
 
 // A WCAG contrast ratio in millionths, rounded down, so 4.5:1 is 4,500,000.
@@ -44,7 +43,6 @@ pub fn Color.of(rgba: colors.Color) -> Color {
     lightness: coordinate(116.0 * y - 16.0),
     a: coordinate(500.0 * (x - y)),
     b: coordinate(200.0 * (y - z)),
-    opacity: Int(rgba.alpha()) * 100_000 / 255,
   }
 }
 
@@ -59,12 +57,13 @@ fn coordinate(position: F64) -> Coordinate {
 pub fn Color.is_opaque(self) -> Bool { @rgba.alpha() == 255 }
 pub fn Color.is_invisible(self) -> Bool { @rgba.alpha() == 0 }
 
-// The square of the distance ΔE*76, where that's in thousandths.
+// The square of the distance ΔE*76, where that's in thousandths. Opacity in percent is a fourth
+// axis. It's rounded after subtracting, so that a step up ties with a step down.
 pub fn Color.squared_distance(self, other: Color) -> Int {
   square(@lightness - other.lightness)
     + square(@a - other.a)
     + square(@b - other.b)
-    + square(@opacity - other.opacity)
+    + square((Int(@rgba.alpha()) - other.rgba.alpha()).abs() * 100_000 / 255)
 }
 
 fn square(difference: Int) -> Int { difference * difference }

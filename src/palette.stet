@@ -56,7 +56,7 @@ pub spec fn is_within(limits: Limits, found: Value, replacement: Value) -> Bool 
         and squared(x.lightness - y.lightness)
             + squared(x.a - y.a)
             + squared(x.b - y.b)
-            + squared(x.opacity - y.opacity)
+            + squared((Int(x.rgba.alpha()) - y.rgba.alpha()).abs() * 100_000 / 255)
           <= squared(limits.color_distance.units)
     }
     (:size(x), :size(y)) => match limits.size_distance {

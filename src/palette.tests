@@ -35,3 +35,9 @@ test "opacity counts toward the distance, and opaque never matches translucent" 
   expect tokens.names_for(:shadow, "rgba(0,0,0,.2)") == ""
   expect tokens.names_for(:shadow, "black") == "solid"
 }
+
+test "a step up in opacity ties with a step down" {
+  (first, second) = each(("#0000001b", "#00000019"), ("#00000019", "#0000001b"))
+  tokens = palette_of(["first shadow {first}", "second shadow {second}"])
+  expect tokens.names_for(:shadow, "rgba(0, 0, 0, 0.1)") == "first second"
+}

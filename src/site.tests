@@ -106,8 +106,8 @@ fn Rgba.weighted(self, red: F64, green: F64, blue: F64) -> F64 {
   red * light(@red) + green * light(@green) + blue * light(@blue)
 }
 
-// CIELAB under D65, and then the opacity in percent.
-fn Rgba.coordinates(self) -> [F64; 4] {
+// CIELAB under D65.
+fn Rgba.coordinates(self) -> [F64; 3] {
   [x, y, z] = arrays.map(
     [
       @weighted(0.4124564, 0.3575761, 0.1804375) / 0.95047,
@@ -117,7 +117,7 @@ fn Rgba.coordinates(self) -> [F64; 4] {
     t => if t > (6.0 / 29.0).powi(3) { t.cbrt() } else { t * 841.0 / 108.0 + 4.0 / 29.0 },
   )
 
-  [116.0 * y - 16.0, 500.0 * (x - y), 200.0 * (y - z), F64(@alpha) / 2.55]
+  [116.0 * y - 16.0, 500.0 * (x - y), 200.0 * (y - z)]
 }
 
 // A screen shows whole channels.
@@ -152,7 +152,8 @@ pub fn Amount.distance(self, other: Amount) -> F64? {
     (:size(a), :size(b)) => (a - b).abs()
     (:color(a), :color(b)) if (a.alpha == 255) == (b.alpha == 255) => {
       (from, to) = (a.coordinates(), b.coordinates())
-      List.filled_by(4, axis => (from[axis] - to[axis]).powi(2)).sum().sqrt()
+      percents = F64(a.alpha - b.alpha) / 2.55
+      (List.filled_by(3, axis => (from[axis] - to[axis]).powi(2)).sum() + percents.powi(2)).sqrt()
     }
     else => none
   }
