@@ -41,10 +41,27 @@ pub fn Value.css(self) -> Text {
 // Orders values by how far they are from this one, or returns none if they can't be compared. An
 // opaque color is never comparable with a translucent one.
 pub fn Value.gap(self, other: Value) -> Int? {
+  claim if result is some(gap) { gap == distance(self, other) }
+
   match (self, other) {
     (:color(a), :color(b)) if a.is_opaque() == b.is_opaque() => a.squared_distance(b)
     (:size(a), :size(b)) => (a.units - b.units).abs()
     else => none
+  }
+}
+
+// The distance as README.md gives it, which is squared for colors. The claims use this and not
+// `gap`, so that a slip in `gap` can't change what they mean by nearest.
+spec fn distance(found: Value, other: Value) -> Int {
+  match (found, other) {
+    (:color(x), :color(y)) => {
+      squared(x.lightness - y.lightness)
+        + squared(x.a - y.a)
+        + squared(x.b - y.b)
+        + squared((Int(x.rgba.alpha()) - y.rgba.alpha()).abs() * 100_000 / 255)
+    }
+    (:size(x), :size(y)) => max(x.units - y.units, y.units - x.units)
+    else => 0
   }
 }
 
@@ -53,11 +70,7 @@ pub spec fn is_within(limits: Limits, found: Value, replacement: Value) -> Bool 
   match (found, replacement) {
     (:color(x), :color(y)) => {
       (x.rgba.alpha() == 255) == (y.rgba.alpha() == 255)
-        and squared(x.lightness - y.lightness)
-            + squared(x.a - y.a)
-            + squared(x.b - y.b)
-            + squared((Int(x.rgba.alpha()) - y.rgba.alpha()).abs() * 100_000 / 255)
-          <= squared(limits.color_distance.units)
+        and distance(found, replacement) <= squared(limits.color_distance.units)
     }
     (:size(x), :size(y)) => match limits.size_distance {
       :pixels(most) => x.units - most.units <= y.units <= x.units + most.units
@@ -88,8 +101,14 @@ pub spec fn Palette.suits(self, token: Int, purpose: Purpose, found: Value) -> B
     and is_within(@limits, found, @tokens[token].value)
 }
 
-pub spec fn Palette.gap_to(self, token: Int, found: Value) -> Int {
-  if 0 <= token < @tokens.size { found.gap(@tokens[token].value) else 0 } else { 0 }
+spec fn Palette.distance_to(self, token: Int, found: Value) -> Int {
+  if 0 <= token < @tokens.size { distance(found, @tokens[token].value) } else { 0 }
+}
+
+// Whether `token` is nearer than `other`, or is just as near and isn't listed after it.
+pub spec fn Palette.prefers(self, token: Int, other: Int, found: Value) -> Bool {
+  (own, others) = (@distance_to(token, found), @distance_to(other, found))
+  own < others or (own == others and token <= other)
 }
 
 // The positions of the tokens that may replace `found`, nearest first. Of two that are equally
@@ -101,11 +120,16 @@ pub fn Palette.candidates(self, purpose: Purpose, found: Value) -> List<Size> {
   }
 
   claim every i in 0..result.size {
-    every j in i..result.size { @gap_to(result[i], found) <= @gap_to(result[j], found) }
+    every j in i..result.size { @prefers(result[i], result[j], found) }
   }
 
   var positions = List<Size>()
   for position, token in @tokens {
+    invariant every earlier in positions { earlier < position }
+    invariant every i in 0..positions.size {
+      every j in i..positions.size { positions[i] <= positions[j] }
+    }
+
     if token.purpose == purpose and @limits.allow(found, token.value) { positions.push(position) }
   }
 

@@ -24,7 +24,8 @@ pub fn decide(palette: Palette, literals: [Literal], pairs: [Pair]) -> List<Outc
   // No pair is harmed.
   claim all_safe(pairs, replacements_of(palette, result), palette.limits.contrast)
 
-  // Each literal gets the nearest token that's safe, given what all the others got.
+  // Each literal gets the nearest token that's safe, given what all the others got. Of two that are
+  // equally near, it gets the one that's listed first.
   claim every at, literal in literals {
     is_best(palette, pairs, replacements_of(palette, result), at, literal, result[at])
   }
@@ -166,8 +167,8 @@ spec fn is_harmful(
     )
 }
 
-// Every suitable token that's nearer than the outcome is harmful, and a literal is only said to
-// have no close token if that's so.
+// Every suitable token that's nearer than the outcome, or as near and listed before it, is harmful.
+// A literal is only said to have no close token if that's so.
 spec fn is_best(
   palette: Palette,
   pairs: [Pair],
@@ -181,8 +182,7 @@ spec fn is_best(
   })
     and every token in 0..palette.tokens.size {
       if palette.suits(token, literal.purpose, literal.value) {
-        (outcome is :replaced(chosen)
-            and palette.gap_to(chosen, literal.value) <= palette.gap_to(token, literal.value))
+        (outcome is :replaced(chosen) and palette.prefers(chosen, token, literal.value))
           or is_harmful(palette, pairs, replacements, at, token)
       }
     }
