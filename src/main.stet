@@ -25,6 +25,8 @@ data Apply {
 Command is cli.Cli
 Apply is cli.Cli { is_dry_run as "-n --dry-run" }
 
+claim never uses files except [files.read, save]
+
 // Each case holds the message for the user.
 type Failure = bad_input(Text) | not_written(Text)
 
@@ -60,6 +62,11 @@ fn read_stylesheet(file: cli.File) -> Stylesheet {
 }
 
 fn read_project(tokens: cli.File, files: [cli.File]) -> Project {
+  claim if succeeds {
+    result.sheets.size == files.size
+      and every at, file in files { result.sheets[at].name == file.text() }
+  }
+
   given = read_palette(tokens)
   Project.of(files.map(file => read_stylesheet(file)), given) catch stylesheet.Refused(e) {
     fail Failure.bad_input(e.message)
@@ -69,6 +76,9 @@ fn read_project(tokens: cli.File, files: [cli.File]) -> Project {
 // Fails if someone has edited the file since it was read. A file that needs no change is only
 // synced, since an interrupted run may have rewritten it without doing so.
 fn save(file: cli.File, before: [u8], after: [u8]) {
+  // io.update replaces a file whole or not at all.
+  claim never uses files except [io.update, io.sync, io.sync_parent]
+
   path = file.path()
   {
     if after == before {
@@ -85,22 +95,58 @@ fn save(file: cli.File, before: [u8], after: [u8]) {
   }
 }
 
+// The plan protects contrast after each save, provided that they're made in this order.
+fn save_all(files: [cli.File], sheets: [Stylesheet], contents: [List<u8>]) {
+  proved require files.size == sheets.size == contents.size
+
+  // Each file gets its own new contents in its turn, and a save that fails is the last.
+  claim before save(file, old_contents, new_contents) {
+    turn = save.calls.size
+    save never failed
+      and turn < files.size
+      and identical(file, files[turn])
+      and old_contents == sheets[turn].source
+      and new_contents == contents[turn]
+  }
+
+  claim if succeeds { save never failed and save.calls.size == files.size }
+
+  for position, file in files {
+    invariant save.calls.size == position
+
+    save(file, sheets[position].source, contents[position])
+  }
+}
+
 fn apply(tokens: cli.File, named: [cli.File], is_dry_run: Bool) {
   claim if is_dry_run { save never called }
   claim never uses files except [files.read, save]
+
+  // What's written is the plan for these stylesheets and their known pairs.
+  claim before rewrite.apply(rewritten, chosen) {
+    any cascade.known_pairs(searched, _) returned known {
+      identical(searched, rewritten)
+        and chosen == plan.decide(rewritten.palette, rewritten.found.literals, known)
+    }
+  }
+
+  claim before save_all(saved, sheets, new_contents) {
+    sheets.size == saved.size
+      and every at, sheet in sheets { sheet.name == saved[at].text() }
+      and any rewrite.apply(rewritten, _) returned all {
+        identical(sheets, rewritten.sheets[..]) and new_contents == all
+      }
+  }
+
+  claim if succeeds and not is_dry_run { save_all returned _ }
+  claim never uses save except [save_all]
 
   files = distinct_files(named)
   project = read_project(tokens, files)
   pairs = cascade.known_pairs(project)
   outcomes = plan.decide(project.palette, project.found.literals, pairs)
   contents = rewrite.apply(project, outcomes)
-
-  // The plan protects contrast after each save, provided that they're made in this order.
-  if not is_dry_run {
-    for position, file in files {
-      save(file, project.sheets[position].source, contents[position])
-    }
-  }
+  if not is_dry_run { save_all(files, project.sheets, contents) }
 
   print(report.describe(project, pairs, outcomes, is_dry_run))
 }
@@ -112,6 +158,8 @@ fn print(text: Str) {
 }
 
 fn run(command: Command) {
+  claim before save(_, _, _) { command is :apply(_, _, options) and not options.is_dry_run }
+
   match command {
     :apply(tokens, stylesheets, options) => apply(tokens, stylesheets, options.is_dry_run)
     :define(tokens) => print(read_palette(tokens).definitions())

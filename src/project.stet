@@ -17,6 +17,14 @@ pub data Project {
 }
 
 pub fn Project.of(take sheets: List<Stylesheet>, given: Palette) -> Project {
+  claim if succeeds { identical(result.sheets, old sheets) }
+
+  // The plan gets the designer's own limits and tokens, in her order.
+  claim if succeeds {
+    result.palette.limits == given.limits
+      and result.palette.tokens == given.tokens.filter(token => not result.clashes.has(token.name))
+  }
+
   rem = given.rem else length.default_rem
   var lists = List<List<List<Selector>>>(), found = Found {}
   for position, sheet in sheets {

@@ -36,6 +36,8 @@ const grouping_rules: List<Text> = [
 ]
 
 pub fn parse(name: Str, take source: List<u8>) -> Stylesheet {
+  claim if succeeds { result.name == name and result.source == old source }
+
   var line_starts: List<Size> = [0]
   for offset, byte in source {
     if byte == '\n' { line_starts.push(offset + 1) }
