@@ -83,6 +83,8 @@ test "where the winner isn't known, both count" {
 test "gradients, translucent backgrounds and variables count" {
   expect pairs_in(`a { color: #111; background: linear-gradient(#eee, #ddd) }`)
     == "#111 on #ddd, #111 on #eee"
+  expect pairs_in(`a { color: #111; background-image: linear-gradient(#eee, #ddd) }`)
+    == "#111 on #ddd, #111 on #eee"
   expect pairs_in(`a { background: #000 } a b { color: #eee; background: #fff2 }`)
     == "#eee on #fff2 on #000"
   expect pairs_in(`a { color: var(--ink); background: #eee }`) == "var(--ink) on #eee"
