@@ -19,7 +19,6 @@ pub fn apply(project: Project, outcomes: [Outcome]) -> List<List<u8>> {
 
   var edits = List.filled(project.sheets.size, List<Edit>())
   for position, literal in project.found.literals {
-    invariant edits.size == project.sheets.size
     invariant every sheet in 0..edits.size {
       every end: Size {
         with_edits(project.sheets[sheet].source, edits[sheet], end)
