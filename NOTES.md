@@ -2,6 +2,7 @@
 
 ## Open questions about the spec
 - **In `.list .card p`, is the ancestor `.card` or `.list .card`?** `.card.selected` protects that text, as a narrower form of `.card`. `.dark .card` doesn't, since it and `.list .card` each ask for an ancestor that the other lacks, just as `.night .card` and `.day .card` do.
+- **Should a selector that only implies another make a pair with it?** A browser applies `[a]` to `[a=b]` and `h1 ~ p` to `h1 + p`, and `.card > *` to `.card p` or an ancestor of it. Today those aren't known pairs, so `a[href] { background: #000 } a[href=x] { color: #757575 }` can be taken from 4.55 to 4.42.
 
 ## Rules that must always hold
 1. A token is used only for the purpose that I declared for it.
@@ -26,6 +27,8 @@
 - A pair that's pieced together from several rules is taken never to show if its contrast is under 1.5, or under 3 when the text color is inherited, provided that it's also under the threshold. That goes for text on the white page too. A pair that's written in one rule always counts.
 - What a selector asks of the ancestor of `body`, it asks of `html`, with the specificity that it's written with.
 - A narrower form counts if its rule sets a text color or a background, even to `none` or `inherit`. What it asks in addition may also be a state or an earlier sibling.
+- An ancestor is nested in itself if a colored selector asks for all of it and, further down, for its last step again, as `.nav > ul li ul.open` does for `.nav > ul`.
+- States, themes and media queries are taken to be independent, so text under one may be protected against a background under another that rules it out.
 - Every selector is a narrower form of the `*` in `* p`, but in `.list > * p` only those that ask for `.list >` are. `*::before` and `::selection` name no ancestor, and nor does the `*` in `* body`.
 - A translucent background is blended with the known backgrounds beneath it, or else with white. Text on more than three translucent backgrounds isn't a known pair.
 - A gradient counts by its stops. A picture, or a color that can't be worked out, is looked through to the color behind it.

@@ -73,15 +73,23 @@ A color that gets its channels or its opacity from variables, such as `hsl(var(-
 
 Text with no known background is judged as if `html` had a white one, which the report calls `the white page`. A background with no known text color makes no pair.
 
-Classes that meet only in the markup, such as `.card` and `.card-title`, aren't known to meet. NOTES.md has the finer rules.
+Classes that meet only in the markup, such as `.card` and `.card-title`, aren't known to meet. A selector's parts are compared as they're written, so `[a=b]` isn't known to match `[a]`, nor `h1 + p` to match `h1 ~ p`, and `.card > *` isn't known to meet `.card p`. NOTES.md has the finer rules.
 
 ## How sure it is
-**Proved,** for the values and pairs that were found:
-- A value only gets a token that has its purpose and is within the allowed distance. It gets the nearest one that harms no pair, given what the other values got. It's counted as having no close token only if there's none.
+**Proved,** for the values, tokens and pairs that were found:
+- A value only gets a token that has its purpose and is within the allowed distance. It gets the nearest one that harms no pair, given what the other values got, and of two that are equally near, the one that's listed first. It's counted as having no close token only if there's none.
 - No pair is taken below the threshold, and none that was below it gets worse. That also holds when only the first few stylesheets have been rewritten.
-- The new text is the old text, byte for byte, apart from the spans that are edited.
-- A dry run changes no file.
+- Each chosen token is written over its own value in its own stylesheet, and every other byte stays as it was.
+- Those are the contents that are saved. Each stylesheet is saved in its turn, and none after a save that fails. A run that succeeds has saved them all.
+- A dry run changes no file, and nor does `define`.
+- Every value with no close token is in a group for its purpose, and a group's suggestion is within the allowed distance of its other values. Printing the groups is only tested.
 
-**Checked on every run,** before anything is saved: the new text is read back, and has the same selectors, comments, strings and addresses.
+The proofs start from what was read: where each value is, what it's for, which colors make a pair, and which value each of those colors is. They also take a color's place in CIELAB and the contrast of two colors as the program works them out. They end at the call that replaces a file.
 
-**Only tested:** reading the CSS and the token file, which purpose a property has, finding the pairs, the formulas for CIELAB and contrast, turning the chosen tokens into edits, the report, and that each stylesheet is saved in its turn, whole or not at all. One test judges the written files by a separate model, and one runs 100,000 rules, which takes a few seconds. Others write a generated stylesheet in two ways, such as with `:is()` and without, and expect the same pairs. Narrower forms are compared with a slow model that writes out an empty rule for each.
+**Checked on every run,** before anything is saved: the edits are in order and don't overlap, and the new text, read back, has the same selectors, comments, strings and addresses. Each save also checks that the file still holds what was read.
+
+**Only tested:** reading the CSS and the token file, which purpose a property has, finding the pairs, the formulas for CIELAB and contrast, the printed report, and that a save replaces a file whole or not at all. Beside the examples:
+- A model of a browser matches selectors and runs the cascade on generated stylesheets. What it shows on a selector's element has to be a known pair, within the limits above, and no pair there may be one that it could never show. It knows tags, classes, `:hover`, themes, descendants, children, media queries and `!important`. Ids, attributes, siblings, pseudo-elements, layers and gradients aren't in it, and rest on examples and the comparisons below.
+- The whole command runs on generated sites of three stylesheets, with hues, translucent colors, sizes and every purpose. A model with its own arithmetic judges the written files and the report.
+- Other tests write a generated stylesheet in two ways, such as with `:is()` and without, and expect the same pairs. Narrower forms are compared with a slow model that writes out an empty rule for each.
+- A simulated machine kills a run, cuts its power and fails its disk at each file operation, and a script runs 100,000 rules, which takes a few seconds.
