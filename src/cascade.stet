@@ -151,13 +151,23 @@ fn Search.to_join(self, matches: [Match], is_text: Bool) -> List<Match> {
 
     for each in rivals {
       if found.size == @join_limit { return found }
-      if each.needs.size > 0 and @coat_of(each.entry).paints.size > 0 { found.push(each) }
+      if each.needs.is_empty() or @coat_of(each.entry).paints.is_empty() { continue }
+      if not found.any(earlier => @repeats(each, earlier)) { found.push(each) }
     }
 
     if @always_cover(rivals) { break }
   }
 
   found
+}
+
+// Several of a rule's selectors or alternatives may come to the same thing on one element.
+fn Search.repeats(self, one: Match, other: Match) -> Bool {
+  (first, second) = (@entries[one.entry], @entries[other.entry])
+  first.coat == second.coat
+    and first.selector.specificity == second.selector.specificity
+    and one.level == other.level
+    and one.needs == other.needs
 }
 
 // Whether one of them always applies, and nothing further out can show through any of them.

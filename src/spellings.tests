@@ -175,3 +175,10 @@ test ":where() adds nothing to a selector's specificity" (rules: List<(Names, Bo
 
   expect pairs_in(grouped) == pairs_in(written_out)
 }
+
+test "a repeated alternative doesn't crowd out another rule's background" {
+  rest = `:root body :hover { background: #aaa } .card {} .card:hover { color: #767676; background: #1118 }`
+    + `:hover:root { background: #2228 }`
+  repeated = `:is(.card, :where(.card, .card, .card)) + :is(:root, :root) { background: #fdfdfd }`
+  expect pairs_in(repeated + rest) == pairs_in(`.card + :root { background: #fdfdfd }` + rest)
+}
