@@ -1,6 +1,5 @@
 // Draws a site of three stylesheets and its tokens, for a test that judges what the command does to
 // it. The arithmetic here is from the standards, and shares nothing with the program.
-import arrays
 import ./helpers { token_json }
 
 pub data Rgba { red: Int, green: Int, blue: Int, alpha: Int }
@@ -106,29 +105,30 @@ fn Rgba.weighted(self, red: F64, green: F64, blue: F64) -> F64 {
   red * light(@red) + green * light(@green) + blue * light(@blue)
 }
 
+fn curve(t: F64) -> F64 {
+  if t > (6.0 / 29.0).powi(3) { t.cbrt() } else { t * 841.0 / 108.0 + 4.0 / 29.0 }
+}
+
 // CIELAB under D65.
 fn Rgba.coordinates(self) -> [F64; 3] {
-  [x, y, z] = arrays.map(
-    [
-      @weighted(0.4124564, 0.3575761, 0.1804375) / 0.95047,
-      @weighted(0.2126729, 0.7151522, 0.0721750),
-      @weighted(0.0193339, 0.1191920, 0.9503041) / 1.08883,
-    ],
-    t => if t > (6.0 / 29.0).powi(3) { t.cbrt() } else { t * 841.0 / 108.0 + 4.0 / 29.0 },
-  )
-
+  x = curve(@weighted(0.4124564, 0.3575761, 0.1804375) / 0.95047)
+  y = curve(@weighted(0.2126729, 0.7151522, 0.0721750))
+  z = curve(@weighted(0.0193339, 0.1191920, 0.9503041) / 1.08883)
   [116.0 * y - 16.0, 500.0 * (x - y), 200.0 * (y - z)]
 }
 
 // A screen shows whole channels.
-fn Rgba.over(self, beneath: Rgba) -> Rgba {
-  [red, green, blue] = arrays.map(
-    [(@red, beneath.red), (@green, beneath.green), (@blue, beneath.blue)],
-    ((top, bottom)) => (F64(bottom) + F64((top - bottom) * @alpha) / 255.0).round()
-      .to_int_clamped(0, 255),
-  )
+fn Rgba.mixed(self, top: Int, bottom: Int) -> Int {
+  (F64(bottom) + F64((top - bottom) * @alpha) / 255.0).round().to_int_clamped(0, 255)
+}
 
-  Rgba { red, green, blue, alpha: 255 }
+fn Rgba.over(self, beneath: Rgba) -> Rgba {
+  Rgba {
+    red: @mixed(@red, beneath.red),
+    green: @mixed(@green, beneath.green),
+    blue: @mixed(@blue, beneath.blue),
+    alpha: 255,
+  }
 }
 
 // WCAG's ratio, where `amounts` has what each use stands for.
