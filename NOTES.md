@@ -18,7 +18,7 @@
 - A replacement is `var(--name)`, with no fallback.
 - A stylesheet with an unclosed comment, string or bracket, a stray bracket or a zero byte is refused, although a browser would guess its way past it.
 - Only style rules are edited, including those inside `@media`, `@supports`, `@container`, `@layer`, `@scope`, `@starting-style` and `@keyframes`.
-- Of two tokens that are equally near, the one that's listed first wins.
+- Of two tokens that are equally near, the one that's listed first wins. A color's place in CIELAB is rounded to thousandths before distances are compared.
 - A stylesheet is refused if its blocks nest more than 64 deep, or if one nested rule, written out in full, has more than about 10,000 selector parts.
 - Zero, `transparent`, and sizes in units other than px and rem are neither replaced nor reported. Nor are positions, widths, heights, line heights or a shadow's offsets.
 - Declarations are taken to be valid CSS. One that a browser would drop for a typo may still have its values replaced.

@@ -41,3 +41,10 @@ test "a step up in opacity ties with a step down" {
   tokens = palette_of(["first shadow {first}", "second shadow {second}"])
   expect tokens.names_for(:shadow, "rgba(0, 0, 0, 0.1)") == "first second"
 }
+
+// Near black CIELAB is linear, so these two would tie if it weren't rounded.
+test "nearness is judged in thousandths of CIELAB, whichever token is listed first" {
+  (up, down) = ("up text #08090a", "down text #080908")
+  tokens = palette_of(each([up, down], [down, up]))
+  expect tokens.names_for(:text, "#080909") == "down up"
+}

@@ -63,10 +63,17 @@ fn Site.is_safe(self, chosen: [Size?], benefit: F64) -> Bool {
   true
 }
 
-// Whether `token` is surely nearer than `rival`, or else has the same distance and is listed first.
+// Whether `token` is surely nearer than `rival`, or else ties with it and is listed first. Two
+// different places in CIELAB only tie if they do once they're rounded, which this can't tell.
 fn Site.is_preferred(self, use: Size, token: Size, rival: Size) -> Bool {
   (some(own), some(other)) = (@distance(use, token), @distance(use, rival)) else return false
-  own < other - 2.0 * rounding_of(@uses[use].amount) or (own == other and token < rival)
+  is_exact = match (@tokens[token].amount, @tokens[rival].amount) {
+    (:color(a), :color(b)) => (a.red, a.green, a.blue) == (b.red, b.green, b.blue)
+    else => true
+  }
+
+  own < other - 2.0 * rounding_of(@uses[use].amount)
+    or (is_exact and own == other and token < rival)
 }
 
 test "each value gets the nearest safe token for its purpose, and nothing else changes" (
