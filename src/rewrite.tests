@@ -71,3 +71,9 @@ test "a damaged stylesheet is refused or rewritten, with no panic or hang" (
     () => rewritten(source.utf8_lossy()).size catch stylesheet.Refused(_) { 0 },
   )
 }
+
+test "a negative margin that becomes zero is still a length" {
+  project = project_of([`a{margin:24px -1px}`], ["flush spacing 0"], `"size_distance": "2px"`)
+  outcomes = plan.decide(project.palette, project.found.literals, [])
+  expect apply(project, outcomes)[0].utf8_lossy() == `a{margin:24px var(--flush)}`
+}
