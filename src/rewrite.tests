@@ -1,6 +1,7 @@
 import tasks
 import ./cascade
 import ./helpers { project_of }
+import ./length
 
 const entries: List<Text> = ["ink text #333", "line border #ccc", "gap spacing 8px"]
 
@@ -76,4 +77,24 @@ test "a negative margin that becomes zero is still a length" {
   project = project_of([`a{margin:24px -1px}`], ["flush spacing 0"], `"size_distance": "2px"`)
   outcomes = plan.decide(project.palette, project.found.literals, [])
   expect apply(project, outcomes)[0].utf8_lossy() == `a{margin:24px var(--flush)}`
+}
+
+// The length that a browser makes of a value. A bare 0 is one, except inside calc().
+fn as_length(css: Str) -> length.Pixels? {
+  if css == "0" { return 0 }
+  negated = css.strip_prefix("calc(-1 * ") else return length.parse(css, 16)
+  -(try length.parse(negated.trim_suffix(")"), 16))
+}
+
+test "with its token's definition put in, a margin is a length near the old one" {
+  token = each("0", "0px", "-0px", "0rem", "+1px", ".125rem", "2e0PX")
+  margin = each("-2px", "-.0625rem", "1px", "+2px")
+  project = project_of(["a\{margin:{margin}}"], ["gap spacing {token}"], `"size_distance": "2px"`)
+  outcomes = plan.decide(project.palette, project.found.literals, [])
+  after = apply(project, outcomes)[0].utf8_lossy()
+  value = after.trim_prefix("a\{margin:").trim_suffix("}")
+  expect value.contains("var(--gap)") and project.palette.definitions().contains("--gap: {token};")
+  expect as_length(value.replace("var(--gap)", token)) is some(now)
+    and as_length(margin) is some(was)
+    and (now - was).abs() <= 2
 }
