@@ -64,7 +64,8 @@ spec fn with_tokens(
 // What takes a literal's place, as NOTES.md gives it.
 spec fn written_for(source: [u8], literal: Literal, token: Token) -> [u8] {
   variable = "var(--".bytes + token.name.bytes + ")".bytes
-  signed = if literal.is_negative { "calc(-1 * ".bytes + variable + ")".bytes } else { variable }
+  is_negated = literal.is_negative and token.value is :size(size) and size != 0
+  signed = if is_negated { "calc(-1 * ".bytes + variable + ")".bytes } else { variable }
   is_apart = source.get(literal.span.start - 1)
     is some(' ' | '\t' | '\r' | '\n' | ':' | ',' | '(' | '/' | ')')
   if is_apart { signed } else { " ".bytes + signed }
@@ -74,8 +75,10 @@ spec fn between(source: [u8], start: Int, end: Int) -> [u8] {
   if 0 <= start <= end <= source.size { source[start..end] } else { [] }
 }
 
+// A zero token may be defined as a bare 0, which isn't a length inside calc().
 pub fn reference(literal: Literal, token: Token) -> Text {
-  if literal.is_negative { "calc(-1 * var(--{token.name}))" } else { "var(--{token.name})" }
+  is_negated = literal.is_negative and token.value is :size(size) and size != 0
+  if is_negated { "calc(-1 * var(--{token.name}))" } else { "var(--{token.name})" }
 }
 
 const separators = ascii_set(" \t\r\n:,(/)")
