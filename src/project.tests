@@ -36,3 +36,7 @@ test "the usual root font size needs no setting" {
   expect project_of([source]).rem == 16
   expect project_of([`:is(h1, h2) { font-size: 9px }`]).rem == 16
 }
+
+test "a token isn't used if a stylesheet empties its name" {
+  expect usable_tokens(`.a { --gap: ; margin: 16px }`) == "ink"
+}
