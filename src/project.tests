@@ -40,3 +40,11 @@ test "the usual root font size needs no setting" {
 test "a token isn't used if a stylesheet empties its name" {
   expect usable_tokens(`.a { --gap: ; margin: 16px }`) == "ink"
 }
+
+test "any definition that isn't the token's value is another meaning" {
+  value = each("", " ", "/**/", "initial", "0", "16px 16px", "\{}", "var(--other)")
+  ending = each("", ";", "!important", "; top: 0")
+  around = each("a \{ * }", "@media print \{ a \{ b \{ * } } }", "@keyframes k \{ to \{ * } }")
+  expect usable_tokens(around.replace("*", "--gap:{value}{ending}")) == "ink"
+  expect usable_tokens(around.replace("*", "--gap:16px{ending}")) == "ink gap"
+}
