@@ -86,13 +86,17 @@ fn Stylesheet.add_block(edit self, parent: Size?, prelude: Run) {
   @blocks.push(Block { parent, prelude, at_rule, is_style })
 }
 
-// Anything that isn't a name, a colon and a value is passed over, as it is by a browser.
+// Anything that isn't a name, a colon and a value is passed over, as it is by a browser. Only a
+// custom property's value may be empty.
 fn Stylesheet.add_declaration(edit self, block: Size, statement: Run) {
   Run { first, end } = statement
-  if end - first < 3 or @pieces[first].kind is not :word or not @has_at(first + 1, ":") { return }
+  if end - first < 2 or @pieces[first].kind is not :word or not @has_at(first + 1, ":") { return }
+
+  is_custom = @bytes(first).starts_with("--")
+  if end - first == 2 and not is_custom { return }
 
   is_important = @has_at(end - 2, "!") and @has_at(end - 1, "important")
-  property = if @bytes(first).starts_with("--") { @text(first) } else { @lower(first) }
+  property = if is_custom { @text(first) } else { @lower(first) }
   value = Run { first: first + 2, end: if is_important { end - 2 } else { end } }
   @declarations.push(Declaration { block, property, value, is_important })
 }
