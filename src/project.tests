@@ -48,3 +48,7 @@ test "any definition that isn't the token's value is another meaning" {
   expect usable_tokens(around.replace("*", "--gap:{value}{ending}")) == "ink"
   expect usable_tokens(around.replace("*", "--gap:16px{ending}")) == "ink gap"
 }
+
+test "a font's name isn't taken for the root's size" {
+  expect project_of([`html { font: 10px Gotham Medium }`]) fails stylesheet.Refused { .. }
+}
