@@ -52,3 +52,23 @@ test "any definition that isn't the token's value is another meaning" {
 test "a font's name isn't taken for the root's size" {
   expect project_of([`html { font: 10px Gotham Medium }`]) fails stylesheet.Refused { .. }
 }
+
+test "in the root's font shorthand, the size alone decides" {
+  (size, is_usual) = each(
+    ("16px", true),
+    ("100%", true),
+    ("MEDIUM", true),
+    ("10px", false),
+    ("62.5%", false),
+    ("1vw", false),
+    ("x-small", false),
+    ("larger", false),
+    ("calc(16px + 1vw)", false),
+  )
+
+  style = each("", "italic small-caps 400 condensed", "oblique 10deg")
+  rest = each(" a", "/16px a", " / 2 Gotham Medium", " Initial Sans, serif")
+  source = "html \{ font: {style} {size}{rest} }"
+  is_accepted = (project_of([source]).rem == 16) catch stylesheet.Refused(_) { false }
+  expect is_accepted == is_usual
+}
