@@ -52,13 +52,26 @@ fn require_default_rem(sheet: Stylesheet, lists: [List<Selector>]) {
   }
 }
 
-// In the font shorthand, the size comes before any slash, and may follow a style or a weight.
+// In the font shorthand, the size may follow a style or a weight. What comes after it is a line
+// height or a family, however it reads.
 fn keeps_default_rem(sheet: Stylesheet, declaration: Declaration) -> Bool {
-  sheet.outermost(declaration.value).any(piece => {
+  for piece in sheet.outermost(declaration.value) {
     is_default = sheet.lower(piece) is "16px" | "100%" | "1rem" | "1em" | "12pt" | "medium"
       | "inherit" | "initial" | "unset"
-    is_default and not sheet.has_at(piece - 1, "/")
-  })
+    if is_default or not may_precede_size(sheet, piece) { return is_default }
+  }
+
+  false
+}
+
+fn may_precede_size(sheet: Stylesheet, piece: Size) -> Bool {
+  text = sheet.lower(piece)
+  match sheet.pieces[piece].kind {
+    :number => text.to_float() is not none or text.ends_with("deg")
+    :word => text.cut_last('-') is not (_, some("small" | "large"))
+      and text is not "small" | "large" | "smaller" | "larger" | "math"
+    else => false
+  }
 }
 
 pub fn Project.place(self, span: Span) -> Text { @sheets[span.sheet].place(span.start) }
