@@ -60,3 +60,7 @@ test "two tokens can't share a name" {
   entry = `{"name": "a", "purpose": "text", "value": "red"}`
   expect problem("\{\"tokens\": [{entry}, {entry}]}") == "two tokens are named a"
 }
+
+test "a color that no browser reads is refused" {
+  expect token_problem("a", "text", "hsl(210, 50, 40)").contains("with commas")
+}
