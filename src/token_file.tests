@@ -64,3 +64,20 @@ test "two tokens can't share a name" {
 test "a color that no browser reads is refused" {
   expect token_problem("a", "text", "hsl(210, 50, 40)").contains("with commas")
 }
+
+// CSS Color 4's grammar, for channels that are numbers or percentages.
+test "a color function is accepted just if its grammar allows it" {
+  name = each("rgb", "RGBA", "hsl", "hsla", "hwb", "lab", "lch")
+  units: List<Str> = [each("", "%"), each("", "%"), each("", "%")]
+  (separator, alpha) = each((" ", ""), (" ", " / 50%"), (", ", ""), (" ,", ",.5"), (",", ",50%"))
+  has_hue_first = name.starts_with("h")
+  is_valid = if separator == " " {
+    not (has_hue_first and units[0] == "%") and not (name == "lch" and units[2] == "%")
+  } else {
+    (name is "rgb" | "RGBA" and units[0] == units[1] == units[2])
+      or (name is "hsl" | "hsla" and units == ["", "%", "%"])
+  }
+
+  value = "{name}({units.map(unit => "30{unit}").join(separator)}{alpha})"
+  expect (token_problem("a", "text", value) == "accepted") == is_valid
+}
