@@ -23,6 +23,7 @@
 - Zero, `transparent`, and sizes in units other than px and rem are neither replaced nor reported. Nor are positions, widths, heights, line heights or a shadow's offsets.
 - Declarations are taken to be valid CSS. One that a browser would drop for a typo may still have its values replaced.
 - Values are decided in the order of the files and their text. If a text color and its background could each be replaced but not both, the earlier one is.
+- A token is refused if a browser wouldn't read its color, as with `hsl(210, 50, 40)`.
 - A token isn't used at all if a stylesheet defines its name with another value, as a theme does, or registers it with `@property`. The report says where.
 - A pair that's pieced together from several rules is taken never to show if its contrast is under 1.5, or under 3 when the text color is inherited, provided that it's also under the threshold. That goes for text on the white page too. A pair that's written in one rule always counts.
 - What a selector asks of the ancestor of `body`, it asks of `html`, with the specificity that it's written with.

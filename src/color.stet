@@ -84,6 +84,17 @@ pub fn may_be_clipped(text: Str, parsed: Color) -> Bool {
   channels.any(channel => channel is 0 | 255) and not is_black_or_white
 }
 
+// Whether a browser would reject a color that `parse` reads. With commas, CSS says which channels
+// are percentages.
+pub fn has_wrong_units(text: Str) -> Bool {
+  [first, second, third, ..] = text.split(',').map(channel => channel.has('%')) else return false
+  if text.lower_ascii().starts_with("hsl") {
+    not (second and third)
+  } else {
+    first != second or second != third
+  }
+}
+
 // The opaque color that shows when `top` is painted over the opaque color `beneath`.
 fn over(top: colors.Color, beneath: colors.Color) -> colors.Color {
   colors.rgb(

@@ -92,6 +92,12 @@ fn parse_value(text: Str, purpose: Purpose, rem: Length) -> Value {
       fail Invalid { message: "may be outside sRGB, so write it in hex" }
     }
 
+    if color.has_wrong_units(text) {
+      fail Invalid {
+        message: "is written with commas, so it needs % as in hsl(0, 0%, 0%), or on all of rgb or none",
+      }
+    }
+
     return :color(parsed)
   }
 
