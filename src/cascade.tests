@@ -421,3 +421,7 @@ test "a pair on a selector's element is one that a browser can show there" (rule
   project = project_of([numbers.map(n => rules[n].css(n)).join("")])
   for colors in as_shown(project, spelled_out_pairs(project)) { expect possible.has(colors) }
 }
+
+test "a minified color is a background too" {
+  expect pairs_in(`a{color:#111;background:oklch(90%0 0)}`) == "#111 on oklch(90%0 0)"
+}
