@@ -182,3 +182,10 @@ test "a repeated alternative doesn't crowd out another rule's background" {
   repeated = `:is(.card, :where(.card, .card, .card)) + :is(:root, :root) { background: #fdfdfd }`
   expect pairs_in(repeated + rest) == pairs_in(`.card + :root { background: #fdfdfd }` + rest)
 }
+
+test "a color counts the same however its channels are kept apart" {
+  spaced = each("rgb(90% 80% 70%)", "hsl(9 +8% 70% / 60%)", "lab(90% -8% +7%)", "oklch(90% 8% .7)")
+  written = spaced.replace(" ", each("", "/**/", "\r\n\t"))
+  rule = each(`a { color: #111; background: * }`, `a { color: #111; background: var(--a); --a: * }`)
+  expect pairs_in(rule.replace("*", written)) == pairs_in(rule.replace("*", spaced))
+}
