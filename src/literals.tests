@@ -48,6 +48,7 @@ test "a color is reported if only its opacity is a variable" {
   written = each(
     "rgb(51 51 51 / var(--o))",
     "rgba(51,51,51,var(--o, 1))",
+    "hsl(0 0%20%/var(--o))",
     "hsl(0 0% 20% / calc(var(--o) / 2))",
     "color(srgb .2 .2 .2 / var(--o))",
   )

@@ -58,7 +58,7 @@ fn subject_at(sheet: Stylesheet, piece: Size, rem: Length) -> Subject? {
     :number => :size(try length.parse(sheet.text(piece), rem))
     :word | :hash => :color(try color.parse(sheet.text(piece)))
     :function if sheet.has_at(piece, "var(") => :variable(sheet.text(piece + 1))
-    :function if is_flat(sheet, piece) => :color(try color.parse(sheet.tidy(sheet.group(piece))))
+    :function if is_flat(sheet, piece) => :color(try color.parse(sheet.spaced(sheet.group(piece))))
     :function if is_varying_color(sheet, piece) => :varying_color
     else => none
   }
@@ -85,7 +85,7 @@ pub fn has_fixed_channels(sheet: Stylesheet, function: Size) -> Bool {
   var last = function
   while sheet.pieces[last + 1].kind is not :function { last += 1 }
 
-  channels = sheet.tidy(Run { first: function, end: last })
+  channels = sheet.spaced(Run { first: function, end: last })
   sheet.text(last) is "/" | "," and color.parse("{channels})") is not none
 }
 

@@ -138,6 +138,11 @@ pub fn Stylesheet.tidy(self, run: Run) -> Text {
   text
 }
 
+// The text of a run with a space between every two pieces, as the parser of colors needs.
+pub fn Stylesheet.spaced(self, run: Run) -> Text {
+  List.filled_by(run.end - run.first, offset => @text(run.first + offset)).join(" ")
+}
+
 // Names the place of a byte as FILE:LINE:COLUMN, where the column counts bytes.
 pub fn Stylesheet.place(self, offset: Size) -> Text {
   line = @line_starts.partition_point(start => start <= offset)

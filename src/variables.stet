@@ -98,7 +98,7 @@ pub fn clashes(sheets: [Stylesheet], tokens: [Token], rem: Length) -> Map<Text, 
     for declaration in sheet.declarations {
       name = declaration.property.strip_prefix("--") else continue
       value = values.get(name) else continue
-      if found.has(name) or means(sheet.tidy(declaration.value), value, rem) { continue }
+      if found.has(name) or means(sheet.spaced(declaration.value), value, rem) { continue }
       found[name] = literals.span_of(position, sheet, declaration.value.first - 2)
     }
 
