@@ -34,6 +34,14 @@ test -L link.css
 test "$(ls -A styles)" = a.css
 test "$(ls -l styles/a.css | cut -c1-10)" = -rw-r-----
 
+# A save replaces only one of a file's hard links, so each that's named is rewritten.
+echo 'a { color: #343434 }' > first.css
+ln first.css second.css
+expect_exit 0 "$PROGRAM" apply tokens.json first.css second.css styles/../first.css
+expect_text first.css 'a { color: var(--ink) }'
+expect_text second.css 'a { color: var(--ink) }'
+expect_text out 'Replaced 2 values.'
+
 expect_exit 2 "$PROGRAM" define missing.json
 expect_text err 'no such file or folder'
 
