@@ -36,6 +36,6 @@
 - A variable that one color uses twice has the same definition both times. A color that can be worked out under only some definitions counts under those, and is looked through as well.
 - A color whose opacity is calculated from a variable is skipped with the same reason as one whose opacity is the variable itself.
 - Stylesheets are saved one at a time, in the order they're named, and a pair that spans two has to hold in between. So a second run can sometimes replace a value that the first one kept.
-- A file that's named twice is handled once. One that someone edits during the run isn't overwritten, and the run stops there.
+- A file that's named twice is handled once. Its hard links count as other files, so one that isn't named keeps the old text. One that someone edits during the run isn't overwritten, and the run stops there.
 - A negative margin becomes `calc(-1 * var(--name))`, unless the token is zero. In minified CSS, a space is added before a replacement that would run into what's before it.
 - A suggestion is the most used value of its group, and is within the allowed distance of all the others.

@@ -39,14 +39,14 @@ fn read_palette(file: cli.File) -> Palette {
   token_file.parse(source) catch e { fail Failure.bad_input("{file.text()}: {e.message}") }
 }
 
-// Leaves out a file that was named already, even by another path.
+// Leaves out a file that was named already, even by another path. Hard links are kept apart, since
+// a save replaces only one of them.
 fn distinct_files(files: [cli.File]) -> List<cli.File> {
-  var seen = Set<(Int, Int)>(), kept = List<cli.File>()
+  var seen = Set<Text>(), kept = List<cli.File>()
   for file in files {
-    found = io.stat(file.path()) catch e { fail Failure.bad_input("{e.unquoted()}") }
-    stat = found else fail Failure.bad_input("{file.text()}: no such file or folder")
-    if not seen.has((stat.device, stat.inode)) { kept.push(file) }
-    seen.add((stat.device, stat.inode))
+    place = io.real_path(file.path()) catch e { fail Failure.bad_input("{e.unquoted()}") }
+    if not seen.has(place) { kept.push(file) }
+    seen.add(place)
   }
 
   kept
