@@ -425,3 +425,8 @@ test "a pair on a selector's element is one that a browser can show there" (rule
 test "a minified color is a background too" {
   expect pairs_in(`a{color:#111;background:oklch(90%0 0)}`) == "#111 on oklch(90%0 0)"
 }
+
+test "a translucent gradient lies on the one that's listed after it" {
+  expect pairs_in(`a { color: #fff } a { background: conic-gradient(#fff6), conic-gradient(#000) }`)
+    == "#fff on #fff6 on #000"
+}
