@@ -1,0 +1,50 @@
+// Draws one element's background, and compares its pairs with all that a browser could paint there.
+import ./cascade
+import ./color { Color }
+import ./helpers { project_of }
+
+type Stop = solid | translucent | transparent
+
+data Gradient { from: Stop, to: Stop }
+type Gradients = List<Gradient> where it.size <= 3
+
+// Each color has its own digit.
+fn Stop.css(self, digit: Int) -> Text {
+  match self {
+    :solid => "#ee{digit}"
+    :translucent => "#dd{digit}8"
+    :transparent => "transparent"
+  }
+}
+
+fn hex(css: Str) -> Text { helpers.value_of(css).css() }
+
+// What may show once this is painted on any of `beneath`, each as its colors from the top down.
+fn Stop.over(self, digit: Int, beneath: [Text]) -> List<Text> {
+  match self {
+    :solid => [hex(@css(digit))]
+    :translucent => beneath.map(rest => "{hex(@css(digit))} {rest}")
+    :transparent => copy beneath
+  }
+}
+
+fn backgrounds_in(source: Str) -> Set<Text> {
+  Set.of(cascade.known_pairs(project_of([source])).map(pair => {
+    pair.backgrounds.reversed().map(paint => Color.of(paint.rgba).hex()).join(" ")
+  }))
+}
+
+test "text is paired with just what its background can show" (gradients: Gradients, fill: Stop) {
+  var shown = fill.over(9, ["#cccccc"]), images = List<Text>()
+  for n, gradient in reverse gradients {
+    shown = gradient.from.over(2 * n, shown) + gradient.to.over(2 * n + 1, shown)
+    images.insert(
+      0,
+      "linear-gradient(to top, {gradient.from.css(2 * n)} 9%, 40%, {gradient.to.css(2 * n + 1)})",
+    )
+  }
+
+  source = `body { background: #ccc }`
+    + "a \{ color: #111 } a \{ background: {images.join(", ")} {fill.css(9)} }"
+  expect backgrounds_in(source) == Set.of(shown)
+}
