@@ -32,7 +32,8 @@
 - States, themes and media queries are taken to be independent, so text under one may be protected against a background under another that rules it out.
 - Every selector is a narrower form of the `*` in `* p`, but in `.list > * p` only those that ask for `.list >` are. `*::before` and `::selection` name no ancestor, and nor does the `*` in `* body`.
 - A translucent background is blended with the known backgrounds beneath it, or else with white. Text on more than three translucent backgrounds isn't a known pair.
-- A gradient counts by its stops. A picture, or a color that can't be worked out, is looked through to the color behind it.
+- A gradient counts by its stops, each on any stop of the gradients listed after it. From the third on, neighbors that can both be seen through aren't blended with each other.
+- A picture, or a color that can't be worked out, is looked through to the color behind it.
 - A variable that one color uses twice has the same definition both times. A color that can be worked out under only some definitions counts under those, and is looked through as well.
 - A color whose opacity is calculated from a variable is skipped with the same reason as one whose opacity is the variable itself.
 - Stylesheets are saved one at a time, in the order they're named, and a pair that spans two has to hold in between. So a second run can sometimes replace a value that the first one kept.

@@ -1,6 +1,6 @@
 // Finds the known pairs. Each selector stands for an element, which gets its text color and its
 // background from the rules that are known to apply to it or to its ancestors.
-import ./coats { Coat, Coats, Surface }
+import ./coats { Coat, Coats, Film, Surface }
 import ./color { Contrast }
 import ./combinations
 import ./matching { Index, State }
@@ -24,7 +24,7 @@ type Circumstance = state(State) | condition(Text)
 // An entry that applies to the element or ancestor at `level`, in some circumstances.
 data Match { entry: Size, surface: Surface, level: Size, needs: List<Circumstance> }
 
-// The paints that may show on one surface of one element.
+// The paints that may show at one depth of one surface of one element.
 data Shown { level: Size, surface: Surface, paints: List<Size>, is_see_through: Bool }
 
 // Deals out stacks of backgrounds to the paints that go on top. Each paint gets them all, except
@@ -102,8 +102,8 @@ fn Search.index_coats(edit self, project: Project) {
 // Colors that are written in one rule are a pair even if another rule overrides one of them.
 fn Search.pair_within_rules(edit self) {
   for _, rule in @coats.all.group_by(coat => (coat.sheet, coat.block)) {
-    texts = rule.filter(coat => coat.surface is :text).flat_map(coat => copy coat.paints)
-    backgrounds = rule.filter(coat => coat.surface is not :text).flat_map(coat => copy coat.paints)
+    texts = rule.filter(coat => coat.surface is :text).flat_map(coat => coat.paints())
+    backgrounds = rule.filter(coat => coat.surface is not :text).flat_map(coat => coat.paints())
     opaque = backgrounds.filter(paint => @is_opaque(paint))
     @add_all(texts, opaque.map(paint => List.filled(1, paint)), :own_text)
   }
@@ -151,7 +151,7 @@ fn Search.to_join(self, matches: [Match], is_text: Bool) -> List<Match> {
 
     for each in rivals {
       if found.size == @join_limit { return found }
-      if each.needs.is_empty() or @coat_of(each.entry).paints.is_empty() { continue }
+      if each.needs.is_empty() or @coat_of(each.entry).films.is_empty() { continue }
       if not found.any(earlier => @repeats(each, earlier)) { found.push(each) }
     }
 
@@ -173,8 +173,8 @@ fn Search.repeats(self, one: Match, other: Match) -> Bool {
 // Whether one of them always applies, and nothing further out can show through any of them.
 fn Search.always_cover(self, rivals: [Match]) -> Bool {
   rivals.any(each => each.needs.is_empty()) and rivals.all(each => {
-    coat = @coat_of(each.entry)
-    not coat.is_see_through and coat.paints.all(paint => @is_opaque(paint))
+    @coat_of(each.entry).films
+      .any(film => not film.is_see_through and film.paints.all(paint => @is_opaque(paint)))
   })
 }
 
@@ -207,17 +207,31 @@ fn Search.matches(self, lineage: [Step], conditions: [Text]) -> List<Match> {
 
 fn Search.resolve(edit self, matches: [Match], circumstances: [Circumstance]) -> List<Shown> {
   active = matches.filter(each => each.needs.all(need => circumstances.has(need)))
-  active.chunks_by(each => (each.level, each.surface)).map(rivals => {
+  var all = List<Shown>()
+  for rivals in active.chunks_by(each => (each.level, each.surface)) {
     var entries = rivals.map(each => each.entry)
     entries.dedup()  // One entry may apply in several ways.
     winners = @winners(entries)
-    Shown {
-      level: rivals[0].level,
-      surface: rivals[0].surface,
-      paints: winners.flat_map(entry => copy @coat_of(entry).paints),
-      is_see_through: winners.any(entry => @coat_of(entry).is_see_through),
+    var depth = 0
+    while @film_at(depth, winners) is some(Film { paints, is_see_through }) {
+      all.push(Shown { level: rivals[0].level, surface: rivals[0].surface, paints, is_see_through })
+      depth += 1
     }
-  })
+  }
+
+  all
+}
+
+// What any of these entries has at this depth, or none if they all end above it.
+fn Search.film_at(self, depth: Int, entries: [Size]) -> Film? {
+  var joined = Film {}
+  for entry in entries {
+    film: read Film? = @coat_of(entry).films.get(depth)
+    if film is some(own) { joined.paints.extend(own.paints) }
+    if film?.is_see_through else true { joined.is_see_through = true }
+  }
+
+  if joined.paints.is_empty() { none } else { joined }
 }
 
 fn Search.coat_of(self, entry: Size) -> read Coat { @coats.all[@entries[entry].coat] }

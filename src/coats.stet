@@ -13,8 +13,15 @@ pub type Surface = text | image | fill
 // What the at-rules around a block say: when it applies, and which cascade layer it's in.
 pub data Scope { conditions: List<Text> = [], layer: Text = "" }
 
-// One declaration's effect on one surface. `paints` are positions in the list of paints. If a coat
-// is see-through, the color may come from further down, or from an ancestor.
+// One color or gradient of a declaration. Any of its `paints` may show, which are positions in the
+// list of paints. If it's see-through, the color may come from further down, or from an ancestor.
+pub data Film { paints: List<Size> = [], is_see_through: Bool = false }
+
+// Beyond this many, neighbors that are see-through count as one. A sky of a hundred stars, each a
+// gradient, would otherwise be tried with every three of them on top of each other.
+const most_separate_films = 3
+
+// One declaration's effect on one surface. Its films go from the top down.
 pub data Coat {
   sheet: Size,
   block: Size,
@@ -22,9 +29,10 @@ pub data Coat {
   scope: Scope,
   is_important: Bool,
   surface: Surface,
-  paints: List<Size> = [],
-  is_see_through: Bool = false,
+  films: List<Film> = [],
 }
+
+pub fn Coat.paints(self) -> List<Size> { @films.flat_map(film => copy film.paints) }
 
 // `rules` has the stylesheet and the block that each paint is in.
 pub data Coats { all: List<Coat> = [], paints: List<Paint> = [], rules: List<(Size, Size)> = [] }
@@ -49,15 +57,22 @@ pub fn Coats.of(project: Project) -> Coats {
       for surface in surfaces_set_by(declaration.property) {
         scope = scope_of(sheet, block)
         var coat = Coat { sheet: position, block, order, scope, is_important, surface }
-        for mention in mentions.find(sheet, declaration.value, project.rem) {
-          if not shows_on(surface, declaration.property, mention) { continue }
+        for piece in sheet.outermost(declaration.value) {
+          var film = Film {}
+          for mention in mentions.find(sheet, sheet.group(piece), project.rem) {
+            if not shows_on(surface, declaration.property, mention) { continue }
 
-          span = literals.span_of(position, sheet, mention.piece)
-          coats.add_paints(edit coat, paints_of(project, mention, span, literal_at.get(span)))
+            span = literals.span_of(position, sheet, mention.piece)
+            coats.add_paints(
+              edit film,
+              coat,
+              paints_of(project, mention, span, literal_at.get(span)),
+            )
+          }
+
+          coat.add_film(film)
         }
 
-        // That includes a color that can't be worked out, so that no pair is lost behind it.
-        if coat.paints.is_empty() { coat.is_see_through = true }
         coats.all.push(coat)
       }
     }
@@ -84,12 +99,24 @@ fn paints_of(project: Project, mention: Mention, span: Span, literal: Size?) -> 
   })
 }
 
-fn Coats.add_paints(edit self, edit coat: Coat, paints: [Paint]) {
+// One with no known color is left out, so that no pair is lost behind it.
+fn Coat.add_film(edit self, take film: Film) {
+  if film.paints.is_empty() { return }
+
+  if @films.size >= most_separate_films and film.is_see_through {
+    edit above = @films[@films.size - 1]
+    if above.is_see_through { return above.paints.extend(film.paints) }
+  }
+
+  @films.push(film)
+}
+
+fn Coats.add_paints(edit self, edit film: Film, coat: Coat, paints: [Paint]) {
   for paint in paints {
     if paint.rgba.alpha() == 0 {
-      coat.is_see_through = true
+      film.is_see_through = true
     } else {
-      coat.paints.push(@paints.size)
+      film.paints.push(@paints.size)
       @paints.push(paint)
       @rules.push((coat.sheet, coat.block))
     }

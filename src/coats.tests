@@ -46,5 +46,12 @@ test "text is paired with just what its background can show" (gradients: Gradien
 
   source = `body { background: #ccc }`
     + "a \{ color: #111 } a \{ background: {images.join(", ")} {fill.css(9)} }"
-  expect backgrounds_in(source) == Set.of(shown)
+  expect backgrounds_in(source) == Set.of(shown.filter(colors => colors.count("#dd") <= 3))
+}
+
+test "a sky of stars lies on its night, and doesn't multiply out of reach" {
+  stars =
+    List.filled_by(100, n => "radial-gradient(rgb(255 255 {n} / 0.2), transparent), ").join("")
+  found = backgrounds_in("a \{ color: #fff; background: {stars} linear-gradient(#000, #000) }")
+  expect found.has("#ffff6333 #000000") and found.size == 2 * 2 * 99
 }
