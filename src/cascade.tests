@@ -430,3 +430,9 @@ test "a translucent gradient lies on the one that's listed after it" {
   expect pairs_in(`a { color: #fff } a { background: conic-gradient(#fff6), conic-gradient(#000) }`)
     == "#fff on #fff6 on #000"
 }
+
+test "a gradient in a variable isn't hidden by a background color" {
+  source = `a { --g: linear-gradient(#ddd 0 100%); background: var(--g) }`
+    + `a.b { background-color: #eee } a.b i { color: #111 }`
+  expect pairs_in(source) == "#111 on var(--g)"
+}
