@@ -5,7 +5,7 @@ import ./helpers { project_of }
 
 type Stop = solid | translucent | transparent
 
-data Gradient { from: Stop, to: Stop }
+data Gradient { from: Stop, to: Stop, is_in_variable: Bool }
 type Gradients = List<Gradient> where it.size <= 3
 
 // Each color has its own digit.
@@ -35,17 +35,16 @@ fn backgrounds_in(source: Str) -> Set<Text> {
 }
 
 test "text is paired with just what its background can show" (gradients: Gradients, fill: Stop) {
-  var shown = fill.over(9, ["#cccccc"]), images = List<Text>()
+  var shown = fill.over(9, ["#cccccc"]), images = List<Text>(), source = `body { background: #ccc }`
   for n, gradient in reverse gradients {
-    shown = gradient.from.over(2 * n, shown) + gradient.to.over(2 * n + 1, shown)
-    images.insert(
-      0,
-      "linear-gradient(to top, {gradient.from.css(2 * n)} 9%, 40%, {gradient.to.css(2 * n + 1)})",
-    )
+    Gradient { from, to, .. } = gradient
+    shown = from.over(2 * n, shown) + to.over(2 * n + 1, shown)
+    image = "linear-gradient(to top, {from.css(2 * n)} 9%, 40%, {to.css(2 * n + 1)})"
+    source += ":root \{ --alias{n}: var(--image{n}); --image{n}: {image} }"
+    images.insert(0, if gradient.is_in_variable { "var(--alias{n})" } else { image })
   }
 
-  source = `body { background: #ccc }`
-    + "a \{ color: #111 } a \{ background: {images.join(", ")} {fill.css(9)} }"
+  source += "a \{ color: #111 } a \{ background: {images.join(", ")} {fill.css(9)} }"
   expect backgrounds_in(source) == Set.of(shown.filter(colors => colors.count("#dd") <= 3))
 }
 
