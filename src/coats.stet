@@ -1,11 +1,11 @@
 // The declarations that color an element's text or background, and which of two of them wins.
 import ./literals { Span }
-import ./mentions { Mention }
+import ./mentions
 import ./pair { Paint }
 import ./project { Project }
 import ./selectors { Specificity }
 import ./stylesheet { Declaration, Stylesheet }
-import ./variables
+import ./variables { Known }
 
 // From the top down. A gradient is an image.
 pub type Surface = text | image | fill
@@ -56,24 +56,8 @@ pub fn Coats.of(project: Project) -> Coats {
 
       for surface in surfaces_set_by(declaration.property) {
         scope = scope_of(sheet, block)
-        var coat = Coat { sheet: position, block, order, scope, is_important, surface }
-        for piece in sheet.outermost(declaration.value) {
-          var film = Film {}
-          for mention in mentions.find(sheet, sheet.group(piece), project.rem) {
-            if not shows_on(surface, declaration.property, mention) { continue }
-
-            span = literals.span_of(position, sheet, mention.piece)
-            coats.add_paints(
-              edit film,
-              coat,
-              paints_of(project, mention, span, literal_at.get(span)),
-            )
-          }
-
-          coat.add_film(film)
-        }
-
-        coats.all.push(coat)
+        coat = Coat { sheet: position, block, order, scope, is_important, surface }
+        coats.add(project, literal_at, declaration, coat)
       }
     }
   }
@@ -81,22 +65,41 @@ pub fn Coats.of(project: Project) -> Coats {
   coats
 }
 
-fn shows_on(surface: Surface, property: Str, mention: Mention) -> Bool {
-  mention.context is not :formula
-    and (property != "background" or mention.is_in_gradient == (surface is :image))
-}
+// Adds a coat, with a film for each of the declaration's colors or gradients.
+fn Coats.add(
+  edit self,
+  project: Project,
+  literal_at: Map<Span, Size>,
+  declaration: Declaration,
+  take coat: Coat,
+) {
+  sheet = project.sheets[coat.sheet]
+  for piece in sheet.outermost(declaration.value) {
+    var film = Film {}
+    for mention in mentions.find(sheet, sheet.group(piece), project.rem) {
+      span = literals.span_of(coat.sheet, sheet, mention.piece)
+      for known in project.variables.colors_of(sheet, mention) {
+        if not shows_on(coat.surface, declaration.property, known) {
+          film.is_see_through = true
+          continue
+        }
 
-fn paints_of(project: Project, mention: Mention, span: Span, literal: Size?) -> List<Paint> {
-  name = match mention.subject {
-    :color(shade) => return [Paint { span, rgba: shade.rgba, literal }]
-    :varying_color => variables.name_of(project.sheets[span.sheet], mention.piece)
-    :variable(variable) => variable
-    :size(_) => return []
+        Known { rgba, is_varying, .. } = known
+        film.paints.push(@paints.size)
+        @paints.push(Paint { span, rgba, literal: literal_at.get(span), is_varying })
+        @rules.push((coat.sheet, coat.block))
+      }
+    }
+
+    coat.add_film(film)
   }
 
-  project.variables.colors_of(name).map(known => {
-    Paint { span, rgba: known.rgba, literal: none, is_varying: known.is_varying }
-  })
+  @all.push(coat)
+}
+
+fn shows_on(surface: Surface, property: Str, known: Known) -> Bool {
+  known.rgba.alpha() > 0
+    and (property != "background" or known.is_in_gradient == (surface is :image))
 }
 
 // One with no known color is left out, so that no pair is lost behind it.
@@ -109,18 +112,6 @@ fn Coat.add_film(edit self, take film: Film) {
   }
 
   @films.push(film)
-}
-
-fn Coats.add_paints(edit self, edit film: Film, coat: Coat, paints: [Paint]) {
-  for paint in paints {
-    if paint.rgba.alpha() == 0 {
-      film.is_see_through = true
-    } else {
-      film.paints.push(@paints.size)
-      @paints.push(paint)
-      @rules.push((coat.sheet, coat.block))
-    }
-  }
 }
 
 pub fn scope_of(sheet: Stylesheet, block: Size) -> Scope {

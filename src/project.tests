@@ -1,3 +1,4 @@
+import ./coats
 import ./color { Color }
 import ./helpers { project_of }
 
@@ -14,8 +15,11 @@ test "a token isn't used if a stylesheet gives its name another meaning" {
 }
 
 test "a variable stands for every color in its definitions, even through a cycle" {
-  sources = [`a { --a: var(--b, red) }`, `b { --b: var(--a) } c { --b: var(--ink) }`]
-  found = project_of(sources, ["ink text #333"]).variables.colors_of("--a")
+  sources = [
+    `a { --a: var(--b, red); color: var(--a) }`,
+    `b { --b: var(--a) } c { --b: var(--ink) }`,
+  ]
+  found = coats.Coats.of(project_of(sources, ["ink text #333"])).paints
   expect found.map(known => Color.of(known.rgba).hex()) == ["#ff0000", "#333333"]
 }
 

@@ -3,17 +3,19 @@ import colors
 import ./color
 import ./length { Length }
 import ./literals { Span }
-import ./mentions
+import ./mentions { Mention }
 import ./palette { Token, Value }
 import ./properties
 import ./stylesheet { Stylesheet }
 import ./varying { Excerpt }
 
 // `is_varying` says that it's one of a varying color's combinations.
-pub data Known { rgba: colors.Color, is_varying: Bool = false }
+pub data Known { rgba: colors.Color, is_varying: Bool = false, is_in_gradient: Bool = false }
+
+data Reference { name: Text, is_in_gradient: Bool }
 
 // Every color and variable that's in any definition of one variable.
-data Definitions { colors: List<Known> = [], variables: List<Text> = [] }
+data Definitions { colors: List<Known> = [], variables: List<Reference> = [] }
 
 // A varying color is filed under its text, as if that were a variable's name.
 pub type Variables { by_name: Map<Text, Definitions> }
@@ -32,13 +34,7 @@ pub fn Variables.of(sheets: [Stylesheet], tokens: [Token], rem: Length) -> Varia
 
       edit definitions = by_name.get_or_insert(declaration.property, Definitions {})
       for mention in mentions.find(sheet, declaration.value, rem) {
-        if mention.context is :formula { continue }
-        match mention.subject {
-          :color(shade) => _ = definitions.colors.push_unique(Known { rgba: shade.rgba })
-          :varying_color => _ = definitions.variables.push_unique(name_of(sheet, mention.piece))
-          :variable(name) => _ = definitions.variables.push_unique(name)
-          :size(_) => {}
-        }
+        definitions.add(sheet, mention)
       }
     }
   }
@@ -46,8 +42,22 @@ pub fn Variables.of(sheets: [Stylesheet], tokens: [Token], rem: Length) -> Varia
   Variables { by_name }
 }
 
+fn Definitions.add(edit self, sheet: Stylesheet, mention: Mention) {
+  if mention.context is :formula { return }
+
+  Mention { piece, is_in_gradient, .. } = mention
+  match mention.subject {
+    :color(shade) => _ = @colors.push_unique(Known { rgba: shade.rgba, is_in_gradient })
+    :varying_color => {
+      _ = @variables.push_unique(Reference { name: name_of(sheet, piece), is_in_gradient })
+    }
+    :variable(name) => _ = @variables.push_unique(Reference { name, is_in_gradient })
+    :size(_) => {}
+  }
+}
+
 // The name that the varying color at `function` is filed under.
-pub fn name_of(sheet: Stylesheet, function: Size) -> Text { sheet.tidy(sheet.group(function)) }
+fn name_of(sheet: Stylesheet, function: Size) -> Text { sheet.tidy(sheet.group(function)) }
 
 // Works out those that could be in a pair, and each just once.
 fn varying_colors(sheets: [Stylesheet], rem: Length) -> Map<Text, Definitions> {
@@ -74,16 +84,27 @@ fn varying_colors(sheets: [Stylesheet], rem: Length) -> Map<Text, Definitions> {
   by_name
 }
 
-// Every color that var(name) is known to stand for somewhere.
-pub fn Variables.colors_of(self, name: Str) -> List<Known> {
-  var found = List<Known>(), seen = Set<Text>(), waiting: List<Text> = [name]
+// Every color that a mention is known to stand for somewhere.
+pub fn Variables.colors_of(self, sheet: Stylesheet, mention: Mention) -> List<Known> {
+  var own = Definitions {}
+  own.add(sheet, mention)
+
+  var found = take own.colors, waiting = take own.variables, seen = Set<Reference>()
   while waiting.pop() is some(next) {
     if seen.has(next) { continue }
     seen.add(next)
 
-    definitions = @by_name.get(next) else continue
-    found.extend(definitions.colors)
-    waiting.extend(definitions.variables)
+    definitions = @by_name.get(next.name) else continue
+    for known in definitions.colors {
+      found.push(Known { ..known, is_in_gradient: known.is_in_gradient or next.is_in_gradient })
+    }
+
+    for inner in definitions.variables {
+      waiting.push(Reference {
+        ..inner,
+        is_in_gradient: inner.is_in_gradient or next.is_in_gradient,
+      })
+    }
   }
 
   found
