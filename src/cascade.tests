@@ -436,3 +436,9 @@ test "a gradient in a variable isn't hidden by a background color" {
     + `a.b { background-color: #eee } a.b i { color: #111 }`
   expect pairs_in(source) == "#111 on var(--g)"
 }
+
+test "a gradient that's drawn as an underline doesn't hide the page" {
+  source = `body { background: #eee } a { color: #111 }`
+    + `a { background: linear-gradient(#ddd 0 0) no-repeat 0 100% / 100% 1px }`
+  expect pairs_in(source) == "#111 on #ddd, #111 on #eee"
+}
