@@ -54,3 +54,34 @@ test "a sky of stars lies on its night, and doesn't multiply out of reach" {
   found = backgrounds_in("a \{ color: #fff; background: {stars} linear-gradient(#000, #000) }")
   expect found.has("#ffff6333 #000000") and found.size == 2 * 2 * 99
 }
+
+test "a gradient hides what's behind it just if it fills its element" {
+  (repeat, is_tiled) = each(
+    ("repeat", true),
+    ("round", true),
+    ("no-repeat", false),
+    ("REPEAT-X", false),
+    ("repeat-y", false),
+    ("repeat space", false),
+  )
+
+  (position, size, is_whole) = each(
+    ("center", "auto", true),
+    ("top", "cover", true),
+    ("bottom", "100% 2px", false),
+    ("top", "auto calc(1em / 2)", false),
+    ("top", "var(--height)", false),
+    ("left 2em", "auto", false),
+  )
+
+  image = "linear-gradient(#eee 0 100%)"
+  declarations = each(
+    "background: url(a.png) no-repeat 1px 1px, {image} {repeat} {position} / {size} transparent",
+    "background: {image} {repeat}; background-size: {size}; background-position: {position}",
+    "background-repeat: {repeat}; background-size: {size}; background-image: {image}; "
+      + "background-position: {position}",
+  )
+
+  found = backgrounds_in(`body { background: #ccc }` + "a \{ color: #111; {declarations} }")
+  expect found.has("#eeeeee") and found.has("#cccccc") == not (is_tiled or is_whole)
+}
