@@ -33,6 +33,7 @@
 - Every selector is a narrower form of the `*` in `* p`, but in `.list > * p` only those that ask for `.list >` are. `*::before` and `::selection` name no ancestor, and nor does the `*` in `* body`.
 - A translucent background is blended with the known backgrounds beneath it, or else with white. Text on more than three translucent backgrounds isn't a known pair.
 - A gradient counts by its stops, each on any stop of the gradients listed after it. From the third on, neighbors that can both be seen through aren't blended with each other.
+- A gradient is also looked through if its own rule stops it repeating and gives it a size or an offset.
 - A picture, or a color that can't be worked out, is looked through to the color behind it.
 - A variable that one color uses twice has the same definition both times. A color that can be worked out under only some definitions counts under those, and is looked through as well.
 - A color whose opacity is calculated from a variable is skipped with the same reason as one whose opacity is the variable itself.

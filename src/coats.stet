@@ -5,6 +5,7 @@ import ./pair { Paint }
 import ./project { Project }
 import ./selectors { Specificity }
 import ./stylesheet { Declaration, Stylesheet }
+import ./tiling { Tiling }
 import ./variables { Known }
 
 // From the top down. A gradient is an image.
@@ -35,7 +36,12 @@ pub data Coat {
 pub fn Coat.paints(self) -> List<Size> { @films.flat_map(film => copy film.paints) }
 
 // `rules` has the stylesheet and the block that each paint is in.
-pub data Coats { all: List<Coat> = [], paints: List<Paint> = [], rules: List<(Size, Size)> = [] }
+pub data Coats {
+  all: List<Coat> = [],
+  paints: List<Paint> = [],
+  rules: List<(Size, Size)> = [],
+  literal_at: Map<Span, Size> = Map(),
+}
 
 table surfaces_set_by(property: Str) -> List<Surface> {
   "color"            => [:text]
@@ -46,10 +52,11 @@ table surfaces_set_by(property: Str) -> List<Surface> {
 }
 
 pub fn Coats.of(project: Project) -> Coats {
-  var coats = Coats {}, literal_at = Map<Span, Size>()
-  for position, literal in project.found.literals { literal_at[literal.span] = position }
+  var coats = Coats {}
+  for position, literal in project.found.literals { coats.literal_at[literal.span] = position }
 
   for position, sheet in project.sheets {
+    tilings = tiling.of_blocks(sheet)
     for order, declaration in sheet.declarations {
       Declaration { block, is_important, .. } = declaration
       if not sheet.blocks[block].is_style { continue }
@@ -57,7 +64,7 @@ pub fn Coats.of(project: Project) -> Coats {
       for surface in surfaces_set_by(declaration.property) {
         scope = scope_of(sheet, block)
         coat = Coat { sheet: position, block, order, scope, is_important, surface }
-        coats.add(project, literal_at, declaration, coat)
+        coats.add(project, coat, tilings[block])
       }
     }
   }
@@ -65,36 +72,44 @@ pub fn Coats.of(project: Project) -> Coats {
   coats
 }
 
-// Adds a coat, with a film for each of the declaration's colors or gradients.
-fn Coats.add(
-  edit self,
-  project: Project,
-  literal_at: Map<Span, Size>,
-  declaration: Declaration,
-  take coat: Coat,
-) {
+// Adds a coat, with a film for each of its declaration's colors or gradients.
+fn Coats.add(edit self, project: Project, take coat: Coat, by_longhands: Tiling) {
   sheet = project.sheets[coat.sheet]
-  for piece in sheet.outermost(declaration.value) {
-    var film = Film {}
-    for mention in mentions.find(sheet, sheet.group(piece), project.rem) {
-      span = literals.span_of(coat.sheet, sheet, mention.piece)
-      for known in project.variables.colors_of(sheet, mention) {
-        if not shows_on(coat.surface, declaration.property, known) {
-          film.is_see_through = true
-          continue
-        }
-
-        Known { rgba, is_varying, .. } = known
-        film.paints.push(@paints.size)
-        @paints.push(Paint { span, rgba, literal: literal_at.get(span), is_varying })
-        @rules.push((coat.sheet, coat.block))
+  for part in sheet.split_at_commas(sheet.declarations[coat.order].value) {
+    for piece in sheet.outermost(part) {
+      var film = @film_of(project, coat, piece)
+      if coat.surface is :image and not film.paints.is_empty() {
+        others = sheet.outermost(part).filter(other => other != piece)
+        if by_longhands.along_with(sheet, others).may_leave_gaps() { film.is_see_through = true }
       }
-    }
 
-    coat.add_film(film)
+      coat.add_film(film)
+    }
   }
 
   @all.push(coat)
+}
+
+// Adds the paints of the value that starts at `piece`.
+fn Coats.film_of(edit self, project: Project, coat: Coat, piece: Size) -> Film {
+  sheet = project.sheets[coat.sheet]
+  var film = Film {}
+  for mention in mentions.find(sheet, sheet.group(piece), project.rem) {
+    span = literals.span_of(coat.sheet, sheet, mention.piece)
+    for known in project.variables.colors_of(sheet, mention) {
+      if not shows_on(coat.surface, sheet.declarations[coat.order].property, known) {
+        film.is_see_through = true
+        continue
+      }
+
+      Known { rgba, is_varying, .. } = known
+      film.paints.push(@paints.size)
+      @paints.push(Paint { span, rgba, literal: @literal_at.get(span), is_varying })
+      @rules.push((coat.sheet, coat.block))
+    }
+  }
+
+  film
 }
 
 fn shows_on(surface: Surface, property: Str, known: Known) -> Bool {

@@ -41,7 +41,7 @@ fn too_nested(sheet: Stylesheet, prelude: Run) -> stylesheet.Refused {
 }
 
 fn parse_list(sheet: Stylesheet, prelude: Run, outer: [Selector]) -> List<Selector> {
-  runs = split_at_commas(sheet, prelude)
+  runs = sheet.split_at_commas(prelude)
   if outer.is_empty() { return runs.map(run => parse(sheet, run, none)) }
 
   var list = List<Selector>(), parts = 0
@@ -63,18 +63,6 @@ fn Selector.part_count(self) -> Int {
   @steps.sum(
     step => step.parts.size + 1 + step.choices.sum(choice => choice.sum(each => each.part_count()))
   )
-}
-
-fn split_at_commas(sheet: Stylesheet, list: Run) -> List<Run> {
-  var runs = List<Run>(), first = list.first
-  for piece in sheet.outermost(list) {
-    if not sheet.has_at(piece, ",") { continue }
-    runs.push(Run { first, end: piece })
-    first = piece + 1
-  }
-
-  runs.push(Run { first, end: list.end })
-  runs.filter(run => run.first < run.end)
 }
 
 fn opens_choice(sheet: Stylesheet, piece: Size) -> Bool {
@@ -136,7 +124,7 @@ fn Selector.add_choice(
 ) {
   inside = Run { first: function + 1, end: sheet.pieces[function].next - 1 }
   var alternatives = List<Selector>(), highest: Specificity? = (0, 0, 0)
-  for run in split_at_commas(sheet, inside) {
+  for run in sheet.split_at_commas(inside) {
     alternative = parse(sheet, run, parent, depth + 1)
     highest = match (highest, alternative.specificity) {
       (some(a), some(b)) => if a > b { a } else { b }

@@ -127,6 +127,19 @@ pub fn Stylesheet.outermost(self, run: Run) -> List<Size> {
   found
 }
 
+// Leaves out the parts that are empty.
+pub fn Stylesheet.split_at_commas(self, list: Run) -> List<Run> {
+  var runs = List<Run>(), first = list.first
+  for piece in @outermost(list) {
+    if not @has_at(piece, ",") { continue }
+    runs.push(Run { first, end: piece })
+    first = piece + 1
+  }
+
+  runs.push(Run { first, end: list.end })
+  runs.filter(run => run.first < run.end)
+}
+
 // The text of a run without its comments, and with one space wherever it has any.
 pub fn Stylesheet.tidy(self, run: Run) -> Text {
   var text = ""
