@@ -442,3 +442,9 @@ test "a gradient that's drawn as an underline doesn't hide the page" {
     + `a { background: linear-gradient(#ddd 0 0) no-repeat 0 100% / 100% 1px }`
   expect pairs_in(source) == "#111 on #ddd, #111 on #eee"
 }
+
+test "a variable that's none in one theme shows the page there" {
+  source = `body { background: #eee; --bg: none } .boxed { --bg: #ddd }`
+    + `a { color: #111; background: var(--bg) }`
+  expect pairs_in(source) == "#111 on #eee, #111 on var(--bg)"
+}
