@@ -85,3 +85,55 @@ test "a gradient hides what's behind it just if it fills its element" {
   found = backgrounds_in(`body { background: #ccc }` + "a \{ color: #111; {declarations} }")
   expect found.has("#eeeeee") and found.has("#cccccc") == not (is_tiled or is_whole)
 }
+
+test "a choice is looked through just if one of its values isn't a known color" {
+  (other, is_known) = each(
+    ("#ddd", true),
+    ("rgb(var(--channels))", true),
+    ("var(--unset, #ddd)", true),
+    ("light-dark(#ddd, #dde)", true),
+    ("transparent", false),
+    ("currentColor", false),
+    ("Canvas", false),
+    ("color-mix(in srgb, #ddd, transparent)", false),
+    ("rgb(calc(1) 2 3)", false),
+    ("var(--unset)", false),
+    ("var(--unset,)", false),
+    ("var(--unset, none)", false),
+    ("var(--unset, inherit)", false),
+    ("var(--empty)", false),
+    ("var(--picture)", false),
+  )
+
+  choice = each("var(--either)", "var(--alias)", "var(--one, {other})", "light-dark(#eee, {other})")
+  rest = `:root { --channels: 221 221 221; --empty: ; --picture: url(a.png); --one: #eee }`
+    + "i \{ --either: #eee; --alias: var(--either) } b \{ --either: {other} }"
+  for value in [
+    choice,
+    "linear-gradient(9deg, #eee, {choice} 9%)",
+    "conic-gradient({other}, #eee)",
+  ] {
+    source = "body \{ background: #ccc } a \{ color: #111; background: {value} }"
+    expect backgrounds_in(source + rest).has("#cccccc") == not is_known
+  }
+
+  project = project_of(["body \{ color: #ccc } a \{ color: {choice}; background: #111 }", rest])
+  on_link = cascade.known_pairs(project).filter(pair => not pair.backgrounds.is_empty())
+  expect on_link.any(pair => project.text(pair.text.span) == "#ccc") == not is_known
+}
+
+test "a gradient's shape isn't a stop" {
+  shape = each(
+    "to top",
+    "9deg",
+    "var(--angle)",
+    "calc(9deg)",
+    "in hsl longer hue",
+    "circle 9px",
+    "closest-side",
+    "at 0 0",
+  )
+  source = `body { background: #ccc; --angle: 9deg }`
+    + "a \{ color: #111; background: radial-gradient({shape}, #eee var(--unset, 9%), 50%, #eee) }"
+  expect backgrounds_in(source).keys() == ["#eeeeee"]
+}
