@@ -3,8 +3,14 @@ import ./color { Color }
 import ./length { Length }
 import ./stylesheet { Run, Stylesheet }
 
-// A varying color has a variable inside, as rgb(var(--channels)) does.
-pub type Subject = color(Color) | varying_color | size(Length) | variable(Text)
+// A varying color has a variable inside, as rgb(var(--channels)) does. An unknown color is
+// mentioned at a gradient or a choice that has one, as var(--bg, none) has.
+pub type Subject =
+  | color(Color)
+  | varying_color
+  | unknown_color
+  | size(Length)
+  | variable(name: Text, has_fallback: Bool)
 
 pub type Context =
   | plain    // in the value itself, or a stop of its gradient
@@ -28,7 +34,18 @@ pub fn find(sheet: Stylesheet, value: Run, rem: Length) -> List<Mention> {
       found.push(Mention { piece, subject, context, is_in_gradient })
     }
 
-    if sheet.pieces[piece].kind is :function | :open { brackets.push(enter(sheet, piece, around)) }
+    if sheet.pieces[piece].kind is :function | :open {
+      inside = enter(sheet, piece, around)
+      Bracket { context, is_in_gradient, .. } = inside
+      if context is not :formula
+          and options_in(sheet, piece) is some(options)
+          and has_unknown_color(sheet, options) {
+        found.push(Mention { piece, subject: :unknown_color, context, is_in_gradient })
+      }
+
+      brackets.push(inside)
+    }
+
     piece += 1
   }
 
@@ -57,11 +74,49 @@ fn subject_at(sheet: Stylesheet, piece: Size, rem: Length) -> Subject? {
   match sheet.pieces[piece].kind {
     :number => :size(try length.parse(sheet.text(piece), rem))
     :word | :hash => :color(try color.parse(sheet.text(piece)))
-    :function if sheet.has_at(piece, "var(") => :variable(sheet.text(piece + 1))
+    :function if sheet.has_at(piece, "var(") =>
+      :variable(sheet.text(piece + 1), options_in(sheet, piece) is not none)
     :function if is_flat(sheet, piece) => :color(try color.parse(sheet.spaced(sheet.group(piece))))
     :function if is_varying_color(sheet, piece) => :varying_color
     else => none
   }
+}
+
+// A function's arguments, or for var() its fallback if it has one.
+fn options_in(sheet: Stylesheet, function: Size) -> Run? {
+  end = sheet.pieces[function].next - 1
+  if not sheet.has_at(function, "var(") { return Run { first: function + 1, end } }
+  if function + 2 < end
+      and sheet.pieces[function + 1].kind is :word
+      and sheet.has_at(function + 2, ",") {
+    Run { first: function + 3, end }
+  } else {
+    none
+  }
+}
+
+// Whether a list of values is empty, or has one such as `none`, `inherit` or color-mix().
+pub fn has_unknown_color(sheet: Stylesheet, list: Run) -> Bool {
+  values = sheet.split_at_commas(list).map(value => sheet.outermost(value))
+  values.is_empty() or values.any(pieces => {
+    not pieces.any(piece => holds_color(sheet, piece)) and not is_geometry(sheet, pieces)
+  })
+}
+
+fn holds_color(sheet: Stylesheet, piece: Size) -> Bool {
+  subject_at(sheet, piece, length.default_rem) is some(:color(_) | :varying_color | :variable(_, _))
+    or sheet.has_at(piece, "light-dark(")
+    or sheet.lower(piece).ends_with("gradient(")
+}
+
+// A gradient's direction or shape, or a position along it.
+fn is_geometry(sheet: Stylesheet, pieces: [Size]) -> Bool {
+  pieces.any(piece => sheet.lower(piece) is "to" | "at" | "from" | "in") or pieces.all(piece => {
+    sheet.pieces[piece].kind is :number
+      or sheet.lower(piece) is "calc(" | "min(" | "max(" | "clamp(" | "circle" | "ellipse"
+        | "closest-side" | "closest-corner" | "farthest-side" | "farthest-corner" | "top" | "right"
+        | "bottom" | "left" | "center" | "cover" | "contain"
+  })
 }
 
 fn is_varying_color(sheet: Stylesheet, function: Size) -> Bool {

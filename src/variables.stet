@@ -12,7 +12,10 @@ import ./varying { Excerpt }
 // `is_varying` says that it's one of a varying color's combinations.
 pub data Known { rgba: colors.Color, is_varying: Bool = false, is_in_gradient: Bool = false }
 
-data Reference { name: Text, is_in_gradient: Bool }
+// A color that can't be worked out is looked through.
+const unknown: Known = Known { rgba: varying.transparent }
+
+data Reference { name: Text, is_in_gradient: Bool, has_fallback: Bool = false }
 
 // Every color and variable that's in any definition of one variable.
 data Definitions { colors: List<Known> = [], variables: List<Reference> = [] }
@@ -23,9 +26,8 @@ pub type Variables { by_name: Map<Text, Definitions> }
 pub fn Variables.of(sheets: [Stylesheet], tokens: [Token], rem: Length) -> Variables {
   var by_name = varying_colors(sheets, rem)
   for token in tokens {
-    if token.value is :color(shade) {
-      by_name["--{token.name}"] = Definitions { colors: [Known { rgba: shade.rgba }] }
-    }
+    edit definitions = by_name.get_or_insert("--{token.name}", Definitions {})
+    if token.value is :color(shade) { definitions.colors.push(Known { rgba: shade.rgba }) }
   }
 
   for sheet in sheets {
@@ -35,6 +37,10 @@ pub fn Variables.of(sheets: [Stylesheet], tokens: [Token], rem: Length) -> Varia
       edit definitions = by_name.get_or_insert(declaration.property, Definitions {})
       for mention in mentions.find(sheet, declaration.value, rem) {
         definitions.add(sheet, mention)
+      }
+
+      if mentions.has_unknown_color(sheet, declaration.value) {
+        _ = definitions.colors.push_unique(unknown)
       }
     }
   }
@@ -51,7 +57,10 @@ fn Definitions.add(edit self, sheet: Stylesheet, mention: Mention) {
     :varying_color => {
       _ = @variables.push_unique(Reference { name: name_of(sheet, piece), is_in_gradient })
     }
-    :variable(name) => _ = @variables.push_unique(Reference { name, is_in_gradient })
+    :unknown_color => _ = @colors.push_unique(unknown)
+    :variable(name, has_fallback) => {
+      _ = @variables.push_unique(Reference { name, is_in_gradient, has_fallback })
+    }
     :size(_) => {}
   }
 }
@@ -94,7 +103,11 @@ pub fn Variables.colors_of(self, sheet: Stylesheet, mention: Mention) -> List<Kn
     if seen.has(next) { continue }
     seen.add(next)
 
-    definitions = @by_name.get(next.name) else continue
+    definitions = @by_name.get(next.name) else {
+      if not next.has_fallback { found.push(unknown) }
+      continue
+    }
+
     for known in definitions.colors {
       found.push(Known { ..known, is_in_gradient: known.is_in_gradient or next.is_in_gradient })
     }

@@ -8,7 +8,7 @@ const most_combinations = 256
 // A definition may use itself, or double the one before it.
 const most_pieces = 1_000
 
-const transparent: colors.Color = colors.parse("transparent") else panic("it's a color")
+pub const transparent: colors.Color = colors.parse("transparent") else panic("it's a color")
 
 pub data Excerpt { sheet: Size, run: Run }
 
