@@ -448,3 +448,8 @@ test "a variable that's none in one theme shows the page there" {
     + `a { color: #111; background: var(--bg) }`
   expect pairs_in(source) == "#111 on #eee, #111 on var(--bg)"
 }
+
+test "a registered variable has its initial value" {
+  source = `@property --bg { syntax: "<color>"; inherits: true; initial-value: #eee }`
+  expect pairs_in(source + `a { color: #111; background: var(--bg) }`) == "#111 on var(--bg)"
+}
