@@ -189,3 +189,11 @@ test "a color counts the same however its channels are kept apart" {
   rule = each(`a { color: #111; background: * }`, `a { color: #111; background: var(--a); --a: * }`)
   expect pairs_in(rule.replace("*", written)) == pairs_in(rule.replace("*", spaced))
 }
+
+test "an initial value counts as a definition on the root does" {
+  shade = each(Shade.all)
+  (value, use) = each((shade.css(), "var(--a)"), ("{shade.channels}", "rgb(var(--a))"))
+  rules = "a \{ color: #767676; background: {use} } b \{ color: {use}; background: #767676 }"
+  expect pairs_in("@property --a \{ syntax: '*'; inherits: true; initial-value: {value} }" + rules)
+    == pairs_in(":root \{ --a: {value} }" + rules)
+}
