@@ -101,6 +101,15 @@ fn Stylesheet.add_declaration(edit self, block: Size, statement: Run) {
   @declarations.push(Declaration { block, property, value, is_important })
 }
 
+// The custom property that a declaration gives a value, which @property does by `initial-value`.
+pub fn Stylesheet.variable_set_by(self, declaration: Declaration) -> Text? {
+  if declaration.property.starts_with("--") { return declaration.property }
+
+  block = @blocks[declaration.block]
+  is_initial = declaration.property == "initial-value" and block.at_rule == "@property"
+  if is_initial { @text(block.prelude.first + 1) } else { none }
+}
+
 pub fn Stylesheet.bytes(self, piece: Size) -> [u8] {
   @source[@pieces[piece].start..@pieces[piece].end]
 }

@@ -32,9 +32,8 @@ pub fn Variables.of(sheets: [Stylesheet], tokens: [Token], rem: Length) -> Varia
 
   for sheet in sheets {
     for declaration in sheet.declarations {
-      if not declaration.property.starts_with("--") { continue }
-
-      edit definitions = by_name.get_or_insert(declaration.property, Definitions {})
+      name = sheet.variable_set_by(declaration) else continue
+      edit definitions = by_name.get_or_insert(name, Definitions {})
       for mention in mentions.find(sheet, declaration.value, rem) {
         definitions.add(sheet, mention)
       }
@@ -75,7 +74,7 @@ fn varying_colors(sheets: [Stylesheet], rem: Length) -> Map<Text, Definitions> {
   for position, sheet in sheets {
     for declaration in sheet.declarations {
       is_paired = properties.usage(declaration.property).color is some(:text | :background)
-      if not is_paired and not declaration.property.starts_with("--") { continue }
+      if not is_paired and sheet.variable_set_by(declaration) is none { continue }
 
       for mention in mentions.find(sheet, declaration.value, rem) {
         if mention.subject is not :varying_color or mention.context is :formula { continue }

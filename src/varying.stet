@@ -35,9 +35,7 @@ pub fn Definitions.of(sheets: [Stylesheet]) -> Definitions {
   var all = Definitions {}, seen = Set<(Text, Text)>()
   for position, sheet in sheets {
     for declaration in sheet.declarations {
-      name = declaration.property
-      if not name.starts_with("--") { continue }
-
+      name = sheet.variable_set_by(declaration) else continue
       value = Excerpt { sheet: position, run: declaration.value }
       written = (name, sheet.tidy(value.run))
       if not seen.has(written) { all.by_name.get_or_insert(name, []).push(value) }
