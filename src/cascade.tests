@@ -453,3 +453,9 @@ test "a registered variable has its initial value" {
   source = `@property --bg { syntax: "<color>"; inherits: true; initial-value: #eee }`
   expect pairs_in(source + `a { color: #111; background: var(--bg) }`) == "#111 on var(--bg)"
 }
+
+test "all: unset takes a button's background away" {
+  source = `body { background: #eee } button { background: #ddd }`
+    + `.bar button { all: unset; color: #111 }`
+  expect pairs_in(source) == "#111 on #eee"
+}
