@@ -197,3 +197,16 @@ test "an initial value counts as a definition on the root does" {
   expect pairs_in("@property --a \{ syntax: '*'; inherits: true; initial-value: {value} }" + rules)
     == pairs_in(":root \{ --a: {value} }" + rules)
 }
+
+test "all resets whichever colors its rule doesn't go on to set" (rules: List<(Rule, Bool)>) {
+  var short = "", long = ""
+  for (rule, is_reset) in rules.first_items(8) {
+    css = rule.css("body {rule.target.css}")
+    ink = if is_reset and rule.ink is none { "color: unset;" } else { "" }
+    paper = if is_reset and rule.paper is none { "background: unset;" } else { "" }
+    short += css.replace("\{", if is_reset { "\{ all: unset;" } else { "\{" })
+    long += css.replace("\{", "\{ {ink} {paper}")
+  }
+
+  expect pairs_in(short) == pairs_in(long)
+}
