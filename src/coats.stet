@@ -22,13 +22,14 @@ pub data Film { paints: List<Size> = [], is_see_through: Bool = false }
 // gradient, would otherwise be tried with every three of them on top of each other.
 const most_separate_films = 3
 
-// One declaration's effect on one surface. Its films go from the top down.
+// One declaration's effect on one surface. Its films go from the top down. A reset is an `all`.
 pub data Coat {
   sheet: Size,
   block: Size,
   order: Size,
   scope: Scope,
   is_important: Bool,
+  is_reset: Bool,
   surface: Surface,
   films: List<Film> = [],
 }
@@ -44,6 +45,7 @@ pub data Coats {
 }
 
 table surfaces_set_by(property: Str) -> List<Surface> {
+  "all"              => [:text, :image, :fill]
   "color"            => [:text]
   "background"       => [:image, :fill]
   "background-image" => [:image]
@@ -63,7 +65,8 @@ pub fn Coats.of(project: Project) -> Coats {
 
       for surface in surfaces_set_by(declaration.property) {
         scope = scope_of(sheet, block)
-        coat = Coat { sheet: position, block, order, scope, is_important, surface }
+        is_reset = declaration.property == "all"
+        coat = Coat { sheet: position, block, order, scope, is_important, is_reset, surface }
         coats.add(project, coat, tilings[block])
       }
     }
@@ -146,7 +149,8 @@ pub fn scope_of(sheet: Stylesheet, block: Size) -> Scope {
 }
 
 // Whether this coat is sure to hide another on the same surface of the same element. The order of
-// the files and of cascade layers isn't known, and within one block the earlier is a fallback.
+// the files and of cascade layers isn't known, and within one block the earlier is a fallback,
+// unless it's a reset.
 pub fn Coat.beats(
   self,
   specificity: Specificity?,
@@ -154,8 +158,9 @@ pub fn Coat.beats(
   other_specificity: Specificity?,
 ) -> Bool {
   if @is_important != other.is_important { return @is_important }
-  if @scope.layer != other.scope.layer or (@sheet, @block) == (other.sheet, other.block) {
-    return false
+  if @scope.layer != other.scope.layer { return false }
+  if (@sheet, @block) == (other.sheet, other.block) {
+    return other.is_reset and @order > other.order
   }
 
   (some(mine), some(theirs)) = (specificity, other_specificity) else return false
