@@ -459,3 +459,13 @@ test "all: unset takes a button's background away" {
     + `.bar button { all: unset; color: #111 }`
   expect pairs_in(source) == "#111 on #eee"
 }
+
+test "a rule that only seems to win hides no pair" {
+  source = each(
+    `@layer { a.b { color: #222 } } @layer { a { color: #111 } }`,
+    `@scope (.card) { a { color: #111 } } a { color: #222 }`,
+    `a { color: #111 } a { color: #222 \9 }`,
+  )
+
+  expect pairs_in(source + `.card a.b { background: #eee }`).contains("#111 on #eee")
+}
