@@ -1,4 +1,4 @@
-// Draws one element's background, and compares its pairs with all that a browser could paint there.
+// Compares the pairs on one element with what a browser could paint there.
 import ./cascade
 import ./color { Color }
 import ./helpers { project_of }
@@ -136,4 +136,43 @@ test "a gradient's shape isn't a stop" {
   source = `body { background: #ccc; --angle: 9deg }`
     + "a \{ color: #111; background: radial-gradient({shape}, #eee var(--unset, 9%), 50%, #eee) }"
   expect backgrounds_in(source).keys() == ["#eeeeee"]
+}
+
+table Wrapper   | css: Str {
+  bare          | "*"
+  unnamed_layer | "@layer \{ * }"
+  named_layer   | "@layer base \{ * }"
+  scoped        | "@scope (.card) \{ * }"
+}
+
+data Rival { wrapper: Wrapper, has_class: Bool, is_important: Bool, is_hack: Bool }
+
+fn Rival.css(self, n: Int) -> Text {
+  value =
+    "#11{n} {if @is_hack { `\9` } else { "" }} {if @is_important { "!important" } else { "" }}"
+  @wrapper.css.replace("*", "{if @has_class { "a.b" } else { "a" }} \{ color: {value} }")
+}
+
+// As CSS Cascade 6 has it: importance, layer, specificity, scope, and then order.
+fn rank(rivals: [Rival], n: Int) -> (Bool, Int, Bool, Bool, Int) {
+  Rival { wrapper, has_class, is_important, .. } = rivals[n]
+  layer = match wrapper {
+    :unnamed_layer => n
+    :named_layer => rivals.find_where(rival => rival.wrapper == wrapper) else panic("it's there")
+    :bare | :scoped => rivals.size
+  }
+
+  (is_important, if is_important { -layer } else { layer }, has_class, wrapper is :scoped, n)
+}
+
+test "the color that wins in any browser is paired" (drawn: List<Rival>, reads_hacks: Bool) {
+  rivals = drawn.first_items(4)
+  numbers = List.filled_by(rivals.size, n => n)
+  winner = numbers.filter(n => reads_hacks or not rivals[n].is_hack).max_by(n => rank(rivals, n))
+    else return
+
+  source = numbers.map(n => rivals[n].css(n)).join("") + `.card a.b { background: #eee }`
+  project = project_of([source])
+  expect cascade.known_pairs(project)
+    .any(pair => project.text(pair.text.span) == "#11{winner}" and pair.backgrounds.size == 1)
 }
