@@ -22,6 +22,7 @@
 - A stylesheet is refused if its blocks nest more than 64 deep, or if one nested rule, written out in full, has more than about 10,000 selector parts.
 - Zero, `transparent`, and sizes in units other than px and rem are neither replaced nor reported. Nor are positions, widths, heights, line heights or a shadow's offsets.
 - Declarations are taken to be valid CSS. One that a browser would drop for a typo may still have its values replaced.
+- A declaration for particular browsers, such as one with `\9` or a vendor's prefix, overrides no other.
 - Values are decided in the order of the files and their text. If a text color and its background could each be replaced but not both, the earlier one is.
 - A token is refused if a browser wouldn't read its color, as with `hsl(210, 50, 40)`.
 - A token isn't used at all if a stylesheet defines its name with another value, as a theme does, or registers it with `@property`. The report says where.

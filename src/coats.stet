@@ -4,15 +4,16 @@ import ./mentions
 import ./pair { Paint }
 import ./project { Project }
 import ./selectors { Specificity }
-import ./stylesheet { Declaration, Stylesheet }
+import ./stylesheet { Declaration, Run, Stylesheet }
 import ./tiling { Tiling }
 import ./variables { Known }
 
 // From the top down. A gradient is an image.
 pub type Surface = text | image | fill
 
-// What the at-rules around a block say: when it applies, and which cascade layer it's in.
-pub data Scope { conditions: List<Text> = [], layer: Text = "" }
+// What the at-rules around a block say: when it applies, which cascade layer it's in, and the
+// preludes of any @scope.
+pub data Scope { conditions: List<Text> = [], layer: Text = "", roots: Text = "" }
 
 // One color or gradient of a declaration. Any of its `paints` may show, which are positions in the
 // list of paints. If it's see-through, the color may come from further down, or from an ancestor.
@@ -30,6 +31,7 @@ pub data Coat {
   scope: Scope,
   is_important: Bool,
   is_reset: Bool,
+  is_browser_specific: Bool,
   surface: Surface,
   films: List<Film> = [],
 }
@@ -64,9 +66,17 @@ pub fn Coats.of(project: Project) -> Coats {
       if not sheet.blocks[block].is_style { continue }
 
       for surface in surfaces_set_by(declaration.property) {
-        scope = scope_of(sheet, block)
-        is_reset = declaration.property == "all"
-        coat = Coat { sheet: position, block, order, scope, is_important, is_reset, surface }
+        coat = Coat {
+          sheet: position,
+          block,
+          order,
+          scope: scope_of(sheet, block),
+          is_important,
+          is_reset: declaration.property == "all",
+          is_browser_specific: literals.is_browser_specific(sheet, declaration.value),
+          surface,
+        }
+
         coats.add(project, coat, tilings[block])
       }
     }
@@ -137,9 +147,18 @@ pub fn scope_of(sheet: Stylesheet, block: Size) -> Scope {
   while at is some(current) {
     around = sheet.blocks[current]
     if around.at_rule == "@layer" {
-      scope.layer.add(sheet.tidy(around.prelude))
+      // Each layer that has no name is a new one.
+      Run { first, end } = around.prelude
+      scope.layer.add(
+        if end == first + 1 {
+          sheet.place(sheet.pieces[first].start)
+        } else {
+          sheet.tidy(around.prelude)
+        }
+      )
     } else if around.at_rule is not none {
       scope.conditions.push(sheet.tidy(around.prelude))
+      if around.at_rule == "@scope" { scope.roots.add(sheet.tidy(around.prelude)) }
     }
 
     at = around.parent
@@ -157,6 +176,7 @@ pub fn Coat.beats(
   other: Coat,
   other_specificity: Specificity?,
 ) -> Bool {
+  if @is_browser_specific { return false }
   if @is_important != other.is_important { return @is_important }
   if @scope.layer != other.scope.layer { return false }
   if (@sheet, @block) == (other.sheet, other.block) {
@@ -164,5 +184,9 @@ pub fn Coat.beats(
   }
 
   (some(mine), some(theirs)) = (specificity, other_specificity) else return false
-  mine > theirs or (mine == theirs and @sheet == other.sheet and @order > other.order)
+  if mine != theirs { return mine > theirs }
+
+  // The nearer root wins, which only the markup shows if both have one.
+  if @scope.roots != other.scope.roots { return other.scope.roots.is_empty() }
+  @sheet == other.sheet and @order > other.order
 }

@@ -103,7 +103,7 @@ pub fn sets_rem(declaration: Declaration, list: [Selector]) -> Bool {
 }
 
 // Looks for a vendor's prefix, a hack such as \9 or !ie, and the old linear-gradient(top, …).
-fn is_browser_specific(sheet: Stylesheet, value: Run) -> Bool {
+pub fn is_browser_specific(sheet: Stylesheet, value: Run) -> Bool {
   for piece in value.first..value.end {
     if sheet.pieces[piece].kind is :string | :address { continue }
 
