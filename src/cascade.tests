@@ -469,3 +469,13 @@ test "a rule that only seems to win hides no pair" {
 
   expect pairs_in(source + `.card a.b { background: #eee }`).contains("#111 on #eee")
 }
+
+test "& is its parent's element wherever it's written" {
+  source = each(
+    `p.x { background: #eee } .a p { .x& { color: #111 } }`,
+    `.x { background: #eee } .a { background: #ddd; p { .x > & { color: #111 } } }`,
+    `body { background: #eee } .a { background: #ddd; p:has(&) { color: #111 } }`,
+  )
+
+  expect pairs_in(source) == "#111 on #eee"
+}
