@@ -126,3 +126,28 @@ test "a selector applies just where a browser would apply it, in every state" (
     }
   }
 }
+
+// The page that has just the lineage's elements.
+fn page_of(lineage: [Step]) -> browser.Page {
+  var elements = List<browser.Element>()
+  for level, step in lineage {
+    if level > 0 and not step.is_child { elements.push(none) }
+    elements.push(step.parts.map(part => "{part.trim_prefix(".").trim_prefix(":")}"))
+  }
+
+  browser.Page { elements }
+}
+
+test "a browser applies a nested rule to the element that it's taken to style" (
+  parent: browser.Path,
+  links: browser.Links,
+  is_wrapped: Bool,
+) {
+  if parent.links.is_empty() or links.is_empty() { return }
+
+  own = browser.Path { root: none, links }
+  source = "{parent.css()} \{ {own.css().trim()}{if is_wrapped { ":is(&)" } else { "&" }} \{} }"
+  nested = selectors.of_blocks(stylesheet.parse("a.css", copy source.bytes))[1][0].written_out()
+  page = page_of(lineage_of(nested[0]))
+  expect page.matches(parent, page.elements.size - 1) and page.matches(own, page.elements.size - 1)
+}
