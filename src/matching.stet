@@ -1,6 +1,6 @@
 // Works out which selectors apply to an element, when all that's known of it is another selector.
 // Both have to be written out first.
-import ./selectors { Selector, Step }
+import ./selectors { Selector, Step, chain_start }
 
 // An element and its ancestors, outermost first, beginning with html and body.
 pub type Lineage = List<Step>
@@ -58,9 +58,6 @@ pub fn ways_to_apply(selector: Selector, lineage: [Step], level: Size) -> List<W
 
   ways
 }
-
-// Where the last chain of these steps starts. A chain's steps are each the child of the one before.
-fn chain_start(steps: [Step]) -> Size { steps.find_last_where(step => not step.is_child) else 0 }
 
 // Puts a chain on the lineage, with its last step at `level`.
 fn fit(chain: [Step], lineage: [Step], level: Size) -> Way? {

@@ -70,13 +70,14 @@ fn opens_choice(sheet: Stylesheet, piece: Size) -> Bool {
 }
 
 fn ampersands(sheet: Stylesheet, run: Run) -> Int {
-  var count = 0, piece = run.first
-  while piece < run.end {
-    if sheet.has_at(piece, "&") { count += 1 }
-    piece = if opens_choice(sheet, piece) { piece + 1 } else { sheet.pieces[piece].next }
-  }
+  sheet.pieces[run.first..run.end].count(piece => sheet.source[piece.start] == '&')
+}
 
-  count
+// With & inside, as in :not(&), a part means something else in each rule, so it's told by its
+// place.
+fn part_text(sheet: Stylesheet, run: Run) -> Text {
+  has_parent = run.end > run.first + 1 and ampersands(sheet, run) > 0
+  sheet.tidy(run) + if has_parent { sheet.place(sheet.pieces[run.first].start) } else { "" }
 }
 
 // `depth` is the number of choices that the run is inside.
@@ -91,7 +92,7 @@ fn parse(sheet: Stylesheet, run: Run, parent: read Selector?, depth: Int = 0) ->
   for piece in sheet.outermost(run) {
     if piece > run.first and sheet.pieces[piece].follows_space { combinator = combinator else ' ' }
 
-    text = sheet.tidy(sheet.group(piece))
+    text = part_text(sheet, sheet.group(piece))
     if text is ">" | "+" | "~" {
       combinator = text[0]
       continue
@@ -203,11 +204,27 @@ fn Selector.add_parent(edit self, parent: Selector) {
   @add_specificity(parent.specificity)
 }
 
-// The first of them joins the subject.
+// Asks that the subject match these steps too. Where both name its parent, that's one element.
+// Their other ancestors could be anywhere among this selector's, and are put as near as they can
+// be.
 fn Selector.add_steps(edit self, steps: [Step]) {
-  @subject().parts.extend(steps[0].parts)
-  @subject().choices.extend(steps[0].choices)
-  @steps.extend(steps[1..])
+  var own = @steps.size - 1, other = steps.size - 1
+  loop {
+    @steps[own].parts.extend(steps[other].parts)
+    @steps[own].choices.extend(steps[other].choices)
+    if not (@steps[own].is_child and steps[other].is_child) { break }
+    own -= 1
+    other -= 1
+  }
+
+  top = chain_start(@steps[..own + 1])
+  @steps[top].is_child = steps[other].is_child
+  @steps = @steps[..top] + steps[..other] + @steps[top..]
+}
+
+// Where the last chain of these steps starts. A chain's steps are each the child of the one before.
+pub fn chain_start(steps: [Step]) -> Size {
+  steps.find_last_where(step => not step.is_child) else 0
 }
 
 fn Selector.add_part(edit self, written: Str) {

@@ -21,6 +21,7 @@ test "a selector is cut into steps and parts" {
 test "a nested selector is written out in full" {
   expect shown(`.a, .b { &:hover, > i {} }`) == "(.a :hover), (.b :hover), (.a) >(i), (.b) >(i)"
   expect shown(`.a p { .dark & {} }`) == "(.dark) (.a) (p)"
+  expect shown(`.a > p { .b > & {} }`) == "(.b .a) >(p)"
   expect shown(`.a { @media print { b { @media print {} } } }`) == "(.a) (b)"
 }
 
