@@ -479,3 +479,8 @@ test "& is its parent's element wherever it's written" {
 
   expect pairs_in(source) == "#111 on #eee"
 }
+
+test "the root of a scope is an ancestor of its rules" {
+  expect pairs_in(`.card { background: #eee } @scope (.card) { p { color: #111 } }`)
+    == "#111 on #eee"
+}
