@@ -210,3 +210,22 @@ test "all resets whichever colors its rule doesn't go on to set" (rules: List<(R
 
   expect pairs_in(short) == pairs_in(long)
 }
+
+table Scoped | css: Str              | unscoped: Str {
+  root       | ":scope"              | ".panel"
+  ampersand  | "&"                   | ":where(.panel)"
+  hovered    | ":scope:hover"        | ".panel:hover"
+  inside     | "p"                   | ":where(.panel) p"
+  child      | "> p"                 | ":where(.panel) > p"
+  below_root | ":SCOPE p"            | ".panel p"
+  themed     | ".dark :is(:scope) p" | ".dark .panel p"
+}
+
+test "a scope makes the pairs that its rules would with the root written out" (
+  rules: List<(Scoped, Rule)>,
+) {
+  scoped = rules.first_items(6).map(((selector, rule)) => rule.css(selector.css)).join("")
+  unscoped = rules.first_items(6).map(((selector, rule)) => rule.css(selector.unscoped)).join("")
+  expect pairs_in("@scope (.panel) to (.slot) \{ & \{ font-size: 9px } {scoped} }")
+    == pairs_in(`.panel { font-size: 9px }` + unscoped)
+}
