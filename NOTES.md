@@ -28,6 +28,7 @@
 - A token isn't used at all if a stylesheet defines its name with another value, as a theme does, or registers it with `@property`. The report says where.
 - A pair that's pieced together from several rules is taken never to show if its contrast is under 1.5, or under 3 when the text color is inherited, provided that it's also under the threshold. That goes for text on the white page too. A pair that's written in one rule always counts.
 - The ancestors that `&` brings go below a nested rule's own, so `.a p { .dark & {…} }` is only tried as `.dark .a p`.
+- A rule in `@scope (.card)` is inside `.card`. The scope's lower limit is taken as a media query is, which may hold or not.
 - What a selector asks of the ancestor of `body`, it asks of `html`, with the specificity that it's written with.
 - A narrower form counts if its rule sets a text color or a background, even to `none` or `inherit`. What it asks in addition may also be a state or an earlier sibling.
 - An ancestor is nested in itself if a colored selector asks for all of it and, further down, for its last step again, as `.nav > ul li ul.open` does for `.nav > ul`.

@@ -14,14 +14,16 @@ pub type Alternatives = List<Selector>
 pub type Specificity = (Int, Int, Int)
 
 // The steps go from the outermost ancestor to the element that's styled. `specificity` is none if
-// it depends on other selectors, as with :not().
-pub data Selector { steps: List<Step>, specificity: Specificity? }
+// it depends on other selectors, as with :not(). If it's the root of an @scope, :scope stands for
+// it.
+pub data Selector { steps: List<Step>, specificity: Specificity?, is_scope_root: Bool = false }
 
 // Nested lists multiply, so a few lines can stand for more selectors than fit in memory.
 const max_nesting = 64
 const max_nested_parts = 10_000
 
-// Returns each block's selectors. An at-rule has those of the block around it, if there is one.
+// Returns each block's selectors. An @scope has its roots, and any other at-rule has those of the
+// block around it, if there is one.
 pub fn of_blocks(sheet: Stylesheet) -> List<List<Selector>> {
   var lists = List<List<Selector>>(), depths = List<Int>()
   for block in sheet.blocks {
@@ -30,10 +32,23 @@ pub fn of_blocks(sheet: Stylesheet) -> List<List<Selector>> {
     depths.push(depth)
 
     outer: List<Selector> = if block.parent is some(parent) { copy lists[parent] } else { [] }
-    lists.push(if block.at_rule is none { parse_list(sheet, block.prelude, outer) } else { outer })
+    lists.push(match block.at_rule {
+      none => parse_list(sheet, block.prelude, outer)
+      some("@scope") => scope_roots(sheet, block.prelude, outer)
+      else => outer
+    })
   }
 
   lists
+}
+
+// They add nothing to the specificity of the rules inside. If none is given, the markup decides.
+fn scope_roots(sheet: Stylesheet, prelude: Run, outer: [Selector]) -> List<Selector> {
+  bracket = prelude.first + 1
+  if not sheet.has_at(bracket, "(") { return copy outer }
+
+  parse_list(sheet, sheet.inside(bracket), outer)
+    .map(root => Selector { steps: root.steps, specificity: (0, 0, 0), is_scope_root: true })
 }
 
 fn too_nested(sheet: Stylesheet, prelude: Run) -> stylesheet.Refused {
@@ -47,7 +62,7 @@ fn parse_list(sheet: Stylesheet, prelude: Run, outer: [Selector]) -> List<Select
   var list = List<Selector>(), parts = 0
   for run in runs {
     for parent in outer {
-      parts += run.end - run.first + max(ampersands(sheet, run), 1) * parent.part_count()
+      parts += run.end - run.first + max(parent_count(sheet, run, parent), 1) * parent.part_count()
       if parts > max_nested_parts { fail too_nested(sheet, prelude) }
 
       var nested = parse(sheet, run, parent)
@@ -69,14 +84,25 @@ fn opens_choice(sheet: Stylesheet, piece: Size) -> Bool {
   sheet.has_at(piece, "is(") or sheet.has_at(piece, "where(")
 }
 
-fn ampersands(sheet: Stylesheet, run: Run) -> Int {
-  sheet.pieces[run.first..run.end].count(piece => sheet.source[piece.start] == '&')
+fn names_parent(sheet: Stylesheet, piece: Size, parent: read Selector?) -> Bool {
+  outer = parent else return false
+  sheet.has_at(piece, "&")
+    or (outer.is_scope_root and sheet.has_at(piece, "scope") and sheet.has_at(piece - 1, ":"))
+}
+
+fn parent_count(sheet: Stylesheet, run: Run, parent: read Selector?) -> Int {
+  var count = 0
+  for piece in run.first..run.end {
+    if names_parent(sheet, piece, parent) { count += 1 }
+  }
+
+  count
 }
 
 // With & inside, as in :not(&), a part means something else in each rule, so it's told by its
 // place.
-fn part_text(sheet: Stylesheet, run: Run) -> Text {
-  has_parent = run.end > run.first + 1 and ampersands(sheet, run) > 0
+fn part_text(sheet: Stylesheet, run: Run, parent: read Selector?) -> Text {
+  has_parent = run.end > run.first + 1 and parent_count(sheet, run, parent) > 0
   sheet.tidy(run) + if has_parent { sheet.place(sheet.pieces[run.first].start) } else { "" }
 }
 
@@ -84,7 +110,7 @@ fn part_text(sheet: Stylesheet, run: Run) -> Text {
 fn parse(sheet: Stylesheet, run: Run, parent: read Selector?, depth: Int = 0) -> Selector {
   var selector = Selector { steps: [Step {}], specificity: (0, 0, 0) }
   var combinator: u8? = none, prefix = ""
-  if parent is some(outer) and depth == 0 and ampersands(sheet, run) == 0 {
+  if parent is some(outer) and depth == 0 and parent_count(sheet, run, parent) == 0 {
     selector.add_parent(outer)
     combinator = ' '
   }
@@ -92,7 +118,7 @@ fn parse(sheet: Stylesheet, run: Run, parent: read Selector?, depth: Int = 0) ->
   for piece in sheet.outermost(run) {
     if piece > run.first and sheet.pieces[piece].follows_space { combinator = combinator else ' ' }
 
-    text = part_text(sheet, sheet.group(piece))
+    text = part_text(sheet, sheet.group(piece), parent)
     if text is ">" | "+" | "~" {
       combinator = text[0]
       continue
@@ -105,10 +131,15 @@ fn parse(sheet: Stylesheet, run: Run, parent: read Selector?, depth: Int = 0) ->
       continue
     }
 
+    if parent is some(outer) and names_parent(sheet, piece, parent) {
+      selector.add_parent(outer)
+      if replace(edit prefix, "") == ":" { selector.add_specificity(specificity_of(":scope")) }
+      continue
+    }
+
     match text {
       "." | ":" => prefix.add(text)
-      "*" => {}
-      "&" => if parent is some(outer) { selector.add_parent(outer) }
+      "*" | "&" => {}
       else => selector.add_part(replace(edit prefix, "") + text)
     }
   }
@@ -123,7 +154,7 @@ fn Selector.add_choice(
   parent: read Selector?,
   depth: Int,
 ) {
-  inside = Run { first: function + 1, end: sheet.pieces[function].next - 1 }
+  inside = sheet.inside(function)
   var alternatives = List<Selector>(), highest: Specificity? = (0, 0, 0)
   for run in sheet.split_at_commas(inside) {
     alternative = parse(sheet, run, parent, depth + 1)
@@ -132,7 +163,7 @@ fn Selector.add_choice(
       else => none
     }
 
-    is_followed = alternative.steps.size == 1 or ampersands(sheet, run) > 0
+    is_followed = alternative.steps.size == 1 or parent_count(sheet, run, parent) > 0
     alternatives.append(if is_followed { alternative.expanded() } else { [unknown(sheet, run)] })
   }
 

@@ -125,6 +125,11 @@ pub fn Stylesheet.has_at(self, piece: Size, expected: Str) -> Bool {
 // A piece, and if it opens a bracket, everything up to the one that closes it.
 pub fn Stylesheet.group(self, piece: Size) -> Run { Run { first: piece, end: @pieces[piece].next } }
 
+// What's between a bracket and the one that closes it.
+pub fn Stylesheet.inside(self, bracket: Size) -> Run {
+  Run { first: bracket + 1, end: @pieces[bracket].next - 1 }
+}
+
 // The pieces of a run that aren't inside its brackets.
 pub fn Stylesheet.outermost(self, run: Run) -> List<Size> {
   var found = List<Size>(), piece = run.first
