@@ -484,3 +484,8 @@ test "the root of a scope is an ancestor of its rules" {
   expect pairs_in(`.card { background: #eee } @scope (.card) { p { color: #111 } }`)
     == "#111 on #eee"
 }
+
+test "two spellings of a selector meet" {
+  (one, other) = each((`[data-x = y]`, `[data-x=y]`), (`.md\:a`, `.md\3a a`))
+  expect pairs_in("{one} \{ background: #eee } {other} \{ color: #111 }") == "#111 on #eee"
+}
