@@ -76,3 +76,7 @@ test "in the root's font shorthand, the size alone decides" {
   is_accepted = (project_of([source]).rem == 16) catch stylesheet.Refused(_) { false }
   expect is_accepted == is_usual
 }
+
+test "a token's name is known through an escape" {
+  expect usable_tokens(each(`a { --g\61p: 0 }`, `@property --ga\p {}`)) == "ink"
+}

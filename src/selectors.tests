@@ -74,3 +74,36 @@ test "nesting that multiplies out of reach is refused" {
 
 expect innermost(`html, :root.dark, *, html a, body {}`).map(each => each.styles_root())
   == [true, true, true, false, false]
+
+test "two selectors are read alike just if they mean the same" {
+  (latin_acute, latin_grave): (List<u8>, List<u8>) = (['.', 0xe9], ['.', 0xe8])
+  texts: List<List<Str>> = [
+    [`.a`, `.\61`, `.\000061 `],
+    [`.A`],
+    [`\.a`, `\2e A`],
+    [`.a\:b`, `.a\3A b`],
+    [`.a:b`, `.a:B`],
+    [`#x`, `#\x`, `#\78`],
+    [`[x]`, `[ X ]`],
+    [`[x=y]`, `[ X = 'y' ]`, `[x="\79"]`, `[x/**/=y]`],
+    [`[x=Y]`],
+    [`[x="'y'"]`],
+    [`[x~=y]`, `[x ~= "y"]`],
+    [`[x=y i]`, `[x="y"I]`],
+    [`[x="y i"]`, `[x=y\ i]`],
+    [`[x=yi]`],
+    [`:not(.a)`, `:NOT(.a)`],
+    [`:not(.A)`],
+  ]
+
+  var groups = texts.map(group => group.map(text => concat([text])))
+  groups += [[latin_acute, concat([".é"]), concat([`.\e9`]), concat([`.\é`])], [latin_grave]]
+  read = groups.map(
+    group => Set.of(group.map(bytes => {
+      copy of_blocks(stylesheet.parse("a.css", concat([bytes, "\{}"])))[0][0].steps
+    })).keys()
+  )
+
+  for readings in read { expect readings.size == 1 }
+  expect Set.of(read).size == groups.size
+}
