@@ -130,6 +130,29 @@ fn escape_end(source: [u8], backslash: Size) -> Size {
   if at == backslash + 1 or spaces.has(byte) { at + 1 } else { at }
 }
 
+// The characters that a name, or the inside of a string, stands for. A byte that isn't UTF-8 is
+// taken for Latin-1, so that two such names stay apart.
+pub fn unescape(written: [u8]) -> Text {
+  var text = "", at: Size = 0
+  while at < written.size {
+    if written[at] == '\\' and at + 1 < written.size {
+      end = escape_end(written, at)
+      at += 1
+      if written[at..end].trim().parse_digits(16) is some(code) {
+        text.push_char(Char.of(u32(code)) else '\u{fffd}')
+        at = end
+        continue
+      }
+    }
+
+    (char, size) = written.decode_char(at) else (Char(written[at]), 1)
+    text.push_char(char)
+    at += size
+  }
+
+  text
+}
+
 // Returns none unless a number starts at `from`.
 fn number_end(source: [u8], from: Size) -> Size? {
   first_digit = after_sign(source, from)

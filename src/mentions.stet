@@ -75,7 +75,7 @@ fn subject_at(sheet: Stylesheet, piece: Size, rem: Length) -> Subject? {
     :number => :size(try length.parse(sheet.text(piece), rem))
     :word | :hash => :color(try color.parse(sheet.text(piece)))
     :function if sheet.has_at(piece, "var(") =>
-      :variable(sheet.text(piece + 1), options_in(sheet, piece) is not none)
+      :variable(sheet.name_at(piece + 1), options_in(sheet, piece) is not none)
     :function if is_flat(sheet, piece) => :color(try color.parse(sheet.spaced(sheet.group(piece))))
     :function if is_varying_color(sheet, piece) => :varying_color
     else => none

@@ -1,6 +1,7 @@
 // Reads selectors, and writes out in full those that are nested or have alternatives.
 import ./combinations
 import ./stylesheet { Run, Stylesheet }
+import ./lexer
 
 // One element that a selector mentions. `parts` are such as "a", ".card" and ":hover". What's asked
 // of an earlier sibling is a part too, as in "+.card". A pseudo-element is a step of its own, as a
@@ -99,11 +100,35 @@ fn parent_count(sheet: Stylesheet, run: Run, parent: read Selector?) -> Int {
   count
 }
 
-// With & inside, as in :not(&), a part means something else in each rule, so it's told by its
-// place.
-fn part_text(sheet: Stylesheet, run: Run, parent: read Selector?) -> Text {
-  has_parent = run.end > run.first + 1 and parent_count(sheet, run, parent) > 0
-  sheet.tidy(run) + if has_parent { sheet.place(sheet.pieces[run.first].start) } else { "" }
+// The text of a piece and of any bracket that it opens, in one spelling.
+fn part_text(sheet: Stylesheet, piece: Size, parent: read Selector?) -> Text {
+  if sheet.has_at(piece, "[") { return attribute_text(sheet, sheet.inside(piece)) }
+  if sheet.pieces[piece].kind is not :function | :open { return sheet.name_at(piece) }
+
+  // With & inside, as in :not(&), it means something else in each rule, so it's told by its place.
+  inside = sheet.inside(piece)
+  has_parent = parent_count(sheet, inside, parent) > 0
+  argument = if has_parent { sheet.place(sheet.pieces[piece].start) } else { sheet.tidy(inside) }
+  "{sheet.lower(piece)}{argument})"
+}
+
+// Writes [name=value] with no spaces or quotes, and any flag after the bracket.
+fn attribute_text(sheet: Stylesheet, inside: Run) -> Text {
+  var text = "[", value: Text? = none, flag = ""
+  for piece in inside.first..inside.end {
+    written = sheet.bytes(piece)
+    if value is not none {
+      flag += sheet.lower(piece)
+    } else if not text.ends_with("=") {
+      text += sheet.name_at(piece).lower_ascii()
+    } else if sheet.pieces[piece].kind is :string {
+      value = lexer.unescape(written[1..written.size - 1])
+    } else {
+      value = lexer.unescape(written)
+    }
+  }
+
+  "{text}{value else ""}]{flag}"
 }
 
 // `depth` is the number of choices that the run is inside.
@@ -118,7 +143,7 @@ fn parse(sheet: Stylesheet, run: Run, parent: read Selector?, depth: Int = 0) ->
   for piece in sheet.outermost(run) {
     if piece > run.first and sheet.pieces[piece].follows_space { combinator = combinator else ' ' }
 
-    text = part_text(sheet, sheet.group(piece), parent)
+    text = part_text(sheet, piece, parent)
     if text is ">" | "+" | "~" {
       combinator = text[0]
       continue
@@ -262,7 +287,6 @@ fn Selector.add_part(edit self, written: Str) {
   keeps_case = written.get(0) is some('.' | '#' | '[') or written.has('(')
   var part: Text = if keeps_case { written } else { written.lower_ascii() }
   if part is ":before" | ":after" | ":first-line" | ":first-letter" { part = ":{part}" }
-  if part.starts_with("[") { part = part.replace("\"", "").replace("'", "") }
   @add_specificity(specificity_of(part))
 
   if part.starts_with("::") { @combine('>') }

@@ -96,7 +96,7 @@ fn Stylesheet.add_declaration(edit self, block: Size, statement: Run) {
   if end - first == 2 and not is_custom { return }
 
   is_important = @has_at(end - 2, "!") and @has_at(end - 1, "important")
-  property = if is_custom { @text(first) } else { @lower(first) }
+  property = if is_custom { @name_at(first) } else { @lower(first) }
   value = Run { first: first + 2, end: if is_important { end - 2 } else { end } }
   @declarations.push(Declaration { block, property, value, is_important })
 }
@@ -107,7 +107,7 @@ pub fn Stylesheet.variable_set_by(self, declaration: Declaration) -> Text? {
 
   block = @blocks[declaration.block]
   is_initial = declaration.property == "initial-value" and block.at_rule == "@property"
-  if is_initial { @text(block.prelude.first + 1) } else { none }
+  if is_initial { @name_at(block.prelude.first + 1) } else { none }
 }
 
 pub fn Stylesheet.bytes(self, piece: Size) -> [u8] {
@@ -116,6 +116,23 @@ pub fn Stylesheet.bytes(self, piece: Size) -> [u8] {
 
 pub fn Stylesheet.text(self, piece: Size) -> Text { @bytes(piece).utf8_lossy() }
 pub fn Stylesheet.lower(self, piece: Size) -> Text { @text(piece).lower_ascii() }
+
+// A name's text, the same however it's spelled. Only punctuation is escaped, each by a backslash.
+pub fn Stylesheet.name_at(self, piece: Size) -> Text {
+  (written, kind) = (@bytes(piece), @pieces[piece].kind)
+  if kind is not :word | :hash or (written.is_ascii() and not written.has('\\')) {
+    return @text(piece)
+  }
+
+  var name: Text = if kind is :hash { "#" } else { "" }
+  unescaped = lexer.unescape(written[name.size..])
+  for char in unescaped.chars {
+    if Int(char) < 0x80 and not lexer.is_name_byte(u8(Int(char))) { name.push('\\') }
+    name.push_char(char)
+  }
+
+  name
+}
 
 // Whether there's a piece at this position, and it reads as `expected` in either case.
 pub fn Stylesheet.has_at(self, piece: Size, expected: Str) -> Bool {

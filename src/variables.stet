@@ -138,7 +138,7 @@ pub fn clashes(sheets: [Stylesheet], tokens: [Token], rem: Length) -> Map<Text, 
     // A registered property may refuse the token's value, or not inherit it.
     for block in sheet.blocks {
       if block.at_rule != "@property" { continue }
-      variable = sheet.text(block.prelude.first + 1)
+      variable = sheet.name_at(block.prelude.first + 1)
       name = variable.trim_prefix("--")
       if not values.has(name) or found.has(name) { continue }
       found[name] = literals.span_of(position, sheet, block.prelude.first + 1)

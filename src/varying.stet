@@ -113,7 +113,7 @@ fn substitute(sheets: [Stylesheet], function: Excerpt, chosen: Chosen) -> Attemp
       continue
     }
 
-    name = sheet.text(first + 1)
+    name = sheet.name_at(first + 1)
     has_fallback = sheet.pieces[first + 1].kind is :word and sheet.has_at(first + 2, ",")
     choice = chosen.get(name) else return :needs(name, has_fallback)
     if choice is none and not has_fallback { return :color(transparent) }
