@@ -489,3 +489,8 @@ test "two spellings of a selector meet" {
   (one, other) = each((`[data-x = y]`, `[data-x=y]`), (`.md\:a`, `.md\3a a`))
   expect pairs_in("{one} \{ background: #eee } {other} \{ color: #111 }") == "#111 on #eee"
 }
+
+test "a selector meets one that it implies" {
+  (wide, narrow) = each(("a[href]", "a[href=x]"), ("h1 ~ p", "h1 + p"), ("body", "html > .app p"))
+  expect pairs_in("{wide} \{ background: #eee } {narrow} \{ color: #111 }") == "#111 on #eee"
+}
