@@ -151,3 +151,44 @@ test "a browser applies a nested rule to the element that it's taken to style" (
   page = page_of(lineage_of(nested[0]))
   expect page.matches(parent, page.elements.size - 1) and page.matches(own, page.elements.size - 1)
 }
+
+// A paragraph's attribute, and the siblings before it, nearest first. Each is h1, h1 with the
+// attribute, or h2.
+data Paragraph { attribute: Text?, before: List<Text> }
+
+fn selected_by(paragraph: Paragraph) -> List<(Text, Bool)> {
+  Paragraph { attribute, before } = paragraph
+  [
+    ("p", true),
+    ("p[a]", attribute is not none),
+    ("p[a=b]", attribute == "b"),
+    ("p[a='=' i]", attribute == "="),
+    ("p[a^=c]", attribute is some("c" | "cd")),
+    ("p[a$=d]", attribute is some("d" | "cd")),
+    ("h1 ~ p", before.any(sibling => sibling.starts_with("h1"))),
+    ("h1[a] ~ p", before.any(sibling => sibling.starts_with("h1 "))),
+    ("h1 + p", before[0].starts_with("h1")),
+    ("h1[a=b] + p", before[0] == "h1 b"),
+    ("h2 + p[a=b]", before[0] == "h2" and attribute == "b"),
+  ]
+}
+
+test "a selector applies to another's element just if it selects all that the other does" {
+  attributes: List<Text?> = [none, "b", "=", "c", "d", "cd", "e"]
+  siblings: List<Text> = ["h1", "h1 b", "h1 e", "h2"]
+  pages = attributes.flat_map(attribute => siblings.flat_map(near => {
+    siblings.map(far => selected_by(Paragraph { attribute, before: [near, far] }))
+  }))
+
+  for wide, (selector, _) in pages[0] {
+    for narrow, (element, _) in pages[0] {
+      is_implied = pages.all(page => page[wide].1 or not page[narrow].1)
+      expect applies(selector, element) == if is_implied { "always" } else { "never" }
+    }
+  }
+}
+
+test "a child of html is the body, unless it's said to be something else" {
+  expect applies("body", each("html > *", ":root > .a", "html.dark > [a]:hover")) == "always"
+  expect applies("body", each("html > head", "html > div.a", "html::before")) == "never"
+}
