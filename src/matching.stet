@@ -14,6 +14,9 @@ pub data Way { top: Size, states: List<State> }
 // Each further step that has a state multiplies the ways.
 const most_ways = 8
 
+const combinators = ascii_set("+~")
+const operators = ascii_set("~|^$*")
+
 pub fn lineage_of(selector: Selector) -> Lineage {
   var steps = copy selector.steps
   if not steps[0].parts.has("html") { steps.insert(0, Step { parts: ["html"] }) }
@@ -24,7 +27,18 @@ pub fn lineage_of(selector: Selector) -> Lineage {
   }
 
   if steps.size > 1 and steps[1].parts.has("body") { steps[1].is_child = true }
+  for edit step in steps { add_implied(edit step.parts) }
   steps
+}
+
+// The sibling just before is an earlier sibling, and an attribute that has a value is there.
+fn add_implied(edit parts: List<Text>) {
+  parts.append(parts.filter_map(part => "~{try part.strip_prefix("+")}"))
+  parts.append(parts.filter_map(part => {
+    (name, some(_)) = part.cut('=') else return none
+    if not name.trim_chars(combinators).starts_with("[") { return none }
+    "{name[..if operators.has(name[name.size - 1]) { name.size - 1 } else { name.size }]}]"
+  }))
 }
 
 // Whether any element that the rest of the step matches could come to match this part too. A page

@@ -232,8 +232,14 @@ fn Selector.picked(self, picks: [Size]) -> Selector {
   selector
 }
 
-// The body's only ancestor is html, whether or not a selector calls it that.
+// The body's only ancestor is html, whether or not a selector calls it that. Likewise a child of
+// html is the body, unless it has another tag or is a pseudo-element.
 pub fn Selector.name_root(edit self) {
+  if @steps is [root, child, ..] and child.is_child and root.parts.has("html") {
+    has_type = child.parts.any(part => lexer.is_name_byte(part[0]) or part.starts_with("::"))
+    if not has_type { @steps[1].parts.push("body") }
+  }
+
   if @steps is [_, second, ..] and second.parts.has("body") {
     _ = @steps[0].parts.push_unique("html")
   }
