@@ -494,3 +494,7 @@ test "a selector meets one that it implies" {
   (wide, narrow) = each(("a[href]", "a[href=x]"), ("h1 ~ p", "h1 + p"), ("body", "html > .app p"))
   expect pairs_in("{wide} \{ background: #eee } {narrow} \{ color: #111 }") == "#111 on #eee"
 }
+
+test "text in a card is in one of the card's children" {
+  expect pairs_in(`.card > * { background: #eee } .card p { color: #111 }`).contains("#111 on #eee")
+}
