@@ -498,3 +498,36 @@ test "a selector meets one that it implies" {
 test "text in a card is in one of the card's children" {
   expect pairs_in(`.card > * { background: #eee } .card p { color: #111 }`).contains("#111 on #eee")
 }
+
+test "where every child is colored, a descendant is paired as that child and inside it" (
+  outer: browser.Path,
+  inner: browser.Compound,
+  paper: browser.Paper,
+  others: Rules,
+) {
+  if outer.links.is_empty() and outer.root == :dark_html { return }
+
+  (any_child, plain) = (
+    browser.Link { compound: :anything, is_child: true },
+    browser.Link { compound: inner, is_child: false },
+  )
+
+  endings: List<List<browser.Link>> = [
+    [any_child],
+    [plain],
+    [any_child, plain],
+    [browser.Link { ..plain, is_child: true }],
+  ]
+  paths = endings.map(links => browser.Path { ..outer, links: outer.links.first_items(2) + links })
+  rules = others.first_items(5) + [
+    browser.Rule { path: paths[0], medium: none, ink: none, paper, is_important: false },
+    browser.Rule { path: paths[1], medium: none, ink: :solid, paper: none, is_important: false },
+  ]
+
+  numbers = List.filled_by(rules.size, n => Size(n))
+  project = project_of([numbers.map(n => rules[n].css(n)).join("")])
+  known = as_shown(project, known_pairs(project, join_limit: 1_000))
+  for colors in paths[2..].flat_map(path => promised(path.page(), rules, numbers)) {
+    expect known.has(colors) or colors.count(color => color.starts_with("#dd")) > 3
+  }
+}
