@@ -1,5 +1,6 @@
 // Finds the known pairs. Each selector stands for an element, which gets its text color and its
 // background from the rules that are known to apply to it or to its ancestors.
+import ./children { Parents }
 import ./coats { Coat, Coats, Film, Surface }
 import ./color { Contrast }
 import ./combinations
@@ -80,14 +81,21 @@ pub fn known_pairs(project: Project, join_limit: Size = most_joined) -> List<Pai
     }
   }
 
-  for (lineage, conditions) in elements { search.pair_on_element(lineage, conditions) }
+  colored = search.colored()
+  parents = Parents.of(colored)
+  for (lineage, conditions) in elements {
+    parents.each_place(lineage, place => search.pair_on_element(place, conditions))
+  }
 
-  forms = Forms.of(Set.of(search.entries.map(entry => copy entry.selector.steps)))
-  forms.each_element(
-    inners.keys(),
-    (lineage, conditions) => search.pair_on_element(lineage, conditions),
-  )
+  Forms.of(colored).each_element(inners.keys(), (lineage, conditions) => {
+    parents.each_place(lineage, place => search.pair_on_element(place, conditions))
+  })
+
   search.pairs
+}
+
+fn Search.colored(self) -> Set<List<Step>> {
+  Set.of(@entries.map(entry => copy entry.selector.steps))
 }
 
 fn Search.index_coats(edit self, project: Project) {

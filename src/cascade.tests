@@ -293,17 +293,18 @@ fn empty_rules(inner: Drawn, form: Drawn) -> Text {
   rules
 }
 
-// The pairs on just those elements that some selector spells out in full.
-fn spelled_out_pairs(project: Project) -> List<Pair> {
+// The pairs on just those elements that some selector spells out in full. If `follows_children`,
+// they're also put where a rule for every child reaches them.
+fn spelled_out_pairs(project: Project, follows_children: Bool = false) -> List<Pair> {
   var search = Search { coats: Coats.of(project), threshold: project.palette.limits.contrast }
   search.index_coats(project)
+  parents = Parents.of(if follows_children { search.colored() } else { Set() })
   for position, sheet in project.sheets {
     for block, list in project.selectors[position] {
       for selector in list {
-        search.pair_on_element(
-          matching.lineage_of(selector),
-          coats.scope_of(sheet, block).conditions,
-        )
+        parents.each_place(matching.lineage_of(selector), place => {
+          search.pair_on_element(place, coats.scope_of(sheet, block).conditions)
+        })
       }
     }
   }
@@ -336,7 +337,7 @@ test "narrower forms make just the pairs that empty rules for them would" (drawn
 
   (project, spelled_out) = (project_of([first, second]), project_of([first, second, empty]))
   expect colors_of(project, known_pairs(project))
-    == colors_of(spelled_out, spelled_out_pairs(spelled_out))
+    == colors_of(spelled_out, spelled_out_pairs(spelled_out, follows_children: true))
 }
 
 // Each rule's number has to be one digit.
