@@ -81,3 +81,18 @@ grep -qF 'Kept for contrast: 60,000.' out
 { components 1 huge 10000 10000 1; components 1 card 30 100 30; } > forms.css
 "$PROGRAM" apply tokens.json forms.css > out
 grep -qF 'Kept for contrast: 10,100.' out
+
+# A thousand variants that each set the same two variables, and a thousand states of one element.
+awk 'BEGIN {
+  for (i = 0; i < 1000; i++) {
+    printf ".a%d { --f: #000%03d; --b: #fff%03d; color: var(--f); background: var(--b) }\n", i, i, i
+  }
+}' > variants.css
+timeout 20 "$PROGRAM" apply tokens.json variants.css > out
+grep -qF 'Skipped: 2,000.' out
+
+awk 'BEGIN {
+  for (i = 0; i < 1000; i++) printf "body.page%d a { color: #767676; background: #fff }\n", i
+}' > states.css
+timeout 20 "$PROGRAM" apply tokens.json states.css > out
+grep -qF 'Replaced 1,000 values. Kept for contrast: 1,000.' out
