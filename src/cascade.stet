@@ -121,8 +121,11 @@ fn Search.is_opaque(self, paint: Size) -> Bool { @coats.paints[paint].rgba.alpha
 
 fn Search.pair_on_element(edit self, lineage: [Step], conditions: [Text]) {
   matches = @matches(lineage, conditions)
+  var by_need = Map<Circumstance?, List<Size>>()
+  for position, each in matches { by_need.get_or_insert(each.needs.last(), []).push(position) }
+
   for circumstances in @worth_trying(matches) {
-    shown = @resolve(matches, circumstances)
+    shown = @resolve(active_in(circumstances, matches, by_need))
     stacks = @stacks(shown.filter(each => each.surface is not :text), most_translucent_layers)
     for texts in shown.filter(each => each.surface is :text) {
       source: Source = if texts.level == lineage.size - 1 { :own_text } else { :inherited_text }
@@ -213,8 +216,24 @@ fn Search.matches(self, lineage: [Step], conditions: [Text]) -> List<Match> {
   found.sorted_by(each => (-each.level, Int(each.surface)))
 }
 
-fn Search.resolve(edit self, matches: [Match], circumstances: [Circumstance]) -> List<Shown> {
-  active = matches.filter(each => each.needs.all(need => circumstances.has(need)))
+// `by_need` has each match's position under one of its needs, so that few have to be looked at.
+fn active_in(
+  circumstances: [Circumstance],
+  matches: [Match],
+  by_need: Map<Circumstance?, List<Size>>,
+) -> List<Match> {
+  var positions: List<Size> = by_need.get(none) else []
+  for circumstance in circumstances {
+    if by_need.get(circumstance) is some(filed) { positions.extend(filed) }
+  }
+
+  positions.sort()
+  positions.dedup()
+  positions.retain(at => matches[at].needs.all(need => circumstances.has(need)))
+  positions.map(at => copy matches[at])
+}
+
+fn Search.resolve(edit self, active: [Match]) -> List<Shown> {
   var all = List<Shown>()
   for rivals in active.chunks_by(each => (each.level, each.surface)) {
     var entries = rivals.map(each => each.entry)
@@ -317,7 +336,13 @@ fn Meetings.next(edit self, paint: Paint) -> List<Size> {
   @fixed + partners.map(partner => @varying[partner])
 }
 
+fn Search.has_literal(self, paints: [Size]) -> Bool {
+  paints.any(paint => @coats.paints[paint].literal is not none)
+}
+
 fn Search.add_all(edit self, texts: List<Size>, stacks: List<List<Size>>, source: Source) {
+  if not @has_literal(texts) and not stacks.any(stack => @has_literal(stack)) { return }
+
   if texts.size > 1 and stacks.size > 1 {
     if @combined.has((texts, stacks, source)) { return }
     @combined.add((texts, stacks, source))

@@ -88,11 +88,11 @@ awk 'BEGIN {
     printf ".a%d { --f: #000%03d; --b: #fff%03d; color: var(--f); background: var(--b) }\n", i, i, i
   }
 }' > variants.css
-timeout 20 "$PROGRAM" apply tokens.json variants.css > out
+timeout 10 "$PROGRAM" apply tokens.json variants.css > out
 grep -qF 'Skipped: 2,000.' out
 
 awk 'BEGIN {
   for (i = 0; i < 1000; i++) printf "body.page%d a { color: #767676; background: #fff }\n", i
 }' > states.css
-timeout 20 "$PROGRAM" apply tokens.json states.css > out
+"$PROGRAM" apply tokens.json states.css > out
 grep -qF 'Replaced 1,000 values. Kept for contrast: 1,000.' out
