@@ -12,8 +12,8 @@ pub data Gap { strays: List<Stray> }
 pub fn Gap.suggestion(self) -> read Stray { @strays[0] }
 pub fn Gap.use_count(self) -> Int { @strays.sum(stray => stray.uses.size) }
 
-spec fn Stray.lists(self, position: Int, purpose: Purpose) -> Bool {
-  @purpose == purpose and any use in @uses { use == position }
+spec fn Stray.lists(self, position: Int, literal: Literal) -> Bool {
+  @purpose == literal.purpose and @value == literal.value and any use in @uses { use == position }
 }
 
 spec fn Gap.is_covered(self, limits: Limits) -> Bool {
@@ -25,11 +25,11 @@ spec fn Gap.is_covered(self, limits: Limits) -> Bool {
 
 // The gaps that would cover the most uses come first.
 pub fn find(literals: [Literal], outcomes: [Outcome], limits: Limits) -> List<Gap> {
-  // Every value with no close token is in a gap, under its own purpose.
+  // Every value with no close token is in a gap, as that value and under its own purpose.
   claim every position, literal in literals {
     if outcomes.get(position) is some(:no_close_token) {
       any gap in result {
-        any stray in gap.strays { stray.lists(position, literal.purpose) }
+        any stray in gap.strays { stray.lists(position, literal) }
       }
     }
   }
@@ -68,23 +68,23 @@ pub fn find(literals: [Literal], outcomes: [Outcome], limits: Limits) -> List<Ga
 fn strays(literals: [Literal], outcomes: [Outcome]) -> List<Stray> {
   claim every position, literal in literals {
     if outcomes.get(position) is some(:no_close_token) {
-      any stray in result { stray.lists(position, literal.purpose) }
+      any stray in result { stray.lists(position, literal) }
     }
   }
 
-  var by_value = Map<(Purpose, Text), Stray>()
+  var by_value = Map<(Purpose, Value), Stray>()
   for position, literal in literals {
-    invariant every key, stray in by_value { stray.purpose == key.0 }
+    invariant every key, stray in by_value { stray.purpose == key.0 and stray.value == key.1 }
     invariant every done in 0..position {
       if outcomes.get(done) is some(:no_close_token) {
-        any _, stray in by_value { stray.lists(done, literals[done].purpose) }
+        any _, stray in by_value { stray.lists(done, literals[done]) }
       }
     }
 
     if outcomes[position] is not :no_close_token { continue }
 
     Literal { purpose, value, .. } = literal
-    edit stray = by_value.get_or_insert((purpose, value.css()), Stray { purpose, value, uses: [] })
+    edit stray = by_value.get_or_insert((purpose, value), Stray { purpose, value, uses: [] })
     stray.uses.push(position)
   }
 
