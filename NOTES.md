@@ -2,7 +2,15 @@
 
 ## Open questions about the spec
 - **In `.list .card p`, is the ancestor `.card` or `.list .card`?** `.card.selected` protects that text, as a narrower form of `.card`. `.dark .card` doesn't, since it and `.list .card` each ask for an ancestor that the other lacks, just as `.night .card` and `.day .card` do.
-- **Should a selector that only implies another make a pair with it?** A browser applies `[a]` to `[a=b]` and `h1 ~ p` to `h1 + p`, and `.card > *` to `.card p` or an ancestor of it. Today those aren't known pairs, so `a[href] { background: #000 } a[href=x] { color: #757575 }` can be taken from 4.55 to 4.42.
+- **May a stylesheet be loaded only sometimes?** All in one run are taken to be on every page. So a print.css with `* { color: #000 !important; background: none !important }` overrides the screen's colors, and only pairs written in one rule stay protected. The alternative is that no file overrides another, which keeps more values.
+- **What if the root font size varies?** `root_font_size` is believed. If a media query makes it 20px, `16px` still becomes a `1rem` token, which is 25% off there. The alternative is that px and rem then don't replace each other.
+- **Should these be known pairs too?** Today they aren't, so `#757575` on black can be taken from 4.55 to 4.42:
+  - one attribute test that implies another, as `[href^=https]` does `[href^=http]`, and a pseudo-class's argument spelled two ways, as `2n+1` and `2n + 1`
+  - a color in `@keyframes` with the element that's animated, and a bare `::placeholder` with `input`
+  - text on `background: currentColor`, or on a gradient inside `image-set()`
+  - the page behind `var(--bg)` where only a theme defines it, or behind a gradient that another rule makes small
+- **Should the report say when a limit on combinations was reached?** Today it doesn't, although a pair can be missed there.
+- **Should colors in properties with no purpose be listed?** Those in `accent-color`, `scrollbar-color`, `stop-color` or `filter` are neither replaced nor reported.
 
 ## Rules that must always hold
 1. A token is used only for the purpose that I declared for it.
@@ -25,7 +33,7 @@
 - A declaration for particular browsers, such as one with `\9` or a vendor's prefix, overrides no other.
 - Values are decided in the order of the files and their text. If a text color and its background could each be replaced but not both, the earlier one is.
 - A token is refused if a browser wouldn't read its color, as with `hsl(210, 50, 40)`.
-- A token isn't used at all if a stylesheet defines its name with another value, as a theme does, or registers it with `@property`. The report says where.
+- A token isn't used at all if a stylesheet defines its name with another value or an empty one, as a theme may, or registers it with `@property`. The report says where.
 - A pair that's pieced together from several rules is taken never to show if its contrast is under 1.5, or under 3 when the text color is inherited, provided that it's also under the threshold. That goes for text on the white page too. A pair that's written in one rule always counts.
 - The ancestors that `&` brings go below a nested rule's own, so `.a p { .dark & {…} }` is only tried as `.dark .a p`.
 - A rule in `@scope (.card)` is inside `.card`. The scope's lower limit is taken as a media query is, which may hold or not.
@@ -35,7 +43,7 @@
 - States, themes and media queries are taken to be independent, so text under one may be protected against a background under another that rules it out.
 - Every selector is a narrower form of the `*` in `* p`, but in `.list > * p` only those that ask for `.list >` are. `*::before` and `::selection` name no ancestor, and nor does the `*` in `* body`.
 - A translucent background is blended with the known backgrounds beneath it, or else with white. Text on more than three translucent backgrounds isn't a known pair.
-- A gradient counts by its stops, each on any stop of the gradients listed after it. From the third on, neighbors that can both be seen through aren't blended with each other.
+- A gradient counts by its stops, each on any stop of the gradients listed after it. From the third on, neighbors that can both be seen through aren't blended with each other, and nor are those in one variable.
 - A gradient is also looked through if its own rule stops it repeating and gives it a size or an offset.
 - A picture, or a color that can't be worked out, is looked through to the color behind it.
 - A variable that one color uses twice has the same definition both times. A color that can be worked out under only some definitions counts under those, and is looked through as well.

@@ -53,9 +53,10 @@ Longhands such as `border-top-color` count too. Colors may be hex, names, `rgb`,
 | `root_font_size` | `"16px"` | What 1rem is. It's required if a stylesheet sets another. |
 
 ## Known pairs
-The command sees no HTML, so it follows the cascade as far as the selectors show it. Name all of a site's stylesheets in one run. A text color and a background are a known pair if they meet:
+The command sees no HTML, so it follows the cascade as far as the selectors show it. Name all of a site's stylesheets in one run. They're taken to be loaded together, so give one that's only linked for print a run of its own. A text color and a background are a known pair if they meet:
 - in one rule, or on one element, as with `.button` and `.button:hover`
-- through an ancestor, as with `.card` and `.card .hint`, or through `body` and `html`
+- through an ancestor, as with `.card` and `.card .hint`, through the root of an `@scope`, or through `body` and `html`
+- through a rule for every child, as with `.card > *` and `.card p`
 - through a narrower form of an ancestor, as with `.card.selected` or `.dark .card`, and `.card .hint`
 - in any of those ways under a media query or a theme such as `body.dark`, `html.dark` or `[data-theme=dark] body`, or through a `var()` that the stylesheets or tokens define
 
@@ -73,7 +74,7 @@ A color that gets its channels or its opacity from variables, such as `hsl(var(-
 
 Text with no known background is judged as if `html` had a white one, which the report calls `the white page`. A background with no known text color makes no pair.
 
-Classes that meet only in the markup, such as `.card` and `.card-title`, aren't known to meet. A selector's parts are compared as they're written, so `[a=b]` isn't known to match `[a]`, nor `h1 + p` to match `h1 ~ p`, and `.card > *` isn't known to meet `.card p`. NOTES.md has the finer rules.
+Classes that meet only in the markup, such as `.card` and `.card-title`, aren't known to meet. `[a=b]` is known to match `[a]`, and `h1 + p` to match `h1 ~ p`. Other parts of selectors have to be the same, so `[a=b]` isn't known to match `[a^=b]`. NOTES.md has the finer rules.
 
 ## How sure it is
 **Proved,** for the values, tokens and pairs that were found:
@@ -82,14 +83,15 @@ Classes that meet only in the markup, such as `.card` and `.card-title`, aren't 
 - Each chosen token is written over its own value in its own stylesheet, and every other byte stays as it was.
 - Those are the contents that are saved. Each stylesheet is saved in its turn, and none after a save that fails. A run that succeeds has saved them all.
 - A dry run changes no file, and nor does `define`.
-- Every value with no close token is in a group for its purpose, and a group's suggestion is within the allowed distance of its other values. Printing the groups is only tested.
+- Every value with no close token is listed as itself in a group for its purpose, and a group's suggestion is within the allowed distance of its other values. Printing the groups is only tested.
 
-The proofs start from what was read: where each value is, what it's for, which colors make a pair, and which value each of those colors is. They also take a color's place in CIELAB and the contrast of two colors as the program works them out. They end at the call that replaces a file.
+The proofs start from what was read: which of the named files are repeats, which tokens a stylesheet gives another meaning, where each value is, what it's for, which colors make a pair, and which value each of those colors is. They also take a color's place in CIELAB and a pair's contrast, before and after, as the program works them out. They end where a file and its new contents are handed to the function that saves it.
 
 **Checked on every run,** before anything is saved: the edits are in order and don't overlap, and the new text, read back, has the same selectors, comments, strings and addresses. Each save also checks that the file still holds what was read.
 
-**Only tested:** reading the CSS and the token file, which purpose a property has, finding the pairs, the formulas for CIELAB and contrast, the printed report, and that a save replaces a file whole or not at all. Beside the examples:
+**Only tested:** reading the CSS and the token file, which purpose a property has, finding the pairs, the formulas for CIELAB and contrast, that a replacement is valid CSS, the printed report, and that a save writes what it's given, whole or not at all. Beside the examples:
 - A model of a browser matches selectors and runs the cascade on generated stylesheets. What it shows on a selector's element has to be a known pair, within the limits above, and no pair there may be one that it could never show. It knows tags, classes, `:hover`, themes, descendants, children, media queries and `!important`. Ids, attributes, siblings, pseudo-elements, layers and gradients aren't in it, and rest on examples and the comparisons below.
+- Smaller models cover one element each: its gradients on top of each other, which color wins among layers, scopes and hacks, and which attributes and siblings imply others.
 - The whole command runs on generated sites of three stylesheets, with hues, translucent colors, sizes and every purpose. A model with its own arithmetic judges the written files and the report.
 - Other tests write a generated stylesheet in two ways, such as with `:is()` and without, and expect the same pairs. Narrower forms are compared with a slow model that writes out an empty rule for each.
-- A simulated machine kills a run, cuts its power and fails its disk at each file operation, and a script runs 100,000 rules, which takes a few seconds.
+- A simulated machine kills a run, cuts its power and fails its disk at each file operation, and a script runs 100,000 rules, which takes a few seconds. So do 1,000 states or themes of one element, since their time grows with the square of their number.
