@@ -96,3 +96,19 @@ awk 'BEGIN {
 }' > states.css
 "$PROGRAM" apply tokens.json states.css > out
 grep -qF 'Replaced 1,000 values. Kept for contrast: 1,000.' out
+
+# Writes the rule $2 for each number below $1.
+numbered() {
+  awk -v count="$1" -v rule="$2\n" 'BEGIN { for (i = 0; i < count; i++) printf rule, i }'
+}
+
+# Each theme makes an element with each rule inside it, and each element meets every theme.
+numbered 100 'body.t%d .card { background: #ffffff }' > cards.css
+numbered 1000 '.card .x%d { color: #767676 }' >> cards.css
+timeout 10 "$PROGRAM" apply tokens.json cards.css > out
+grep -qF 'Replaced 100 values. Kept for contrast: 1,000.' out
+
+numbered 30 'body.t%d { background: #ffffff }' > pages.css
+numbered 8000 'body .x%d { color: #767676 }' >> pages.css
+timeout 10 "$PROGRAM" apply tokens.json pages.css > out
+grep -qF 'Replaced 30 values. Kept for contrast: 8,000.' out
