@@ -112,3 +112,14 @@ numbered 30 'body.t%d { background: #ffffff }' > pages.css
 numbered 8000 'body .x%d { color: #767676 }' >> pages.css
 timeout 10 "$PROGRAM" apply tokens.json pages.css > out
 grep -qF 'Replaced 30 values. Kept for contrast: 8,000.' out
+
+# It's as quick wherever the themes are set, whatever they color, and whichever file they're in.
+numbered 1000 '.card .x%d { color: #767676 }' > inside.css
+for theme in \
+  'html.t%d .card { background: #fff }' \
+  '[data-theme=t%d] body .card { color: #000; background: #fff }'
+do
+  numbered 100 "$theme" > outside.css
+  timeout 15 "$PROGRAM" apply --dry-run tokens.json outside.css inside.css > out
+  grep -qF 'Would replace 100 values. Kept for contrast: 1,000.' out
+done
