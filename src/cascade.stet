@@ -1,14 +1,15 @@
 // Finds the known pairs. Each selector stands for an element, which gets its text color and its
 // background from the rules that are known to apply to it or to its ancestors.
 import ./children { Parents }
-import ./coats { Coat, Coats, Film, Surface }
+import ./coats { Coats, Film }
 import ./color { Contrast }
 import ./combinations
-import ./matching { Index, State }
+import ./contests { Contests, Match, Needs, no_needs }
+import ./matching
 import ./narrowing { Forms, Inner }
 import ./pair { Paint, Pair }
 import ./project { Project }
-import ./selectors { Selector, Step }
+import ./selectors { Step }
 
 // Each further one multiplies the combinations.
 const most_translucent_layers = 3
@@ -16,17 +17,12 @@ const most_translucent_layers = 3
 // This many text colors that need something are each tried with this many such backgrounds.
 const most_joined = 8
 
-// A coat, under one of its rule's selectors.
-data Entry { coat: Size, selector: Selector }
+// Past this many scenes they're all forgotten. That costs time, and loses no pair.
+const most_scenes = 100_000
 
-// Something that isn't always so: a state such as :hover, or an at-rule such as @media print.
-type Circumstance = state(State) | condition(Text)
-
-// An entry that applies to the element or ancestor at `level`, in some circumstances.
-data Match { entry: Size, surface: Surface, level: Size, needs: List<Circumstance> }
-
-// The paints that may show at one depth of one surface of one element.
-data Shown { level: Size, surface: Surface, paints: List<Size>, is_see_through: Bool }
+// The outcomes of the contests that give an element its colors in some circumstances, from the
+// element outward. The first may be for its own text.
+data Scene { texts: List<Size> = [], backgrounds: List<Size> = [], has_own_text: Bool = false }
 
 // Deals out stacks of backgrounds to the paints that go on top. Each paint gets them all, except
 // that the varying paints share the varying stacks if there are too many of both.
@@ -46,25 +42,23 @@ table Source     | least_believable: Contrast {
 }
 
 type Search {
-  coats: Coats,
+  coats: read Coats,
+  contests: Contests,
   threshold: Contrast,
-  join_limit: Size = most_joined,
-  entries: List<Entry> = [],
-  index: Index = Index {},
+  join_limit: Size,
   seen: Set<(Size, List<Size>)> = Set(),
   pairs: List<Pair> = [],
 
-  // Every element meets the page's own rules, of which each stylesheet may have one. These keep
-  // that work from being done again: the winners among some rivals, and the colors already paired.
-  contests: Map<List<Size>, List<Size>> = Map(),
+  // Every element meets the page's own rules and themes. These keep that work from being done
+  // again: the scenes and the colors that are already paired.
+  scenes: Set<Scene> = Set(),
   combined: Set<(List<Size>, List<List<Size>>, Source)> = Set(),
 }
 
 // Leaves out the pairs in which nothing can be replaced.
 pub fn known_pairs(project: Project, join_limit: Size = most_joined) -> List<Pair> {
-  threshold = project.palette.limits.contrast
-  var search = Search { coats: Coats.of(project), threshold, join_limit }
-  search.index_coats(project)
+  all_coats = Coats.of(project)
+  var search = Search.of(project, all_coats, join_limit)
   search.pair_within_rules()
 
   var elements = Set<(List<Step>, List<Text>)>(), inners = Set<Inner>()
@@ -81,7 +75,7 @@ pub fn known_pairs(project: Project, join_limit: Size = most_joined) -> List<Pai
     }
   }
 
-  colored = search.colored()
+  colored = search.contests.colored()
   parents = Parents.of(colored)
   for (lineage, conditions) in elements {
     parents.each_place(lineage, place => search.pair_on_element(place, conditions))
@@ -94,17 +88,9 @@ pub fn known_pairs(project: Project, join_limit: Size = most_joined) -> List<Pai
   search.pairs
 }
 
-fn Search.colored(self) -> Set<List<Step>> {
-  Set.of(@entries.map(entry => copy entry.selector.steps))
-}
-
-fn Search.index_coats(edit self, project: Project) {
-  for position, coat in @coats.all {
-    for selector in project.selectors[coat.sheet][coat.block].flat_map(each => each.written_out()) {
-      @index.add(selector, @entries.size)
-      @entries.push(Entry { coat: position, selector })
-    }
-  }
+fn Search.of(project: Project, all: read Coats, join_limit: Size = most_joined) -> Search {
+  threshold = project.palette.limits.contrast
+  Search { coats: all, contests: Contests.of(project, all), threshold, join_limit }
 }
 
 // Colors that are written in one rule are a pair even if another rule overrides one of them.
@@ -120,34 +106,58 @@ fn Search.pair_within_rules(edit self) {
 fn Search.is_opaque(self, paint: Size) -> Bool { @coats.paints[paint].rgba.alpha() == 255 }
 
 fn Search.pair_on_element(edit self, lineage: [Step], conditions: [Text]) {
-  matches = @matches(lineage, conditions)
-  var by_need = Map<Circumstance?, List<Size>>()
-  for position, each in matches { by_need.get_or_insert(each.needs.last(), []).push(position) }
+  if @scenes.size > most_scenes { @scenes.clear() }
 
-  for circumstances in @worth_trying(matches) {
-    shown = @resolve(active_in(circumstances, matches, by_need))
-    stacks = @stacks(shown.filter(each => each.surface is not :text), most_translucent_layers)
-    for texts in shown.filter(each => each.surface is :text) {
-      source: Source = if texts.level == lineage.size - 1 { :own_text } else { :inherited_text }
+  contests = @contests.on_element(lineage, conditions)
+  var scene = Scene {}
+  for circumstances in @worth_trying(contests) {
+    scene.clear()
+    for contest in contests {
+      outcome = @contests.outcome(contest, circumstances) else continue
+      Match { surface, level, .. } = @contests.matches(contest)[0]
+      if surface is :text { scene.texts.push(outcome) } else { scene.backgrounds.push(outcome) }
+      if surface is :text and level == lineage.size - 1 { scene.has_own_text = true }
+    }
+
+    if not scene.texts.is_empty() and @scenes.add(scene) { @pair_in(scene) }
+  }
+}
+
+fn Scene.clear(edit self) {
+  @texts.clear()
+  @backgrounds.clear()
+  @has_own_text = false
+}
+
+fn Search.pair_in(edit self, scene: Scene) {
+  backgrounds = scene.backgrounds.flat_map(outcome => @films_of(outcome))
+  stacks = @stacks(backgrounds, most_translucent_layers)
+  for position, outcome in scene.texts {
+    source: Source = if position == 0 and scene.has_own_text { :own_text } else { :inherited_text }
+    for texts in @films_of(outcome) {
       @add_all(texts.paints, stacks, source)
-      if not texts.is_see_through { break }
+      if not texts.is_see_through { return }
     }
   }
 }
 
 // No circumstances, then those that each rule needs, and then those that a text color and a
 // background need between them, as when a link is hovered while its card is dark.
-fn Search.worth_trying(self, matches: [Match]) -> Set<List<Circumstance>> {
-  var tried = Set.of([List<Circumstance>()] + matches.map(each => copy each.needs))
+fn Search.worth_trying(edit self, contests: [Size]) -> Set<Needs> {
+  var tried = Set.of([no_needs])
+  for contest in contests {
+    for each in @contests.matches(contest) { tried.add(each.needs) }
+  }
+
   if tried.size < 3 { return tried }
 
-  (texts, backgrounds) = (@to_join(matches, is_text: true), @to_join(matches, is_text: false))
+  (texts, backgrounds) = (@to_join(contests, is_text: true), @to_join(contests, is_text: false))
   for text in texts {
     for background in backgrounds {
       is_pointless = text.needs == background.needs
         or @is_overridden(text, texts, background.needs)
         or @is_overridden(background, backgrounds, text.needs)
-      if not is_pointless { tried.add(copy text.needs + background.needs) }
+      if not is_pointless { tried.add(@contests.joined(text.needs, background.needs)) }
     }
   }
 
@@ -155,14 +165,15 @@ fn Search.worth_trying(self, matches: [Match]) -> Set<List<Circumstance>> {
 }
 
 // The nearest text colors, or backgrounds, that only show in some circumstances.
-fn Search.to_join(self, matches: [Match], is_text: Bool) -> List<Match> {
+fn Search.to_join(self, contests: [Size], is_text: Bool) -> List<Match> {
   var found = List<Match>()
-  for rivals in matches.chunks_by(each => (each.level, each.surface)) {
+  for contest in contests {
+    rivals = @contests.matches(contest)
     if (rivals[0].surface is :text) != is_text { continue }
 
     for each in rivals {
       if found.size == @join_limit { return found }
-      if each.needs.is_empty() or @coat_of(each.entry).films.is_empty() { continue }
+      if each.needs == no_needs or @contests.coat_of(each.entry).films.is_empty() { continue }
       if not found.any(earlier => @repeats(each, earlier)) { found.push(each) }
     }
 
@@ -174,7 +185,7 @@ fn Search.to_join(self, matches: [Match], is_text: Bool) -> List<Match> {
 
 // Several of a rule's selectors or alternatives may come to the same thing on one element.
 fn Search.repeats(self, one: Match, other: Match) -> Bool {
-  (first, second) = (@entries[one.entry], @entries[other.entry])
+  (first, second) = (@contests.entries[one.entry], @contests.entries[other.entry])
   first.coat == second.coat
     and first.selector.specificity == second.selector.specificity
     and one.level == other.level
@@ -183,77 +194,33 @@ fn Search.repeats(self, one: Match, other: Match) -> Bool {
 
 // Whether one of them always applies, and nothing further out can show through any of them.
 fn Search.always_cover(self, rivals: [Match]) -> Bool {
-  rivals.any(each => each.needs.is_empty()) and rivals.all(each => {
-    @coat_of(each.entry).films
+  rivals.any(each => each.needs == no_needs) and rivals.all(each => {
+    @contests.coat_of(each.entry).films
       .any(film => not film.is_see_through and film.paints.all(paint => @is_opaque(paint)))
   })
 }
 
 // This spares trying one theme's text on another's background, where each theme sets both.
-fn Search.is_overridden(self, loser: Match, rivals: [Match], needs: [Circumstance]) -> Bool {
+fn Search.is_overridden(self, loser: Match, rivals: [Match], needs: Needs) -> Bool {
   rivals.any(rival => {
     (rival.level, rival.surface) == (loser.level, loser.surface)
       and rival.needs == needs
-      and @beats(rival.entry, loser.entry)
+      and @contests.beats(rival.entry, loser.entry)
   })
 }
 
-// From the element outward, and on each element from the top surface down.
-fn Search.matches(self, lineage: [Step], conditions: [Text]) -> List<Match> {
-  var found = List<Match>()
-  for id in @index.lookup(lineage) {
-    Entry { coat, selector } = @entries[id]
-    for level in 0..lineage.size {
-      for way in matching.ways_to_apply(selector, lineage, level) {
-        unmet = @coats.all[coat].scope.conditions.filter(each => not conditions.has(each))
-        needs = way.states.map(each => Circumstance.state(each))
-          + unmet.map(each => Circumstance.condition(each))
-        found.push(Match { entry: id, surface: @coats.all[coat].surface, level, needs })
-      }
-    }
-  }
-
-  found.sorted_by(each => (-each.level, Int(each.surface)))
-}
-
-// `by_need` has each match's position under one of its needs, so that few have to be looked at.
-fn active_in(
-  circumstances: [Circumstance],
-  matches: [Match],
-  by_need: Map<Circumstance?, List<Size>>,
-) -> List<Match> {
-  var positions: List<Size> = by_need.get(none) else []
-  for circumstance in circumstances {
-    if by_need.get(circumstance) is some(filed) { positions.extend(filed) }
-  }
-
-  positions.sort()
-  positions.dedup()
-  positions.retain(at => matches[at].needs.all(need => circumstances.has(need)))
-  positions.map(at => copy matches[at])
-}
-
-fn Search.resolve(edit self, active: [Match]) -> List<Shown> {
-  var all = List<Shown>()
-  for rivals in active.chunks_by(each => (each.level, each.surface)) {
-    var entries = rivals.map(each => each.entry)
-    entries.dedup()  // One entry may apply in several ways.
-    winners = @winners(entries)
-    var depth = 0
-    while @film_at(depth, winners) is some(Film { paints, is_see_through }) {
-      all.push(Shown { level: rivals[0].level, surface: rivals[0].surface, paints, is_see_through })
-      depth += 1
-    }
-  }
-
-  all
+// The paints that may show at each depth of one surface of one element, from the top down.
+fn Search.films_of(self, outcome: Size) -> List<Film> {
+  var films = List<Film>()
+  while @film_at(films.size, @contests.winners(outcome)) is some(film) { films.push(film) }
+  films
 }
 
 // What any of these entries has at this depth, or none if they all end above it.
 fn Search.film_at(self, depth: Int, entries: [Size]) -> Film? {
   var joined = Film {}
   for entry in entries {
-    film: read Film? = @coat_of(entry).films.get(depth)
+    film: read Film? = @contests.coat_of(entry).films.get(depth)
     if film is some(own) { joined.paints.extend(own.paints) }
     if film?.is_see_through else true { joined.is_see_through = true }
   }
@@ -261,35 +228,9 @@ fn Search.film_at(self, depth: Int, entries: [Size]) -> Film? {
   if joined.paints.is_empty() { none } else { joined }
 }
 
-fn Search.coat_of(self, entry: Size) -> read Coat { @coats.all[@entries[entry].coat] }
-
-// The entries that no rival beats.
-fn Search.winners(edit self, take rivals: List<Size>) -> List<Size> {
-  if rivals.size == 1 { return rivals }
-  if @contests.get(rivals) is some(known) { return known }
-
-  var winners = List<Size>()
-  for rival in rivals {
-    if winners.any(winner => @beats(winner, rival)) { continue }
-    winners.retain(winner => not @beats(rival, winner))
-    winners.push(rival)
-  }
-
-  @contests[rivals] = winners
-  winners
-}
-
-fn Search.beats(self, one: Size, other: Size) -> Bool {
-  @coat_of(one).beats(
-    @entries[one].selector.specificity,
-    @coat_of(other),
-    @entries[other].selector.specificity,
-  )
-}
-
 // Each way in which these backgrounds can show, as its paints from the bottom up. Where they all
 // can be seen through, one way has no paints, and is the white page.
-fn Search.stacks(self, backgrounds: [Shown], translucent_left: Int) -> List<List<Size>> {
+fn Search.stacks(self, backgrounds: [Film], translucent_left: Int) -> List<List<Size>> {
   var stacks = List<List<Size>>()
   for position, shown in backgrounds {
     is_blended = translucent_left > 0 and not shown.paints.all(paint => @is_opaque(paint))

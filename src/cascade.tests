@@ -296,9 +296,9 @@ fn empty_rules(inner: Drawn, form: Drawn) -> Text {
 // The pairs on just those elements that some selector spells out in full. If `follows_children`,
 // they're also put where a rule for every child reaches them.
 fn spelled_out_pairs(project: Project, follows_children: Bool = false) -> List<Pair> {
-  var search = Search { coats: Coats.of(project), threshold: project.palette.limits.contrast }
-  search.index_coats(project)
-  parents = Parents.of(if follows_children { search.colored() } else { Set() })
+  all_coats = Coats.of(project)
+  var search = Search.of(project, all_coats)
+  parents = Parents.of(if follows_children { search.contests.colored() } else { Set() })
   for position, sheet in project.sheets {
     for block, list in project.selectors[position] {
       for selector in list {
