@@ -5,15 +5,22 @@ import ./main
 
 // Checks the whole report, and that the stylesheet changes only by `edits`, each from and to.
 fn expect_run(entries: [Str], source: Str, report: Str, edits: [(Str, Str)] = []) {
+  expect_run_on(entries, [("a.css", source)], report, edits)
+}
+
+// The same for several stylesheets, each with its name.
+fn expect_run_on(entries: [Str], files: [(Str, Str)], report: Str, edits: [(Str, Str)]) {
   scenarios.run(main.main, autostart: false, () => {
     write_file("tokens.json", token_json(entries))
-    write_file("a.css", source)
-    expect run_command("apply tokens.json a.css")
+    for (name, source) in files { write_file(name, source) }
+    expect run_command("apply tokens.json {files.map(file => file.0).join(" ")}")
       == scenarios.CommandResult { stdout: "{report}\n" }
 
-    var expected: Text = source
-    for (from, to) in edits { expected = expected.replace(from, to) }
-    expect read_file("a.css") == expected
+    for (name, source) in files {
+      var expected: Text = source
+      for (from, to) in edits { expected = expected.replace(from, to) }
+      expect read_file(name) == expected
+    }
   })
 }
 
@@ -349,4 +356,102 @@ test "text in one state meets a background that needs another" with scenarios {
     Replaced 1 value. Kept for contrast: 1. No close token: 0. Skipped: 0.
     """
   expect_run(dark_tokens, source, report, [("#000", "var(--night)")])
+}
+
+test "a print stylesheet takes no protection away" with scenarios {
+  source = """
+    .card \{ background: #000 }
+    .card p \{ color: #757575 }
+    """
+  print = `* { color: #000 !important; background: none !important }`
+  report = """
+    Replaced:
+      a.css:1:21 #000 -> var(--night), exact
+      print.css:1:12 #000 -> var(--ink), exact
+
+    Kept to protect contrast:
+      a.css:2:18 #757575: --dim would take its contrast with a.css:1:21 #000 from 4.55 to 4.42
+
+    Replaced 2 values. Kept for contrast: 1. No close token: 0. Skipped: 0.
+    """
+  entries = ["dim text #737373", "ink text #000000", "night background #000000"]
+  expect_run_on(entries, [("a.css", source), ("print.css", print)], report, [
+    ("background: #000", "background: var(--night)"),
+    ("color: #000", "color: var(--ink)"),
+  ])
+}
+
+test "a third stylesheet doesn't come between text and its background" with scenarios {
+  card = `.card { background: #000 }`
+  print = `p { background: #fff }`
+  text = `.card p { color: #757575 }`
+  report = """
+    Replaced:
+      card.css:1:21 #000 -> var(--night), exact
+      print.css:1:17 #fff -> var(--paper), exact
+
+    Kept to protect contrast:
+      text.css:1:18 #757575: --dim would take its contrast with card.css:1:21 #000 from 4.55 to 4.42
+
+    Replaced 2 values. Kept for contrast: 1. No close token: 0. Skipped: 0.
+    """
+  entries = ["dim text #737373", "night background #000000", "paper background #ffffff"]
+  expect_run_on(entries, [("card.css", card), ("print.css", print), ("text.css", text)], report, [
+    ("#000", "var(--night)"),
+    ("#fff", "var(--paper)"),
+  ])
+}
+
+test "text stays on the white page if it never shows on what covers that" with scenarios {
+  source = `.hint { color: #767676 }`
+  print = `* { color: #000 !important; background: #fff !important }`
+  report = """
+    Replaced:
+      print.css:1:12 #000 -> var(--ink), exact
+      print.css:1:41 #fff -> var(--paper), exact
+
+    Kept to protect contrast:
+      a.css:1:16 #767676: --muted would take its contrast with the white page from 4.54 to 4.47
+
+    Replaced 2 values. Kept for contrast: 1. No close token: 0. Skipped: 0.
+    """
+  entries = ["muted text #777777", "ink text #000000", "paper background #ffffff"]
+  expect_run_on(entries, [("a.css", source), ("print.css", print)], report, [
+    ("#000", "var(--ink)"),
+    ("#fff", "var(--paper)"),
+  ])
+}
+
+test "a theme still hides the usual text, and the white page behind its background" with scenarios {
+  source = """
+    .card p \{ color: #757575 }
+    .footer a \{ color: #999 }
+    """
+  theme = """
+    .dark .card \{ background: #000 }
+    .dark .card p \{ color: #fff }
+    .footer \{ background: #000 }
+    """
+  report = """
+    Replaced:
+      a.css:1:18 #757575 -> var(--dim), 0.80 away
+      a.css:2:20 #999 -> var(--pale), 0.38 away
+      theme.css:1:27 #000 -> var(--night), exact
+      theme.css:2:24 #fff -> var(--inverse), exact
+      theme.css:3:23 #000 -> var(--night), exact
+
+    Replaced 5 values. Kept for contrast: 0. No close token: 0. Skipped: 0.
+    """
+  entries = [
+    "dim text #737373",
+    "pale text #9a9a9a",
+    "inverse text #ffffff",
+    "night background #000000",
+  ]
+  expect_run_on(entries, [("a.css", source), ("theme.css", theme)], report, [
+    ("#757575", "var(--dim)"),
+    ("#999", "var(--pale)"),
+    ("#000", "var(--night)"),
+    ("#fff", "var(--inverse)"),
+  ])
 }
