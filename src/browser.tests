@@ -205,6 +205,31 @@ pub fn Page.shown(self, rules: [Rule], order: [Size]) -> List<Layer>? {
   layers
 }
 
+// Whether the innermost element may show these colors, as `shown` lists them. `files` has the
+// rules' numbers, and any of the files may be the last one on each element.
+pub fn Page.may_show(self, colors: [Text], rules: [Rule], files: [List<Size>]) -> Bool {
+  orders = files.map(last => files.flat_map(file => copy file) + last)
+  var inks: List<Text> = ["inherit"], stacks: List<List<Text>> = [[]]
+  for position in @named().reversed() {
+    inks = inks.flat_map(ink => if ink != "inherit" {
+      [ink]
+    } else {
+      orders.map(order => @winner(rules, order, position, (rule, n) => rule.text_color(n)) else ink)
+    })
+
+    stacks = stacks.flat_map(stack => orders.map(order => {
+      paper = @winner(rules, order, position, (rule, n) => rule.background(n)) else "none"
+      is_hidden = paper == "none" or stack.any(color => color.starts_with("#ee"))
+      if is_hidden { copy stack } else { stack + [paper] }
+    }))
+
+    inks = Set.of(inks).keys()
+    stacks = Set.of(stacks).keys()
+  }
+
+  inks.has(colors[0]) and stacks.any(stack => stack == colors[1..])
+}
+
 pub fn subsets<T: Copy>(items: [T]) -> List<List<T>> {
   var all: List<List<T>> = [[]]
   for item in items { all += all.map(subset => subset + [item]) }

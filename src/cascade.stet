@@ -7,9 +7,11 @@ import ./combinations
 import ./contests { Contests, Match, Needs, no_needs }
 import ./matching
 import ./narrowing { Forms, Inner }
+import ./pages { Sheets }
 import ./pair { Paint, Pair }
 import ./project { Project }
 import ./selectors { Step }
+import ./sightings { Loading, Sighting, Sightings }
 
 // Each further one multiplies the combinations.
 const most_translucent_layers = 3
@@ -17,8 +19,9 @@ const most_translucent_layers = 3
 // This many text colors that need something are each tried with this many such backgrounds.
 const most_joined = 8
 
-// Past this many scenes they're all forgotten. That costs time, and loses no pair.
+// Past this many, what's been paired is forgotten. That costs time, and loses no pair.
 const most_scenes = 100_000
+const most_combined = 20_000
 
 // The outcomes of the contests that give an element its colors in some circumstances, from the
 // element outward. The first may be for its own text.
@@ -46,13 +49,13 @@ type Search {
   contests: Contests,
   threshold: Contrast,
   join_limit: Size,
-  seen: Set<(Size, List<Size>)> = Set(),
-  pairs: List<Pair> = [],
+  sightings: Sightings = Sightings.new(),
 
   // Every element meets the page's own rules and themes. These keep that work from being done
-  // again: the scenes and the colors that are already paired.
+  // again: each outcome's layers, and the scenes and the colors that are already paired.
+  layers: Map<Size, List<pages.Layer>> = Map(),
   scenes: Set<Scene> = Set(),
-  combined: Set<(List<Size>, List<List<Size>>, Source)> = Set(),
+  combined: Set<(List<Size>, List<List<Size>>, Source, Loading)> = Set(),
 }
 
 // Leaves out the pairs in which nothing can be replaced.
@@ -85,8 +88,10 @@ pub fn known_pairs(project: Project, join_limit: Size = most_joined) -> List<Pai
     parents.each_place(lineage, place => search.pair_on_element(place, conditions))
   })
 
-  search.pairs
+  search.finish()
 }
+
+fn Search.finish(edit self) -> List<Pair> { @sightings.finish().map(each => @pair_of(each)) }
 
 fn Search.of(project: Project, all: read Coats, join_limit: Size = most_joined) -> Search {
   threshold = project.palette.limits.contrast
@@ -98,15 +103,14 @@ fn Search.pair_within_rules(edit self) {
   for _, rule in @coats.all.group_by(coat => (coat.sheet, coat.block)) {
     texts = rule.filter(coat => coat.surface is :text).flat_map(coat => coat.paints())
     backgrounds = rule.filter(coat => coat.surface is not :text).flat_map(coat => coat.paints())
-    opaque = backgrounds.filter(paint => @is_opaque(paint))
-    @add_all(texts, opaque.map(paint => List.filled(1, paint)), :own_text)
+    opaque = backgrounds.filter(paint => @coats.is_opaque(paint))
+    @add_all(texts, opaque.map(paint => List.filled(1, paint)), :own_text, :whole)
   }
 }
 
-fn Search.is_opaque(self, paint: Size) -> Bool { @coats.paints[paint].rgba.alpha() == 255 }
-
 fn Search.pair_on_element(edit self, lineage: [Step], conditions: [Text]) {
   if @scenes.size > most_scenes { @scenes.clear() }
+  if @combined.size > most_combined { @combined.clear() }
 
   contests = @contests.on_element(lineage, conditions)
   var scene = Scene {}
@@ -129,16 +133,79 @@ fn Scene.clear(edit self) {
   @has_own_text = false
 }
 
+// On the page that has every stylesheet, and then on those where other colors show.
 fn Search.pair_in(edit self, scene: Scene) {
-  backgrounds = scene.backgrounds.flat_map(outcome => @films_of(outcome))
+  @pair_on_page(scene, [])
+  if @is_in_one_sheet(scene) { return }
+
+  for outcome in scene.texts + scene.backgrounds {
+    if not @layers.has(outcome) {
+      @layers[outcome] = pages.layers_of(@coats, @contests, outcome)
+    }
+  }
+
+  absences =
+    pages.absences(@layers_of(scene.texts), @layers_of(scene.backgrounds), most_translucent_layers)
+  for absent in absences { @pair_on_page(scene, absent) }
+}
+
+fn Search.is_in_one_sheet(self, scene: Scene) -> Bool {
+  sheet = @sheet_of(@contests.contenders(scene.texts[0])[0])
+  (scene.texts + scene.backgrounds).all(outcome => @contests.contenders(outcome).all(entry => {
+    coat = @contests.coat_of(entry)
+    coat.sheet == sheet and coat.films.all(film => film.relies_on.is_empty())
+  }))
+}
+
+fn Search.sheet_of(self, entry: Size) -> Size { @contests.coat_of(entry).sheet }
+
+fn Search.layers_of(self, outcomes: [Size]) -> List<read pages.Layer> {
+  var all = List<read pages.Layer>()
+  for outcome in outcomes {
+    for layer in @layers[outcome] { all.push(layer) }
+  }
+
+  all
+}
+
+fn Search.pair_on_page(edit self, scene: Scene, absent: Sheets) {
+  backgrounds = scene.backgrounds.flat_map(outcome => @films_of(outcome, absent))
   stacks = @stacks(backgrounds, most_translucent_layers)
+  page: Loading = if absent.is_empty() {
+    :whole
+  } else if stacks.any(stack => @is_on_white(stack)) {
+    @sightings.lacking(scene.backgrounds.flat_map(outcome => @lost_paints(outcome, absent)))
+  } else {
+    @sightings.lacking([])
+  }
+
   for position, outcome in scene.texts {
     source: Source = if position == 0 and scene.has_own_text { :own_text } else { :inherited_text }
-    for texts in @films_of(outcome) {
-      @add_all(texts.paints, stacks, source)
+    for texts in @films_of(outcome, absent) {
+      @add_all(texts.paints, stacks, source, page)
       if not texts.is_see_through { return }
     }
   }
+}
+
+fn Search.is_on_white(self, stack: [Size]) -> Bool {
+  not stack.any(paint => @coats.is_opaque(paint))
+}
+
+// The paints that are in absent stylesheets, or get their color from those.
+fn Search.lost_paints(self, outcome: Size, absent: Sheets) -> List<Size> {
+  var paints = List<Size>()
+  for entry in @contests.contenders(outcome) {
+    for film in @contests.coat_of(entry).films {
+      if absent.has(@sheet_of(entry)) or is_undefined(film, absent) { paints.extend(film.paints) }
+    }
+  }
+
+  paints
+}
+
+fn is_undefined(film: Film, absent: Sheets) -> Bool {
+  film.relies_on.any(sheets => pages.has_all(absent, sheets))
 }
 
 // No circumstances, then those that each rule needs, and then those that a text color and a
@@ -155,8 +222,8 @@ fn Search.worth_trying(edit self, contests: [Size]) -> Set<Needs> {
   for text in texts {
     for background in backgrounds {
       is_pointless = text.needs == background.needs
-        or @is_overridden(text, texts, background.needs)
-        or @is_overridden(background, backgrounds, text.needs)
+        or @is_overridden(text, texts, background)
+        or @is_overridden(background, backgrounds, text)
       if not is_pointless { tried.add(@contests.joined(text.needs, background.needs)) }
     }
   }
@@ -166,7 +233,7 @@ fn Search.worth_trying(edit self, contests: [Size]) -> Set<Needs> {
 
 // The nearest text colors, or backgrounds, that only show in some circumstances.
 fn Search.to_join(self, contests: [Size], is_text: Bool) -> List<Match> {
-  var found = List<Match>()
+  var found = List<Match>(), covered = Set<Size>()
   for contest in contests {
     rivals = @contests.matches(contest)
     if (rivals[0].surface is :text) != is_text { continue }
@@ -174,10 +241,11 @@ fn Search.to_join(self, contests: [Size], is_text: Bool) -> List<Match> {
     for each in rivals {
       if found.size == @join_limit { return found }
       if each.needs == no_needs or @contests.coat_of(each.entry).films.is_empty() { continue }
+      if covered.has(@sheet_of(each.entry)) { continue }
       if not found.any(earlier => @repeats(each, earlier)) { found.push(each) }
     }
 
-    if @always_cover(rivals) { break }
+    covered.extend(@covering_sheets(rivals))
   }
 
   found
@@ -192,37 +260,51 @@ fn Search.repeats(self, one: Match, other: Match) -> Bool {
     and one.needs == other.needs
 }
 
-// Whether one of them always applies, and nothing further out can show through any of them.
-fn Search.always_cover(self, rivals: [Match]) -> Bool {
-  rivals.any(each => each.needs == no_needs) and rivals.all(each => {
-    @contests.coat_of(each.entry).films
-      .any(film => not film.is_see_through and film.paints.all(paint => @is_opaque(paint)))
+// The stylesheets whose colors further out never show, because one of their rivals here always
+// applies, and nothing can show through any rival.
+fn Search.covering_sheets(self, rivals: [Match]) -> List<Size> {
+  sheets = rivals.filter(each => each.needs == no_needs).map(each => @sheet_of(each.entry))
+  if sheets.is_empty() or rivals.all(each => @is_solid(each.entry)) { sheets } else { [] }
+}
+
+fn Search.is_solid(self, entry: Size) -> Bool {
+  @contests.coat_of(entry).films.any(film => {
+    not film.is_see_through
+      and film.relies_on.is_empty()
+      and film.paints.all(paint => @coats.is_opaque(paint))
   })
 }
 
 // This spares trying one theme's text on another's background, where each theme sets both.
-fn Search.is_overridden(self, loser: Match, rivals: [Match], needs: Needs) -> Bool {
+fn Search.is_overridden(self, loser: Match, rivals: [Match], partner: Match) -> Bool {
   rivals.any(rival => {
-    (rival.level, rival.surface) == (loser.level, loser.surface)
-      and rival.needs == needs
+    rival.needs == partner.needs
+      and (rival.level, rival.surface) == (loser.level, loser.surface)
+      and [loser, partner].any(each => @sheet_of(each.entry) == @sheet_of(rival.entry))
       and @contests.beats(rival.entry, loser.entry)
   })
 }
 
 // The paints that may show at each depth of one surface of one element, from the top down.
-fn Search.films_of(self, outcome: Size) -> List<Film> {
+fn Search.films_of(edit self, outcome: Size, absent: Sheets) -> List<Film> {
+  present = @contests.contenders(outcome).filter(entry => not absent.has(@sheet_of(entry)))
+  winners = @contests.winners(present)
   var films = List<Film>()
-  while @film_at(films.size, @contests.winners(outcome)) is some(film) { films.push(film) }
+  while @film_at(films.size, winners, absent) is some(film) { films.push(film) }
   films
 }
 
 // What any of these entries has at this depth, or none if they all end above it.
-fn Search.film_at(self, depth: Int, entries: [Size]) -> Film? {
+fn Search.film_at(self, depth: Int, entries: [Size], absent: Sheets) -> Film? {
   var joined = Film {}
   for entry in entries {
-    film: read Film? = @contests.coat_of(entry).films.get(depth)
-    if film is some(own) { joined.paints.extend(own.paints) }
-    if film?.is_see_through else true { joined.is_see_through = true }
+    film = @contests.coat_of(entry).films.get(depth) else {
+      joined.is_see_through = true
+      continue
+    }
+
+    joined.paints.extend(film.paints)
+    if film.is_see_through or is_undefined(film, absent) { joined.is_see_through = true }
   }
 
   if joined.paints.is_empty() { none } else { joined }
@@ -233,16 +315,16 @@ fn Search.film_at(self, depth: Int, entries: [Size]) -> Film? {
 fn Search.stacks(self, backgrounds: [Film], translucent_left: Int) -> List<List<Size>> {
   var stacks = List<List<Size>>()
   for position, shown in backgrounds {
-    is_blended = translucent_left > 0 and not shown.paints.all(paint => @is_opaque(paint))
+    is_blended = translucent_left > 0 and not shown.paints.all(paint => @coats.is_opaque(paint))
     beneath = if is_blended {
       @stacks(backgrounds[position + 1..], translucent_left - 1)
     } else {
       []
     }
 
-    var meetings = @meetings(shown.paints.filter(paint => not @is_opaque(paint)), beneath)
+    var meetings = @meetings(shown.paints.filter(paint => not @coats.is_opaque(paint)), beneath)
     for paint in shown.paints {
-      if @is_opaque(paint) {
+      if @coats.is_opaque(paint) {
         stacks.push([paint])
       } else {
         for stack in meetings.next(@coats.paints[paint]) { stacks.push(beneath[stack] + [paint]) }
@@ -281,31 +363,45 @@ fn Search.has_literal(self, paints: [Size]) -> Bool {
   paints.any(paint => @coats.paints[paint].literal is not none)
 }
 
-fn Search.add_all(edit self, texts: List<Size>, stacks: List<List<Size>>, source: Source) {
+fn Search.add_all(
+  edit self,
+  texts: List<Size>,
+  stacks: List<List<Size>>,
+  source: Source,
+  page: Loading,
+) {
   if not @has_literal(texts) and not stacks.any(stack => @has_literal(stack)) { return }
 
   if texts.size > 1 and stacks.size > 1 {
-    if @combined.has((texts, stacks, source)) { return }
-    @combined.add((texts, stacks, source))
+    if @combined.has((texts, stacks, source, page)) { return }
+    @combined.add((texts, stacks, source, page))
   }
 
   var meetings = @meetings(texts, stacks)
   for text in texts {
-    for stack in meetings.next(@coats.paints[text]) { @add(text, stacks[stack], source) }
+    for stack in meetings.next(@coats.paints[text]) {
+      @add(Sighting { text, stack: stacks[stack] }, source, page)
+    }
   }
 }
 
-fn Search.add(edit self, text: Size, stack: [Size], source: Source) {
-  if @seen.has((text, copy stack)) { return }
+fn Search.add(edit self, take sighting: Sighting, source: Source, page: Loading) {
+  if @sightings.has(sighting, page) { return }
 
-  pair = Pair { text: @coats.paints[text], backgrounds: stack.map(paint => @coats.paints[paint]) }
+  pair = @pair_of(sighting)
   if pair.text.literal is none and pair.backgrounds.all(paint => paint.literal is none) { return }
 
-  is_one_rule = stack.last() is some(top) and @coats.rules[text] == @coats.rules[top]
+  is_one_rule =
+    sighting.stack.last() is some(top) and @coats.rules[sighting.text] == @coats.rules[top]
   if not is_one_rule and pair.contrast_before() < min(source.least_believable, @threshold) {
     return
   }
 
-  @seen.add((text, copy stack))
-  @pairs.push(pair)
+  is_on_white = @is_on_white(sighting.stack)
+  @sightings.add(sighting, page, is_on_white)
+}
+
+fn Search.pair_of(self, sighting: Sighting) -> Pair {
+  backgrounds = sighting.stack.map(paint => @coats.paints[paint])
+  Pair { text: @coats.paints[sighting.text], backgrounds }
 }

@@ -116,7 +116,9 @@ test "a varying color hides what's behind it, unless it can't always be worked o
 
   background = each("rgb(var(--c))", "linear-gradient(rgb(var(--c)) 0 100%)")
   page = `body { background: #eee }` + "a \{ color: #111; background: {background} }"
-  expect pairs_across([page, definitions]) == expected
+  expect pairs_in(page + definitions) == expected
+  expect pairs_across([page, definitions])
+    == if definitions.is_empty() { "#111 on #eee" } else { "#111 on #eee, #111 on rgb(var(--c))" }
 }
 
 test "only varying colors share out their combinations" {
@@ -309,7 +311,7 @@ fn spelled_out_pairs(project: Project, follows_children: Bool = false) -> List<P
     }
   }
 
-  search.pairs
+  search.finish()
 }
 
 fn colors_of(project: Project, pairs: [Pair]) -> List<List<Text>> {
@@ -423,6 +425,60 @@ test "a pair on a selector's element is one that a browser can show there" (rule
   for colors in as_shown(project, spelled_out_pairs(project)) { expect possible.has(colors) }
 }
 
+test "a pair across stylesheets is one that a browser can show with some of them" (
+  drawn: List<(browser.Rule, u8)>,
+) {
+  rules = drawn.first_items(5).map(each => copy each.0)
+  numbers = List.filled_by(rules.size, n => Size(n))
+  files = List.filled_by(3, file => numbers.filter(n => Int(drawn[n].1) % 3 == file))
+  sources = files.map(file => file.map(n => rules[n].css(n)).join(""))
+  project = project_of(sources.map(source => source[..]))
+  worlds = rules.flat_map(rule => {
+    browser.subsets(rule.page().switches()).map(switches => rule.page().switched(switches))
+  })
+
+  for colors in as_shown(project, spelled_out_pairs(project)) {
+    expect browser.subsets(files)
+      .any(loaded => { worlds.any(world => world.may_show(colors, rules, loaded)) })
+  }
+}
+
+test "a rule hides a pair from the file of its text or of its background, and from no other" {
+  (text, background) = (`.card p { color: #111 }`, `.card { background: #eee }`)
+  hider = each(`* { color: #222 !important }`, `p { background: #ddd }`, `p { background: #ddd8 }`)
+  expect pairs_across([text, background, hider]).contains("#111 on #eee")
+  expect not pairs_across([text + hider, background]).contains("#111 on #eee")
+  expect not pairs_across([text, background + hider]).contains("#111 on #eee")
+}
+
+test "what one stylesheet reveals, another doesn't hide" {
+  source = `body { background: #eee } .card { background: #ddd } .card p { color: #111 }`
+  (plain, print) = (`.card { background: none !important }`, `* { color: #222 !important }`)
+  expect pairs_across([source, plain, print]).contains("#111 on #eee")
+  expect not pairs_across([source, plain + print]).contains("#111 on #eee")
+}
+
+test "text on another file's background stays off the white page where that file overrides it" {
+  theme = `body { background: #eee } a:hover, .nav a { color: #222 }`
+  expect pairs_across([`a { color: #111 }`, theme]) == "#111 on #eee, #222 on #eee"
+}
+
+test "text that's too faint to show on another file's background stays on the white page" {
+  expect pairs_across([`a { color: #111 }`, `body { background: #000 }`]) == "#111 on the page"
+}
+
+test "a variable may be undefined, unless it's a token or a file of the pair defines it" {
+  (page, card) = (`body { background: #eee }`, `a { color: #111; background: var(--x) }`)
+  definition = `html { --x: #ddd }`
+  expect pairs_across([page, card, definition]) == "#111 on #eee, #111 on var(--x)"
+  expect pairs_across([page + definition, card]) == "#111 on var(--x)"
+  expect pairs_across([card, definition]) == "#111 on var(--x)"
+  expect pairs_across([page, card + `html { --x: var(--y) }`, `html { --y: #ddd }`])
+    == "#111 on #eee, #111 on var(--x)"
+  expect pairs_across([page, card.replace("--x", "--ink"), `html { --ink: #333 }`])
+    == "#111 on var(--ink)"
+}
+
 test "a minified color is a background too" {
   expect pairs_in(`a{color:#111;background:oklch(90%0 0)}`) == "#111 on oklch(90%0 0)"
 }
@@ -531,4 +587,11 @@ test "where every child is colored, a descendant is paired as that child and ins
   for colors in paths[2..].flat_map(path => promised(path.page(), rules, numbers)) {
     expect known.has(colors) or colors.count(color => color.starts_with("#dd")) > 3
   }
+}
+
+test "a stylesheet that's absent reveals nothing, however many of its rules would" {
+  source = `p { color: var(--x); background: #ddd } body { color: #222 }`
+  definition = `html { --x: #111 }`
+  plain = `* { color: inherit !important } @layer a { p { color: inherit !important } }`
+  expect pairs_across([source, plain + definition, definition]).contains("#222 on #ddd")
 }

@@ -5,6 +5,7 @@ import ./pair { Paint }
 import ./project { Project }
 import ./selectors { Specificity }
 import ./stylesheet { Declaration, Run, Stylesheet }
+import ./suppliers { Suppliers }
 import ./tiling { Tiling }
 import ./variables { Known }
 
@@ -17,7 +18,12 @@ pub data Scope { conditions: List<Text> = [], layer: Text = "", roots: Text = ""
 
 // One color or gradient of a declaration. Any of its `paints` may show, which are positions in the
 // list of paints. If it's see-through, the color may come from further down, or from an ancestor.
-pub data Film { paints: List<Size> = [], is_see_through: Bool = false }
+// It's also see-through on a page that has none of the stylesheets in one of `relies_on`.
+pub data Film {
+  paints: List<Size> = [],
+  is_see_through: Bool = false,
+  relies_on: List<List<Size>> = [],
+}
 
 // Beyond this many, neighbors that are see-through count as one. A sky of a hundred stars, each a
 // gradient, would otherwise be tried with every three of them on top of each other.
@@ -46,6 +52,8 @@ pub data Coats {
   literal_at: Map<Span, Size> = Map(),
 }
 
+pub fn Coats.is_opaque(self, paint: Size) -> Bool { @paints[paint].rgba.alpha() == 255 }
+
 table surfaces_set_by(property: Str) -> List<Surface> {
   "all"              => [:text, :image, :fill]
   "color"            => [:text]
@@ -59,6 +67,7 @@ pub fn Coats.of(project: Project) -> Coats {
   var coats = Coats {}
   for position, literal in project.found.literals { coats.literal_at[literal.span] = position }
 
+  suppliers = Suppliers.of(project)
   for position, sheet in project.sheets {
     tilings = tiling.of_blocks(sheet)
     for order, declaration in sheet.declarations {
@@ -77,7 +86,7 @@ pub fn Coats.of(project: Project) -> Coats {
           surface,
         }
 
-        coats.add(project, coat, tilings[block])
+        coats.add(project, suppliers, coat, tilings[block])
       }
     }
   }
@@ -86,11 +95,18 @@ pub fn Coats.of(project: Project) -> Coats {
 }
 
 // Adds a coat, with a film for each of its declaration's colors or gradients.
-fn Coats.add(edit self, project: Project, take coat: Coat, by_longhands: Tiling) {
+fn Coats.add(
+  edit self,
+  project: Project,
+  suppliers: Suppliers,
+  take coat: Coat,
+  by_longhands: Tiling,
+) {
   sheet = project.sheets[coat.sheet]
   for part in sheet.split_at_commas(sheet.declarations[coat.order].value) {
     for piece in sheet.outermost(part) {
       var film = @film_of(project, coat, piece)
+      film.relies_on = suppliers.behind(project, coat.sheet, sheet.group(piece))
       if coat.surface is :image and not film.paints.is_empty() {
         others = sheet.outermost(part).filter(other => other != piece)
         if by_longhands.along_with(sheet, others).may_leave_gaps() { film.is_see_through = true }

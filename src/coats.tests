@@ -117,7 +117,7 @@ test "a choice is looked through just if one of its values isn't a known color" 
     expect backgrounds_in(source + rest).has("#cccccc") == not is_known
   }
 
-  project = project_of(["body \{ color: #ccc } a \{ color: {choice}; background: #111 }", rest])
+  project = project_of(["body \{ color: #ccc } a \{ color: {choice}; background: #111 }" + rest])
   on_link = cascade.known_pairs(project).filter(pair => not pair.backgrounds.is_empty())
   expect on_link.any(pair => project.text(pair.text.span) == "#ccc") == not is_known
 }

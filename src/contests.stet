@@ -43,7 +43,8 @@ pub type Contests {
   pub readonly entries: List<Entry> = [],
   index: Index = Index {},
 
-  // Each of these is numbered by its position. An outcome is a list of entries.
+  // Each of these is numbered by its position. An outcome has the entries that win within their own
+  // stylesheets, since any other may be absent.
   circumstances: Set<Circumstance> = Set(),
   needs: Set<List<Size>> = Set(),
   outcomes: Set<List<Size>> = Set(),
@@ -51,6 +52,7 @@ pub type Contests {
   all: List<Contest> = [],
   by_ancestor: Map<Ancestor, List<Size>> = Map(),
   by_rivals: Map<List<Size>, Size?> = Map(),
+  winners_among: Map<List<Size>, List<Size>> = Map(),
   kept: Size = 0,
 }
 
@@ -80,7 +82,7 @@ pub fn Contests.colored(self) -> Set<List<Step>> {
 
 pub fn Contests.coat_of(self, entry: Size) -> read Coat { @coats.all[@entries[entry].coat] }
 pub fn Contests.matches(self, contest: Size) -> [Match] { @all[contest].matches }
-pub fn Contests.winners(self, outcome: Size) -> [Size] { @outcomes.key_at(outcome) }
+pub fn Contests.contenders(self, outcome: Size) -> [Size] { @outcomes.key_at(outcome) }
 
 pub fn Contests.joined(edit self, one: Needs, other: Needs) -> Needs {
   number_in(edit @needs, @needs.key_at(one) + @needs.key_at(other))
@@ -112,6 +114,7 @@ fn Contests.forget(edit self) {
   @all.clear()
   @by_ancestor.clear()
   @by_rivals.clear()
+  @winners_among.clear()
   @kept = 0
 }
 
@@ -181,9 +184,22 @@ fn Contests.active_in(self, contest: Contest, circumstances: [Size]) -> List<Siz
 }
 
 fn Contests.decide(edit self, rivals: [Size]) -> Size? {
-  winners = @unbeaten(rivals)
-  if winners.all(entry => @coat_of(entry).films.is_empty()) { return none }
-  number_in(edit @outcomes, winners)
+  contenders =
+    rivals.chunks_by(entry => @coat_of(entry).sheet).list().flat_map(own => @unbeaten(own))
+  if contenders.all(entry => @coat_of(entry).films.is_empty()) { return none }
+  number_in(edit @outcomes, contenders)
+}
+
+// The entries that no rival beats.
+pub fn Contests.winners(edit self, rivals: List<Size>) -> List<Size> {
+  if rivals.size <= 2 { return @unbeaten(rivals) }
+
+  if not @winners_among.has(rivals) {
+    @winners_among[rivals] = @unbeaten(rivals)
+    @kept += rivals.size
+  }
+
+  @winners_among[rivals]
 }
 
 fn Contests.unbeaten(self, rivals: [Size]) -> List<Size> {

@@ -1,5 +1,6 @@
 // Draws a site of three stylesheets and its tokens, for a test that judges what the command does to
 // it. The arithmetic here is from the standards, and shares nothing with the program.
+import ./browser
 import ./helpers { token_json }
 
 pub data Rgba { red: Int, green: Int, blue: Int, alpha: Int }
@@ -85,11 +86,16 @@ pub data Token { name: Text, purpose: Text, amount: Amount }
 // These are positions among the uses, with the backgrounds from the top down.
 pub data Pair { text: Size, backgrounds: List<Size> }
 
-data Inherited { text: Size? = none, backgrounds: List<Size> = [] }
+// The colors of an element and its ancestors, nearest first.
+data Inherited { texts: List<Size> = [], backgrounds: List<Size> = [] }
+
+// `least` is the least contrast at which it's believed, and `covers` has the backgrounds that would
+// cover its white page.
+data Meeting { pair: Pair, least: F64, covers: List<Size> }
 
 pub type Site {
   drawn: Drawn,
-  met: List<(Pair, F64)> = [],  // each with the least contrast at which it's believed
+  met: List<Meeting> = [],
   pub uses: List<Use> = [],
   pub tokens: List<Token> = [],
   pub pairs: List<Pair> = [],
@@ -202,15 +208,22 @@ pub fn Site.of(drawn: Drawn) -> Site {
   amounts = site.uses.map(use => use.amount)
   site.threshold = match drawn.threshold {
     :tight(n) if site.met.size > 0 => {
-      (site.met[Int(n) % site.met.size].0.contrast(amounts) * 100.0).floor() / 100.0
+      (site.met[Int(n) % site.met.size].pair.contrast(amounts) * 100.0).floor() / 100.0
     }
     :tight(_) | :usual => 4.5
     :strict => 7.0
   }
 
-  // NOTES.md says which pairs are too faint to be believed.
-  for (pair, least) in site.met {
-    if pair.contrast(amounts) >= min(least, site.threshold) { site.pairs.push(pair) }
+  // NOTES.md says which pairs are too faint to be believed. Text that shows on a background isn't
+  // also tried on the white page which that covers.
+  for Meeting { pair, least, covers } in site.met.sorted_by(each => -each.pair.backgrounds.size) {
+    is_covered = covers.any(cover => site.pairs.any(other => {
+      other.text == pair.text
+        and other.backgrounds.first_items(pair.backgrounds.size + 1) == pair.backgrounds + [cover]
+    }))
+
+    is_believed = pair.contrast(amounts) >= min(least, site.threshold)
+    if is_believed and not is_covered { site.pairs.push(pair) }
   }
 
   site
@@ -219,16 +232,21 @@ pub fn Site.of(drawn: Drawn) -> Site {
 // Returns what the element's children inherit.
 fn Site.add_element(edit self, selector: Str, colors: Colors, parent: Inherited) -> Inherited {
   var own = copy parent
-  if colors.ink is some(filling) { own.text = @add_use(selector, :ink, filling) }
+  if colors.ink is some(filling) { own.texts.insert(0, @add_use(selector, :ink, filling)) }
   if colors.paper is some(filling) {
-    paper = @add_use(selector, :paper, filling)
-    if @uses[paper].amount.rgba().alpha == 255 { own.backgrounds.clear() }
-    own.backgrounds.insert(0, paper)
+    own.backgrounds.insert(0, @add_use(selector, :paper, filling))
   }
 
-  if own.text is some(text) {
-    least = if colors.ink is none { 3.0 } else { 1.5 }
-    @met.push((Pair { text, backgrounds: own.backgrounds }, least))
+  // Any of the files may be absent from a page.
+  for files in browser.subsets([0, 1, 2]) {
+    text = own.texts.first_where(use => files.has(@uses[use].file)) else continue
+    loaded = own.backgrounds.filter(use => files.has(@uses[use].file))
+    opaque = loaded.find_where(use => @uses[use].amount.rgba().alpha == 255)
+    @met.push(Meeting {
+      pair: Pair { text, backgrounds: copy loaded[..opaque.map(at => at + 1) else loaded.size] },
+      least: if colors.ink is not none and text == own.texts[0] { 1.5 } else { 3.0 },
+      covers: own.backgrounds.filter(use => opaque is none and not loaded.has(use)),
+    })
   }
 
   own

@@ -1,0 +1,65 @@
+// Collects the pairs as they're found, and decides which text stays on the white page.
+
+// These are positions in the list of paints. The stack goes from the bottom up.
+pub data Sighting { text: Size, stack: List<Size> }
+
+// A page has all the stylesheets, or only some. Then `covers` is the number of a list of the
+// element's backgrounds that it lacks.
+pub type Loading = whole | partial(covers: Size)
+
+pub type Sightings {
+  whole: Set<Sighting> = Set(),
+  partial: Set<Sighting> = Set(),
+  covers: Set<List<Size>> = Set(),
+
+  // The paints that were found just beneath some text, or beneath text and translucent backgrounds.
+  beneath: Map<Sighting, Set<Size>> = Map(),
+
+  // Each of these is on the white page, and counts if it never shows on one list of covers.
+  waiting: Map<Sighting, Set<Size>> = Map(),
+}
+
+pub fn Sightings.new() -> Sightings { Sightings {} }
+
+pub fn Sightings.lacking(edit self, covers: List<Size>) -> Loading {
+  @covers.add(covers)
+  :partial(@covers.position(covers) else panic("it's been added"))
+}
+
+pub fn Sightings.has(self, sighting: Sighting, page: Loading) -> Bool {
+  (page is :partial(_) and @partial.has(sighting)) or @whole.has(sighting)
+}
+
+pub fn Sightings.add(edit self, take sighting: Sighting, page: Loading, is_on_white: Bool) {
+  if is_on_white and page is :partial(covers) {
+    if not @is_covered(sighting, covers) { @waiting.get_or_insert(sighting, Set()).add(covers) }
+    return
+  }
+
+  @note_layers(sighting)
+  if page is :whole { @whole.put(sighting) } else { @partial.put(sighting) }
+}
+
+fn Sightings.note_layers(edit self, sighting: Sighting) {
+  for at, paint in sighting.stack {
+    above = Sighting { text: sighting.text, stack: copy sighting.stack[at + 1..] }
+    @beneath.get_or_insert(above, Set()).add(paint)
+  }
+}
+
+fn Sightings.is_covered(self, sighting: Sighting, covers: Size) -> Bool {
+  found = @beneath.get(sighting) else return false
+  @covers.key_at(covers).any(cover => found.has(cover))
+}
+
+// Those on whole pages come first, since the report names the first pair that a token would harm.
+pub fn Sightings.finish(edit self) -> List<Sighting> {
+  // A translucent background on the white page may be what covers that for a shorter stack.
+  for sighting in @waiting.keys().sorted_by(each => -each.stack.size) {
+    if @waiting[sighting].all(covers => @is_covered(sighting, covers)) { continue }
+    @note_layers(sighting)
+    @partial.add(sighting)
+  }
+
+  @whole.keys() + @partial.difference(@whole).into_list()
+}
