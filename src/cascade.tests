@@ -595,3 +595,8 @@ test "a stylesheet that's absent reveals nothing, however many of its rules woul
   plain = `* { color: inherit !important } @layer a { p { color: inherit !important } }`
   expect pairs_across([source, plain + definition, definition]).contains("#222 on #ddd")
 }
+
+test "a bare placeholder is on its field's background" {
+  expect pairs_in(`input { background: #000 } ::placeholder { color: #757575 }`)
+    == "#757575 on #000, #757575 on the page"
+}
