@@ -229,3 +229,42 @@ test "a scope makes the pairs that its rules would with the root written out" (
   expect pairs_in("@scope (.panel) to (.slot) \{ & \{ font-size: 9px } {scoped} }")
     == pairs_in(`.panel { font-size: 9px }` + unscoped)
 }
+
+table Field | css: Str {
+  input     | "input"
+  textarea  | "textarea"
+  focused   | "input:focus"
+  invalid   | "textarea.invalid"
+  themed    | ".dark input"
+  in_form   | "form > input"
+  form      | "form"
+  select    | "select"
+  own_hint  | "input::placeholder"
+}
+
+// The field's tag would go at the @.
+table Hint | css: Str {
+  bare     | "@::placeholder"
+  starred  | "@*::PLACEHOLDER"
+  in_form  | "form @::placeholder"
+  child    | "form > @::placeholder"
+}
+
+test "a bare placeholder makes the pairs that empty rules for its two fields would" (
+  fields: List<(Field, Rule)>,
+  hints: List<(Hint, Bool, Rule)>,
+) {
+  var source = fields.first_items(6).map(((field, rule)) => rule.css(field.css)).join("")
+  var empty = ""
+  for (hint, is_for_print, rule) in hints.first_items(3) {
+    around = if is_for_print { "@media print \{ % }" } else { "%" }
+    source += around.replace("%", rule.css(hint.css.replace("@", "")))
+    for tag in ["input", "textarea"] {
+      empty += around.replace("%", "{hint.css.replace("*", "").replace("@", tag)} \{}")
+    }
+  }
+
+  // Any other pseudo-element gets just what the empty rules give it.
+  expect pairs_in(source)
+    == pairs_in((source + empty).lower_ascii().replace("placeholder", "marker"))
+}
