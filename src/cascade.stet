@@ -66,7 +66,8 @@ pub fn known_pairs(project: Project, join_limit: Size = most_joined) -> List<Pai
 
   var elements = Set<(List<Step>, List<Text>)>(), inners = Set<Inner>()
   for position, sheet in project.sheets {
-    for block, list in project.selectors[position] {
+    for block, written in project.selectors[position] {
+      list = copy written + written.flat_map(each => each.on_fields())
       conditions = coats.scope_of(sheet, block).conditions
       for selector in list.flat_map(each => each.written_out()) {
         elements.add((matching.lineage_of(selector), conditions))

@@ -317,6 +317,18 @@ fn Selector.add_specificity(edit self, more: Specificity?) {
   }
 }
 
+// If this is for a ::placeholder whose element isn't named, the same for each field that has one.
+pub fn Selector.on_fields(self) -> List<Selector> {
+  [.., field, last] = @steps else return []
+  if field.parts.size + field.choices.size > 0 or not last.parts.has("::placeholder") { return [] }
+
+  ["input", "textarea"].map(tag => {
+    var named = copy self
+    named.steps[@steps.size - 2].parts.push(tag)
+    named
+  })
+}
+
 // Whether this styles the root element, whose font size is what 1rem means.
 pub fn Selector.styles_root(self) -> Bool {
   @expanded()
