@@ -162,3 +162,24 @@ test "a save that fails stops the run, and leaves the later stylesheets alone" w
     expect read_file("c.css") == `a { color: #333 }`
   })
 }
+
+test "a limit that leaves something untried is warned of, and changes nothing else" with scenarios {
+  with_tool(() => {
+    entries = ["dim text #737373", "paper background #ffffff", "tint background #f2f2f2"]
+    write_file("tokens.json", token_json(entries))
+    (flag, verb) = each(("--dry-run", "Would replace"), ("", "Replaced"))
+    var source = ".card a \{}\na:hover \{ color: #757575 }\n"
+    var stdout = "{verb}:\n  a.css:2:18 #757575 -> var(--dim), 0.80 away\n"
+    for n in 1..=9 {
+      (value, token) = if n < 9 { ("#fff", "paper") } else { ("#f2f2f2", "tint") }
+      source += "@media (min-width: {n}00px) \{ .card \{ background: {value} } }\n"
+      stdout += "  a.css:{n + 2}:49 {value} -> var(--{token}), exact\n"
+    }
+
+    write_file("a.css", source)
+    stdout += "\n{verb} 10 values. Kept for contrast: 0. No close token: 0. Skipped: 0.\n"
+    stderr = "retoken: warning: a.css:11:29: a pair may have been missed, because of the limit of "
+      + "8 text colors and as many backgrounds that each need a state, theme or media query\n"
+    expect run_command("apply tokens.json a.css {flag}") == CommandResult { stdout, stderr }
+  })
+}
