@@ -74,12 +74,14 @@ components() {
 }
 
 components 20000 small 2 3 2 > small.css
-"$PROGRAM" apply tokens.json small.css > out
+"$PROGRAM" apply tokens.json small.css > out 2> err
+test ! -s err
 grep -qF 'Kept for contrast: 60,000.' out
 
 # One with 100 million combinations gets a spread, and another beside it is still tried in full.
 { components 1 huge 10000 10000 1; components 1 card 30 100 30; } > forms.css
-"$PROGRAM" apply tokens.json forms.css > out
+"$PROGRAM" apply tokens.json forms.css > out 2> err
+grep -q '^retoken: warning: forms.css:10002:1: .* limit of 500,000 ' err
 grep -qF 'Kept for contrast: 10,100.' out
 
 # A thousand variants that each set the same two variables, and a thousand states of one element.
