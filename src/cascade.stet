@@ -4,20 +4,16 @@ import ./children { Parents }
 import ./coats { Coats, Film }
 import ./color { Contrast }
 import ./combinations
-import ./contests { Contests, Match, Needs, no_needs }
+import ./contests { Contests, Match }
+import ./joins { Joins }
 import ./matching
 import ./narrowing { Forms, Inner }
 import ./pages { Sheets }
-import ./pair { Paint, Pair }
+import ./pair { Pair }
 import ./project { Project }
 import ./selectors { Step }
+import ./shortfalls { Limit, RulePlace, Shortfalls }
 import ./sightings { Loading, Sighting, Sightings }
-
-// Each further one multiplies the combinations.
-const most_translucent_layers = 3
-
-// This many text colors that need something are each tried with this many such backgrounds.
-const most_joined = 8
 
 // Past this many, what's been paired is forgotten. That costs time, and loses no pair.
 const most_scenes = 100_000
@@ -48,8 +44,9 @@ type Search {
   coats: read Coats,
   contests: Contests,
   threshold: Contrast,
-  join_limit: Size,
+  joins: Joins,
   sightings: Sightings = Sightings.new(),
+  shortfalls: Shortfalls = Shortfalls {},
 
   // Every element meets the page's own rules and themes. These keep that work from being done
   // again: each outcome's layers, and the scenes and the colors that are already paired.
@@ -58,13 +55,15 @@ type Search {
   combined: Set<(List<Size>, List<List<Size>>, Source, Loading)> = Set(),
 }
 
-// Leaves out the pairs in which nothing can be replaced.
-pub fn known_pairs(project: Project, join_limit: Size = most_joined) -> List<Pair> {
+// `pairs` leaves out those in which nothing can be replaced.
+pub data Findings { pairs: List<Pair>, shortfalls: Shortfalls }
+
+pub fn known_pairs(project: Project, join_limit: Size = Limit.joined.most) -> Findings {
   all_coats = Coats.of(project)
   var search = Search.of(project, all_coats, join_limit)
   search.pair_within_rules()
 
-  var elements = Set<(List<Step>, List<Text>)>(), inners = Set<Inner>()
+  var elements = Set<(List<Step>, List<Text>)>(), inners = Map<Inner, RulePlace>()
   for position, sheet in project.sheets {
     for block, written in project.selectors[position] {
       list = copy written + written.flat_map(each => each.on_fields())
@@ -74,7 +73,13 @@ pub fn known_pairs(project: Project, join_limit: Size = most_joined) -> List<Pai
       }
 
       for selector in list.flat_map(each => each.expanded()) {
-        if selector.steps.size > 1 { inners.add(Inner { steps: selector.steps, conditions }) }
+        if selector.steps.size > 1 {
+          _ = inners.get_or_insert(Inner { steps: selector.steps, conditions }, (position, block))
+        }
+      }
+
+      for limit in list.flat_map(each => each.limits_passed()) {
+        search.shortfalls.add(limit, (position, block))
       }
     }
   }
@@ -85,18 +90,30 @@ pub fn known_pairs(project: Project, join_limit: Size = most_joined) -> List<Pai
     parents.each_place(lineage, place => search.pair_on_element(place, conditions))
   }
 
-  Forms.of(colored).each_element(inners.keys(), (lineage, conditions) => {
+  cut_short = Forms.of(colored).each_element(inners.keys(), (lineage, conditions) => {
     parents.each_place(lineage, place => search.pair_on_element(place, conditions))
   })
 
+  if cut_short is some(inner) { search.shortfalls.add(:forms, inners.value_at(inner)) }
+  search.shortfalls.add_all(project.variables.shortfalls)
   search.finish()
 }
 
-fn Search.finish(edit self) -> List<Pair> { @sightings.finish().map(each => @pair_of(each)) }
+fn Search.finish(edit self) -> Findings {
+  @shortfalls.add_all(@coats.shortfalls)
+  @shortfalls.add_all(@contests.shortfalls)
+  @shortfalls.add_all(@joins.shortfalls)
+  Findings { pairs: @sightings.finish().map(each => @pair_of(each)), shortfalls: @shortfalls }
+}
 
-fn Search.of(project: Project, all: read Coats, join_limit: Size = most_joined) -> Search {
+fn Search.of(project: Project, all: read Coats, join_limit: Size = Limit.joined.most) -> Search {
   threshold = project.palette.limits.contrast
-  Search { coats: all, contests: Contests.of(project, all), threshold, join_limit }
+  Search {
+    coats: all,
+    contests: Contests.of(project, all),
+    threshold,
+    joins: Joins.new(all, join_limit),
+  }
 }
 
 // Colors that are written in one rule are a pair even if another rule overrides one of them.
@@ -115,7 +132,7 @@ fn Search.pair_on_element(edit self, lineage: [Step], conditions: [Text]) {
 
   contests = @contests.on_element(lineage, conditions)
   var scene = Scene {}
-  for circumstances in @worth_trying(contests) {
+  for circumstances in @joins.worth_trying(edit @contests, contests) {
     scene.clear()
     for contest in contests {
       outcome = @contests.outcome(contest, circumstances) else continue
@@ -146,19 +163,17 @@ fn Search.pair_in(edit self, scene: Scene) {
   }
 
   absences =
-    pages.absences(@layers_of(scene.texts), @layers_of(scene.backgrounds), most_translucent_layers)
+    pages.absences(@layers_of(scene.texts), @layers_of(scene.backgrounds), Limit.translucent.most)
   for absent in absences { @pair_on_page(scene, absent) }
 }
 
 fn Search.is_in_one_sheet(self, scene: Scene) -> Bool {
-  sheet = @sheet_of(@contests.contenders(scene.texts[0])[0])
+  sheet = @contests.sheet_of(@contests.contenders(scene.texts[0])[0])
   (scene.texts + scene.backgrounds).all(outcome => @contests.contenders(outcome).all(entry => {
     coat = @contests.coat_of(entry)
     coat.sheet == sheet and coat.films.all(film => film.relies_on.is_empty())
   }))
 }
-
-fn Search.sheet_of(self, entry: Size) -> Size { @contests.coat_of(entry).sheet }
 
 fn Search.layers_of(self, outcomes: [Size]) -> List<read pages.Layer> {
   var all = List<read pages.Layer>()
@@ -171,7 +186,7 @@ fn Search.layers_of(self, outcomes: [Size]) -> List<read pages.Layer> {
 
 fn Search.pair_on_page(edit self, scene: Scene, absent: Sheets) {
   backgrounds = scene.backgrounds.flat_map(outcome => @films_of(outcome, absent))
-  stacks = @stacks(backgrounds, most_translucent_layers)
+  stacks = @stacks(backgrounds, Limit.translucent.most)
   page: Loading = if absent.is_empty() {
     :whole
   } else if stacks.any(stack => @is_on_white(stack)) {
@@ -198,7 +213,9 @@ fn Search.lost_paints(self, outcome: Size, absent: Sheets) -> List<Size> {
   var paints = List<Size>()
   for entry in @contests.contenders(outcome) {
     for film in @contests.coat_of(entry).films {
-      if absent.has(@sheet_of(entry)) or is_undefined(film, absent) { paints.extend(film.paints) }
+      if absent.has(@contests.sheet_of(entry)) or is_undefined(film, absent) {
+        paints.extend(film.paints)
+      }
     }
   }
 
@@ -209,86 +226,9 @@ fn is_undefined(film: Film, absent: Sheets) -> Bool {
   film.relies_on.any(sheets => pages.has_all(absent, sheets))
 }
 
-// No circumstances, then those that each rule needs, and then those that a text color and a
-// background need between them, as when a link is hovered while its card is dark.
-fn Search.worth_trying(edit self, contests: [Size]) -> Set<Needs> {
-  var tried = Set.of([no_needs])
-  for contest in contests {
-    for each in @contests.matches(contest) { tried.add(each.needs) }
-  }
-
-  if tried.size < 3 { return tried }
-
-  (texts, backgrounds) = (@to_join(contests, is_text: true), @to_join(contests, is_text: false))
-  for text in texts {
-    for background in backgrounds {
-      is_pointless = text.needs == background.needs
-        or @is_overridden(text, texts, background)
-        or @is_overridden(background, backgrounds, text)
-      if not is_pointless { tried.add(@contests.joined(text.needs, background.needs)) }
-    }
-  }
-
-  tried
-}
-
-// The nearest text colors, or backgrounds, that only show in some circumstances.
-fn Search.to_join(self, contests: [Size], is_text: Bool) -> List<Match> {
-  var found = List<Match>(), covered = Set<Size>()
-  for contest in contests {
-    rivals = @contests.matches(contest)
-    if (rivals[0].surface is :text) != is_text { continue }
-
-    for each in rivals {
-      if found.size == @join_limit { return found }
-      if each.needs == no_needs or @contests.coat_of(each.entry).films.is_empty() { continue }
-      if covered.has(@sheet_of(each.entry)) { continue }
-      if not found.any(earlier => @repeats(each, earlier)) { found.push(each) }
-    }
-
-    covered.extend(@covering_sheets(rivals))
-  }
-
-  found
-}
-
-// Several of a rule's selectors or alternatives may come to the same thing on one element.
-fn Search.repeats(self, one: Match, other: Match) -> Bool {
-  (first, second) = (@contests.entries[one.entry], @contests.entries[other.entry])
-  first.coat == second.coat
-    and first.selector.specificity == second.selector.specificity
-    and one.level == other.level
-    and one.needs == other.needs
-}
-
-// The stylesheets whose colors further out never show, because one of their rivals here always
-// applies, and nothing can show through any rival.
-fn Search.covering_sheets(self, rivals: [Match]) -> List<Size> {
-  sheets = rivals.filter(each => each.needs == no_needs).map(each => @sheet_of(each.entry))
-  if sheets.is_empty() or rivals.all(each => @is_solid(each.entry)) { sheets } else { [] }
-}
-
-fn Search.is_solid(self, entry: Size) -> Bool {
-  @contests.coat_of(entry).films.any(film => {
-    not film.is_see_through
-      and film.relies_on.is_empty()
-      and film.paints.all(paint => @coats.is_opaque(paint))
-  })
-}
-
-// This spares trying one theme's text on another's background, where each theme sets both.
-fn Search.is_overridden(self, loser: Match, rivals: [Match], partner: Match) -> Bool {
-  rivals.any(rival => {
-    rival.needs == partner.needs
-      and (rival.level, rival.surface) == (loser.level, loser.surface)
-      and [loser, partner].any(each => @sheet_of(each.entry) == @sheet_of(rival.entry))
-      and @contests.beats(rival.entry, loser.entry)
-  })
-}
-
 // The paints that may show at each depth of one surface of one element, from the top down.
 fn Search.films_of(edit self, outcome: Size, absent: Sheets) -> List<Film> {
-  present = @contests.contenders(outcome).filter(entry => not absent.has(@sheet_of(entry)))
+  present = @contests.contenders(outcome).filter(entry => not absent.has(@contests.sheet_of(entry)))
   winners = @contests.winners(present)
   var films = List<Film>()
   while @film_at(films.size, winners, absent) is some(film) { films.push(film) }
@@ -313,7 +253,7 @@ fn Search.film_at(self, depth: Int, entries: [Size], absent: Sheets) -> Film? {
 
 // Each way in which these backgrounds can show, as its paints from the bottom up. Where they all
 // can be seen through, one way has no paints, and is the white page.
-fn Search.stacks(self, backgrounds: [Film], translucent_left: Int) -> List<List<Size>> {
+fn Search.stacks(edit self, backgrounds: [Film], translucent_left: Int) -> List<List<Size>> {
   var stacks = List<List<Size>>()
   for position, shown in backgrounds {
     is_blended = translucent_left > 0 and not shown.paints.all(paint => @coats.is_opaque(paint))
@@ -327,8 +267,10 @@ fn Search.stacks(self, backgrounds: [Film], translucent_left: Int) -> List<List<
     for paint in shown.paints {
       if @coats.is_opaque(paint) {
         stacks.push([paint])
+      } else if translucent_left == 0 {
+        @shortfalls.add(:translucent, @coats.rules[paint])
       } else {
-        for stack in meetings.next(@coats.paints[paint]) { stacks.push(beneath[stack] + [paint]) }
+        for stack in @deal(edit meetings, paint) { stacks.push(beneath[stack] + [paint]) }
       }
     }
 
@@ -350,14 +292,15 @@ fn Search.meetings(self, paints: [Size], stacks: [List<Size>]) -> Meetings {
 }
 
 // The positions of the stacks that the next paint is tried on.
-fn Meetings.next(edit self, paint: Paint) -> List<Size> {
-  if not paint.is_varying {
-    return List.filled_by(@fixed.size + @varying.size, stack => stack)
+fn Search.deal(edit self, edit meetings: Meetings, paint: Size) -> List<Size> {
+  if not @coats.paints[paint].is_varying {
+    return List.filled_by(meetings.fixed.size + meetings.varying.size, stack => stack)
   }
 
-  partners = combinations.partners(@done, @varying_paints, @varying.size)
-  @done += 1
-  @fixed + partners.map(partner => @varying[partner])
+  partners = combinations.partners(meetings.done, meetings.varying_paints, meetings.varying.size)
+  if partners.size < meetings.varying.size { @shortfalls.add(:meetings, @coats.rules[paint]) }
+  meetings.done += 1
+  meetings.fixed + partners.map(partner => meetings.varying[partner])
 }
 
 fn Search.has_literal(self, paints: [Size]) -> Bool {
@@ -380,7 +323,7 @@ fn Search.add_all(
 
   var meetings = @meetings(texts, stacks)
   for text in texts {
-    for stack in meetings.next(@coats.paints[text]) {
+    for stack in @deal(edit meetings, text) {
       @add(Sighting { text, stack: stacks[stack] }, source, page)
     }
   }

@@ -3,7 +3,7 @@ import ./helpers { project_of }
 
 fn pairs_across(sources: [Str]) -> Text {
   project = project_of(sources, ["ink text #333"])
-  known_pairs(project)
+  known_pairs(project).pairs
     .map(pair => {
       paints = [pair.text] + pair.backgrounds.reversed()
       page = if pair.backgrounds.is_empty() { " on the page" } else { "" }
@@ -125,7 +125,7 @@ test "only varying colors share out their combinations" {
   themes = List.filled_by(40, n => "b \{ --c: {n} 0 0; --whole: rgb({n} 0 0 / 0.9) }").join("")
   (background, count) = each(("rgb(var(--c) / 0.9)", 40), ("var(--whole)", 40 * 40))
   source = themes + "a, a i \{ background: {background} } a i \{ color: #eee }"
-  expect known_pairs(project_of([source])).size == count
+  expect known_pairs(project_of([source])).pairs.size == count
 }
 
 test "an ancestor is tried in each of its narrower forms" {
@@ -311,7 +311,7 @@ fn spelled_out_pairs(project: Project, follows_children: Bool = false) -> List<P
     }
   }
 
-  search.finish()
+  search.finish().pairs
 }
 
 fn colors_of(project: Project, pairs: [Pair]) -> List<List<Text>> {
@@ -338,7 +338,7 @@ test "narrower forms make just the pairs that empty rules for them would" (drawn
   }
 
   (project, spelled_out) = (project_of([first, second]), project_of([first, second, empty]))
-  expect colors_of(project, known_pairs(project))
+  expect colors_of(project, known_pairs(project).pairs)
     == colors_of(spelled_out, spelled_out_pairs(spelled_out, follows_children: true))
 }
 
@@ -398,7 +398,7 @@ test "what a browser shows on a selector's element is a known pair" (
   (first, second) = (numbers[..cut], numbers[cut..])
   sources = [first, second].map(file => file.map(n => rules[n].css(n)).join(""))
   project = project_of(sources.map(source => source[..]))
-  known = as_shown(project, known_pairs(project, join_limit: 1_000))
+  known = as_shown(project, known_pairs(project, join_limit: 1_000).pairs)
 
   for rule in rules {
     // A page may load the two files in either order.
@@ -583,7 +583,7 @@ test "where every child is colored, a descendant is paired as that child and ins
 
   numbers = List.filled_by(rules.size, n => Size(n))
   project = project_of([numbers.map(n => rules[n].css(n)).join("")])
-  known = as_shown(project, known_pairs(project, join_limit: 1_000))
+  known = as_shown(project, known_pairs(project, join_limit: 1_000).pairs)
   for colors in paths[2..].flat_map(path => promised(path.page(), rules, numbers)) {
     expect known.has(colors) or colors.count(color => color.starts_with("#dd")) > 3
   }

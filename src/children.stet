@@ -31,7 +31,9 @@ pub fn Parents.each_place(self, lineage: [Step], visit: fn([Step])) {
   candidates = @index.lookup(lineage)
   for level in 1..lineage.size {
     is_reached = not lineage[level].is_child
-      and candidates.any(id => not matching.ways_to_apply(@all[id], lineage, level - 1).is_empty())
+      and candidates.any(
+        id => not matching.ways_to_apply(@all[id], lineage, level - 1).all.is_empty()
+      )
     if not is_reached { continue }
 
     visit(

@@ -4,6 +4,7 @@ import ./mentions
 import ./pair { Paint }
 import ./project { Project }
 import ./selectors { Specificity }
+import ./shortfalls { Limit, RulePlace, Shortfalls }
 import ./stylesheet { Declaration, Run, Stylesheet }
 import ./suppliers { Suppliers }
 import ./tiling { Tiling }
@@ -25,10 +26,6 @@ pub data Film {
   relies_on: List<List<Size>> = [],
 }
 
-// Beyond this many, neighbors that are see-through count as one. A sky of a hundred stars, each a
-// gradient, would otherwise be tried with every three of them on top of each other.
-const most_separate_films = 3
-
 // One declaration's effect on one surface. Its films go from the top down. A reset is an `all`.
 pub data Coat {
   sheet: Size,
@@ -42,14 +39,16 @@ pub data Coat {
   films: List<Film> = [],
 }
 
+pub fn Coat.rule(self) -> RulePlace { (@sheet, @block) }
 pub fn Coat.paints(self) -> List<Size> { @films.flat_map(film => copy film.paints) }
 
 // `rules` has the stylesheet and the block that each paint is in.
 pub data Coats {
   all: List<Coat> = [],
   paints: List<Paint> = [],
-  rules: List<(Size, Size)> = [],
+  rules: List<RulePlace> = [],
   literal_at: Map<Span, Size> = Map(),
+  shortfalls: Shortfalls = Shortfalls {},
 }
 
 pub fn Coats.is_opaque(self, paint: Size) -> Bool { @paints[paint].rgba.alpha() == 255 }
@@ -112,7 +111,7 @@ fn Coats.add(
         if by_longhands.along_with(sheet, others).may_leave_gaps() { film.is_see_through = true }
       }
 
-      coat.add_film(film)
+      @add_film(edit coat, film)
     }
   }
 
@@ -134,7 +133,7 @@ fn Coats.film_of(edit self, project: Project, coat: Coat, piece: Size) -> Film {
       Known { rgba, is_varying, .. } = known
       film.paints.push(@paints.size)
       @paints.push(Paint { span, rgba, literal: @literal_at.get(span), is_varying })
-      @rules.push((coat.sheet, coat.block))
+      @rules.push(coat.rule())
     }
   }
 
@@ -147,15 +146,21 @@ fn shows_on(surface: Surface, property: Str, known: Known) -> Bool {
 }
 
 // One with no known color is left out, so that no pair is lost behind it.
-fn Coat.add_film(edit self, take film: Film) {
+fn Coats.add_film(edit self, edit coat: Coat, take film: Film) {
   if film.paints.is_empty() { return }
 
-  if @films.size >= most_separate_films and film.is_see_through {
-    edit above = @films[@films.size - 1]
-    if above.is_see_through { return above.paints.extend(film.paints) }
+  // Beyond the limit, neighbors that are see-through count as one. A sky of a hundred stars, each a
+  // gradient, would otherwise be tried with every three of them on top of each other.
+  if coat.films.size >= Limit.films.most and film.is_see_through {
+    rule = coat.rule()
+    edit above = coat.films[coat.films.size - 1]
+    if above.is_see_through {
+      if not above.paints.all(paint => @is_opaque(paint)) { @shortfalls.add(:films, rule) }
+      return above.paints.extend(film.paints)
+    }
   }
 
-  @films.push(film)
+  coat.films.push(film)
 }
 
 pub fn scope_of(sheet: Stylesheet, block: Size) -> Scope {

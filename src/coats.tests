@@ -29,7 +29,7 @@ fn Stop.over(self, digit: Int, beneath: [Text]) -> List<Text> {
 }
 
 fn backgrounds_in(source: Str) -> Set<Text> {
-  Set.of(cascade.known_pairs(project_of([source])).map(pair => {
+  Set.of(cascade.known_pairs(project_of([source])).pairs.map(pair => {
     pair.backgrounds.reversed().map(paint => Color.of(paint.rgba).hex()).join(" ")
   }))
 }
@@ -118,7 +118,7 @@ test "a choice is looked through just if one of its values isn't a known color" 
   }
 
   project = project_of(["body \{ color: #ccc } a \{ color: {choice}; background: #111 }" + rest])
-  on_link = cascade.known_pairs(project).filter(pair => not pair.backgrounds.is_empty())
+  on_link = cascade.known_pairs(project).pairs.filter(pair => not pair.backgrounds.is_empty())
   expect on_link.any(pair => project.text(pair.text.span) == "#ccc") == not is_known
 }
 
@@ -173,6 +173,6 @@ test "the color that wins in any browser is paired" (drawn: List<Rival>, reads_h
 
   source = numbers.map(n => rivals[n].css(n)).join("") + `.card a.b { background: #eee }`
   project = project_of([source])
-  expect cascade.known_pairs(project)
+  expect cascade.known_pairs(project).pairs
     .any(pair => project.text(pair.text.span) == "#11{winner}" and pair.backgrounds.size == 1)
 }

@@ -1,6 +1,5 @@
 // Keeps lists of alternatives from multiplying out of reach.
-
-const most_combinations = 1_024
+import ./shortfalls { Limit }
 
 // The ways to pick one position in each of several lists, which have these sizes. If there are too
 // many, it returns just enough that no position is missed.
@@ -9,7 +8,7 @@ pub fn of(counts: [Size]) -> List<List<Size>> {
 
   var all: List<List<Size>> = [[]]
   for count in counts {
-    if all.size * count > most_combinations {
+    if all.size * count > Limit.alternatives.most {
       longest = counts.max() else panic("there's a list")
       return List.filled_by(longest, turn => counts.map(each => turn % each))
     }
@@ -20,12 +19,28 @@ pub fn of(counts: [Size]) -> List<List<Size>> {
   all
 }
 
+// Whether `of` returns them all.
+pub fn are_all_made(counts: [Size]) -> Bool {
+  if counts.count(count => count > 1) < 2 { return true }
+
+  var product = 1
+  for count in counts {
+    product *= count
+    if product > Limit.alternatives.most { return false }
+  }
+
+  true
+}
+
 // Which of `other_count` items to combine with the item at `position` among `count`. That's all of
 // them, unless it would make too many.
 pub fn partners(position: Size, count: Size, other_count: Size) -> List<Size> {
   require position < count
 
-  if count * other_count <= most_combinations { return List.filled_by(other_count, other => other) }
+  if count * other_count <= Limit.meetings.most {
+    return List.filled_by(other_count, other => other)
+  }
+
   spread(position, count, other_count)
 }
 
@@ -51,4 +66,9 @@ test "every item has a partner, and up to the limit it has them all" {
   is_few = count * other_count <= 1_024
   expect lists.sum(list => list.size)
     == if is_few { count * other_count } else { max(count, other_count) }
+}
+
+test "it's known just when some combinations aren't made" {
+  counts: List<Size> = [each(1, 2, 32, 1_025), 1, each(1, 32, 33)]
+  expect are_all_made(counts) == (Set.of(of(counts)).size == counts[0] * counts[2])
 }

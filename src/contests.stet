@@ -7,6 +7,7 @@ import ./coats { Coat, Coats, Surface }
 import ./matching { Index, State }
 import ./project { Project }
 import ./selectors { Selector, Step }
+import ./shortfalls { Shortfalls }
 
 // Past this many matches and outcomes they're all forgotten. That costs time, and loses no pair. An
 // element or an ancestor takes about as much memory as 30 of them.
@@ -41,6 +42,7 @@ data Ancestor { parent: Size?, step: Step, conditions: List<Text> }
 pub type Contests {
   coats: read Coats,
   pub readonly entries: List<Entry> = [],
+  pub readonly shortfalls: Shortfalls = Shortfalls {},
   index: Index = Index {},
 
   // Each of these is numbered by its position. An outcome has the entries that win within their own
@@ -81,11 +83,17 @@ pub fn Contests.colored(self) -> Set<List<Step>> {
 }
 
 pub fn Contests.coat_of(self, entry: Size) -> read Coat { @coats.all[@entries[entry].coat] }
+pub fn Contests.sheet_of(self, entry: Size) -> Size { @coat_of(entry).sheet }
 pub fn Contests.matches(self, contest: Size) -> [Match] { @all[contest].matches }
 pub fn Contests.contenders(self, outcome: Size) -> [Size] { @outcomes.key_at(outcome) }
 
 pub fn Contests.joined(edit self, one: Needs, other: Needs) -> Needs {
   number_in(edit @needs, @needs.key_at(one) + @needs.key_at(other))
+}
+
+// The circumstances of both, the same in whichever order they're asked for.
+pub fn Contests.union(self, one: Needs, other: Needs) -> List<Size> {
+  Set.of(@needs.key_at(one) + @needs.key_at(other)).into_list().sorted()
 }
 
 // The contests from the element outward, and on each element from the top surface down. Their
@@ -128,7 +136,10 @@ fn Contests.add_level(
   level = lineage.size - 1
   var found = List<Match>()
   for entry in candidates {
-    for way in matching.ways_to_apply(@entries[entry].selector, lineage, level) {
+    ways = matching.ways_to_apply(@entries[entry].selector, lineage, level)
+    if ways.has_more { @shortfalls.add(:ways, @coat_of(entry).rule()) }
+
+    for way in ways.all {
       unmet = @coat_of(entry).scope.conditions.filter(each => not conditions.has(each))
       needed = way.states.map(each => Circumstance.state(each))
         + unmet.map(each => Circumstance.condition(each))

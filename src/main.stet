@@ -126,7 +126,7 @@ fn apply(tokens: cli.File, named: [cli.File], is_dry_run: Bool) {
   claim before rewrite.apply(rewritten, chosen) {
     any cascade.known_pairs(searched, _) returned known {
       identical(searched, rewritten)
-        and chosen == plan.decide(rewritten.palette, rewritten.found.literals, known)
+        and chosen == plan.decide(rewritten.palette, rewritten.found.literals, known.pairs)
     }
   }
 
@@ -143,12 +143,16 @@ fn apply(tokens: cli.File, named: [cli.File], is_dry_run: Bool) {
 
   files = distinct_files(named)
   project = read_project(tokens, files)
-  pairs = cascade.known_pairs(project)
-  outcomes = plan.decide(project.palette, project.found.literals, pairs)
+  findings = cascade.known_pairs(project)
+  for warning in report.warnings(project, findings.shortfalls) {
+    Log.line("retoken: warning: {system.unquoted_line(warning)}")
+  }
+
+  outcomes = plan.decide(project.palette, project.found.literals, findings.pairs)
   contents = rewrite.apply(project, outcomes)
   if not is_dry_run { save_all(files, project.sheets, contents) }
 
-  print(report.describe(project, pairs, outcomes, is_dry_run))
+  print(report.describe(project, findings.pairs, outcomes, is_dry_run))
 }
 
 fn print(text: Str) {

@@ -1,6 +1,7 @@
 // Works out which selectors apply to an element, when all that's known of it is another selector.
 // Both have to be written out first.
 import ./selectors { Selector, Step, chain_start }
+import ./shortfalls { Limit }
 
 // An element and its ancestors, outermost first, beginning with html and body.
 pub type Lineage = List<Step>
@@ -11,8 +12,8 @@ pub data State { level: Size, part: Text }
 // Some steps, put on a lineage from the level `top` down, and the states that they need there.
 pub data Way { top: Size, states: List<State> }
 
-// Each further step that has a state multiplies the ways.
-const most_ways = 8
+// `has_more` says that the limit left some out.
+pub data Ways { all: List<Way> = [], has_more: Bool = false }
 
 const combinators = ascii_set("+~")
 const operators = ascii_set("~|^$*")
@@ -57,17 +58,16 @@ fn can_match(step: Step, element: Step) -> Bool {
 
 // The ways in which the selector applies to the element at `level`. There's none if it isn't known
 // to apply, and there are several if a state could be that of different ancestors.
-pub fn ways_to_apply(selector: Selector, lineage: [Step], level: Size) -> List<Way> {
+pub fn ways_to_apply(selector: Selector, lineage: [Step], level: Size) -> Ways {
   // This turns most selectors away, and costs less than fitting a chain.
-  if not can_match(selector.steps[selector.steps.size - 1], lineage[level]) { return [] }
+  if not can_match(selector.steps[selector.steps.size - 1], lineage[level]) { return Ways {} }
 
   var first = chain_start(selector.steps)
-  last_chain = fit(selector.steps[first..], lineage, level) else return []
-  var ways: List<Way> = [last_chain]
-  while first > 0 and not ways.is_empty() {
-    end = first
-    first = chain_start(selector.steps[..end])
-    ways = extended(ways, selector.steps[first..end], lineage)
+  last_chain = fit(selector.steps[first..], lineage, level) else return Ways {}
+  var ways = Ways { all: [last_chain] }
+  while first > 0 and not ways.all.is_empty() {
+    ways = extended(ways, selector.steps[..first], lineage)
+    first = chain_start(selector.steps[..first])
   }
 
   ways
@@ -88,15 +88,21 @@ fn fit(chain: [Step], lineage: [Step], level: Size) -> Way? {
   Way { top, states }
 }
 
-// Puts a chain above each way. The nearest places come first. They leave the most room for the
-// chains that remain, so a selector that applies at all still does if the later ways are dropped.
-fn extended(ways: [Way], chain: [Step], lineage: [Step]) -> List<Way> {
-  var longer = List<Way>()
-  for way in ways {
+// Puts the last chain of these steps above each way. The nearest places come first. They leave the
+// most room for the chains that remain, so a selector that applies at all still does if the later
+// ways are dropped.
+fn extended(ways: Ways, steps: [Step], lineage: [Step]) -> Ways {
+  first = chain_start(steps)
+  var longer = Ways { has_more: ways.has_more }
+  for way in ways.all {
     for level in reverse 0..way.top {
-      above = fit(chain, lineage, level) else continue
-      longer.push(Way { top: above.top, states: way.states + above.states })
-      if longer.size == most_ways { return longer }
+      above = fit(steps[first..], lineage, level) else continue
+      if longer.all.size == Limit.ways.most {
+        longer.has_more = longer.has_more or has_room(steps[..first], lineage[..above.top])
+        break
+      }
+
+      longer.all.push(Way { top: above.top, states: way.states + above.states })
 
       // No place further out could need less than this one.
       if above.states.is_empty() { break }
@@ -104,6 +110,18 @@ fn extended(ways: [Way], chain: [Step], lineage: [Step]) -> List<Way> {
   }
 
   longer
+}
+
+fn has_room(steps: [Step], ancestors: [Step]) -> Bool {
+  if steps.is_empty() { return true }
+
+  first = chain_start(steps)
+  for level in reverse 0..ancestors.size {
+    nearest = fit(steps[first..], ancestors, level) else continue
+    return has_room(steps[..first], ancestors[..nearest.top])
+  }
+
+  false
 }
 
 // Whether the lineage's element matches these steps as it is, in no further state. Any of its

@@ -8,7 +8,7 @@ fn selector_of(text: Str) -> Selector {
 // The states in which `selector` applies to what `element` selects, or "never".
 fn applies(selector: Str, element: Str) -> Text {
   lineage = lineage_of(selector_of(element))
-  ways = ways_to_apply(selector_of(selector), lineage, lineage.size - 1)
+  ways = ways_to_apply(selector_of(selector), lineage, lineage.size - 1).all
   if ways.is_empty() { return "never" }
 
   var index = Index {}
@@ -59,7 +59,7 @@ test "a state or a theme may come to apply" {
 }
 
 test "a state may be that of any ancestor that fits" {
-  ways = ways_to_apply(selector_of("li:hover a"), lineage_of(selector_of("li ul li a")), 5)
+  ways = ways_to_apply(selector_of("li:hover a"), lineage_of(selector_of("li ul li a")), 5).all
   expect ways.map(way => copy way.states)
     == [[State { level: 4, part: ":hover" }], [State { level: 2, part: ":hover" }]]
 }
@@ -67,7 +67,7 @@ test "a state may be that of any ancestor that fits" {
 test "a selector still applies when its ways multiply out of reach" {
   lineage = lineage_of(selector_of(".menu > " + "li ".repeat(60)))
   selector = selector_of(".menu > " + "li:hover ".repeat(30))
-  expect 1 <= ways_to_apply(selector, lineage, lineage.size - 1).size <= 8
+  expect 1 <= ways_to_apply(selector, lineage, lineage.size - 1).all.size <= 8
 }
 
 table Fragment   | text: Str {
@@ -114,7 +114,7 @@ test "a selector applies just where a browser would apply it, in every state" (
     index.add(selector, 7)
 
     for level, position in named {
-      ways = ways_to_apply(selector, lineage, level)
+      ways = ways_to_apply(selector, lineage, level).all
       expect ways.is_empty() or index.lookup(lineage) == [7]
       expect asks_all_of(lineage[..level + 1], selector.steps) == page.matches(path, position)
 

@@ -3,9 +3,7 @@
 import ./combinations
 import ./matching { Lineage }
 import ./selectors { Selector, Step }
-
-// Forms and inner selectors multiply. This many, in a whole run, take a few seconds.
-const most_combinations = 500_000
+import ./shortfalls { Limit }
 
 // A selector that has ancestors and no choices, and the at-rules that it's under.
 pub data Inner { steps: List<Step>, conditions: List<Text> }
@@ -41,12 +39,13 @@ pub fn Forms.of(colored: Set<List<Step>>) -> Forms {
 
 // Visits each inner selector's element with one ancestor at a time in each of its narrower forms.
 // The ancestors with the fewest combinations go first, so that a huge one costs the others nothing.
+// Returns the position of an inner selector that missed some of its forms, if any did.
 pub fn Forms.each_element(
   self,
   inners: [Inner],
   visit: fn([Step], [Text]),
-  limit: Int = most_combinations,
-) {
+  limit: Int = Limit.forms.most,
+) -> Size? {
   var ancestors = List<Ancestor>()
   for places in take places_by_ancestor(inners) {
     if @nested_in_itself(inners, places) is some(nested) { ancestors.push(nested) }
@@ -57,7 +56,7 @@ pub fn Forms.each_element(
 
   ancestors.sort_by(ancestor => ancestor.places.size * ancestor.forms.size)
 
-  var total = 0
+  var total = 0, cut_short: Size? = none
   for Ancestor { places, forms } in ancestors {
     total += places.size * forms.size
     for turn, place in places {
@@ -67,12 +66,16 @@ pub fn Forms.each_element(
         combinations.spread(turn, places.size, forms.size).map(pick => forms[pick])
       }
 
+      if tried.size < forms.size { cut_short = cut_short else place.inner }
+
       inner = inners[place.inner]
       for form in tried {
         visit(inner.lineage_with(place, @all[form]), inner.conditions)
       }
     }
   }
+
+  cut_short
 }
 
 // An ancestor is named both with all that's above it and by its own step alone. The first kind is

@@ -7,11 +7,11 @@ fn elements(colored: [Str], inside: [Str], limit: Int) -> Text {
   forms = Forms.of(Set.of(colored.map(text => steps_of(text))))
   inners = inside.map(text => Inner { steps: steps_of(text), conditions: [] })
   var found = List<Text>()
-  forms.each_element(inners, (lineage, _) => {
+  cut_short = forms.each_element(inners, (lineage, _) => {
     found.push(lineage[2..].map(step => "{step.parts.join("")[1..]}").join(" "))
   }, limit)
 
-  found.join(", ")
+  found.join(", ") + (cut_short.map(inner => ", not all of {inside[inner]}") else "")
 }
 
 test "past the limit the largest ancestor gets a spread, which leaves out no form or selector" {
@@ -19,5 +19,6 @@ test "past the limit the largest ancestor gets a spread, which leaves out no for
   inside: List<Str> = ["a p", "a q", "b p", "b q"]
   small = "b.x p, b.y p, b.x q, b.y q"
   expect elements(colored, inside, 10) == "{small}, a.x p, a.y p, a.z p, a.x q, a.y q, a.z q"
-  expect elements(colored, inside, 9) == "{small}, a.x p, a.z p, a.y q"
+  expect elements(colored, inside, 9) == "{small}, a.x p, a.z p, a.y q, not all of a p"
+  expect elements(colored, inside[..1], 1) == "a.x p, a.y p, a.z p"
 }

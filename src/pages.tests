@@ -72,7 +72,7 @@ fn files_of(rules: [Rule]) -> List<Text> {
 
 // The literals are left out, since their numbers depend on the other files.
 fn pairs_of(project: Project) -> List<Pair> {
-  cascade.known_pairs(project, join_limit: 1_000).map(pair => Pair {
+  cascade.known_pairs(project, join_limit: 1_000).pairs.map(pair => Pair {
     text: Paint { ..pair.text, literal: none },
     backgrounds: pair.backgrounds.map(paint => Paint { ..paint, literal: none }),
   })
@@ -98,5 +98,17 @@ test "one more stylesheet takes no pair away, except the white page that it cove
     for pair in pairs_of(fewer) {
       expect known.has(pair) or known.any(other => covers_page_of(project, pair, other))
     }
+  }
+}
+
+test "a lower limit on joined colors loses no pair without saying so" (rules: List<Rule>) {
+  files = files_of(rules)
+  project = project_of(files.map(file => file[..]))
+  all = cascade.known_pairs(project, join_limit: 1_000)
+  expect not all.shortfalls.by_limit.has(:joined)
+
+  for join_limit in 0..3 {
+    found = cascade.known_pairs(project, join_limit)
+    expect found.shortfalls.by_limit.has(:joined) or all.pairs.all(pair => found.pairs.has(pair))
   }
 }

@@ -9,6 +9,16 @@ import ./palette { Value }
 import ./plan { Harm, Outcome }
 import ./project { Project }
 import ./rewrite
+import ./shortfalls { Shortfalls }
+
+// One line for each limit that left something untried.
+pub fn warnings(project: Project, shortfalls: Shortfalls) -> List<Text> {
+  shortfalls.by_limit.map((limit, (position, block)) => {
+    sheet = project.sheets[position]
+    "{sheet.place(sheet.pieces[sheet.blocks[block].prelude.first].start)}: a pair may have been "
+      + "missed, because of the limit of {limit.most.with_commas()} {limit.what}"
+  })
+}
 
 pub fn describe(project: Project, pairs: [Pair], outcomes: [Outcome], is_dry_run: Bool) -> Text {
   var replaced = List<Text>(), held = List<Text>()

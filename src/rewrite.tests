@@ -7,7 +7,8 @@ const entries: List<Text> = ["ink text #333", "line border #ccc", "gap spacing 8
 
 fn rewritten(source: Str) -> Text {
   project = project_of([source], entries.map(entry => entry[..]))
-  outcomes = plan.decide(project.palette, project.found.literals, cascade.known_pairs(project))
+  outcomes =
+    plan.decide(project.palette, project.found.literals, cascade.known_pairs(project).pairs)
   apply(project, outcomes)[0].utf8_lossy()
 }
 

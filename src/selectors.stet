@@ -1,5 +1,6 @@
 // Reads selectors, and writes out in full those that are nested or have alternatives.
 import ./combinations
+import ./shortfalls { Limit }
 import ./stylesheet { Run, Stylesheet }
 import ./lexer
 
@@ -16,8 +17,13 @@ pub type Specificity = (Int, Int, Int)
 
 // The steps go from the outermost ancestor to the element that's styled. `specificity` is none if
 // it depends on other selectors, as with :not(). If it's the root of an @scope, :scope stands for
-// it.
-pub data Selector { steps: List<Step>, specificity: Specificity?, is_scope_root: Bool = false }
+// it. `cut_by` has the limits that were passed as its own lists were read.
+pub data Selector {
+  steps: List<Step>,
+  specificity: Specificity?,
+  is_scope_root: Bool = false,
+  cut_by: List<Limit> = [],
+}
 
 // Nested lists multiply, so a few lines can stand for more selectors than fit in memory.
 const max_nesting = 64
@@ -49,7 +55,7 @@ fn scope_roots(sheet: Stylesheet, prelude: Run, outer: [Selector]) -> List<Selec
   if not sheet.has_at(bracket, "(") { return copy outer }
 
   parse_list(sheet, sheet.inside(bracket), outer)
-    .map(root => Selector { steps: root.steps, specificity: (0, 0, 0), is_scope_root: true })
+    .map(root => Selector { ..root, specificity: (0, 0, 0), is_scope_root: true })
 }
 
 fn too_nested(sheet: Stylesheet, prelude: Run) -> stylesheet.Refused {
@@ -150,10 +156,14 @@ fn parse(sheet: Stylesheet, run: Run, parent: read Selector?, depth: Int = 0) ->
     }
 
     if combinator.take() is some(kind) { selector.combine(kind) }
-    if prefix == ":" and opens_choice(sheet, piece) and depth < max_nesting {
-      prefix.clear()
-      selector.add_choice(sheet, piece, parent, depth)
-      continue
+    if prefix == ":" and opens_choice(sheet, piece) {
+      if depth < Limit.list_depth.most {
+        prefix.clear()
+        selector.add_choice(sheet, piece, parent, depth)
+        continue
+      }
+
+      _ = selector.cut_by.push_unique(:list_depth)
     }
 
     if parent is some(outer) and names_parent(sheet, piece, parent) {
@@ -190,6 +200,9 @@ fn Selector.add_choice(
 
     is_followed = alternative.steps.size == 1 or parent_count(sheet, run, parent) > 0
     alternatives.append(if is_followed { alternative.expanded() } else { [unknown(sheet, run)] })
+    if is_followed {
+      for limit in alternative.limits_passed() { _ = @cut_by.push_unique(limit) }
+    }
   }
 
   if alternatives.is_empty() { alternatives.push(unknown(sheet, inside)) }
@@ -212,8 +225,16 @@ pub fn Selector.written_out(self) -> List<Selector> {
 
 // The same, except that the body's ancestor stays as it's written.
 pub fn Selector.expanded(self) -> List<Selector> {
-  counts: List<Size> = @steps.flat_map(step => step.choices.map(alternatives => alternatives.size))
-  combinations.of(counts).map(picks => @picked(picks))
+  combinations.of(@counts()).map(picks => @picked(picks))
+}
+
+fn Selector.counts(self) -> List<Size> {
+  @steps.flat_map(step => step.choices.map(alternatives => alternatives.size))
+}
+
+// The limits that keep it from being written out in full.
+pub fn Selector.limits_passed(self) -> List<Limit> {
+  if combinations.are_all_made(@counts()) { @cut_by } else { @cut_by + [Limit.alternatives] }
 }
 
 // `picks` has the position of one alternative for each choice.

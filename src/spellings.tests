@@ -37,7 +37,7 @@ fn Rule.css(self, selector: Str) -> Text {
 
 // Each pair's colors, with the text first. No shade is white, so white is always the page's.
 fn pairs_in(source: Str) -> List<Text> {
-  pairs = cascade.known_pairs(project_of([source])).map(pair => {
+  pairs = cascade.known_pairs(project_of([source])).pairs.map(pair => {
     colors = ([pair.text] + pair.backgrounds).map(paint => Color.of(paint.rgba).hex())
     colors.filter(hex => hex != "#ffffff").join(" ")
   })

@@ -6,6 +6,7 @@ import ./literals { Span }
 import ./mentions { Mention }
 import ./palette { Token, Value }
 import ./properties
+import ./shortfalls { Shortfalls }
 import ./stylesheet { Stylesheet }
 import ./varying { Excerpt }
 
@@ -21,10 +22,11 @@ data Reference { name: Text, is_in_gradient: Bool, has_fallback: Bool = false }
 data Definitions { colors: List<Known> = [], variables: List<Reference> = [] }
 
 // A varying color is filed under its text, as if that were a variable's name.
-pub type Variables { by_name: Map<Text, Definitions> }
+pub type Variables { by_name: Map<Text, Definitions>, pub readonly shortfalls: Shortfalls }
 
 pub fn Variables.of(sheets: [Stylesheet], tokens: [Token], rem: Length) -> Variables {
-  var by_name = varying_colors(sheets, rem)
+  var shortfalls = Shortfalls {}
+  var by_name = varying_colors(sheets, rem, edit shortfalls)
   for token in tokens {
     edit definitions = by_name.get_or_insert("--{token.name}", Definitions {})
     if token.value is :color(shade) { definitions.colors.push(Known { rgba: shade.rgba }) }
@@ -44,7 +46,7 @@ pub fn Variables.of(sheets: [Stylesheet], tokens: [Token], rem: Length) -> Varia
     }
   }
 
-  Variables { by_name }
+  Variables { by_name, shortfalls }
 }
 
 fn Definitions.add(edit self, sheet: Stylesheet, mention: Mention) {
@@ -68,7 +70,11 @@ fn Definitions.add(edit self, sheet: Stylesheet, mention: Mention) {
 fn name_of(sheet: Stylesheet, function: Size) -> Text { sheet.tidy(sheet.group(function)) }
 
 // Works out those that could be in a pair, and each just once.
-fn varying_colors(sheets: [Stylesheet], rem: Length) -> Map<Text, Definitions> {
+fn varying_colors(
+  sheets: [Stylesheet],
+  rem: Length,
+  edit shortfalls: Shortfalls,
+) -> Map<Text, Definitions> {
   definitions = varying.Definitions.of(sheets)
   var by_name = Map<Text, Definitions>()
   for position, sheet in sheets {
@@ -84,7 +90,10 @@ fn varying_colors(sheets: [Stylesheet], rem: Length) -> Map<Text, Definitions> {
 
         function = Excerpt { sheet: position, run: sheet.group(mention.piece) }
         found = definitions.colors_of(sheets, function)
-        by_name[name] = Definitions { colors: found.map(rgba => Known { rgba, is_varying: true }) }
+        for limit in found.cut_by { shortfalls.add(limit, (position, declaration.block)) }
+        by_name[name] = Definitions {
+          colors: found.all.map(rgba => Known { rgba, is_varying: true }),
+        }
       }
     }
   }

@@ -1,12 +1,7 @@
 // Works out a varying color, which is one with variables inside, such as rgb(var(--c) / var(--o)).
 import colors
+import ./shortfalls { Limit }
 import ./stylesheet { Run, Stylesheet }
-
-// Each further variable multiplies the combinations.
-const most_combinations = 256
-
-// A definition may use itself, or double the one before it.
-const most_pieces = 1_000
 
 pub const transparent: colors.Color = colors.parse("transparent") else panic("it's a color")
 
@@ -27,9 +22,13 @@ data Search {
   chosen: Chosen = Map(),
   found: Set<colors.Color> = Set(),
   met: Set<Text> = Set(),
+  cut_by: List<Limit> = [],
 }
 
-type Attempt = color(colors.Color) | needs(name: Text, has_fallback: Bool)
+type Attempt = color(colors.Color) | needs(name: Text, has_fallback: Bool) | too_long
+
+// `cut_by` has the limits that may have left some out.
+pub data Colors { all: List<colors.Color>, cut_by: List<Limit> }
 
 pub fn Definitions.of(sheets: [Stylesheet]) -> Definitions {
   var all = Definitions {}, seen = Set<(Text, Text)>()
@@ -49,10 +48,10 @@ pub fn Definitions.of(sheets: [Stylesheet]) -> Definitions {
 
 // The function's colors under its variables' definitions and fallbacks. One that can't be worked
 // out is transparent, so that it's looked through.
-pub fn Definitions.colors_of(self, sheets: [Stylesheet], function: Excerpt) -> List<colors.Color> {
+pub fn Definitions.colors_of(self, sheets: [Stylesheet], function: Excerpt) -> Colors {
   var search = Search { function }
-  tried = @explore(sheets, edit search, most_combinations)
-  if tried < most_combinations { return search.found.keys() }
+  var tried = @explore(sheets, edit search, Limit.definitions.most)
+  if tried < Limit.definitions.most { return search.colors() }
 
   // There are too many to try, so try what each rule defines together, as a theme does.
   for _, rule in @by_rule {
@@ -60,17 +59,29 @@ pub fn Definitions.colors_of(self, sheets: [Stylesheet], function: Excerpt) -> L
 
     search.chosen =
       Map.of(search.met.keys(), name => (name, rule.get(name) else @first(name, 1).first()))
-    _ = @explore(sheets, edit search, 1)
+    tried += @explore(sheets, edit search, 1)
   }
 
-  search.found.keys()
+  // That may have been all of them, as when each rule gives a single variable its value.
+  var check = Search { function }
+  is_complete =
+    @explore(sheets, edit check, tried + 1) <= tried and search.found.has_all(check.found)
+  if not is_complete { search.cut_by.push(:definitions) }
+  search.colors()
 }
+
+fn Search.colors(self) -> Colors { Colors { all: @found.keys(), cut_by: @cut_by } }
 
 // Tries up to `limit` ways to choose for the remaining variables, and returns how many it tried.
 fn Definitions.explore(self, sheets: [Stylesheet], edit search: Search, limit: Int) -> Int {
   match substitute(sheets, search.function, search.chosen) {
     :color(rgba) => {
       search.found.add(rgba)
+      1
+    }
+    :too_long => {
+      search.found.add(transparent)
+      _ = search.cut_by.push_unique(:pieces)
       1
     }
     :needs(name, has_fallback) => {
@@ -98,18 +109,20 @@ fn Definitions.first(self, name: Str, count: Int) -> List<Excerpt> {
 
 // Writes the function out, as far as the first variable that has no choice yet.
 fn substitute(sheets: [Stylesheet], function: Excerpt, chosen: Chosen) -> Attempt {
-  var text = "", waiting: List<Excerpt> = [function], pieces = 0
-  while waiting.pop() is some(next) {
+  // Each excerpt is with the number of definitions that it's inside.
+  var text = "", waiting: List<(Excerpt, Int)> = [(function, 0)], pieces = 0
+  while waiting.pop() is some((next, depth)) {
     Run { first, end } = next.run
     if first == end { continue }
+    if depth > chosen.size { return :color(transparent) }  // A definition uses itself.
 
     pieces += 1
-    if pieces > most_pieces { return :color(transparent) }
+    if pieces > Limit.pieces.most { return :too_long }
 
     sheet = sheets[next.sheet]
     if not sheet.has_at(first, "var(") {
       text.add("{sheet.text(first)} ")
-      waiting.push(Excerpt { ..next, run: Run { first: first + 1, end } })
+      waiting.push((Excerpt { ..next, run: Run { first: first + 1, end } }, depth))
       continue
     }
 
@@ -119,8 +132,11 @@ fn substitute(sheets: [Stylesheet], function: Excerpt, chosen: Chosen) -> Attemp
     if choice is none and not has_fallback { return :color(transparent) }
 
     after = sheet.pieces[first].next
-    waiting.push(Excerpt { ..next, run: Run { first: after, end } })
-    waiting.push(choice else Excerpt { ..next, run: Run { first: first + 3, end: after - 1 } })
+    waiting.push((Excerpt { ..next, run: Run { first: after, end } }, depth))
+    waiting.push(match choice {
+      some(definition) => (definition, depth + 1)
+      none => (Excerpt { ..next, run: Run { first: first + 3, end: after - 1 } }, depth)
+    })
   }
 
   :color(colors.parse(text.trim()) else transparent)

@@ -5,7 +5,7 @@ fn colors_under(function: Str, rules: Str) -> List<Text> {
   sheets = [stylesheet.parse("a.css", concat(["a \{ color: {function} }", rules]))]
   found = Definitions.of(sheets)
     .colors_of(sheets, Excerpt { sheet: 0, run: sheets[0].declarations[0].value })
-  found.map(rgba => Color.of(rgba).hex()).sorted()
+  found.all.map(rgba => Color.of(rgba).hex()).sorted()
 }
 
 const unknown = "#00000000"
