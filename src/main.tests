@@ -183,3 +183,54 @@ test "a limit that leaves something untried is warned of, and changes nothing el
     expect run_command("apply tokens.json a.css {flag}") == CommandResult { stdout, stderr }
   })
 }
+
+test "px and rem are two kinds where a media query changes 1rem" with scenarios {
+  with_tool(() => {
+    entries = ["small spacing 1rem", "large spacing 24px"]
+    write_file("tokens.json", token_json(entries, `"root_font_size": "16px"`))
+    source = """
+      @media (min-width: 60em) \{ html \{ font-size: 20px } }
+      .a \{ margin: 16px 1.0625rem 1.5rem 24px }
+      """
+    expected = """
+      Replaced:
+        a.css:2:19 1.0625rem -> var(--small), 1px away
+        a.css:2:36 24px -> var(--large), exact
+
+      Skipped:
+        a.css:1:46 20px: it sets the size of 1rem
+
+      Missing from the palette:
+        \{"name": "spacing-16px", "purpose": "spacing", "value": "16px"}
+          is close to 1 use. The nearest token is --large, 8px away.
+          16px at a.css:2:14
+        \{"name": "spacing-1_5rem", "purpose": "spacing", "value": "1.5rem"}
+          is close to 1 use. The nearest token is --small, 8px away.
+          1.5rem at a.css:2:29
+
+      Replaced 2 values. Kept for contrast: 0. No close token: 2. Skipped: 1.
+      """
+    write_file("a.css", source)
+    expect run_command("apply tokens.json a.css") == CommandResult { stdout: "{expected}\n" }
+  })
+}
+
+test "px and rem replace each other where 1rem is always what the token file says" with scenarios {
+  with_tool(() => {
+    entries = ["small spacing 1rem", "large spacing 24px"]
+    write_file("tokens.json", token_json(entries, `"root_font_size": "10px"`))
+    source = """
+      html \{ font-size: 62.5% }
+      .a \{ margin: 10px 2.4rem }
+      """
+    expected = """
+      Replaced:
+        a.css:2:14 10px -> var(--small), exact
+        a.css:2:19 2.4rem -> var(--large), exact
+
+      Replaced 2 values. Kept for contrast: 0. No close token: 0. Skipped: 0.
+      """
+    write_file("a.css", source)
+    expect run_command("apply tokens.json a.css") == CommandResult { stdout: "{expected}\n" }
+  })
+}
