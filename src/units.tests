@@ -1,0 +1,69 @@
+// Runs the whole command on drawn root font sizes, and judges what becomes of px and rem.
+import server/scenarios { run_command, write_file }
+import ./helpers { token_json }
+import ./main
+
+table RootSize | css: Str                            | pixels: Int? {
+  usual        | "font-size: 16px"                   | some(16)
+  whole        | "font-size: 100%"                   | some(16)
+  inherited    | "font: inherit"                     | some(16)
+  small        | "font-size: 10PX !important"        | some(10)
+  share        | "font-size: 62.5%"                  | some(10)
+  in_em        | "font: bold .625em/16px Medium"     | some(10)
+  in_rem       | "font-size: 0.625rem"               | some(10)
+  in_points    | "font-size: 7.5pt"                  | some(10)
+  large        | "font-size: 20px"                   | some(20)
+  fluid        | "font-size: clamp(10px, 1vw, 16px)" | none
+  variable     | "font: var(--font)"                 | none
+  keyword      | "font-size: large"                  | none
+}
+
+// The declaration goes at the $.
+table Place | css: Str                              | is_conditional: Bool {
+  html      | `html { $ }`                          | false
+  listed    | `html.a, :where(:root) { $ }`         | false
+  layered   | `@layer base { :root { $ } }`         | false
+  query     | `@media (width > 9em) { html { $ } }` | true
+  nested    | `html { @supports (a: b) { $ } }`     | true
+  theme     | `:root[data-large] { $ }`             | true
+}
+
+type Roots = List<(Place, RootSize)> where it.size <= 3
+
+fn varies(roots: Roots, given: Int) -> Bool {
+  roots.any(((_, size)) => size.pixels != given)
+    or (given != 16 and not roots.is_empty() and roots.all(((place, _)) => place.is_conditional))
+}
+
+fn report_on(source: Str, entries: [Str], given: Int) -> Text {
+  write_file("tokens.json", token_json(entries, "\"root_font_size\": \"{given}px\""))
+  write_file("a.css", source)
+  run_command("apply tokens.json a.css").stdout
+}
+
+test "px and rem are one kind just if 1rem doesn't vary" (roots: Roots, is_small: Bool)
+    with scenarios {
+  given = if is_small { 10 } else { 16 }
+  is_one_kind = not varies(roots, given)
+  root = roots.map(((place, size)) => place.css.replace("$", size.css)).join("\n")
+  scenarios.run(main.main, autostart: false, () => {
+    sizes: List<Text> = ["{given * 3 / 2}px", "1.5rem"]
+    for at, value in sizes {
+      other = sizes[1 - at]
+      both = "{root} a \{ margin: {value} -{other} }"
+      replaced = report_on(both, ["gap spacing {value}"], given)
+      expect replaced.contains(" {value} -> var(--gap), exact")
+      expect replaced.contains(" -{other} -> ") == is_one_kind
+
+      missing = report_on(both, ["far spacing 9{value}"], given)
+      expect missing.contains("\"value\": \"{sizes[0]}\"")
+      expect missing.contains(`"value": "1.5rem"`) == not is_one_kind
+      expect missing.count("The nearest token is --far") == 1
+      expect missing.contains("no token of this kind") == not is_one_kind
+
+      // Through this definition, the token would bring the other unit.
+      redefined = report_on("{both} b \{ --gap: {other} }", ["gap spacing {value}"], given)
+      expect redefined.contains(" -> ") == is_one_kind
+    }
+  })
+}
