@@ -17,7 +17,7 @@ fn Stop.css(self, digit: Int) -> Text {
   }
 }
 
-fn hex(css: Str) -> Text { helpers.value_of(css).css() }
+fn hex(css: Str) -> Text { helpers.value_of(css).css(16) }
 
 // What may show once this is painted on any of `beneath`, each as its colors from the top down.
 fn Stop.over(self, digit: Int, beneath: [Text]) -> List<Text> {

@@ -5,7 +5,7 @@ fn gaps_in(source: Str) -> List<Text> {
   project = project_of([source], ["ink text #333"])
   outcomes = plan.decide(project.palette, project.found.literals, [])
   find(project.found.literals, outcomes, project.palette.limits).map(gap => {
-    members = gap.strays.map(stray => "{stray.value.css()} x{stray.uses.size}")
+    members = gap.strays.map(stray => "{stray.value.css(project.rem)} x{stray.uses.size}")
     "{gap.suggestion().purpose.name}: {members.join(", ")}"
   })
 }

@@ -24,7 +24,7 @@ pub fn palette_of(entries: [Str], settings: Str = "") -> Palette {
 
 pub fn value_of(text: Str) -> Value {
   if color.parse(text) is some(parsed) { return :color(parsed) }
-  :size(length.parse(text, 16) else panic("{text} is a color or a size"))
+  :size(length.parse(text, 16) else panic("{text} is a color or a size"), :either)
 }
 
 // The stylesheets are named 0.css, 1.css and so on.

@@ -8,6 +8,19 @@ pub type Length = Pixels where -1_000_000_000 <= it <= 1_000_000_000
 
 pub const default_rem: Length = 16
 
+// What a length can be compared with. It's `either` for a bare 0, and for a stylesheet's lengths
+// unless 1rem varies.
+pub type Unit = px | rem | either
+
+pub fn Unit.goes_with(self, other: Unit) -> Bool {
+  self == other or self is :either or other is :either
+}
+
+pub fn unit_of(text: Str) -> Unit {
+  lower = text.lower_ascii()
+  if lower.ends_with("rem") { :rem } else if lower.ends_with("px") { :px } else { :either }
+}
+
 // Reads a length such as "12px" or "-.75rem", where 1rem is `rem` pixels.
 pub fn parse(text: Str, rem: Length) -> Length? {
   lower = text.lower_ascii()
@@ -25,6 +38,23 @@ pub fn scaled(number: Str, unit: Length) -> Length? {
 }
 
 pub fn show(pixels: Pixels) -> Text { "{pixels.text().without_trailing_zeros()}px" }
+
+// With the fewest digits that read back as the same length.
+pub fn show_in_rem(size: Length, rem: Length) -> Text {
+  var places = 0
+  loop {
+    text = "{(F64(size.units) / F64(rem.units)).to_fixed(places)}rem"
+    if parse(text, rem) == size { return text }
+    places += 1
+  }
+}
+
+expect show_in_rem(17, 16) == "1.0625rem" and show_in_rem(5.3333, 16) == "0.33333rem"
+expect show_in_rem(160, 16) == "10rem"
+
+test "any length can be shown in rem" (size: Length, rem: Length) {
+  if rem > 0 { expect show_in_rem(size, rem).size < 40 }
+}
 
 expect parse("12px", 16) == 12 and parse("+1.5PX", 16) == 1.5 and parse("1e2px", 16) == 100
 expect parse("-.75rem", 16) == -12 and parse("1.6rem", 10) == 16

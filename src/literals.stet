@@ -36,6 +36,7 @@ pub fn Found.add_sheet(
   sheet: Stylesheet,
   lists: [List<Selector>],
   rem: Length,
+  rem_varies: Bool,
 ) {
   for declaration in sheet.declarations {
     if not sheet.blocks[declaration.block].is_style { continue }
@@ -53,7 +54,7 @@ pub fn Found.add_sheet(
         continue
       }
 
-      literal = as_literal(sheet, declaration.property, mention, span) else continue
+      literal = as_literal(sheet, declaration.property, mention, span, rem_varies) else continue
       match hindrance else mention_obstacle(sheet, mention, span) {
         some(obstacle) => @skipped.push(Skipped { span, obstacle })
         none => @literals.push(literal)
@@ -74,7 +75,13 @@ fn has_variable_opacity(sheet: Stylesheet, property: Str, mention: Mention) -> B
 }
 
 // Zero and transparent mean "nothing", and aren't design choices.
-fn as_literal(sheet: Stylesheet, property: Str, mention: Mention, span: Span) -> Literal? {
+fn as_literal(
+  sheet: Stylesheet,
+  property: Str,
+  mention: Mention,
+  span: Span,
+  rem_varies: Bool,
+) -> Literal? {
   usage = properties.usage(property)
   match mention.subject {
     :color(shade) if not shade.is_invisible() => {
@@ -83,7 +90,14 @@ fn as_literal(sheet: Stylesheet, property: Str, mention: Mention, span: Span) ->
     :size(size) if size > 0 or (size < 0 and property.starts_with("margin")) => {
       is_line_height = property == "font" and sheet.has_at(mention.piece - 1, "/")
       if is_line_height { return none }
-      Literal { span, purpose: try usage.size, value: :size(size.abs()), is_negative: size < 0 }
+
+      unit = if rem_varies { length.unit_of(sheet.text(mention.piece)) } else { :either }
+      Literal {
+        span,
+        purpose: try usage.size,
+        value: :size(size.abs(), unit),
+        is_negative: size < 0,
+      }
     }
     else => none
   }

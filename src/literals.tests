@@ -2,7 +2,7 @@
 fn found_in_sheet(source: Str) -> Text {
   sheet = stylesheet.parse("a.css", copy source.bytes)
   var found = Found {}
-  found.add_sheet(0, sheet, selectors.of_blocks(sheet), 16)
+  found.add_sheet(0, sheet, selectors.of_blocks(sheet), 16, rem_varies: false)
   usable =
     found.literals.map(each => "{each.purpose.name} {source[each.span.start..each.span.end]}")
   skipped =

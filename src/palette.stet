@@ -1,6 +1,6 @@
 // The designer's tokens and limits, and the rule for which tokens may replace a value.
 import ./color { Color, Contrast }
-import ./length { Length }
+import ./length { Length, Unit }
 
 // A size for text is a font size, and a size for a border is its width.
 pub table Purpose | takes_colors: Bool | takes_sizes: Bool {
@@ -13,7 +13,7 @@ pub table Purpose | takes_colors: Bool | takes_sizes: Bool {
   radius          | false              | true
 }
 
-pub type Value = color(Color) | size(Length)
+pub type Value = color(Color) | size(Length, Unit)
 
 // `written` is the value as the designer wrote it.
 pub data Token { name: Text, purpose: Purpose, value: Value, written: Text }
@@ -31,21 +31,22 @@ pub data Limits { color_distance: ColorDistance, size_distance: SizeDistance, co
 // `rem` is none unless the designer gave the root font size.
 pub data Palette { tokens: List<Token>, limits: Limits, rem: Length? }
 
-pub fn Value.css(self) -> Text {
+pub fn Value.css(self, rem: Length) -> Text {
   match self {
     :color(shade) => shade.hex()
-    :size(size) => length.show(size)
+    :size(size, :rem) => length.show_in_rem(size, rem)
+    :size(size, _) => length.show(size)
   }
 }
 
 // Orders values by how far they are from this one, or returns none if they can't be compared. An
-// opaque color is never comparable with a translucent one.
+// opaque color is never comparable with a translucent one, nor a size in px with one in rem.
 pub fn Value.gap(self, other: Value) -> Int? {
   claim if result is some(gap) { gap == distance(self, other) }
 
   match (self, other) {
     (:color(a), :color(b)) if a.is_opaque() == b.is_opaque() => a.squared_distance(b)
-    (:size(a), :size(b)) => (a.units - b.units).abs()
+    (:size(a, own), :size(b, others)) if own.goes_with(others) => (a.units - b.units).abs()
     else => none
   }
 }
@@ -60,7 +61,7 @@ spec fn distance(found: Value, other: Value) -> Int {
         + squared(x.b - y.b)
         + squared((Int(x.rgba.alpha()) - y.rgba.alpha()).abs() * 100_000 / 255)
     }
-    (:size(x), :size(y)) => max(x.units - y.units, y.units - x.units)
+    (:size(x, _), :size(y, _)) => max(x.units - y.units, y.units - x.units)
     else => 0
   }
 }
@@ -72,7 +73,8 @@ pub spec fn is_within(limits: Limits, found: Value, replacement: Value) -> Bool 
       (x.rgba.alpha() == 255) == (y.rgba.alpha() == 255)
         and distance(found, replacement) <= squared(limits.color_distance.units)
     }
-    (:size(x), :size(y)) => match limits.size_distance {
+    (:size(_, :px), :size(_, :rem)) | (:size(_, :rem), :size(_, :px)) => false
+    (:size(x, _), :size(y, _)) => match limits.size_distance {
       :pixels(most) => x.units - most.units <= y.units <= x.units + most.units
       :percent(most) => {
         x.units * (10_000 - most.units) <= y.units * 10_000 <= x.units * (10_000 + most.units)
@@ -90,8 +92,8 @@ pub fn Limits.allow(self, found: Value, replacement: Value) -> Bool {
   gap = found.gap(replacement) else return false
   match (found, @size_distance) {
     (:color(_), _) => gap <= @color_distance.units * @color_distance.units
-    (:size(_), :pixels(most)) => gap <= most.units
-    (:size(size), :percent(most)) => gap * 10_000 <= size.units * most.units
+    (:size(_, _), :pixels(most)) => gap <= most.units
+    (:size(size, _), :percent(most)) => gap * 10_000 <= size.units * most.units
   }
 }
 

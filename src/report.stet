@@ -73,7 +73,7 @@ fn held_line(project: Project, literal: Literal, harm: Harm, pair: Pair) -> Text
 // Begins with a token that's ready to paste into the token file.
 fn gap_lines(project: Project, gap: Gap) -> List<Text> {
   Stray { purpose, value, .. } = gap.suggestion()
-  css = value.css()
+  css = value.css(project.rem)
   name = "{purpose.name}-{css.trim_prefix("#").replace(".", "_")}"
   heading: List<Text> = [
     "\{\"name\": \"{name}\", \"purpose\": \"{purpose.name}\", \"value\": \"{css}\"}",
@@ -82,7 +82,7 @@ fn gap_lines(project: Project, gap: Gap) -> List<Text> {
 
   heading + gap.strays.map(stray => {
     places = stray.uses.map(literal => project.place(project.found.literals[literal].span))
-    "  {stray.value.css()} at {places.join(", ")}"
+    "  {stray.value.css(project.rem)} at {places.join(", ")}"
   })
 }
 
@@ -107,6 +107,6 @@ fn show_distance(found: Value, other: Value) -> Text {
 
   match found {
     :color(_) => "{(F64(gap).sqrt() / 1000.0).to_fixed(2)} away"
-    :size(_) => "{length.show(Pixels.units(gap))} away"
+    :size(_, _) => "{length.show(Pixels.units(gap))} away"
   }
 }

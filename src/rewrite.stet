@@ -64,7 +64,7 @@ spec fn with_tokens(
 // What takes a literal's place, as NOTES.md gives it.
 spec fn written_for(source: [u8], literal: Literal, token: Token) -> [u8] {
   variable = "var(--".bytes + token.name.bytes + ")".bytes
-  is_negated = literal.is_negative and token.value is :size(size) and size != 0
+  is_negated = literal.is_negative and token.value is :size(size, _) and size != 0
   signed = if is_negated { "calc(-1 * ".bytes + variable + ")".bytes } else { variable }
   is_apart = source.get(literal.span.start - 1)
     is some(' ' | '\t' | '\r' | '\n' | ':' | ',' | '(' | '/' | ')')
@@ -77,7 +77,7 @@ spec fn between(source: [u8], start: Int, end: Int) -> [u8] {
 
 // A zero token may be defined as a bare 0, which isn't a length inside calc().
 pub fn reference(literal: Literal, token: Token) -> Text {
-  is_negated = literal.is_negative and token.value is :size(size) and size != 0
+  is_negated = literal.is_negative and token.value is :size(size, _) and size != 0
   if is_negated { "calc(-1 * var(--{token.name}))" } else { "var(--{token.name})" }
 }
 

@@ -108,5 +108,5 @@ fn parse_value(text: Str, purpose: Purpose, rem: Length) -> Value {
   }
 
   if size < 0 { fail Invalid { message: "is negative" } }
-  :size(size)
+  :size(size, length.unit_of(text))
 }

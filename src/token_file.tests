@@ -23,7 +23,7 @@ test "limits and the root font size can be set" {
   expect given.limits
     == Limits { color_distance: 1.5, size_distance: :pixels(2), contrast: 7_000_000 }
   expect given.tokens
-    == [Token { name: "gap", purpose: :spacing, value: :size(16), written: "1.6rem" }]
+    == [Token { name: "gap", purpose: :spacing, value: :size(16, :rem), written: "1.6rem" }]
 }
 
 test "a wrong setting is refused by name" {

@@ -67,3 +67,18 @@ test "px and rem are one kind just if 1rem doesn't vary" (roots: Roots, is_small
     }
   })
 }
+
+test "any stylesheet of the run can make 1rem vary for the others" {
+  other = each(`html { font-size: 20px }`, `@media print { html { font-size: 10px } }`)
+  source = `html { font-size: 10px } a { margin: 10px }`
+  project = helpers.project_of([source, other], ["gap spacing 1rem"], `"root_font_size": "10px"`)
+  expect project.palette.candidates(:spacing, project.found.literals[0].value) == []
+}
+
+test "a token that's a bare 0 is of both kinds" {
+  source = `html { font-size: 2vw } a { margin: 1px .0625rem; --flush: 0px }`
+  settings = `"root_font_size": "16px", "size_distance": "1px"`
+  project = helpers.project_of([source], ["flush spacing 0"], settings)
+  expect project.found.literals.map(each => project.palette.candidates(:spacing, each.value))
+    == [[0], [0]]
+}

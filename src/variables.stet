@@ -133,14 +133,22 @@ pub fn Variables.colors_of(self, sheet: Stylesheet, mention: Mention) -> List<Kn
 
 // Finds the tokens whose names the stylesheets give another meaning, and the first place where each
 // is given one. var(--name) might be any distance from such a token's value.
-pub fn clashes(sheets: [Stylesheet], tokens: [Token], rem: Length) -> Map<Text, Span> {
+pub fn clashes(
+  sheets: [Stylesheet],
+  tokens: [Token],
+  rem: Length,
+  rem_varies: Bool,
+) -> Map<Text, Span> {
   values = Map.of(tokens, token => (token.name, token.value))
   var found = Map<Text, Span>()
   for position, sheet in sheets {
     for declaration in sheet.declarations {
       name = declaration.property.strip_prefix("--") else continue
       value = values.get(name) else continue
-      if found.has(name) or means(sheet.spaced(declaration.value), value, rem) { continue }
+      if found.has(name) or means(sheet.spaced(declaration.value), value, rem, rem_varies) {
+        continue
+      }
+
       found[name] = literals.span_of(position, sheet, declaration.value.first - 2)
     }
 
@@ -157,9 +165,11 @@ pub fn clashes(sheets: [Stylesheet], tokens: [Token], rem: Length) -> Map<Text, 
   found
 }
 
-fn means(text: Str, value: Value, rem: Length) -> Bool {
+fn means(text: Str, value: Value, rem: Length, rem_varies: Bool) -> Bool {
   match value {
     :color(shade) => color.parse(text) == shade and not color.may_be_clipped(text, shade)
-    :size(size) => length.parse(text, rem) == size or (text == "0" and size == 0)
+    :size(size, _) if size == 0 => text == "0" or length.parse(text, rem) == size
+    :size(size, unit) =>
+      length.parse(text, rem) == size and (not rem_varies or length.unit_of(text) == unit)
   }
 }
