@@ -455,3 +455,27 @@ test "a theme still hides the usual text, and the white page behind its backgrou
     ("#fff", "var(--inverse)"),
   ])
 }
+
+test "a placeholder is kept, and colors with no purpose are listed" with scenarios {
+  source = """
+    input \{ background: #000; accent-color: #747474 }
+    ::placeholder \{ color: #757575 }
+    .list \{ scrollbar-color: gray transparent; filter: drop-shadow(0 0 2px #111); animation: red 1s }
+    """
+  report = """
+    Replaced:
+      a.css:1:21 #000 -> var(--night), exact
+
+    Kept to protect contrast:
+      a.css:2:24 #757575: --dim would take its contrast with a.css:1:21 #000 from 4.55 to 4.42
+
+    Skipped:
+      a.css:1:41 #747474: its property has no known purpose
+      a.css:3:26 gray: its property has no known purpose
+      a.css:3:72 #111: its property has no known purpose
+
+    Replaced 1 value. Kept for contrast: 1. No close token: 0. Skipped: 3.
+    """
+  entries = ["dim text #737373", "night background #000000"]
+  expect_run(entries, source, report, [("#000", "var(--night)")])
+}
