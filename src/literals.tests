@@ -1,3 +1,5 @@
+import ./helpers
+
 // Lists what may be replaced with its purpose, and then what's skipped with the reason.
 fn found_in_sheet(source: Str) -> Text {
   sheet = stylesheet.parse("a.css", copy source.bytes)
@@ -61,4 +63,25 @@ test "a color is reported if only its opacity is a variable" {
 test "a color with a variable among its channels isn't hard-coded" {
   written = each("rgb(var(--c))", "rgb(51, 51, var(--b))", "rgb(var(--r) 51 51 / var(--o))")
   expect found_in("color: {written}") == ""
+}
+
+test "every hard-coded color in a property for colors is listed, under its own reason" {
+  (property, reason) = each(
+    ("accent-color", "its property has no known purpose"),
+    ("STOP-COLOR", "its property has no known purpose"),
+    ("-webkit-text-fill-color", "its property has no known purpose"),
+    ("yet-to-come-color", "its property has no known purpose"),
+    ("filter", "its property has no known purpose"),
+    ("--brand-color", "a custom property has no known purpose"),
+  )
+
+  written = each("#757575", "Gray", "rgb(0 0 0 / 10%)", "color(display-p3 1 0 0)")
+  around =
+    each("*", "drop-shadow(0 0 2px *)", "var(--a, *)", "color-mix(in srgb, *, #0000)", `* \9`)
+  value = around.replace("*", written)
+  source = "a \{ {property}: {value} transparent url(#fff) currentColor {value} }"
+  project = helpers.project_of([source])
+  expect project.found.literals.is_empty()
+  expect project.found.skipped.map(each => "{project.text(each.span)}: {each.obstacle.reason}")
+    == List.filled(2, "{written}: {reason}")
 }
