@@ -17,6 +17,7 @@ pub data Literal { span: Span, purpose: Purpose, value: Value, is_negative: Bool
 // the declaration is always kept. So one that's meant for a particular browser can't be edited.
 pub table Obstacle | reason: Str {
   no_purpose       | "a custom property has no known purpose"
+  other_property   | "its property has no known purpose"
   in_function      | "it's inside a function"
   browser_specific | "its declaration is for particular browsers"
   beyond_srgb      | "it may be outside sRGB"
@@ -49,7 +50,17 @@ pub fn Found.add_sheet(
         continue
       }
 
-      if has_variable_opacity(sheet, declaration.property, mention) {
+      if properties.has_colors_without_purpose(declaration.property) {
+        is_visible = mention.subject is :color(shade) and not shade.is_invisible()
+        if is_visible or has_variable_opacity(sheet, mention) {
+          @skipped.push(Skipped { span, obstacle: :other_property })
+        }
+
+        continue
+      }
+
+      if has_variable_opacity(sheet, mention)
+          and properties.usage(declaration.property).color is not none {
         @skipped.push(Skipped { span, obstacle: :variable_opacity })
         continue
       }
@@ -68,10 +79,8 @@ pub fn span_of(position: Size, sheet: Stylesheet, piece: Size) -> Span {
   Span { sheet: position, start: sheet.pieces[piece].start, end: sheet.pieces[last].end }
 }
 
-fn has_variable_opacity(sheet: Stylesheet, property: Str, mention: Mention) -> Bool {
-  mention.subject is :varying_color
-    and properties.usage(property).color is not none
-    and mentions.has_fixed_channels(sheet, mention.piece)
+fn has_variable_opacity(sheet: Stylesheet, mention: Mention) -> Bool {
+  mention.subject is :varying_color and mentions.has_fixed_channels(sheet, mention.piece)
 }
 
 // Zero and transparent mean "nothing", and aren't design choices.

@@ -57,7 +57,8 @@ test "a color is reported if only its opacity is a variable" {
 
   expect found_in("color: {written}") == "variable_opacity {written}"
   expect found_in("border: 1px solid {written}") == "border 1px, variable_opacity {written}"
-  expect found_in("--x: {written}; filter: drop-shadow(0 0 {written})") == ""
+  expect found_in("--x: {written}; --x-color: {written}; mask: {written}") == ""
+  expect found_in("filter: drop-shadow(0 0 {written})") == "other_property {written}"
 }
 
 test "a color with a variable among its channels isn't hard-coded" {

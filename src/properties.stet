@@ -8,6 +8,12 @@ const usages: Map<Text, Usage> = list_usages()
 
 pub fn usage(property: Str) -> Usage { usages.get(property) else Usage {} }
 
+pub fn has_colors_without_purpose(property: Str) -> Bool {
+  (property == "filter" or property.ends_with("-color"))
+    and not property.starts_with("--")
+    and not usages.has(property)
+}
+
 fn list_usages() -> Map<Text, Usage> {
   var all = Map<Text, Usage>()
   add(edit all, "color caret-color text-decoration text-decoration-color", Usage { color: :text })
