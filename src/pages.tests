@@ -25,6 +25,13 @@ table Wrapper | css: Str {
   layer       | "@layer base"
 }
 
+// The background's color goes at the $.
+table Gradient | css: Str {
+  whole        | "linear-gradient($ 0 100%)"
+  fading       | "linear-gradient($, transparent)"
+  on_fill      | "linear-gradient($, transparent) #ccc"
+}
+
 // `defined_in` has the files that define a variable for each of the rule's solid colors, if any do.
 data Rule {
   file: File,
@@ -35,6 +42,7 @@ data Rule {
   wrapper: Wrapper?,
   defined_in: (File, File)?,
   has_channels: Bool,
+  gradient: Gradient?,
 }
 
 fn Rule.solid(self, edit files: [Text], name: Str, channels: Str) -> Text {
@@ -44,6 +52,10 @@ fn Rule.solid(self, edit files: [Text], name: Str, channels: Str) -> Text {
   }
 
   if @has_channels { "rgb(var({name}))" } else { "var({name})" }
+}
+
+fn Rule.background(self, color: Str) -> Text {
+  "background: {(@gradient?.css else "$").replace("$", color)}"
 }
 
 fn files_of(rules: [Rule]) -> List<Text> {
@@ -56,8 +68,8 @@ fn files_of(rules: [Rule]) -> List<Text> {
     }
 
     paper: Text? = match rule.paper {
-      some(:solid) => "background: {rule.solid(edit files, "--paper{n}", "240 240 {n}")}"
-      some(:translucent) => "background: #dd{n}8"
+      some(:solid) => rule.background(rule.solid(edit files, "--paper{n}", "240 240 {n}"))
+      some(:translucent) => rule.background("#dd{n}8")
       some(:clear) => "background: none"
       none => none
     }

@@ -37,6 +37,11 @@ for n in $(seq 100); do
   stylesheet 25 'var(--ink)' 'var(--paper)' 'var(--gap)' "a$n-" | cmp - "part$n.css"
 done
 
+# A print stylesheet beside them takes no protection away.
+echo '* { color: #000 !important; background: none !important }' > print.css
+"$PROGRAM" apply tokens.json part*.css print.css > out
+grep -qF 'Replaced 0 values. Kept for contrast: 2,500.' out
+
 # A framework's 30 themes and 8 opacities, on four backgrounds that lie on each other.
 awk 'BEGIN {
   for (i = 0; i < 30; i++) printf ".theme%d { --c: 255 255 %d }\n", i, 255 - i
