@@ -1,16 +1,9 @@
 # Notes
 
 ## Open questions about the spec
-- **In `.list .card p`, is the ancestor `.card` or `.list .card`?** `.card.selected` protects that text, as a narrower form of `.card`. `.dark .card` doesn't, since it and `.list .card` each ask for an ancestor that the other lacks, just as `.night .card` and `.day .card` do.
-- **May a stylesheet be loaded only sometimes?** All in one run are taken to be on every page. So a print.css with `* { color: #000 !important; background: none !important }` overrides the screen's colors, and only pairs written in one rule stay protected. The alternative is that no file overrides another, which keeps more values.
-- **What if the root font size varies?** `root_font_size` is believed. If a media query makes it 20px, `16px` still becomes a `1rem` token, which is 25% off there. The alternative is that px and rem then don't replace each other.
-- **Should these be known pairs too?** Today they aren't, so `#757575` on black can be taken from 4.55 to 4.42:
-  - one attribute test that implies another, as `[href^=https]` does `[href^=http]`, and a pseudo-class's argument spelled two ways, as `2n+1` and `2n + 1`
-  - a color in `@keyframes` with the element that's animated, and a bare `::placeholder` with `input`
-  - text on `background: currentColor`, or on a gradient inside `image-set()`
-  - the page behind `var(--bg)` where only a theme defines it, or behind a gradient that another rule makes small
-- **Should the report say when a limit on combinations was reached?** Today it doesn't, although a pair can be missed there.
-- **Should colors in properties with no purpose be listed?** Those in `accent-color`, `scrollbar-color`, `stop-color` or `filter` are neither replaced nor reported.
+- **Is "only conditionally" asked of each stylesheet, or of the whole run?** Of each, since any may be absent. So with `root_font_size` at `10px`, a file that only sets 10px under a media query makes 1rem vary, even if another always sets it.
+- **Does text show on a background where it's too faint to be believed?** It's taken not to. So `#111` over another file's black is still tried on the white page, and isn't left with no pair.
+- **Which limits are warned of?** The ten that have a number. Those under "Pairs that aren't known" in README.md aren't.
 
 ## Rules that must always hold
 1. A token is used only for the purpose that I declared for it.
@@ -21,6 +14,9 @@
 6. A dry run changes no file, and a failure never leaves a stylesheet half written.
 7. Writing the same rule with its theme above `body`, with variables inside its color, or with `:is()` or `:where()` never loses a pair its protection, within the limits that README.md gives.
 8. Text inside a component is protected under each narrower form of that component, without my adding an empty rule to say so, within the limits that README.md gives.
+9. Naming one more stylesheet never takes away a known pair, apart from the white page that its background covers, and the limits.
+10. If a limit may have cost a pair its protection, I'm told.
+11. Where 1rem varies, px and rem never replace each other.
 
 ## Other rules
 - A replacement is `var(--name)`, with no fallback.
@@ -33,7 +29,11 @@
 - A declaration for particular browsers, such as one with `\9` or a vendor's prefix, overrides no other.
 - Values are decided in the order of the files and their text. If a text color and its background could each be replaced but not both, the earlier one is.
 - A token is refused if a browser wouldn't read its color, as with `hsl(210, 50, 40)`.
-- A token isn't used at all if a stylesheet defines its name with another value or an empty one, as a theme may, or registers it with `@property`. The report says where.
+- A token isn't used at all if a stylesheet defines its name with another value or an empty one, as a theme may, or registers it with `@property`. Where 1rem varies, the same size in the other unit is another value. The report says where.
+- Every font size that's given to the root counts toward whether 1rem varies, even one that another overrides. One is conditional if it's under an at-rule other than `@layer`, if its selector asks more of `html`, or if it's a `font-size` for particular browsers.
+- A token that's a bare `0` can replace both px and rem.
+- A color that comes from a variable is held by the file that uses the variable. But if only other files define it, it covers the white page as their backgrounds would.
+- An element with more than 128 text colors or backgrounds that each need a state, and at least one of the other kind, may get a warning although nothing was left untried.
 - A pair that's pieced together from several rules is taken never to show if its contrast is under 1.5, or under 3 when the text color is inherited, provided that it's also under the threshold. That goes for text on the white page too. A pair that's written in one rule always counts.
 - The ancestors that `&` brings go below a nested rule's own, so `.a p { .dark & {…} }` is only tried as `.dark .a p`.
 - A rule in `@scope (.card)` is inside `.card`. The scope's lower limit is taken as a media query is, which may hold or not.
@@ -42,8 +42,8 @@
 - An ancestor is nested in itself if a colored selector asks for all of it and, further down, for its last step again, as `.nav > ul li ul.open` does for `.nav > ul`.
 - States, themes and media queries are taken to be independent, so text under one may be protected against a background under another that rules it out.
 - Every selector is a narrower form of the `*` in `* p`, but in `.list > * p` only those that ask for `.list >` are. `*::before` and `::selection` name no ancestor, and nor does the `*` in `* body`.
-- A translucent background is blended with the known backgrounds beneath it, or else with white. Text on more than three translucent backgrounds isn't a known pair.
-- A gradient counts by its stops, each on any stop of the gradients listed after it. From the third on, neighbors that can both be seen through aren't blended with each other, and nor are those in one variable.
+- A translucent background is blended with the known backgrounds beneath it, or else with white.
+- A gradient counts by its stops, each on any stop of the gradients listed after it.
 - A gradient is also looked through if its own rule stops it repeating and gives it a size or an offset.
 - A picture, or a color that can't be worked out, is looked through to the color behind it.
 - A variable that one color uses twice has the same definition both times. A color that can be worked out under only some definitions counts under those, and is looked through as well.

@@ -43,7 +43,7 @@ It's JSON, like [example/tokens.json](example/tokens.json). Each of its `tokens`
 | `spacing` | | `margin`, `padding`, `gap`, `border-spacing` |
 | `radius` | | `border-radius` |
 
-Longhands such as `border-top-color` count too. Colors may be hex, names, `rgb`, `hsl`, `hwb`, `lab`, `lch`, `oklab`, `oklch` or `color`. The report lists those that are skipped, such as one inside `color-mix()`, one in a custom property, or one whose opacity is a variable.
+Longhands such as `border-top-color` count too. Colors may be hex, names, `rgb`, `hsl`, `hwb`, `lab`, `lch`, `oklab`, `oklch` or `color`. The report lists those that are skipped, such as one inside `color-mix()`, one in a custom property, one whose opacity is a variable, or one in `filter` or in a property that ends in `-color` and has no purpose.
 
 | Setting | Default | Meaning |
 |-|-|-|
@@ -52,13 +52,19 @@ Longhands such as `border-top-color` count too. Colors may be hex, names, `rgb`,
 | `contrast` | `4.5` | The WCAG ratio that no known pair may be taken below. A pair that's already below it may not get worse. |
 | `root_font_size` | `"16px"` | What 1rem is. It's required if a stylesheet sets another. |
 
+1rem varies if a stylesheet gives the root a font size that isn't known to equal `root_font_size` (`62.5%` is 10px, and `clamp()` is unknown), or sets a size other than 16px only conditionally. Then px and rem are two kinds. They don't replace each other, share a suggestion or count as each other's nearest token, and "Missing from the palette" writes rem values in rem. Distances stay in px, at `root_font_size`.
+
 ## Known pairs
-The command sees no HTML, so it follows the cascade as far as the selectors show it. Name all of a site's stylesheets in one run. They're taken to be loaded together, so give one that's only linked for print a run of its own. A text color and a background are a known pair if they meet:
+The command sees no HTML, so it follows the cascade as far as the selectors show it. Name all of a site's stylesheets in one run. A text color and a background are a known pair if they meet:
 - in one rule, or on one element, as with `.button` and `.button:hover`
 - through an ancestor, as with `.card` and `.card .hint`, through the root of an `@scope`, or through `body` and `html`
 - through a rule for every child, as with `.card > *` and `.card p`
 - through a narrower form of an ancestor, as with `.card.selected` or `.dark .card`, and `.card .hint`
 - in any of those ways under a media query or a theme such as `body.dark`, `html.dark` or `[data-theme=dark] body`, or through a `var()` that the stylesheets or tokens define
+
+Any stylesheet may be absent from a page, so a pair is known if it shows with any choice of them. A rule only hides a pair, by overriding or covering one of its colors, if it's in a file that holds one of them. So a print.css takes no protection away, while a theme file that sets both a dark background and the text on it still hides the usual text there. A variable that only other files define may be undefined, and is looked through as well. The one exception is that text that shows on another file's background isn't also tried on the white page which that background covers.
+
+A bare `::placeholder` makes the pairs that the empty rules `input::placeholder {}` and `textarea::placeholder {}` would add. So does the one in `.form ::placeholder`, inside `.form`.
 
 A narrower form of `.card` asks all that `.card` asks, and more: further classes, attributes, an id, a tag or ancestors. If the stylesheets color `.dark .card`, then `.card p` is also tried as `.dark .card p`, under its own media queries, and the cascade decides what shows there. That goes for each ancestor that a selector names, with one narrower form at a time. So the text of `.list .card p` meets `.list.dark`, `.card.selected` and `.dark .list .card`. A form that has ancestors of its own has to ask for all of the selector's too, so `.night .card` makes no pair with `.day .card p`. Nor does `.card.night` with `.card.day p`, or a bare `.dark` with `.card p`. An ancestor that's nested in itself counts too, so the text of `.nav > ul a` meets `.nav > ul ul`, although that of `.nav > ul > a` doesn't.
 
@@ -72,13 +78,32 @@ Each alternative of `:is()` or `:where()` makes the pairs that it would if it we
 
 A color that gets its channels or its opacity from variables, such as `hsl(var(--bg))`, counts under each of their definitions and fallbacks, and is never edited. If it has more than 256 combinations, the first 256 count, and so does each rule's own, in which a variable that the rule doesn't set has its first definition. Where one such color lies on others, as text or as a translucent background, and together they have more than 1,024 combinations, each of its values is tried on only some of theirs, with none left out. One that can't be worked out is looked through, as when it needs `calc()` or runs to more than 1,000 numbers, signs and variables.
 
+Text is paired through up to 3 translucent backgrounds. From the third gradient of one declaration on, neighbors that can both be seen through aren't blended with each other.
+
 Text with no known background is judged as if `html` had a white one, which the report calls `the white page`. A background with no known text color makes no pair.
 
-Classes that meet only in the markup, such as `.card` and `.card-title`, aren't known to meet. `[a=b]` is known to match `[a]`, and `h1 + p` to match `h1 ~ p`. Other parts of selectors have to be the same, so `[a=b]` isn't known to match `[a^=b]`. NOTES.md has the finer rules.
+### Warnings
+Each limit above that has a number prints one line on standard error if it leaves something untried, in a dry run too. The line names one rule that's concerned. The report, the edits and the exit code are the same as without it.
+
+    retoken: warning: a.css:4:1: a pair may have been missed, because of the limit of 3 translucent backgrounds on each other
+
+### Pairs that aren't known
+These are limits too, but there's no warning for them:
+- classes that meet only in the markup, such as `.card` and `.card-title`
+- `.dark .card` with `.list .card p`, since each asks for an ancestor that the other lacks
+- a pair that needs a third rule's state, or two narrower forms at once
+- one attribute test that implies another, as `[href^=https]` does `[href^=http]`. Only `[a=b]` is known to match `[a]`, and `h1 + p` to match `h1 ~ p`
+- a pseudo-class's argument that's spelled two ways, as `2n+1` and `2n + 1`
+- a color in `@keyframes` with the element that's animated
+- text on `background: currentColor`, on a gradient inside `image-set()`, or on the blend of two gradients in one variable
+- the page behind `var(--bg)` where only a theme defines it, or behind a gradient that another rule makes small
+
+NOTES.md has the finer rules.
 
 ## How sure it is
 **Proved,** for the values, tokens and pairs that were found:
 - A value only gets a token that has its purpose and is within the allowed distance. It gets the nearest one that harms no pair, given what the other values got, and of two that are equally near, the one that's listed first. It's counted as having no close token only if there's none.
+- Once 1rem is found to vary, a size that was read as px never gets a token in rem or a suggestion in rem, nor the reverse. Finding that it varies, and reading the units, are only tested.
 - No pair is taken below the threshold, and none that was below it gets worse. That also holds when only the first few stylesheets have been rewritten.
 - Each chosen token is written over its own value in its own stylesheet, and every other byte stays as it was.
 - Those are the contents that are saved. Each stylesheet is saved in its turn, and none after a save that fails. A run that succeeds has saved them all.
@@ -89,9 +114,13 @@ The proofs start from what was read: which of the named files are repeats, which
 
 **Checked on every run,** before anything is saved: the edits are in order and don't overlap, and the new text, read back, has the same selectors, comments, strings and addresses. Each save also checks that the file still holds what was read.
 
-**Only tested:** reading the CSS and the token file, which purpose a property has, finding the pairs, the formulas for CIELAB and contrast, that a replacement is valid CSS, the printed report, and that a save writes what it's given, whole or not at all. Beside the examples:
+**Only tested:** reading the CSS and the token file, which purpose a property has, finding the pairs, the warnings, the formulas for CIELAB and contrast, that a replacement is valid CSS, the printed report, and that a save writes what it's given, whole or not at all. Beside the examples:
 - A model of a browser matches selectors and runs the cascade on generated stylesheets. What it shows on a selector's element has to be a known pair, within the limits above, and no pair there may be one that it could never show. It knows tags, classes, `:hover`, themes, descendants, children, media queries and `!important`. Ids, attributes, siblings, pseudo-elements, layers and gradients aren't in it, and rest on examples and the comparisons below.
+- Generated sites of four stylesheets, with variables, gradients and layers, have to keep every pair that any three of them have, apart from the covered white page.
+- The whole command runs at each limit and just past it, except that the limit on narrower forms is tried at a small size, and far past its real one.
 - Smaller models cover one element each: its gradients on top of each other, which color wins among layers, scopes and hacks, and which attributes and siblings imply others.
 - The whole command runs on generated sites of three stylesheets, with hues, translucent colors, sizes and every purpose. A model with its own arithmetic judges the written files and the report.
 - Other tests write a generated stylesheet in two ways, such as with `:is()` and without, and expect the same pairs. Narrower forms are compared with a slow model that writes out an empty rule for each.
-- A simulated machine kills a run, cuts its power and fails its disk at each file operation, and a script runs 100,000 rules, which takes a few seconds. So do 1,000 states or themes of one element, since their time grows with the square of their number.
+- A simulated machine kills a run, cuts its power and fails its disk at each file operation, and a script runs 100,000 rules, which takes a few seconds. So do 1,000 states or themes of one element, since their time grows with the square of their number, and 100 themes with 1,000 rules inside them.
+
+Dozens of stylesheets that all color the same elements take longer, since each may be absent. Such sites took about 20 seconds when timed by hand.
