@@ -1,9 +1,8 @@
 # Notes
 
 ## Open questions about the spec
-- **Is "only conditionally" asked of each stylesheet, or of the whole run?** Of each, since any may be absent. So with `root_font_size` at `10px`, a file that only sets 10px under a media query makes 1rem vary, even if another always sets it.
-- **Does text show on a background where it's too faint to be believed?** It's taken not to. So `#111` over another file's black is still tried on the white page, and isn't left with no pair.
-- **Which limits are warned of?** The ten that have a number. Those under "Pairs that aren't known" in README.md aren't.
+- **What if a value outside the variables lies between one theme's text and another theme's background,** as a hard-coded translucent background may? That pair protects the value without `--variables`, so it stays known, and its colors in variables have to keep it too.
+- **Do a theme's variables go together through chains, and inside colors such as `hsl(var(--bg))`?** They're taken to. Any variable that a color has to come through counts.
 
 ## Rules that must always hold
 1. A token is used only for the purpose that I declared for it.
@@ -17,6 +16,9 @@
 9. Naming one more stylesheet never takes away a known pair, apart from the white page that its background covers, and the limits.
 10. If a limit may have cost a pair its protection, I'm told.
 11. Where 1rem varies, px and rem never replace each other.
+12. A value in a variable gets a token only if every use of that variable has the token's purpose.
+13. Replacing a value in a variable never takes a known pair below my threshold, or makes worse one that's already below it.
+14. Without `--variables`, no value in a variable is replaced. With it, no pair is lost that protects a value without it.
 
 ## Other rules
 - A replacement is `var(--name)`, with no fallback.
@@ -31,10 +33,13 @@
 - A token is refused if a browser wouldn't read its color, as with `hsl(210, 50, 40)`.
 - A token isn't used at all if a stylesheet defines its name with another value or an empty one, as a theme may, or registers it with `@property`. Where 1rem varies, the same size in the other unit is another value. The report says where.
 - Every font size that's given to the root counts toward whether 1rem varies, even one that another overrides. One is conditional if it's under an at-rule other than `@layer`, if its selector asks more of `html`, or if it's a `font-size` for particular browsers.
+- "Only conditionally" is asked of each stylesheet, since any may be absent. So with `root_font_size` at `10px`, a file that only sets 10px under a media query makes 1rem vary, even if another always sets it.
 - A token that's a bare `0` can replace both px and rem.
-- A color that comes from a variable is held by the file that uses the variable. But if only other files define it, it covers the white page as their backgrounds would.
+- A color that comes from a variable is held by the file that uses the variable, although a replacement changes it when the file that defines it is saved. But if only other files define it, it covers the white page as their backgrounds would.
+- Only the ten limits that have a number are warned of. Those under "Pairs that aren't known" in README.md aren't.
 - An element with more than 128 text colors or backgrounds that each need a state, and at least one of the other kind, may get a warning although nothing was left untried.
 - A pair that's pieced together from several rules is taken never to show if its contrast is under 1.5, or under 3 when the text color is inherited, provided that it's also under the threshold. That goes for text on the white page too. A pair that's written in one rule always counts.
+- Text doesn't show on a background where it's too faint to be believed. So `#111` over another file's black is still tried on the white page, and isn't left with no pair.
 - The ancestors that `&` brings go below a nested rule's own, so `.a p { .dark & {…} }` is only tried as `.dark .a p`.
 - A rule in `@scope (.card)` is inside `.card`. The scope's lower limit is taken as a media query is, which may hold or not.
 - What a selector asks of the ancestor of `body`, it asks of `html`, with the specificity that it's written with.
@@ -52,3 +57,6 @@
 - A file that's named twice is handled once. Its hard links count as other files, so one that isn't named keeps the old text. One that someone edits during the run isn't overwritten, and the run stops there.
 - A negative margin becomes `calc(-1 * var(--name))`, unless the token is zero. In minified CSS, a space is added before a replacement that would run into what's before it.
 - A suggestion is the most used value of its group, and is within the allowed distance of all the others.
+- With `--variables`, a definition outside the style rules, such as the `initial-value` of `@property`, is neither edited nor listed. A `var()` outside them, as in `@page`, is a use that can't take a token.
+- A `var()` in a fallback, in `light-dark()` or in a `style()` query is a use that can't take a token. So is a name in the `style()` of an `if()`, even in a variable that isn't used.
+- A definition of a token's name still passes its uses on to the variables inside it.
