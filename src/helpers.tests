@@ -28,11 +28,16 @@ pub fn value_of(text: Str) -> Value {
 }
 
 // The stylesheets are named 0.css, 1.css and so on.
-pub fn project_of(sources: [Str], entries: [Str] = [], settings: Str = "") -> Project {
+pub fn project_of(
+  sources: [Str],
+  entries: [Str] = [],
+  settings: Str = "",
+  edits_variables: Bool = false,
+) -> Project {
   var sheets = List<stylesheet.Stylesheet>()
   for position, source in sources {
     sheets.push(stylesheet.parse("{position}.css", copy source.bytes))
   }
 
-  Project.of(sheets, palette_of(entries, settings))
+  Project.of(sheets, palette_of(entries, settings), edits_variables)
 }

@@ -1,11 +1,12 @@
 // Finds the hard-coded values that a token could replace.
 import ./color
 import ./length { Length }
-import ./mentions { Mention }
+import ./mentions { Mention, Subject }
 import ./palette { Purpose, Value }
-import ./properties
+import ./properties { Usage }
 import ./selectors { Selector }
 import ./stylesheet { Declaration, Run, Stylesheet }
+import ./uses { Use, Uses, Verdict }
 
 // The bytes from `start` up to `end` of the stylesheet at position `sheet`.
 pub data Span { sheet: Size, start: Size, end: Size }
@@ -24,9 +25,23 @@ pub table Obstacle | reason: Str {
   has_comment      | "it has a comment inside"
   sets_rem         | "it sets the size of 1rem"
   variable_opacity | "its opacity is a variable"
+  unused           | "its variable isn't used"
 }
 
-pub data Skipped { span: Span, obstacle: Obstacle }
+pub type Reason = obstacle(Obstacle) | unfit_use(Span) | several_purposes(List<Purpose>)
+
+pub data Skipped { span: Span, reason: Reason }
+
+// Where a value is written, as far as that decides what it's for.
+pub data Setting {
+  usage: Usage = Usage {},
+  is_margin: Bool = false,
+  is_font: Bool = false,
+  follows_slash: Bool = false,
+}
+
+// What it takes to replace the values in variables. The tokens' own names are left alone.
+pub data InVariables { uses: Uses, token_names: Set<Text> }
 
 // Both lists are in the order of the stylesheets and of their text.
 pub data Found { literals: List<Literal> = [], skipped: List<Skipped> = [] }
@@ -38,6 +53,7 @@ pub fn Found.add_sheet(
   lists: [List<Selector>],
   rem: Length,
   rem_varies: Bool,
+  variables: read InVariables? = none,
 ) {
   for declaration in sheet.declarations {
     if not sheet.blocks[declaration.block].is_style { continue }
@@ -45,32 +61,70 @@ pub fn Found.add_sheet(
     hindrance = declaration_obstacle(sheet, declaration, lists[declaration.block])
     for mention in mentions.find(sheet, declaration.value, rem) {
       span = span_of(position, sheet, mention.piece)
-      if declaration.property.starts_with("--") and mention.subject is :color(shade) {
-        if not shade.is_invisible() { @skipped.push(Skipped { span, obstacle: :no_purpose }) }
-        continue
-      }
+      if variables is some(known) and declaration.property.strip_prefix("--") is some(name) {
+        if known.token_names.has(name) { continue }
 
-      if properties.has_colors_without_purpose(declaration.property) {
-        is_visible = mention.subject is :color(shade) and not shade.is_invisible()
-        if is_visible or has_variable_opacity(sheet, mention) {
-          @skipped.push(Skipped { span, obstacle: :other_property })
+        obstacle = hindrance else mention_obstacle(sheet, mention, span)
+        own_uses = known.uses.of_value(sheet, declaration, mention)
+        match verdict_in_variable(sheet, mention, obstacle, own_uses) else continue {
+          :purpose(purpose) => @literals.push(as_literal(sheet, mention, span, purpose, rem_varies))
+          :skipped(reason) => @skipped.push(Skipped { span, reason })
         }
 
         continue
       }
 
-      if has_variable_opacity(sheet, mention)
-          and properties.usage(declaration.property).color is not none {
-        @skipped.push(Skipped { span, obstacle: :variable_opacity })
+      if declaration.property.starts_with("--") and mention.subject is :color(shade) {
+        if not shade.is_invisible() { @skip(span, :no_purpose) }
         continue
       }
 
-      literal = as_literal(sheet, declaration.property, mention, span, rem_varies) else continue
+      if properties.has_colors_without_purpose(declaration.property) {
+        is_visible = mention.subject is :color(shade) and not shade.is_invisible()
+        if is_visible or has_variable_opacity(sheet, mention) { @skip(span, :other_property) }
+        continue
+      }
+
+      if has_variable_opacity(sheet, mention)
+          and properties.usage(declaration.property).color is not none {
+        @skip(span, :variable_opacity)
+        continue
+      }
+
+      setting = Setting {
+        ..Setting.of(sheet, declaration),
+        follows_slash: sheet.has_at(mention.piece - 1, "/"),
+      }
+
+      purpose = setting.purpose_of(mention.subject) else continue
       match hindrance else mention_obstacle(sheet, mention, span) {
-        some(obstacle) => @skipped.push(Skipped { span, obstacle })
-        none => @literals.push(literal)
+        some(obstacle) => @skip(span, obstacle)
+        none => @literals.push(as_literal(sheet, mention, span, purpose, rem_varies))
       }
     }
+  }
+}
+
+fn Found.skip(edit self, span: Span, obstacle: Obstacle) {
+  @skipped.push(Skipped { span, reason: :obstacle(obstacle) })
+}
+
+// Returns none for a value that isn't listed. `obstacle` is any that it would meet in any property.
+fn verdict_in_variable(
+  sheet: Stylesheet,
+  mention: Mention,
+  obstacle: Obstacle?,
+  own_uses: [Use],
+) -> Verdict? {
+  if has_variable_opacity(sheet, mention) { return :skipped(:obstacle(:variable_opacity)) }
+
+  is_listed = (mention.subject is :color(shade) and not shade.is_invisible())
+    or own_uses.any(use => use.setting.purpose_of(mention.subject) is not none)
+  if not is_listed { return none }
+  if obstacle is some(own) {
+    :skipped(:obstacle(own))
+  } else {
+    uses.judge(own_uses, mention.subject)
   }
 }
 
@@ -83,32 +137,42 @@ fn has_variable_opacity(sheet: Stylesheet, mention: Mention) -> Bool {
   mention.subject is :varying_color and mentions.has_fixed_channels(sheet, mention.piece)
 }
 
+// The setting of what begins a declaration's value. Outside the style rules, nothing has a purpose.
+pub fn Setting.of(sheet: Stylesheet, declaration: Declaration) -> Setting {
+  if not sheet.blocks[declaration.block].is_style { return Setting {} }
+
+  property = declaration.property
+  Setting {
+    usage: properties.usage(property),
+    is_margin: property.starts_with("margin"),
+    is_font: property == "font",
+  }
+}
+
 // Zero and transparent mean "nothing", and aren't design choices.
+pub fn Setting.purpose_of(self, subject: Subject) -> Purpose? {
+  is_line_height = @is_font and @follows_slash
+  match subject {
+    :color(shade) if not shade.is_invisible() => @usage.color
+    :size(size) if not is_line_height and (size > 0 or (size < 0 and @is_margin)) => @usage.size
+    else => none
+  }
+}
+
 fn as_literal(
   sheet: Stylesheet,
-  property: Str,
   mention: Mention,
   span: Span,
+  purpose: Purpose,
   rem_varies: Bool,
-) -> Literal? {
-  usage = properties.usage(property)
+) -> Literal {
   match mention.subject {
-    :color(shade) if not shade.is_invisible() => {
-      Literal { span, purpose: try usage.color, value: :color(shade) }
-    }
-    :size(size) if size > 0 or (size < 0 and property.starts_with("margin")) => {
-      is_line_height = property == "font" and sheet.has_at(mention.piece - 1, "/")
-      if is_line_height { return none }
-
+    :color(shade) => Literal { span, purpose, value: :color(shade) }
+    :size(size) => {
       unit = if rem_varies { length.unit_of(sheet.text(mention.piece)) } else { :either }
-      Literal {
-        span,
-        purpose: try usage.size,
-        value: :size(size.abs(), unit),
-        is_negative: size < 0,
-      }
+      Literal { span, purpose, value: :size(size.abs(), unit), is_negative: size < 0 }
     }
-    else => none
+    else => panic("only a color or a size has a purpose")
   }
 }
 
@@ -126,9 +190,10 @@ pub fn sets_rem(declaration: Declaration, list: [Selector]) -> Bool {
 }
 
 // Looks for a vendor's prefix, a hack such as \9 or !ie, and the old linear-gradient(top, …).
-pub fn is_browser_specific(sheet: Stylesheet, value: Run) -> Bool {
+pub fn is_browser_specific(sheet: Stylesheet, value: Run, skips_names: Bool = false) -> Bool {
   for piece in value.first..value.end {
     if sheet.pieces[piece].kind is :string | :address { continue }
+    if skips_names and sheet.has_at(piece - 1, "var(") { continue }
 
     text = sheet.lower(piece)
     has_prefix = ["-webkit-", "-moz-", "-ms-", "-o-"].any(prefix => text.starts_with(prefix))

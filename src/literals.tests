@@ -1,4 +1,5 @@
 import ./helpers
+import ./report
 
 // Lists what may be replaced with its purpose, and then what's skipped with the reason.
 fn found_in_sheet(source: Str) -> Text {
@@ -7,8 +8,11 @@ fn found_in_sheet(source: Str) -> Text {
   found.add_sheet(0, sheet, selectors.of_blocks(sheet), 16, rem_varies: false)
   usable =
     found.literals.map(each => "{each.purpose.name} {source[each.span.start..each.span.end]}")
-  skipped =
-    found.skipped.map(each => "{each.obstacle.name} {source[each.span.start..each.span.end]}")
+  skipped = found.skipped.map(each => {
+    :obstacle(obstacle) = each.reason else panic("only values in variables have other reasons")
+    "{obstacle.name} {source[each.span.start..each.span.end]}"
+  })
+
   (usable + skipped).join(", ")
 }
 
@@ -83,6 +87,7 @@ test "every hard-coded color in a property for colors is listed, under its own r
   source = "a \{ {property}: {value} transparent url(#fff) currentColor {value} }"
   project = helpers.project_of([source])
   expect project.found.literals.is_empty()
-  expect project.found.skipped.map(each => "{project.text(each.span)}: {each.obstacle.reason}")
-    == List.filled(2, "{written}: {reason}")
+  expect project.found.skipped.map(
+    each => "{project.text(each.span)}: {report.explain(project, each.reason)}"
+  ) == List.filled(2, "{written}: {reason}")
 }

@@ -1,10 +1,11 @@
 // The stylesheets of one run, which are taken to style the same pages, and the tokens they can use.
 import ./length { Length }
-import ./literals { Found, Span }
+import ./literals { Found, InVariables, Span }
 import ./palette { Palette }
 import ./root_font
 import ./selectors { Selector }
 import ./stylesheet { Stylesheet }
+import ./uses { Uses }
 import ./variables { Variables }
 
 pub data Project {
@@ -17,7 +18,11 @@ pub data Project {
   palette: Palette,  // without the tokens that clash
 }
 
-pub fn Project.of(take sheets: List<Stylesheet>, given: Palette) -> Project {
+pub fn Project.of(
+  take sheets: List<Stylesheet>,
+  given: Palette,
+  edits_variables: Bool = false,
+) -> Project {
   claim if succeeds { identical(result.sheets, old sheets) }
 
   // The plan gets the designer's own limits and tokens, in her order.
@@ -34,9 +39,18 @@ pub fn Project.of(take sheets: List<Stylesheet>, given: Palette) -> Project {
     rem_varies = rem_varies or root_font.makes_rem_vary(sheet, lists[position], rem)
   }
 
+  in_variables: InVariables? = if edits_variables {
+    InVariables {
+      uses: Uses.of(sheets, lists, rem),
+      token_names: Set.of(given.tokens.map(token => token.name)),
+    }
+  } else {
+    none
+  }
+
   var found = Found {}
   for position, sheet in sheets {
-    found.add_sheet(position, sheet, lists[position], rem, rem_varies)
+    found.add_sheet(position, sheet, lists[position], rem, rem_varies, in_variables)
   }
 
   clashes = variables.clashes(sheets, given.tokens, rem, rem_varies)

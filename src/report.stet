@@ -3,7 +3,7 @@ import printf
 import ./color { Contrast }
 import ./gaps { Gap, Stray }
 import ./length { Pixels }
-import ./literals { Literal, Span }
+import ./literals { Literal, Reason, Span }
 import ./pair { Paint, Pair }
 import ./palette { Value }
 import ./plan { Harm, Outcome }
@@ -30,7 +30,9 @@ pub fn describe(project: Project, pairs: [Pair], outcomes: [Outcome], is_dry_run
     }
   }
 
-  skipped = project.found.skipped.map(each => "{quote(project, each.span)}: {each.obstacle.reason}")
+  skipped = project.found.skipped.map(
+    each => "{quote(project, each.span)}: {explain(project, each.reason)}"
+  )
   clashes = project.clashes.map((_, span) => "{quote(project, span)} has another meaning here")
   missing = gaps.find(project.found.literals, outcomes, project.palette.limits)
   verb = if is_dry_run { "Would replace" } else { "Replaced" }
@@ -53,6 +55,16 @@ fn section(title: Str, lines: [Text]) -> Text {
 
 fn quote(project: Project, span: Span) -> Text {
   "{project.place(span)} {project.text(span).words().list().join(" ")}"
+}
+
+pub fn explain(project: Project, reason: Reason) -> Text {
+  match reason {
+    :obstacle(obstacle) => obstacle.reason
+    :unfit_use(span) => "its use at {project.place(span)} can't take a token"
+    :several_purposes(purposes) => {
+      "its variable has several purposes: {purposes.map(purpose => purpose.name).join(", ")}"
+    }
+  }
 }
 
 fn replacement_line(project: Project, literal: Literal, position: Size) -> Text {
