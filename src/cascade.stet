@@ -103,7 +103,10 @@ fn Search.finish(edit self) -> Findings {
   @shortfalls.add_all(@coats.shortfalls)
   @shortfalls.add_all(@contests.shortfalls)
   @shortfalls.add_all(@joins.shortfalls)
-  Findings { pairs: @sightings.finish().map(each => @pair_of(each)), shortfalls: @shortfalls }
+  Findings {
+    pairs: @coats.origins.pairs(@coats.paints, @sightings.finish()),
+    shortfalls: @shortfalls,
+  }
 }
 
 fn Search.of(project: Project, all: read Coats, join_limit: Size = Limit.joined.most) -> Search {
@@ -304,7 +307,7 @@ fn Search.deal(edit self, edit meetings: Meetings, paint: Size) -> List<Size> {
 }
 
 fn Search.has_literal(self, paints: [Size]) -> Bool {
-  paints.any(paint => @coats.paints[paint].literal is not none)
+  paints.any(paint => @coats.paints[paint].literal is not none or @coats.origins.has_literal(paint))
 }
 
 fn Search.add_all(
@@ -332,9 +335,9 @@ fn Search.add_all(
 fn Search.add(edit self, take sighting: Sighting, source: Source, page: Loading) {
   if @sightings.has(sighting, page) { return }
 
-  pair = @pair_of(sighting)
-  if pair.text.literal is none and pair.backgrounds.all(paint => paint.literal is none) { return }
+  if not @has_literal([sighting.text]) and not @has_literal(sighting.stack) { return }
 
+  pair = @pair_of(sighting)
   is_one_rule =
     sighting.stack.last() is some(top) and @coats.rules[sighting.text] == @coats.rules[top]
   if not is_one_rule and pair.contrast_before() < min(source.least_believable, @threshold) {

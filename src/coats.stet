@@ -1,6 +1,7 @@
 // The declarations that color an element's text or background, and which of two of them wins.
 import ./literals { Span }
-import ./mentions
+import ./mentions { Mention }
+import ./origins { Origins }
 import ./pair { Paint }
 import ./project { Project }
 import ./selectors { Specificity }
@@ -8,7 +9,7 @@ import ./shortfalls { Limit, RulePlace, Shortfalls }
 import ./stylesheet { Declaration, Run, Stylesheet }
 import ./suppliers { Suppliers }
 import ./tiling { Tiling }
-import ./variables { Known }
+import ./variables { Known, Reference }
 
 // From the top down. A gradient is an image.
 pub type Surface = text | image | fill
@@ -42,12 +43,15 @@ pub data Coat {
 pub fn Coat.rule(self) -> RulePlace { (@sheet, @block) }
 pub fn Coat.paints(self) -> List<Size> { @films.flat_map(film => copy film.paints) }
 
-// `rules` has the stylesheet and the block that each paint is in.
+// `rules` has the stylesheet and the block that each paint is in. `by_reference` keeps the colors
+// that have been looked up, each with the number of its origins.
 pub data Coats {
   all: List<Coat> = [],
   paints: List<Paint> = [],
   rules: List<RulePlace> = [],
-  literal_at: Map<Span, Size> = Map(),
+  origins: Origins = Origins.new(),
+  literal_at: Map<Span, Size>,
+  by_reference: Map<Reference, List<(Known, Size)>> = Map(),
   shortfalls: Shortfalls = Shortfalls {},
 }
 
@@ -63,9 +67,7 @@ table surfaces_set_by(property: Str) -> List<Surface> {
 }
 
 pub fn Coats.of(project: Project) -> Coats {
-  var coats = Coats {}
-  for position, literal in project.found.literals { coats.literal_at[literal.span] = position }
-
+  var coats = Coats { literal_at: project.found.positions() }
   suppliers = Suppliers.of(project)
   for position, sheet in project.sheets {
     tilings = tiling.of_blocks(sheet)
@@ -124,7 +126,7 @@ fn Coats.film_of(edit self, project: Project, coat: Coat, piece: Size) -> Film {
   var film = Film {}
   for mention in mentions.find(sheet, sheet.group(piece), project.rem) {
     span = literals.span_of(coat.sheet, sheet, mention.piece)
-    for known in project.variables.colors_of(sheet, mention) {
+    for (known, list) in @colors_of(project, sheet, mention) {
       if not shows_on(coat.surface, sheet.declarations[coat.order].property, known) {
         film.is_see_through = true
         continue
@@ -132,12 +134,38 @@ fn Coats.film_of(edit self, project: Project, coat: Coat, piece: Size) -> Film {
 
       Known { rgba, is_varying, .. } = known
       film.paints.push(@paints.size)
-      @paints.push(Paint { span, rgba, literal: @literal_at.get(span), is_varying })
+      @paints.push(Paint {
+        span,
+        rgba,
+        literal: @literal_at.get(span),
+        sheet: coat.sheet,
+        is_varying,
+      })
+
+      @origins.add_paint(list)
       @rules.push(coat.rule())
     }
   }
 
   film
+}
+
+// Every color that a mention is known to stand for somewhere, with the number of its origins.
+fn Coats.colors_of(
+  edit self,
+  project: Project,
+  sheet: Stylesheet,
+  mention: Mention,
+) -> List<(Known, Size)> {
+  if variables.color_in(mention) is some(known) { return [(known, origins.untraced)] }
+
+  reference = variables.reference_in(sheet, mention) else return []
+  if not @by_reference.has(reference) {
+    found = project.variables.colors_of(reference)
+    @by_reference[reference] = found.map(((known, list)) => (known, @origins.add_list(list)))
+  }
+
+  @by_reference[reference]
 }
 
 fn shows_on(surface: Surface, property: Str, known: Known) -> Bool {

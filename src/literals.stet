@@ -46,6 +46,13 @@ pub data InVariables { uses: Uses, token_names: Set<Text> }
 // Both lists are in the order of the stylesheets and of their text.
 pub data Found { literals: List<Literal> = [], skipped: List<Skipped> = [] }
 
+// Each literal's position, by where it's written.
+pub fn Found.positions(self) -> Map<Span, Size> {
+  var all = Map<Span, Size>()
+  for position, literal in @literals { all[literal.span] = position }
+  all
+}
+
 pub fn Found.add_sheet(
   edit self,
   position: Size,
@@ -64,9 +71,8 @@ pub fn Found.add_sheet(
       if variables is some(known) and declaration.property.strip_prefix("--") is some(name) {
         if known.token_names.has(name) { continue }
 
-        obstacle = hindrance else mention_obstacle(sheet, mention, span)
         own_uses = known.uses.of_value(sheet, declaration, mention)
-        match verdict_in_variable(sheet, mention, obstacle, own_uses) else continue {
+        match verdict_in_variable(sheet, mention, span, hindrance, own_uses) else continue {
           :purpose(purpose) => @literals.push(as_literal(sheet, mention, span, purpose, rem_varies))
           :skipped(reason) => @skipped.push(Skipped { span, reason })
         }
@@ -109,11 +115,12 @@ fn Found.skip(edit self, span: Span, obstacle: Obstacle) {
   @skipped.push(Skipped { span, reason: :obstacle(obstacle) })
 }
 
-// Returns none for a value that isn't listed. `obstacle` is any that it would meet in any property.
+// Returns none for a value that isn't listed.
 fn verdict_in_variable(
   sheet: Stylesheet,
   mention: Mention,
-  obstacle: Obstacle?,
+  span: Span,
+  hindrance: Obstacle?,
   own_uses: [Use],
 ) -> Verdict? {
   if has_variable_opacity(sheet, mention) { return :skipped(:obstacle(:variable_opacity)) }
@@ -121,10 +128,10 @@ fn verdict_in_variable(
   is_listed = (mention.subject is :color(shade) and not shade.is_invisible())
     or own_uses.any(use => use.setting.purpose_of(mention.subject) is not none)
   if not is_listed { return none }
-  if obstacle is some(own) {
-    :skipped(:obstacle(own))
-  } else {
-    uses.judge(own_uses, mention.subject)
+
+  match hindrance else mention_obstacle(sheet, mention, span) {
+    some(obstacle) => :skipped(:obstacle(obstacle))
+    none => uses.judge(own_uses, mention.subject)
   }
 }
 

@@ -19,11 +19,15 @@ type Command =
 type Files = List<cli.File> where it.size > 0
 
 data Apply {
-  is_dry_run: Bool,  // only print the report
+  is_dry_run: Bool,       // only print the report
+  edits_variables: Bool,  // also replace the values in the stylesheets' own variables
 }
 
 Command is cli.Cli
-Apply is cli.Cli { is_dry_run as "-n --dry-run" }
+
+Apply is cli.Cli {
+  is_dry_run as "-n --dry-run", edits_variables as "--variables"
+}
 
 claim never uses files except [files.read, save]
 
@@ -61,14 +65,18 @@ fn read_stylesheet(file: cli.File) -> Stylesheet {
   stylesheet.parse(file.text(), read(file))
 }
 
-fn read_project(tokens: cli.File, files: [cli.File]) -> Project {
+fn read_project(tokens: cli.File, files: [cli.File], edits_variables: Bool) -> Project {
   claim if succeeds {
     result.sheets.size == files.size
       and every at, file in files { result.sheets[at].name == file.text() }
   }
 
   given = read_palette(tokens)
-  Project.of(files.map(file => read_stylesheet(file)), given) catch stylesheet.Refused(e) {
+  Project.of(
+    files.map(file => read_stylesheet(file)),
+    given,
+    edits_variables,
+  ) catch stylesheet.Refused(e) {
     fail Failure.bad_input(e.message)
   }
 }
@@ -118,7 +126,7 @@ fn save_all(files: [cli.File], sheets: [Stylesheet], contents: [List<u8>]) {
   }
 }
 
-fn apply(tokens: cli.File, named: [cli.File], is_dry_run: Bool) {
+fn apply(tokens: cli.File, named: [cli.File], is_dry_run: Bool, edits_variables: Bool) {
   claim if is_dry_run { save never called }
   claim never uses files except [files.read, save]
 
@@ -142,7 +150,7 @@ fn apply(tokens: cli.File, named: [cli.File], is_dry_run: Bool) {
   claim never uses save except [save_all]
 
   files = distinct_files(named)
-  project = read_project(tokens, files)
+  project = read_project(tokens, files, edits_variables)
   findings = cascade.known_pairs(project)
   for warning in report.warnings(project, findings.shortfalls) {
     Log.line("retoken: warning: {system.unquoted_line(warning)}")
@@ -165,7 +173,8 @@ fn run(command: Command) {
   claim before save(_, _, _) { command is :apply(_, _, options) and not options.is_dry_run }
 
   match command {
-    :apply(tokens, stylesheets, options) => apply(tokens, stylesheets, options.is_dry_run)
+    :apply(tokens, stylesheets, options) =>
+      apply(tokens, stylesheets, options.is_dry_run, options.edits_variables)
     :define(tokens) => print(read_palette(tokens).definitions())
   }
 }

@@ -4,9 +4,17 @@ import ./color { Contrast }
 import ./literals { Span }
 import ./palette { Value }
 
-// A color in a stylesheet. `literal` is its position among the literals, if it can be replaced.
+// A color in a stylesheet. `literal` is its position among the literals, if it can be replaced, and
+// it changes when the stylesheet at position `sheet` is saved. For a color that comes from a
+// variable, those two go by the definition, while `span` is the var().
 // `is_varying` says that it's one of the combinations of a color such as rgb(var(--channels)).
-pub data Paint { span: Span, rgba: colors.Color, literal: Size?, is_varying: Bool = false }
+pub data Paint {
+  span: Span,
+  rgba: colors.Color,
+  literal: Size?,
+  sheet: Size,
+  is_varying: Bool = false,
+}
 
 // The backgrounds go from the bottom up. There's more than one if the top one is translucent, and
 // none if the text is on the white page.
@@ -15,10 +23,14 @@ pub data Pair { text: Paint, backgrounds: List<Paint> }
 // The color once the stylesheets up to position `last_saved` have been rewritten.
 // `replacements` has the value that each literal is replaced by, if any.
 fn Paint.shown(self, replacements: [Value?], last_saved: Int) -> colors.Color {
-  if @span.sheet > last_saved { return @rgba }
+  if @sheet > last_saved { return @rgba }
 
   literal = @literal else return @rgba
   if replacements.get(literal) is some(some(:color(token))) { token.rgba } else { @rgba }
+}
+
+pub fn Pair.has_literal(self) -> Bool {
+  @text.literal is not none or @backgrounds.any(paint => paint.literal is not none)
 }
 
 pub fn Pair.contrast_before(self) -> Contrast {
@@ -33,8 +45,8 @@ pub fn Pair.contrast_after(self, replacements: [Value?], last_saved: Int) -> Con
 // The stylesheets are saved one at a time and in order, and a run may stop after any of them. So
 // the pair has to hold after each one that has any of its colors.
 pub fn Pair.is_safe(self, replacements: [Value?], threshold: Contrast) -> Bool {
-  @holds(replacements, threshold, @text.span.sheet)
-    and @backgrounds.all(paint => @holds(replacements, threshold, paint.span.sheet))
+  @holds(replacements, threshold, @text.sheet)
+    and @backgrounds.all(paint => @holds(replacements, threshold, paint.sheet))
 }
 
 // A pair that's below the threshold to begin with may not get worse.
@@ -45,9 +57,9 @@ fn Pair.holds(self, replacements: [Value?], threshold: Contrast, last_saved: Int
 
 // The contrast at the worst of those points.
 pub fn Pair.lowest_contrast(self, replacements: [Value?]) -> Contrast {
-  var lowest = @contrast_after(replacements, @text.span.sheet)
+  var lowest = @contrast_after(replacements, @text.sheet)
   for paint in @backgrounds {
-    lowest = min(lowest, @contrast_after(replacements, paint.span.sheet))
+    lowest = min(lowest, @contrast_after(replacements, paint.sheet))
   }
 
   lowest
@@ -91,8 +103,8 @@ pub proof fn holds_after_every_save(
 
   // Saving a stylesheet that has none of the pair's colors changes nothing.
   if last_saved >= 0
-      and pair.text.span.sheet != last_saved
-      and every paint in pair.backgrounds { paint.span.sheet != last_saved } {
+      and pair.text.sheet != last_saved
+      and every paint in pair.backgrounds { paint.sheet != last_saved } {
     holds_after_every_save(pair, replacements, threshold, last_saved - 1)
   }
 }

@@ -20,7 +20,7 @@ fn decide_pair(entries: [Str], text: Str, background: Str, sheet: Size = 0) -> T
 
 fn paint(found: [Literal], literal: Size) -> Paint {
   :color(shade) = found[literal].value else panic("it's a color")
-  Paint { span: found[literal].span, rgba: shade.rgba, literal }
+  Paint { span: found[literal].span, rgba: shade.rgba, literal, sheet: found[literal].span.sheet }
 }
 
 fn show(tokens: Palette, outcome: Outcome) -> Text {

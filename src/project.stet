@@ -55,7 +55,8 @@ pub fn Project.of(
 
   clashes = variables.clashes(sheets, given.tokens, rem, rem_varies)
   palette = Palette { ..given, tokens: given.tokens.filter(token => not clashes.has(token.name)) }
-  variables = Variables.of(sheets, given.tokens, rem)
+  variables =
+    Variables.of(sheets, given.tokens, rem, if edits_variables { found.positions() } else { none })
   Project { sheets, selectors: lists, rem, found, variables, clashes, palette }
 }
 

@@ -25,7 +25,7 @@ pub fn describe(project: Project, pairs: [Pair], outcomes: [Outcome], is_dry_run
   for position, literal in project.found.literals {
     match outcomes[position] {
       :replaced(token) => replaced.push(replacement_line(project, literal, token))
-      :held(harm) => held.push(held_line(project, literal, harm, pairs[harm.pair]))
+      :held(harm) => held.push(held_line(project, position, harm, pairs[harm.pair]))
       :no_close_token => {}
     }
   }
@@ -73,8 +73,9 @@ fn replacement_line(project: Project, literal: Literal, position: Size) -> Text 
   "{quote(project, literal.span)} -> {rewrite.reference(literal, token)}, {distance}"
 }
 
-fn held_line(project: Project, literal: Literal, harm: Harm, pair: Pair) -> Text {
-  is_text = pair.text.span == literal.span
+fn held_line(project: Project, position: Size, harm: Harm, pair: Pair) -> Text {
+  literal = project.found.literals[position]
+  is_text = pair.text.literal == position
   other: Paint? = if is_text { pair.backgrounds.last() } else { pair.text }
   other_name = other.map(paint => quote(project, paint.span)) else "the white page"
   "{quote(project, literal.span)}: --{project.palette.tokens[harm.token].name} would take its "

@@ -16,53 +16,83 @@ pub data Known { rgba: colors.Color, is_varying: Bool = false, is_in_gradient: B
 // A color that can't be worked out is looked through.
 const unknown: Known = Known { rgba: varying.transparent }
 
-data Reference { name: Text, is_in_gradient: Bool, has_fallback: Bool = false }
+pub data Reference { name: Text, is_in_gradient: Bool, has_fallback: Bool = false }
+
+// One way for a variable to have a color. If that can be replaced, `literal` is its position among
+// the literals, and `sheet` is that of the stylesheet which it's written in.
+pub data Origin { literal: Size? = none, sheet: Size = 0 }
 
 // Every color and variable that's in any definition of one variable.
-data Definitions { colors: List<Known> = [], variables: List<Reference> = [] }
+data Definitions { colors: Map<Known, List<Origin>> = Map(), variables: List<Reference> = [] }
 
 // A varying color is filed under its text, as if that were a variable's name.
-pub type Variables { by_name: Map<Text, Definitions>, pub readonly shortfalls: Shortfalls }
+pub type Variables {
+  by_name: Map<Text, Definitions>,
+  is_traced: Bool,
+  pub readonly shortfalls: Shortfalls,
+}
 
-pub fn Variables.of(sheets: [Stylesheet], tokens: [Token], rem: Length) -> Variables {
+// The colors' origins are only traced if the literals' positions are given.
+pub fn Variables.of(
+  sheets: [Stylesheet],
+  tokens: [Token],
+  rem: Length,
+  literal_at: Map<Span, Size>?,
+) -> Variables {
   var shortfalls = Shortfalls {}
   var by_name = varying_colors(sheets, rem, edit shortfalls)
   for token in tokens {
     edit definitions = by_name.get_or_insert("--{token.name}", Definitions {})
-    if token.value is :color(shade) { definitions.colors.push(Known { rgba: shade.rgba }) }
+    if token.value is :color(shade) { definitions.add_color(Known { rgba: shade.rgba }, Origin {}) }
   }
 
-  for sheet in sheets {
+  for position, sheet in sheets {
     for declaration in sheet.declarations {
       name = sheet.variable_set_by(declaration) else continue
       edit definitions = by_name.get_or_insert(name, Definitions {})
       for mention in mentions.find(sheet, declaration.value, rem) {
-        definitions.add(sheet, mention)
+        if reference_in(sheet, mention) is some(reference) {
+          _ = definitions.variables.push_unique(reference)
+        }
+
+        known = color_in(mention) else continue
+        literal = literal_at?.get(literals.span_of(position, sheet, mention.piece))
+        definitions.add_color(known, Origin { literal, sheet: position })
       }
 
       if mentions.has_unknown_color(sheet, declaration.value) {
-        _ = definitions.colors.push_unique(unknown)
+        definitions.add_color(unknown, Origin {})
       }
     }
   }
 
-  Variables { by_name, shortfalls }
+  Variables { by_name, is_traced: literal_at is not none, shortfalls }
 }
 
-fn Definitions.add(edit self, sheet: Stylesheet, mention: Mention) {
-  if mention.context is :formula { return }
+fn Definitions.add_color(edit self, known: Known, take origin: Origin) {
+  @colors.get_or_insert(known, []).push(origin)
+}
+
+// The color that a mention is, if it's written out.
+pub fn color_in(mention: Mention) -> Known? {
+  if mention.context is :formula { return none }
+
+  match mention.subject {
+    :color(shade) => Known { rgba: shade.rgba, is_in_gradient: mention.is_in_gradient }
+    :unknown_color => unknown
+    :varying_color | :variable(_, _) | :size(_) => none
+  }
+}
+
+// The variable or the varying color that a mention gets its colors from.
+pub fn reference_in(sheet: Stylesheet, mention: Mention) -> Reference? {
+  if mention.context is :formula { return none }
 
   Mention { piece, is_in_gradient, .. } = mention
   match mention.subject {
-    :color(shade) => _ = @colors.push_unique(Known { rgba: shade.rgba, is_in_gradient })
-    :varying_color => {
-      _ = @variables.push_unique(Reference { name: name_of(sheet, piece), is_in_gradient })
-    }
-    :unknown_color => _ = @colors.push_unique(unknown)
-    :variable(name, has_fallback) => {
-      _ = @variables.push_unique(Reference { name, is_in_gradient, has_fallback })
-    }
-    :size(_) => {}
+    :varying_color => Reference { name: name_of(sheet, piece), is_in_gradient }
+    :variable(name, has_fallback) => Reference { name, is_in_gradient, has_fallback }
+    :color(_) | :unknown_color | :size(_) => none
   }
 }
 
@@ -92,7 +122,10 @@ fn varying_colors(
         found = definitions.colors_of(sheets, function)
         for limit in found.cut_by { shortfalls.add(limit, (position, declaration.block)) }
         by_name[name] = Definitions {
-          colors: found.all.map(rgba => Known { rgba, is_varying: true }),
+          colors: Map.of(
+            found.all,
+            rgba => (Known { rgba, is_varying: true }, List.filled(1, Origin {})),
+          ),
         }
       }
     }
@@ -101,23 +134,23 @@ fn varying_colors(
   by_name
 }
 
-// Every color that a mention is known to stand for somewhere.
-pub fn Variables.colors_of(self, sheet: Stylesheet, mention: Mention) -> List<Known> {
-  var own = Definitions {}
-  own.add(sheet, mention)
-
-  var found = take own.colors, waiting = take own.variables, seen = Set<Reference>()
+// Every color that a reference is known to stand for somewhere, with its origins if they're traced.
+pub fn Variables.colors_of(self, first: Reference) -> List<(Known, List<Origin>)> {
+  var found = List<(Known, List<Origin>)>()
+  var waiting: List<Reference> = [first]
+  var seen = Set<Reference>()
   while waiting.pop() is some(next) {
     if seen.has(next) { continue }
     seen.add(next)
 
     definitions = @by_name.get(next.name) else {
-      if not next.has_fallback { found.push(unknown) }
+      if not next.has_fallback { found.push((unknown, [])) }
       continue
     }
 
-    for known in definitions.colors {
-      found.push(Known { ..known, is_in_gradient: known.is_in_gradient or next.is_in_gradient })
+    for known, origins in definitions.colors {
+      is_in_gradient = known.is_in_gradient or next.is_in_gradient
+      found.push((Known { ..known, is_in_gradient }, if @is_traced { copy origins } else { [] }))
     }
 
     for inner in definitions.variables {
