@@ -333,8 +333,7 @@ fn Search.add_all(
 }
 
 fn Search.add(edit self, take sighting: Sighting, source: Source, page: Loading) {
-  if @sightings.has(sighting, page) { return }
-
+  if @coats.origins.are_apart(@coats.paints, sighting) or @sightings.has(sighting, page) { return }
   if not @has_literal([sighting.text]) and not @has_literal(sighting.stack) { return }
 
   pair = @pair_of(sighting)

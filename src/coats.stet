@@ -49,7 +49,7 @@ pub data Coats {
   all: List<Coat> = [],
   paints: List<Paint> = [],
   rules: List<RulePlace> = [],
-  origins: Origins = Origins.new(),
+  origins: Origins,
   literal_at: Map<Span, Size>,
   by_reference: Map<Reference, List<(Known, Size)>> = Map(),
   shortfalls: Shortfalls = Shortfalls {},
@@ -67,7 +67,11 @@ table surfaces_set_by(property: Str) -> List<Surface> {
 }
 
 pub fn Coats.of(project: Project) -> Coats {
-  var coats = Coats { literal_at: project.found.positions() }
+  var coats = Coats {
+    origins: Origins.new(project.variables.themes),
+    literal_at: project.found.positions(),
+  }
+
   suppliers = Suppliers.of(project)
   for position, sheet in project.sheets {
     tilings = tiling.of_blocks(sheet)

@@ -237,3 +237,55 @@ test "a color in a variable changes when the file that defines it is saved" with
   expect_runs(entries, [("b.css", background), ("a.css", text)], [background_first])
   expect_runs(entries, [("a.css", text), ("b.css", background)], [text_first])
 }
+
+test "a theme's text isn't paired with another theme's background" with scenarios {
+  source = """
+    :root \{ --fg: #757575; --bg: #fff }
+    .dark \{ --fg: #ececec; --bg: #000 }
+    body \{ color: var(--fg); background: var(--bg) }
+    """
+  report = """
+    Replaced:
+      a.css:1:15 #757575 -> var(--dim), 0.80 away
+      a.css:1:30 #fff -> var(--paper), exact
+      a.css:2:15 #ececec -> var(--snow), 0.70 away
+      a.css:2:30 #000 -> var(--night), exact
+
+    Replaced 4 values. Kept for contrast: 0. No close token: 0. Skipped: 0.
+    """
+  entries = [
+    "dim text #737373",
+    "snow text #eeeeee",
+    "paper background #ffffff",
+    "night background #000000",
+  ]
+  expect_runs(entries, [("a.css", source)], [report])
+}
+
+test "a rule that defines only the background is paired with every text color" with scenarios {
+  source = """
+    :root \{ --fg: #757575; --bg: #fff }
+    .dark \{ --fg: #ececec; --bg: #000 }
+    body \{ color: var(--fg); background: var(--bg) }
+    .dusk \{ --bg: #000 }
+    """
+  report = """
+    Would replace:
+      a.css:1:30 #fff -> var(--paper), exact
+      a.css:2:15 #ececec -> var(--snow), 0.70 away
+      a.css:2:30 #000 -> var(--night), exact
+      a.css:4:15 #000 -> var(--night), exact
+
+    Kept to protect contrast:
+      a.css:1:15 #757575: --dim would take its contrast with a.css:3:38 var(--bg) from 4.55 to 4.42
+
+    Would replace 4 values. Kept for contrast: 1. No close token: 0. Skipped: 0.
+    """
+  entries = [
+    "dim text #737373",
+    "snow text #eeeeee",
+    "paper background #ffffff",
+    "night background #000000",
+  ]
+  expect_runs(entries, [("a.css", source)], [report], flags: "--dry-run --variables")
+}

@@ -4,14 +4,19 @@
 // They're only told apart here, afterwards, so that the option can't cost a pair at some limit.
 import ./pair { Paint, Pair }
 import ./sightings { Sighting }
+import ./themes { Themes }
 import ./variables { Origin }
 
 // The paints of one variable's color share a list. The first list is for those that aren't traced.
-pub type Origins { lists: List<List<Origin>> = [[Origin {}]], by_paint: List<Size> = [] }
+pub type Origins {
+  themes: Themes,
+  lists: List<List<Origin>> = [[Origin {}]],
+  by_paint: List<Size> = [],
+}
 
 pub const untraced: Size = 0
 
-pub fn Origins.new() -> Origins { Origins {} }
+pub fn Origins.new(take themes: Themes) -> Origins { Origins { themes } }
 
 // Returns the list's number.
 pub fn Origins.add_list(edit self, take list: List<Origin>) -> Size {
@@ -27,6 +32,21 @@ fn Origins.of(self, paint: Size) -> [Origin] { @lists[@by_paint[paint]] }
 
 pub fn Origins.has_literal(self, paint: Size) -> Bool {
   @of(paint).any(origin => origin.literal is not none)
+}
+
+// Whether a sighting's colors are always kept apart by their themes.
+pub fn Origins.are_apart(self, paints: [Paint], sighting: Sighting) -> Bool {
+  follows_themes(paints, sighting) and not @of(sighting.text).any(text => {
+    sighting.stack.all(
+      paint => @of(paint).any(other => not @themes.are_apart(text.route, other.route))
+    )
+  })
+}
+
+// A pair that has a literal outside the variables is known without --variables, and isn't lost.
+fn follows_themes(paints: [Paint], sighting: Sighting) -> Bool {
+  paints[sighting.text].literal is none
+    and sighting.stack.all(paint => paints[paint].literal is none)
 }
 
 // The pairs that these stand for. Where the same colors meet again, they make no more.
@@ -49,13 +69,20 @@ fn Origins.identity(self, paint: Size) -> (Size, Size?) {
   if @by_paint[paint] == untraced { (untraced, paint) } else { (@by_paint[paint], none) }
 }
 
-// One for each choice of its paints' origins, if something in that can be replaced.
+// One for each choice of its paints' origins that go together, if something in that can be
+// replaced.
 fn Origins.pairs_of(self, paints: [Paint], sighting: Sighting) -> List<Pair> {
+  is_themed = follows_themes(paints, sighting)
   var pairs = List<Pair>()
   for origin in @of(sighting.text) {
     var stacks: List<List<Paint>> = [[]]
     for paint in sighting.stack {
-      options = Set.of(@of(paint).map(other => traced(paints[paint], other)))
+      var options = Set<Paint>()
+      for other in @of(paint) {
+        if is_themed and @themes.are_apart(origin.route, other.route) { continue }
+        options.add(traced(paints[paint], other))
+      }
+
       stacks = stacks.flat_map(stack => options.map(option => stack + [option]))
     }
 

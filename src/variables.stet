@@ -8,6 +8,7 @@ import ./palette { Token, Value }
 import ./properties
 import ./shortfalls { Shortfalls }
 import ./stylesheet { Stylesheet }
+import ./themes { Route, Themes }
 import ./varying { Excerpt }
 
 // `is_varying` says that it's one of a varying color's combinations.
@@ -20,7 +21,7 @@ pub data Reference { name: Text, is_in_gradient: Bool, has_fallback: Bool = fals
 
 // One way for a variable to have a color. If that can be replaced, `literal` is its position among
 // the literals, and `sheet` is that of the stylesheet which it's written in.
-pub data Origin { literal: Size? = none, sheet: Size = 0 }
+pub data Origin { literal: Size? = none, sheet: Size = 0, route: Route = Map() }
 
 // Every color and variable that's in any definition of one variable.
 data Definitions { colors: Map<Known, List<Origin>> = Map(), variables: List<Reference> = [] }
@@ -29,6 +30,7 @@ data Definitions { colors: Map<Known, List<Origin>> = Map(), variables: List<Ref
 pub type Variables {
   by_name: Map<Text, Definitions>,
   is_traced: Bool,
+  pub readonly themes: Themes,
   pub readonly shortfalls: Shortfalls,
 }
 
@@ -39,7 +41,7 @@ pub fn Variables.of(
   rem: Length,
   literal_at: Map<Span, Size>?,
 ) -> Variables {
-  var shortfalls = Shortfalls {}
+  var shortfalls = Shortfalls {}, themes = Themes.new()
   var by_name = varying_colors(sheets, rem, edit shortfalls)
   for token in tokens {
     edit definitions = by_name.get_or_insert("--{token.name}", Definitions {})
@@ -49,15 +51,19 @@ pub fn Variables.of(
   for position, sheet in sheets {
     for declaration in sheet.declarations {
       name = sheet.variable_set_by(declaration) else continue
+      rule = (position, declaration.block)
+      themes.add_definition(name, rule)
+      route: Route = Map.of_pairs([(name, Set.of([rule]))])
       edit definitions = by_name.get_or_insert(name, Definitions {})
       for mention in mentions.find(sheet, declaration.value, rem) {
         if reference_in(sheet, mention) is some(reference) {
           _ = definitions.variables.push_unique(reference)
+          themes.add_link(name, rule, reference.name)
         }
 
         known = color_in(mention) else continue
         literal = literal_at?.get(literals.span_of(position, sheet, mention.piece))
-        definitions.add_color(known, Origin { literal, sheet: position })
+        definitions.add_color(known, Origin { literal, sheet: position, route })
       }
 
       if mentions.has_unknown_color(sheet, declaration.value) {
@@ -66,7 +72,7 @@ pub fn Variables.of(
     }
   }
 
-  Variables { by_name, is_traced: literal_at is not none, shortfalls }
+  Variables { by_name, is_traced: literal_at is not none, themes, shortfalls }
 }
 
 fn Definitions.add_color(edit self, known: Known, take origin: Origin) {
@@ -139,6 +145,7 @@ pub fn Variables.colors_of(self, first: Reference) -> List<(Known, List<Origin>)
   var found = List<(Known, List<Origin>)>()
   var waiting: List<Reference> = [first]
   var seen = Set<Reference>()
+  routes = if @is_traced { @themes.routes_from(first.name) } else { Map() }
   while waiting.pop() is some(next) {
     if seen.has(next) { continue }
     seen.add(next)
@@ -150,7 +157,13 @@ pub fn Variables.colors_of(self, first: Reference) -> List<(Known, List<Origin>)
 
     for known, origins in definitions.colors {
       is_in_gradient = known.is_in_gradient or next.is_in_gradient
-      found.push((Known { ..known, is_in_gradient }, if @is_traced { copy origins } else { [] }))
+      traced = if @is_traced {
+        origins.map(origin => @reached(origin, routes[next.name]))
+      } else {
+        []
+      }
+
+      found.push((Known { ..known, is_in_gradient }, traced))
     }
 
     for inner in definitions.variables {
@@ -162,6 +175,12 @@ pub fn Variables.colors_of(self, first: Reference) -> List<(Known, List<Origin>)
   }
 
   found
+}
+
+// An origin in a variable, as it's seen from the start of a route to that variable.
+fn Variables.reached(self, origin: Origin, take route: Route) -> Origin {
+  for name, rules in origin.route { route = @themes.extended(route, name, rules) }
+  Origin { literal: origin.literal, sheet: origin.sheet, route }
 }
 
 // Finds the tokens whose names the stylesheets give another meaning, and the first place where each

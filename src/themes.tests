@@ -1,0 +1,83 @@
+import ./cascade
+import ./color { Color }
+import ./helpers { project_of }
+
+// The colors of each pair, from the top down. A color that can't be replaced is in brackets.
+fn pairs_across(sources: [Str]) -> Text {
+  project = project_of(sources, ["paper background #fff"], edits_variables: true)
+  shown = cascade.known_pairs(project).pairs.map(pair => {
+    ([pair.text] + pair.backgrounds.reversed())
+      .map(paint => match paint.literal {
+        some(at) => project.text(project.found.literals[at].span)
+        none => "[{Color.of(paint.rgba).hex()}]"
+      })
+      .join(" on ")
+  })
+
+  Set.of(shown).into_list().sorted().join(", ")
+}
+
+const page = `body { color: var(--fg); background: var(--bg) }`
+const two_themes = `:root { --fg: #111; --bg: #eee } .dark { --fg: #ddd; --bg: #222 }`
+
+fn pairs_under(definitions: Str) -> Text { pairs_across(["{definitions} {page}"]) }
+
+test "two rules that each define both variables keep to their own colors" {
+  sources: List<Str> = each(
+    [two_themes, page],
+    [page, two_themes],
+    [two_themes, `html { background: var(--bg) } p { color: var(--fg) }`],
+    [page, `:root { --fg: #111; --bg: #eee }`, `.dark { --fg: #ddd; --bg: #222 }`],
+    [page, `:root { --fg: #111; --bg: #eee; @media print { --fg: #ddd; --bg: #222 } }`],
+  )
+
+  expect pairs_across(sources) == "#111 on #eee, #ddd on #222"
+}
+
+test "a rule that defines only one of the two meets every definition of the other" {
+  expect pairs_under(two_themes + `.a { --bg: #777 }`)
+    == "#111 on #777, #111 on #eee, #ddd on #222, #ddd on #777"
+  expect pairs_under(two_themes + `.a { --fg: #777 }`)
+    == "#111 on #eee, #777 on #222, #777 on #eee, #ddd on #222"
+  expect pairs_under(`:root { --fg: #111 } :root { --bg: #eee } .dark { --fg: #ddd; --bg: #222 }`)
+    == "#111 on #222, #111 on #eee, #ddd on #222, #ddd on #eee"
+}
+
+test "the two variables may be anywhere in their chains" {
+  definitions: Text = each(
+    `:root { --a: #111; --b: #eee; --c: #ddd; --d: #222; --fg: var(--a); --bg: var(--b) }`
+      + `.dark { --fg: var(--c); --bg: var(--d) }`,
+    `:root { --a: #111; --b: #eee; --fg: var(--a); --bg: var(--b) } .dark { --a: #ddd; --b: #222 }`,
+    `:root { --a: #111; --bg: #eee } .dark { --a: #ddd; --bg: #222 } * { --fg: var(--a) }`,
+    `:root { --fg: #111; --bg: #eee } .dark { --fg: var(--a); --bg: #222 }`
+      + `a { --a: var(--b) } b { --b: var(--a) } i { --b: #ddd }`,
+  )
+
+  expect pairs_under(definitions) == "#111 on #eee, #ddd on #222"
+}
+
+test "a color that two themes lead to meets both of their backgrounds, and no other" {
+  shared = `.dusk { --fg: var(--b); --bg: #ccc } * { --a: #111; --b: var(--a) }`
+  expect pairs_under(two_themes.replace("#111", "var(--a)") + shared)
+    == "#111 on #ccc, #111 on #eee, #ddd on #222"
+}
+
+test "a theme whose background is already a token stays apart" {
+  expect pairs_under(two_themes.replace("#eee", "var(--paper)"))
+    == "#111 on [#ffffff], #ddd on #222"
+}
+
+test "a pair that protects a value outside the variables is kept across themes" {
+  veiled = `p { color: var(--fg); background: #8888 } body { background: var(--bg) }`
+  expect pairs_across([two_themes + veiled])
+    == "#111 on #8888 on #222, #111 on #8888 on #eee, #ddd on #8888 on #222, #ddd on #8888 on #eee"
+}
+
+test "routes that double at each step aren't followed one by one" {
+  steps = List.filled_by(60, n => {
+    "a \{ --v{n}: var(--l{n}) } b \{ --v{n}: var(--r{n}) } i \{ --l{n}: var(--v{n + 1}); --r{n}: var(--v{n + 1}) }"
+  })
+
+  expect pairs_under(two_themes.replace("#111", "var(--v0)") + steps.join("") + `u { --v60: #111 }`)
+    == "#111 on #eee, #ddd on #222"
+}
