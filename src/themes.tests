@@ -81,3 +81,21 @@ test "routes that double at each step aren't followed one by one" {
   expect pairs_under(two_themes.replace("#111", "var(--v0)") + steps.join("") + `u { --v60: #111 }`)
     == "#111 on #eee, #ddd on #222"
 }
+
+test "a theme's variables go together inside a color too" {
+  channels = `:root { --fg: #111; --c: 238 238 238 } .dark { --fg: #ddd; --c: 34 34 34 }`
+    + `* { --bg: rgb(var(--c)) }`
+  expect pairs_under(channels) == "#111 on [#eeeeee], #ddd on [#222222]"
+  expect pairs_under(channels + `.dusk { --fg: #ccc; --c: 34 34 34 }`)
+    == "#111 on [#eeeeee], #ccc on [#222222], #ddd on [#222222]"
+  expect pairs_under(channels + `.dusk { --c: 34 34 34 }`)
+    == "#111 on [#222222], #111 on [#eeeeee], #ddd on [#222222]"
+}
+
+test "a color with more combinations than are tried meets every theme" {
+  rules = List.filled_by(15, n => "a \{ --g: {n} } b \{ --b: {n} }").join("")
+  themes = `:root { --fg: #111; --r: 0 } .dark { --fg: #ddd; --r: 9 }`
+    + `* { --bg: rgb(var(--r) var(--g) var(--b)) }`
+  expect not pairs_under(themes + `a { --g: 0; --b: 0 }`).contains("#ddd on [#000000]")
+  expect pairs_under(themes + rules).contains("#ddd on [#000000]")
+}

@@ -42,7 +42,8 @@ pub fn Variables.of(
   literal_at: Map<Span, Size>?,
 ) -> Variables {
   var shortfalls = Shortfalls {}, themes = Themes.new()
-  var by_name = varying_colors(sheets, rem, edit shortfalls)
+  is_traced = literal_at is not none
+  var by_name = varying_colors(sheets, rem, is_traced, edit shortfalls)
   for token in tokens {
     edit definitions = by_name.get_or_insert("--{token.name}", Definitions {})
     if token.value is :color(shade) { definitions.add_color(Known { rgba: shade.rgba }, Origin {}) }
@@ -72,7 +73,7 @@ pub fn Variables.of(
     }
   }
 
-  Variables { by_name, is_traced: literal_at is not none, themes, shortfalls }
+  Variables { by_name, is_traced, themes, shortfalls }
 }
 
 fn Definitions.add_color(edit self, known: Known, take origin: Origin) {
@@ -109,6 +110,7 @@ fn name_of(sheet: Stylesheet, function: Size) -> Text { sheet.tidy(sheet.group(f
 fn varying_colors(
   sheets: [Stylesheet],
   rem: Length,
+  is_traced: Bool,
   edit shortfalls: Shortfalls,
 ) -> Map<Text, Definitions> {
   definitions = varying.Definitions.of(sheets)
@@ -125,13 +127,13 @@ fn varying_colors(
         if by_name.has(name) { continue }
 
         function = Excerpt { sheet: position, run: sheet.group(mention.piece) }
-        found = definitions.colors_of(sheets, function)
+        found = definitions.colors_of(sheets, function, is_traced)
         for limit in found.cut_by { shortfalls.add(limit, (position, declaration.block)) }
         by_name[name] = Definitions {
-          colors: Map.of(
-            found.all,
-            rgba => (Known { rgba, is_varying: true }, List.filled(1, Origin {})),
-          ),
+          colors: Map.of(found.all, rgba => {
+            routes: List<Route> = found.routes.get(rgba) else []
+            (Known { rgba, is_varying: true }, routes.map(route => Origin { route }))
+          }),
         }
       }
     }
