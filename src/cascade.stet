@@ -8,6 +8,7 @@ import ./contests { Contests, Match }
 import ./joins { Joins }
 import ./matching
 import ./narrowing { Forms, Inner }
+import ./origins { Identity }
 import ./pages { Sheets }
 import ./pair { Pair }
 import ./project { Project }
@@ -18,6 +19,9 @@ import ./sightings { Loading, Sighting, Sightings }
 // Past this many, what's been paired is forgotten. That costs time, and loses no pair.
 const most_scenes = 100_000
 const most_combined = 20_000
+
+// Up to this many, it's as quick to try texts with stacks again as to look up how that went.
+const many_partners = 100
 
 // The outcomes of the contests that give an element its colors in some circumstances, from the
 // element outward. The first may be for its own text.
@@ -49,10 +53,12 @@ type Search {
   shortfalls: Shortfalls = Shortfalls {},
 
   // Every element meets the page's own rules and themes. These keep that work from being done
-  // again: each outcome's layers, and the scenes and the colors that are already paired.
+  // again: each outcome's layers, the scenes and the colors that are already paired, and the
+  // partners of many variables' colors.
   layers: Map<Size, List<pages.Layer>> = Map(),
   scenes: Set<Scene> = Set(),
   combined: Set<(List<Size>, List<List<Size>>, Source, Loading)> = Set(),
+  kept_partners: Map<(List<Identity>, List<List<Identity>>), List<List<Size>>> = Map(),
 }
 
 // `pairs` leaves out those in which nothing can be replaced.
@@ -324,16 +330,44 @@ fn Search.add_all(
     @combined.add((texts, stacks, source, page))
   }
 
-  var meetings = @meetings(texts, stacks)
-  for text in texts {
-    for stack in @deal(edit meetings, text) {
-      @add(Sighting { text, stack: stacks[stack] }, source, page)
+  for at, own in @partners(texts, stacks) {
+    for stack in own {
+      @add(Sighting { text: texts[at], stack: stacks[stack] }, source, page)
     }
   }
 }
 
+// For each text, the positions of the stacks that it's dealt, less those of other themes. With many
+// themes that's slow to work out, so it's kept for the other rules that use the same variables.
+fn Search.partners(edit self, texts: [Size], stacks: [List<Size>]) -> List<List<Size>> {
+  is_worth_keeping =
+    texts.size * stacks.size > many_partners and texts.any(text => @coats.origins.is_traced(text))
+  if not is_worth_keeping { return @find_partners(texts, stacks) }
+
+  if @kept_partners.size > most_combined { @kept_partners.clear() }
+  key = (@identities(texts), stacks.map(stack => @identities(stack)))
+  if not @kept_partners.has(key) { @kept_partners[key] = @find_partners(texts, stacks) }
+  @kept_partners[key]
+}
+
+fn Search.find_partners(edit self, texts: [Size], stacks: [List<Size>]) -> List<List<Size>> {
+  var meetings = @meetings(texts, stacks)
+  texts.map(text => {
+    var dealt = @deal(edit meetings, text)
+    if @coats.origins.is_traced(text) {
+      dealt.retain(stack => not @coats.origins.are_apart(@coats.paints, text, stacks[stack]))
+    }
+
+    dealt
+  })
+}
+
+fn Search.identities(self, paints: [Size]) -> List<Identity> {
+  paints.map(paint => @coats.origins.identity(paint))
+}
+
 fn Search.add(edit self, take sighting: Sighting, source: Source, page: Loading) {
-  if @coats.origins.are_apart(@coats.paints, sighting) or @sightings.has(sighting, page) { return }
+  if @sightings.has(sighting, page) { return }
   if not @has_literal([sighting.text]) and not @has_literal(sighting.stack) { return }
 
   pair = @pair_of(sighting)

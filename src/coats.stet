@@ -72,7 +72,7 @@ pub fn Coats.of(project: Project) -> Coats {
     literal_at: project.found.positions(),
   }
 
-  suppliers = Suppliers.of(project)
+  var suppliers = Suppliers.of(project)
   for position, sheet in project.sheets {
     tilings = tiling.of_blocks(sheet)
     for order, declaration in sheet.declarations {
@@ -91,7 +91,7 @@ pub fn Coats.of(project: Project) -> Coats {
           surface,
         }
 
-        coats.add(project, suppliers, coat, tilings[block])
+        coats.add(project, edit suppliers, coat, tilings[block])
       }
     }
   }
@@ -103,7 +103,7 @@ pub fn Coats.of(project: Project) -> Coats {
 fn Coats.add(
   edit self,
   project: Project,
-  suppliers: Suppliers,
+  edit suppliers: Suppliers,
   take coat: Coat,
   by_longhands: Tiling,
 ) {

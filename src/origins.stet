@@ -14,6 +14,9 @@ pub type Origins {
   by_paint: List<Size> = [],
 }
 
+// What tells a paint from others, wherever it's used: its list of origins, or else its position.
+pub type Identity = shared(list: Size) | own(paint: Size)
+
 pub const untraced: Size = 0
 
 pub fn Origins.new(take themes: Themes) -> Origins { Origins { themes } }
@@ -34,27 +37,24 @@ pub fn Origins.has_literal(self, paint: Size) -> Bool {
   @of(paint).any(origin => origin.literal is not none)
 }
 
-// Whether a sighting's colors are always kept apart by their themes.
-pub fn Origins.are_apart(self, paints: [Paint], sighting: Sighting) -> Bool {
-  follows_themes(paints, sighting) and not @of(sighting.text).any(text => {
-    sighting.stack.all(
-      paint => @of(paint).any(other => not @themes.are_apart(text.route, other.route))
-    )
+// Whether this text and these backgrounds are always kept apart by their themes.
+pub fn Origins.are_apart(self, paints: [Paint], text: Size, stack: [Size]) -> Bool {
+  follows_themes(paints, text, stack) and not @of(text).any(own => {
+    stack.all(paint => @of(paint).any(other => not @themes.are_apart(own.route, other.route)))
   })
 }
 
 // A pair that has a literal outside the variables is known without --variables, and isn't lost.
-fn follows_themes(paints: [Paint], sighting: Sighting) -> Bool {
-  paints[sighting.text].literal is none
-    and sighting.stack.all(paint => paints[paint].literal is none)
+fn follows_themes(paints: [Paint], text: Size, stack: [Size]) -> Bool {
+  paints[text].literal is none and stack.all(paint => paints[paint].literal is none)
 }
 
 // The pairs that these stand for. Where the same colors meet again, they make no more.
 pub fn Origins.pairs(self, paints: [Paint], sightings: [Sighting]) -> List<Pair> {
-  var pairs = List<Pair>(), seen = Set<List<(Size, Size?)>>()
+  var pairs = List<Pair>(), seen = Set<List<Identity>>()
   for sighting in sightings {
     members = [sighting.text] + sighting.stack
-    if members.all(paint => @by_paint[paint] == untraced) {
+    if not members.any(paint => @is_traced(paint)) {
       backgrounds = sighting.stack.map(paint => paints[paint])
       pairs.push(Pair { text: paints[sighting.text], backgrounds })
     } else if seen.put(members.map(paint => @identity(paint))) {
@@ -65,14 +65,16 @@ pub fn Origins.pairs(self, paints: [Paint], sightings: [Sighting]) -> List<Pair>
   pairs
 }
 
-fn Origins.identity(self, paint: Size) -> (Size, Size?) {
-  if @by_paint[paint] == untraced { (untraced, paint) } else { (@by_paint[paint], none) }
+pub fn Origins.is_traced(self, paint: Size) -> Bool { @by_paint[paint] != untraced }
+
+pub fn Origins.identity(self, paint: Size) -> Identity {
+  if @is_traced(paint) { :shared(@by_paint[paint]) } else { :own(paint) }
 }
 
 // One for each choice of its paints' origins that go together, if something in that can be
 // replaced.
 fn Origins.pairs_of(self, paints: [Paint], sighting: Sighting) -> List<Pair> {
-  is_themed = follows_themes(paints, sighting)
+  is_themed = follows_themes(paints, sighting.text, sighting.stack)
   var pairs = List<Pair>()
   for origin in @of(sighting.text) {
     var stacks: List<List<Paint>> = [[]]

@@ -9,7 +9,11 @@ data Use { name: Text, sheet: Size, is_spare: Bool }
 // The stylesheets that define a variable, in order, and the variables in those definitions.
 data Supply { sheets: List<Size> = [], uses: Set<Use> = Set() }
 
-pub type Suppliers { by_name: Map<Text, Supply> = Map() }
+// `answers` saves following a long chain again for each of its uses.
+pub type Suppliers {
+  by_name: Map<Text, Supply> = Map(),
+  answers: Map<List<Use>, List<List<Size>>> = Map(),
+}
 
 pub fn Suppliers.of(project: Project) -> Suppliers {
   var all = Suppliers {}
@@ -36,8 +40,16 @@ fn uses_in(project: Project, sheet: Size, value: Run) -> List<Use> {
 }
 
 // Without all the stylesheets in any one of these lists, the value may have an undefined variable.
-pub fn Suppliers.behind(self, project: Project, sheet: Size, value: Run) -> List<List<Size>> {
-  var found = Set<List<Size>>(), waiting = uses_in(project, sheet, value), seen = Set<Text>()
+pub fn Suppliers.behind(edit self, project: Project, sheet: Size, value: Run) -> List<List<Size>> {
+  uses = uses_in(project, sheet, value)
+  if uses.is_empty() { return [] }
+
+  if not @answers.has(uses) { @answers[uses] = @follow(sheet, uses) }
+  @answers[uses]
+}
+
+fn Suppliers.follow(self, sheet: Size, take waiting: List<Use>) -> List<List<Size>> {
+  var found = Set<List<Size>>(), seen = Set<Text>()
   while waiting.pop() is some(use) {
     supply = @by_name.get(use.name) else continue
     if not (use.is_spare or supply.sheets.has(sheet) or supply.sheets.has(use.sheet)) {

@@ -99,3 +99,15 @@ test "a color with more combinations than are tried meets every theme" {
   expect not pairs_under(themes + `a { --g: 0; --b: 0 }`).contains("#ddd on [#000000]")
   expect pairs_under(themes + rules).contains("#ddd on [#000000]")
 }
+
+test "many themes stay apart in each rule that uses them" {
+  themes = List.filled_by(
+    12,
+    n => ".t{n} \{ --fg: #11{n.hex(1)}; --bg: #ee{n.hex(1)}; --tint: #dd{n.hex(1)} }",
+  )
+  rules =
+    `a { color: var(--fg); background: var(--bg) } b { color: var(--fg); background: var(--bg) }`
+      + `i { color: var(--fg); background: var(--tint) }`
+  expected = List.filled_by(12, n => "#11N on #ddN, #11N on #eeN".replace("N", n.hex(1)))
+  expect pairs_across([themes.join("") + rules]) == expected.join(", ")
+}

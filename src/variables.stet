@@ -23,13 +23,13 @@ pub data Reference { name: Text, is_in_gradient: Bool, has_fallback: Bool = fals
 // the literals, and `sheet` is that of the stylesheet which it's written in.
 pub data Origin { literal: Size? = none, sheet: Size = 0, route: Route = Map() }
 
-// Every color and variable that's in any definition of one variable.
+// Every color and variable that's in any definition of one variable. A color has no origins if they
+// aren't traced.
 data Definitions { colors: Map<Known, List<Origin>> = Map(), variables: List<Reference> = [] }
 
 // A varying color is filed under its text, as if that were a variable's name.
 pub type Variables {
   by_name: Map<Text, Definitions>,
-  is_traced: Bool,
   pub readonly themes: Themes,
   pub readonly shortfalls: Shortfalls,
 }
@@ -46,38 +46,42 @@ pub fn Variables.of(
   var by_name = varying_colors(sheets, rem, is_traced, edit shortfalls)
   for token in tokens {
     edit definitions = by_name.get_or_insert("--{token.name}", Definitions {})
-    if token.value is :color(shade) { definitions.add_color(Known { rgba: shade.rgba }, Origin {}) }
+    if token.value is :color(shade) {
+      definitions.colors[Known { rgba: shade.rgba }] = if is_traced { [Origin {}] } else { [] }
+    }
   }
 
   for position, sheet in sheets {
     for declaration in sheet.declarations {
       name = sheet.variable_set_by(declaration) else continue
       rule = (position, declaration.block)
-      themes.add_definition(name, rule)
-      route: Route = Map.of_pairs([(name, Set.of([rule]))])
+      if is_traced { themes.add_definition(name, rule) }
+
       edit definitions = by_name.get_or_insert(name, Definitions {})
       for mention in mentions.find(sheet, declaration.value, rem) {
         if reference_in(sheet, mention) is some(reference) {
           _ = definitions.variables.push_unique(reference)
-          themes.add_link(name, rule, reference.name)
+          if is_traced { themes.add_link(name, rule, reference.name) }
         }
 
         known = color_in(mention) else continue
-        literal = literal_at?.get(literals.span_of(position, sheet, mention.piece))
-        definitions.add_color(known, Origin { literal, sheet: position, route })
+        edit origins = definitions.colors.get_or_insert(known, [])
+        if literal_at is some(positions) {
+          origins.push(Origin {
+            literal: positions.get(literals.span_of(position, sheet, mention.piece)),
+            sheet: position,
+            route: Map.of_pairs([(name, Set.of([rule]))]),
+          })
+        }
       }
 
       if mentions.has_unknown_color(sheet, declaration.value) {
-        definitions.add_color(unknown, Origin {})
+        _ = definitions.colors.get_or_insert(unknown, [])
       }
     }
   }
 
-  Variables { by_name, is_traced, themes, shortfalls }
-}
-
-fn Definitions.add_color(edit self, known: Known, take origin: Origin) {
-  @colors.get_or_insert(known, []).push(origin)
+  Variables { by_name, themes, shortfalls }
 }
 
 // The color that a mention is, if it's written out.
@@ -147,7 +151,7 @@ pub fn Variables.colors_of(self, first: Reference) -> List<(Known, List<Origin>)
   var found = List<(Known, List<Origin>)>()
   var waiting: List<Reference> = [first]
   var seen = Set<Reference>()
-  routes = if @is_traced { @themes.routes_from(first.name) } else { Map() }
+  routes = @themes.routes_from(first.name)
   while waiting.pop() is some(next) {
     if seen.has(next) { continue }
     seen.add(next)
@@ -159,12 +163,7 @@ pub fn Variables.colors_of(self, first: Reference) -> List<(Known, List<Origin>)
 
     for known, origins in definitions.colors {
       is_in_gradient = known.is_in_gradient or next.is_in_gradient
-      traced = if @is_traced {
-        origins.map(origin => @reached(origin, routes[next.name]))
-      } else {
-        []
-      }
-
+      traced = origins.map(origin => @reached(origin, routes[next.name]))
       found.push((Known { ..known, is_in_gradient }, traced))
     }
 
