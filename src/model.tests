@@ -127,3 +127,147 @@ test "text stays readable however its component is restyled" (
     expect ratio(new_ink, new_paper) >= min(ratio(ink, paper), 4.5) - 1e-6
   })
 }
+
+type File = Int where 0 <= it <= 2
+
+// A rule may give --fg a gray or var(--a), and --a a gray. The same goes for --bg and --b.
+type InkSource = gray(Ink) | inner
+type PaperSource = gray(Paper) | inner
+data Theme { file: File, fg: InkSource?, a: Ink?, bg: PaperSource?, b: Paper? }
+type Themes = List<Theme> where it.size <= 4
+
+// One definition. It's var(--a) or var(--b) if it has no gray.
+data Defined { theme: Size, file: File, name: Text, gray: Int? }
+
+fn definitions_of(themes: [Theme]) -> List<Defined> {
+  var all = List<Defined>()
+  for theme, Theme { file, fg, a, bg, b } in themes {
+    if fg is some(source) {
+      all.push(Defined {
+        theme,
+        file,
+        name: "fg",
+        gray: if source is :gray(ink) { Int(ink) } else { none },
+      })
+    }
+
+    if bg is some(source) {
+      all.push(Defined {
+        theme,
+        file,
+        name: "bg",
+        gray: if source is :gray(paper) { Int(paper) } else { none },
+      })
+    }
+
+    if a is some(gray) { all.push(Defined { theme, file, name: "a", gray }) }
+    if b is some(gray) { all.push(Defined { theme, file, name: "b", gray }) }
+  }
+
+  all
+}
+
+// Each list of definitions that leads from `outer` to this one's gray.
+fn ways_to(end: Defined, outer: Str, all: [Defined]) -> List<List<Defined>> {
+  if end.name == outer { return [[end]] }
+  all
+    .filter(each => each.name == outer and each.gray is none)
+    .map(each => List.filled(1, each) + [end])
+}
+
+// The ticket's words: two rules each define both variables, and each gives one of the colors.
+fn are_mixed(text: Defined, background: Defined, all: [Defined]) -> Bool {
+  text.theme != background.theme
+    and all.any(each => each.theme == text.theme and each.name == background.name)
+    and all.any(each => each.theme == background.theme and each.name == text.name)
+}
+
+// As README.md says, the same two variables have to keep them apart whichever way they come.
+fn are_paired(text: Defined, background: Defined, all: [Defined]) -> Bool {
+  (texts, backgrounds) = (ways_to(text, "fg", all), ways_to(background, "bg", all))
+  for one in 0..texts[0].size {
+    for other in 0..backgrounds[0].size {
+      if texts.all(own => backgrounds.all(others => are_mixed(own[one], others[other], all))) {
+        return false
+      }
+    }
+  }
+
+  true
+}
+
+test "colors in variables take a token just if their themes' pairs hold after each save" (
+  base: (File, Ink, Paper),
+  more: Themes,
+  tokens: (Ink, Paper),
+) with scenarios {
+  first = Theme { file: base.0, fg: :inner, a: base.1, bg: :inner, b: base.2 }
+  themes = [first] + more
+  all = definitions_of(themes)
+  var files = List<Text>.filled(3, "")
+  files[base.0] = "p \{ color: var(--fg); background: var(--bg) }\n"
+  for n, theme in themes {
+    lines = all.filter(each => each.theme == n).map(each => {
+      value: Text = each.gray.map(gray => hex(gray))
+        else if each.name == "fg" { "var(--a)" } else { "var(--b)" }
+      "--{each.name}: {value} /*{n}{each.name}*/;\n"
+    })
+
+    files[theme.file] += ".t{n} \{\n{lines.join("")}}\n"
+  }
+
+  scenarios.run(main.main, autostart: false, () => {
+    text = "text{tokens.0} text {hex(tokens.0)}"
+    background = "background{tokens.1} background {hex(tokens.1)}"
+    write_file("tokens.json", token_json([text, background]))
+    for n, css in files { write_file("{n}.css", css) }
+    expect run_command("apply --variables tokens.json 0.css 1.css 2.css").exit_code == 0
+
+    grays = all.filter(each => each.gray is not none)
+    before = grays.map(each => each.gray else panic("it has one"))
+    is_text = grays.map(each => each.name is "fg" | "a")
+    offered = is_text.map(is_ink => if is_ink { Int(tokens.0) } else { Int(tokens.1) })
+    after = List.filled_by(grays.size, n => {
+      written = read_file("{grays[n].file}.css") else panic("it's there")
+      word = written.cut_text(" /*{grays[n].theme}{grays[n].name}*/").0.cut_last(' ').1
+        else panic("it has a value")
+      judged(word, before[n], if is_text[n] { "text" } else { "background" }, [offered[n]])
+    })
+
+    var pairs = List<(Size, Size)>()
+    for ink in 0..grays.size {
+      for paper in 0..grays.size {
+        if is_text[ink] and not is_text[paper] and are_paired(grays[ink], grays[paper], all) {
+          pairs.push((ink, paper))
+        }
+      }
+    }
+
+    expect holds_after_each_save(pairs, grays, after)
+
+    // A gray that stays has no close token that would keep its pairs.
+    for n in 0..grays.size {
+      if after[n] == offered[n] or distance(before[n], offered[n]) > 2.999 { continue }
+
+      var bolder = copy after
+      bolder[n] = offered[n]
+      expect not holds_after_each_save(pairs, grays, bolder)
+    }
+  })
+}
+
+fn holds_after_each_save(pairs: [(Size, Size)], grays: [Defined], after: [Int]) -> Bool {
+  before = grays.map(each => each.gray else panic("it has one"))
+  [0, 1, 2].all(last_saved => {
+    now = List.filled_by(grays.size, n => if grays[n].file <= last_saved {
+      after[n]
+    } else {
+      before[n]
+    })
+
+    pairs.all(
+      ((ink, paper)) => ratio(now[ink], now[paper])
+        >= min(ratio(before[ink], before[paper]), 4.5) - 1e-6
+    )
+  })
+}

@@ -1,6 +1,7 @@
 import ./cascade
 import ./color { Color }
 import ./helpers { project_of }
+import ./literals { Span }
 
 // The colors of each pair, from the top down. A color that can't be replaced is in brackets.
 fn pairs_across(sources: [Str]) -> Text {
@@ -110,4 +111,60 @@ test "many themes stay apart in each rule that uses them" {
       + `i { color: var(--fg); background: var(--tint) }`
   expected = List.filled_by(12, n => "#11N on #ddN, #11N on #eeN".replace("N", n.hex(1)))
   expect pairs_across([themes.join("") + rules]) == expected.join(", ")
+}
+
+// These all meet on one element.
+table Target | css: Str {
+  root       | ":root"
+  body       | "body"
+  theme      | "body.dark"
+  card       | ".card"
+  hovered    | ".card:hover"
+  in_card    | ".card p"
+}
+
+table Property | css: Str {
+  text         | "color"
+  background   | "background"
+  fg           | "--fg"
+  bg           | "--bg"
+  veil         | "--veil"
+}
+
+table Shade | for_text: Str     | for_background: Str {
+  usual     | "#111"            | "#eee"
+  inverse   | "#ddd"            | "#222"
+  faint     | "#999"            | "#8888"
+  variable  | "var(--fg)"       | "var(--bg)"
+  other     | "var(--fg, #333)" | "var(--veil)"
+}
+
+type File = Int where 0 <= it <= 2
+type Declarations = List<(Property, Shade)> where it.size <= 4
+type Drawn = List<(File, Target, Declarations)> where it.size <= 8
+
+// The pairs that have a literal outside the variables. Each paint is its color, and where it's
+// written if it's such a literal. A pair that only repeats another at a second var() adds nothing.
+fn plain_pairs(files: [Text], edits_variables: Bool) -> Set<List<(Text, Span?)>> {
+  project = project_of(files.map(file => file[..]), edits_variables: edits_variables)
+  all = cascade.known_pairs(project).pairs
+    .map(pair => ([pair.text] + pair.backgrounds).map(paint => {
+      is_plain = paint.literal is some(at) and project.found.literals[at].span == paint.span
+      (Color.of(paint.rgba).hex(), if is_plain { some(paint.span) } else { none })
+    }))
+
+  Set.of(all.filter(paints => paints.any(paint => paint.1 is not none)))
+}
+
+test "values outside the variables have the same pairs with the option as without" (rules: Drawn) {
+  var files = List<Text>.filled(3, "")
+  for (file, target, declarations) in rules {
+    written = declarations.map(((property, shade)) => {
+      "{property.css}: {if property is :text | :fg { shade.for_text } else { shade.for_background }}"
+    })
+
+    files[file] += "{target.css} \{ {written.join("; ")} }\n"
+  }
+
+  expect plain_pairs(files, edits_variables: true) == plain_pairs(files, edits_variables: false)
 }

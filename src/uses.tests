@@ -104,3 +104,101 @@ test "a token's own name is left alone, and so is what's outside the style rules
   expect judged("--ink: var(--a); --a: red; color: var(--ink)") == "text red"
   expect judged_across([`@property --a { initial-value: red } a { color: var(--a) }`]) == ""
 }
+
+// A slow model: it writes each value out at each use, and asks what the program does there without
+// --variables. A value or a var() goes at the $.
+table Wrapping | css: Str {
+  bare         | "$"
+  last         | "solid $"
+  slashed      | "1em/$"
+  calculated   | "calc(2 * $)"
+  gradient     | "linear-gradient($, #0000)"
+  fallback     | "var(--unset, $)"
+  hack         | `$ \9`
+}
+
+table Target | css: Str {
+  text       | `a { color: $ }`
+  caret      | `a { caret-color: $ }`
+  paper      | `a { background: $ }`
+  border     | `a { border: $ }`
+  margin     | `a { margin: $ }`
+  padding    | `a { padding: $ }`
+  font       | `a { font: $ }`
+  filter     | `a { filter: $ }`
+  width      | `a { width: $ }`
+  root       | `html { font-size: $ }`
+  page       | `@page { margin: $ }`
+}
+
+type Name = Int where 0 <= it <= 2
+type Written = color | size | negative
+
+data Chain { from: Name, to: Name, wrapping: Wrapping? }
+data Site { target: Target, name: Name, wrapping: Wrapping? }
+type Chains = List<Chain> where it.size <= 4
+type Sites = List<Site> where it.size <= 3
+
+fn wrapped(wrapping: Wrapping?, inner: Str) -> Text { (wrapping?.css else "$").replace("$", inner) }
+
+// The ways to write out a variable as far as `value`, which is in --v0.
+fn expansions(name: Name, value: Str, chains: [Chain], depth: Int) -> Set<Text> {
+  var all = Set<Text>()
+  if name == 0 { all.add(value) }
+  for chain in chains {
+    if chain.from != name or depth == 0 { continue }
+    for inner in expansions(chain.to, value, chains, depth - 1) {
+      all.add(wrapped(chain.wrapping, inner))
+    }
+  }
+
+  all
+}
+
+test "a value is judged as if it were written out at each use" (
+  written: Written,
+  wrapping: Wrapping?,
+  chains: Chains,
+  sites: Sites,
+) {
+  value = match written {
+    :color => "red"
+    :size => "4px"
+    :negative => "-4px"
+  }
+
+  definition = wrapped(wrapping, value)
+  var purposes = Set<Text>(), unfit: Text? = none, is_listed = written is :color, rules = ""
+  for n, site in sites {
+    template = site.target.css.replace("$", wrapped(site.wrapping, "$"))
+    rules += template.replace("$", "var(--v{site.name})") + "\n"
+    for text in expansions(site.name, definition, chains, 5) {
+      found = project_of([template.replace("$", text)], settings: `"root_font_size": "16px"`).found
+      is_listed = is_listed or found.literals.size + found.skipped.size > 0
+      match found.literals.first() {
+        some(literal) => _ = purposes.add(literal.purpose.name)
+        none => unfit = unfit else "1.css:{n + 1}:{template.cut('$').0.size + 1}"
+      }
+    }
+  }
+
+  in_order = "text background border spacing".words().filter(purpose => purposes.has(purpose))
+  expected: Text = if not is_listed {
+    ""
+  } else if wrapping is some(:hack) {
+    "{value}: its declaration is for particular browsers"
+  } else if wrapping is some(:calculated | :fallback) {
+    "{value}: it's inside a function"
+  } else if unfit is some(place) {
+    "{value}: its use at {place} can't take a token"
+  } else {
+    match in_order.size {
+      0 => "{value}: its variable isn't used"
+      1 => "{in_order[0]} {value}"
+      else => "{value}: its variable has several purposes: {in_order.join(", ")}"
+    }
+  }
+
+  links = chains.map(chain => "--v{chain.from}: {wrapped(chain.wrapping, "var(--v{chain.to})")};")
+  expect judged_across(["a \{ {links.join(" ")} --v0: {definition} }", rules]) == expected
+}
