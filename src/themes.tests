@@ -156,8 +156,12 @@ fn plain_pairs(files: [Text], edits_variables: Bool) -> Set<List<(Text, Span?)>>
   Set.of(all.filter(paints => paints.any(paint => paint.1 is not none)))
 }
 
-test "values outside the variables have the same pairs with the option as without" (rules: Drawn) {
+test "values outside the variables have the same pairs with the option as without" (
+  rules: Drawn,
+  themes_in: File?,
+) {
   var files = List<Text>.filled(3, "")
+  if themes_in is some(file) { files[file] = two_themes + page }
   for (file, target, declarations) in rules {
     written = declarations.map(((property, shade)) => {
       "{property.css}: {if property is :text | :fg { shade.for_text } else { shade.for_background }}"

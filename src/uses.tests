@@ -155,12 +155,7 @@ fn expansions(name: Name, value: Str, chains: [Chain], depth: Int) -> Set<Text> 
   all
 }
 
-test "a value is judged as if it were written out at each use" (
-  written: Written,
-  wrapping: Wrapping?,
-  chains: Chains,
-  sites: Sites,
-) {
+fn expect_as_written_out(written: Written, wrapping: Wrapping?, chains: [Chain], sites: [Site]) {
   value = match written {
     :color => "red"
     :size => "4px"
@@ -201,4 +196,19 @@ test "a value is judged as if it were written out at each use" (
 
   links = chains.map(chain => "--v{chain.from}: {wrapped(chain.wrapping, "var(--v{chain.to})")};")
   expect judged_across(["a \{ {links.join(" ")} --v0: {definition} }", rules]) == expected
+}
+
+test "a value is judged as if it were written out at each use" (
+  written: Written,
+  wrapping: Wrapping?,
+  chains: Chains,
+  sites: Sites,
+) {
+  expect_as_written_out(written, wrapping, chains, sites)
+}
+
+test "that holds in every property, through every wrapping at each of two steps" {
+  site = Site { target: each(Target.all), name: 1, wrapping: each(Wrapping.all) }
+  chain = Chain { from: 1, to: 0, wrapping: each(Wrapping.all) }
+  for written in Written.all { expect_as_written_out(written, none, [chain], [site]) }
 }
