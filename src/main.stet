@@ -72,11 +72,11 @@ fn read_project(tokens: cli.File, files: [cli.File], edits_variables: Bool) -> P
   }
 
   given = read_palette(tokens)
-  Project.of(
-    files.map(file => read_stylesheet(file)),
-    given,
-    edits_variables,
-  ) catch stylesheet.Refused(e) {
+  {
+    sheets = files.map(file => read_stylesheet(file))
+    prove every at, file in files { sheets[at].name == file.text() }
+    Project.of(sheets, given, edits_variables)
+  } catch stylesheet.Refused(e) {
     fail Failure.bad_input(e.message)
   }
 }

@@ -18,7 +18,7 @@ type Links = Map<Text, Set<(Text, Spot)>>
 
 // Each variable's uses, in the order of the files and their text. Of those that treat its values
 // alike, it only has the first.
-pub type Uses { by_name: Map<Text, List<Use>> = Map() }
+pub type Uses { by_name: Map<Text, List<Use>> }
 
 pub type Verdict = purpose(Purpose) | skipped(Reason)
 
@@ -43,12 +43,8 @@ pub fn Uses.of(sheets: [Stylesheet], lists: [List<List<Selector>>], rem: Length)
     }
   }
 
-  var uses = Uses {}
-  for (name, use) in direct.sorted_by(((_, each)) => (each.span.sheet, each.span.start)) {
-    uses.spread(name, use, links)
-  }
-
-  uses
+  in_order = direct.sorted_by(((_, each)) => (each.span.sheet, each.span.start))
+  Uses { by_name: spread(in_order, links) }
 }
 
 // The uses of a variable, as they are for one value in a definition of it.
@@ -63,16 +59,52 @@ pub fn Uses.of_value(
   all.map(use => spot.under(use))
 }
 
-// Gives a use to a variable, and to each one that it leads to.
-fn Uses.spread(edit self, name: Text, first: Use, links: Links) {
-  var waiting: List<(Text, Use)> = [(name, first)]
-  while waiting.pop() is some((next, use)) {
-    edit own = @by_name.get_or_insert(next, [])
-    if own.any(earlier => Use { ..earlier, span: use.span } == use) { continue }
+// Gives each use to the variable that it names, and to each one that this leads to.
+fn spread(direct: [(Text, Use)], links: Links) -> Map<Text, List<Use>> {
+  // No use is lost, however long the chain.
+  claim every entry in direct { has_use(result, entry.0, entry.1) }
+  claim is_passed_on(result, links, [])
 
-    own.push(use)
-    inner = links.get(next) else continue
-    for (other, spot) in inner { waiting.push((other, spot.under(use))) }
+  var by_name = Map<Text, List<Use>>()
+  for at, first in direct {
+    invariant every entry in direct[..at] { has_use(by_name, entry.0, entry.1) }
+    invariant is_passed_on(by_name, links, [])
+
+    var waiting: List<(Text, Use)> = [first]
+    while waiting.pop() is some((name, use)) {
+      invariant every entry in direct[..at] { has_use(by_name, entry.0, entry.1) }
+      invariant has_use(by_name, first.0, first.1) or waiting.has(first)
+      invariant is_passed_on(by_name, links, waiting)
+
+      if by_name.get(name) is some(own) and own.any(earlier => earlier.is_like(use)) { continue }
+
+      by_name.get_or_insert(name, []).push(use)
+      inner = links.get(name) else continue
+      waiting.append(inner.map(((other, spot)) => (copy other, spot.under(use))))
+    }
+  }
+
+  by_name
+}
+
+fn Use.is_like(self, other: Use) -> Bool {
+  @setting == other.setting and @is_hindered == other.is_hindered
+}
+
+spec fn has_use(by_name: Map<Text, List<Use>>, name: Text, use: Use) -> Bool {
+  by_name.get(name) is some(own) and any known in own { known.is_like(use) }
+}
+
+// Each variable's uses have reached the variables in its definitions, or are waiting to.
+spec fn is_passed_on(by_name: Map<Text, List<Use>>, links: Links, waiting: [(Text, Use)]) -> Bool {
+  every name, own in by_name {
+    every use in own {
+      if links.get(name) is some(inner) {
+        every link in inner {
+          has_use(by_name, link.0, link.1.under(use)) or waiting.has((link.0, link.1.under(use)))
+        }
+      }
+    }
   }
 }
 
@@ -118,10 +150,28 @@ fn in_queries(position: Size, sheet: Stylesheet) -> List<(Text, Use)> {
 
 // Judges a value in a variable, given the variable's uses as they are for that value.
 pub fn judge(uses: [Use], subject: Subject) -> Verdict {
+  // It gets a purpose just if it's used, and would be replaceable for that purpose at every use.
+  claim every purpose: Purpose {
+    (result == :purpose(purpose))
+      == (uses.size > 0 and every use in uses { use.takes(subject, purpose) })
+  }
+
   if uses.is_empty() { return :skipped(:obstacle(:unused)) }
 
   var purposes = List<Purpose>()
-  for use in uses {
+  for at, use in uses {
+    invariant every done in uses[..at] {
+      any purpose in purposes { done.takes(subject, purpose) }
+    }
+
+    invariant every purpose in purposes {
+      any done in uses[..at] { done.takes(subject, purpose) }
+    }
+
+    invariant every i in 0..purposes.size {
+      every j in 0..i { purposes[i] != purposes[j] }
+    }
+
     purpose = use.setting.purpose_of(subject) else return :skipped(:unfit_use(use.span))
     if use.is_hindered { return :skipped(:unfit_use(use.span)) }
     _ = purposes.push_unique(purpose)
@@ -129,4 +179,18 @@ pub fn judge(uses: [Use], subject: Subject) -> Verdict {
 
   if purposes is [only] { return :purpose(only) }
   :skipped(:several_purposes(Purpose.all.filter(purpose => purposes.has(purpose))))
+}
+
+// Whether a token of this purpose could stand for the value, if that were written out at this use.
+spec fn Use.takes(self, subject: Subject, purpose: Purpose) -> Bool {
+  not @is_hindered and match subject {
+    :color(shade) => shade.rgba.alpha() > 0 and @setting.usage.color == purpose
+    :size(size) => {
+      @setting.usage.size == purpose
+        and size != 0
+        and (size > 0 or @setting.is_margin)
+        and not (@setting.is_font and @setting.follows_slash)
+    }
+    else => false
+  }
 }
