@@ -164,14 +164,6 @@ pub fn judge(uses: [Use], subject: Subject) -> Verdict {
       any purpose in purposes { done.takes(subject, purpose) }
     }
 
-    invariant every purpose in purposes {
-      any done in uses[..at] { done.takes(subject, purpose) }
-    }
-
-    invariant every i in 0..purposes.size {
-      every j in 0..i { purposes[i] != purposes[j] }
-    }
-
     purpose = use.setting.purpose_of(subject) else return :skipped(:unfit_use(use.span))
     if use.is_hindered { return :skipped(:unfit_use(use.span)) }
     _ = purposes.push_unique(purpose)
