@@ -46,7 +46,20 @@ pub fn Themes.routes_from(self, first: Str) -> Map<Text, Route> {
     }
   }
 
+  for _, edit route in routes { route = @shortened(route) }
   routes
+}
+
+// Steps through variables that the same rules define, and by the same ones of those, keep the same
+// colors apart. Two of them are enough, since a variable isn't kept apart from itself.
+fn Themes.shortened(self, route: Route) -> Route {
+  var kept: Route = Map()
+  for name, rules in route {
+    alike = kept.count((other, others) => others == rules and @definers[other] == @definers[name])
+    if alike < 2 { kept[name] = rules }
+  }
+
+  kept
 }
 
 // What holds of a color that may come by one route or the other.

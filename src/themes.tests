@@ -172,3 +172,17 @@ test "values outside the variables have the same pairs with the option as withou
 
   expect plain_pairs(files, edits_variables: true) == plain_pairs(files, edits_variables: false)
 }
+
+test "a long chain that a theme overrides at each step makes a short route" {
+  var themes = Themes.new()
+  for n in 0..50 {
+    for theme in 0..2 { themes.add_definition("--v{n}", (0, theme)) }
+    themes.add_link("--v{n}", (0, 0), "--v{n + 1}")
+  }
+
+  route = themes.routes_from("--v0")["--v50"]
+  expect route.size == 2
+  for n in 0..50 {
+    expect themes.are_apart(route, themes.extended(Map(), "--v{n}", Set.of([(0, 1)])))
+  }
+}
