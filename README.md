@@ -6,7 +6,7 @@ Replaces the hard-coded colors and sizes in stylesheets with a designer's named 
     tmp/retoken apply --dry-run example/tokens.json example/site.css
     tmp/retoken define example/tokens.json
 
-`apply TOKENS STYLESHEETS...` rewrites the `.css` files in place, so that `#343434` becomes `var(--text)`. With `--dry-run` it only prints the report. `define TOKENS` prints the `:root { … }` rule that defines the tokens. **Your pages have to load that rule.**
+`apply TOKENS STYLESHEETS...` rewrites the `.css` files in place, so that `#343434` becomes `var(--text)`. With `--dry-run` it only prints the report, and with `--variables` it also replaces the values in the stylesheets' own variables. `define TOKENS` prints the `:root { … }` rule that defines the tokens. **Your pages have to load that rule.**
 
 The example's report is:
 
@@ -43,7 +43,7 @@ It's JSON, like [example/tokens.json](example/tokens.json). Each of its `tokens`
 | `spacing` | | `margin`, `padding`, `gap`, `border-spacing` |
 | `radius` | | `border-radius` |
 
-Longhands such as `border-top-color` count too. Colors may be hex, names, `rgb`, `hsl`, `hwb`, `lab`, `lch`, `oklab`, `oklch` or `color`. The report lists those that are skipped, such as one inside `color-mix()`, one in a custom property, one whose opacity is a variable, or one in `filter` or in a property that ends in `-color` and has no purpose.
+Longhands such as `border-top-color` count too. Colors may be hex, names, `rgb`, `hsl`, `hwb`, `lab`, `lch`, `oklab`, `oklch` or `color`. The report lists those that are skipped, such as one inside `color-mix()`, one in a custom property without `--variables`, one whose opacity is a variable, or one in `filter` or in a property that ends in `-color` and has no purpose.
 
 | Setting | Default | Meaning |
 |-|-|-|
@@ -53,6 +53,28 @@ Longhands such as `border-top-color` count too. Colors may be hex, names, `rgb`,
 | `root_font_size` | `"16px"` | What 1rem is. It's required if a stylesheet sets another. |
 
 1rem varies if a stylesheet gives the root a font size that isn't known to equal `root_font_size` (`62.5%` is 10px, and `clamp()` is unknown), or sets a size other than 16px only conditionally. Then px and rem are two kinds. They don't replace each other, share a suggestion or count as each other's nearest token, and "Missing from the palette" writes rem values in rem. Distances stay in px, at `root_font_size`.
+
+## Values in variables
+With `--variables`, `--gray6: #343434` becomes `--gray6: var(--text)` if every use of `--gray6` is for text.
+
+A use is a `var()` in an ordinary property, or a name in a `style()` query, that leads to the variable, directly or through other variables. Uses in all the named stylesheets count, for each of its definitions. **Uses in scripts, markup and other files can't be seen,** so check those yourself.
+
+Each color and size in a definition is judged as if it were written out at each use. If it would be replaceable for the same purpose at all of them, it's treated as any other value of that purpose, and is reported once, at its own place. So `--rule: 1px solid #ddd`, used in `border`, holds two. Any other is skipped, with the first of these reasons that applies:
+- one that would apply in any property, such as `it's inside a function`
+- `its variable isn't used`
+- `its use at a.css:3:16 can't take a token`, which names the first such use, as in `width`, `calc()`, the root's font size or a `style()` query
+- `its variable has several purposes: text, background`
+
+A size is only listed if it would be at some use. A definition of a token's own name is neither edited nor listed as skipped.
+
+A color in a variable is in every known pair that it shows in, even if the other color is in a variable too. It changes when the file that defines it is saved.
+
+**A theme's variables go together.** If a text color and its background come through two variables, and two rules each define both, as `:root` and `.dark` do, then one rule's text color isn't paired with the other's background. A rule that defines only one of the two is paired with every definition of the other. The two variables may be anywhere in their chains, or inside a color such as `hsl(var(--bg))`.
+
+That rule's limit is that it doesn't look at where the two rules apply. A page can still mix their colors, and **that pair isn't protected:** text may inherit its color from outside a `.dark` panel that sets only its background, or one of the four definitions may be `!important`. In these cases the themes' colors are paired all the same:
+- The pair also has a replaceable value outside the variables, such as a translucent background in between. No pair that protects a value without `--variables` is lost.
+- A color can come by several chains, and no one choice of two variables keeps it apart on all of them.
+- A color with variables inside has more combinations than are tried.
 
 ## Known pairs
 The command sees no HTML, so it follows the cascade as far as the selectors show it. Name all of a site's stylesheets in one run. A text color and a background are a known pair if they meet:
@@ -94,6 +116,7 @@ These are limits too, but there's no warning for them:
 - a pair that needs a third rule's state, or two narrower forms at once
 - one attribute test that implies another, as `[href^=https]` does `[href^=http]`. Only `[a=b]` is known to match `[a]`, and `h1 + p` to match `h1 ~ p`
 - a pseudo-class's argument that's spelled two ways, as `2n+1` and `2n + 1`
+- one theme's text color with another's background, where both are in variables, as above
 - a color in `@keyframes` with the element that's animated
 - text on `background: currentColor`, on a gradient inside `image-set()`, or on the blend of two gradients in one variable
 - the page behind `var(--bg)` where only a theme defines it, or behind a gradient that another rule makes small
@@ -105,22 +128,26 @@ NOTES.md has the finer rules.
 - A value only gets a token that has its purpose and is within the allowed distance. It gets the nearest one that harms no pair, given what the other values got, and of two that are equally near, the one that's listed first. It's counted as having no close token only if there's none.
 - Once 1rem is found to vary, a size that was read as px never gets a token in rem or a suggestion in rem, nor the reverse. Finding that it varies, and reading the units, are only tested.
 - No pair is taken below the threshold, and none that was below it gets worse. That also holds when only the first few stylesheets have been rewritten.
+- A value in a variable is given a purpose just if it would be replaceable for that purpose at every use that was found, and no use is lost along a chain of variables. Finding each `var()` and query, what surrounds it, and the reason that's given for skipping are only tested.
 - Each chosen token is written over its own value in its own stylesheet, and every other byte stays as it was.
 - Those are the contents that are saved. Each stylesheet is saved in its turn, and none after a save that fails. A run that succeeds has saved them all.
 - A dry run changes no file, and nor does `define`.
 - Every value with no close token is listed as itself in a group for its purpose, and a group's suggestion is within the allowed distance of its other values. Printing the groups is only tested.
 
-The proofs start from what was read: which of the named files are repeats, which tokens a stylesheet gives another meaning, where each value is, what it's for, which colors make a pair, and which value each of those colors is. They also take a color's place in CIELAB and a pair's contrast, before and after, as the program works them out. They end where a file and its new contents are handed to the function that saves it.
+The proofs start from what was read: which of the named files are repeats, which tokens a stylesheet gives another meaning, where each value is, what it's for, which colors make a pair, which value each of those colors is, and which stylesheet it's written in. They also take a color's place in CIELAB and a pair's contrast, before and after, as the program works them out. They end where a file and its new contents are handed to the function that saves it.
 
 **Checked on every run,** before anything is saved: the edits are in order and don't overlap, and the new text, read back, has the same selectors, comments, strings and addresses. Each save also checks that the file still holds what was read.
 
-**Only tested:** reading the CSS and the token file, which purpose a property has, finding the pairs, the warnings, the formulas for CIELAB and contrast, that a replacement is valid CSS, the printed report, and that a save writes what it's given, whole or not at all. Beside the examples:
+**Only tested:** reading the CSS and the token file, which purpose a property has, finding the pairs, which themes are kept apart, the warnings, the formulas for CIELAB and contrast, that a replacement is valid CSS, the printed report, and that a save writes what it's given, whole or not at all. Beside the examples:
 - A model of a browser matches selectors and runs the cascade on generated stylesheets. What it shows on a selector's element has to be a known pair, within the limits above, and no pair there may be one that it could never show. It knows tags, classes, `:hover`, themes, descendants, children, media queries and `!important`. Ids, attributes, siblings, pseudo-elements, layers and gradients aren't in it, and rest on examples and the comparisons below.
 - Generated sites of four stylesheets, with variables, gradients and layers, have to keep every pair that any three of them have, apart from the covered white page.
 - The whole command runs at each limit and just past it, except that the limit on narrower forms is tried at a small size, and far past its real one.
 - Smaller models cover one element each: its gradients on top of each other, which color wins among layers, scopes and hacks, and which attributes and siblings imply others.
 - The whole command runs on generated sites of three stylesheets, with hues, translucent colors, sizes and every purpose. A model with its own arithmetic judges the written files and the report.
 - Other tests write a generated stylesheet in two ways, such as with `:is()` and without, and expect the same pairs. Narrower forms are compared with a slow model that writes out an empty rule for each.
+- With `--variables`, a slow model writes each value out at each use. Another judges the files that the whole command leaves for generated themes. Values outside the variables have to have the same pairs with the option as without.
 - A simulated machine kills a run, cuts its power and fails its disk at each file operation, and a script runs 100,000 rules, which takes a few seconds. So do 1,000 states or themes of one element, since their time grows with the square of their number, and 100 themes with 1,000 rules inside them.
 
 Dozens of stylesheets that all color the same elements take longer, since each may be absent. Such sites took about 20 seconds when timed by hand.
+
+With `--variables`, a script runs 100,000 rules that use 1,000 variables under five themes, in about 4 seconds. Timed by hand, that takes 6 to 10 if each rule has its own two variables, and 15 and 2 GB if no rule defines both of them, so that every theme's text meets every theme's background.
