@@ -128,7 +128,7 @@ NOTES.md has the finer rules.
 - A value only gets a token that has its purpose and is within the allowed distance. It gets the nearest one that harms no pair, given what the other values got, and of two that are equally near, the one that's listed first. It's counted as having no close token only if there's none.
 - Once 1rem is found to vary, a size that was read as px never gets a token in rem or a suggestion in rem, nor the reverse. Finding that it varies, and reading the units, are only tested.
 - No pair is taken below the threshold, and none that was below it gets worse. That also holds when only the first few stylesheets have been rewritten.
-- A value in a variable is given a purpose just if it would be replaceable for that purpose at every use that was found, and no use is lost along a chain of variables. Finding each `var()` and query, what surrounds it, and the reason that's given for skipping are only tested.
+- A value in a variable is given a purpose just if it would be replaceable for that purpose at every use that was found, and no use is lost along a chain of variables. Finding each `var()` and query and what surrounds it, handing each value its own variable's uses, and the reasons for skipping are only tested.
 - Each chosen token is written over its own value in its own stylesheet, and every other byte stays as it was.
 - Those are the contents that are saved. Each stylesheet is saved in its turn, and none after a save that fails. A run that succeeds has saved them all.
 - A dry run changes no file, and nor does `define`.
@@ -150,4 +150,4 @@ The proofs start from what was read: which of the named files are repeats, which
 
 Dozens of stylesheets that all color the same elements take longer, since each may be absent. Such sites took about 20 seconds when timed by hand.
 
-With `--variables`, a script runs 100,000 rules that use 1,000 variables under five themes, in about 4 seconds. Timed by hand, that takes 6 to 10 if each rule has its own two variables, and 15 and 2 GB if no rule defines both of them, so that every theme's text meets every theme's background.
+With `--variables`, a script runs 100,000 rules that use 1,000 variables under five themes, in about 5 seconds. Timed by hand, that took 6 to 11 seconds when the rules chose their variables at random, and up to 15 seconds and 2 GB if no rule defines both of them, so that every theme's text meets every theme's background.
