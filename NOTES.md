@@ -1,12 +1,13 @@
 # Notes
 
 ## Open questions about the spec
-- **What if a value outside the variables lies between one theme's text and another theme's background,** as a hard-coded translucent background may? That pair protects the value without `--variables`, so it stays known, and its colors in variables have to keep it too.
-- **Do a theme's variables go together through chains, and inside colors such as `hsl(var(--bg))`?** They're taken to. Any variable that a color has to come through counts.
+- **What if an assigned token would harm a pair, or is in the other unit where 1rem varies?** Rules 3, 11 and 13 outrank the assignment, and by rule 16 the value gets no other token. It's listed as kept for contrast in the first case, and as missing from the palette, with a warning, in the second.
+- **Does `20px` still assign `1.25rem` where 1rem varies?** It's taken to, at `root_font_size`. So of the two, the one in the token's unit is replaced, and the other stays even if some other token is close to it.
+- **Which goes first, if an assigned color and a merely close one could each be replaced but not both?** The assigned one, even if it's written later.
 
 ## Rules that must always hold
 1. A token is used only for the purpose that I declared for it.
-2. A value is replaced only by a token within the distance that I allow, and by the nearest one that's safe.
+2. A value that I haven't assigned is replaced only by a token within the distance that I allow, and by the nearest one that's safe.
 3. No known text and background pair drops below my contrast threshold, and one that was already below it gets no worse.
 4. Only the replaced values change. Selectors, comments and addresses stay the same, byte for byte.
 5. Every value with no close token shows up in the report.
@@ -19,6 +20,9 @@
 12. A value in a variable gets a token only if every use of that variable has the token's purpose.
 13. Replacing a value in a variable never takes a known pair below my threshold, or makes worse one that's already below it.
 14. Without `--variables`, no value in a variable is replaced. With it, no pair is lost that protects a value without it.
+15. A value gets a token beyond the allowed distance only if I assigned it to that token.
+16. An assigned value never gets another token.
+17. Without `replaces`, every answer is as it was before tokens had it.
 
 ## Other rules
 - A replacement is `var(--name)`, with no fallback.
@@ -29,7 +33,10 @@
 - Zero, `transparent`, and sizes in units other than px and rem are neither replaced nor reported. Nor are positions, widths, heights, line heights or a shadow's offsets.
 - Declarations are taken to be valid CSS. One that a browser would drop for a typo may still have its values replaced.
 - A declaration for particular browsers, such as one with `\9` or a vendor's prefix, overrides no other.
-- Values are decided in the order of the files and their text. If a text color and its background could each be replaced but not both, the earlier one is.
+- Assigned values are decided first, and then the rest, each in the order of the files and their text. If a text color and its background could each be replaced but not both, the one that's decided earlier is.
+- Assignments are first tried all at once, so light text on dark can become dark on light. Those in a pair that this harms are then tried one at a time.
+- Two colors are the same assigned value if they round to the same 8 bits in each channel and in opacity.
+- A `replaces` has to be valid, and share no value with another token of its purpose, even if its token's name turns out to have another meaning.
 - A token is refused if a browser wouldn't read its color, as with `hsl(210, 50, 40)`.
 - A token isn't used at all if a stylesheet defines its name with another value or an empty one, as a theme may, or registers it with `@property`. Where 1rem varies, the same size in the other unit is another value. The report says where.
 - Every font size that's given to the root counts toward whether 1rem varies, even one that another overrides. One is conditional if it's under an at-rule other than `@layer`, if its selector asks more of `html`, or if it's a `font-size` for particular browsers.
@@ -60,3 +67,5 @@
 - With `--variables`, a definition outside the style rules, such as the `initial-value` of `@property`, is neither edited nor listed. A `var()` outside them, as in `@page`, is a use that can't take a token.
 - A `var()` in a fallback, in `light-dark()` or in a `style()` query is a use that can't take a token. So is a name in the `style()` of an `if()`, even in a variable that isn't used.
 - A definition of a token's name still passes its uses on to the variables inside it.
+- If a replaceable value outside the variables lies between one theme's text and another theme's background, that pair stays known, and its colors in variables have to keep it too.
+- A theme's variables go together through chains, and inside colors such as `hsl(var(--bg))`. Any variable that a color has to come through counts.
