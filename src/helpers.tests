@@ -5,13 +5,16 @@ import ./project { Project }
 import ./stylesheet
 import ./token_file
 
-// Builds a token file from entries such as "ink text #222", and any other members in `settings`.
+// Builds a token file from entries such as "ink text #222" or "ink text #222 for #444; gray", and
+// any other members in `settings`.
 pub fn token_json(entries: [Str], settings: Str = "") -> Text {
   objects = entries.map(entry => {
-    words = entry.words().list()
+    (token, assigned) = entry.cut_text(" for ")
+    words = token.words().list()
     [name, purpose, ..] = words else panic("an entry starts with a name and a purpose")
     value = words[2..].join(" ")
-    "\{\"name\": \"{name}\", \"purpose\": \"{purpose}\", \"value\": \"{value}\"}"
+    replaces = assigned.map(list => `, "replaces": ["` + list.replace("; ", `", "`) + `"]`) else ""
+    "\{\"name\": \"{name}\", \"purpose\": \"{purpose}\", \"value\": \"{value}\"{replaces}}"
   })
 
   separator = if settings.is_empty() { "" } else { ", " }

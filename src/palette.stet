@@ -15,8 +15,13 @@ pub table Purpose | takes_colors: Bool | takes_sizes: Bool {
 
 pub type Value = color(Color) | size(Length, Unit)
 
-// `written` is the value as the designer wrote it.
-pub data Token { name: Text, purpose: Purpose, value: Value, written: Text }
+pub data Token {
+  name: Text,
+  purpose: Purpose,
+  value: Value,
+  written: Text,                 // the value as the designer wrote it
+  replaces: Set<Value> = Set(),  // the values that she assigned to it, without their units
+}
 
 // ΔE*76. No two colors are 300 apart.
 pub type ColorDistance = Decimal(3) where 0 <= it <= 300
@@ -37,6 +42,11 @@ pub fn Value.css(self, rem: Length) -> Text {
     :size(size, :rem) => length.show_in_rem(size, rem)
     :size(size, _) => length.show(size)
   }
+}
+
+// What's left of a value when its notation doesn't matter.
+pub fn Value.without_unit(self) -> Value {
+  if self is :size(size, _) { :size(size, :either) } else { self }
 }
 
 // Orders values by how far they are from this one, or returns none if they can't be compared. An

@@ -16,7 +16,8 @@ data TokenFile {
   root_font_size: Text?,
 }
 
-data Entry { name: Text, purpose: Text, value: Text }
+// `replaces` is decoded later, so that a mistake in it can be put down to its token.
+data Entry { name: Text, purpose: Text, value: Text, replaces: json.RawJson? }
 
 TokenFile is Json
 
@@ -36,6 +37,8 @@ pub fn parse(source: [u8]) -> Palette {
     names.add(token.name)
     tokens.push(token)
   }
+
+  require_one_token_each(tokens, rem else length.default_rem)
 
   limits = Limits {
     color_distance: file.color_distance,
@@ -79,7 +82,54 @@ fn parse_token(entry: Entry, rem: Length) -> Token {
     fail Invalid { message: "{name}: \"{entry.value}\" {problem.message}" }
   }
 
-  Token { name, purpose, value, written: entry.value }
+  var token = Token { name, purpose, value, written: entry.value }
+  if entry.replaces is some(list) { token.replaces = parse_replaces(list, token, rem) }
+  token
+}
+
+fn parse_replaces(list: json.RawJson, token: Token, rem: Length) -> Set<Value> {
+  texts = json.decode_strict<List<Text>>(list.text()) catch _ {
+    fail Invalid { message: "{token.name}: replaces must be a list of values, each in quotes" }
+  }
+
+  var values = Set<Value>()
+  for text in texts {
+    subject = "{token.name}: \"{text}\" in replaces"
+    value = parse_value(text, token.purpose, rem) catch Invalid(problem) {
+      fail Invalid { message: "{subject} {problem.message}" }
+    }
+
+    if kind_of(value) != kind_of(token.value) {
+      fail Invalid {
+        message: "{subject} is {kind_of(value)}, but the token is {kind_of(token.value)}",
+      }
+    }
+
+    values.add(value.without_unit())
+  }
+
+  values
+}
+
+fn kind_of(value: Value) -> Text {
+  match value {
+    :color(shade) if shade.is_opaque() => "an opaque color"
+    :color(_) => "a translucent color"
+    :size(_, _) => "a size"
+  }
+}
+
+fn require_one_token_each(tokens: [Token], rem: Length) {
+  var owners = Map<(Purpose, Value), Text>()
+  for token in tokens {
+    for value in token.replaces {
+      if owners.get((token.purpose, value)) is some(owner) {
+        fail Invalid { message: "{value.css(rem)} is assigned to both {owner} and {token.name}" }
+      }
+
+      owners[(token.purpose, value)] = token.name
+    }
+  }
 }
 
 fn parse_value(text: Str, purpose: Purpose, rem: Length) -> Value {

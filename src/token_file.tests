@@ -1,4 +1,4 @@
-import ./helpers { token_json }
+import ./helpers { token_json, value_of }
 
 fn problem(source: Str) -> Text {
   _ = parse(source) catch e { return e.message }
@@ -80,4 +80,59 @@ test "a color function is accepted just if its grammar allows it" {
 
   value = "{name}({units.map(unit => "30{unit}").join(separator)}{alpha})"
   expect (token_problem("a", "text", value) == "accepted") == is_valid
+}
+
+test "replaces may repeat a value in any notation, or hold the token's own" {
+  entries = ["ink text #333 for #444; rgb(68 68 68); #333", "gap spacing 1rem for 2rem; 20px; 0"]
+  expect parse(token_json(entries, `"root_font_size": "10px"`)).tokens
+      .map(each => each.replaces.keys())
+    == [[value_of("#444"), value_of("#333")], [value_of("20px"), value_of("0px")]]
+}
+
+test "replaces may be empty, but has to be a list of texts" {
+  source = `{"tokens": [{"name": "ink", "purpose": "text", "value": "red", "replaces": $}]}`
+  expect parse(source.replace("$", "[]")) == parse(token_json(["ink text red"]))
+  expect problem(source.replace("$", each("[444]", `["red", null]`, `[["red"]]`, `"red"`, "null")))
+    == "ink: replaces must be a list of values, each in quotes"
+}
+
+test "an entry that couldn't be a token's value is refused for the same reason" {
+  (purpose, own, wrong) = each(
+    ("text", "red", "red;"),
+    ("text", "red", "currentColor"),
+    ("text", "red", "hsl(210, 50, 40)"),
+    ("text", "red", "color(display-p3 1 0 0)"),
+    ("shadow", "red", "1px"),
+    ("spacing", "1px", "red"),
+    ("spacing", "1px", "1em"),
+    ("spacing", "1px", "-20px"),
+  )
+
+  expect token_problem("a", purpose, "{own} for {own}; {wrong}")
+    == token_problem("a", purpose, wrong).replace("\"{wrong}\"", "\"{wrong}\" in replaces")
+  expect token_problem("a", purpose, wrong).starts_with("a: ")
+}
+
+test "an entry has to be of its token's kind" {
+  kinds = [
+    ("an opaque color", "#000"),
+    ("an opaque color", "rgb(9 9 9 / 100%)"),
+    ("a translucent color", "#000000fe"),
+    ("a translucent color", "transparent"),
+    ("a size", "2px"),
+    ("a size", "1rem"),
+    ("a size", "0"),
+  ]
+
+  ((own_kind, own), (kind, value)) = (kinds[each(0..7)], kinds[each(0..7)])
+  refusal = "a: \"{value}\" in replaces is {kind}, but the token is {own_kind}"
+  expect token_problem("a", "border", "{own} for {value}")
+    == if kind == own_kind { "accepted" } else { refusal }
+}
+
+test "a value can't be assigned to two tokens of one purpose" {
+  first = "a text 1rem for 1.25rem"
+  expect problem(token_json([first, "b text 9px", "c text 24px for 21px; 20px"]))
+    == "20px is assigned to both a and c"
+  expect problem(token_json([first, "b text 20px", "c border 24px for 20px"])) == "accepted"
 }
