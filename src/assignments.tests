@@ -1,5 +1,6 @@
 // Runs the whole command with tokens that name the values which they replace.
 import server/scenarios { CommandResult, read_file, run_command, write_file }
+import ./definitions { expect_runs }
 import ./helpers { token_json }
 import ./main
 
@@ -36,4 +37,149 @@ test "both commands refuse a wrong assignment, and name its tokens" with scenari
 
     expect read_file("a.css") == `.a { color: #333 }`
   })
+}
+
+test "an assigned value gets its token in any notation, but only for that purpose" with scenarios {
+  source = """
+    .a \{ color: #444444 }
+    .b \{ color: rgb(34 34 34) }
+    .c \{ color: #343434 }
+    .d \{ color: #454545 }
+    .e \{ border-color: #444 }
+    """
+  report = """
+    Replaced:
+      a.css:1:13 #444444 -> var(--ink), 7.61 away, as assigned
+      a.css:2:13 rgb(34 34 34) -> var(--ink), 8.02 away, as assigned
+      a.css:3:13 #343434 -> var(--ink), 0.46 away
+
+    Missing from the palette:
+      \{"name": "text-454545", "purpose": "text", "value": "#454545"}
+        is close to 1 use. The nearest token is --ink, 8.04 away.
+        #454545 at a.css:4:13
+      \{"name": "border-444444", "purpose": "border", "value": "#444444"}
+        is close to 1 use. The nearest token is --line, 59.26 away.
+        #444444 at a.css:5:20
+
+    Replaced 3 values. Kept for contrast: 0. No close token: 2. Skipped: 0.
+    """
+  entries = ["ink text #333333 for #444; #222", "line border #dddddd"]
+  expect_runs(entries, [("a.css", source)], [report], flags: "")
+}
+
+test "an assignment beats a nearer token, and one that's listed first" with scenarios {
+  source = """
+    h1 \{ color: #3A3A3A; fill: #3a3a3a }
+    h2 \{ color: #3b3b3b }
+    p \{ color: #333 }
+    li \{ color: #323232 }
+    """
+  report = """
+    Would replace:
+      a.css:1:13 #3A3A3A -> var(--ink), 3.17 away, as assigned
+      a.css:1:28 #3a3a3a -> var(--glyph), 12.57 away, as assigned
+      a.css:2:13 #3b3b3b -> var(--heading), 0.45 away
+      a.css:3:12 #333 -> var(--body), exact, as assigned
+      a.css:4:13 #323232 -> var(--ink), 0.46 away
+
+    Would replace 5 values. Kept for contrast: 0. No close token: 0. Skipped: 0.
+    """
+  entries = [
+    "ink text #333333 for #3a3a3a; rgb(58, 58, 58)",
+    "heading text #3a3a3a",
+    "body text #333333 for #333",
+    "glyph icon #575757 for #3a3a3a",
+  ]
+  expect_runs(entries, [("a.css", source)], [report], flags: "--dry-run")
+}
+
+test "a size is assigned in rem and as a negative margin, and what's skipped stays so"
+    with scenarios {
+  source = """
+    .a \{ padding: 20px 1.25rem; margin: 0 -20px }
+    .b \{ width: 20px; gap: calc(20px + 1em); border-radius: 20px }
+    """
+  report = """
+    Replaced:
+      a.css:1:15 20px -> var(--space-4), 4px away, as assigned
+      a.css:1:20 1.25rem -> var(--space-4), 4px away, as assigned
+      a.css:1:39 -20px -> calc(-1 * var(--space-4)), 4px away, as assigned
+
+    Skipped:
+      a.css:2:29 20px: it's inside a function
+
+    Missing from the palette:
+      \{"name": "radius-20px", "purpose": "radius", "value": "20px"}
+        is close to 1 use. The nearest token is --round, 16px away.
+        20px at a.css:2:57
+
+    Replaced 3 values. Kept for contrast: 0. No close token: 1. Skipped: 1.
+    """
+  entries = ["space-4 spacing 1rem for 20px; 0", "round radius 4px"]
+  expect_runs(entries, [("a.css", source)], [report], flags: "")
+}
+
+test "a value in a variable is assigned if the variable has just that purpose" with scenarios {
+  source = """
+    :root \{ --gray: #444; --both: #444 }
+    .a \{ color: var(--gray) }
+    .b \{ color: var(--both); border-color: var(--both) }
+    """
+  report = """
+    Replaced:
+      a.css:1:17 #444 -> var(--ink), 7.61 away, as assigned
+
+    Skipped:
+      a.css:1:31 #444: its variable has several purposes: text, border
+
+    Replaced 1 value. Kept for contrast: 0. No close token: 0. Skipped: 1.
+    """
+  expect_runs(["ink text #333333 for #444"], [("a.css", source)], [report])
+}
+
+test "a token whose name has another meaning is assigned nothing" with scenarios {
+  source = """
+    .night \{ --ink: var(--other) }
+    .a \{ color: #444 }
+    """
+  report = """
+    Replaced:
+      a.css:2:13 #444 -> var(--slate), 0.44 away
+
+    Tokens that weren't used:
+      a.css:1:10 --ink has another meaning here
+
+    Replaced 1 value. Kept for contrast: 0. No close token: 0. Skipped: 0.
+    """
+  entries = ["ink text #333333 for #444", "slate text #454545"]
+  expect_runs(entries, [("a.css", source)], [report], flags: "")
+}
+
+test "where its token would harm a pair, an assigned value stays, and gets no other"
+    with scenarios {
+  source = """
+    :root \{ --hint: #666 }
+    .a \{ color: #666; background: #fff }
+    .b \{ color: #666; background: #000 }
+    .c \{ color: var(--hint) }
+    """
+  report = """
+    Replaced:
+      a.css:2:31 #fff -> var(--paper), exact
+      a.css:3:13 #666 -> var(--muted), 20.03 away, as assigned
+      a.css:3:31 #000 -> var(--night), exact
+
+    Kept to protect contrast:
+      a.css:1:17 #666: --muted would take its contrast with the white page from 5.74 to 2.84
+      a.css:2:13 #666: --muted would take its contrast with a.css:2:31 #fff from 5.74 to 2.84
+
+    Replaced 3 values. Kept for contrast: 2. No close token: 0. Skipped: 0.
+    """
+  entries = [
+    "same text #666",
+    "muted text #999 for #666",
+    "night background #000",
+    "paper background #fff",
+  ]
+  expect_runs(entries, [("a.css", source)], [report])
 }

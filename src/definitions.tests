@@ -9,21 +9,27 @@ fn as_reported(name: Str, source: Str, report: Str) -> Text {
 
   var lines = source.split('\n').map(line => "{line}")
   for entry in report.cut_text("\n\n").0.lines()[1..].reversed() {
-    [place, value, "->", token, ..] = entry.words().list() else panic("it's a replacement")
+    (quoted, some(outcome)) = entry.trim().cut_text(" -> ") else panic("it's a replacement")
+    (place, some(value)) = quoted.cut(' ') else panic("it has a place and a value")
     [file, row, column] = place.split(':').list() else panic("it's a place")
     if file != name { continue }
 
     edit line = lines[(row.to_int() else panic("it's a number")) - 1]
     start = (column.to_int() else panic("it's a number")) - 1
     expect line[start..].starts_with(value)
-    line = "{line[..start]}{token.trim_suffix(",")}{line[start + value.size..]}"
+    line = "{line[..start]}{outcome.cut(',').0}{line[start + value.size..]}"
   }
 
   lines.join("\n")
 }
 
 // Runs the command once for each report, and checks the files after each run.
-fn expect_runs(entries: [Str], files: [(Str, Str)], reports: [Str], flags: Str = "--variables") {
+pub fn expect_runs(
+  entries: [Str],
+  files: [(Str, Str)],
+  reports: [Str],
+  flags: Str = "--variables",
+) {
   scenarios.run(main.main, autostart: false, () => {
     write_file("tokens.json", token_json(entries))
     for (name, source) in files { write_file(name, source) }

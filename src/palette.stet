@@ -49,6 +49,13 @@ pub fn Value.without_unit(self) -> Value {
   if self is :size(size, _) { :size(size, :either) } else { self }
 }
 
+// Whether the designer assigned this value, where it has this purpose, to the token.
+pub fn Token.is_assigned(self, purpose: Purpose, found: Value) -> Bool {
+  claim result == is_listed(self, purpose, found)
+
+  @purpose == purpose and @replaces.has(found.without_unit())
+}
+
 // Orders values by how far they are from this one, or returns none if they can't be compared. An
 // opaque color is never comparable with a translucent one, nor a size in px with one in rem.
 pub fn Value.gap(self, other: Value) -> Int? {
@@ -73,6 +80,23 @@ spec fn distance(found: Value, other: Value) -> Int {
     }
     (:size(x, _), :size(y, _)) => max(x.units - y.units, y.units - x.units)
     else => 0
+  }
+}
+
+// An assignment, as README.md gives it. A size counts in either unit.
+pub spec fn is_listed(token: Token, purpose: Purpose, found: Value) -> Bool {
+  token.purpose == purpose and match found {
+    :color(_) => token.replaces.has(found)
+    :size(size, _) => token.replaces.has(:size(size, :either))
+  }
+}
+
+pub spec fn is_same_kind(found: Value, replacement: Value) -> Bool {
+  match (found, replacement) {
+    (:color(x), :color(y)) => (x.rgba.alpha() == 255) == (y.rgba.alpha() == 255)
+    (:size(_, :px), :size(_, :rem)) | (:size(_, :rem), :size(_, :px)) => false
+    (:size(_, _), :size(_, _)) => true
+    else => false
   }
 }
 
@@ -107,10 +131,24 @@ pub fn Limits.allow(self, found: Value, replacement: Value) -> Bool {
   }
 }
 
+// The position of the token that a value is assigned to. A token file can't give it two.
+pub fn Palette.assigned(self, purpose: Purpose, found: Value) -> Size? {
+  @tokens.find_where(token => token.is_assigned(purpose, found))
+}
+
+pub spec fn Palette.lists(self, purpose: Purpose, found: Value) -> Bool {
+  any token in @tokens { is_listed(token, purpose, found) }
+}
+
+// An assigned value is suited by its own token alone, at any distance.
 pub spec fn Palette.suits(self, token: Int, purpose: Purpose, found: Value) -> Bool {
   0 <= token < @tokens.size
     and @tokens[token].purpose == purpose
-    and is_within(@limits, found, @tokens[token].value)
+    and if @lists(purpose, found) {
+      is_listed(@tokens[token], purpose, found) and is_same_kind(found, @tokens[token].value)
+    } else {
+      is_within(@limits, found, @tokens[token].value)
+    }
 }
 
 spec fn Palette.distance_to(self, token: Int, found: Value) -> Int {
@@ -135,6 +173,7 @@ pub fn Palette.candidates(self, purpose: Purpose, found: Value) -> List<Size> {
     every j in i..result.size { @prefers(result[i], result[j], found) }
   }
 
+  is_assigned = @assigned(purpose, found) is not none
   var positions = List<Size>()
   for position, token in @tokens {
     invariant every earlier in positions { earlier < position }
@@ -142,7 +181,14 @@ pub fn Palette.candidates(self, purpose: Purpose, found: Value) -> List<Size> {
       every j in i..positions.size { positions[i] <= positions[j] }
     }
 
-    if token.purpose == purpose and @limits.allow(found, token.value) { positions.push(position) }
+    // Where 1rem varies, not even an assignment lets px and rem replace each other.
+    is_suitable = if is_assigned {
+      token.is_assigned(purpose, found) and found.gap(token.value) is not none
+    } else {
+      token.purpose == purpose and @limits.allow(found, token.value)
+    }
+
+    if is_suitable { positions.push(position) }
   }
 
   positions.sorted_by(position => found.gap(@tokens[position].value) else panic("it's allowed"))

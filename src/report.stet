@@ -70,7 +70,8 @@ pub fn explain(project: Project, reason: Reason) -> Text {
 fn replacement_line(project: Project, literal: Literal, position: Size) -> Text {
   token = project.palette.tokens[position]
   distance = show_distance(literal.value, token.value)
-  "{quote(project, literal.span)} -> {rewrite.reference(literal, token)}, {distance}"
+  ending = if token.is_assigned(literal.purpose, literal.value) { ", as assigned" } else { "" }
+  "{quote(project, literal.span)} -> {rewrite.reference(literal, token)}, {distance}{ending}"
 }
 
 fn held_line(project: Project, position: Size, harm: Harm, pair: Pair) -> Text {

@@ -82,3 +82,18 @@ test "a token that's a bare 0 is of both kinds" {
   expect project.found.literals.map(each => project.palette.candidates(:spacing, each.value))
     == [[0], [0]]
 }
+
+test "where 1rem varies, an assigned size only gets its token, and only in that token's unit" {
+  source = `html { font-size: 2vw } a { margin: 20px 1.25rem }`
+  (own, expected) = each(("16px", "ours, "), ("1rem", ", ours"), ("0", "ours, ours"))
+  entries: List<Str> = ["px spacing 20px", "rem spacing 1.25rem"]
+  ours = "ours spacing {own} for {each("20px", "1.25rem")}"
+  project = helpers.project_of([source], entries + [ours[..]], `"root_font_size": "16px"`)
+  names = project.found.literals.map(literal => {
+    project.palette.candidates(:spacing, literal.value)
+      .map(at => project.palette.tokens[at].name)
+      .join(" ")
+  })
+
+  expect names.join(", ") == expected
+}
