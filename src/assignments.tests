@@ -183,3 +183,36 @@ test "where its token would harm a pair, an assigned value stays, and gets no ot
   ]
   expect_runs(entries, [("a.css", source)], [report])
 }
+
+test "where 1rem varies, an assignment across units isn't made, and is warned of once"
+    with scenarios {
+  source = """
+    @media (min-width: 60em) \{ html \{ font-size: 20px } }
+    .a \{ margin: 20px 1.25rem -20px }
+    """
+  stdout = """
+    Replaced:
+      a.css:2:19 1.25rem -> var(--space-4), 4px away, as assigned
+
+    Skipped:
+      a.css:1:46 20px: it sets the size of 1rem
+
+    Missing from the palette:
+      \{"name": "spacing-20px", "purpose": "spacing", "value": "20px"}
+        is close to 2 uses. There's no token of this kind.
+        20px at a.css:2:14, a.css:2:27
+
+    Replaced 1 value. Kept for contrast: 0. No close token: 2. Skipped: 1.
+
+    """
+  stderr =
+    "retoken: warning: a.css:2:14: 20px is assigned to --space-4, but 1rem varies, so px and "
+      + "rem can't replace each other\n"
+  scenarios.run(main.main, autostart: false, () => {
+    entries = ["space-4 spacing 1rem for 20px"]
+    write_file("tokens.json", token_json(entries, `"root_font_size": "16px"`))
+    write_file("a.css", source)
+    expect run_command("apply tokens.json a.css") == CommandResult { stdout, stderr }
+    expect read_file("a.css") == source.replace("1.25rem", "var(--space-4)")
+  })
+}

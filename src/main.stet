@@ -152,7 +152,7 @@ fn apply(tokens: cli.File, named: [cli.File], is_dry_run: Bool, edits_variables:
   files = distinct_files(named)
   project = read_project(tokens, files, edits_variables)
   findings = cascade.known_pairs(project)
-  for warning in report.warnings(project, findings.shortfalls) {
+  for warning in report.warnings(project, findings.shortfalls) + report.unmet_assignments(project) {
     Log.line("retoken: warning: {system.unquoted_line(warning)}")
   }
 

@@ -20,6 +20,22 @@ pub fn warnings(project: Project, shortfalls: Shortfalls) -> List<Text> {
   })
 }
 
+// One line for each size that can't have the token which it's assigned to, since 1rem varies. The
+// report lists it as missing from the palette, which doesn't tell her why.
+pub fn unmet_assignments(project: Project) -> List<Text> {
+  var lines = Map<(Size, Value), Text>()
+  for Literal { span, purpose, value, .. } in project.found.literals {
+    position = project.palette.assigned(purpose, value) else continue
+    token = project.palette.tokens[position]
+    if value.gap(token.value) is not none or lines.has((position, value)) { continue }
+
+    lines[(position, value)] = "{project.place(span)}: {project.text(span)} is assigned to "
+      + "--{token.name}, but 1rem varies, so px and rem can't replace each other"
+  }
+
+  lines.values()
+}
+
 pub fn describe(project: Project, pairs: [Pair], outcomes: [Outcome], is_dry_run: Bool) -> Text {
   var replaced = List<Text>(), held = List<Text>()
   for position, literal in project.found.literals {
