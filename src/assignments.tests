@@ -216,3 +216,25 @@ test "where 1rem varies, an assignment across units isn't made, and is warned of
     expect read_file("a.css") == source.replace("1.25rem", "var(--space-4)")
   })
 }
+
+test "an assignment that's kept also keeps those that needed it, and no others" with scenarios {
+  source = """
+    .a \{ color: #fff; background: #000 }
+    .a p \{ color: #ff0 }
+    .b \{ color: #fff; background: #000 }
+    """
+  report = """
+    Would replace:
+      a.css:2:15 #ff0 -> var(--sun), exact
+      a.css:3:13 #fff -> var(--ink), 100.00 away, as assigned
+      a.css:3:31 #000 -> var(--paper), 100.00 away, as assigned
+
+    Kept to protect contrast:
+      a.css:1:13 #fff: --ink would take its contrast with a.css:1:31 #000 from 21.00 to 1.00
+      a.css:1:31 #000: --paper would take its contrast with a.css:1:13 #fff from 21.00 to 1.00
+
+    Would replace 3 values. Kept for contrast: 2. No close token: 0. Skipped: 0.
+    """
+  entries = ["ink text #000 for #fff", "paper background #fff for #000", "sun text #ff0"]
+  expect_runs(entries, [("a.css", source)], [report], flags: "--dry-run")
+}

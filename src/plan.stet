@@ -1,4 +1,5 @@
-// Chooses a token for each literal: the nearest that suits it and harms no pair.
+// Chooses a token for each literal: the nearest that suits it and harms no pair. An assigned value
+// is only suited by its own token.
 import ./color { Contrast }
 import ./literals { Literal }
 import ./pair { Pair, only_its_literals_matter, untouched_pair_is_safe }
@@ -38,6 +39,21 @@ pub fn decide(palette: Palette, literals: [Literal], pairs: [Pair]) -> List<Outc
     untouched_pair_is_safe(pair, replacements, palette.limits.contrast)
   }
 
+  is_assigned =
+    literals.map(literal => palette.assigned(literal.purpose, literal.value) is not none)
+  assign_at_once(
+    palette,
+    candidates,
+    is_assigned,
+    pairs,
+    pairs_of,
+    edit outcomes,
+    edit replacements,
+  )
+
+  // The assigned values settle first, so that one that's merely close can't use up their room.
+  var only_assigned = true
+
   // One replacement can make room for another, as when a background gets lighter and its text can
   // follow. A literal's token stays safe, so it only ever moves to a nearer one, and this ends.
   loop {
@@ -48,16 +64,54 @@ pub fn decide(palette: Palette, literals: [Literal], pairs: [Pair]) -> List<Outc
     for at in 0..literals.size {
       invariant outcomes.size == literals.size
         and is_sound(palette, candidates, pairs, outcomes, replacements)
-      invariant has_moved or every done in 0..at {
+      invariant has_moved or only_assigned or every done in 0..at {
         is_best(palette, pairs, replacements, done, literals[done], outcomes[done])
       }
+
+      if only_assigned and not is_assigned[at] { continue }
 
       outcome = choose(palette, candidates[at], pairs, pairs_of[at], at, edit replacements)
       if outcome is :replaced(_) and outcome != outcomes[at] { has_moved = true }
       outcomes[at] = outcome
     }
 
-    if not has_moved { return outcomes }
+    if has_moved { continue }
+    if not only_assigned { return outcomes }
+    only_assigned = false
+  }
+}
+
+// Makes every assignment, and then takes back those in a harmed pair until there's none. One at a
+// time, light text on dark could never become dark on light.
+fn assign_at_once(
+  palette: Palette,
+  candidates: [List<Size>],
+  is_assigned: [Bool],
+  pairs: [Pair],
+  pairs_of: [List<Size>],
+  edit outcomes: List<Outcome>,
+  edit replacements: List<Value?>,
+) {
+  for at in 0..outcomes.size {
+    if is_assigned[at] and candidates[at].first() is some(token) {
+      outcomes[at] = :replaced(token)
+      replacements[at] = palette.tokens[token].value
+    }
+  }
+
+  loop {
+    is_in_harm = List.filled_by(outcomes.size, at => {
+      replacements[at] is not none
+        and pairs_of[at].any(pair => not pairs[pair].is_safe(replacements, palette.limits.contrast))
+    })
+
+    if not is_in_harm.has(true) { return }
+    for at in 0..outcomes.size {
+      if is_in_harm[at] {
+        outcomes[at] = :no_close_token
+        replacements[at] = none
+      }
+    }
   }
 }
 

@@ -59,3 +59,22 @@ test "a lighter background makes room for lighter text, unless it's saved later"
   expect decide_pair(entries, "#727272", "#fafafa") == "ink, paper"
   expect decide_pair(entries, "#727272", "#fafafa", sheet: 1) == "not ink at 435, paper"
 }
+
+test "of two that can't both be replaced, an assigned one goes first, and else the earlier" {
+  (ink, paper) = ("ink text #757575", "paper background #fafafa")
+  (assigned_ink, assigned_paper) = ("{ink} for #707070", "{paper} for #fff")
+  expect decide_pair([ink, assigned_paper], "#707070", "#fff") == "not ink at 441, paper"
+  expect decide_pair([assigned_ink, paper], "#707070", "#fff") == "ink, not paper at 441"
+  expect decide_pair([assigned_ink, assigned_paper], "#707070", "#fff") == "ink, not paper at 441"
+}
+
+test "a merely close background can make room for assigned text" {
+  entries = ["ink text #767676 for #444", "paper background #fff"]
+  expect decide_pair(entries, "#444", "#fafafa") == "ink, paper"
+}
+
+test "assignments that are only safe together are made, unless a save comes between them" {
+  entries = ["ink text #000 for #fff", "paper background #fff for #000"]
+  expect decide_pair(entries, "#fff", "#000") == "ink, paper"
+  expect decide_pair(entries, "#fff", "#000", sheet: 1) == "not ink at 100, not paper at 100"
+}
