@@ -1,7 +1,7 @@
 // Runs the whole command on a drawn site, and judges what it leaves by the rules in NOTES.md.
 import server/scenarios { read_file, run_command, write_file }
 import ./main
-import ./site { Amount, Drawn, Rgba, Site }
+import ./site { Amount, Assignments, Drawn, Rgba, Site }
 
 // The program rounds CIELAB to thousandths, and contrast to millionths.
 const lab_rounding = 0.002
@@ -37,6 +37,8 @@ fn Site.distance(self, use: Size, token: Size) -> F64? {
 
 // A token that's on the very edge counts only if `benefit` is 1, and not if it's -1.
 fn Site.suits(self, use: Size, token: Size, benefit: F64) -> Bool {
+  if @assigned(use) is some(own) { return token == own }
+
   amount = @uses[use].amount
   @distance(use, token) is some(distance)
     and distance <= @limit(amount) + benefit * rounding_of(amount)
@@ -78,8 +80,9 @@ fn Site.is_preferred(self, use: Size, token: Size, rival: Size) -> Bool {
 
 test "each value gets the nearest safe token for its purpose, and nothing else changes" (
   drawn: Drawn,
+  assignments: Assignments,
 ) with scenarios {
-  site = Site.of(drawn)
+  site = Site.of(drawn, assignments[..each(0, assignments.size)])
   scenarios.run(main.main, autostart: false, () => {
     site.write_files()
     expect run_command("apply tokens.json 0.css 1.css 2.css").exit_code == 0
@@ -87,6 +90,12 @@ test "each value gets the nearest safe token for its purpose, and nothing else c
     chosen = site.read_choices()
     for file in 0..3 { expect read_file("{file}.css") == site.css(file, chosen) }
     expect site.is_safe(chosen, 1.0)
+
+    // Nothing stands in the way of assignments that are safe together.
+    assigned = List.filled_by(site.uses.size, use => site.assigned(use))
+    if site.is_safe(assigned, -1.0) {
+      for use, own in assigned { expect own is none or chosen[use] == own }
+    }
 
     for use, choice in chosen {
       expect choice is not some(token) or site.suits(use, token, 1.0)
@@ -143,8 +152,11 @@ fn read_suggestions(report: Str) -> List<Suggestion> {
   all
 }
 
-test "the report lists each value once, under what became of it" (drawn: Drawn) with scenarios {
-  site = Site.of(drawn)
+test "the report lists each value once, under what became of it" (
+  drawn: Drawn,
+  assignments: Assignments,
+) with scenarios {
+  site = Site.of(drawn, assignments[..each(0, assignments.size)])
   scenarios.run(main.main, autostart: false, () => {
     site.write_files()
     dry_report = run_command("apply --dry-run tokens.json 0.css 1.css 2.css").stdout
@@ -169,7 +181,10 @@ test "the report lists each value once, under what became of it" (drawn: Drawn) 
       tokens = List.filled_by(site.tokens.size, token => Size(token))
       quoted = "{use.place} {use.written}"
       if chosen[n] is some(token) {
-        expect replaced.any(line => line.starts_with("{quoted} -> {site.word(n, token)}, "))
+        expect replaced.any(line => {
+          line.starts_with("{quoted} -> {site.word(n, token)}, ")
+            and line.ends_with(", as assigned") == (site.assigned(n) is not none)
+        })
       } else if missing.has(((use.place, use.amount), use.purpose)) {
         expect not tokens.any(token => site.suits(n, token, -1.0))
       } else {

@@ -49,6 +49,11 @@ data Colors { ink: Filling?, paper: Filling? }
 // A token that's near one of the site's values, and has its purpose or else a slot's.
 data Offer { near: u8, nudge: Nudge, purpose_of: Slot? }
 
+// One of the site's values, for one of the tokens of its kind. If there are any of its purpose,
+// it's one of those, unless `is_any_purpose`.
+pub data Assignment { use: u8, token: u8, is_any_purpose: Bool, is_respelled: Bool }
+
+pub type Assignments = List<Assignment> where it.size <= 6
 type Components = List<(Colors, Colors)> where it.size <= 3
 type Extras = List<(Slot, Filling)> where it.size <= 6
 type Offers = List<Offer> where it.size <= 12
@@ -81,7 +86,8 @@ pub data Use {
   is_negative: Bool,
 }
 
-pub data Token { name: Text, purpose: Text, amount: Amount }
+// `replaces` has each assigned value, and how it's written.
+pub data Token { name: Text, purpose: Text, amount: Amount, replaces: List<(Amount, Text)> = [] }
 
 // These are positions among the uses, with the backgrounds from the top down.
 pub data Pair { text: Size, backgrounds: List<Size> }
@@ -192,7 +198,7 @@ fn Amount.nudged(self, nudge: Nudge) -> Amount {
   }
 }
 
-pub fn Site.of(drawn: Drawn) -> Site {
+pub fn Site.of(drawn: Drawn, assignments: [Assignment]) -> Site {
   var site = Site { drawn }
   body = site.add_element("body", drawn.body, Inherited {})
   for n, (outer, inner) in drawn.components {
@@ -204,6 +210,7 @@ pub fn Site.of(drawn: Drawn) -> Site {
   }
 
   for n, offer in drawn.offers { site.add_token("t{n}", offer) }
+  for assignment in assignments { site.assign(assignment) }
 
   amounts = site.uses.map(use => use.amount)
   site.threshold = match drawn.threshold {
@@ -293,6 +300,34 @@ fn Site.add_token(edit self, name: Str, offer: Offer) {
   @tokens.push(Token { name, purpose, amount: use.amount.nudged(offer.nudge) })
 }
 
+fn Site.assign(edit self, assignment: Assignment) {
+  if @uses.is_empty() { return }
+
+  Use { purpose, amount, .. } = @uses[Int(assignment.use) % @uses.size]
+  of_kind = List
+    .filled_by(@tokens.size, token => Size(token))
+    .filter(token => amount.distance(@tokens[token].amount) is not none)
+  of_purpose = of_kind.filter(token => @tokens[token].purpose == purpose)
+  choices = if assignment.is_any_purpose or of_purpose.is_empty() { of_kind } else { of_purpose }
+  if choices.is_empty() { return }
+
+  // A token file that gives a value to two tokens of one purpose is refused.
+  token = choices[Int(assignment.token) % choices.size]
+  if @owner(@tokens[token].purpose, amount) is some(owner) and owner != token { return }
+
+  written = if assignment.is_respelled { amount.respelled() } else { amount.css() }
+  @tokens[token].replaces.push((amount, written))
+}
+
+fn Site.owner(self, purpose: Str, amount: Amount) -> Size? {
+  @tokens.find_where(
+    token => token.purpose == purpose and token.replaces.any(each => each.0 == amount)
+  )
+}
+
+// The token that a use is assigned to.
+pub fn Site.assigned(self, use: Size) -> Size? { @owner(@uses[use].purpose, @uses[use].amount) }
+
 // The most that this value may move.
 pub fn Site.limit(self, amount: Amount) -> F64 {
   match (amount, @drawn.size_distance) {
@@ -308,7 +343,11 @@ pub fn Site.token_file(self) -> Text {
     :percent(step) => "{step.abs() * 5}%"
   }
 
-  entries = @tokens.map(token => "{token.name} {token.purpose} {token.amount.css()}")
+  entries = @tokens.map(token => {
+    replaces = token.replaces.map(each => copy each.1).join("; ")
+    "{token.name} {token.purpose} {token.amount.css()}{if replaces.is_empty() { "" } else { " for " }}{replaces}"
+  })
+
   token_json(
     entries.map(entry => entry[..]),
     "\"color_distance\": {@drawn.color_distance}, \"size_distance\": \"{size_distance}\", "
