@@ -33,6 +33,10 @@ pub fn Pair.has_literal(self) -> Bool {
   @text.literal is not none or @backgrounds.any(paint => paint.literal is not none)
 }
 
+pub fn Pair.literals(self) -> List<Size> {
+  ([@text] + @backgrounds).filter_map(paint => paint.literal)
+}
+
 pub fn Pair.contrast_before(self) -> Contrast {
   color.contrast_on_layers(@text.rgba, @backgrounds.map(paint => paint.rgba))
 }

@@ -92,25 +92,25 @@ fn assign_at_once(
   edit outcomes: List<Outcome>,
   edit replacements: List<Value?>,
 ) {
+  var unchecked = List<Size>()
   for at in 0..outcomes.size {
     if is_assigned[at] and candidates[at].first() is some(token) {
       outcomes[at] = :replaced(token)
       replacements[at] = palette.tokens[token].value
+      unchecked.extend(pairs_of[at])
     }
   }
 
-  loop {
-    is_in_harm = List.filled_by(outcomes.size, at => {
-      replacements[at] is not none
-        and pairs_of[at].any(pair => not pairs[pair].is_safe(replacements, palette.limits.contrast))
-    })
+  while not unchecked.is_empty() {
+    harmed =
+      unchecked.filter(pair => not pairs[pair].is_safe(replacements, palette.limits.contrast))
+    unchecked.clear()
+    for at in harmed.flat_map(pair => pairs[pair].literals()) {
+      if replacements[at] is none { continue }
 
-    if not is_in_harm.has(true) { return }
-    for at in 0..outcomes.size {
-      if is_in_harm[at] {
-        outcomes[at] = :no_close_token
-        replacements[at] = none
-      }
+      outcomes[at] = :no_close_token
+      replacements[at] = none
+      unchecked.extend(pairs_of[at])
     }
   }
 }
