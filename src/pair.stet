@@ -34,6 +34,10 @@ pub fn Pair.has_literal(self) -> Bool {
 }
 
 pub fn Pair.literals(self) -> List<Size> {
+  claim every literal: Size {
+    if @has(literal) { result.has(literal) }
+  }
+
   ([@text] + @backgrounds).filter_map(paint => paint.literal)
 }
 
@@ -74,8 +78,17 @@ pub spec fn Pair.has(self, literal: Int) -> Bool {
     or any paint in @backgrounds { paint.literal is some(other) and other == literal }
 }
 
+pub spec fn Pair.is_unchanged(self, before: [Value?], after: [Value?]) -> Bool {
+  before.size == after.size and every literal in 0..before.size {
+    if @has(literal) { before[literal] == after[literal] }
+  }
+}
+
 pub proof fn untouched_pair_is_safe(pair: Pair, replacements: [Value?], threshold: Contrast) {
-  require every replacement in replacements { replacement is none }
+  require every literal, replacement in replacements {
+    if pair.has(literal) { replacement is none }
+  }
+
   claim pair.is_safe(replacements, threshold)
 }
 
@@ -85,11 +98,7 @@ pub proof fn only_its_literals_matter(
   after: [Value?],
   threshold: Contrast,
 ) {
-  require before.size == after.size
-  require every literal in 0..before.size {
-    if pair.has(literal) { before[literal] == after[literal] }
-  }
-
+  require pair.is_unchanged(before, after)
   claim pair.is_safe(after, threshold) == pair.is_safe(before, threshold)
 }
 

@@ -3,7 +3,7 @@
 import ./color { Contrast }
 import ./literals { Literal }
 import ./pair { Pair, only_its_literals_matter, untouched_pair_is_safe }
-import ./palette { Palette, Value }
+import ./palette { Palette, Value, is_listed, is_same_kind, is_within }
 
 // Using the token at position `token` would take the pair at position `pair` down to `contrast`.
 pub data Harm { token: Size, pair: Size, contrast: Contrast }
@@ -17,9 +17,21 @@ pub type Outcome =
 pub fn decide(palette: Palette, literals: [Literal], pairs: [Pair]) -> List<Outcome> {
   claim result.size == literals.size
 
-  // A token is used only for its purpose, and only within the allowed distance.
+  // A token is used only for its purpose, and only within the allowed distance or as assigned.
   claim every at, literal in literals {
     if result[at] is :replaced(token) { palette.suits(token, literal.purpose, literal.value) }
+  }
+
+  // Nothing moves further than she allows unless she asked for it, nothing that she assigned goes
+  // elsewhere, and not even an assignment crosses kinds.
+  claim every at, literal in literals {
+    if result[at] is :replaced(position) {
+      token = palette.tokens[position]
+      is_asked = is_listed(token, literal.purpose, literal.value)
+      (is_asked or is_within(palette.limits, literal.value, token.value))
+        and (is_asked or not palette.lists(literal.purpose, literal.value))
+        and is_same_kind(literal.value, token.value)
+    }
   }
 
   // No pair is harmed.
@@ -92,8 +104,22 @@ fn assign_at_once(
   edit outcomes: List<Outcome>,
   edit replacements: List<Value?>,
 ) {
+  spec threshold = palette.limits.contrast
+  proved require is_sound(palette, candidates, pairs, outcomes, replacements)
+  proved require is_index(pairs_of, outcomes.size, pairs)
+  proved require every own in candidates {
+    every token in own { token < palette.tokens.size }
+  }
+
+  claim is_sound(palette, candidates, pairs, outcomes, replacements)
+
   var unchecked = List<Size>()
   for at in 0..outcomes.size {
+    invariant are_in_step(palette, candidates, outcomes, replacements)
+    invariant every position, pair in pairs {
+      unchecked.has(position) or pair.is_unchanged(old replacements, replacements)
+    }
+
     if is_assigned[at] and candidates[at].first() is some(token) {
       outcomes[at] = :replaced(token)
       replacements[at] = palette.tokens[token].value
@@ -101,18 +127,66 @@ fn assign_at_once(
     }
   }
 
+  prove every position, pair in pairs {
+    unchecked.has(position) or pair.is_safe(replacements, threshold)
+  } by {
+    if not unchecked.has(position) {
+      only_its_literals_matter(pair, old replacements, replacements, threshold)
+    }
+  }
+
   while not unchecked.is_empty() {
+    invariant are_in_step(palette, candidates, outcomes, replacements)
+    invariant every position, pair in pairs {
+      unchecked.has(position) or pair.is_safe(replacements, threshold)
+    }
+
+    spec before = replacements
     harmed =
       unchecked.filter(pair => not pairs[pair].is_safe(replacements, palette.limits.contrast))
     unchecked.clear()
-    for at in harmed.flat_map(pair => pairs[pair].literals()) {
+    prove every position, pair in pairs { pair.is_safe(before, threshold) or harmed.has(position) }
+
+    doomed = literals_in(pairs, harmed)
+    for turn, at in doomed {
+      invariant are_in_step(palette, candidates, outcomes, replacements)
+      invariant every done in doomed[..turn] {
+        done < replacements.size and replacements[done] is none
+      }
+
+      invariant every position, pair in pairs {
+        unchecked.has(position) or pair.is_unchanged(before, replacements)
+      }
+
       if replacements[at] is none { continue }
 
       outcomes[at] = :no_close_token
       replacements[at] = none
       unchecked.extend(pairs_of[at])
     }
+
+    prove every position, pair in pairs {
+      unchecked.has(position) or pair.is_safe(replacements, threshold)
+    } by {
+      if not pair.is_safe(before, threshold) {
+        untouched_pair_is_safe(pair, replacements, threshold)
+      } else if not unchecked.has(position) {
+        only_its_literals_matter(pair, before, replacements, threshold)
+      }
+    }
   }
+}
+
+fn literals_in(pairs: [Pair], positions: [Size]) -> List<Size> {
+  claim every position in positions {
+    every literal: Size {
+      if pairs[position].has(literal) { result.has(literal) }
+    }
+  }
+
+  var all = List<Size>()
+  for position in positions { all.extend(pairs[position].literals()) }
+  all
 }
 
 // Gives the literal at `at` the first of its candidates that harms none of its pairs, if any.
@@ -170,12 +244,7 @@ fn choose(
 
 // For each literal, the positions of the pairs that it's in.
 fn index_pairs(literal_count: Size, pairs: [Pair]) -> List<List<Size>> {
-  claim result.size == literal_count
-  claim every literal in 0..literal_count {
-    every position, pair in pairs {
-      if pair.has(literal) { result[literal].has(position) }
-    }
-  }
+  claim is_index(result, literal_count, pairs)
 
   var pairs_of = List.filled(literal_count, List<Size>())
   for position, pair in pairs {
@@ -186,6 +255,14 @@ fn index_pairs(literal_count: Size, pairs: [Pair]) -> List<List<Size>> {
   }
 
   pairs_of
+}
+
+spec fn is_index(pairs_of: [List<Size>], literal_count: Int, pairs: [Pair]) -> Bool {
+  pairs_of.size == literal_count and every literal in 0..literal_count {
+    every position, pair in pairs {
+      if pair.has(literal) { pairs_of[literal].has(position) }
+    }
+  }
 }
 
 spec fn replacements_of(palette: Palette, outcomes: [Outcome]) -> [Value?] {
@@ -250,10 +327,18 @@ spec fn is_sound(
   outcomes: [Outcome],
   replacements: [Value?],
 ) -> Bool {
-  replacements.size == outcomes.size == candidates.size
+  are_in_step(palette, candidates, outcomes, replacements)
     and all_safe(pairs, replacements, palette.limits.contrast)
-    and every at, outcome in outcomes {
-      replacements[at] == replacement_of(palette, outcome)
-        and if outcome is :replaced(token) { candidates[at].has(token) }
-    }
+}
+
+spec fn are_in_step(
+  palette: Palette,
+  candidates: [List<Size>],
+  outcomes: [Outcome],
+  replacements: [Value?],
+) -> Bool {
+  replacements.size == outcomes.size == candidates.size and every at, outcome in outcomes {
+    replacements[at] == replacement_of(palette, outcome)
+      and if outcome is :replaced(token) { candidates[at].has(token) }
+  }
 }
