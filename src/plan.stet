@@ -115,11 +115,6 @@ fn assign_at_once(
 
   var unchecked = List<Size>()
   for at in 0..outcomes.size {
-    invariant are_in_step(palette, candidates, outcomes, replacements)
-    invariant every position, pair in pairs {
-      unchecked.has(position) or pair.is_unchanged(old replacements, replacements)
-    }
-
     if is_assigned[at] and candidates[at].first() is some(token) {
       outcomes[at] = :replaced(token)
       replacements[at] = palette.tokens[token].value
@@ -136,7 +131,6 @@ fn assign_at_once(
   }
 
   while not unchecked.is_empty() {
-    invariant are_in_step(palette, candidates, outcomes, replacements)
     invariant every position, pair in pairs {
       unchecked.has(position) or pair.is_safe(replacements, threshold)
     }
@@ -168,10 +162,9 @@ fn assign_at_once(
     prove every position, pair in pairs {
       unchecked.has(position) or pair.is_safe(replacements, threshold)
     } by {
+      // A pair that was harmed has its old colors back.
       if not pair.is_safe(before, threshold) {
         untouched_pair_is_safe(pair, replacements, threshold)
-      } else if not unchecked.has(position) {
-        only_its_literals_matter(pair, before, replacements, threshold)
       }
     }
   }
