@@ -1,6 +1,6 @@
 # retoken
 
-Replaces the hard-coded colors and sizes in stylesheets with a designer's named tokens. Each value gets the nearest token for its purpose that keeps the text readable. Values with no close token are grouped into suggestions for the palette.
+Replaces the hard-coded colors and sizes in stylesheets with a designer's named tokens. Each value gets the nearest token for its purpose, or the one that it's assigned to, provided that the text stays readable. Values with no close token are grouped into suggestions for the palette.
 
     stet build -o tmp/retoken
     tmp/retoken apply --dry-run example/tokens.json example/site.css
@@ -31,7 +31,7 @@ The example's report is:
 The exit code is 0 on success, 2 if an input is refused (and then no file is changed), and 3 if a file or the report couldn't be written.
 
 ## The token file
-It's JSON, like [example/tokens.json](example/tokens.json). Each of its `tokens` has a `name`, a `purpose` and a `value`, which is a color or a size in px or rem.
+It's JSON, like [example/tokens.json](example/tokens.json). Each of its `tokens` has a `name`, a `purpose` and a `value`, which is a color or a size in px or rem. It may also list the values that it `replaces`.
 
 | Purpose | A color replaces one in | A size replaces one in |
 |-|-|-|
@@ -53,6 +53,21 @@ Longhands such as `border-top-color` count too. Colors may be hex, names, `rgb`,
 | `root_font_size` | `"16px"` | What 1rem is. It's required if a stylesheet sets another. |
 
 1rem varies if a stylesheet gives the root a font size that isn't known to equal `root_font_size` (`62.5%` is 10px, and `clamp()` is unknown), or sets a size other than 16px only conditionally. Then px and rem are two kinds. They don't replace each other, share a suggestion or count as each other's nearest token, and "Missing from the palette" writes rem values in rem. Distances stay in px, at `root_font_size`.
+
+## Assigned values
+A token can name the values that it stands for:
+
+    {"name": "ink", "purpose": "text", "value": "#333333", "replaces": ["#444", "#222"]}
+
+Wherever such a value has the token's purpose, it becomes that token, however far away it is, and even if another is nearer. Its line in the report ends in `, as assigned`. With `--variables`, that goes for values in variables too. The notation doesn't matter, so `#444` also assigns `rgb(68 68 68)`, and `20px` also assigns `1.25rem` and a margin's `-20px`. It does nothing to a value that's merely close, or that's skipped or ignored. If the token isn't used because its name has another meaning, its `replaces` is ignored.
+
+In two cases an assigned value stays as it is, and gets no other token either:
+- Its token would harm a known pair. It's listed under "Kept to protect contrast".
+- 1rem varies, and one of the two is in px and the other in rem. It's listed under "Missing from the palette", even if another token is close, and a warning on standard error says why.
+
+**Only known pairs are protected,** which matters more the further a color moves. White text whose background is only given in the markup will become black if you assign it so.
+
+The list may be empty, repeat a value or hold the token's own. Both commands refuse an entry that couldn't be a token's value, or that isn't of this token's kind: an opaque color, a translucent color or a size. They also refuse a value that's assigned to two tokens of one purpose.
 
 ## Values in variables
 With `--variables`, `--gray6: #343434` becomes `--gray6: var(--text)` if every use of `--gray6` is for text.
@@ -125,7 +140,9 @@ NOTES.md has the finer rules.
 
 ## How sure it is
 **Proved,** for the values, tokens and pairs that were found:
-- A value only gets a token that has its purpose and is within the allowed distance. It gets the nearest one that harms no pair, given what the other values got, and of two that are equally near, the one that's listed first. It's counted as having no close token only if there's none.
+- A value only gets a token that has its purpose, and that's within the allowed distance or has been assigned that value.
+- A value that isn't assigned gets the nearest such token that harms no pair, given what the other values got, and of two that are equally near, the one that's listed first. It's counted as having no close token only if there's none.
+- An assigned value never gets another token. It gets its own unless that's of another kind, or would harm a pair, given what the other values got. Reading `replaces` in any notation, refusing a value that two tokens claim, that assigned values go first, and that they're all replaced if they're safe together, are only tested.
 - Once 1rem is found to vary, a size that was read as px never gets a token in rem or a suggestion in rem, nor the reverse. Finding that it varies, and reading the units, are only tested.
 - No pair is taken below the threshold, and none that was below it gets worse. That also holds when only the first few stylesheets have been rewritten.
 - A value in a variable is given a purpose just if it would be replaceable for that purpose at every use that was found, and no use is lost along a chain of variables. Finding each `var()` and query and what surrounds it, handing each value its own variable's uses, and the reasons for skipping are only tested.
@@ -143,10 +160,10 @@ The proofs start from what was read: which of the named files are repeats, which
 - Generated sites of four stylesheets, with variables, gradients and layers, have to keep every pair that any three of them have, apart from the covered white page.
 - The whole command runs at each limit and just past it, except that the limit on narrower forms is tried at a small size, and far past its real one.
 - Smaller models cover one element each: its gradients on top of each other, which color wins among layers, scopes and hacks, and which attributes and siblings imply others.
-- The whole command runs on generated sites of three stylesheets, with hues, translucent colors, sizes and every purpose. A model with its own arithmetic judges the written files and the report.
+- The whole command runs on generated sites of three stylesheets, with hues, translucent colors, sizes and every purpose, both with assignments and without. A model with its own arithmetic judges the written files and the report.
 - Other tests write a generated stylesheet in two ways, such as with `:is()` and without, and expect the same pairs. Narrower forms are compared with a slow model that writes out an empty rule for each.
 - With `--variables`, a slow model writes each value out at each use. Another judges the files that the whole command leaves for generated themes. Values outside the variables have to have the same pairs with the option as without.
-- A simulated machine kills a run, cuts its power and fails its disk at each file operation, and a script runs 100,000 rules, which takes a few seconds. So do 1,000 states or themes of one element, since their time grows with the square of their number, and 100 themes with 1,000 rules inside them.
+- A simulated machine kills a run, cuts its power and fails its disk at each file operation, and a script runs 100,000 rules, which takes a few seconds. So do 1,000 states or themes of one element, since their time grows with the square of their number, and 100 themes with 1,000 rules inside them. Another script gives 100,000 rules as many assigned colors, and is as quick.
 
 Dozens of stylesheets that all color the same elements take longer, since each may be absent. Such sites took about 20 seconds when timed by hand.
 
