@@ -140,22 +140,32 @@ NOTES.md has the finer rules.
 
 ## How sure it is
 **Proved,** for the values, tokens and pairs that were found:
-- A value only gets a token that has its purpose, and that's within the allowed distance or has been assigned that value.
-- A value that isn't assigned gets the nearest such token that harms no pair, given what the other values got, and of two that are equally near, the one that's listed first. It's counted as having no close token only if there's none.
-- An assigned value never gets another token. It gets its own unless that's of another kind, or would harm a pair, given what the other values got. Reading `replaces` in any notation, refusing a value that two tokens claim, that assigned values go first, and that they're all replaced if they're safe together, are only tested.
-- Once 1rem is found to vary, a size that was read as px never gets a token in rem or a suggestion in rem, nor the reverse. Finding that it varies, and reading the units, are only tested.
-- No pair is taken below the threshold, and none that was below it gets worse. That also holds when only the first few stylesheets have been rewritten.
-- A value in a variable is given a purpose just if it would be replaceable for that purpose at every use that was found, and no use is lost along a chain of variables. Finding each `var()` and query and what surrounds it, handing each value its own variable's uses, and the reasons for skipping are only tested.
+- A value only gets a token that has its purpose. The token is within the allowed distance, unless the value is assigned to it.
+- A value that isn't assigned gets the nearest such token that harms no pair, given what the other values got. Of two that are equally near, it gets the one that's listed first. It's counted as having no close token only if there's none.
+- An assigned value never gets another token. It gets its own, unless that would harm a pair, given what the other values got, or would swap px and rem where 1rem varies.
+- No pair is taken below the threshold, and none that was below it gets worse. That also holds if a run stops after saving only some of the stylesheets.
+- Where 1rem varies, px and rem don't replace each other or share a suggestion. This is proved of sizes that are marked with their unit. Noticing that 1rem varies, and marking the sizes when it does, are only tested.
+- A value in a variable gets a purpose if all of the variable's uses have that purpose, and not otherwise. A chain of variables passes on every use that was found. Finding the uses, and telling what each one is for, directly or through a chain, are only tested.
 - Each chosen token is written over its own value in its own stylesheet, and every other byte stays as it was.
-- Those are the contents that are saved. Each stylesheet is saved in its turn, and none after a save that fails. A run that succeeds has saved them all.
+- Those contents are saved one stylesheet at a time, in order, until all are saved or a save fails.
 - A dry run changes no file, and nor does `define`.
-- Every value with no close token is listed as itself in a group for its purpose, and a group's suggestion is within the allowed distance of its other values. Printing the groups is only tested.
+- Every value with no close token is in a group for its purpose, and a group's suggestion is within the allowed distance of its other values.
 
-The proofs start from what was read: which of the named files are repeats, which tokens a stylesheet gives another meaning, where each value is, what it's for, which colors make a pair, which value each of those colors is, and which stylesheet it's written in. They also take a color's place in CIELAB and a pair's contrast, before and after, as the program works them out. They end where a file and its new contents are handed to the function that saves it.
+The proofs cover choosing the tokens and editing the text. They take on trust what comes before: the options, the tokens and their `replaces`, where each value is, what it's for, and which colors make a pair. **So a pair that isn't found isn't protected.** They also trust the program's own figures for a color's place in CIELAB and for a pair's contrast, before and after. They end where the new text is handed over to be saved.
 
 **Checked on every run,** before anything is saved: the edits are in order and don't overlap, and the new text, read back, has the same selectors, comments, strings and addresses. Each save also checks that the file still holds what was read.
 
-**Only tested:** reading the CSS and the token file, which purpose a property has, finding the pairs, which themes are kept apart, the warnings, the formulas for CIELAB and contrast, that a replacement is valid CSS, the printed report, and that a save writes what it's given, whole or not at all. Beside the examples:
+**Only tested:**
+- reading the command line, the CSS and the token file, which includes knowing an assigned value in any notation and refusing one that two tokens claim
+- noticing that a file is named twice, or that a stylesheet gives a token's name another meaning
+- which purpose a property has, and which values are skipped and why
+- finding the pairs, keeping themes apart, and the formulas for CIELAB and contrast
+- that assigned values are decided first, and are all replaced if they're safe together
+- that a replacement is valid CSS
+- that every run without `--dry-run` goes on to save, and that a save writes what it's given, whole or not at all
+- the printed report, the warnings and the exit code
+
+Beside the examples, there are these tests:
 - A model of a browser matches selectors and runs the cascade on generated stylesheets. What it shows on a selector's element has to be a known pair, within the limits above, and no pair there may be one that it could never show. It knows tags, classes, `:hover`, themes, descendants, children, media queries and `!important`. Ids, attributes, siblings, pseudo-elements, layers and gradients aren't in it, and rest on examples and the comparisons below.
 - Generated sites of four stylesheets, with variables, gradients and layers, have to keep every pair that any three of them have, apart from the covered white page.
 - The whole command runs at each limit and just past it, except that the limit on narrower forms is tried at a small size, and far past its real one.
