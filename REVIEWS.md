@@ -84,3 +84,85 @@ Neither file names these, although you could fairly leave them out:
 Two more do no harm to a page:
 - An assigned swap of white on black for black on white is kept if the two colors are in different files, or if a third color, such as a link's, can't follow. The report then says "from 21.00 to 1.00", and doesn't name that cause.
 - Colors in `border-image`, `text-emphasis`, `-webkit-text-stroke` and `backdrop-filter` aren't in the report at all.
+
+## 2027-01-08, at a4507ff
+A second review of the same code, which looked where the first didn't. Its five bugs aren't repeated here. I ran the built program on:
+- about 150 small stylesheets, for states, rules for every child, pseudo-elements, nesting, `@scope`, old browsers' hacks and gradients
+- about 60 odd token values. None that a browser would reject got through to `define`.
+- a file's mode and owner, long and odd names, a full standard output, and two runs on one file at once, 200 times. Nothing was lost.
+- hundreds of stylesheets in one run, the same one many times, many pages that each color one component, and 100,000 distinct colors
+
+There was no browser, so what a page shows is worked out from CSS's rules. The settings are the defaults. **Unless a case names another, the only token is the background `#fafafa`.** Under `#767676` text, that takes `#fff` from 4.54 to 4.35.
+
+### Bugs, worst first
+**1. A hover color takes away the protection of the link at rest.**
+
+    a { color: #767676 }
+    .footer { background: #fff }
+    .footer a:hover { color: #000 }
+
+`#fff` should be kept. The last rule puts an `a` in `.footer`, and it's `#767676` whenever it isn't hovered. The program keeps `#fff` if that rule sets only `text-decoration`, or is in another file. Here it replaced it, with no warning, and README.md lists no such limit. A background token `#777` that replaces `#fff` is taken too, which leaves a contrast of 1.01.
+
+So it goes with `@media print { .footer a { color: #000 } }` as the last rule. README.md's own example fails in the same way. It says that `a:hover` meets a `.card` that's only dark under a media query "if some selector puts an `a` in a `.card`", but a text token `#737373` takes this from 4.62 to 4.42:
+
+    a:hover { color: #767676 }
+    @media (prefers-color-scheme: dark) { .card { background: #000 } }
+    .card a:focus { color: #fff }
+
+**2. Pages that each color one component take minutes.** With a text token `#333`, run `apply --dry-run` on the 56 KB that this prints:
+
+    awk -v pages=700 -v rules=700 'BEGIN {
+      for (i = 0; i < pages; i++) printf "body.page-%d .hero { background: #fefefe }\n", i
+      for (i = 0; i < rules; i++) printf ".hero .part%d a { color: #343434 }\n", i
+    }'
+
+It should take seconds. It's within the limit of 500,000 combinations, and README.md gives a few seconds both for 1,000 themes of one element and for 100 themes with 1,000 rules inside them. It took 214 s. With 500 of each it took 25 s, and with 1,000 pages and just 100 rules, about a minute. If the pages color `body` itself, 700 of each take 0.7 s.
+
+**3. A few hundred small stylesheets that share class names take many GB.** CSS modules do that, with `.root` and `.item` in every file. With a text token `#333`, name 300 files that each hold this line, 23 KB in all:
+
+    .root { background: #0001 } .root .item { background: #0001; color: #343434 }
+
+It took 17 s and 9 GB, where opaque backgrounds take 0.1 s and 31 MB. README.md warns that such sites take longer, but not that they can exhaust the memory. Varied modules do it too, at six rules each and with one background in eight translucent: 200 took 1 GB, 300 took 5.8 GB, and I stopped 400 (125 KB) at over 12 GB. This is like the first review's bug 1, but needs no themes or variables.
+
+**4. A state with no tag or class before it makes no pair.**
+
+    .menu > li { color: #767676 }
+    .menu > :hover { background: #fff }
+
+`#fff` should be kept, as it is with `.menu > li:hover` and with `.menu > *`. README.md says that an element is tried with the states that each other rule needs, and lists no such limit. It was replaced, with no warning. So it goes with stripes by `.menu > :nth-child(odd)`, and with `a { color: #767676 } :focus { background: #fff }`. A test in src/matching.tests expects that a bare `:hover` never applies to `.a`, so that last case may be meant, and then README.md should say so.
+
+**5. What's written for particular browsers hides a pair from all the others.**
+
+    .bar { background-color: #fff; background-image: linear-gradient(top, #fff, #eee) }
+    .bar a { color: #767676 }
+
+The first `#fff` should be kept. Browsers drop the old syntax, so that color is what shows, and the report itself skips the gradient as being for particular browsers. It's kept if it's written as `background: #fff`. Here it was replaced, with no warning, as it is under `-moz-linear-gradient()`.
+
+A hack in a selector does the same. Only old Microsoft browsers read the last rule here, yet `#fff` was replaced. With the hack written as `color: #000 \9`, it's kept.
+
+    .bar { background: #fff } .bar a { color: #767676 }
+    _:-ms-lang(x), .bar a { color: #000 }
+
+**6. A root font size that's set through `:not()` is missed.** With a spacing token `16px`, `*:not(i) { font-size: 10px } a { padding: 1rem }` should be refused for want of `root_font_size`, as it is with `*`. The program replaced `1rem`, which is 10px, and called that exact. The first review's bug 4 is another such selector.
+
+### For the owner to decide
+Each of these was replaced with no warning, and goes from 4.54 to 4.35 unless it says otherwise. README.md or NOTES.md names these gaps, or one that's near enough:
+
+| Stylesheet | What's missed |
+|-|-|
+| `.nav li{background:#fff} .nav a{color:#767676}` | Only the markup puts the link in the item. So it goes with `tr:nth-child(odd)` and `td`. Both are very common. |
+| `.btn.primary{background:#000} .card .btn{color:#767676}`, with a text token `#737373` | Narrower forms are tried for ancestors, and not for the element itself: 4.62 to 4.42. |
+| `[data-theme=dark]{background:#000} p{color:#767676}`, with a text token `#737373` | A theme that names neither `html` nor `body` isn't behind the page's text: 4.62 to 4.42. |
+| `.card.on>*{background:#fff} .card p{color:#767676}` | A rule for every child doesn't combine with a narrower form. |
+| `:root{--line:linear-gradient(#eee,#eee) no-repeat 0 100%/100% 2px} body{background:#fff} a{color:#767676;background:var(--line)}` | An underline that's kept in a variable is taken to cover the page. Written out, it doesn't. |
+| `b{padding:16px;padding:16px constant(safe-area-inset-left)}`, with a spacing token `16px` | This isn't about contrast. A browser dropped the second declaration. With `var()` in it, it's kept, and the padding becomes 0. |
+
+Neither file names these:
+
+| Stylesheet | What's missed |
+|-|-|
+| `:host{background:#fff} p{color:#767676}` | A web component's own background isn't behind its text. |
+| `input{background:#fff} ::-webkit-input-placeholder{color:#767676}` | Only the unprefixed `::placeholder` is put in a field. |
+| `p{color:#767676} ::selection{background:#000}`, with a text token `#737373` | A bare `::selection` doesn't meet the color of `p`: 4.62 to 4.42. |
+
+One more does no harm to a page: a color with `calc()` inside and no variable, such as `rgb(calc(255) 255 255)`, isn't in the report at all.
