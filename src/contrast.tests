@@ -1,5 +1,6 @@
 // Runs the whole command on the ways in which a text color can meet its background.
 import server/scenarios { read_file, run_command, write_file }
+import ./definitions { expect_runs }
 import ./helpers { token_json }
 import ./main
 
@@ -478,4 +479,66 @@ test "a placeholder is kept, and colors with no purpose are listed" with scenari
     """
   entries = ["dim text #737373", "night background #000000"]
   expect_run(entries, source, report, [("#000", "var(--night)")])
+}
+
+test "a color that needs a state, a theme or a medium leaves the link at rest protected"
+    with scenarios {
+  source = """
+    a \{ color: #767676 }
+    .footer \{ background: #fff }
+    .footer a:hover \{ color: #000 }
+    .aside \{ background: #fff }
+    @media print \{ .aside a \{ color: #000 } }
+    .hero \{ background: #fff }
+    body.sale .hero a \{ color: #000 }
+    .tabs \{ background: #fff }
+    .tabs:hover a \{ color: #000 }
+    .nav \{ background: #fff }
+    .nav a \{ color: #000 }
+    .nav a:hover \{ color: #000 }
+    """
+  report = """
+    Replaced:
+      a.css:1:12 #767676 -> var(--link), exact
+      a.css:3:26 #000 -> var(--ink), exact
+      a.css:5:34 #000 -> var(--ink), exact
+      a.css:7:28 #000 -> var(--ink), exact
+      a.css:9:24 #000 -> var(--ink), exact
+      a.css:10:20 #fff -> var(--paper), 1.73 away
+      a.css:11:17 #000 -> var(--ink), exact
+      a.css:12:23 #000 -> var(--ink), exact
+
+    Kept to protect contrast:
+      a.css:2:23 #fff: --paper would take its contrast with a.css:1:12 #767676 from 4.54 to 4.35
+      a.css:4:22 #fff: --paper would take its contrast with a.css:1:12 #767676 from 4.54 to 4.35
+      a.css:6:21 #fff: --paper would take its contrast with a.css:1:12 #767676 from 4.54 to 4.35
+      a.css:8:21 #fff: --paper would take its contrast with a.css:1:12 #767676 from 4.54 to 4.35
+
+    Replaced 8 values. Kept for contrast: 4. No close token: 0. Skipped: 0.
+    """
+  entries = ["paper background #fafafa", "link text #767676", "ink text #000000"]
+  expect_runs(entries, [("a.css", source)], [report], flags: "")
+}
+
+test "a hovered link meets a dark card, whatever sets the focused link's color there"
+    with scenarios {
+  source = """
+    a:hover \{ color: #767676 }
+    @media (prefers-color-scheme: dark) \{ .card \{ background: #000 } }
+    .card a:focus \{ color: #fff }
+    .note \{ color: #767676 }
+    """
+  report = """
+    Would replace:
+      a.css:2:59 #000 -> var(--night), exact
+      a.css:3:24 #fff -> var(--light), exact
+      a.css:4:16 #767676 -> var(--dim), 1.20 away
+
+    Kept to protect contrast:
+      a.css:1:18 #767676: --dim would take its contrast with a.css:2:59 #000 from 4.62 to 4.42
+
+    Would replace 3 values. Kept for contrast: 1. No close token: 0. Skipped: 0.
+    """
+  entries = ["dim text #737373", "light text #ffffff", "night background #000000"]
+  expect_runs(entries, [("a.css", source)], [report], flags: "--dry-run")
 }
