@@ -106,6 +106,15 @@ pub fn Page.switched(self, switches: [Switch]) -> Page {
   page
 }
 
+// The same elements, with every switch off.
+pub fn Page.at_rest(self) -> Page {
+  Page {
+    elements: @elements.map(
+      element => element.map(words => words.filter(word => word is not "dark" | "hover"))
+    ),
+  }
+}
+
 pub fn Page.has(self, position: Size, words: Str) -> Bool {
   @elements[position] is some(own) and words.words().all(word => own.has(word))
 }

@@ -243,6 +243,15 @@ fn Drawn.in_medium(self, rule: Str) -> Text {
   if @medium is some(medium) { "{medium.css} \{ {rule} }\n" } else { "{rule}\n" }
 }
 
+fn Drawn.at_rest(self) -> Drawn {
+  var resting = Drawn { ..self, page: none, medium: none }
+  for at, link in @links {
+    if link.compound is :hovered { resting.links[at].compound = :card }
+  }
+
+  resting
+}
+
 // What the first `count` links ask for.
 fn Drawn.asked(self, count: Size) -> List<Asked> {
   List.filled_by(count, at => {
@@ -334,7 +343,12 @@ test "narrower forms make just the pairs that empty rules for them would" (drawn
 
     edit file = if rule.is_in_second_file { second } else { first }
     file += rule.in_medium("{rule.selector()} \{ {declaration} }")
-    for form in rules { empty += empty_rules(rule, form) }
+  }
+
+  all = Set.of(rules + rules.map(rule => rule.at_rest()))
+  for rule in all {
+    empty += rule.in_medium("{rule.selector()} \{}")
+    for form in all { empty += empty_rules(rule, form) }
   }
 
   (project, spelled_out) = (project_of([first, second]), project_of([first, second, empty]))
@@ -389,7 +403,7 @@ test "a theme's text meets its translucent background on another theme's" {
   expect pairs_in(source).contains("#112 on #dd28 on #dd18")
 }
 
-test "what a browser shows on a selector's element is a known pair" (
+test "what a browser shows on a selector's element, as written or at rest, is a known pair" (
   rules: Rules,
   in_first_file: u8,
 ) {
@@ -400,10 +414,10 @@ test "what a browser shows on a selector's element is a known pair" (
   project = project_of(sources.map(source => source[..]))
   known = as_shown(project, known_pairs(project, join_limit: 1_000).pairs)
 
-  for rule in rules {
+  for page in Set.of(rules.map(rule => rule.page()) + rules.map(rule => rule.page().at_rest())) {
     // A page may load the two files in either order.
     for order in [first + second, second + first] {
-      for colors in promised(rule.page(), rules, order) {
+      for colors in promised(page, rules, order) {
         expect known.has(colors) or colors.count(color => color.starts_with("#dd")) > 3
       }
     }

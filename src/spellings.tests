@@ -221,13 +221,51 @@ table Scoped | css: Str              | unscoped: Str {
   themed     | ".dark :is(:scope) p" | ".dark .panel p"
 }
 
+// A lower limit may leave an element out, as a media query may.
 test "a scope makes the pairs that its rules would with the root written out" (
   rules: List<(Scoped, Rule)>,
 ) {
+  (limit, around) = each(("", "%"), ("to (.slot)", "@media print \{ % }"))
   scoped = rules.first_items(6).map(((selector, rule)) => rule.css(selector.css)).join("")
   unscoped = rules.first_items(6).map(((selector, rule)) => rule.css(selector.unscoped)).join("")
-  expect pairs_in("@scope (.panel) to (.slot) \{ & \{ font-size: 9px } {scoped} }")
-    == pairs_in(`.panel { font-size: 9px }` + unscoped)
+  expect pairs_in("@scope (.panel) {limit} \{ & \{ font-size: 9px } {scoped} }")
+    == pairs_in(around.replace("%", `.panel { font-size: 9px }` + unscoped))
+}
+
+// The declarations go at the %.
+table Occasion | css: Str                                     | at_rest: Str {
+  state        | `.card p:hover { % }`                        | ".card p"
+  position     | `.card:first-child > p:not(.a) { % }`        | ".card > p"
+  nested       | `.card { p { &:is(:hover, :focus) { % } } }` | ".card p"
+  sibling      | `.card input:checked + p { % }`              | ".card input + p"
+  unnamed      | `:not(.a) > .card p { % }`                   | ".card p"
+  body_theme   | `body.dark > .card p { % }`                  | "body > .card p"
+  html_theme   | `[data-theme=dark] body .card p { % }`       | ".card p"
+  medium       | `@media print { .card p { % } }`             | ".card p"
+  feature      | `@supports (top: 0) { @container (width > 9px) { .card p { % } } }` | ".card p"
+  scope        | `@scope (.card) to (.slot) { p { % } }`      | ".card p"
+  field        | `.card :focus::placeholder { % }`            | ".card ::placeholder"
+}
+
+// These say nothing of what's inside what.
+table Single | css: Str {
+  body       | "body"
+  card       | ".card"
+  selected   | ".card.on"
+  hovered    | ".card:hover"
+  paragraph  | "p"
+  focused    | "p:focus"
+  field      | "input"
+}
+
+test "the empty rule for an element at rest adds no pair, whatever its occasional rule sets" (
+  singles: List<(Single, Rule)>,
+  occasional: Rule,
+) {
+  occasion = each(Occasion.all)
+  source = singles.first_items(6).map(((single, rule)) => rule.css(single.css)).join("")
+    + occasion.css.replace("\{ % }", occasional.css(""))
+  expect pairs_in(source) == pairs_in("{source} {occasion.at_rest} \{}")
 }
 
 table Field | css: Str {
