@@ -1,9 +1,7 @@
 # Notes
 
 ## Open questions about the spec
-- **What if an assigned token would harm a pair, or is in the other unit where 1rem varies?** Rules 3, 11 and 13 outrank the assignment, and by rule 16 the value gets no other token. It's listed as kept for contrast in the first case, and as missing from the palette, with a warning, in the second.
-- **Does `20px` still assign `1.25rem` where 1rem varies?** It's taken to, at `root_font_size`. So of the two, the one in the token's unit is replaced, and the other stays even if some other token is close to it.
-- **Which goes first, if an assigned color and a merely close one could each be replaced but not both?** The assigned one, even if it's written later.
+None.
 
 ## Rules that must always hold
 1. A token is used only for the purpose that I declared for it.
@@ -22,7 +20,7 @@
 14. Without `--variables`, no value in a variable is replaced. With it, no pair is lost that protects a value without it.
 15. A value gets a token beyond the allowed distance only if I assigned it to that token.
 16. An assigned value never gets another token.
-17. Without `replaces`, every answer is as it was before tokens had it.
+17. A color that needs a state, a theme or a media query never takes away a pair that shows without it, within the limits that README.md gives.
 
 ## Other rules
 - A replacement is `var(--name)`, with no fallback.
@@ -35,6 +33,7 @@
 - A declaration for particular browsers, such as one with `\9` or a vendor's prefix, overrides no other.
 - Assigned values are decided first, and then the rest, each in the order of the files and their text. If a text color and its background could each be replaced but not both, the one that's decided earlier is.
 - Assignments are first tried all at once, so light text on dark can become dark on light. Those in a pair that this harms are then tried one at a time.
+- Where 1rem varies, `20px` still assigns `1.25rem`, at `root_font_size`. Of the two, the one in the token's unit is replaced.
 - Two colors are the same assigned value if they round to the same 8 bits in each channel and in opacity.
 - A `replaces` has to be valid, and share no value with another token of its purpose, even if its token's name turns out to have another meaning.
 - A token is refused if a browser wouldn't read its color, as with `hsl(210, 50, 40)`.
@@ -49,6 +48,7 @@
 - Text doesn't show on a background where it's too faint to be believed. So `#111` over another file's black is still tried on the white page, and isn't left with no pair.
 - The ancestors that `&` brings go below a nested rule's own, so `.a p { .dark & {…} }` is only tried as `.dark .a p`.
 - A rule in `@scope (.card)` is inside `.card`. The scope's lower limit is taken as a media query is, which may hold or not.
+- An element at rest is also outside `@supports`, `@container` and a scope that has a lower limit, and its earlier siblings are at rest too. Steps at the top of its selector that are only states are left out, so `:not(pre) > code` rests as `code`.
 - What a selector asks of the ancestor of `body`, it asks of `html`, with the specificity that it's written with.
 - A narrower form counts if its rule sets a text color or a background, even to `none` or `inherit`. What it asks in addition may also be a state or an earlier sibling.
 - An ancestor is nested in itself if a colored selector asks for all of it and, further down, for its last step again, as `.nav > ul li ul.open` does for `.nav > ul`.

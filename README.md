@@ -109,6 +109,8 @@ An ancestor makes a combination for each of its narrower forms with each selecto
 
 Each selector's element is tried as it is, with the states, themes and media queries that each other rule needs, and with those that a text color and a background need between them. So `a:hover` meets a `.card` that's only dark under a media query, if some selector puts an `a` in a `.card`. That goes for the 8 nearest such text colors and the 8 nearest such backgrounds. A pair can be missed beyond those, or if it only shows when a third rule's state holds as well.
 
+Whatever its rule sets, the element is also tried at rest, without that rule's states, themes and media queries. So `.footer a:hover`, `body.sale .footer a` and `.footer a` under `@media print` each make the pairs that the empty rule `.footer a {}` would add, while an unconditional `.footer a { color: #000 }` hides the usual link color. A narrower form is tried at rest too. Any pseudo-class counts as a state, and a theme is whatever is asked of `html` or `body`.
+
 A step of a selector may stand for any ancestor that fits it, so `.menu > li a` applies to `.menu > li li a`, and `li:hover a` does when either `li` is hovered. If one selector can fit an element in more than 8 such ways, the 8 that use the nearest ancestors are tried.
 
 Each alternative of `:is()` or `:where()` makes the pairs that it would if it were written out, with the specificity that CSS gives. One with a descendant or child combinator inside and no `&`, such as `:is(.a .b)`, is left unknown, and so are lists more than 64 deep inside each other. If a selector's lists make more than 1,024 combinations, only some are tried, with every alternative in at least one.
@@ -128,6 +130,7 @@ Each limit above that has a number prints one line on standard error if it leave
 These are limits too, but there's no warning for them:
 - classes that meet only in the markup, such as `.card` and `.card-title`
 - `.dark .card` with `.list .card p`, since each asks for an ancestor that the other lacks
+- a link's usual color on `.footer`, if only `.dark .footer a { color: #000 }` puts it there. An ancestor that isn't named as `html` or `body` is no theme, and is never left out
 - a pair that needs a third rule's state, or two narrower forms at once
 - one attribute test that implies another, as `[href^=https]` does `[href^=http]`. Only `[a=b]` is known to match `[a]`, and `h1 + p` to match `h1 ~ p`
 - a pseudo-class's argument that's spelled two ways, as `2n+1` and `2n + 1`
@@ -166,7 +169,7 @@ The proofs cover choosing the tokens and editing the text. They take on trust wh
 - the printed report, the warnings and the exit code
 
 Beside the examples, there are these tests:
-- A model of a browser matches selectors and runs the cascade on generated stylesheets. What it shows on a selector's element has to be a known pair, within the limits above, and no pair there may be one that it could never show. It knows tags, classes, `:hover`, themes, descendants, children, media queries and `!important`. Ids, attributes, siblings, pseudo-elements, layers and gradients aren't in it, and rest on examples and the comparisons below.
+- A model of a browser matches selectors and runs the cascade on generated stylesheets. What it shows on a selector's element, as written and at rest, has to be a known pair, within the limits above, and no pair there may be one that it could never show. It knows tags, classes, `:hover`, themes, descendants, children, media queries and `!important`. Ids, attributes, siblings, pseudo-elements, layers and gradients aren't in it, and rest on examples and the comparisons below.
 - Generated sites of four stylesheets, with variables, gradients and layers, have to keep every pair that any three of them have, apart from the covered white page.
 - The whole command runs at each limit and just past it, except that the limit on narrower forms is tried at a small size, and far past its real one.
 - Smaller models cover one element each: its gradients on top of each other, which color wins among layers, scopes and hacks, and which attributes and siblings imply others.

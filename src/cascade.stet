@@ -5,15 +5,16 @@ import ./coats { Coats, Film }
 import ./color { Contrast }
 import ./combinations
 import ./contests { Contests, Match }
+import ./elements { Elements }
 import ./joins { Joins }
 import ./matching
-import ./narrowing { Forms, Inner }
+import ./narrowing { Forms }
 import ./origins { Identity }
 import ./pages { Sheets }
 import ./pair { Pair }
 import ./project { Project }
 import ./selectors { Step }
-import ./shortfalls { Limit, RulePlace, Shortfalls }
+import ./shortfalls { Limit, Shortfalls }
 import ./sightings { Loading, Sighting, Sightings }
 
 // Past this many, what's been paired is forgotten. That costs time, and loses no pair.
@@ -69,34 +70,17 @@ pub fn known_pairs(project: Project, join_limit: Size = Limit.joined.most) -> Fi
   var search = Search.of(project, all_coats, join_limit)
   search.pair_within_rules()
 
-  var elements = Set<(List<Step>, List<Text>)>(), inners = Map<Inner, RulePlace>()
-  for position, sheet in project.sheets {
-    for block, written in project.selectors[position] {
-      list = copy written + written.flat_map(each => each.on_fields())
-      conditions = coats.scope_of(sheet, block).conditions
-      for selector in list.flat_map(each => each.written_out()) {
-        elements.add((matching.lineage_of(selector), conditions))
-      }
-
-      for selector in list.flat_map(each => each.expanded()) {
-        if selector.steps.size > 1 {
-          _ = inners.get_or_insert(Inner { steps: selector.steps, conditions }, (position, block))
-        }
-      }
-
-      for limit in list.flat_map(each => each.limits_passed()) {
-        search.shortfalls.add(limit, (position, block))
-      }
-    }
-  }
+  Elements { all, inners, shortfalls } = Elements.of(project)
+  search.shortfalls.add_all(shortfalls)
 
   colored = search.contests.colored()
   parents = Parents.of(colored)
-  for (lineage, conditions) in elements {
+  for (lineage, conditions) in all {
     parents.each_place(lineage, place => search.pair_on_element(place, conditions))
   }
 
-  cut_short = Forms.of(colored).each_element(inners.keys(), (lineage, conditions) => {
+  forms = Forms.of(Set.of(colored.keys() + colored.filter_map(steps => matching.at_rest(steps))))
+  cut_short = forms.each_element(inners.keys(), (lineage, conditions) => {
     parents.each_place(lineage, place => search.pair_on_element(place, conditions))
   })
 

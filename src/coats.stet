@@ -15,8 +15,14 @@ import ./variables { Known, Reference }
 pub type Surface = text | image | fill
 
 // What the at-rules around a block say: when it applies, which cascade layer it's in, and the
-// preludes of any @scope.
-pub data Scope { conditions: List<Text> = [], layer: Text = "", roots: Text = "" }
+// preludes of any @scope. `lasting` has the conditions that hold wherever its selectors match,
+// which are the scopes that name their root and have no lower limit.
+pub data Scope {
+  conditions: List<Text> = [],
+  lasting: List<Text> = [],
+  layer: Text = "",
+  roots: Text = "",
+}
 
 // One color or gradient of a declaration. Any of its `paints` may show, which are positions in the
 // list of paints. If it's see-through, the color may come from further down, or from an ancestor.
@@ -211,7 +217,12 @@ pub fn scope_of(sheet: Stylesheet, block: Size) -> Scope {
       )
     } else if around.at_rule is not none {
       scope.conditions.push(sheet.tidy(around.prelude))
-      if around.at_rule == "@scope" { scope.roots.add(sheet.tidy(around.prelude)) }
+      if around.at_rule == "@scope" {
+        scope.roots.add(sheet.tidy(around.prelude))
+        if sheet.outermost(around.prelude) is [_, root] and sheet.has_at(root, "(") {
+          scope.lasting.push(sheet.tidy(around.prelude))
+        }
+      }
     }
 
     at = around.parent

@@ -45,11 +45,41 @@ fn add_implied(edit parts: List<Text>) {
 // Whether any element that the rest of the step matches could come to match this part too. A page
 // has just one html and one body, so a class on those, such as a theme's, is a state as well.
 fn is_state(step: Step, part: Str) -> Bool {
-  if step.parts.has("html") or step.parts.has("body") { return part is not "html" | "body" }
-  is_pseudo_class(part) and not step.parts.all(other => is_pseudo_class(other))
+  if is_root(step) { return part is not "html" | "body" }
+  is_pseudo_class(part) and not is_bare_state(step)
 }
 
+fn is_root(step: Step) -> Bool { step.parts.has("html") or step.parts.has("body") }
 fn is_pseudo_class(part: Str) -> Bool { part.starts_with(":") and not part.starts_with("::") }
+
+fn is_bare_state(step: Step) -> Bool {
+  not step.parts.is_empty() and step.parts.all(part => is_pseudo_class(part))
+}
+
+// The steps without their states, their siblings' states and their themes, so that
+// `body.sale .footer a:hover` becomes `.footer a`. Bare states at the top are left out, since a `*`
+// there would stand for every component. It's none if that leaves no element.
+pub fn at_rest(written: [Step]) -> List<Step>? {
+  first = try written.find_where(step => not is_bare_state(step))
+  if written[first].parts.any(part => part.starts_with("::")) { return none }
+
+  var steps = written[first..].map(step => Step {
+    parts: step.parts.filter(
+      part => not is_state(step, part) and not is_pseudo_class(part.trim_chars(combinators))
+    ),
+    is_child: step.is_child,
+  })
+
+  // Every page has html and body, so those that were only named for a theme's sake can go.
+  if written.any(step => is_root(step) and step.parts.any(part => is_state(step, part))) {
+    while steps is [top, next, ..] and is_root(top) and (is_root(next) or not next.is_child) {
+      _ = steps.remove(0)
+    }
+  }
+
+  steps[0].is_child = false
+  steps
+}
 
 fn can_match(step: Step, element: Step) -> Bool {
   step.parts.all(part => element.parts.has(part) or is_state(step, part))
