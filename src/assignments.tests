@@ -238,3 +238,32 @@ test "an assignment that's kept also keeps those that needed it, and no others" 
   entries = ["ink text #000 for #fff", "paper background #fff for #000", "sun text #ff0"]
   expect_runs(entries, [("a.css", source)], [report], flags: "--dry-run")
 }
+
+test "an assignment doesn't make faint inherited text invisible" with scenarios {
+  source = """
+    body \{ color: #999; background: #fff }
+    .card \{ background: #eee }
+    .well \{ background: #f5f5f5 }
+    .rule \{ background: #aaa }
+    """
+  report = """
+    Replaced:
+      a.css:1:15 #999 -> var(--muted), exact
+      a.css:1:33 #fff -> var(--paper), exact
+      a.css:3:21 #f5f5f5 -> var(--well), 8.42 away, as assigned
+      a.css:4:21 #aaa -> var(--slate), 6.77 away, as assigned
+
+    Kept to protect contrast:
+      a.css:2:21 #eee: --panel would take its contrast with a.css:1:15 #999 from 2.45 to 1.00
+
+    Replaced 4 values. Kept for contrast: 1. No close token: 0. Skipped: 0.
+    """
+  entries = [
+    "muted text #999999",
+    "paper background #ffffff",
+    "panel background #999999 for #eee",
+    "well background #dddddd for #f5f5f5",
+    "slate background #989898 for #aaa",
+  ]
+  expect_runs(entries, [("a.css", source)], [report], flags: "")
+}
