@@ -84,6 +84,32 @@ test "purpose, distance and contrast hold in the files that are written" (
   })
 }
 
+// On the card's gray, the inherited text is from about 1.1 to 3.4.
+type Faint = Int where 128 <= it <= 200
+type Pale = Int where 208 <= it <= 250
+type Target = Int where 120 <= it <= 255
+
+test "faint inherited text stops an assignment just if it would go under 1.5" (
+  ink: Faint,
+  paper: Pale,
+  target: Target,
+  is_in_variable: Bool,
+) with scenarios {
+  card: Str = if is_in_variable { "var(--card); --card: PAPER" } else { "PAPER" }
+  source = "body \{ color: INK } .card \{ background: {card} }"
+
+  scenarios.run(main.main, autostart: false, () => {
+    write_file("tokens.json", token_json(["panel background {hex(target)} for {hex(paper)}"]))
+    write_file("a.css", source.replace("INK", hex(ink)).replace("PAPER", hex(paper)))
+    expect run_command("apply --variables tokens.json a.css").exit_code == 0
+
+    (before, after) = (ratio(ink, paper), max(ratio(ink, target), ratio(target, ink)))
+    least = if before >= 3.0 { min(before, 4.5) } else if before >= 1.5 { 1.5 } else { 1.0 }
+    written = read_file("a.css") else panic("it's there")
+    expect written.contains("var(--panel)") == (after >= least)
+  })
+}
+
 // Ways to restyle .card, and to select something inside it.
 table Restyling | css: Str {
   class         | ".card.selected"

@@ -60,6 +60,10 @@ fn Site.is_safe(self, chosen: [Size?], benefit: F64) -> Bool {
       (was, now) = (pair.contrast(before), pair.contrast(after))
       if now != was and now < min(was, @threshold) - benefit * contrast_rounding { return false }
     }
+
+    if @faint_pairs.any(pair => pair.contrast(after) < 1.5 - benefit * contrast_rounding) {
+      return false
+    }
   }
 
   true

@@ -10,6 +10,7 @@ pub type Amount = color(Rgba) | size(F64)
 
 table Hue | rgba: (Int, Int, Int, Int) {
   gray    | (110, 110, 110, 255)
+  silver  | (165, 165, 165, 255)
   snow    | (250, 250, 250, 255)
   red     | (198, 40, 40, 255)
   cream   | (250, 240, 210, 255)
@@ -105,6 +106,7 @@ pub type Site {
   pub uses: List<Use> = [],
   pub tokens: List<Token> = [],
   pub pairs: List<Pair> = [],
+  pub faint_pairs: List<Pair> = [],  // These have to stay at 1.5 or more.
   pub threshold: F64 = 4.5,
 }
 
@@ -231,6 +233,11 @@ pub fn Site.of(drawn: Drawn, assignments: [Assignment]) -> Site {
 
     is_believed = pair.contrast(amounts) >= min(least, site.threshold)
     if is_believed and not is_covered { site.pairs.push(pair) }
+
+    has_assigned = ([pair.text] + pair.backgrounds).any(use => site.assigned(use) is not none)
+    if not is_believed and not is_covered and has_assigned and pair.contrast(amounts) >= 1.5 {
+      site.faint_pairs.push(pair)
+    }
   }
 
   site
