@@ -21,6 +21,7 @@ None.
 15. A value gets a token beyond the allowed distance only if I assigned it to that token.
 16. An assigned value never gets another token.
 17. A color that needs a state, a theme or a media query never takes away a pair that shows without it, within the limits that README.md gives.
+18. An assignment never takes a faint inherited pair from 1.5 or more to under 1.5.
 
 ## Other rules
 - A replacement is `var(--name)`, with no fallback.
@@ -44,8 +45,8 @@ None.
 - A color that comes from a variable is held by the file that uses the variable, although a replacement changes it when the file that defines it is saved. But if only other files define it, it covers the white page as their backgrounds would.
 - Only the ten limits that have a number are warned of. Those under "Pairs that aren't known" in README.md aren't.
 - An element with more than 128 text colors or backgrounds that each need a state, and at least one of the other kind, may get a warning although nothing was left untried.
-- A pair that's pieced together from several rules is taken never to show if its contrast is under 1.5, or under 3 when the text color is inherited, provided that it's also under the threshold. That goes for text on the white page too. A pair that's written in one rule always counts.
-- Text doesn't show on a background where it's too faint to be believed. So `#111` over another file's black is still tried on the white page, and isn't left with no pair.
+- A pair that's pieced together from several rules is taken never to show if its contrast is under 1.5, or under 3 when the text color is inherited, provided that it's also under the threshold. That goes for text on the white page too. A pair that's written in one rule always counts, and rule 18 holds of the inherited ones.
+- Text doesn't show on a background where it's too faint to be believed. So `#111` over another file's black is still tried on the white page, and isn't left with no pair. That's so even where rule 18 keeps it visible on that background.
 - The ancestors that `&` brings go below a nested rule's own, so `.a p { .dark & {…} }` is only tried as `.dark .a p`.
 - A rule in `@scope (.card)` is inside `.card`. The scope's lower limit is taken as a media query is, which may hold or not.
 - An element at rest is also outside `@supports`, `@container` and a scope that has a lower limit, and its earlier siblings are at rest too. Steps at the top of its selector that are only states are left out, so `:not(pre) > code` rests as `code`.

@@ -62,10 +62,12 @@ A token can name the values that it stands for:
 Wherever such a value has the token's purpose, it becomes that token, however far away it is, and even if another is nearer. Its line in the report ends in `, as assigned`. With `--variables`, that goes for values in variables too. The notation doesn't matter, so `#444` also assigns `rgb(68 68 68)`, and `20px` also assigns `1.25rem` and a margin's `-20px`. It does nothing to a value that's merely close, or that's skipped or ignored. If the token isn't used because its name has another meaning, its `replaces` is ignored.
 
 In two cases an assigned value stays as it is, and gets no other token either:
-- Its token would harm a known pair. It's listed under "Kept to protect contrast".
+- Its token would harm a known pair, or a faint one as below. It's listed under "Kept to protect contrast".
 - 1rem varies, and one of the two is in px and the other in rem. It's listed under "Missing from the palette", even if another token is close, and a warning on standard error says why.
 
 **Only known pairs are protected,** which matters more the further a color moves. White text whose background is only given in the markup will become black if you assign it so.
+
+**Faint inherited text stays visible.** Inherited text whose contrast is under 3, and under the threshold, is taken never to show, and makes no known pair. But if such a pair is at 1.5 or more and has an assigned color, no replacement of any of its colors may take it under 1.5. A value that would is listed under "Kept to protect contrast". So with `body { color: #999 }`, a card's `#eee` doesn't become `#999`. That rule's limit is that the pair may still get worse, down to 1.5, and that it isn't protected at all if it's already under 1.5 or has no assigned color. In a later run, a color that has become its token is no longer an assigned one.
 
 The list may be empty, repeat a value or hold the token's own. Both commands refuse an entry that couldn't be a token's value, or that isn't of this token's kind: an opaque color, a translucent color or a size. They also refuse a value that's assigned to two tokens of one purpose.
 
@@ -146,7 +148,7 @@ NOTES.md has the finer rules.
 - A value only gets a token that has its purpose. The token is within the allowed distance, unless the value is assigned to it.
 - A value that isn't assigned gets the nearest such token that harms no pair, given what the other values got. Of two that are equally near, it gets the one that's listed first. It's counted as having no close token only if there's none.
 - An assigned value never gets another token. It gets its own, unless that would harm a pair, given what the other values got, or would swap px and rem where 1rem varies.
-- No pair is taken below the threshold, and none that was below it gets worse. That also holds if a run stops after saving only some of the stylesheets.
+- No pair is taken below the threshold, and none that was below it gets worse. The exception is a pair that's marked as faint, which isn't taken from 1.5 or more to under 1.5. That also holds if a run stops after saving only some of the stylesheets.
 - Where 1rem varies, px and rem don't replace each other or share a suggestion. This is proved of sizes that are marked with their unit. Noticing that 1rem varies, and marking the sizes when it does, are only tested.
 - A value in a variable gets a purpose if all of the variable's uses have that purpose, and not otherwise. A chain of variables passes on every use that was found. Finding the uses, and telling what each one is for, directly or through a chain, are only tested.
 - Each chosen token is written over its own value in its own stylesheet, and every other byte stays as it was.
@@ -162,7 +164,7 @@ The proofs cover choosing the tokens and editing the text. They take on trust wh
 - reading the command line, the CSS and the token file, which includes knowing an assigned value in any notation and refusing one that two tokens claim
 - noticing that a file is named twice, or that a stylesheet gives a token's name another meaning
 - which purpose a property has, and which values are skipped and why
-- finding the pairs, keeping themes apart, and the formulas for CIELAB and contrast
+- finding the pairs, marking the faint ones, keeping themes apart, and the formulas for CIELAB and contrast
 - that assigned values are decided first, and are all replaced if they're safe together
 - that a replacement is valid CSS
 - that every run without `--dry-run` goes on to save, and that a save writes what it's given, whole or not at all

@@ -11,7 +11,7 @@ import ./matching
 import ./narrowing { Forms }
 import ./origins { Identity }
 import ./pages { Sheets }
-import ./pair { Pair }
+import ./pair { Pair, least_visible }
 import ./project { Project }
 import ./selectors { Step }
 import ./shortfalls { Limit, Shortfalls }
@@ -39,7 +39,7 @@ data Meetings {
 
 // A selector's element may hold no text, or sit on a background that only the markup reveals. So a
 // pair that's pieced together from several rules, and that nobody could read, is taken for one that
-// never shows.
+// never shows. An assigned color can move far, so its pair is still kept visible.
 table Source     | least_believable: Contrast {
   own_text       | 1_500_000
   inherited_text | 3_000_000
@@ -49,6 +49,7 @@ type Search {
   coats: read Coats,
   contests: Contests,
   threshold: Contrast,
+  is_assigned: List<Bool>,  // by literal
   joins: Joins,
   sightings: Sightings = Sightings.new(),
   shortfalls: Shortfalls = Shortfalls {},
@@ -93,10 +94,16 @@ fn Search.finish(edit self) -> Findings {
   @shortfalls.add_all(@coats.shortfalls)
   @shortfalls.add_all(@contests.shortfalls)
   @shortfalls.add_all(@joins.shortfalls)
-  Findings {
-    pairs: @coats.origins.pairs(@coats.paints, @sightings.finish()),
-    shortfalls: @shortfalls,
+
+  (believed, faint) = @sightings.finish()
+  var pairs = @coats.origins.pairs(@coats.paints, believed)
+  for pair in @coats.origins.pairs(@coats.paints, faint) {
+    if pair.literals().any(literal => @is_assigned[literal]) {
+      pairs.push(Pair { ..pair, is_faint: true })
+    }
   }
+
+  Findings { pairs, shortfalls: @shortfalls }
 }
 
 fn Search.of(project: Project, all: read Coats, join_limit: Size = Limit.joined.most) -> Search {
@@ -105,6 +112,9 @@ fn Search.of(project: Project, all: read Coats, join_limit: Size = Limit.joined.
     coats: all,
     contests: Contests.of(project, all),
     threshold,
+    is_assigned: project.found.literals.map(
+      literal => project.palette.assigned(literal.purpose, literal.value) is not none
+    ),
     joins: Joins.new(all, join_limit),
   }
 }
@@ -354,15 +364,23 @@ fn Search.add(edit self, take sighting: Sighting, source: Source, page: Loading)
   if @sightings.has(sighting, page) { return }
   if not @has_literal([sighting.text]) and not @has_literal(sighting.stack) { return }
 
-  pair = @pair_of(sighting)
+  contrast = @pair_of(sighting).contrast_before()
   is_one_rule =
     sighting.stack.last() is some(top) and @coats.rules[sighting.text] == @coats.rules[top]
-  if not is_one_rule and pair.contrast_before() < min(source.least_believable, @threshold) {
-    return
-  }
-
   is_on_white = @is_on_white(sighting.stack)
-  @sightings.add(sighting, page, is_on_white)
+  if is_one_rule or contrast >= min(source.least_believable, @threshold) {
+    @sightings.add(sighting, page, is_on_white)
+  } else if contrast >= least_visible and @may_be_assigned(sighting) {
+    @sightings.add_faint(sighting, page, is_on_white)
+  }
+}
+
+// A color from a variable may be assigned in only some of its definitions.
+fn Search.may_be_assigned(self, sighting: Sighting) -> Bool {
+  ([sighting.text] + sighting.stack).any(paint => {
+    (@coats.paints[paint].literal is some(literal) and @is_assigned[literal])
+      or @coats.origins.has_any(paint, @is_assigned)
+  })
 }
 
 fn Search.pair_of(self, sighting: Sighting) -> Pair {

@@ -37,6 +37,11 @@ pub fn Origins.has_literal(self, paint: Size) -> Bool {
   @of(paint).any(origin => origin.literal is not none)
 }
 
+// `is_wanted` has an entry for each literal.
+pub fn Origins.has_any(self, paint: Size, is_wanted: [Bool]) -> Bool {
+  @of(paint).any(origin => origin.literal is some(literal) and is_wanted[literal])
+}
+
 // Whether this text and these backgrounds are always kept apart by their themes.
 pub fn Origins.are_apart(self, paints: [Paint], text: Size, stack: [Size]) -> Bool {
   follows_themes(paints, text, stack) and not @of(text).any(own => {

@@ -17,8 +17,11 @@ pub data Paint {
 }
 
 // The backgrounds go from the bottom up. There's more than one if the top one is translucent, and
-// none if the text is on the white page.
-pub data Pair { text: Paint, backgrounds: List<Paint> }
+// none if the text is on the white page. A faint pair is inherited text that may never show, and
+// only has to stay visible.
+pub data Pair { text: Paint, backgrounds: List<Paint>, is_faint: Bool = false }
+
+pub const least_visible: Contrast = 1_500_000
 
 // The color once the stylesheets up to position `last_saved` have been rewritten.
 // `replacements` has the value that each literal is replaced by, if any.
@@ -57,10 +60,11 @@ pub fn Pair.is_safe(self, replacements: [Value?], threshold: Contrast) -> Bool {
     and @backgrounds.all(paint => @holds(replacements, threshold, paint.sheet))
 }
 
-// A pair that's below the threshold to begin with may not get worse.
+// A pair that's below its least contrast to begin with may not get worse.
 fn Pair.holds(self, replacements: [Value?], threshold: Contrast, last_saved: Int) -> Bool {
   after = @contrast_after(replacements, last_saved)
-  after >= threshold or after >= @contrast_before()
+  least = if @is_faint { least_visible } else { threshold }
+  after >= least or after >= @contrast_before()
 }
 
 // The contrast at the worst of those points.
@@ -103,7 +107,7 @@ pub proof fn only_its_literals_matter(
 }
 
 // What is_safe means: however many stylesheets have been saved, including all of them, the pair is
-// at or above the threshold, or else no worse than it was.
+// at or above the threshold, or else no worse than it was. A faint one isn't taken under 1.5.
 pub proof fn holds_after_every_save(
   pair: Pair,
   replacements: [Value?],
@@ -111,7 +115,11 @@ pub proof fn holds_after_every_save(
   last_saved: Int,
 ) {
   require pair.is_safe(replacements, threshold)
-  claim pair.contrast_after(replacements, last_saved) >= min(threshold, pair.contrast_before())
+
+  spec (before, after) = (pair.contrast_before(), pair.contrast_after(replacements, last_saved))
+  claim if not pair.is_faint { after >= min(threshold, before) }
+  claim if pair.is_faint and before >= 1_500_000 { after >= 1_500_000 }
+
   decreases max(last_saved + 1, 0)
 
   // Saving a stylesheet that has none of the pair's colors changes nothing.

@@ -17,6 +17,10 @@ pub type Sightings {
 
   // Each of these is on the white page, and counts if it never shows on one list of covers.
   waiting: Map<Sighting, Set<Size>> = Map(),
+
+  // These are too faint to be believed, so they cover nothing. One that may be covered itself is
+  // with the number of its covers.
+  faint: Set<(Sighting, Size?)> = Set(),
 }
 
 pub fn Sightings.new() -> Sightings { Sightings {} }
@@ -40,6 +44,10 @@ pub fn Sightings.add(edit self, take sighting: Sighting, page: Loading, is_on_wh
   if page is :whole { @whole.put(sighting) } else { @partial.put(sighting) }
 }
 
+pub fn Sightings.add_faint(edit self, take sighting: Sighting, page: Loading, is_on_white: Bool) {
+  @faint.put((sighting, if is_on_white and page is :partial(covers) { covers } else { none }))
+}
+
 fn Sightings.note_layers(edit self, sighting: Sighting) {
   for at, paint in sighting.stack {
     above = Sighting { text: sighting.text, stack: copy sighting.stack[at + 1..] }
@@ -52,8 +60,9 @@ fn Sightings.is_covered(self, sighting: Sighting, covers: Size) -> Bool {
   @covers.key_at(covers).any(cover => found.has(cover))
 }
 
-// Those on whole pages come first, since the report names the first pair that a token would harm.
-pub fn Sightings.finish(edit self) -> List<Sighting> {
+// Returns those that are believed, and the faint ones. Those on whole pages come first, since the
+// report names the first pair that a token would harm.
+pub fn Sightings.finish(edit self) -> (List<Sighting>, List<Sighting>) {
   // A translucent background on the white page may be what covers that for a shorter stack.
   for sighting in @waiting.keys().sorted_by(each => -each.stack.size) {
     if @waiting[sighting].all(covers => @is_covered(sighting, covers)) { continue }
@@ -61,5 +70,10 @@ pub fn Sightings.finish(edit self) -> List<Sighting> {
     @partial.add(sighting)
   }
 
-  @whole.keys() + @partial.difference(@whole).into_list()
+  var faint = Set<Sighting>()
+  for (sighting, covers) in @faint {
+    if covers is not some(list) or not @is_covered(sighting, list) { faint.add(sighting) }
+  }
+
+  (@whole.keys() + @partial.difference(@whole).into_list(), faint.into_list())
 }
