@@ -43,7 +43,7 @@ None.
 - "Only conditionally" is asked of each stylesheet, since any may be absent. So with `root_font_size` at `10px`, a file that only sets 10px under a media query makes 1rem vary, even if another always sets it.
 - A token that's a bare `0` can replace both px and rem.
 - A color that comes from a variable is held by the file that uses the variable, although a replacement changes it when the file that defines it is saved. But if only other files define it, it covers the white page as their backgrounds would.
-- Only the ten limits that have a number are warned of. Those under "Pairs that aren't known" in README.md aren't.
+- Only the eleven limits that have a number are warned of. Those under "Pairs that aren't known" in README.md aren't.
 - An element with more than 128 text colors or backgrounds that each need a state, and at least one of the other kind, may get a warning although nothing was left untried.
 - A pair that's pieced together from several rules is taken never to show if its contrast is under 1.5, or under 3 when the text color is inherited, provided that it's also under the threshold. That goes for text on the white page too. A pair that's written in one rule always counts, and rule 18 holds of the inherited ones.
 - Text doesn't show on a background where it's too faint to be believed. So `#111` over another file's black is still tried on the white page, and isn't left with no pair. That's so even where rule 18 keeps it visible on that background.
@@ -56,6 +56,7 @@ None.
 - States, themes and media queries are taken to be independent, so text under one may be protected against a background under another that rules it out.
 - Every selector is a narrower form of the `*` in `* p`, but in `.list > * p` only those that ask for `.list >` are. `*::before` and `::selection` name no ancestor, and nor does the `*` in `* body`.
 - A translucent background is blended with the known backgrounds beneath it, or else with white.
+- Toward the limit on blending, trying a text on a stack of backgrounds is 1 step, making a blend is 2 for each color in it, and keeping its pair is 32. Colors among which nothing can be replaced don't count. If only `--variables` takes a run past the limit, it's warned of, and the values outside the variables still have all their pairs.
 - A gradient counts by its stops, each on any stop of the gradients listed after it.
 - A gradient is also looked through if its own rule stops it repeating and gives it a size or an offset.
 - A picture, or a color that can't be worked out, is looked through to the color behind it.

@@ -121,6 +121,8 @@ A color that gets its channels or its opacity from variables, such as `hsl(var(-
 
 Text is paired through up to 3 translucent backgrounds. From the third gradient of one declaration on, neighbors that can both be seen through aren't blended with each other.
 
+A translucent background is blended with every combination of colors that may be beneath it, and every text color is tried on each blend. That may take up to 60,000,000 steps in a run, which is enough for about 1,500,000 such pairs. If it would take more, the whole run's blends are thinned out. Where more than 16 combinations meet, each color on top is then tried on the darkest and the lightest of what's beneath and on only some of the rest, with none left out. With `--variables`, a color that several definitions give is blended in only some of their combinations. So a pair can be missed.
+
 Text with no known background is judged as if `html` had a white one, which the report calls `the white page`. A background with no known text color makes no pair.
 
 ### Warnings
@@ -173,7 +175,7 @@ The proofs cover choosing the tokens and editing the text. They take on trust wh
 Beside the examples, there are these tests:
 - A model of a browser matches selectors and runs the cascade on generated stylesheets. What it shows on a selector's element, as written and at rest, has to be a known pair, within the limits above, and no pair there may be one that it could never show. It knows tags, classes, `:hover`, themes, descendants, children, media queries and `!important`. Ids, attributes, siblings, pseudo-elements, layers and gradients aren't in it, and rest on examples and the comparisons below.
 - Generated sites of four stylesheets, with variables, gradients and layers, have to keep every pair that any three of them have, apart from the covered white page.
-- The whole command runs at each limit and just past it, except that the limit on narrower forms is tried at a small size, and far past its real one.
+- The whole command runs at each limit and just past it, except that the limits on narrower forms and on blending are tried at a small size, and far past their real ones.
 - Smaller models cover one element each: its gradients on top of each other, which color wins among layers, scopes and hacks, and which attributes and siblings imply others.
 - The whole command runs on generated sites of three stylesheets, with hues, translucent colors, sizes and every purpose, both with assignments and without. A model with its own arithmetic judges the written files and the report.
 - Other tests write a generated stylesheet in two ways, such as with `:is()` and without, and expect the same pairs. Narrower forms are compared with a slow model that writes out an empty rule for each.

@@ -1,5 +1,6 @@
 // Finds the known pairs. Each selector stands for an element, which gets its text color and its
 // background from the rules that are known to apply to it or to its ancestors.
+import ./blends { Blends }
 import ./children { Parents }
 import ./coats { Coats, Film }
 import ./color { Contrast }
@@ -31,6 +32,7 @@ data Scene { texts: List<Size> = [], backgrounds: List<Size> = [], has_own_text:
 // Deals out stacks of backgrounds to the paints that go on top. Each paint gets them all, except
 // that the varying paints share the varying stacks if there are too many of both.
 data Meetings {
+  paints: Size,
   varying_paints: Size,
   done: Size = 0,
   fixed: List<Size> = [],
@@ -51,6 +53,7 @@ type Search {
   threshold: Contrast,
   is_assigned: List<Bool>,  // by literal
   joins: Joins,
+  blends: Blends,
   sightings: Sightings = Sightings.new(),
   shortfalls: Shortfalls = Shortfalls {},
 
@@ -66,9 +69,28 @@ type Search {
 // `pairs` leaves out those in which nothing can be replaced.
 pub data Findings { pairs: List<Pair>, shortfalls: Shortfalls }
 
-pub fn known_pairs(project: Project, join_limit: Size = Limit.joined.most) -> Findings {
-  all_coats = Coats.of(project)
-  var search = Search.of(project, all_coats, join_limit)
+pub fn known_pairs(
+  project: Project,
+  join_limit: Size = Limit.joined.most,
+  blend_limit: Size = Limit.blends.most,
+) -> Findings {
+  var all = Coats.of(project)
+  if find(project, all, join_limit, blend_limit) is some(found) { return found }
+
+  var thinned = find(project, all, join_limit, none) else panic("it's never given up")
+  if not thinned.shortfalls.by_limit.has(:blends) { return thinned }
+
+  // If only --variables passed the limit, that mustn't cost the other values a pair.
+  all.origins = all.origins.forgotten() else return thinned
+  plain = find(project, all, join_limit, blend_limit) else return thinned
+  thinned.shortfalls.add_all(plain.shortfalls)
+  Findings { pairs: plain.pairs + thinned.pairs, shortfalls: thinned.shortfalls }
+}
+
+// Returns none if blending would pass `blend_limit`. If that's none, it thins the blends out
+// instead.
+fn find(project: Project, all_coats: Coats, join_limit: Size, blend_limit: Size?) -> Findings? {
+  var search = Search.of(project, all_coats, join_limit, blend_limit)
   search.pair_within_rules()
 
   Elements { all, inners, shortfalls } = Elements.of(project)
@@ -90,23 +112,25 @@ pub fn known_pairs(project: Project, join_limit: Size = Limit.joined.most) -> Fi
   search.finish()
 }
 
-fn Search.finish(edit self) -> Findings {
-  @shortfalls.add_all(@coats.shortfalls)
-  @shortfalls.add_all(@contests.shortfalls)
-  @shortfalls.add_all(@joins.shortfalls)
+fn Search.finish(edit self) -> Findings? {
+  if @blends.is_given_up() { return none }
 
-  (believed, faint) = @sightings.finish()
-  var pairs = @coats.origins.pairs(@coats.paints, believed)
-  for pair in @coats.origins.pairs(@coats.paints, faint) {
+  (believed, faint) = replace(edit @sightings, Sightings.new()).finish()
+  var pairs = @coats.origins.pairs(@coats.paints, believed, edit @blends)
+  for pair in @coats.origins.pairs(@coats.paints, faint, edit @blends) {
     if pair.literals().any(literal => @is_assigned[literal]) {
       pairs.push(Pair { ..pair, is_faint: true })
     }
   }
 
-  Findings { pairs, shortfalls: @shortfalls }
+  @shortfalls.add_all(@coats.shortfalls)
+  @shortfalls.add_all(@contests.shortfalls)
+  @shortfalls.add_all(@joins.shortfalls)
+  @shortfalls.add_all(@blends.shortfalls)
+  if @blends.is_given_up() { none } else { Findings { pairs, shortfalls: @shortfalls } }
 }
 
-fn Search.of(project: Project, all: read Coats, join_limit: Size = Limit.joined.most) -> Search {
+fn Search.of(project: Project, all: read Coats, join_limit: Size, blend_limit: Size?) -> Search {
   threshold = project.palette.limits.contrast
   Search {
     coats: all,
@@ -116,6 +140,7 @@ fn Search.of(project: Project, all: read Coats, join_limit: Size = Limit.joined.
       literal => project.palette.assigned(literal.purpose, literal.value) is not none
     ),
     joins: Joins.new(all, join_limit),
+    blends: Blends.new(all.paints, all.rules, blend_limit),
   }
 }
 
@@ -130,6 +155,7 @@ fn Search.pair_within_rules(edit self) {
 }
 
 fn Search.pair_on_element(edit self, lineage: [Step], conditions: [Text]) {
+  if @blends.is_given_up() { return }
   if @scenes.size > most_scenes { @scenes.clear() }
   if @combined.size > most_combined { @combined.clear() }
 
@@ -188,7 +214,19 @@ fn Search.layers_of(self, outcomes: [Size]) -> List<read pages.Layer> {
 }
 
 fn Search.pair_on_page(edit self, scene: Scene, absent: Sheets) {
+  if @blends.is_given_up() { return }
+
   backgrounds = scene.backgrounds.flat_map(outcome => @films_of(outcome, absent))
+  texts = @texts_of(scene, absent)
+  if not backgrounds.any(film => @has_literal(film.paints))
+      and not texts.any(((paints, _)) => @has_literal(paints)) {
+    // This page has no pair to lose, so it's only looked over for the sake of the other limits.
+    counted = replace(edit @blends, Blends.new(@coats.paints, @coats.rules, none))
+    _ = @stacks(backgrounds, Limit.translucent.most)
+    @blends = counted
+    return
+  }
+
   stacks = @stacks(backgrounds, Limit.translucent.most)
   page: Loading = if absent.is_empty() {
     :whole
@@ -198,13 +236,21 @@ fn Search.pair_on_page(edit self, scene: Scene, absent: Sheets) {
     @sightings.lacking([])
   }
 
+  for (paints, source) in texts { @add_all(paints, stacks, source, page) }
+}
+
+// The paints that the text may have, from the element outward.
+fn Search.texts_of(edit self, scene: Scene, absent: Sheets) -> List<(List<Size>, Source)> {
+  var texts = List<(List<Size>, Source)>()
   for position, outcome in scene.texts {
     source: Source = if position == 0 and scene.has_own_text { :own_text } else { :inherited_text }
-    for texts in @films_of(outcome, absent) {
-      @add_all(texts.paints, stacks, source, page)
-      if not texts.is_see_through { return }
+    for Film { paints, is_see_through, .. } in take @films_of(outcome, absent) {
+      texts.push((paints, source))
+      if not is_see_through { return texts }
     }
   }
+
+  texts
 }
 
 fn Search.is_on_white(self, stack: [Size]) -> Bool {
@@ -266,14 +312,22 @@ fn Search.stacks(edit self, backgrounds: [Film], translucent_left: Int) -> List<
       []
     }
 
-    var meetings = @meetings(shown.paints.filter(paint => not @coats.is_opaque(paint)), beneath)
+    veils = shown.paints.filter(paint => not @coats.is_opaque(paint))
+    var meetings = @meetings(veils, beneath)
+    height = (beneath.map(stack => stack.size).max() else 0) + 1
+    if not @blends.afford(:laying_color, meetings.unshared() * height) { return [] }
+
+    thinned = if meetings.unshared() > blends.few { @blends.thinned(veils, beneath) } else { none }
+    var turn = 0
     for paint in shown.paints {
       if @coats.is_opaque(paint) {
         stacks.push([paint])
       } else if translucent_left == 0 {
         @shortfalls.add(:translucent, @coats.rules[paint])
       } else {
-        for stack in @deal(edit meetings, paint) { stacks.push(beneath[stack] + [paint]) }
+        dealt = if thinned is some(lists) { copy lists[turn] } else { @deal(edit meetings, paint) }
+        for stack in dealt { stacks.push(beneath[stack] + [paint]) }
+        turn += 1
       }
     }
 
@@ -285,13 +339,22 @@ fn Search.stacks(edit self, backgrounds: [Film], translucent_left: Int) -> List<
 }
 
 fn Search.meetings(self, paints: [Size], stacks: [List<Size>]) -> Meetings {
-  var meetings = Meetings { varying_paints: paints.count(paint => @coats.paints[paint].is_varying) }
+  var meetings = Meetings {
+    paints: paints.size,
+    varying_paints: paints.count(paint => @coats.paints[paint].is_varying),
+  }
+
   for position, stack in stacks {
     is_varying = stack.any(paint => @coats.paints[paint].is_varying)
     if is_varying { meetings.varying.push(position) } else { meetings.fixed.push(position) }
   }
 
   meetings
+}
+
+// The number of meetings, apart from those that the varying paints share.
+fn Meetings.unshared(self) -> Int {
+  @paints * @fixed.size + (@paints - @varying_paints) * @varying.size
 }
 
 // The positions of the stacks that the next paint is tried on.
@@ -326,6 +389,7 @@ fn Search.add_all(
 
   for at, own in @partners(texts, stacks) {
     for stack in own {
+      if @blends.is_given_up() { return }
       @add(Sighting { text: texts[at], stack: stacks[stack] }, source, page)
     }
   }
@@ -346,14 +410,34 @@ fn Search.partners(edit self, texts: [Size], stacks: [List<Size>]) -> List<List<
 
 fn Search.find_partners(edit self, texts: [Size], stacks: [List<Size>]) -> List<List<Size>> {
   var meetings = @meetings(texts, stacks)
-  texts.map(text => {
-    var dealt = @deal(edit meetings, text)
+  is_blended = stacks.any(stack => stack.size > 1)
+  if is_blended and not @blends.afford(:trying_text, meetings.unshared()) { return [] }
+
+  thinned = if is_blended and meetings.unshared() > blends.few {
+    @thinned(texts, stacks)
+  } else {
+    none
+  }
+
+  List.filled_by(texts.size, at => {
+    text = texts[at]
+    var dealt = if thinned is some(lists) { copy lists[at] } else { @deal(edit meetings, text) }
     if @coats.origins.is_traced(text) {
       dealt.retain(stack => not @coats.origins.are_apart(@coats.paints, text, stacks[stack]))
     }
 
     dealt
   })
+}
+
+// Only the blended stacks are thinned out. Each text is still tried on all the others.
+fn Search.thinned(edit self, texts: [Size], stacks: [List<Size>]) -> List<List<Size>>? {
+  if not @blends.thins() { return none }
+
+  all = List.filled_by(stacks.size, at => Size(at))
+  (plain, blended) = (all.filter(at => stacks[at].size <= 1), all.filter(at => stacks[at].size > 1))
+  lists = try @blends.thinned(texts, blended.map(at => copy stacks[at]))
+  lists.map(list => plain + list.map(at => blended[at]))
 }
 
 fn Search.identities(self, paints: [Size]) -> List<Identity> {
@@ -367,12 +451,18 @@ fn Search.add(edit self, take sighting: Sighting, source: Source, page: Loading)
   contrast = @pair_of(sighting).contrast_before()
   is_one_rule =
     sighting.stack.last() is some(top) and @coats.rules[sighting.text] == @coats.rules[top]
-  is_on_white = @is_on_white(sighting.stack)
-  if is_one_rule or contrast >= min(source.least_believable, @threshold) {
-    @sightings.add(sighting, page, is_on_white)
-  } else if contrast >= least_visible and @may_be_assigned(sighting) {
+  is_faint = not is_one_rule and contrast < min(source.least_believable, @threshold)
+  if is_faint and (contrast < least_visible or not @may_be_assigned(sighting)) { return }
+
+  (is_on_white, is_blended) = (@is_on_white(sighting.stack), sighting.stack.size > 1)
+  before = @sightings.count()
+  if is_faint {
     @sightings.add_faint(sighting, page, is_on_white)
+  } else {
+    @sightings.add(sighting, page, is_on_white)
   }
+
+  if is_blended { @blends.afford(:keeping_pair, @sightings.count() - before) }
 }
 
 // A color from a variable may be assigned in only some of its definitions.

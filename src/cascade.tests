@@ -308,7 +308,7 @@ fn empty_rules(inner: Drawn, form: Drawn) -> Text {
 // they're also put where a rule for every child reaches them.
 fn spelled_out_pairs(project: Project, follows_children: Bool = false) -> List<Pair> {
   all_coats = Coats.of(project)
-  var search = Search.of(project, all_coats)
+  var search = Search.of(project, all_coats, Limit.joined.most, Limit.blends.most)
   parents = Parents.of(if follows_children { search.contests.colored() } else { Set() })
   for position, sheet in project.sheets {
     for block, list in project.selectors[position] {
@@ -320,7 +320,7 @@ fn spelled_out_pairs(project: Project, follows_children: Bool = false) -> List<P
     }
   }
 
-  search.finish().pairs
+  search.finish()?.pairs else panic("it's within the limit")
 }
 
 fn colors_of(project: Project, pairs: [Pair]) -> List<List<Text>> {

@@ -126,7 +126,14 @@ fn contrast(text: colors.Color, background: colors.Color) -> Contrast {
 
 // The contrast of text on backgrounds that are painted in this order on a white page.
 pub fn contrast_on_layers(text: colors.Color, layers: [colors.Color]) -> Contrast {
+  contrast(text, on_white(layers))
+}
+
+// The luminance of such backgrounds.
+pub fn light_of_layers(layers: [colors.Color]) -> Int { luminance(on_white(layers)) }
+
+fn on_white(layers: [colors.Color]) -> colors.Color {
   var background = white
   for layer in layers { background = over(layer, background) }
-  contrast(text, background)
+  background
 }

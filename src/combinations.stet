@@ -1,14 +1,14 @@
 // Keeps lists of alternatives from multiplying out of reach.
 import ./shortfalls { Limit }
 
-// The ways to pick one position in each of several lists, which have these sizes. If there are too
-// many, it returns just enough that no position is missed.
-pub fn of(counts: [Size]) -> List<List<Size>> {
+// The ways to pick one position in each of several lists, which have these sizes. If there are more
+// than `most`, it returns just enough that no position is missed.
+pub fn of(counts: [Size], most: Int = Limit.alternatives.most) -> List<List<Size>> {
   require every count in counts { count > 0 }
 
   var all: List<List<Size>> = [[]]
   for count in counts {
-    if all.size * count > Limit.alternatives.most {
+    if all.size * count > most {
       longest = counts.max() else panic("there's a list")
       return List.filled_by(longest, turn => counts.map(each => turn % each))
     }
@@ -20,13 +20,13 @@ pub fn of(counts: [Size]) -> List<List<Size>> {
 }
 
 // Whether `of` returns them all.
-pub fn are_all_made(counts: [Size]) -> Bool {
+pub fn are_all_made(counts: [Size], most: Int = Limit.alternatives.most) -> Bool {
   if counts.count(count => count > 1) < 2 { return true }
 
   var product = 1
   for count in counts {
     product *= count
-    if product > Limit.alternatives.most { return false }
+    if product > most { return false }
   }
 
   true

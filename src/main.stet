@@ -132,7 +132,7 @@ fn apply(tokens: cli.File, named: [cli.File], is_dry_run: Bool, edits_variables:
 
   // What's written is the plan for these stylesheets and their known pairs.
   claim before rewrite.apply(rewritten, chosen) {
-    any cascade.known_pairs(searched, _) returned known {
+    any cascade.known_pairs(searched, _, _) returned known {
       identical(searched, rewritten)
         and chosen == plan.decide(rewritten.palette, rewritten.found.literals, known.pairs)
     }

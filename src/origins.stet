@@ -2,6 +2,7 @@
 //
 // The search for pairs takes a variable's equal colors for one paint, with or without --variables.
 // They're only told apart here, afterwards, so that the option can't cost a pair at some limit.
+import ./blends { Blends }
 import ./pair { Paint, Pair }
 import ./sightings { Sighting }
 import ./themes { Themes }
@@ -31,6 +32,12 @@ pub fn Origins.add_list(edit self, take list: List<Origin>) -> Size {
 
 pub fn Origins.add_paint(edit self, list: Size) { @by_paint.push(list) }
 
+// The same paints, as they are without --variables, or none if they're no different.
+pub fn Origins.forgotten(self) -> Origins? {
+  if @lists.size == 1 { return none }
+  Origins { themes: Themes.new(), by_paint: List.filled(@by_paint.size, untraced) }
+}
+
 fn Origins.of(self, paint: Size) -> [Origin] { @lists[@by_paint[paint]] }
 
 pub fn Origins.has_literal(self, paint: Size) -> Bool {
@@ -55,7 +62,12 @@ fn follows_themes(paints: [Paint], text: Size, stack: [Size]) -> Bool {
 }
 
 // The pairs that these stand for. Where the same colors meet again, they make no more.
-pub fn Origins.pairs(self, paints: [Paint], sightings: [Sighting]) -> List<Pair> {
+pub fn Origins.pairs(
+  self,
+  paints: [Paint],
+  sightings: [Sighting],
+  edit blends: Blends,
+) -> List<Pair> {
   var pairs = List<Pair>(), seen = Set<List<Identity>>()
   for sighting in sightings {
     members = [sighting.text] + sighting.stack
@@ -63,7 +75,7 @@ pub fn Origins.pairs(self, paints: [Paint], sightings: [Sighting]) -> List<Pair>
       backgrounds = sighting.stack.map(paint => paints[paint])
       pairs.push(Pair { text: paints[sighting.text], backgrounds })
     } else if seen.put(members.map(paint => @identity(paint))) {
-      pairs.append(@pairs_of(paints, sighting))
+      pairs.append(@pairs_of(paints, sighting, edit blends))
     }
   }
 
@@ -78,24 +90,29 @@ pub fn Origins.identity(self, paint: Size) -> Identity {
 
 // One for each choice of its paints' origins that go together, if something in that can be
 // replaced.
-fn Origins.pairs_of(self, paints: [Paint], sighting: Sighting) -> List<Pair> {
+fn Origins.pairs_of(self, paints: [Paint], sighting: Sighting, edit blends: Blends) -> List<Pair> {
   is_themed = follows_themes(paints, sighting.text, sighting.stack)
   var pairs = List<Pair>()
   for origin in @of(sighting.text) {
-    var stacks: List<List<Paint>> = [[]]
-    for paint in sighting.stack {
+    layers = sighting.stack.map(paint => {
       var options = Set<Paint>()
       for other in @of(paint) {
         if is_themed and @themes.are_apart(origin.route, other.route) { continue }
         options.add(traced(paints[paint], other))
       }
 
-      stacks = stacks.flat_map(stack => options.map(option => stack + [option]))
-    }
+      options
+    })
+
+    if layers.any(options => options.is_empty()) { continue }
 
     text = traced(paints[sighting.text], origin)
-    for backgrounds in take stacks {
-      pair = Pair { text, backgrounds }
+    for picks in blends.picks(sighting.stack, layers.map(options => options.size)) {
+      pair = Pair {
+        text,
+        backgrounds: List.filled_by(picks.size, at => layers[at].key_at(picks[at])),
+      }
+
       if pair.has_literal() { pairs.push(pair) }
     }
   }

@@ -11,6 +11,7 @@ pub table Limit | most: Size | what: Str {
   pieces        | 1_000      | "numbers, signs and variables in a color"
   meetings      | 1_024      | "combinations of colors that have variables and lie on each other"
   translucent   | 3          | "translucent backgrounds on each other"
+  blends        | 60_000_000 | "steps in blending translucent backgrounds with those beneath them"
   films         | 3          | "see-through gradients that are blended in one declaration"
 }
 

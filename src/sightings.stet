@@ -30,6 +30,8 @@ pub fn Sightings.lacking(edit self, covers: List<Size>) -> Loading {
   :partial(@covers.position(covers) else panic("it's been added"))
 }
 
+pub fn Sightings.count(self) -> Int { @whole.size + @partial.size + @waiting.size + @faint.size }
+
 pub fn Sightings.has(self, sighting: Sighting, page: Loading) -> Bool {
   (page is :partial(_) and @partial.has(sighting)) or @whole.has(sighting)
 }
@@ -62,7 +64,7 @@ fn Sightings.is_covered(self, sighting: Sighting, covers: Size) -> Bool {
 
 // Returns those that are believed, and the faint ones. Those on whole pages come first, since the
 // report names the first pair that a token would harm.
-pub fn Sightings.finish(edit self) -> (List<Sighting>, List<Sighting>) {
+pub fn Sightings.finish(take self) -> (List<Sighting>, List<Sighting>) {
   // A translucent background on the white page may be what covers that for a shorter stack.
   for sighting in @waiting.keys().sorted_by(each => -each.stack.size) {
     if @waiting[sighting].all(covers => @is_covered(sighting, covers)) { continue }
@@ -75,5 +77,6 @@ pub fn Sightings.finish(edit self) -> (List<Sighting>, List<Sighting>) {
     if covers is not some(list) or not @is_covered(sighting, list) { faint.add(sighting) }
   }
 
-  (@whole.keys() + @partial.difference(@whole).into_list(), faint.into_list())
+  @partial.retain(sighting => not @whole.has(sighting))
+  ((take @whole).into_list() + (take @partial).into_list(), faint.into_list())
 }

@@ -1,5 +1,6 @@
 // Runs the whole command at each limit on finding pairs, and just past it. The limit on narrower
-// forms is too large for that, and is in narrowing.tests and test/large.sh.
+// forms is too large for that, and is in narrowing.tests and test/large.sh. So is the one on
+// blending, which is in blends.tests and test/translucent.sh.
 import server/scenarios { run_command, write_file }
 import ./helpers { token_json }
 import ./main

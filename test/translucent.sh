@@ -27,9 +27,15 @@ modules() {
   for n in $(seq "$1"); do echo "$2" > "m$n.css"; done
 }
 
+expect_warning() {
+  test "$(wc -l < err)" = 1
+  grep -q '^retoken: warning: .*css:.* may have been missed, .* limit of 60,000,000 steps' err
+}
+
 for count in 30 60; do
   themes "$count" 100
   dry_run tokens.json a.css
+  expect_warning
   test "$(grep -c '#343434 -> var(--ink), 0.46 away$' out)" = 100
   grep -qF "Would replace 100 values. Kept for contrast: 0. No close token: 0. Skipped: $((2 * count))." out
 done
@@ -38,9 +44,24 @@ module='.root { background: #0001 } .root .item { background: #0001; color: #343
 for count in 300 600; do
   modules "$count" "$module"
   dry_run tokens.json m*.css
+  expect_warning
   test "$(grep -c ':1:69 #343434 -> var(--ink), 0.46 away$' out)" = "$count"
   grep -q "^Would replace $count values. Kept for contrast: 0. No close token: .* Skipped: 0.$" out
 done
+
+# A million pairs are within the limit, and so is any number with nothing to replace.
+modules 100 "$module"
+dry_run tokens.json m*.css
+test ! -s err
+
+themes 10 100
+dry_run tokens.json a.css
+test ! -s err
+
+themes 60 100
+sed 's/#343434/var(--ink)/' a.css > done.css
+dry_run tokens.json done.css
+test ! -s err
 
 # From here on, each layer has $count colors. Every text can take --ink, except the one of #767676,
 # which --muted would harm on any of them.
