@@ -542,3 +542,48 @@ test "a hovered link meets a dark card, whatever sets the focused link's color t
   entries = ["dim text #737373", "light text #ffffff", "night background #000000"]
   expect_runs(entries, [("a.css", source)], [report], flags: "--dry-run")
 }
+
+test "what's written for particular browsers hides no pair from the others" with scenarios {
+  source = """
+    .bar \{ background-color: #fff; background-image: linear-gradient(top, #000, #010101) }
+    .bar a \{ color: #767676 }
+    .tab \{ background-color: #fff; background-image: -moz-linear-gradient(top, #000, #010101) }
+    .tab a \{ color: #767676 }
+    .box \{ background: #fff }
+    .box a \{ color: #767676 }
+    _:-ms-lang(x), .box a \{ color: #000 }
+    .new \{ background-color: #fff; background-image: linear-gradient(#000, #000) }
+    .new a \{ color: #767676 }
+    """
+  report = """
+    Replaced:
+      a.css:2:17 #767676 -> var(--link), exact
+      a.css:4:17 #767676 -> var(--link), exact
+      a.css:6:17 #767676 -> var(--link), exact
+      a.css:7:32 #000 -> var(--ink), exact
+      a.css:8:26 #fff -> var(--paper), 1.73 away
+      a.css:8:66 #000 -> var(--night), exact
+      a.css:8:72 #000 -> var(--night), exact
+      a.css:9:17 #767676 -> var(--link), exact
+
+    Kept to protect contrast:
+      a.css:1:26 #fff: --paper would take its contrast with a.css:2:17 #767676 from 4.54 to 4.35
+      a.css:3:26 #fff: --paper would take its contrast with a.css:4:17 #767676 from 4.54 to 4.35
+      a.css:5:20 #fff: --paper would take its contrast with a.css:6:17 #767676 from 4.54 to 4.35
+
+    Skipped:
+      a.css:1:71 #000: its declaration is for particular browsers
+      a.css:1:77 #010101: its declaration is for particular browsers
+      a.css:3:76 #000: its declaration is for particular browsers
+      a.css:3:82 #010101: its declaration is for particular browsers
+
+    Replaced 8 values. Kept for contrast: 3. No close token: 0. Skipped: 4.
+    """
+  entries = [
+    "paper background #fafafa",
+    "link text #767676",
+    "ink text #000000",
+    "night background #000000",
+  ]
+  expect_runs(entries, [("a.css", source)], [report], flags: "")
+}
