@@ -176,3 +176,33 @@ test "the color that wins in any browser is paired" (drawn: List<Rival>, reads_h
   expect cascade.known_pairs(project).pairs
     .any(pair => project.text(pair.text.span) == "#11{winner}" and pair.backgrounds.size == 1)
 }
+
+// How the link gets a background that only some browsers paint, and any rules that this needs.
+const special_backgrounds: List<(Str, Str)> = [
+  (`background: #ddd \9`, ""),
+  (`background: -o-linear-gradient(#ddd, #ddd)`, ""),
+  (`background: var(--x)`, `:root { --x: linear-gradient(left, #ddd, #ddd) }`),
+  (`background: var(--x)`, `:root { --x: var(--y) } b { --y: -moz-linear-gradient(#ddd, #ddd) }`),
+  (`background: var(--x)`, `_:-ms-lang(x), :root { --x: #ddd }`),
+  (`background: rgb(var(--x))`, `_:-ms-lang(x), :root { --x: 221 221 221 }`),
+  ("", `a, ::-moz-selection { @media print { background: #ddd } }`),
+  ("", `@scope (body, :-moz-any-link) { a { background: #ddd } }`),
+]
+
+test "a background for particular browsers is paired, and so is the one behind it" {
+  (declaration, rules) = special_backgrounds[each(0..special_backgrounds.size)]
+  source = "body \{ background: #ccc } a \{ color: #111; {declaration} } {rules}"
+  expect backgrounds_in(source) == Set.of(["#dddddd", "#cccccc"])
+}
+
+test "a background that every browser reads still covers the page, even beside a hack" {
+  rules = each(
+    `a { background: #ddd; background: #ddd \9 }`,
+    `a { background: #ddd } _:-ms-lang(x), a { background: #ddd }`,
+    `a, .-ms-grid, .no-moz-x, [href=":-o-"] { background: #ddd }`,
+    `a { background: var(--x); --x: #ddd } _:-ms-lang(x), a { --x: #ddd }`,
+    `a { background: rgb(var(--x)); --x: 221 221 221 } _:-ms-lang(x), a { --x: 221 221 221 }`,
+  )
+
+  expect backgrounds_in(`body { background: #ccc } a { color: #111 }` + rules).keys() == ["#dddddd"]
+}

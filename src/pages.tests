@@ -113,6 +113,45 @@ test "one more stylesheet takes no pair away, except the white page that it cove
   }
 }
 
+// Ways to write a rule so that only some browsers read it. Its selector goes at the @, and its
+// declaration at the %, with the value at the $.
+table Hack          | css: Str {
+  backslash         | `@ { %: $ \9 }`
+  important         | `@ { %: $ \9 !important }`
+  old_gradient      | `@ { background-image: linear-gradient(top, #ddf, #ddf) }`
+  prefixed_gradient | `@ { background: -moz-linear-gradient(#ddf, #ddf) }`
+  listed            | `_:-ms-lang(x), @ { %: $ }`
+  listed_after      | `@, _::-WEBKIT-full-page-media { %: $ !important }`
+  inside_list       | `@, :not(:-moz-any-link) { %: $ }`
+  nested            | `html, _:-o-prefocus { @ { %: $ } }`
+}
+
+test "what only some browsers read takes no pair away from the others" (
+  rules: List<Rule>,
+  target: Target,
+  file: File,
+  is_text: Bool,
+) {
+  (property, value) = if is_text { ("color", "#113") } else { ("background-color", "#ddf") }
+  hack = each(Hack.all).css.replace("@", target.css).replace("%", property).replace("$", value)
+
+  var files = files_of(rules)
+  plain = pairs_of(project_of(files.map(each => each[..])))
+  start = files[file].size
+  files[file] += hack
+  project = project_of(files.map(each => each[..]))
+  known = pairs_of(project)
+
+  // The hack's selector may show text on another rule's background, which covers the white page.
+  others = known.filter(pair => pair.backgrounds.all(paint => {
+    paint.span.sheet != file or paint.span.start < start
+  }))
+
+  for pair in plain {
+    expect known.has(pair) or others.any(other => covers_page_of(project, pair, other))
+  }
+}
+
 test "a lower limit on joined colors loses no pair without saying so" (rules: List<Rule>) {
   files = files_of(rules)
   project = project_of(files.map(file => file[..]))
