@@ -20,7 +20,7 @@ None.
 14. Without `--variables`, no value in a variable is replaced. With it, no pair is lost that protects a value without it.
 15. A value gets a token beyond the allowed distance only if I assigned it to that token.
 16. An assigned value never gets another token.
-17. A color that needs a state, a theme or a media query never takes away a pair that shows without it, within the limits that README.md gives.
+17. A color that needs a state, a theme, a media query or a particular browser never takes away a pair that shows without it, within the limits that README.md gives.
 18. An assignment never takes a faint inherited pair from 1.5 or more to under 1.5.
 
 ## Other rules
@@ -31,7 +31,7 @@ None.
 - A stylesheet is refused if its blocks nest more than 64 deep, or if one nested rule, written out in full, has more than about 10,000 selector parts.
 - Zero, `transparent`, and sizes in units other than px and rem are neither replaced nor reported. Nor are positions, widths, heights, line heights or a shadow's offsets.
 - Declarations are taken to be valid CSS. One that a browser would drop for a typo may still have its values replaced.
-- A declaration for particular browsers, such as one with `\9` or a vendor's prefix, overrides no other.
+- In a selector, a vendor's prefix is one hyphen at the start of a pseudo-class or pseudo-element, so `.-ms-grid` has none. It counts for the rules nested inside too, and a variable that only such rules define may be undefined. Their values are still replaced.
 - Assigned values are decided first, and then the rest, each in the order of the files and their text. If a text color and its background could each be replaced but not both, the one that's decided earlier is.
 - Assignments are first tried all at once, so light text on dark can become dark on light. Those in a pair that this harms are then tried one at a time.
 - Where 1rem varies, `20px` still assigns `1.25rem`, at `root_font_size`. Of the two, the one in the token's unit is replaced.

@@ -103,6 +103,8 @@ The command sees no HTML, so it follows the cascade as far as the selectors show
 
 Any stylesheet may be absent from a page, so a pair is known if it shows with any choice of them. A rule only hides a pair, by overriding or covering one of its colors, if it's in a file that holds one of them. So a print.css takes no protection away, while a theme file that sets both a dark background and the text on it still hides the usual text there. A variable that only other files define may be undefined, and is looked through as well. The one exception is that text that shows on another file's background isn't also tried on the white page which that background covers.
 
+What's written for particular browsers makes its own pairs, but overrides and covers nothing. That's a declaration with a vendor's prefix in its value, a hack such as `\9`, or the old `linear-gradient(top, …)`, even in a variable. It's also any rule with a vendor's prefix anywhere in its selectors, as in `_:-ms-lang(x), .bar a`.
+
 A bare `::placeholder` makes the pairs that the empty rules `input::placeholder {}` and `textarea::placeholder {}` would add. So does the one in `.form ::placeholder`, inside `.form`.
 
 A narrower form of `.card` asks all that `.card` asks, and more: further classes, attributes, an id, a tag or ancestors. If the stylesheets color `.dark .card`, then `.card p` is also tried as `.dark .card p`, under its own media queries, and the cascade decides what shows there. That goes for each ancestor that a selector names, with one narrower form at a time. So the text of `.list .card p` meets `.list.dark`, `.card.selected` and `.dark .list .card`. A form that has ancestors of its own has to ask for all of the selector's too, so `.night .card` makes no pair with `.day .card p`. Nor does `.card.night` with `.card.day p`, or a bare `.dark` with `.card p`. An ancestor that's nested in itself counts too, so the text of `.nav > ul a` meets `.nav > ul ul`, although that of `.nav > ul > a` doesn't.
@@ -139,6 +141,7 @@ These are limits too, but there's no warning for them:
 - one attribute test that implies another, as `[href^=https]` does `[href^=http]`. Only `[a=b]` is known to match `[a]`, and `h1 + p` to match `h1 ~ p`
 - a pseudo-class's argument that's spelled two ways, as `2n+1` and `2n + 1`
 - one theme's text color with another's background, where both are in variables, as above
+- a pair that's hidden by a selector hack with no vendor's prefix, such as `_:future, .bar a`, or by other syntax that browsers drop, such as `radial-gradient(center, …)`. Every browser is taken to read those
 - a color in `@keyframes` with the element that's animated
 - text on `background: currentColor`, on a gradient inside `image-set()`, or on the blend of two gradients in one variable
 - the page behind `var(--bg)` where only a theme defines it, or behind a gradient that another rule makes small
@@ -174,7 +177,7 @@ The proofs cover choosing the tokens and editing the text. They take on trust wh
 
 Beside the examples, there are these tests:
 - A model of a browser matches selectors and runs the cascade on generated stylesheets. What it shows on a selector's element, as written and at rest, has to be a known pair, within the limits above, and no pair there may be one that it could never show. It knows tags, classes, `:hover`, themes, descendants, children, media queries and `!important`. Ids, attributes, siblings, pseudo-elements, layers and gradients aren't in it, and rest on examples and the comparisons below.
-- Generated sites of four stylesheets, with variables, gradients and layers, have to keep every pair that any three of them have, apart from the covered white page.
+- Generated sites of four stylesheets, with variables, gradients and layers, have to keep every pair that any three of them have, apart from the covered white page. They also have to keep every pair when a hack for particular browsers is added.
 - The whole command runs at each limit and just past it, except that the limits on narrower forms and on blending are tried at a small size, and far past their real ones.
 - Smaller models cover one element each: its gradients on top of each other, which color wins among layers, scopes and hacks, and which attributes and siblings imply others.
 - The whole command runs on generated sites of three stylesheets, with hues, translucent colors, sizes and every purpose, both with assignments and without. A model with its own arithmetic judges the written files and the report.

@@ -33,7 +33,8 @@ pub data Film {
   relies_on: List<List<Size>> = [],
 }
 
-// One declaration's effect on one surface. Its films go from the top down. A reset is an `all`.
+// One declaration's effect on one surface. Its films go from the top down. A reset is an `all`. If
+// only particular browsers read the declaration or its rule, it overrides and covers nothing.
 pub data Coat {
   sheet: Size,
   block: Size,
@@ -81,6 +82,7 @@ pub fn Coats.of(project: Project) -> Coats {
   var suppliers = Suppliers.of(project)
   for position, sheet in project.sheets {
     tilings = tiling.of_blocks(sheet)
+    is_prefixed = selectors.prefixed_blocks(sheet)
     for order, declaration in sheet.declarations {
       Declaration { block, is_important, .. } = declaration
       if not sheet.blocks[block].is_style { continue }
@@ -93,7 +95,8 @@ pub fn Coats.of(project: Project) -> Coats {
           scope: scope_of(sheet, block),
           is_important,
           is_reset: declaration.property == "all",
-          is_browser_specific: literals.is_browser_specific(sheet, declaration.value),
+          is_browser_specific: is_prefixed[block]
+            or literals.is_browser_specific(sheet, declaration.value),
           surface,
         }
 

@@ -109,7 +109,9 @@ fn Joins.to_join(self, all: Contests, contests: [Size], is_text: Bool) -> List<M
 // The stylesheets whose colors further out never show, because one of their rivals here always
 // applies, and nothing can show through any rival.
 fn Joins.covering_sheets(self, all: Contests, rivals: [Match]) -> List<Size> {
-  sheets = rivals.filter(each => each.needs == no_needs).map(each => all.sheet_of(each.entry))
+  sheets = rivals
+    .filter(each => each.needs == no_needs and not all.coat_of(each.entry).is_browser_specific)
+    .map(each => all.sheet_of(each.entry))
   is_solid = rivals.all(each => all.coat_of(each.entry).films.any(film => {
     not film.is_see_through
       and film.relies_on.is_empty()

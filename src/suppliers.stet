@@ -1,12 +1,14 @@
 // Finds the other stylesheets that a color needs, because only they define one of its variables.
 import ./mentions
 import ./project { Project }
+import ./selectors
 import ./stylesheet { Run }
 
 // A var() in the stylesheet at position `sheet`. It's spare if it works without a definition.
 data Use { name: Text, sheet: Size, is_spare: Bool }
 
-// The stylesheets that define a variable, in order, and the variables in those definitions.
+// The stylesheets that define a variable, in order, and the variables in those definitions. A
+// rule for particular browsers can't be relied on, so its stylesheet isn't counted.
 data Supply { sheets: List<Size> = [], uses: Set<Use> = Set() }
 
 // `answers` saves following a long chain again for each of its uses.
@@ -18,10 +20,14 @@ pub type Suppliers {
 pub fn Suppliers.of(project: Project) -> Suppliers {
   var all = Suppliers {}
   for position, sheet in project.sheets {
+    is_prefixed = selectors.prefixed_blocks(sheet)
     for declaration in sheet.declarations {
       name = sheet.variable_set_by(declaration) else continue
       edit supply = all.by_name.get_or_insert(name, Supply {})
-      if supply.sheets.last() != position { supply.sheets.push(position) }
+      if not is_prefixed[declaration.block] and supply.sheets.last() != position {
+        supply.sheets.push(position)
+      }
+
       supply.uses.extend(uses_in(project, position, declaration.value))
     }
   }

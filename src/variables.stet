@@ -75,7 +75,8 @@ pub fn Variables.of(
         }
       }
 
-      if mentions.has_unknown_color(sheet, declaration.value) {
+      if mentions.has_unknown_color(sheet, declaration.value)
+          or literals.is_browser_specific(sheet, declaration.value, skips_names: true) {
         _ = definitions.colors.get_or_insert(unknown, [])
       }
     }
