@@ -587,3 +587,33 @@ test "what's written for particular browsers hides no pair from the others" with
   ]
   expect_runs(entries, [("a.css", source)], [report], flags: "")
 }
+
+test "a state with no tag or class before it makes pairs below a named ancestor" with scenarios {
+  source = """
+    .menu > li \{ color: #767676 }
+    .menu > :hover \{ background: #fff }
+    .rows > li a \{ color: #767676 }
+    .rows > :nth-child(odd) \{ background: #fff }
+    .form label \{ color: #767676 }
+    .form *:focus \{ background: #fff }
+    .list > :hover \{ background: #fff }
+    :active \{ background: #fff }
+    """
+  report = """
+    Replaced:
+      a.css:1:21 #767676 -> var(--link), exact
+      a.css:3:23 #767676 -> var(--link), exact
+      a.css:5:22 #767676 -> var(--link), exact
+      a.css:7:30 #fff -> var(--paper), 1.73 away
+      a.css:8:23 #fff -> var(--paper), 1.73 away
+
+    Kept to protect contrast:
+      a.css:2:30 #fff: --paper would take its contrast with a.css:1:21 #767676 from 4.54 to 4.35
+      a.css:4:39 #fff: --paper would take its contrast with a.css:3:23 #767676 from 4.54 to 4.35
+      a.css:6:29 #fff: --paper would take its contrast with a.css:5:22 #767676 from 4.54 to 4.35
+
+    Replaced 5 values. Kept for contrast: 3. No close token: 0. Skipped: 0.
+    """
+  entries = ["paper background #fafafa", "link text #767676"]
+  expect_runs(entries, [("a.css", source)], [report], flags: "")
+}
