@@ -9,6 +9,7 @@ pub table Compound | css: Str      | asks: Str {
   hovered_item     | "li:hover"    | "li hover"
   hovered_card     | ".card:hover" | "card hover"
   anything         | "*"           | ""
+  hovered          | ":hover"      | "hover"
 }
 
 pub table Root | css: Str    | asks: Str {
@@ -40,19 +41,26 @@ pub data Page { elements: List<Element>, media: List<Medium> = [] }
 // Something that may be so or not, without changing which elements there are.
 pub type Switch = word(position: Size, word: Text) | medium(Medium)
 
+// README.md gives a bare :hover with no named ancestor as a limit, so there it's drawn as `*`.
+fn Path.compound(self, position: Size) -> Compound {
+  is_unnamed =
+    @root is none and @links[..position + 1].all(link => link.compound is :anything | :hovered)
+  if is_unnamed { :anything } else { @links[position].compound }
+}
+
 fn Path.demands(self) -> List<Demand> {
   var demands = List<Demand>()
   if @root is some(root) { demands.push(Demand { words: root.asks, is_child: false }) }
   for position, link in @links {
     is_child = link.is_child and (position > 0 or @root is some(:body | :dark_body))
-    demands.push(Demand { words: link.compound.asks, is_child })
+    demands.push(Demand { words: @compound(position).asks, is_child })
   }
 
   demands
 }
 
 pub fn Path.css(self) -> Text {
-  var names = @links.map(link => link.compound.css), css = ""
+  var names = List.filled_by(@links.size, at => @compound(at).css), css = ""
   if @root is some(root) { names.insert(0, root.css) }
   for position, demand in @demands() {
     css += "{if demand.is_child { "> " } else { "" }}{names[position]} "

@@ -574,6 +574,7 @@ test "where every child is colored, a descendant is paired as that child and ins
   outer: browser.Path,
   inner: browser.Compound,
   paper: browser.Paper,
+  needs_hover: Bool,
   others: Rules,
 ) {
   if outer.links.is_empty() and outer.root == :dark_html { return }
@@ -584,7 +585,7 @@ test "where every child is colored, a descendant is paired as that child and ins
   )
 
   endings: List<List<browser.Link>> = [
-    [any_child],
+    [browser.Link { ..any_child, compound: if needs_hover { :hovered } else { :anything } }],
     [plain],
     [any_child, plain],
     [browser.Link { ..plain, is_child: true }],

@@ -192,3 +192,19 @@ test "a child of html is the body, unless it's said to be something else" {
   expect applies("body", each("html > *", ":root > .a", "html.dark > [a]:hover")) == "always"
   expect applies("body", each("html > head", "html > div.a", "html::before")) == "never"
 }
+
+test "below a named ancestor, a bare state meets just what a star does" {
+  above = each(".a ", ".a > ", "body ", ":root ", "[x] * > ", ".a:hover :focus ", ":hover .a ")
+  below = each("", " p", " > p", "::before")
+  element =
+    each(".a", ".a p", ".a > p", ".a li > p", "[x] .a > li p", ".a > li::before", ":hover .a p")
+  state = each(":active", "*:active", ":nth-child(odd):not(.b)", ":is(:active)")
+  expect (applies("{above}{state}{below}", element) is "never" | "missing from the index")
+    == (applies("{above}*{below}", element) == "never")
+}
+
+test "with no named ancestor, a bare state only meets an element that asks for it" {
+  selector = each(":hover", "* > :hover", ":focus :hover")
+  expect applies(selector, ":focus > .a") == "never"
+  expect applies(selector, ":focus > .a:hover") == "always"
+}
