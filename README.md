@@ -115,6 +115,8 @@ Each selector's element is tried as it is, with the states, themes and media que
 
 Whatever its rule sets, the element is also tried at rest, without that rule's states, themes and media queries. So `.footer a:hover`, `body.sale .footer a` and `.footer a` under `@media print` each make the pairs that the empty rule `.footer a {}` would add, while an unconditional `.footer a { color: #000 }` hides the usual link color. A narrower form is tried at rest too. Any pseudo-class counts as a state, and a theme is whatever is asked of `html` or `body`.
 
+Below an ancestor that's named by a tag, a class, an id or an attribute, a step that's only a state meets every element that `*` would there. So `.menu > :hover` and `.menu *:focus` meet `.menu > li`.
+
 A step of a selector may stand for any ancestor that fits it, so `.menu > li a` applies to `.menu > li li a`, and `li:hover a` does when either `li` is hovered. If one selector can fit an element in more than 8 such ways, the 8 that use the nearest ancestors are tried.
 
 Each alternative of `:is()` or `:where()` makes the pairs that it would if it were written out, with the specificity that CSS gives. One with a descendant or child combinator inside and no `&`, such as `:is(.a .b)`, is left unknown, and so are lists more than 64 deep inside each other. If a selector's lists make more than 1,024 combinations, only some are tried, with every alternative in at least one.
@@ -137,6 +139,7 @@ These are limits too, but there's no warning for them:
 - classes that meet only in the markup, such as `.card` and `.card-title`
 - `.dark .card` with `.list .card p`, since each asks for an ancestor that the other lacks
 - a link's usual color on `.footer`, if only `.dark .footer a { color: #000 }` puts it there. An ancestor that isn't named as `html` or `body` is no theme, and is never left out
+- a wholly bare state, as in `:hover` or `:focus a`, with an element whose selector doesn't ask for that state
 - a pair that needs a third rule's state, or two narrower forms at once
 - one attribute test that implies another, as `[href^=https]` does `[href^=http]`. Only `[a=b]` is known to match `[a]`, and `h1 + p` to match `h1 ~ p`
 - a pseudo-class's argument that's spelled two ways, as `2n+1` and `2n + 1`

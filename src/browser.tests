@@ -90,13 +90,13 @@ pub fn Page.named(self) -> List<Size> {
   List.filled_by(@elements.size, at => Size(at)).filter(at => @elements[at] is not none)
 }
 
-// A theme may be set on html or body, and anything inside them may be hovered.
+// A theme may be set on html or body, and anything inside html may be hovered.
 pub fn Page.switches(self) -> List<Switch> {
   var switches =
     Medium.all.filter(medium => not @media.has(medium)).map(each => Switch.medium(each))
   for position in @named() {
-    word = if position < 2 { "dark" } else { "hover" }
-    if not @has(position, word) { switches.push(:word(position, word)) }
+    if position < 2 and not @has(position, "dark") { switches.push(:word(position, "dark")) }
+    if position > 0 and not @has(position, "hover") { switches.push(:word(position, "hover")) }
   }
 
   switches

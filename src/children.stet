@@ -3,14 +3,15 @@
 import ./matching { Index, Lineage }
 import ./selectors { Selector, Step }
 
-// What comes before each `> *` in the selectors that color an element.
+// What comes before each `> *` or `> :hover` in the selectors that color an element.
 pub type Parents { all: List<Selector> = [], index: Index = Index {} }
 
 pub fn Parents.of(colored: Set<List<Step>>) -> Parents {
   var distinct = Set<List<Step>>(), parents = Parents {}
   for steps in colored {
     for position, step in steps {
-      if step.is_child and step.parts.is_empty() { distinct.add(copy steps[..position]) }
+      is_any = step.parts.all(part => matching.is_state(steps[..position + 1], part))
+      if step.is_child and is_any { distinct.add(copy steps[..position]) }
     }
   }
 

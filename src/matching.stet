@@ -42,12 +42,17 @@ fn add_implied(edit parts: List<Text>) {
   }))
 }
 
-// Whether any element that the rest of the step matches could come to match this part too. A page
-// has just one html and one body, so a class on those, such as a theme's, is a state as well.
-fn is_state(step: Step, part: Str) -> Bool {
-  if is_root(step) { return part is not "html" | "body" }
-  is_pseudo_class(part) and not is_bare_state(step)
+// Whether any element that the rest of the last step matches could come to match this part of it
+// too. A pseudo-class needs a name in its own step or above, or a bare :hover would meet
+// everything.
+pub fn is_state(steps: [Step], part: Str) -> Bool {
+  is_theme(steps[steps.size - 1], part)
+    or (is_pseudo_class(part)
+      and steps.any(step => not step.parts.all(other => is_pseudo_class(other))))
 }
+
+// A page has just one html and one body, so a class on those is a state as well.
+fn is_theme(step: Step, part: Str) -> Bool { is_root(step) and part is not "html" | "body" }
 
 fn is_root(step: Step) -> Bool { step.parts.has("html") or step.parts.has("body") }
 fn is_pseudo_class(part: Str) -> Bool { part.starts_with(":") and not part.starts_with("::") }
@@ -65,13 +70,13 @@ pub fn at_rest(written: [Step]) -> List<Step>? {
 
   var steps = written[first..].map(step => Step {
     parts: step.parts.filter(
-      part => not is_state(step, part) and not is_pseudo_class(part.trim_chars(combinators))
+      part => not is_theme(step, part) and not is_pseudo_class(part.trim_chars(combinators))
     ),
     is_child: step.is_child,
   })
 
   // Every page has html and body, so those that were only named for a theme's sake can go.
-  if written.any(step => is_root(step) and step.parts.any(part => is_state(step, part))) {
+  if written.any(step => step.parts.any(part => is_theme(step, part))) {
     while steps is [top, next, ..] and is_root(top) and (is_root(next) or not next.is_child) {
       _ = steps.remove(0)
     }
@@ -81,8 +86,10 @@ pub fn at_rest(written: [Step]) -> List<Step>? {
   steps
 }
 
-fn can_match(step: Step, element: Step) -> Bool {
-  step.parts.all(part => element.parts.has(part) or is_state(step, part))
+// Whether the last of these steps can match the element.
+fn can_match(steps: [Step], element: Step) -> Bool {
+  step = steps[steps.size - 1]
+  step.parts.all(part => element.parts.has(part) or is_state(steps, part))
     and element.parts.all(part => not part.starts_with("::") or step.parts.has(part))
 }
 
@@ -90,10 +97,10 @@ fn can_match(step: Step, element: Step) -> Bool {
 // to apply, and there are several if a state could be that of different ancestors.
 pub fn ways_to_apply(selector: Selector, lineage: [Step], level: Size) -> Ways {
   // This turns most selectors away, and costs less than fitting a chain.
-  if not can_match(selector.steps[selector.steps.size - 1], lineage[level]) { return Ways {} }
+  if not can_match(selector.steps, lineage[level]) { return Ways {} }
 
   var first = chain_start(selector.steps)
-  last_chain = fit(selector.steps[first..], lineage, level) else return Ways {}
+  last_chain = fit(selector.steps, lineage, level) else return Ways {}
   var ways = Ways { all: [last_chain] }
   while first > 0 and not ways.all.is_empty() {
     ways = extended(ways, selector.steps[..first], lineage)
@@ -103,13 +110,19 @@ pub fn ways_to_apply(selector: Selector, lineage: [Step], level: Size) -> Ways {
   ways
 }
 
-// Puts a chain on the lineage, with its last step at `level`.
-fn fit(chain: [Step], lineage: [Step], level: Size) -> Way? {
+// Puts the last chain of these steps on the lineage, with its last step at `level`.
+fn fit(steps: [Step], lineage: [Step], level: Size) -> Way? {
+  first = chain_start(steps)
+  chain = steps[first..]
   top = try Size.of(level + 1 - chain.size)
   var states = List<State>()
   for position, step in reverse chain {
     at = top + position
-    if not can_match(step, lineage[at]) or (at > top and not lineage[at].is_child) { return none }
+    if not can_match(steps[..first + position + 1], lineage[at])
+        or (at > top and not lineage[at].is_child) {
+      return none
+    }
+
     for part in step.parts {
       if not lineage[at].parts.has(part) { states.push(State { level: at, part }) }
     }
@@ -126,7 +139,7 @@ fn extended(ways: Ways, steps: [Step], lineage: [Step]) -> Ways {
   var longer = Ways { has_more: ways.has_more }
   for way in ways.all {
     for level in reverse 0..way.top {
-      above = fit(steps[first..], lineage, level) else continue
+      above = fit(steps, lineage, level) else continue
       if longer.all.size == Limit.ways.most {
         longer.has_more = longer.has_more or has_room(steps[..first], lineage[..above.top])
         break
@@ -147,7 +160,7 @@ fn has_room(steps: [Step], ancestors: [Step]) -> Bool {
 
   first = chain_start(steps)
   for level in reverse 0..ancestors.size {
-    nearest = fit(steps[first..], ancestors, level) else continue
+    nearest = fit(steps, ancestors, level) else continue
     return has_room(steps[..first], ancestors[..nearest.top])
   }
 
@@ -160,7 +173,8 @@ pub fn asks_all_of(lineage: [Step], steps: [Step]) -> Bool {
   var levels: List<Size> = [lineage.size - 1]
   for position, step in reverse steps {
     levels.retain(at => {
-      step.parts.all(part => lineage[at].parts.has(part)) and can_match(step, lineage[at])
+      step.parts.all(part => lineage[at].parts.has(part))
+        and can_match(steps[..position + 1], lineage[at])
     })
 
     nearest = levels.last() else return false
@@ -183,7 +197,11 @@ data Filed { id: Size, required: u64 }
 pub data Index { by_part: Map<Text, List<Filed>> = Map() }
 
 pub fn Index.add(edit self, selector: Selector, id: Size) {
-  required = selector.steps.flat_map(step => step.parts.filter(part => not is_state(step, part)))
+  var required = List<Text>()
+  for at, step in selector.steps {
+    required.append(step.parts.filter(part => not is_state(selector.steps[..at + 1], part)))
+  }
+
   rarest: Text = required.min_by(part => @by_part.get(part)?.size else 0) else ""
   @by_part.get_or_insert(rarest, []).push(Filed { id, required: bits_of(required) })
 }
