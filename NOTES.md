@@ -1,7 +1,8 @@
 # Notes
 
 ## Open questions about the spec
-None.
+- **Is `.dark` in `.dark .footer a` a theme, to be left out at rest?** It's taken not to be, since nothing tells it from a component. Only what's asked of `html` or `body` is. README.md gives that as a limit.
+- **Should a rule that's only for a prefixed pseudo-element, such as `::-moz-selection`, cover nothing too?** It's taken so, as for any vendor's prefix. Its text is then also paired with the page behind it, which can keep a value that could have been replaced.
 
 ## Rules that must always hold
 1. A token is used only for the purpose that I declared for it.

@@ -188,6 +188,8 @@ Beside the examples, there are these tests:
 - With `--variables`, a slow model writes each value out at each use. Another judges the files that the whole command leaves for generated themes. Values outside the variables have to have the same pairs with the option as without.
 - A simulated machine kills a run, cuts its power and fails its disk at each file operation, and a script runs 100,000 rules, which takes a few seconds. So do 1,000 states or themes of one element, since their time grows with the square of their number, and 100 themes with 1,000 rules inside them. Another script gives 100,000 rules as many assigned colors, and is as quick.
 
+A third script runs sites of a few KB whose translucent backgrounds multiply, such as 60 themes on three layers, or 600 stylesheets that share two class names. Measured by hand, each takes up to about 2 seconds and under 1 GB. On generated sites, a lower limit on blending has to lose no pair without a warning, and to keep each gray text on its darkest and its lightest background.
+
 Dozens of stylesheets that all color the same elements take longer, since each may be absent. Such sites took about 20 seconds when timed by hand.
 
 With `--variables`, a script runs 100,000 rules that use 1,000 variables under five themes, in about 5 seconds. Timed by hand, that took 6 to 11 seconds when the rules chose their variables at random, and up to 15 seconds and 2 GB if no rule defines both of them, so that every theme's text meets every theme's background.
