@@ -1,13 +1,9 @@
 // Runs the whole command with tokens that name the values which they replace.
-import server/scenarios { CommandResult, read_file, run_command, write_file }
-import ./definitions { expect_runs }
-import ./helpers { token_json }
-import ./main
+import server/scenarios { CommandResult, read_file, run_command }
+import ./runs { expect_run, with_site }
 
 test "define leaves out what a token replaces" with scenarios {
-  scenarios.run(main.main, autostart: false, () => {
-    entries = ["ink text #333333 for #444", "space-4 spacing 1rem for 20px"]
-    write_file("tokens.json", token_json(entries))
+  with_site(["ink text #333333 for #444", "space-4 spacing 1rem for 20px"], [], () => {
     expect run_command("define tokens.json")
       == CommandResult { stdout: ":root \{\n  --ink: #333333;\n  --space-4: 1rem;\n}\n" }
   })
@@ -27,9 +23,7 @@ test "both commands refuse a wrong assignment, and name its tokens" with scenari
     ),
   )
 
-  scenarios.run(main.main, autostart: false, () => {
-    write_file("tokens.json", token_json([first, second]))
-    write_file("a.css", `.a { color: #333 }`)
+  with_site([first, second], [("a.css", `.a { color: #333 }`)], () => {
     for command in ["apply tokens.json a.css", "define tokens.json"] {
       expect run_command(command)
         == CommandResult { exit_code: 2, stderr: "retoken: tokens.json: {message}\n" }
@@ -64,7 +58,7 @@ test "an assigned value gets its token in any notation, but only for that purpos
     Replaced 3 values. Kept for contrast: 0. No close token: 2. Skipped: 0.
     """
   entries = ["ink text #333333 for #444; #222", "line border #dddddd"]
-  expect_runs(entries, [("a.css", source)], [report], flags: "")
+  expect_run(entries, [("a.css", source)], report)
 }
 
 test "an assignment beats a nearer token, and one that's listed first" with scenarios {
@@ -90,7 +84,7 @@ test "an assignment beats a nearer token, and one that's listed first" with scen
     "body text #333333 for #333",
     "glyph icon #575757 for #3a3a3a",
   ]
-  expect_runs(entries, [("a.css", source)], [report], flags: "--dry-run")
+  expect_run(entries, [("a.css", source)], report, flags: "--dry-run")
 }
 
 test "a size is assigned in rem and as a negative margin, and what's skipped stays so"
@@ -116,7 +110,7 @@ test "a size is assigned in rem and as a negative margin, and what's skipped sta
     Replaced 3 values. Kept for contrast: 0. No close token: 1. Skipped: 1.
     """
   entries = ["space-4 spacing 1rem for 20px; 0", "round radius 4px"]
-  expect_runs(entries, [("a.css", source)], [report], flags: "")
+  expect_run(entries, [("a.css", source)], report)
 }
 
 test "a value in a variable is assigned if the variable has just that purpose" with scenarios {
@@ -134,7 +128,7 @@ test "a value in a variable is assigned if the variable has just that purpose" w
 
     Replaced 1 value. Kept for contrast: 0. No close token: 0. Skipped: 1.
     """
-  expect_runs(["ink text #333333 for #444"], [("a.css", source)], [report])
+  expect_run(["ink text #333333 for #444"], [("a.css", source)], report, flags: "--variables")
 }
 
 test "a token whose name has another meaning is assigned nothing" with scenarios {
@@ -152,7 +146,7 @@ test "a token whose name has another meaning is assigned nothing" with scenarios
     Replaced 1 value. Kept for contrast: 0. No close token: 0. Skipped: 0.
     """
   entries = ["ink text #333333 for #444", "slate text #454545"]
-  expect_runs(entries, [("a.css", source)], [report], flags: "")
+  expect_run(entries, [("a.css", source)], report)
 }
 
 test "where its token would harm a pair, an assigned value stays, and gets no other"
@@ -181,7 +175,7 @@ test "where its token would harm a pair, an assigned value stays, and gets no ot
     "night background #000",
     "paper background #fff",
   ]
-  expect_runs(entries, [("a.css", source)], [report])
+  expect_run(entries, [("a.css", source)], report, flags: "--variables")
 }
 
 test "where 1rem varies, an assignment across units isn't made, and is warned of once"
@@ -190,7 +184,7 @@ test "where 1rem varies, an assignment across units isn't made, and is warned of
     @media (min-width: 60em) \{ html \{ font-size: 20px } }
     .a \{ margin: 20px 1.25rem -20px }
     """
-  stdout = """
+  report = """
     Replaced:
       a.css:2:19 1.25rem -> var(--space-4), 4px away, as assigned
 
@@ -203,18 +197,11 @@ test "where 1rem varies, an assignment across units isn't made, and is warned of
         20px at a.css:2:14, a.css:2:27
 
     Replaced 1 value. Kept for contrast: 0. No close token: 2. Skipped: 1.
-
     """
-  stderr =
-    "retoken: warning: a.css:2:14: 20px is assigned to --space-4, but 1rem varies, so px and "
-      + "rem can't replace each other\n"
-  scenarios.run(main.main, autostart: false, () => {
-    entries = ["space-4 spacing 1rem for 20px"]
-    write_file("tokens.json", token_json(entries, `"root_font_size": "16px"`))
-    write_file("a.css", source)
-    expect run_command("apply tokens.json a.css") == CommandResult { stdout, stderr }
-    expect read_file("a.css") == source.replace("1.25rem", "var(--space-4)")
-  })
+  warning = "a.css:2:14: 20px is assigned to --space-4, but 1rem varies, so px and rem can't "
+    + "replace each other"
+  (entries, settings) = (["space-4 spacing 1rem for 20px"], `"root_font_size": "16px"`)
+  expect_run(entries, [("a.css", source)], report, settings: settings, warning: warning)
 }
 
 test "an assignment that's kept also keeps those that needed it, and no others" with scenarios {
@@ -236,7 +223,7 @@ test "an assignment that's kept also keeps those that needed it, and no others" 
     Would replace 3 values. Kept for contrast: 2. No close token: 0. Skipped: 0.
     """
   entries = ["ink text #000 for #fff", "paper background #fff for #000", "sun text #ff0"]
-  expect_runs(entries, [("a.css", source)], [report], flags: "--dry-run")
+  expect_run(entries, [("a.css", source)], report, flags: "--dry-run")
 }
 
 test "an assignment doesn't make faint inherited text invisible" with scenarios {
@@ -265,5 +252,5 @@ test "an assignment doesn't make faint inherited text invisible" with scenarios 
     "well background #dddddd for #f5f5f5",
     "slate background #989898 for #aaa",
   ]
-  expect_runs(entries, [("a.css", source)], [report], flags: "")
+  expect_run(entries, [("a.css", source)], report)
 }

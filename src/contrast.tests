@@ -1,29 +1,6 @@
 // Runs the whole command on the ways in which a text color can meet its background.
-import server/scenarios { read_file, run_command, write_file }
-import ./definitions { expect_runs }
-import ./helpers { token_json }
-import ./main
-
-// Checks the whole report, and that the stylesheet changes only by `edits`, each from and to.
-fn expect_run(entries: [Str], source: Str, report: Str, edits: [(Str, Str)] = []) {
-  expect_run_on(entries, [("a.css", source)], report, edits)
-}
-
-// The same for several stylesheets, each with its name.
-fn expect_run_on(entries: [Str], files: [(Str, Str)], report: Str, edits: [(Str, Str)]) {
-  scenarios.run(main.main, autostart: false, () => {
-    write_file("tokens.json", token_json(entries))
-    for (name, source) in files { write_file(name, source) }
-    expect run_command("apply tokens.json {files.map(file => file.0).join(" ")}")
-      == scenarios.CommandResult { stdout: "{report}\n" }
-
-    for (name, source) in files {
-      var expected: Text = source
-      for (from, to) in edits { expected = expected.replace(from, to) }
-      expect read_file(name) == expected
-    }
-  })
-}
+import server/scenarios
+import ./runs { expect_run }
 
 test "text with no background is judged on the white page" with scenarios {
   source = """
@@ -42,7 +19,7 @@ test "text with no background is judged on the white page" with scenarios {
     Replaced 2 values. Kept for contrast: 1. No close token: 0. Skipped: 0.
     """
   entries = ["muted text #777777", "ink text #333333", "inverse text #ffffff"]
-  expect_run(entries, source, report, [("#343434", "var(--ink)"), ("#fdfdfd", "var(--inverse)")])
+  expect_run(entries, [("a.css", source)], report)
 }
 
 // On black, #757575 is just readable and --dim isn't. The white page can't protect that pair.
@@ -64,7 +41,7 @@ test "a theme that's set above the body is followed" with scenarios {
 
     Replaced 1 value. Kept for contrast: 2. No close token: 0. Skipped: 0.
     """
-  expect_run(dark_tokens, source, report, [("#000", "var(--night)")])
+  expect_run(dark_tokens, [("a.css", source)], report)
 }
 
 test "a background counts under each definition of its channels" with scenarios {
@@ -80,7 +57,7 @@ test "a background counts under each definition of its channels" with scenarios 
 
     Replaced 0 values. Kept for contrast: 1. No close token: 0. Skipped: 0.
     """
-  expect_run(dark_tokens, source, report)
+  expect_run(dark_tokens, [("a.css", source)], report)
 }
 
 test "a text color counts with its channels and its opacity in variables" with scenarios {
@@ -94,7 +71,7 @@ test "a text color counts with its channels and its opacity in variables" with s
 
     Replaced 0 values. Kept for contrast: 1. No close token: 0. Skipped: 0.
     """
-  expect_run(["paper background #fafafa"], source, report)
+  expect_run(["paper background #fafafa"], [("a.css", source)], report)
 }
 
 test "a color whose opacity is a variable counts, and is reported" with scenarios {
@@ -110,7 +87,7 @@ test "a color whose opacity is a variable counts, and is reported" with scenario
 
     Replaced 0 values. Kept for contrast: 1. No close token: 0. Skipped: 1.
     """
-  expect_run(dark_tokens, source, report)
+  expect_run(dark_tokens, [("a.css", source)], report)
 }
 
 test "each alternative of :is() makes its own pairs" with scenarios {
@@ -129,10 +106,7 @@ test "each alternative of :is() makes its own pairs" with scenarios {
 
     Replaced 2 values. Kept for contrast: 1. No close token: 0. Skipped: 0.
     """
-  expect_run(dark_tokens, source, report, [
-    ("#000", "var(--night)"),
-    (`em { color: #757575`, `em { color: var(--dim)`),
-  ])
+  expect_run(dark_tokens, [("a.css", source)], report)
 }
 
 test "each alternative of :where() makes its own pairs" with scenarios {
@@ -149,7 +123,7 @@ test "each alternative of :where() makes its own pairs" with scenarios {
 
     Replaced 1 value. Kept for contrast: 1. No close token: 0. Skipped: 0.
     """
-  expect_run(dark_tokens, source, report, [("#000", "var(--night)")])
+  expect_run(dark_tokens, [("a.css", source)], report)
 }
 
 const component_tokens: List<Str> = [
@@ -176,7 +150,7 @@ test "a component is followed under a theme that names neither html nor body" wi
 
     Replaced 2 values. Kept for contrast: 1. No close token: 0. Skipped: 0.
     """
-  expect_run(component_tokens, source, report, [("#fff", "var(--paper)"), ("#000", "var(--night)")])
+  expect_run(component_tokens, [("a.css", source)], report)
 }
 
 test "the cascade decides which text shows in a themed component" with scenarios {
@@ -197,11 +171,7 @@ test "the cascade decides which text shows in a themed component" with scenarios
 
     Replaced 3 values. Kept for contrast: 1. No close token: 0. Skipped: 0.
     """
-  expect_run(component_tokens, source, report, [
-    ("#000", "var(--night)"),
-    ("#fff", "var(--inverse)"),
-    (`p { color: #757575`, `p { color: var(--dim)`),
-  ])
+  expect_run(component_tokens, [("a.css", source)], report)
 }
 
 test "a component is followed with a further class or attribute" with scenarios {
@@ -222,10 +192,7 @@ test "a component is followed with a further class or attribute" with scenarios 
 
     Replaced 2 values. Kept for contrast: 2. No close token: 0. Skipped: 0.
     """
-  expect_run(component_tokens, source, report, [
-    ("#f2f2f2", "var(--tint)"),
-    ("#000", "var(--night)"),
-  ])
+  expect_run(component_tokens, [("a.css", source)], report)
 }
 
 test "a component is followed into the alternatives of a nested rule" with scenarios {
@@ -244,7 +211,7 @@ test "a component is followed into the alternatives of a nested rule" with scena
 
     Replaced 1 value. Kept for contrast: 1. No close token: 0. Skipped: 0.
     """
-  expect_run(component_tokens, source, report, [("#000", "var(--night)")])
+  expect_run(component_tokens, [("a.css", source)], report)
 }
 
 test "text is inherited from a narrower form of a component" with scenarios {
@@ -261,7 +228,7 @@ test "text is inherited from a narrower form of a component" with scenarios {
 
     Replaced 1 value. Kept for contrast: 1. No close token: 0. Skipped: 0.
     """
-  expect_run(component_tokens, source, report, [("#000", "var(--night)")])
+  expect_run(component_tokens, [("a.css", source)], report)
 }
 
 test "selectors of which neither is narrower make no pair" with scenarios {
@@ -280,10 +247,7 @@ test "selectors of which neither is narrower make no pair" with scenarios {
 
     Replaced 4 values. Kept for contrast: 0. No close token: 0. Skipped: 0.
     """
-  expect_run(component_tokens, source, report, [
-    ("#000", "var(--night)"),
-    ("#757575", "var(--dim)"),
-  ])
+  expect_run(component_tokens, [("a.css", source)], report)
 }
 
 test "a narrower form may be in another stylesheet" with scenarios {
@@ -296,15 +260,9 @@ test "a narrower form may be in another stylesheet" with scenarios {
 
     Replaced 1 value. Kept for contrast: 1. No close token: 0. Skipped: 0.
     """
-  scenarios.run(main.main, autostart: false, () => {
-    write_file("tokens.json", token_json(["gray text #757575", "coal background #040404"]))
-    write_file("theme.css", `.dark .card { background: #000 }`)
-    write_file("card.css", `.card p { color: #757575 }`)
-    expect run_command("apply tokens.json theme.css card.css")
-      == scenarios.CommandResult { stdout: "{report}\n" }
-    expect read_file("theme.css") == `.dark .card { background: #000 }`
-    expect read_file("card.css") == `.card p { color: var(--gray) }`
-  })
+  (theme, card) = (`.dark .card { background: #000 }`, `.card p { color: #757575 }`)
+  entries = ["gray text #757575", "coal background #040404"]
+  expect_run(entries, [("theme.css", theme), ("card.css", card)], report)
 }
 
 test "a child step is followed past a nearer ancestor that only looks right" with scenarios {
@@ -321,7 +279,7 @@ test "a child step is followed past a nearer ancestor that only looks right" wit
 
     Replaced 1 value. Kept for contrast: 1. No close token: 0. Skipped: 0.
     """
-  expect_run(dark_tokens, source, report, [("#000", "var(--night)")])
+  expect_run(dark_tokens, [("a.css", source)], report)
 }
 
 test "text is followed into a component that's nested in itself" with scenarios {
@@ -338,7 +296,7 @@ test "text is followed into a component that's nested in itself" with scenarios 
 
     Replaced 1 value. Kept for contrast: 1. No close token: 0. Skipped: 0.
     """
-  expect_run(dark_tokens, source, report, [("#000", "var(--night)")])
+  expect_run(dark_tokens, [("a.css", source)], report)
 }
 
 test "text in one state meets a background that needs another" with scenarios {
@@ -356,7 +314,7 @@ test "text in one state meets a background that needs another" with scenarios {
 
     Replaced 1 value. Kept for contrast: 1. No close token: 0. Skipped: 0.
     """
-  expect_run(dark_tokens, source, report, [("#000", "var(--night)")])
+  expect_run(dark_tokens, [("a.css", source)], report)
 }
 
 test "a print stylesheet takes no protection away" with scenarios {
@@ -376,10 +334,7 @@ test "a print stylesheet takes no protection away" with scenarios {
     Replaced 2 values. Kept for contrast: 1. No close token: 0. Skipped: 0.
     """
   entries = ["dim text #737373", "ink text #000000", "night background #000000"]
-  expect_run_on(entries, [("a.css", source), ("print.css", print)], report, [
-    ("background: #000", "background: var(--night)"),
-    ("color: #000", "color: var(--ink)"),
-  ])
+  expect_run(entries, [("a.css", source), ("print.css", print)], report)
 }
 
 test "a third stylesheet doesn't come between text and its background" with scenarios {
@@ -397,10 +352,7 @@ test "a third stylesheet doesn't come between text and its background" with scen
     Replaced 2 values. Kept for contrast: 1. No close token: 0. Skipped: 0.
     """
   entries = ["dim text #737373", "night background #000000", "paper background #ffffff"]
-  expect_run_on(entries, [("card.css", card), ("print.css", print), ("text.css", text)], report, [
-    ("#000", "var(--night)"),
-    ("#fff", "var(--paper)"),
-  ])
+  expect_run(entries, [("card.css", card), ("print.css", print), ("text.css", text)], report)
 }
 
 test "text stays on the white page if it never shows on what covers that" with scenarios {
@@ -417,10 +369,7 @@ test "text stays on the white page if it never shows on what covers that" with s
     Replaced 2 values. Kept for contrast: 1. No close token: 0. Skipped: 0.
     """
   entries = ["muted text #777777", "ink text #000000", "paper background #ffffff"]
-  expect_run_on(entries, [("a.css", source), ("print.css", print)], report, [
-    ("#000", "var(--ink)"),
-    ("#fff", "var(--paper)"),
-  ])
+  expect_run(entries, [("a.css", source), ("print.css", print)], report)
 }
 
 test "a theme still hides the usual text, and the white page behind its background" with scenarios {
@@ -449,12 +398,7 @@ test "a theme still hides the usual text, and the white page behind its backgrou
     "inverse text #ffffff",
     "night background #000000",
   ]
-  expect_run_on(entries, [("a.css", source), ("theme.css", theme)], report, [
-    ("#757575", "var(--dim)"),
-    ("#999", "var(--pale)"),
-    ("#000", "var(--night)"),
-    ("#fff", "var(--inverse)"),
-  ])
+  expect_run(entries, [("a.css", source), ("theme.css", theme)], report)
 }
 
 test "a placeholder is kept, and colors with no purpose are listed" with scenarios {
@@ -478,7 +422,7 @@ test "a placeholder is kept, and colors with no purpose are listed" with scenari
     Replaced 1 value. Kept for contrast: 1. No close token: 0. Skipped: 3.
     """
   entries = ["dim text #737373", "night background #000000"]
-  expect_run(entries, source, report, [("#000", "var(--night)")])
+  expect_run(entries, [("a.css", source)], report)
 }
 
 test "a color that needs a state, a theme or a medium leaves the link at rest protected"
@@ -517,7 +461,7 @@ test "a color that needs a state, a theme or a medium leaves the link at rest pr
     Replaced 8 values. Kept for contrast: 4. No close token: 0. Skipped: 0.
     """
   entries = ["paper background #fafafa", "link text #767676", "ink text #000000"]
-  expect_runs(entries, [("a.css", source)], [report], flags: "")
+  expect_run(entries, [("a.css", source)], report)
 }
 
 test "a hovered link meets a dark card, whatever sets the focused link's color there"
@@ -540,7 +484,7 @@ test "a hovered link meets a dark card, whatever sets the focused link's color t
     Would replace 3 values. Kept for contrast: 1. No close token: 0. Skipped: 0.
     """
   entries = ["dim text #737373", "light text #ffffff", "night background #000000"]
-  expect_runs(entries, [("a.css", source)], [report], flags: "--dry-run")
+  expect_run(entries, [("a.css", source)], report, flags: "--dry-run")
 }
 
 test "what's written for particular browsers hides no pair from the others" with scenarios {
@@ -585,7 +529,7 @@ test "what's written for particular browsers hides no pair from the others" with
     "ink text #000000",
     "night background #000000",
   ]
-  expect_runs(entries, [("a.css", source)], [report], flags: "")
+  expect_run(entries, [("a.css", source)], report)
 }
 
 test "a state with no tag or class before it makes pairs below a named ancestor" with scenarios {
@@ -615,5 +559,5 @@ test "a state with no tag or class before it makes pairs below a named ancestor"
     Replaced 5 values. Kept for contrast: 3. No close token: 0. Skipped: 0.
     """
   entries = ["paper background #fafafa", "link text #767676"]
-  expect_runs(entries, [("a.css", source)], [report], flags: "")
+  expect_run(entries, [("a.css", source)], report)
 }

@@ -1,49 +1,6 @@
 // Runs the whole command with --variables.
-import server/scenarios { CommandResult, read_file, run_command, write_file }
-import ./helpers { token_json }
-import ./main
-
-// The stylesheet with just the replacements that the report lists as made.
-fn as_reported(name: Str, source: Str, report: Str) -> Text {
-  if not report.starts_with("Replaced:") { return source }
-
-  var lines = source.split('\n').map(line => "{line}")
-  for entry in report.cut_text("\n\n").0.lines()[1..].reversed() {
-    (quoted, some(outcome)) = entry.trim().cut_text(" -> ") else panic("it's a replacement")
-    (place, some(value)) = quoted.cut(' ') else panic("it has a place and a value")
-    [file, row, column] = place.split(':').list() else panic("it's a place")
-    if file != name { continue }
-
-    edit line = lines[(row.to_int() else panic("it's a number")) - 1]
-    start = (column.to_int() else panic("it's a number")) - 1
-    expect line[start..].starts_with(value)
-    line = "{line[..start]}{outcome.cut(',').0}{line[start + value.size..]}"
-  }
-
-  lines.join("\n")
-}
-
-// Runs the command once for each report, and checks the files after each run.
-pub fn expect_runs(
-  entries: [Str],
-  files: [(Str, Str)],
-  reports: [Str],
-  flags: Str = "--variables",
-) {
-  scenarios.run(main.main, autostart: false, () => {
-    write_file("tokens.json", token_json(entries))
-    for (name, source) in files { write_file(name, source) }
-
-    for report in reports {
-      before = files.map(file => read_file(file.0) else panic("it's there"))
-      expect run_command("apply {flags} tokens.json {files.map(file => file.0).join(" ")}")
-        == CommandResult { stdout: "{report}\n" }
-      for at, (name, _) in files {
-        expect read_file(name) == as_reported(name, before[at], report)
-      }
-    }
-  })
-}
+import server/scenarios
+import ./runs { expect_apply, expect_run, with_site }
 
 const site_tokens: List<Str> = [
   "ink text #333333",
@@ -95,7 +52,9 @@ test "values in variables are replaced once, or reported as missing" with scenar
 
     Replaced 0 values. Kept for contrast: 0. No close token: 2. Skipped: 0.
     """
-  expect_runs(site_tokens, [("vars.css", definitions), ("a.css", rules)], [first, second])
+  with_site(site_tokens, [("vars.css", definitions), ("a.css", rules)], () => {
+    for report in [first, second] { expect_apply(["vars.css", "a.css"], report, "--variables") }
+  })
 }
 
 test "without the option, they stay" with scenarios {
@@ -112,7 +71,7 @@ test "without the option, they stay" with scenarios {
 
     Replaced 0 values. Kept for contrast: 0. No close token: 1. Skipped: 3.
     """
-  expect_runs(site_tokens, [("vars.css", definitions), ("a.css", rules)], [report], flags: "")
+  expect_run(site_tokens, [("vars.css", definitions), ("a.css", rules)], report)
 }
 
 test "a value that stays is listed with its reason" with scenarios {
@@ -142,7 +101,7 @@ test "a value that stays is listed with its reason" with scenarios {
     Replaced 0 values. Kept for contrast: 0. No close token: 0. Skipped: 5.
     """
   entries = ["ink text #333333", "paper background #ffffff", "space-4 spacing 1rem"]
-  expect_runs(entries, [("a.css", source)], [report])
+  expect_run(entries, [("a.css", source)], report, flags: "--variables")
 }
 
 test "tokens' names, cycles and style queries" with scenarios {
@@ -173,7 +132,7 @@ test "tokens' names, cycles and style queries" with scenarios {
     Replaced 1 value. Kept for contrast: 0. No close token: 0. Skipped: 1.
     """
   entries = ["ink text #333333", "dim text #737373"]
-  expect_runs(entries, [("tokens.css", tokens), ("a.css", source)], [report])
+  expect_run(entries, [("tokens.css", tokens), ("a.css", source)], report, flags: "--variables")
 }
 
 test "a color in a variable is in each pair that it shows in" with scenarios {
@@ -196,7 +155,7 @@ test "a color in a variable is in each pair that it shows in" with scenarios {
     Replaced 3 values. Kept for contrast: 1. No close token: 0. Skipped: 0.
     """
   entries = ["dim text #737373", "night background #000000", "mist background #fafafa"]
-  expect_runs(entries, [("a.css", source)], [report])
+  expect_run(entries, [("a.css", source)], report, flags: "--variables")
 }
 
 test "equal colors in two definitions are each protected, and the other's var() is named"
@@ -218,7 +177,7 @@ test "equal colors in two definitions are each protected, and the other's var() 
 
     Replaced 0 values. Kept for contrast: 2. No close token: 1. Skipped: 0.
     """
-  expect_runs(["mist background #fafafa"], [("a.css", source)], [report])
+  expect_run(["mist background #fafafa"], [("a.css", source)], report, flags: "--variables")
 }
 
 test "a color in a variable changes when the file that defines it is saved" with scenarios {
@@ -240,8 +199,13 @@ test "a color in a variable changes when the file that defines it is saved" with
 
     Replaced 1 value. Kept for contrast: 1. No close token: 0. Skipped: 0.
     """
-  expect_runs(entries, [("b.css", background), ("a.css", text)], [background_first])
-  expect_runs(entries, [("a.css", text), ("b.css", background)], [text_first])
+  expect_run(
+    entries,
+    [("b.css", background), ("a.css", text)],
+    background_first,
+    flags: "--variables",
+  )
+  expect_run(entries, [("a.css", text), ("b.css", background)], text_first, flags: "--variables")
 }
 
 test "a theme's text isn't paired with another theme's background" with scenarios {
@@ -265,7 +229,7 @@ test "a theme's text isn't paired with another theme's background" with scenario
     "paper background #ffffff",
     "night background #000000",
   ]
-  expect_runs(entries, [("a.css", source)], [report])
+  expect_run(entries, [("a.css", source)], report, flags: "--variables")
 }
 
 test "a rule that defines only the background is paired with every text color" with scenarios {
@@ -293,5 +257,5 @@ test "a rule that defines only the background is paired with every text color" w
     "paper background #ffffff",
     "night background #000000",
   ]
-  expect_runs(entries, [("a.css", source)], [report], flags: "--dry-run --variables")
+  expect_run(entries, [("a.css", source)], report, flags: "--dry-run --variables")
 }

@@ -2,11 +2,12 @@
 import server/scenarios { CommandResult, check_all_or_nothing, check_concurrent, read_file }
 import server/scenarios { read_file_bytes, run_command, write_file }
 import ./helpers { token_json }
+import ./runs { expect_apply, with_site }
 
 // Runs a test's commands on a machine that starts with a file of tokens.
 fn with_tool(scene: fn()) {
   entries = ["ink text #333", "muted text #777", "paper background #fff", "gap spacing 1rem"]
-  scenarios.run(main, autostart: false, files: [("tokens.json", token_json(entries))], scene)
+  with_site(entries, [], scene)
 }
 
 fn refusal(message: Str) -> CommandResult {
@@ -47,7 +48,6 @@ fn page_report(verb: Str) -> Text {
       a.css:2:47 16px: it's inside a function
 
     {verb} 3 values. Kept for contrast: 1. No close token: 0. Skipped: 1.
-
     """
 }
 
@@ -55,7 +55,7 @@ test "apply rewrites in place and reports, and a second run changes nothing" wit
   with_tool(() => {
     write_file("a.css", page)
     expect run_command("apply tokens.json a.css ./a.css")
-      == CommandResult { stdout: page_report("Replaced") }
+      == CommandResult { stdout: page_report("Replaced") + "\n" }
 
     expected = """
       body \{ color: var(--ink); background: var(--paper) }
@@ -70,9 +70,7 @@ test "apply rewrites in place and reports, and a second run changes nothing" wit
 test "a dry run gives the same report and changes nothing" with scenarios {
   with_tool(() => {
     write_file("a.css", page)
-    expect run_command("apply -n tokens.json a.css")
-      == CommandResult { stdout: page_report("Would replace") }
-    expect read_file("a.css") == page
+    expect_apply(["a.css"], page_report("Would replace"), flags: "-n")
   })
 }
 
@@ -143,9 +141,8 @@ test "values with no close token are grouped into suggestions" with scenarios {
           2.5px at a.css:1:36
 
       Replaced 0 values. Kept for contrast: 0. No close token: 4. Skipped: 0.
-
       """
-    expect run_command("apply tokens.json a.css") == CommandResult { stdout: expected }
+    expect_apply(["a.css"], expected)
   })
 }
 
@@ -160,77 +157,5 @@ test "a save that fails stops the run, and leaves the later stylesheets alone" w
     expect read_file("a.css") == `a { color: var(--ink) }`
     expect read_file("b.css") == `a { color: #333 }`.repeat(100)
     expect read_file("c.css") == `a { color: #333 }`
-  })
-}
-
-test "a limit that leaves something untried is warned of, and changes nothing else" with scenarios {
-  with_tool(() => {
-    entries = ["dim text #737373", "paper background #ffffff", "tint background #f2f2f2"]
-    write_file("tokens.json", token_json(entries))
-    (flag, verb) = each(("--dry-run", "Would replace"), ("", "Replaced"))
-    var source = ".card a \{}\na:hover \{ color: #757575 }\n"
-    var stdout = "{verb}:\n  a.css:2:18 #757575 -> var(--dim), 0.80 away\n"
-    for n in 1..=9 {
-      (value, token) = if n < 9 { ("#fff", "paper") } else { ("#f2f2f2", "tint") }
-      source += "@media (min-width: {n}00px) \{ .card \{ background: {value} } }\n"
-      stdout += "  a.css:{n + 2}:49 {value} -> var(--{token}), exact\n"
-    }
-
-    write_file("a.css", source)
-    stdout += "\n{verb} 10 values. Kept for contrast: 0. No close token: 0. Skipped: 0.\n"
-    stderr = "retoken: warning: a.css:11:29: a pair may have been missed, because of the limit of "
-      + "8 text colors and as many backgrounds that each need a state, theme or media query\n"
-    expect run_command("apply tokens.json a.css {flag}") == CommandResult { stdout, stderr }
-  })
-}
-
-test "px and rem are two kinds where a media query changes 1rem" with scenarios {
-  with_tool(() => {
-    entries = ["small spacing 1rem", "large spacing 24px"]
-    write_file("tokens.json", token_json(entries, `"root_font_size": "16px"`))
-    source = """
-      @media (min-width: 60em) \{ html \{ font-size: 20px } }
-      .a \{ margin: 16px 1.0625rem 1.5rem 24px }
-      """
-    expected = """
-      Replaced:
-        a.css:2:19 1.0625rem -> var(--small), 1px away
-        a.css:2:36 24px -> var(--large), exact
-
-      Skipped:
-        a.css:1:46 20px: it sets the size of 1rem
-
-      Missing from the palette:
-        \{"name": "spacing-16px", "purpose": "spacing", "value": "16px"}
-          is close to 1 use. The nearest token is --large, 8px away.
-          16px at a.css:2:14
-        \{"name": "spacing-1_5rem", "purpose": "spacing", "value": "1.5rem"}
-          is close to 1 use. The nearest token is --small, 8px away.
-          1.5rem at a.css:2:29
-
-      Replaced 2 values. Kept for contrast: 0. No close token: 2. Skipped: 1.
-      """
-    write_file("a.css", source)
-    expect run_command("apply tokens.json a.css") == CommandResult { stdout: "{expected}\n" }
-  })
-}
-
-test "px and rem replace each other where 1rem is always what the token file says" with scenarios {
-  with_tool(() => {
-    entries = ["small spacing 1rem", "large spacing 24px"]
-    write_file("tokens.json", token_json(entries, `"root_font_size": "10px"`))
-    source = """
-      html \{ font-size: 62.5% }
-      .a \{ margin: 10px 2.4rem }
-      """
-    expected = """
-      Replaced:
-        a.css:2:14 10px -> var(--small), exact
-        a.css:2:19 2.4rem -> var(--large), exact
-
-      Replaced 2 values. Kept for contrast: 0. No close token: 0. Skipped: 0.
-      """
-    write_file("a.css", source)
-    expect run_command("apply tokens.json a.css") == CommandResult { stdout: "{expected}\n" }
   })
 }

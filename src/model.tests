@@ -201,7 +201,7 @@ fn ways_to(end: Defined, outer: Str, all: [Defined]) -> List<List<Defined>> {
     .map(each => List.filled(1, each) + [end])
 }
 
-// The ticket's words: two rules each define both variables, and each gives one of the colors.
+// Two themes are mixed if each defines both variables, and each gives one of the colors.
 fn are_mixed(text: Defined, background: Defined, all: [Defined]) -> Bool {
   text.theme != background.theme
     and all.any(each => each.theme == text.theme and each.name == background.name)

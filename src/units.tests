@@ -1,7 +1,51 @@
-// Runs the whole command on drawn root font sizes, and judges what becomes of px and rem.
+// Runs the whole command under several root font sizes, and judges what becomes of px and rem.
 import server/scenarios { run_command, write_file }
 import ./helpers { token_json }
 import ./main
+import ./runs { expect_run }
+
+test "px and rem are two kinds where a media query changes 1rem" with scenarios {
+  source = """
+    @media (min-width: 60em) \{ html \{ font-size: 20px } }
+    .a \{ margin: 16px 1.0625rem 1.5rem 24px }
+    """
+  report = """
+    Replaced:
+      a.css:2:19 1.0625rem -> var(--small), 1px away
+      a.css:2:36 24px -> var(--large), exact
+
+    Skipped:
+      a.css:1:46 20px: it sets the size of 1rem
+
+    Missing from the palette:
+      \{"name": "spacing-16px", "purpose": "spacing", "value": "16px"}
+        is close to 1 use. The nearest token is --large, 8px away.
+        16px at a.css:2:14
+      \{"name": "spacing-1_5rem", "purpose": "spacing", "value": "1.5rem"}
+        is close to 1 use. The nearest token is --small, 8px away.
+        1.5rem at a.css:2:29
+
+    Replaced 2 values. Kept for contrast: 0. No close token: 2. Skipped: 1.
+    """
+  entries = ["small spacing 1rem", "large spacing 24px"]
+  expect_run(entries, [("a.css", source)], report, settings: `"root_font_size": "16px"`)
+}
+
+test "px and rem replace each other where 1rem is always what the token file says" with scenarios {
+  source = """
+    html \{ font-size: 62.5% }
+    .a \{ margin: 10px 2.4rem }
+    """
+  report = """
+    Replaced:
+      a.css:2:14 10px -> var(--small), exact
+      a.css:2:19 2.4rem -> var(--large), exact
+
+    Replaced 2 values. Kept for contrast: 0. No close token: 0. Skipped: 0.
+    """
+  entries = ["small spacing 1rem", "large spacing 24px"]
+  expect_run(entries, [("a.css", source)], report, settings: `"root_font_size": "10px"`)
+}
 
 table RootSize | css: Str                            | pixels: Int? {
   usual        | "font-size: 16px"                   | some(16)

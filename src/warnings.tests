@@ -1,9 +1,8 @@
 // Runs the whole command at each limit on finding pairs, and just past it. The limit on narrower
 // forms is too large for that, and is in narrowing.tests and test/large.sh. So is the one on
 // blending, which is in blends.tests and test/translucent.sh.
-import server/scenarios { run_command, write_file }
-import ./helpers { token_json }
-import ./main
+import server/scenarios { run_command }
+import ./runs { expect_run, with_site }
 
 // `most` is the largest count that's within the limit, and `words` are in its warning.
 table Crowd   | most: Size | words: Str {
@@ -50,10 +49,8 @@ fn Crowd.css(self, count: Size) -> Text {
 // The first stylesheet, and the first line of the second, are within every limit.
 fn warnings_for(source: Str) -> List<Text> {
   var lines = List<Text>()
-  scenarios.run(main.main, autostart: false, () => {
-    write_file("tokens.json", token_json(["ink text #111"]))
-    write_file("a.css", `h1 { color: #111 }`)
-    write_file("b.css", "h2 \{ color: #111 }\n{source}")
+  second = "h2 \{ color: #111 }\n{source}"
+  with_site(["ink text #111"], [("a.css", `h1 { color: #111 }`), ("b.css", second[..])], () => {
     result = run_command("apply tokens.json a.css b.css")
     expect result.exit_code == 0
     lines = result.stderr.lines().map(line => "{line}")
@@ -93,4 +90,21 @@ test "there's no warning where a large count leaves nothing untried" with scenar
   )
 
   expect warnings_for(source) == []
+}
+
+test "a limit that leaves something untried is warned of, and changes nothing else" with scenarios {
+  (flags, verb) = each(("--dry-run", "Would replace"), ("", "Replaced"))
+  var source = ".card a \{}\na:hover \{ color: #757575 }\n"
+  var report = "{verb}:\n  a.css:2:18 #757575 -> var(--dim), 0.80 away\n"
+  for n in 1..=9 {
+    (value, token) = if n < 9 { ("#fff", "paper") } else { ("#f2f2f2", "tint") }
+    source += "@media (min-width: {n}00px) \{ .card \{ background: {value} } }\n"
+    report += "  a.css:{n + 2}:49 {value} -> var(--{token}), exact\n"
+  }
+
+  report += "\n{verb} 10 values. Kept for contrast: 0. No close token: 0. Skipped: 0."
+  warning = "a.css:11:29: a pair may have been missed, because of the limit of 8 text colors and "
+    + "as many backgrounds that each need a state, theme or media query"
+  entries = ["dim text #737373", "paper background #ffffff", "tint background #f2f2f2"]
+  expect_run(entries, [("a.css", source[..])], report, flags, warning: warning)
 }
