@@ -254,3 +254,38 @@ test "an assignment doesn't make faint inherited text invisible" with scenarios 
   ]
   expect_run(entries, [("a.css", source)], report)
 }
+
+test "faint text stays visible on variables, and a hack in one covers nothing" with scenarios {
+  source = """
+    :root \{ --card: #eee; --well: #f5f5f5; --bar: -moz-linear-gradient(#000, #010101) }
+    body \{ color: #999 }
+    .card \{ background: var(--card) }
+    .well \{ background: var(--well) }
+    .page \{ background: #fff }
+    .page .bar \{ color: #767676; background: var(--bar) }
+    """
+  report = """
+    Replaced:
+      a.css:1:31 #f5f5f5 -> var(--wash), 8.42 away, as assigned
+      a.css:2:15 #999 -> var(--muted), exact
+      a.css:6:21 #767676 -> var(--link), exact
+
+    Kept to protect contrast:
+      a.css:1:17 #eee: --panel would take its contrast with a.css:2:15 #999 from 2.45 to 1.00
+      a.css:5:21 #fff: --paper would take its contrast with a.css:6:21 #767676 from 4.54 to 4.35
+
+    Skipped:
+      a.css:1:68 #000: its declaration is for particular browsers
+      a.css:1:74 #010101: its declaration is for particular browsers
+
+    Replaced 3 values. Kept for contrast: 2. No close token: 0. Skipped: 2.
+    """
+  entries = [
+    "panel background #999999 for #eee",
+    "wash background #dddddd for #f5f5f5",
+    "paper background #fafafa",
+    "muted text #999999",
+    "link text #767676",
+  ]
+  expect_run(entries, [("a.css", source)], report, flags: "--variables")
+}

@@ -1,6 +1,6 @@
 // Runs the whole command on the ways in which a text color can meet its background.
 import server/scenarios
-import ./runs { expect_run }
+import ./runs { expect_apply, expect_run, with_site }
 
 test "text with no background is judged on the white page" with scenarios {
   source = """
@@ -560,4 +560,28 @@ test "a state with no tag or class before it makes pairs below a named ancestor"
     """
   entries = ["paper background #fafafa", "link text #767676"]
   expect_run(entries, [("a.css", source)], report)
+}
+
+test "text that had to wait for another file's background is replaced by a second run"
+    with scenarios {
+  first = """
+    Replaced:
+      b.css:1:20 #fafafa -> var(--paper), 1.73 away
+
+    Kept to protect contrast:
+      a.css:1:12 #727272: --ink would take its contrast with b.css:1:20 #fafafa from 4.60 to 4.35
+
+    Replaced 1 value. Kept for contrast: 1. No close token: 0. Skipped: 0.
+    """
+  second = """
+    Replaced:
+      a.css:1:12 #727272 -> var(--ink), 1.60 away
+
+    Replaced 1 value. Kept for contrast: 0. No close token: 0. Skipped: 0.
+    """
+  entries = ["ink text #767676", "paper background #ffffff"]
+  files = [("a.css", `p { color: #727272 }`), ("b.css", `body { background: #fafafa }`)]
+  with_site(entries, files, () => {
+    for report in [first, second] { expect_apply(["a.css", "b.css"], report) }
+  })
 }

@@ -259,3 +259,31 @@ test "a rule that defines only the background is paired with every text color" w
   ]
   expect_run(entries, [("a.css", source)], report, flags: "--dry-run --variables")
 }
+
+test "an escape in a variable's name is no hack, and other obstacles are named" with scenarios {
+  source = """
+    .a \{ color: rgb(51, /* g */ 51, 51) }
+    .b \{ color: color(display-p3 1 0 0) }
+    .c \{ color: #333 \\9; caret-color: #333333 !ie }
+    .d \{ color: var(--missing, #333) }
+    :root \{ --g\\.5: 8px; --old: #333 }
+    .e \{ gap: var(--g\\.5); color: var(--old) \\9 }
+    @page \{ margin: 8px }
+    """
+  report = """
+    Replaced:
+      a.css:5:17 8px -> var(--gap), exact
+
+    Skipped:
+      a.css:1:13 rgb(51, /* g */ 51, 51): it has a comment inside
+      a.css:2:13 color(display-p3 1 0 0): it may be outside sRGB
+      a.css:3:13 #333: its declaration is for particular browsers
+      a.css:3:35 #333333: its declaration is for particular browsers
+      a.css:4:28 #333: it's inside a function
+      a.css:5:29 #333: its use at a.css:6:31 can't take a token
+
+    Replaced 1 value. Kept for contrast: 0. No close token: 0. Skipped: 6.
+    """
+  entries = ["ink text #333333", "gap spacing 8px"]
+  expect_run(entries, [("a.css", source)], report, flags: "--variables")
+}

@@ -2,7 +2,7 @@
 import server/scenarios { CommandResult, check_all_or_nothing, check_concurrent, read_file }
 import server/scenarios { read_file_bytes, run_command, write_file }
 import ./helpers { token_json }
-import ./runs { expect_apply, with_site }
+import ./runs { expect_apply, expect_run, with_site }
 
 // Runs a test's commands on a machine that starts with a file of tokens.
 fn with_tool(scene: fn()) {
@@ -158,4 +158,83 @@ test "a save that fails stops the run, and leaves the later stylesheets alone" w
     expect read_file("b.css") == `a { color: #333 }`.repeat(100)
     expect read_file("c.css") == `a { color: #333 }`
   })
+}
+
+test "shorthands are read in minified CSS, and the line endings stay" with scenarios {
+  report = """
+    Replaced:
+      a.css:1:25 hsl(0 0% 20%) -> var(--ink), exact
+      a.css:1:49 15px -> var(--body), 1px away
+      a.css:1:74 1px -> var(--hair), exact
+      a.css:1:83 #ccc -> var(--line), exact
+      a.css:1:96 -8px -> calc(-1 * var(--gap)), exact
+      a.css:1:101 .5rem -> var(--gap), exact
+      a.css:2:25 White -> var(--paper), exact
+      a.css:2:52 rgba(0,0,0,.2) -> var(--shade), exact
+      a.css:2:72 red -> var(--alert), exact
+      a.css:2:90 4px -> var(--round), exact
+      a.css:2:94 4.4px -> var(--round), 0.4px away
+
+    Replaced 11 values. Kept for contrast: 0. No close token: 0. Skipped: 0.
+    """
+  entries = [
+    "ink text #333333",
+    "body text 1rem",
+    "line border #cccccc",
+    "hair border 1px",
+    "gap spacing 8px",
+    "round radius 4px",
+    "shade shadow #00000033",
+    "alert icon #ff0000",
+    "paper background #ffffff",
+  ]
+  first = `#333 /* #333 */ a{color:hsl(0 0% 20%);font:bold 15px/15px "white";`
+    + `border:1px solid#ccc;margin:0-8px .5rem}`
+  second = `.b{background:url(#fff) White;box-shadow:0 1px 8px rgba(0,0,0,.2);fill:red;`
+    + `border-radius:4px/4.4px;width:8px;padding:1em}`
+  new_first = `#333 /* #333 */ a{color:var(--ink);font:bold var(--body)/15px "white";`
+    + `border:var(--hair) solid var(--line);margin:0 calc(-1 * var(--gap)) var(--gap)}`
+  new_second = `.b{background:url(#fff) var(--paper);box-shadow:0 1px 8px var(--shade);`
+    + `fill:var(--alert);border-radius:var(--round)/var(--round);width:8px;padding:1em}`
+  with_site(entries, [("a.css", "{first}\r\n{second}\r\n")], () => {
+    expect run_command("apply tokens.json a.css") == CommandResult { stdout: "{report}\n" }
+    expect read_file("a.css") == "{new_first}\r\n{new_second}\r\n"
+  })
+}
+
+test "the token file sets the threshold and the distances" with scenarios {
+  source = """
+    .a \{ color: #595959 }
+    .b \{ color: #999 }
+    .c \{ color: #555; background: #fff }
+    .d \{ margin: 20px 25px }
+    """
+  report = """
+    Would replace:
+      a.css:1:13 #595959 -> var(--safe), 1.68 away
+      a.css:2:13 #999 -> var(--darker), 1.14 away
+      a.css:3:13 #555 -> var(--safe), exact
+      a.css:4:14 20px -> var(--big), 2px away
+
+    Kept to protect contrast:
+      a.css:3:31 #fff: --wash would take its contrast with a.css:3:13 #555 from 7.45 to 6.83
+
+    Missing from the palette:
+      \{"name": "spacing-25px", "purpose": "spacing", "value": "25px"}
+        is close to 1 use. The nearest token is --big, 3px away.
+        25px at a.css:4:19
+
+    Would replace 4 values. Kept for contrast: 1. No close token: 1. Skipped: 0.
+    """
+  entries = [
+    "near text #5a5a5a",
+    "safe text #555555",
+    "paler text #9a9a9a",
+    "darker text #969696",
+    "wash background #f5f5f5",
+    "big spacing 22px",
+    "small spacing 18px",
+  ]
+  settings = `"contrast": 7, "color_distance": 5, "size_distance": "2px"`
+  expect_run(entries, [("a.css", source)], report, flags: "-n", settings: settings)
 }

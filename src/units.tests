@@ -1,8 +1,8 @@
 // Runs the whole command under several root font sizes, and judges what becomes of px and rem.
-import server/scenarios { run_command, write_file }
+import server/scenarios { CommandResult, read_file, run_command, write_file }
 import ./helpers { token_json }
 import ./main
-import ./runs { expect_run }
+import ./runs { expect_run, with_site }
 
 test "px and rem are two kinds where a media query changes 1rem" with scenarios {
   source = """
@@ -140,4 +140,14 @@ test "where 1rem varies, an assigned size only gets its token, and only in that 
   })
 
   expect names.join(", ") == expected
+}
+
+test "another root font size has to be given, or no file is changed" with scenarios {
+  (text, root) = (`p { color: #333 }`, `html { font-size: 62.5% }`)
+  with_site(["ink text #333333"], [("a.css", text), ("b.css", root)], () => {
+    stderr =
+      "retoken: b.css:1:19: 1rem may not be 16px here, so give root_font_size in the token file\n"
+    expect run_command("apply tokens.json a.css b.css") == CommandResult { exit_code: 2, stderr }
+    expect read_file("a.css") == text and read_file("b.css") == root
+  })
 }

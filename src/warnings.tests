@@ -108,3 +108,34 @@ test "a limit that leaves something untried is warned of, and changes nothing el
   entries = ["dim text #737373", "paper background #ffffff", "tint background #f2f2f2"]
   expect_run(entries, [("a.css", source[..])], report, flags, warning: warning)
 }
+
+test "translucent backgrounds are blended up to the limit, and warned of past it" with scenarios {
+  source = """
+    body \{ background: #000 }
+    .veil \{ background: #fff3 }
+    .veil p \{ color: #9b9b9b }
+    .a, .a .b, .a .b .c, .a .b .c .d \{ background: #0003 }
+    .a .b .c .d \{ color: #9b9b9b }
+    """
+  report = """
+    Replaced:
+      a.css:1:20 #000 -> var(--night), exact
+      a.css:2:21 #fff3 -> var(--haze), exact
+      a.css:4:48 #0003 -> var(--smoke), exact
+      a.css:5:22 #9b9b9b -> var(--dim), 0.76 away
+
+    Kept to protect contrast:
+      a.css:3:18 #9b9b9b: --dim would take its contrast with a.css:2:21 #fff3 from 4.54 to 4.43
+
+    Replaced 4 values. Kept for contrast: 1. No close token: 0. Skipped: 0.
+    """
+  entries = [
+    "dim text #999999",
+    "night background #000000",
+    "haze background #ffffff33",
+    "smoke background #00000033",
+  ]
+  warning = "a.css:4:1: a pair may have been missed, because of the limit of 3 translucent "
+    + "backgrounds on each other"
+  expect_run(entries, [("a.css", source)], report, warning: warning)
+}
