@@ -1,7 +1,7 @@
 // Compares the pairs that are found under a low limit with all of them.
 import ./cascade { Findings }
 import ./color { Color }
-import ./helpers { project_of }
+import ./helpers { project_of, top_down }
 import ./literals { Span }
 import ./project { Project }
 
@@ -34,9 +34,8 @@ fn Site.css(self) -> Text {
     + @text.css("p a", "color", "#2N2N2N")
 }
 
-// Each pair's paints, with the text first.
 fn paints_in(found: Findings) -> Set<List<Paint>> {
-  Set.of(found.pairs.map(pair => [pair.text] + pair.backgrounds))
+  Set.of(found.pairs.map(pair => top_down(pair)))
 }
 
 // Each text's lowest and highest contrast.

@@ -1,16 +1,9 @@
 import ./browser { Layer, Medium, Switch }
-import ./helpers { project_of }
+import ./helpers { as_written, in_words, project_of }
 
 fn pairs_across(sources: [Str]) -> Text {
   project = project_of(sources, ["ink text #333"])
-  known_pairs(project).pairs
-    .map(pair => {
-      paints = [pair.text] + pair.backgrounds.reversed()
-      page = if pair.backgrounds.is_empty() { " on the page" } else { "" }
-      paints.map(paint => project.text(paint.span)).join(" on ") + page
-    })
-    .sorted()
-    .join(", ")
+  in_words(known_pairs(project).pairs, paint => project.text(paint.span)).join(", ")
 }
 
 fn pairs_in(source: Str) -> Text { pairs_across([source]) }
@@ -323,12 +316,6 @@ fn spelled_out_pairs(project: Project, follows_children: Bool = false) -> List<P
   search.finish()?.pairs else panic("it's within the limit")
 }
 
-fn colors_of(project: Project, pairs: [Pair]) -> List<List<Text>> {
-  pairs
-    .map(pair => ([pair.text] + pair.backgrounds).map(paint => project.text(paint.span)))
-    .sorted()
-}
-
 test "narrower forms make just the pairs that empty rules for them would" (drawn: List<Drawn>) {
   rules = drawn.first_items(10)
   var first = "", second = "", empty = ""
@@ -352,19 +339,12 @@ test "narrower forms make just the pairs that empty rules for them would" (drawn
   }
 
   (project, spelled_out) = (project_of([first, second]), project_of([first, second, empty]))
-  expect colors_of(project, known_pairs(project).pairs)
-    == colors_of(spelled_out, spelled_out_pairs(spelled_out, follows_children: true))
+  expect as_written(project, known_pairs(project).pairs).sorted()
+    == as_written(spelled_out, spelled_out_pairs(spelled_out, follows_children: true)).sorted()
 }
 
 // Each rule's number has to be one digit.
 type Rules = List<browser.Rule> where it.size <= 7
-
-// As the browser gives them: the text, and then the backgrounds from the top down.
-fn as_shown(project: Project, pairs: [Pair]) -> List<List<Text>> {
-  pairs.map(
-    pair => ([pair.text] + pair.backgrounds.reversed()).map(paint => project.text(paint.span))
-  )
-}
 
 // A smallest set of switches that makes a rule color one element.
 data Need { layer: Layer, switches: List<Switch> }
@@ -412,7 +392,7 @@ test "what a browser shows on a selector's element, as written or at rest, is a 
   (first, second) = (numbers[..cut], numbers[cut..])
   sources = [first, second].map(file => file.map(n => rules[n].css(n)).join(""))
   project = project_of(sources.map(source => source[..]))
-  known = as_shown(project, known_pairs(project, join_limit: 1_000).pairs)
+  known = as_written(project, known_pairs(project, join_limit: 1_000).pairs)
 
   for page in Set.of(rules.map(rule => rule.page()) + rules.map(rule => rule.page().at_rest())) {
     // A page may load the two files in either order.
@@ -436,7 +416,7 @@ test "a pair on a selector's element is one that a browser can show there" (rule
   }
 
   project = project_of([numbers.map(n => rules[n].css(n)).join("")])
-  for colors in as_shown(project, spelled_out_pairs(project)) { expect possible.has(colors) }
+  for colors in as_written(project, spelled_out_pairs(project)) { expect possible.has(colors) }
 }
 
 test "a pair across stylesheets is one that a browser can show with some of them" (
@@ -451,7 +431,7 @@ test "a pair across stylesheets is one that a browser can show with some of them
     browser.subsets(rule.page().switches()).map(switches => rule.page().switched(switches))
   })
 
-  for colors in as_shown(project, spelled_out_pairs(project)) {
+  for colors in as_written(project, spelled_out_pairs(project)) {
     expect browser.subsets(files)
       .any(loaded => { worlds.any(world => world.may_show(colors, rules, loaded)) })
   }
@@ -598,7 +578,7 @@ test "where every child is colored, a descendant is paired as that child and ins
 
   numbers = List.filled_by(rules.size, n => Size(n))
   project = project_of([numbers.map(n => rules[n].css(n)).join("")])
-  known = as_shown(project, known_pairs(project, join_limit: 1_000).pairs)
+  known = as_written(project, known_pairs(project, join_limit: 1_000).pairs)
   for colors in paths[2..].flat_map(path => promised(path.page(), rules, numbers)) {
     expect known.has(colors) or colors.count(color => color.starts_with("#dd")) > 3
   }

@@ -1,7 +1,7 @@
 // Compares the pairs on one element with what a browser could paint there.
 import ./cascade
 import ./color { Color }
-import ./helpers { project_of }
+import ./helpers { project_of, top_down }
 
 type Stop = solid | translucent | transparent
 
@@ -30,7 +30,7 @@ fn Stop.over(self, digit: Int, beneath: [Text]) -> List<Text> {
 
 fn backgrounds_in(source: Str) -> Set<Text> {
   Set.of(cascade.known_pairs(project_of([source])).pairs.map(pair => {
-    pair.backgrounds.reversed().map(paint => Color.of(paint.rgba).hex()).join(" ")
+    top_down(pair)[1..].map(paint => Color.of(paint.rgba).hex()).join(" ")
   }))
 }
 

@@ -1,5 +1,6 @@
 import ./color
 import ./length
+import ./pair { Paint, Pair }
 import ./palette { Palette, Value }
 import ./project { Project }
 import ./stylesheet
@@ -43,4 +44,22 @@ pub fn project_of(
   }
 
   Project.of(sheets, palette_of(entries, settings), edits_variables)
+}
+
+// The text, and then the backgrounds from the top down. Every test lists a pair in this order.
+pub fn top_down(pair: Pair) -> List<Paint> { [pair.text] + pair.backgrounds.reversed() }
+
+// Each pair's colors, as the stylesheets write them.
+pub fn as_written(project: Project, pairs: [Pair]) -> List<List<Text>> {
+  pairs.map(pair => top_down(pair).map(paint => project.text(paint.span)))
+}
+
+// A phrase for each pair, such as "#111 on #fff8 on #eee" or "#111 on the page", in sorted order.
+pub fn in_words(pairs: [Pair], name: fn(Paint) -> Text) -> List<Text> {
+  phrases = pairs.map(pair => {
+    page = if pair.backgrounds.is_empty() { " on the page" } else { "" }
+    top_down(pair).map(paint => name(paint)).join(" on ") + page
+  })
+
+  phrases.sorted()
 }

@@ -2,7 +2,7 @@
 // from both.
 import ./cascade
 import ./color { Color }
-import ./helpers { project_of }
+import ./helpers { project_of, top_down }
 
 table Shade | channels: Str | opacity: Str {
   black     | "0 0 0"       | "1"
@@ -35,10 +35,10 @@ fn Rule.css(self, selector: Str) -> Text {
   "{selector} \{ {ink} {paper} }\n"
 }
 
-// Each pair's colors, with the text first. No shade is white, so white is always the page's.
+// Each pair's colors, from the top down. No shade is white, so white is always the page's.
 fn pairs_in(source: Str) -> List<Text> {
   pairs = cascade.known_pairs(project_of([source])).pairs.map(pair => {
-    colors = ([pair.text] + pair.backgrounds).map(paint => Color.of(paint.rgba).hex())
+    colors = top_down(pair).map(paint => Color.of(paint.rgba).hex())
     colors.filter(hex => hex != "#ffffff").join(" ")
   })
 

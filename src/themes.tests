@@ -1,27 +1,24 @@
 import ./cascade
 import ./color { Color }
-import ./helpers { project_of }
+import ./helpers { in_words, project_of, top_down }
 import ./literals { Span }
 
-// The colors of each pair, from the top down. A color that can't be replaced is in brackets.
-fn pairs_across(sources: [Str]) -> Text {
+// Each color is named by the definition that it comes from. One that can't be replaced is in
+// brackets.
+fn traced_pairs(sources: [Str]) -> Text {
   project = project_of(sources, ["paper background #fff"], edits_variables: true)
-  shown = cascade.known_pairs(project).pairs.map(pair => {
-    ([pair.text] + pair.backgrounds.reversed())
-      .map(paint => match paint.literal {
-        some(at) => project.text(project.found.literals[at].span)
-        none => "[{Color.of(paint.rgba).hex()}]"
-      })
-      .join(" on ")
+  phrases = in_words(cascade.known_pairs(project).pairs, paint => match paint.literal {
+    some(at) => project.text(project.found.literals[at].span)
+    none => "[{Color.of(paint.rgba).hex()}]"
   })
 
-  Set.of(shown).into_list().sorted().join(", ")
+  Set.of(phrases).into_list().join(", ")
 }
 
 const page = `body { color: var(--fg); background: var(--bg) }`
 const two_themes = `:root { --fg: #111; --bg: #eee } .dark { --fg: #ddd; --bg: #222 }`
 
-fn pairs_under(definitions: Str) -> Text { pairs_across(["{definitions} {page}"]) }
+fn pairs_under(definitions: Str) -> Text { traced_pairs(["{definitions} {page}"]) }
 
 test "two rules that each define both variables keep to their own colors" {
   sources: List<Str> = each(
@@ -32,7 +29,7 @@ test "two rules that each define both variables keep to their own colors" {
     [page, `:root { --fg: #111; --bg: #eee; @media print { --fg: #ddd; --bg: #222 } }`],
   )
 
-  expect pairs_across(sources) == "#111 on #eee, #ddd on #222"
+  expect traced_pairs(sources) == "#111 on #eee, #ddd on #222"
 }
 
 test "a rule that defines only one of the two meets every definition of the other" {
@@ -70,7 +67,7 @@ test "a theme whose background is already a token stays apart" {
 
 test "a pair that protects a value outside the variables is kept across themes" {
   veiled = `p { color: var(--fg); background: #8888 } body { background: var(--bg) }`
-  expect pairs_across([two_themes + veiled])
+  expect traced_pairs([two_themes + veiled])
     == "#111 on #8888 on #222, #111 on #8888 on #eee, #ddd on #8888 on #222, #ddd on #8888 on #eee"
 }
 
@@ -110,7 +107,7 @@ test "many themes stay apart in each rule that uses them" {
     `a { color: var(--fg); background: var(--bg) } b { color: var(--fg); background: var(--bg) }`
       + `i { color: var(--fg); background: var(--tint) }`
   expected = List.filled_by(12, n => "#11N on #ddN, #11N on #eeN".replace("N", n.hex(1)))
-  expect pairs_across([themes.join("") + rules]) == expected.join(", ")
+  expect traced_pairs([themes.join("") + rules]) == expected.join(", ")
 }
 
 // These all meet on one element.
@@ -147,11 +144,10 @@ type Drawn = List<(File, Target, Declarations)> where it.size <= 8
 // written if it's such a literal. A pair that only repeats another at a second var() adds nothing.
 fn plain_pairs(files: [Text], edits_variables: Bool) -> Set<List<(Text, Span?)>> {
   project = project_of(files.map(file => file[..]), edits_variables: edits_variables)
-  all = cascade.known_pairs(project).pairs
-    .map(pair => ([pair.text] + pair.backgrounds).map(paint => {
-      is_plain = paint.literal is some(at) and project.found.literals[at].span == paint.span
-      (Color.of(paint.rgba).hex(), if is_plain { some(paint.span) } else { none })
-    }))
+  all = cascade.known_pairs(project).pairs.map(pair => top_down(pair).map(paint => {
+    is_plain = paint.literal is some(at) and project.found.literals[at].span == paint.span
+    (Color.of(paint.rgba).hex(), if is_plain { some(paint.span) } else { none })
+  }))
 
   Set.of(all.filter(paints => paints.any(paint => paint.1 is not none)))
 }
