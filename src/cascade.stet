@@ -262,7 +262,7 @@ fn Search.is_on_white(self, stack: [Size]) -> Bool {
 fn Search.lost_paints(self, outcome: Size, absent: Sheets) -> List<Size> {
   var paints = List<Size>()
   for entry in @contests.contenders(outcome) {
-    if @contests.coat_of(entry).is_browser_specific { continue }
+    if not @contests.can_hide(entry) { continue }
 
     for film in @contests.coat_of(entry).films {
       if absent.has(@contests.sheet_of(entry)) or is_undefined(film, absent) {
@@ -289,10 +289,7 @@ fn Search.films_of(edit self, outcome: Size, absent: Sheets) -> List<Film> {
 
 // What any of these entries has at this depth, or none if they all end above it.
 fn Search.film_at(self, depth: Int, entries: [Size], absent: Sheets) -> Film? {
-  var joined = Film {
-    is_see_through: entries.all(entry => @contests.coat_of(entry).is_browser_specific),
-  }
-
+  var joined = Film { is_see_through: not entries.any(entry => @contests.can_hide(entry)) }
   for entry in entries {
     film = @contests.coat_of(entry).films.get(depth) else {
       joined.is_see_through = true

@@ -1,4 +1,5 @@
 // The declarations that color an element's text or background, and which of two of them wins.
+import ./hacks { Hacks }
 import ./literals { Span }
 import ./mentions { Mention }
 import ./origins { Origins }
@@ -33,8 +34,8 @@ pub data Film {
   relies_on: List<List<Size>> = [],
 }
 
-// One declaration's effect on one surface. Its films go from the top down. A reset is an `all`. If
-// only particular browsers read the declaration or its rule, it overrides and covers nothing.
+// One declaration's effect on one surface. Its films go from the top down. A reset is an `all`.
+// Only one that every browser reads can hide other colors, by overriding or covering them.
 pub data Coat {
   sheet: Size,
   block: Size,
@@ -42,7 +43,7 @@ pub data Coat {
   scope: Scope,
   is_important: Bool,
   is_reset: Bool,
-  is_browser_specific: Bool,
+  can_hide: Bool,
   surface: Surface,
   films: List<Film> = [],
 }
@@ -82,7 +83,7 @@ pub fn Coats.of(project: Project) -> Coats {
   var suppliers = Suppliers.of(project)
   for position, sheet in project.sheets {
     tilings = tiling.of_blocks(sheet)
-    is_prefixed = selectors.prefixed_blocks(sheet)
+    hacks = Hacks.of(sheet, :hiding)
     for order, declaration in sheet.declarations {
       Declaration { block, is_important, .. } = declaration
       if not sheet.blocks[block].is_style { continue }
@@ -95,8 +96,7 @@ pub fn Coats.of(project: Project) -> Coats {
           scope: scope_of(sheet, block),
           is_important,
           is_reset: declaration.property == "all",
-          is_browser_specific: is_prefixed[block]
-            or literals.is_browser_specific(sheet, declaration.value),
+          can_hide: not hacks.are_in(declaration),
           surface,
         }
 
@@ -243,7 +243,7 @@ pub fn Coat.beats(
   other: Coat,
   other_specificity: Specificity?,
 ) -> Bool {
-  if @is_browser_specific { return false }
+  if not @can_hide { return false }
   if @is_important != other.is_important { return @is_important }
   if @scope.layer != other.scope.layer { return false }
   if (@sheet, @block) == (other.sheet, other.block) {

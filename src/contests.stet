@@ -84,6 +84,7 @@ pub fn Contests.colored(self) -> Set<List<Step>> {
 
 pub fn Contests.coat_of(self, entry: Size) -> read Coat { @coats.all[@entries[entry].coat] }
 pub fn Contests.sheet_of(self, entry: Size) -> Size { @coat_of(entry).sheet }
+pub fn Contests.can_hide(self, entry: Size) -> Bool { @coat_of(entry).can_hide }
 pub fn Contests.matches(self, contest: Size) -> [Match] { @all[contest].matches }
 pub fn Contests.contenders(self, outcome: Size) -> [Size] { @outcomes.key_at(outcome) }
 

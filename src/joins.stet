@@ -110,7 +110,7 @@ fn Joins.to_join(self, all: Contests, contests: [Size], is_text: Bool) -> List<M
 // applies, and nothing can show through any rival.
 fn Joins.covering_sheets(self, all: Contests, rivals: [Match]) -> List<Size> {
   sheets = rivals
-    .filter(each => each.needs == no_needs and not all.coat_of(each.entry).is_browser_specific)
+    .filter(each => each.needs == no_needs and all.can_hide(each.entry))
     .map(each => all.sheet_of(each.entry))
   is_solid = rivals.all(each => all.coat_of(each.entry).films.any(film => {
     not film.is_see_through

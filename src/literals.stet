@@ -1,11 +1,12 @@
 // Finds the hard-coded values that a token could replace.
 import ./color
+import ./hacks { Hacks }
 import ./length { Length }
 import ./mentions { Mention, Subject }
 import ./palette { Purpose, Value }
 import ./properties { Usage }
 import ./selectors { Selector }
-import ./stylesheet { Declaration, Run, Stylesheet }
+import ./stylesheet { Declaration, Stylesheet }
 import ./uses { Use, Uses, Verdict }
 
 // The bytes from `start` up to `end` of the stylesheet at position `sheet`.
@@ -14,8 +15,6 @@ pub data Span { sheet: Size, start: Size, end: Size }
 // A size is held without its sign.
 pub data Literal { span: Span, purpose: Purpose, value: Value, is_negative: Bool = false }
 
-// A browser drops a declaration that it can't read and keeps the one before, but with var() in it,
-// the declaration is always kept. So one that's meant for a particular browser can't be edited.
 pub table Obstacle | reason: Str {
   no_purpose       | "a custom property has no known purpose"
   other_property   | "its property has no known purpose"
@@ -62,10 +61,11 @@ pub fn Found.add_sheet(
   rem_varies: Bool,
   variables: read InVariables? = none,
 ) {
+  hacks = Hacks.of(sheet, :editing)
   for declaration in sheet.declarations {
     if not sheet.blocks[declaration.block].is_style { continue }
 
-    hindrance = declaration_obstacle(sheet, declaration, lists[declaration.block])
+    hindrance = declaration_obstacle(hacks, declaration, lists[declaration.block])
     for mention in mentions.find(sheet, declaration.value, rem) {
       span = span_of(position, sheet, mention.piece)
       if variables is some(known) and declaration.property.strip_prefix("--") is some(name) {
@@ -183,33 +183,13 @@ fn as_literal(
   }
 }
 
-fn declaration_obstacle(
-  sheet: Stylesheet,
-  declaration: Declaration,
-  list: [Selector],
-) -> Obstacle? {
+fn declaration_obstacle(hacks: Hacks, declaration: Declaration, list: [Selector]) -> Obstacle? {
   if sets_rem(declaration, list) { return :sets_rem }
-  if is_browser_specific(sheet, declaration.value) { :browser_specific } else { none }
+  if hacks.are_in(declaration) { :browser_specific } else { none }
 }
 
 pub fn sets_rem(declaration: Declaration, list: [Selector]) -> Bool {
   declaration.property is "font" | "font-size" and list.any(selector => selector.styles_root())
-}
-
-// Looks for a vendor's prefix, a hack such as \9 or !ie, and the old linear-gradient(top, …).
-pub fn is_browser_specific(sheet: Stylesheet, value: Run, skips_names: Bool = false) -> Bool {
-  for piece in value.first..value.end {
-    if sheet.pieces[piece].kind is :string | :address { continue }
-    if skips_names and sheet.has_at(piece - 1, "var(") { continue }
-
-    text = sheet.lower(piece)
-    has_prefix = ["-webkit-", "-moz-", "-ms-", "-o-"].any(prefix => text.starts_with(prefix))
-    is_old_gradient = text.ends_with("linear-gradient(")
-      and sheet.lower(piece + 1) is "top" | "right" | "bottom" | "left" | "center"
-    if has_prefix or is_old_gradient or text.has('\\') or text == "!" { return true }
-  }
-
-  false
 }
 
 fn mention_obstacle(sheet: Stylesheet, mention: Mention, span: Span) -> Obstacle? {

@@ -16,7 +16,7 @@ pub type Layer { opaque: List<Way> = [], translucent: List<Way> = [], gaps: List
 // An outcome's layers, from the top down.
 pub fn layers_of(all: Coats, contests: Contests, outcome: Size) -> List<Layer> {
   entries = contests.contenders(outcome)
-  covering = entries.filter(entry => not contests.coat_of(entry).is_browser_specific)
+  covering = entries.filter(entry => contests.can_hide(entry))
   without_any = Way { absent: sheets_of(contests, covering) }
   depth = entries.map(entry => contests.coat_of(entry).films.size).max() else panic("it has one")
   var layers = List.filled(depth, Layer { gaps: [without_any] })

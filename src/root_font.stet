@@ -1,5 +1,6 @@
 // What the stylesheets say of the root's font size, which is the size of 1rem.
 import ./coats
+import ./hacks { Hacks }
 import ./length { Length }
 import ./literals
 import ./selectors { Selector }
@@ -41,8 +42,7 @@ fn is_conditional(sheet: Stylesheet, declaration: Declaration, list: [Selector])
     .any(each => each.steps is [only] and only.parts.all(part => part == "html"))
   not fits_every_root
     or not coats.scope_of(sheet, declaration.block).conditions.is_empty()
-    or (declaration.property == "font-size"
-      and literals.is_browser_specific(sheet, declaration.value))
+    or (declaration.property == "font-size" and Hacks.of(sheet, :sizing_root).are_in(declaration))
 }
 
 // Each unit in pixels. On the root, the relative ones go by the browser's default.

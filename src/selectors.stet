@@ -49,31 +49,6 @@ pub fn of_blocks(sheet: Stylesheet) -> List<List<Selector>> {
   lists
 }
 
-// For each block, whether its selectors, or those around it, have a vendor's prefix anywhere. A
-// browser that doesn't know one drops the whole rule.
-pub fn prefixed_blocks(sheet: Stylesheet) -> List<Bool> {
-  var found = List<Bool>()
-  for block in sheet.blocks {
-    found.push(
-      (block.parent is some(parent) and found[parent])
-        or (block.at_rule is none | some("@scope") and has_prefix(sheet, block.prelude))
-    )
-  }
-
-  found
-}
-
-fn has_prefix(sheet: Stylesheet, prelude: Run) -> Bool {
-  for piece in prelude.first..prelude.end {
-    if not sheet.has_at(piece, ":") { continue }
-
-    name = sheet.name_at(piece + 1)
-    if name.starts_with("-") and not name.starts_with("--") { return true }
-  }
-
-  false
-}
-
 // They add nothing to the specificity of the rules inside. If none is given, the markup decides.
 fn scope_roots(sheet: Stylesheet, prelude: Run, outer: [Selector]) -> List<Selector> {
   bracket = prelude.first + 1

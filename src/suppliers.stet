@@ -1,7 +1,7 @@
 // Finds the other stylesheets that a color needs, because only they define one of its variables.
+import ./hacks { Hacks }
 import ./mentions
 import ./project { Project }
-import ./selectors
 import ./stylesheet { Run }
 
 // A var() in the stylesheet at position `sheet`. It's spare if it works without a definition.
@@ -20,11 +20,11 @@ pub type Suppliers {
 pub fn Suppliers.of(project: Project) -> Suppliers {
   var all = Suppliers {}
   for position, sheet in project.sheets {
-    is_prefixed = selectors.prefixed_blocks(sheet)
+    hacks = Hacks.of(sheet, :defining)
     for declaration in sheet.declarations {
       name = sheet.variable_set_by(declaration) else continue
       edit supply = all.by_name.get_or_insert(name, Supply {})
-      if not is_prefixed[declaration.block] and supply.sheets.last() != position {
+      if not hacks.are_in(declaration) and supply.sheets.last() != position {
         supply.sheets.push(position)
       }
 

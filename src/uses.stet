@@ -1,4 +1,5 @@
 // Finds where each variable's values end up, and from that what they're for.
+import ./hacks { Hacks }
 import ./length { Length }
 import ./literals { Reason, Setting, Span }
 import ./mentions { Mention, Subject }
@@ -26,10 +27,10 @@ pub fn Uses.of(sheets: [Stylesheet], lists: [List<List<Selector>>], rem: Length)
   var direct = List<(Text, Use)>(), links: Links = Map()
   for position, sheet in sheets {
     direct.append(in_queries(position, sheet))
+    hacks = Hacks.of(sheet, :substituting)
     for declaration in sheet.declarations {
-      // An escape in a variable's name is no hack, and is gone once the variable is written out.
       is_hindered = literals.sets_rem(declaration, lists[position][declaration.block])
-        or literals.is_browser_specific(sheet, declaration.value, skips_names: true)
+        or hacks.are_in(declaration)
       for mention in mentions.find(sheet, declaration.value, rem) {
         :variable(name, _) = mention.subject else continue
         spot = Spot.of(sheet, declaration, mention, is_hindered)

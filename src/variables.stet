@@ -1,6 +1,7 @@
 // What the stylesheets' own custom properties hold.
 import colors
 import ./color
+import ./hacks { Hacks }
 import ./length { Length }
 import ./literals { Span }
 import ./mentions { Mention }
@@ -52,6 +53,7 @@ pub fn Variables.of(
   }
 
   for position, sheet in sheets {
+    hacks = Hacks.of(sheet, :substituting)
     for declaration in sheet.declarations {
       name = sheet.variable_set_by(declaration) else continue
       rule = (position, declaration.block)
@@ -75,8 +77,9 @@ pub fn Variables.of(
         }
       }
 
-      if mentions.has_unknown_color(sheet, declaration.value)
-          or literals.is_browser_specific(sheet, declaration.value, skips_names: true) {
+      // A hack gives the other browsers no color, just as `none` doesn't, so what's behind the
+      // variable may show.
+      if mentions.has_unknown_color(sheet, declaration.value) or hacks.are_in(declaration) {
         _ = definitions.colors.get_or_insert(unknown, [])
       }
     }
