@@ -7,7 +7,7 @@ import ./palette { Purpose, Value }
 import ./properties { Usage }
 import ./selectors { Selector }
 import ./stylesheet { Declaration, Stylesheet }
-import ./uses { Use, Uses, Verdict }
+import ./uses { Uses, Verdict }
 
 // The bytes from `start` up to `end` of the stylesheet at position `sheet`.
 pub data Span { sheet: Size, start: Size, end: Size }
@@ -15,16 +15,17 @@ pub data Span { sheet: Size, start: Size, end: Size }
 // A size is held without its sign.
 pub data Literal { span: Span, purpose: Purpose, value: Value, is_negative: Bool = false }
 
-pub table Obstacle | reason: Str {
-  no_purpose       | "a custom property has no known purpose"
-  other_property   | "its property has no known purpose"
-  in_function      | "it's inside a function"
-  browser_specific | "its declaration is for particular browsers"
-  beyond_srgb      | "it may be outside sRGB"
-  has_comment      | "it has a comment inside"
-  sets_rem         | "it sets the size of 1rem"
-  variable_opacity | "its opacity is a variable"
-  unused           | "its variable isn't used"
+// A value is skipped for the first of these that applies.
+pub table Obstacle     | reason: Str {
+  custom_property      | "a custom property has no known purpose"
+  purposeless_property | "its property has no known purpose"
+  variable_opacity     | "its opacity is a variable"
+  sets_rem             | "it sets the size of 1rem"
+  browser_specific     | "its declaration is for particular browsers"
+  in_function          | "it's inside a function"
+  has_comment          | "it has a comment inside"
+  beyond_srgb          | "it may be outside sRGB"
+  unused               | "its variable isn't used"
 }
 
 pub type Reason = obstacle(Obstacle) | unfit_use(Span) | several_purposes(List<Purpose>)
@@ -41,6 +42,24 @@ pub data Setting {
 
 // What it takes to replace the values in variables. The tokens' own names are left alone.
 pub data InVariables { uses: Uses, token_names: Set<Text> }
+
+// The kind of property that a value is in.
+type Holder =
+  | ordinary(Setting)
+  | purposeless          // one that has colors but no purpose, such as `filter`
+  | custom               // a custom property, without --variables
+  | variable(read Uses)  // one with --variables
+
+// A color may be worth listing as skipped even where it has no purpose.
+type Look = visible_color | variable_opacity | other
+
+// A declaration whose values are being judged. `hindrance` is in the way of them all.
+data Reading {
+  sheet: read Stylesheet,
+  declaration: read Declaration,
+  holder: Holder,
+  hindrance: Obstacle?,
+}
 
 // Both lists are in the order of the stylesheets and of their text.
 pub data Found { literals: List<Literal> = [], skipped: List<Skipped> = [] }
@@ -63,85 +82,77 @@ pub fn Found.add_sheet(
 ) {
   hacks = Hacks.of(sheet, :editing)
   for declaration in sheet.declarations {
-    if not sheet.blocks[declaration.block].is_style { continue }
-
+    holder = Holder.of(sheet, declaration, variables) else continue
     hindrance = declaration_obstacle(hacks, declaration, lists[declaration.block])
+    reading = Reading { sheet, declaration, holder, hindrance }
     for mention in mentions.find(sheet, declaration.value, rem) {
       span = span_of(position, sheet, mention.piece)
-      if variables is some(known) and declaration.property.strip_prefix("--") is some(name) {
-        if known.token_names.has(name) { continue }
-
-        own_uses = known.uses.of_value(sheet, declaration, mention)
-        match verdict_in_variable(sheet, mention, span, hindrance, own_uses) else continue {
-          :purpose(purpose) => @literals.push(as_literal(sheet, mention, span, purpose, rem_varies))
-          :skipped(reason) => @skipped.push(Skipped { span, reason })
-        }
-
-        continue
-      }
-
-      if declaration.property.starts_with("--") and mention.subject is :color(shade) {
-        if not shade.is_invisible() { @skip(span, :no_purpose) }
-        continue
-      }
-
-      if properties.has_colors_without_purpose(declaration.property) {
-        is_visible = mention.subject is :color(shade) and not shade.is_invisible()
-        if is_visible or has_variable_opacity(sheet, mention) { @skip(span, :other_property) }
-        continue
-      }
-
-      if has_variable_opacity(sheet, mention)
-          and properties.usage(declaration.property).color is not none {
-        @skip(span, :variable_opacity)
-        continue
-      }
-
-      setting = Setting {
-        ..Setting.of(sheet, declaration),
-        follows_slash: sheet.has_at(mention.piece - 1, "/"),
-      }
-
-      purpose = setting.purpose_of(mention.subject) else continue
-      match hindrance else mention_obstacle(sheet, mention, span) {
-        some(obstacle) => @skip(span, obstacle)
-        none => @literals.push(as_literal(sheet, mention, span, purpose, rem_varies))
+      match reading.verdict(mention, span) else continue {
+        :purpose(purpose) => @literals.push(as_literal(sheet, mention, span, purpose, rem_varies))
+        :skipped(reason) => @skipped.push(Skipped { span, reason })
       }
     }
   }
 }
 
-fn Found.skip(edit self, span: Span, obstacle: Obstacle) {
-  @skipped.push(Skipped { span, reason: :obstacle(obstacle) })
+// Returns none if the declaration is left alone, being outside the style rules or a token's own.
+fn Holder.of(sheet: Stylesheet, declaration: Declaration, variables: read InVariables?) -> Holder? {
+  if not sheet.blocks[declaration.block].is_style { return none }
+
+  if declaration.property.strip_prefix("--") is some(name) {
+    known = variables else return :custom
+    return if known.token_names.has(name) { none } else { :variable(known.uses) }
+  }
+
+  if properties.has_colors_without_purpose(declaration.property) { return :purposeless }
+  :ordinary(Setting.of(sheet, declaration))
 }
 
-// Returns none for a value that isn't listed.
-fn verdict_in_variable(
-  sheet: Stylesheet,
-  mention: Mention,
-  span: Span,
-  hindrance: Obstacle?,
-  own_uses: [Use],
-) -> Verdict? {
-  if has_variable_opacity(sheet, mention) { return :skipped(:obstacle(:variable_opacity)) }
-
-  is_listed = (mention.subject is :color(shade) and not shade.is_invisible())
-    or own_uses.any(use => use.setting.purpose_of(mention.subject) is not none)
-  if not is_listed { return none }
-
-  match hindrance else mention_obstacle(sheet, mention, span) {
-    some(obstacle) => :skipped(:obstacle(obstacle))
-    none => uses.judge(own_uses, mention.subject)
+fn Look.of(sheet: Stylesheet, mention: Mention) -> Look {
+  match mention.subject {
+    :color(shade) if not shade.is_invisible() => :visible_color
+    :varying_color if mentions.has_fixed_channels(sheet, mention.piece) => :variable_opacity
+    else => :other
   }
 }
+
+// Returns none for a value that isn't listed. The reasons come in the order of Obstacle.
+fn Reading.verdict(self, mention: Mention, span: Span) -> Verdict? {
+  look = Look.of(@sheet, mention)
+  match (@holder, look) {
+    (:custom, :visible_color) => skip(:custom_property)
+    (:purposeless, :visible_color | :variable_opacity) => skip(:purposeless_property)
+    (:custom | :purposeless, _) => none
+    (:ordinary(setting), :variable_opacity) if setting.usage.color is none => none
+    (_, :variable_opacity) => skip(:variable_opacity)
+    (:ordinary(first), _) => {
+      setting = Setting { ..first, follows_slash: @sheet.has_at(mention.piece - 1, "/") }
+      purpose = try setting.purpose_of(mention.subject)
+      @obstructed(mention, span) else :purpose(purpose)
+    }
+    (:variable(all), _) => {
+      own = all.of_value(@sheet, @declaration, mention)
+      is_listed = look is :visible_color
+        or own.any(use => use.setting.purpose_of(mention.subject) is not none)
+      if is_listed {
+        @obstructed(mention, span) else uses.judge(own, mention.subject)
+      } else {
+        none
+      }
+    }
+  }
+}
+
+// Skips a value if something in how it's written would stop it in any property.
+fn Reading.obstructed(self, mention: Mention, span: Span) -> Verdict? {
+  skip(try (@hindrance else mention_obstacle(@sheet, mention, span)))
+}
+
+fn skip(obstacle: Obstacle) -> Verdict { :skipped(:obstacle(obstacle)) }
 
 pub fn span_of(position: Size, sheet: Stylesheet, piece: Size) -> Span {
   last = sheet.pieces[piece].next - 1
   Span { sheet: position, start: sheet.pieces[piece].start, end: sheet.pieces[last].end }
-}
-
-fn has_variable_opacity(sheet: Stylesheet, mention: Mention) -> Bool {
-  mention.subject is :varying_color and mentions.has_fixed_channels(sheet, mention.piece)
 }
 
 // The setting of what begins a declaration's value. Outside the style rules, nothing has a purpose.

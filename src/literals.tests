@@ -38,7 +38,7 @@ test "what only looks like a value isn't one" {
 }
 
 test "a value that can't be replaced safely is skipped, with the reason" {
-  expect found_in("--brand: red; --size: 4px") == "no_purpose red"
+  expect found_in("--brand: red; --size: 4px") == "custom_property red"
   expect found_in("margin: calc(8px * 10) 4px") == "spacing 4px, in_function 8px"
   expect found_in("color: var(--a, red); color: rgb(from tan r g b)")
     == "in_function red, in_function tan"
@@ -62,7 +62,7 @@ test "a color is reported if only its opacity is a variable" {
   expect found_in("color: {written}") == "variable_opacity {written}"
   expect found_in("border: 1px solid {written}") == "border 1px, variable_opacity {written}"
   expect found_in("--x: {written}; --x-color: {written}; mask: {written}") == ""
-  expect found_in("filter: drop-shadow(0 0 {written})") == "other_property {written}"
+  expect found_in("filter: drop-shadow(0 0 {written})") == "purposeless_property {written}"
 }
 
 test "a color with a variable among its channels isn't hard-coded" {
