@@ -1,9 +1,9 @@
 // Finds the known pairs. Each selector stands for an element, which gets its text color and its
 // background from the rules that are known to apply to it or to its ancestors.
+import ./beliefs { Beliefs, Source }
 import ./blends { Blends }
 import ./children { Parents }
 import ./coats { Coats, Film }
-import ./color { Contrast }
 import ./combinations
 import ./contests { Contests, Match }
 import ./elements { Elements }
@@ -12,7 +12,7 @@ import ./matching
 import ./narrowing { Forms }
 import ./origins { Identity }
 import ./pages { Sheets }
-import ./pair { Pair, least_visible }
+import ./pair { Pair }
 import ./project { Project }
 import ./selectors { Step }
 import ./shortfalls { Limit, Shortfalls }
@@ -39,19 +39,10 @@ data Meetings {
   varying: List<Size> = [],
 }
 
-// A selector's element may hold no text, or sit on a background that only the markup reveals. So a
-// pair that's pieced together from several rules, and that nobody could read, is taken for one that
-// never shows. An assigned color can move far, so its pair is still kept visible.
-table Source     | least_believable: Contrast {
-  own_text       | 1_500_000
-  inherited_text | 3_000_000
-}
-
 type Search {
   coats: read Coats,
   contests: Contests,
-  threshold: Contrast,
-  is_assigned: List<Bool>,  // by literal
+  beliefs: Beliefs,
   joins: Joins,
   blends: Blends,
   sightings: Sightings = Sightings.new(),
@@ -116,12 +107,8 @@ fn Search.finish(edit self) -> Findings? {
   if @blends.is_given_up() { return none }
 
   (believed, faint) = replace(edit @sightings, Sightings.new()).finish()
-  var pairs = @coats.origins.pairs(@coats.paints, believed, edit @blends)
-  for pair in @coats.origins.pairs(@coats.paints, faint, edit @blends) {
-    if pair.literals().any(literal => @is_assigned[literal]) {
-      pairs.push(Pair { ..pair, is_faint: true })
-    }
-  }
+  var pairs = @beliefs.pairs(:believed, believed, edit @blends)
+  pairs.append(@beliefs.pairs(:faint, faint, edit @blends))
 
   @shortfalls.add_all(@coats.shortfalls)
   @shortfalls.add_all(@contests.shortfalls)
@@ -131,14 +118,10 @@ fn Search.finish(edit self) -> Findings? {
 }
 
 fn Search.of(project: Project, all: read Coats, join_limit: Size, blend_limit: Size?) -> Search {
-  threshold = project.palette.limits.contrast
   Search {
     coats: all,
     contests: Contests.of(project, all),
-    threshold,
-    is_assigned: project.found.literals.map(
-      literal => project.palette.assigned(literal.purpose, literal.value) is not none
-    ),
+    beliefs: Beliefs.of(project, all),
     joins: Joins.new(all, join_limit),
     blends: Blends.new(all.paints, all.rules, blend_limit),
   }
@@ -372,9 +355,7 @@ fn Search.deal(edit self, edit meetings: Meetings, paint: Size) -> List<Size> {
   meetings.fixed + partners.map(partner => meetings.varying[partner])
 }
 
-fn Search.has_literal(self, paints: [Size]) -> Bool {
-  paints.any(paint => @coats.paints[paint].literal is not none or @coats.origins.has_literal(paint))
-}
+fn Search.has_literal(self, paints: [Size]) -> Bool { @beliefs.has_stake(:believed, paints) }
 
 fn Search.add_all(
   edit self,
@@ -449,34 +430,10 @@ fn Search.identities(self, paints: [Size]) -> List<Identity> {
 
 fn Search.add(edit self, take sighting: Sighting, source: Source, page: Loading) {
   if @sightings.has(sighting, page) { return }
-  if not @has_literal([sighting.text]) and not @has_literal(sighting.stack) { return }
 
-  contrast = @pair_of(sighting).contrast_before()
-  is_one_rule =
-    sighting.stack.last() is some(top) and @coats.rules[sighting.text] == @coats.rules[top]
-  is_faint = not is_one_rule and contrast < min(source.least_believable, @threshold)
-  if is_faint and (contrast < least_visible or not @may_be_assigned(sighting)) { return }
-
+  belief = @beliefs.judge(sighting, source) else return
   (is_on_white, is_blended) = (@is_on_white(sighting.stack), sighting.stack.size > 1)
   before = @sightings.count()
-  if is_faint {
-    @sightings.add_faint(sighting, page, is_on_white)
-  } else {
-    @sightings.add(sighting, page, is_on_white)
-  }
-
+  @sightings.add(sighting, belief, page, is_on_white)
   if is_blended { @blends.afford(:keeping_pair, @sightings.count() - before) }
-}
-
-// A color from a variable may be assigned in only some of its definitions.
-fn Search.may_be_assigned(self, sighting: Sighting) -> Bool {
-  ([sighting.text] + sighting.stack).any(paint => {
-    (@coats.paints[paint].literal is some(literal) and @is_assigned[literal])
-      or @coats.origins.has_any(paint, @is_assigned)
-  })
-}
-
-fn Search.pair_of(self, sighting: Sighting) -> Pair {
-  backgrounds = sighting.stack.map(paint => @coats.paints[paint])
-  Pair { text: @coats.paints[sighting.text], backgrounds }
 }

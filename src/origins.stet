@@ -40,13 +40,15 @@ pub fn Origins.forgotten(self) -> Origins? {
 
 fn Origins.of(self, paint: Size) -> [Origin] { @lists[@by_paint[paint]] }
 
-pub fn Origins.has_literal(self, paint: Size) -> Bool {
-  @of(paint).any(origin => origin.literal is not none)
-}
-
-// `is_wanted` has an entry for each literal.
-pub fn Origins.has_any(self, paint: Size, is_wanted: [Bool]) -> Bool {
-  @of(paint).any(origin => origin.literal is some(literal) and is_wanted[literal])
+// Whether a paint is a wanted literal, or comes from one under some definition.
+pub fn Origins.has_literal(
+  self,
+  paints: [Paint],
+  paint: Size,
+  is_wanted: fn(Size) -> Bool,
+) -> Bool {
+  (paints[paint].literal is some(own) and is_wanted(own))
+    or @of(paint).any(origin => origin.literal is some(defined) and is_wanted(defined))
 }
 
 // Whether this text and these backgrounds are always kept apart by their themes.
@@ -61,21 +63,22 @@ fn follows_themes(paints: [Paint], text: Size, stack: [Size]) -> Bool {
   paints[text].literal is none and stack.all(paint => paints[paint].literal is none)
 }
 
-// The pairs that these stand for. Where the same colors meet again, they make no more.
+// The pairs that these stand for, given that each has a wanted literal. Where the same colors meet
+// again, they make no more.
 pub fn Origins.pairs(
   self,
   paints: [Paint],
   sightings: [Sighting],
   edit blends: Blends,
+  is_wanted: fn(Size) -> Bool,
 ) -> List<Pair> {
   var pairs = List<Pair>(), seen = Set<List<Identity>>()
   for sighting in sightings {
     members = [sighting.text] + sighting.stack
     if not members.any(paint => @is_traced(paint)) {
-      backgrounds = sighting.stack.map(paint => paints[paint])
-      pairs.push(Pair { text: paints[sighting.text], backgrounds })
+      pairs.push(sighting.pair(paints))
     } else if seen.put(members.map(paint => @identity(paint))) {
-      pairs.append(@pairs_of(paints, sighting, edit blends))
+      pairs.append(@pairs_of(paints, sighting, edit blends, is_wanted))
     }
   }
 
@@ -88,9 +91,14 @@ pub fn Origins.identity(self, paint: Size) -> Identity {
   if @is_traced(paint) { :shared(@by_paint[paint]) } else { :own(paint) }
 }
 
-// One for each choice of its paints' origins that go together, if something in that can be
-// replaced.
-fn Origins.pairs_of(self, paints: [Paint], sighting: Sighting, edit blends: Blends) -> List<Pair> {
+// One for each choice of its paints' origins that go together, if that has a wanted literal.
+fn Origins.pairs_of(
+  self,
+  paints: [Paint],
+  sighting: Sighting,
+  edit blends: Blends,
+  is_wanted: fn(Size) -> Bool,
+) -> List<Pair> {
   is_themed = follows_themes(paints, sighting.text, sighting.stack)
   var pairs = List<Pair>()
   for origin in @of(sighting.text) {
@@ -113,7 +121,7 @@ fn Origins.pairs_of(self, paints: [Paint], sighting: Sighting, edit blends: Blen
         backgrounds: List.filled_by(picks.size, at => layers[at].key_at(picks[at])),
       }
 
-      if pair.has_literal() { pairs.push(pair) }
+      if pair.has_literal(is_wanted) { pairs.push(pair) }
     }
   }
 

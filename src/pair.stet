@@ -32,8 +32,9 @@ fn Paint.shown(self, replacements: [Value?], last_saved: Int) -> colors.Color {
   if replacements.get(literal) is some(some(:color(token))) { token.rgba } else { @rgba }
 }
 
-pub fn Pair.has_literal(self) -> Bool {
-  @text.literal is not none or @backgrounds.any(paint => paint.literal is not none)
+pub fn Pair.has_literal(self, is_wanted: fn(Size) -> Bool) -> Bool {
+  (@text.literal is some(own) and is_wanted(own))
+    or @backgrounds.any(paint => paint.literal is some(other) and is_wanted(other))
 }
 
 pub fn Pair.literals(self) -> List<Size> {

@@ -1,7 +1,15 @@
 // Collects the pairs as they're found, and decides which text stays on the white page.
+import ./pair { Paint, Pair }
 
 // These are positions in the list of paints. The stack goes from the bottom up.
 pub data Sighting { text: Size, stack: List<Size> }
+
+pub fn Sighting.pair(self, paints: [Paint]) -> Pair {
+  Pair { text: paints[@text], backgrounds: @stack.map(paint => paints[paint]) }
+}
+
+// A faint pair may never show, so it doesn't cover the white page for its text.
+pub type Belief = believed | faint
 
 // A page has all the stylesheets, or only some. Then `covers` is the number of a list of the
 // element's backgrounds that it lacks.
@@ -18,8 +26,8 @@ pub type Sightings {
   // Each of these is on the white page, and counts if it never shows on one list of covers.
   waiting: Map<Sighting, Set<Size>> = Map(),
 
-  // These are too faint to be believed, so they cover nothing. One that may be covered itself is
-  // with the number of its covers.
+  // These wait in the same way if they have covers. But they stay in the order in which they were
+  // found on each page, which decides the pair that the report names.
   faint: Set<(Sighting, Size?)> = Set(),
 }
 
@@ -36,18 +44,24 @@ pub fn Sightings.has(self, sighting: Sighting, page: Loading) -> Bool {
   (page is :partial(_) and @partial.has(sighting)) or @whole.has(sighting)
 }
 
-pub fn Sightings.add(edit self, take sighting: Sighting, page: Loading, is_on_white: Bool) {
-  if is_on_white and page is :partial(covers) {
-    if not @is_covered(sighting, covers) { @waiting.get_or_insert(sighting, Set()).add(covers) }
-    return
+pub fn Sightings.add(
+  edit self,
+  take sighting: Sighting,
+  belief: Belief,
+  page: Loading,
+  is_on_white: Bool,
+) {
+  covers: Size? = if is_on_white and page is :partial(list) { list } else { none }
+  match (belief, covers) {
+    (:faint, _) => @faint.put((sighting, covers))
+    (:believed, some(list)) => if not @is_covered(sighting, list) {
+      @waiting.get_or_insert(sighting, Set()).add(list)
+    }
+    (:believed, none) => {
+      @note_layers(sighting)
+      if page is :whole { @whole.put(sighting) } else { @partial.put(sighting) }
+    }
   }
-
-  @note_layers(sighting)
-  if page is :whole { @whole.put(sighting) } else { @partial.put(sighting) }
-}
-
-pub fn Sightings.add_faint(edit self, take sighting: Sighting, page: Loading, is_on_white: Bool) {
-  @faint.put((sighting, if is_on_white and page is :partial(covers) { covers } else { none }))
 }
 
 fn Sightings.note_layers(edit self, sighting: Sighting) {
