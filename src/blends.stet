@@ -15,7 +15,13 @@ pub table Work | steps: Int {
 }
 
 // Up to this many combinations are never thinned out.
-pub const few = 16
+const few = 16
+
+// What goes on a stack: a translucent background, or text.
+pub type Top = veil | text
+
+// A veil is blended with whatever is beneath it, even the white page.
+fn Top.makes_blend(self, stack: [Size]) -> Bool { self is :veil or stack.size > 1 }
 
 // `rules` has the rule that each paint is in. `steps_left` is none if the search thins out.
 pub type Blends {
@@ -29,7 +35,7 @@ pub fn Blends.new(paints: [Paint], rules: [RulePlace], steps: Size?) -> Blends {
   Blends { paints, rules, steps_left: steps }
 }
 
-pub fn Blends.thins(self) -> Bool { @steps_left is none }
+fn Blends.thins(self) -> Bool { @steps_left is none }
 pub fn Blends.is_given_up(self) -> Bool { @steps_left is some(left) and left < 0 }
 
 // Counts some work before it's done. Returns false if the search is given up instead.
@@ -38,33 +44,64 @@ pub fn Blends.afford(edit self, work: Work, count: Int) -> ignorable Bool {
   not @is_given_up()
 }
 
-// For each paint on top, the positions of the stacks that it's tried on, or none if they aren't
-// thinned out. It's tried on the darkest and the lightest, where contrast is likeliest to be lost,
-// and no stack is left out.
-pub fn Blends.thinned(edit self, tops: [Size], stacks: [List<Size>]) -> List<List<Size>>? {
-  if not @thins() or min(tops.size, stacks.size) <= 2 or tops.size * stacks.size <= few {
-    return none
+// The same for a number of meetings with these stacks. Text is free if none of them is a blend.
+pub fn Blends.afford_meetings(edit self, top: Top, stacks: [List<Size>], meetings: Int) -> Bool {
+  if not stacks.any(stack => top.makes_blend(stack)) { return true }
+
+  match top {
+    :veil => @afford(:laying_color, meetings * ((stacks.map(stack => stack.size).max() else 0) + 1))
+    :text => @afford(:trying_text, meetings)
+  }
+}
+
+// For each paint on top, the positions of the stacks that it's tried on, or none if these meetings
+// aren't thinned out. Only the blends are, and each paint is still tried on all the other stacks.
+pub fn Blends.thinned(
+  edit self,
+  top: Top,
+  paints: [Size],
+  stacks: [List<Size>],
+  meetings: Int,
+) -> List<List<Size>>? {
+  if not @thins() { return none }
+
+  count = stacks.count(stack => top.makes_blend(stack))
+  if min(paints.size, count) <= 2 or min(meetings, paints.size * count) <= few { return none }
+
+  @shortfalls.add(:blends, @rules[paints[0]])
+  var plain = List<Size>(), blended = List<Size>()
+  for at, stack in stacks {
+    if top.makes_blend(stack) { blended.push(at) } else { plain.push(at) }
   }
 
-  @shortfalls.add(:blends, @rules[tops[0]])
-  ends = @extremes(stacks)
+  @samples(paints, blended.map(at => @light_of(stacks[at])))
+    .map(sample => plain + sample.map(at => blended[at]))
+}
+
+// For each paint on top, some positions among blends that give this much light. It's tried on the
+// darkest and the lightest, where contrast is likeliest to be lost, and no blend is left out.
+fn Blends.samples(self, tops: [Size], lights: [Int]) -> List<List<Size>> {
+  ends = extremes(lights)
 
   // One rule's colors are likely a variable's, and a share in order keeps each with its own theme.
   if tops.all(top => @rules[top] == @rules[tops[0]]) {
-    return List.filled_by(tops.size, at => ends + share(at, tops.size, stacks.size))
+    return List.filled_by(tops.size, at => ends + share(at, tops.size, lights.size))
   }
 
   // Shares would shift with each stylesheet that's absent, and so add up to all the combinations.
-  top_ends = @extremes(tops.map(top => List.filled(1, top)))
+  top_ends = extremes(tops.map(top => @light_of([top])))
   List.filled_by(tops.size, at => if top_ends.has(at) {
-    share(0, 1, stacks.size)
+    share(0, 1, lights.size)
   } else {
     copy ends
   })
 }
 
-fn Blends.extremes(self, stacks: [List<Size>]) -> List<Size> {
-  lights = stacks.map(stack => color.light_of_layers(stack.map(paint => @paints[paint].rgba)))
+fn Blends.light_of(self, stack: [Size]) -> Int {
+  color.light_of_layers(stack.map(paint => @paints[paint].rgba))
+}
+
+fn extremes(lights: [Int]) -> List<Size> {
   ends = [lights.find_min_by(light => light), lights.find_max_by(light => light)]
   Set.of(ends.map(at => Size(at else panic("there's a stack")))).into_list()
 }

@@ -4,8 +4,8 @@ import ./beliefs { Beliefs, Source }
 import ./blends { Blends }
 import ./children { Parents }
 import ./coats { Coats, Film }
-import ./combinations
 import ./contests { Contests, Match }
+import ./dealer { Dealer }
 import ./elements { Elements }
 import ./joins { Joins }
 import ./matching
@@ -17,6 +17,7 @@ import ./project { Project }
 import ./selectors { Step }
 import ./shortfalls { Limit, Shortfalls }
 import ./sightings { Loading, Sighting, Sightings }
+import ./stacks
 
 // Past this many, what's been paired is forgotten. That costs time, and loses no pair.
 const most_scenes = 100_000
@@ -29,24 +30,13 @@ const many_partners = 100
 // element outward. The first may be for its own text.
 data Scene { texts: List<Size> = [], backgrounds: List<Size> = [], has_own_text: Bool = false }
 
-// Deals out stacks of backgrounds to the paints that go on top. Each paint gets them all, except
-// that the varying paints share the varying stacks if there are too many of both.
-data Meetings {
-  paints: Size,
-  varying_paints: Size,
-  done: Size = 0,
-  fixed: List<Size> = [],
-  varying: List<Size> = [],
-}
-
 type Search {
   coats: read Coats,
   contests: Contests,
   beliefs: Beliefs,
   joins: Joins,
-  blends: Blends,
+  dealer: Dealer,
   sightings: Sightings = Sightings.new(),
-  shortfalls: Shortfalls = Shortfalls {},
 
   // Every element meets the page's own rules and themes. These keep that work from being done
   // again: each outcome's layers, the scenes and the colors that are already paired, and the
@@ -85,7 +75,7 @@ fn find(project: Project, all_coats: Coats, join_limit: Size, blend_limit: Size?
   search.pair_within_rules()
 
   Elements { all, inners, shortfalls } = Elements.of(project)
-  search.shortfalls.add_all(shortfalls)
+  search.dealer.shortfalls.add_all(shortfalls)
 
   colored = search.contests.colored()
   parents = Parents.of(colored)
@@ -98,23 +88,27 @@ fn find(project: Project, all_coats: Coats, join_limit: Size, blend_limit: Size?
     parents.each_place(lineage, place => search.pair_on_element(place, conditions))
   })
 
-  if cut_short is some(inner) { search.shortfalls.add(:forms, inners.value_at(inner)) }
-  search.shortfalls.add_all(project.variables.shortfalls)
+  if cut_short is some(inner) { search.dealer.shortfalls.add(:forms, inners.value_at(inner)) }
+  search.dealer.shortfalls.add_all(project.variables.shortfalls)
   search.finish()
 }
 
 fn Search.finish(edit self) -> Findings? {
-  if @blends.is_given_up() { return none }
+  if @dealer.blends.is_given_up() { return none }
 
   (believed, faint) = replace(edit @sightings, Sightings.new()).finish()
-  var pairs = @beliefs.pairs(:believed, believed, edit @blends)
-  pairs.append(@beliefs.pairs(:faint, faint, edit @blends))
+  var pairs = @beliefs.pairs(:believed, believed, edit @dealer.blends)
+  pairs.append(@beliefs.pairs(:faint, faint, edit @dealer.blends))
 
-  @shortfalls.add_all(@coats.shortfalls)
-  @shortfalls.add_all(@contests.shortfalls)
-  @shortfalls.add_all(@joins.shortfalls)
-  @shortfalls.add_all(@blends.shortfalls)
-  if @blends.is_given_up() { none } else { Findings { pairs, shortfalls: @shortfalls } }
+  @dealer.shortfalls.add_all(@coats.shortfalls)
+  @dealer.shortfalls.add_all(@contests.shortfalls)
+  @dealer.shortfalls.add_all(@joins.shortfalls)
+  @dealer.shortfalls.add_all(@dealer.blends.shortfalls)
+  if @dealer.blends.is_given_up() {
+    none
+  } else {
+    Findings { pairs, shortfalls: @dealer.shortfalls }
+  }
 }
 
 fn Search.of(project: Project, all: read Coats, join_limit: Size, blend_limit: Size?) -> Search {
@@ -123,7 +117,7 @@ fn Search.of(project: Project, all: read Coats, join_limit: Size, blend_limit: S
     contests: Contests.of(project, all),
     beliefs: Beliefs.of(project, all),
     joins: Joins.new(all, join_limit),
-    blends: Blends.new(all.paints, all.rules, blend_limit),
+    dealer: Dealer.new(all, blend_limit),
   }
 }
 
@@ -138,7 +132,7 @@ fn Search.pair_within_rules(edit self) {
 }
 
 fn Search.pair_on_element(edit self, lineage: [Step], conditions: [Text]) {
-  if @blends.is_given_up() { return }
+  if @dealer.blends.is_given_up() { return }
   if @scenes.size > most_scenes { @scenes.clear() }
   if @combined.size > most_combined { @combined.clear() }
 
@@ -197,29 +191,29 @@ fn Search.layers_of(self, outcomes: [Size]) -> List<read pages.Layer> {
 }
 
 fn Search.pair_on_page(edit self, scene: Scene, absent: Sheets) {
-  if @blends.is_given_up() { return }
+  if @dealer.blends.is_given_up() { return }
 
   backgrounds = scene.backgrounds.flat_map(outcome => @films_of(outcome, absent))
   texts = @texts_of(scene, absent)
   if not backgrounds.any(film => @has_literal(film.paints))
       and not texts.any(((paints, _)) => @has_literal(paints)) {
     // This page has no pair to lose, so it's only looked over for the sake of the other limits.
-    counted = replace(edit @blends, Blends.new(@coats.paints, @coats.rules, none))
-    _ = @stacks(backgrounds, Limit.translucent.most)
-    @blends = counted
+    counted = replace(edit @dealer.blends, Blends.new(@coats.paints, @coats.rules, none))
+    _ = stacks.of(edit @dealer, backgrounds)
+    @dealer.blends = counted
     return
   }
 
-  stacks = @stacks(backgrounds, Limit.translucent.most)
+  laid = stacks.of(edit @dealer, backgrounds)
   page: Loading = if absent.is_empty() {
     :whole
-  } else if stacks.any(stack => @is_on_white(stack)) {
+  } else if laid.any(stack => @is_on_white(stack)) {
     @sightings.lacking(scene.backgrounds.flat_map(outcome => @lost_paints(outcome, absent)))
   } else {
     @sightings.lacking([])
   }
 
-  for (paints, source) in texts { @add_all(paints, stacks, source, page) }
+  for (paints, source) in texts { @add_all(paints, laid, source, page) }
 }
 
 // The paints that the text may have, from the element outward.
@@ -286,75 +280,6 @@ fn Search.film_at(self, depth: Int, entries: [Size], absent: Sheets) -> Film? {
   if joined.paints.is_empty() { none } else { joined }
 }
 
-// Each way in which these backgrounds can show, as its paints from the bottom up. Where they all
-// can be seen through, one way has no paints, and is the white page.
-fn Search.stacks(edit self, backgrounds: [Film], translucent_left: Int) -> List<List<Size>> {
-  var stacks = List<List<Size>>()
-  for position, shown in backgrounds {
-    is_blended = translucent_left > 0 and not shown.paints.all(paint => @coats.is_opaque(paint))
-    beneath = if is_blended {
-      @stacks(backgrounds[position + 1..], translucent_left - 1)
-    } else {
-      []
-    }
-
-    veils = shown.paints.filter(paint => not @coats.is_opaque(paint))
-    var meetings = @meetings(veils, beneath)
-    height = (beneath.map(stack => stack.size).max() else 0) + 1
-    if not @blends.afford(:laying_color, meetings.unshared() * height) { return [] }
-
-    thinned = if meetings.unshared() > blends.few { @blends.thinned(veils, beneath) } else { none }
-    var turn = 0
-    for paint in shown.paints {
-      if @coats.is_opaque(paint) {
-        stacks.push([paint])
-      } else if translucent_left == 0 {
-        @shortfalls.add(:translucent, @coats.rules[paint])
-      } else {
-        dealt = if thinned is some(lists) { copy lists[turn] } else { @deal(edit meetings, paint) }
-        for stack in dealt { stacks.push(beneath[stack] + [paint]) }
-        turn += 1
-      }
-    }
-
-    if not shown.is_see_through { return stacks }
-  }
-
-  stacks.push([])
-  stacks
-}
-
-fn Search.meetings(self, paints: [Size], stacks: [List<Size>]) -> Meetings {
-  var meetings = Meetings {
-    paints: paints.size,
-    varying_paints: paints.count(paint => @coats.paints[paint].is_varying),
-  }
-
-  for position, stack in stacks {
-    is_varying = stack.any(paint => @coats.paints[paint].is_varying)
-    if is_varying { meetings.varying.push(position) } else { meetings.fixed.push(position) }
-  }
-
-  meetings
-}
-
-// The number of meetings, apart from those that the varying paints share.
-fn Meetings.unshared(self) -> Int {
-  @paints * @fixed.size + (@paints - @varying_paints) * @varying.size
-}
-
-// The positions of the stacks that the next paint is tried on.
-fn Search.deal(edit self, edit meetings: Meetings, paint: Size) -> List<Size> {
-  if not @coats.paints[paint].is_varying {
-    return List.filled_by(meetings.fixed.size + meetings.varying.size, stack => stack)
-  }
-
-  partners = combinations.partners(meetings.done, meetings.varying_paints, meetings.varying.size)
-  if partners.size < meetings.varying.size { @shortfalls.add(:meetings, @coats.rules[paint]) }
-  meetings.done += 1
-  meetings.fixed + partners.map(partner => meetings.varying[partner])
-}
-
 fn Search.has_literal(self, paints: [Size]) -> Bool { @beliefs.has_stake(:believed, paints) }
 
 fn Search.add_all(
@@ -373,7 +298,7 @@ fn Search.add_all(
 
   for at, own in @partners(texts, stacks) {
     for stack in own {
-      if @blends.is_given_up() { return }
+      if @dealer.blends.is_given_up() { return }
       @add(Sighting { text: texts[at], stack: stacks[stack] }, source, page)
     }
   }
@@ -393,35 +318,14 @@ fn Search.partners(edit self, texts: [Size], stacks: [List<Size>]) -> List<List<
 }
 
 fn Search.find_partners(edit self, texts: [Size], stacks: [List<Size>]) -> List<List<Size>> {
-  var meetings = @meetings(texts, stacks)
-  is_blended = stacks.any(stack => stack.size > 1)
-  if is_blended and not @blends.afford(:trying_text, meetings.unshared()) { return [] }
-
-  thinned = if is_blended and meetings.unshared() > blends.few {
-    @thinned(texts, stacks)
-  } else {
-    none
+  var dealt = @dealer.deal(:text, texts, stacks)
+  for at, text in texts {
+    if @coats.origins.is_traced(text) {
+      dealt[at].retain(stack => not @coats.origins.are_apart(@coats.paints, text, stacks[stack]))
+    }
   }
 
-  List.filled_by(texts.size, at => {
-    text = texts[at]
-    var dealt = if thinned is some(lists) { copy lists[at] } else { @deal(edit meetings, text) }
-    if @coats.origins.is_traced(text) {
-      dealt.retain(stack => not @coats.origins.are_apart(@coats.paints, text, stacks[stack]))
-    }
-
-    dealt
-  })
-}
-
-// Only the blended stacks are thinned out. Each text is still tried on all the others.
-fn Search.thinned(edit self, texts: [Size], stacks: [List<Size>]) -> List<List<Size>>? {
-  if not @blends.thins() { return none }
-
-  all = List.filled_by(stacks.size, at => Size(at))
-  (plain, blended) = (all.filter(at => stacks[at].size <= 1), all.filter(at => stacks[at].size > 1))
-  lists = try @blends.thinned(texts, blended.map(at => copy stacks[at]))
-  lists.map(list => plain + list.map(at => blended[at]))
+  dealt
 }
 
 fn Search.identities(self, paints: [Size]) -> List<Identity> {
@@ -435,5 +339,7 @@ fn Search.add(edit self, take sighting: Sighting, source: Source, page: Loading)
   (is_on_white, is_blended) = (@is_on_white(sighting.stack), sighting.stack.size > 1)
   before = @sightings.count()
   @sightings.add(sighting, belief, page, is_on_white)
-  if is_blended { @blends.afford(:keeping_pair, @sightings.count() - before) }
+  if is_blended {
+    @dealer.blends.afford(:keeping_pair, @sightings.count() - before)
+  }
 }
