@@ -1,5 +1,5 @@
 // Judges whether a pair that's been sighted is believed, is faint or isn't worth keeping.
-import ./blends { Blends }
+import ./blends { Approach, Blends }
 import ./coats { Coats }
 import ./color { Contrast }
 import ./pair { Pair, least_visible }
@@ -59,7 +59,7 @@ pub fn Beliefs.pairs(
   self,
   belief: Belief,
   sightings: [Sighting],
-  edit blends: Blends,
+  edit blends: Blends<any Approach>,
 ) -> List<Pair> {
   var pairs =
     @coats.origins.pairs(@coats.paints, sightings, edit blends, each => @is_at_stake(belief, each))

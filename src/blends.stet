@@ -23,34 +23,58 @@ pub type Top = veil | text
 // A veil is blended with whatever is beneath it, even the white page.
 fn Top.makes_blend(self, stack: [Size]) -> Bool { self is :veil or stack.size > 1 }
 
-// `rules` has the rule that each paint is in. `steps_left` is none if the search thins out.
-pub type Blends {
+// How a search keeps its blending within reach. It calls `afford` before doing some work.
+pub trait Approach {
+  type Failure
+  const thins: Bool
+  afford(edit self, work: Work, count: Int) fails Self.Failure
+}
+
+// Tries every blend, and fails if that would take too many steps.
+pub data Counting { steps_left: Size }
+pub data OverLimit {}
+
+pub Counting is Approach {
+  thins = false
+
+  fn afford(edit self, work: Work, count: Int) fails OverLimit {
+    @steps_left = Size.of(@steps_left - work.steps * count) else fail OverLimit {}
+  }
+}
+
+// Tries so few that it needn't count them, and so can't fail.
+pub data Thinning {}
+
+pub Thinning is Approach {
+  thins = true
+
+  fn afford(edit self, _work: Work, _count: Int) fails nothing {}
+}
+
+// `rules` has the rule that each paint is in.
+pub type Blends<A: Approach> {
   paints: [Paint],
   rules: [RulePlace],
-  steps_left: Int?,
+  approach: A,
   pub readonly shortfalls: Shortfalls = Shortfalls {},
 }
 
-pub fn Blends.new(paints: [Paint], rules: [RulePlace], steps: Size?) -> Blends {
-  Blends { paints, rules, steps_left: steps }
+pub fn Blends.new(paints: [Paint], rules: [RulePlace], take approach: A) -> Blends<A> {
+  Blends { paints, rules, approach }
 }
 
-fn Blends.thins(self) -> Bool { @steps_left is none }
-pub fn Blends.is_given_up(self) -> Bool { @steps_left is some(left) and left < 0 }
+pub fn Blends.afford_pairs(edit self, count: Int) { @approach.afford(:keeping_pair, count) }
 
-// Counts some work before it's done. Returns false if the search is given up instead.
-pub fn Blends.afford(edit self, work: Work, count: Int) -> ignorable Bool {
-  if edit @steps_left is some(left) and left >= 0 { left -= work.steps * count }
-  not @is_given_up()
-}
-
-// The same for a number of meetings with these stacks. Text is free if none of them is a blend.
-pub fn Blends.afford_meetings(edit self, top: Top, stacks: [List<Size>], meetings: Int) -> Bool {
-  if not stacks.any(stack => top.makes_blend(stack)) { return true }
+// Text is free if none of the stacks is a blend.
+pub fn Blends.afford_meetings(edit self, top: Top, stacks: [List<Size>], meetings: Int) {
+  if not stacks.any(stack => top.makes_blend(stack)) { return }
 
   match top {
-    :veil => @afford(:laying_color, meetings * ((stacks.map(stack => stack.size).max() else 0) + 1))
-    :text => @afford(:trying_text, meetings)
+    :veil => {
+      height = (stacks.map(stack => stack.size).max() else panic("there's a stack")) + 1
+      @approach.afford(:laying_color, meetings * height)
+    }
+    :text => @approach.afford(:trying_text, meetings)
   }
 }
 
@@ -63,7 +87,7 @@ pub fn Blends.thinned(
   stacks: [List<Size>],
   meetings: Int,
 ) -> List<List<Size>>? {
-  if not @thins() { return none }
+  if not A.thins { return none }
 
   count = stacks.count(stack => top.makes_blend(stack))
   if min(paints.size, count) <= 2 or min(meetings, paints.size * count) <= few { return none }
@@ -116,13 +140,13 @@ fn share(turn: Size, count: Size, total: Size) -> List<Size> {
 pub fn Blends.picks(edit self, stack: [Size], counts: [Size]) -> List<List<Size>> {
   require every count in counts { count > 0 }
 
-  if @thins() and not combinations.are_all_made(counts, few) {
+  if A.thins and not combinations.are_all_made(counts, few) {
     @shortfalls.add(:blends, @rules[stack[stack.size - 1]])
     return combinations.of(counts, few)
   }
 
   var total = 1
   for count in counts { total = min(total * count, Limit.blends.most) }
-  if stack.size > 1 and not @afford(:keeping_pair, total) { return [] }
+  if stack.size > 1 { @afford_pairs(total) }
   combinations.of(counts, total)
 }

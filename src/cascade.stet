@@ -1,7 +1,7 @@
 // Finds the known pairs. Each selector stands for an element, which gets its text color and its
 // background from the rules that are known to apply to it or to its ancestors.
 import ./beliefs { Beliefs, Source }
-import ./blends { Blends }
+import ./blends { Approach, Counting, OverLimit, Thinning }
 import ./children { Parents }
 import ./coats { Coats, Film }
 import ./contests { Contests, Match }
@@ -30,12 +30,12 @@ const many_partners = 100
 // element outward. The first may be for its own text.
 data Scene { texts: List<Size> = [], backgrounds: List<Size> = [], has_own_text: Bool = false }
 
-type Search {
+type Search<A: Approach> {
   coats: read Coats,
   contests: Contests,
   beliefs: Beliefs,
   joins: Joins,
-  dealer: Dealer,
+  dealer: Dealer<A>,
   sightings: Sightings = Sightings.new(),
 
   // Every element meets the page's own rules and themes. These keep that work from being done
@@ -56,22 +56,32 @@ pub fn known_pairs(
   blend_limit: Size = Limit.blends.most,
 ) -> Findings {
   var all = Coats.of(project)
-  if find(project, all, join_limit, blend_limit) is some(found) { return found }
+  if find_all(project, all, join_limit, blend_limit) is some(found) { return found }
 
-  var thinned = find(project, all, join_limit, none) else panic("it's never given up")
+  var thinned = find(project, all, join_limit, Thinning {})
   if not thinned.shortfalls.by_limit.has(:blends) { return thinned }
 
   // If only --variables passed the limit, that mustn't cost the other values a pair.
   all.origins = all.origins.forgotten() else return thinned
-  plain = find(project, all, join_limit, blend_limit) else return thinned
+  plain = find_all(project, all, join_limit, blend_limit) else return thinned
   thinned.shortfalls.add_all(plain.shortfalls)
   Findings { pairs: plain.pairs + thinned.pairs, shortfalls: thinned.shortfalls }
 }
 
-// Returns none if blending would pass `blend_limit`. If that's none, it thins the blends out
-// instead.
-fn find(project: Project, all_coats: Coats, join_limit: Size, blend_limit: Size?) -> Findings? {
-  var search = Search.of(project, all_coats, join_limit, blend_limit)
+// Returns none if trying every blend would take more than `blend_limit` steps.
+fn find_all(project: Project, all_coats: Coats, join_limit: Size, blend_limit: Size) -> Findings? {
+  find(project, all_coats, join_limit, Counting { steps_left: blend_limit }) catch OverLimit(_) {
+    return none
+  }
+}
+
+fn find(
+  project: Project,
+  all_coats: Coats,
+  join_limit: Size,
+  take approach: any Approach,
+) -> Findings {
+  var search = Search.of(project, all_coats, join_limit, approach)
   search.pair_within_rules()
 
   Elements { all, inners, shortfalls } = Elements.of(project)
@@ -93,9 +103,7 @@ fn find(project: Project, all_coats: Coats, join_limit: Size, blend_limit: Size?
   search.finish()
 }
 
-fn Search.finish(edit self) -> Findings? {
-  if @dealer.blends.is_given_up() { return none }
-
+fn Search.finish(edit self) -> Findings {
   (believed, faint) = replace(edit @sightings, Sightings.new()).finish()
   var pairs = @beliefs.pairs(:believed, believed, edit @dealer.blends)
   pairs.append(@beliefs.pairs(:faint, faint, edit @dealer.blends))
@@ -104,20 +112,16 @@ fn Search.finish(edit self) -> Findings? {
   @dealer.shortfalls.add_all(@contests.shortfalls)
   @dealer.shortfalls.add_all(@joins.shortfalls)
   @dealer.shortfalls.add_all(@dealer.blends.shortfalls)
-  if @dealer.blends.is_given_up() {
-    none
-  } else {
-    Findings { pairs, shortfalls: @dealer.shortfalls }
-  }
+  Findings { pairs, shortfalls: @dealer.shortfalls }
 }
 
-fn Search.of(project: Project, all: read Coats, join_limit: Size, blend_limit: Size?) -> Search {
+fn Search.of(project: Project, all: read Coats, join_limit: Size, take approach: A) -> Search<A> {
   Search {
     coats: all,
     contests: Contests.of(project, all),
     beliefs: Beliefs.of(project, all),
     joins: Joins.new(all, join_limit),
-    dealer: Dealer.new(all, blend_limit),
+    dealer: Dealer.new(all, approach),
   }
 }
 
@@ -132,7 +136,6 @@ fn Search.pair_within_rules(edit self) {
 }
 
 fn Search.pair_on_element(edit self, lineage: [Step], conditions: [Text]) {
-  if @dealer.blends.is_given_up() { return }
   if @scenes.size > most_scenes { @scenes.clear() }
   if @combined.size > most_combined { @combined.clear() }
 
@@ -191,17 +194,11 @@ fn Search.layers_of(self, outcomes: [Size]) -> List<read pages.Layer> {
 }
 
 fn Search.pair_on_page(edit self, scene: Scene, absent: Sheets) {
-  if @dealer.blends.is_given_up() { return }
-
   backgrounds = scene.backgrounds.flat_map(outcome => @films_of(outcome, absent))
   texts = @texts_of(scene, absent)
   if not backgrounds.any(film => @has_literal(film.paints))
       and not texts.any(((paints, _)) => @has_literal(paints)) {
-    // This page has no pair to lose, so it's only looked over for the sake of the other limits.
-    counted = replace(edit @dealer.blends, Blends.new(@coats.paints, @coats.rules, none))
-    _ = stacks.of(edit @dealer, backgrounds)
-    @dealer.blends = counted
-    return
+    return stacks.check_limits(edit @dealer, backgrounds)
   }
 
   laid = stacks.of(edit @dealer, backgrounds)
@@ -298,7 +295,6 @@ fn Search.add_all(
 
   for at, own in @partners(texts, stacks) {
     for stack in own {
-      if @dealer.blends.is_given_up() { return }
       @add(Sighting { text: texts[at], stack: stacks[stack] }, source, page)
     }
   }
@@ -339,7 +335,5 @@ fn Search.add(edit self, take sighting: Sighting, source: Source, page: Loading)
   (is_on_white, is_blended) = (@is_on_white(sighting.stack), sighting.stack.size > 1)
   before = @sightings.count()
   @sightings.add(sighting, belief, page, is_on_white)
-  if is_blended {
-    @dealer.blends.afford(:keeping_pair, @sightings.count() - before)
-  }
+  if is_blended { @dealer.blends.afford_pairs(@sightings.count() - before) }
 }

@@ -301,7 +301,8 @@ fn empty_rules(inner: Drawn, form: Drawn) -> Text {
 // they're also put where a rule for every child reaches them.
 fn spelled_out_pairs(project: Project, follows_children: Bool = false) -> List<Pair> {
   all_coats = Coats.of(project)
-  var search = Search.of(project, all_coats, Limit.joined.most, Limit.blends.most)
+  var search =
+    Search.of(project, all_coats, Limit.joined.most, Counting { steps_left: Limit.blends.most })
   parents = Parents.of(if follows_children { search.contests.colored() } else { Set() })
   for position, sheet in project.sheets {
     for block, list in project.selectors[position] {
@@ -313,7 +314,7 @@ fn spelled_out_pairs(project: Project, follows_children: Bool = false) -> List<P
     }
   }
 
-  search.finish()?.pairs else panic("it's within the limit")
+  search.finish().pairs
 }
 
 test "narrower forms make just the pairs that empty rules for them would" (drawn: List<Drawn>) {

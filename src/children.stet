@@ -25,7 +25,7 @@ pub fn Parents.of(colored: Set<List<Step>>) -> Parents {
 }
 
 // Visits the lineage as it is, and then with a child for one such parent at a time.
-pub fn Parents.each_place(self, lineage: [Step], visit: fn([Step])) {
+pub fn Parents.each_place<E>(self, lineage: [Step], visit: fn([Step]) fails E) {
   visit(lineage)
   if @all.is_empty() { return }
 

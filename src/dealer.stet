@@ -1,12 +1,16 @@
 // Deals out stacks of backgrounds to the paints that go on top. Each paint gets them all, unless
 // the blends are thinned out, or there are so many varying paints and varying stacks that they
 // share.
-import ./blends { Blends, Top }
+import ./blends { Approach, Blends, Top }
 import ./coats { Coats }
 import ./combinations
 import ./shortfalls { Shortfalls }
 
-pub data Dealer { coats: read Coats, blends: Blends, shortfalls: Shortfalls = Shortfalls {} }
+pub data Dealer<A: Approach> {
+  coats: read Coats,
+  blends: Blends<A>,
+  shortfalls: Shortfalls = Shortfalls {},
+}
 
 // Some paints and the stacks that they meet. `fixed` and `varying` have the stacks' positions.
 data Meetings {
@@ -16,14 +20,14 @@ data Meetings {
   varying: List<Size> = [],
 }
 
-pub fn Dealer.new(coats: read Coats, steps: Size?) -> Dealer {
-  Dealer { coats, blends: Blends.new(coats.paints, coats.rules, steps) }
+pub fn Dealer.new(coats: read Coats, take approach: A) -> Dealer<A> {
+  Dealer { coats, blends: Blends.new(coats.paints, coats.rules, approach) }
 }
 
 // For each paint, the positions of the stacks that it's tried on.
 pub fn Dealer.deal(edit self, top: Top, paints: [Size], stacks: [List<Size>]) -> List<List<Size>> {
   meetings = Meetings.of(@coats, paints, stacks)
-  if not @blends.afford_meetings(top, stacks, meetings.unshared()) { return paints.map(_ => []) }
+  @blends.afford_meetings(top, stacks, meetings.unshared())
   if @blends.thinned(top, paints, stacks, meetings.unshared()) is some(lists) { return lists }
 
   var turn: Size = 0

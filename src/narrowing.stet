@@ -40,10 +40,10 @@ pub fn Forms.of(colored: Set<List<Step>>) -> Forms {
 // Visits each inner selector's element with one ancestor at a time in each of its narrower forms.
 // The ancestors with the fewest combinations go first, so that a huge one costs the others nothing.
 // Returns the position of an inner selector that missed some of its forms, if any did.
-pub fn Forms.each_element(
+pub fn Forms.each_element<E>(
   self,
   inners: [Inner],
-  visit: fn([Step], [Text]),
+  visit: fn([Step], [Text]) fails E,
   limit: Int = Limit.forms.most,
 ) -> Size? {
   var ancestors = List<Ancestor>()

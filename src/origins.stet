@@ -2,7 +2,7 @@
 //
 // The search for pairs takes a variable's equal colors for one paint, with or without --variables.
 // They're only told apart here, afterwards, so that the option can't cost a pair at some limit.
-import ./blends { Blends }
+import ./blends { Approach, Blends }
 import ./pair { Paint, Pair }
 import ./sightings { Sighting }
 import ./themes { Themes }
@@ -69,7 +69,7 @@ pub fn Origins.pairs(
   self,
   paints: [Paint],
   sightings: [Sighting],
-  edit blends: Blends,
+  edit blends: Blends<any Approach>,
   is_wanted: fn(Size) -> Bool,
 ) -> List<Pair> {
   var pairs = List<Pair>(), seen = Set<List<Identity>>()
@@ -96,7 +96,7 @@ fn Origins.pairs_of(
   self,
   paints: [Paint],
   sighting: Sighting,
-  edit blends: Blends,
+  edit blends: Blends<any Approach>,
   is_wanted: fn(Size) -> Bool,
 ) -> List<Pair> {
   is_themed = follows_themes(paints, sighting.text, sighting.stack)
