@@ -7,11 +7,12 @@ import ./coats { Coats, Film }
 import ./contests { Contests, Match }
 import ./dealer { Dealer }
 import ./elements { Elements }
+import ./films
 import ./joins { Joins }
 import ./matching
 import ./narrowing { Forms }
 import ./origins { Identity }
-import ./pages { Sheets }
+import ./pages { Absences, Sheets }
 import ./pair { Pair }
 import ./project { Project }
 import ./selectors { Step }
@@ -35,13 +36,13 @@ type Search<A: Approach> {
   contests: Contests,
   beliefs: Beliefs,
   joins: Joins,
+  absences: Absences = Absences.new(),
   dealer: Dealer<A>,
   sightings: Sightings = Sightings.new(),
 
   // Every element meets the page's own rules and themes. These keep that work from being done
-  // again: each outcome's layers, the scenes and the colors that are already paired, and the
+  // again: the scenes and the colors that are already paired, and the
   // partners of many variables' colors.
-  layers: Map<Size, List<pages.Layer>> = Map(),
   scenes: Set<Scene> = Set(),
   combined: Set<(List<Size>, List<List<Size>>, Source, Loading)> = Set(),
   kept_partners: Map<(List<Identity>, List<List<Identity>>), List<List<Size>>> = Map(),
@@ -163,38 +164,13 @@ fn Scene.clear(edit self) {
 // On the page that has every stylesheet, and then on those where other colors show.
 fn Search.pair_in(edit self, scene: Scene) {
   @pair_on_page(scene, [])
-  if @is_in_one_sheet(scene) { return }
-
-  for outcome in scene.texts + scene.backgrounds {
-    if not @layers.has(outcome) {
-      @layers[outcome] = pages.layers_of(@coats, @contests, outcome)
-    }
+  for absent in @absences.of(@coats, @contests, scene.texts, scene.backgrounds) {
+    @pair_on_page(scene, absent)
   }
-
-  absences =
-    pages.absences(@layers_of(scene.texts), @layers_of(scene.backgrounds), Limit.translucent.most)
-  for absent in absences { @pair_on_page(scene, absent) }
-}
-
-fn Search.is_in_one_sheet(self, scene: Scene) -> Bool {
-  sheet = @contests.sheet_of(@contests.contenders(scene.texts[0])[0])
-  (scene.texts + scene.backgrounds).all(outcome => @contests.contenders(outcome).all(entry => {
-    coat = @contests.coat_of(entry)
-    coat.sheet == sheet and coat.films.all(film => film.relies_on.is_empty())
-  }))
-}
-
-fn Search.layers_of(self, outcomes: [Size]) -> List<read pages.Layer> {
-  var all = List<read pages.Layer>()
-  for outcome in outcomes {
-    for layer in @layers[outcome] { all.push(layer) }
-  }
-
-  all
 }
 
 fn Search.pair_on_page(edit self, scene: Scene, absent: Sheets) {
-  backgrounds = scene.backgrounds.flat_map(outcome => @films_of(outcome, absent))
+  backgrounds = scene.backgrounds.flat_map(outcome => films.of(edit @contests, outcome, absent))
   texts = @texts_of(scene, absent)
   if not backgrounds.any(film => @has_literal(film.paints))
       and not texts.any(((paints, _)) => @has_literal(paints)) {
@@ -205,7 +181,9 @@ fn Search.pair_on_page(edit self, scene: Scene, absent: Sheets) {
   page: Loading = if absent.is_empty() {
     :whole
   } else if laid.any(stack => @is_on_white(stack)) {
-    @sightings.lacking(scene.backgrounds.flat_map(outcome => @lost_paints(outcome, absent)))
+    @sightings.lacking(
+      scene.backgrounds.flat_map(outcome => films.lost_paints(@contests, outcome, absent))
+    )
   } else {
     @sightings.lacking([])
   }
@@ -218,7 +196,7 @@ fn Search.texts_of(edit self, scene: Scene, absent: Sheets) -> List<(List<Size>,
   var texts = List<(List<Size>, Source)>()
   for position, outcome in scene.texts {
     source: Source = if position == 0 and scene.has_own_text { :own_text } else { :inherited_text }
-    for Film { paints, is_see_through, .. } in take @films_of(outcome, absent) {
+    for Film { paints, is_see_through, .. } in take films.of(edit @contests, outcome, absent) {
       texts.push((paints, source))
       if not is_see_through { return texts }
     }
@@ -229,52 +207,6 @@ fn Search.texts_of(edit self, scene: Scene, absent: Sheets) -> List<(List<Size>,
 
 fn Search.is_on_white(self, stack: [Size]) -> Bool {
   not stack.any(paint => @coats.is_opaque(paint))
-}
-
-// The paints that are in absent stylesheets, or get their color from those, and could cover the
-// page.
-fn Search.lost_paints(self, outcome: Size, absent: Sheets) -> List<Size> {
-  var paints = List<Size>()
-  for entry in @contests.contenders(outcome) {
-    if not @contests.can_hide(entry) { continue }
-
-    for film in @contests.coat_of(entry).films {
-      if absent.has(@contests.sheet_of(entry)) or is_undefined(film, absent) {
-        paints.extend(film.paints)
-      }
-    }
-  }
-
-  paints
-}
-
-fn is_undefined(film: Film, absent: Sheets) -> Bool {
-  film.relies_on.any(sheets => pages.has_all(absent, sheets))
-}
-
-// The paints that may show at each depth of one surface of one element, from the top down.
-fn Search.films_of(edit self, outcome: Size, absent: Sheets) -> List<Film> {
-  present = @contests.contenders(outcome).filter(entry => not absent.has(@contests.sheet_of(entry)))
-  winners = @contests.winners(present)
-  var films = List<Film>()
-  while @film_at(films.size, winners, absent) is some(film) { films.push(film) }
-  films
-}
-
-// What any of these entries has at this depth, or none if they all end above it.
-fn Search.film_at(self, depth: Int, entries: [Size], absent: Sheets) -> Film? {
-  var joined = Film { is_see_through: not entries.any(entry => @contests.can_hide(entry)) }
-  for entry in entries {
-    film = @contests.coat_of(entry).films.get(depth) else {
-      joined.is_see_through = true
-      continue
-    }
-
-    joined.paints.extend(film.paints)
-    if film.is_see_through or is_undefined(film, absent) { joined.is_see_through = true }
-  }
-
-  if joined.paints.is_empty() { none } else { joined }
 }
 
 fn Search.has_literal(self, paints: [Size]) -> Bool { @beliefs.has_stake(:believed, paints) }

@@ -3,6 +3,7 @@
 // third stylesheet may be what reveals them, as with `background: none`.
 import ./coats { Coats }
 import ./contests { Contests }
+import ./shortfalls { Limit }
 
 // The positions of some stylesheets, in order and each once.
 pub type Sheets = List<Size>
@@ -11,10 +12,58 @@ pub type Sheets = List<Size>
 data Way { absent: Sheets, holders: Sheets = [] }
 
 // One depth of one surface of one element: the ways for it to show a color, and to be seen through.
-pub type Layer { opaque: List<Way> = [], translucent: List<Way> = [], gaps: List<Way> }
+type Layer { opaque: List<Way> = [], translucent: List<Way> = [], gaps: List<Way> }
+
+// Every element meets the page's own rules, so each outcome's layers are kept.
+pub type Absences { layers: Map<Size, List<Layer>> = Map() }
+
+pub fn Absences.new() -> Absences { Absences {} }
+
+// What to leave out for each text color to show on each stack of backgrounds that it can. `texts`
+// and `backgrounds` are outcomes, from the element outward.
+pub fn Absences.of(
+  edit self,
+  all: Coats,
+  contests: Contests,
+  texts: [Size],
+  backgrounds: [Size],
+) -> Set<Sheets> {
+  var found = Set<Sheets>()
+  outcomes = texts + backgrounds
+  if are_in_one_sheet(contests, outcomes) { return found }
+
+  for outcome in outcomes {
+    if not @layers.has(outcome) { @layers[outcome] = layers_of(all, contests, outcome) }
+  }
+
+  beneath = @in_order(backgrounds)
+  Pages {}.look_outward(@in_order(texts), showing => {
+    showing.look_down(edit found, beneath, Limit.translucent.most)
+  })
+
+  found.retain(absent => not absent.is_empty())
+  found
+}
+
+fn are_in_one_sheet(contests: Contests, outcomes: [Size]) -> Bool {
+  sheet = contests.sheet_of(contests.contenders(outcomes[0])[0])
+  outcomes.all(outcome => contests.contenders(outcome).all(entry => {
+    coat = contests.coat_of(entry)
+    coat.sheet == sheet and coat.films.all(film => film.relies_on.is_empty())
+  }))
+}
+
+fn Absences.in_order(self, outcomes: [Size]) -> List<read Layer> {
+  var all = List<read Layer>()
+  for outcome in outcomes {
+    for layer in @layers[outcome] { all.push(layer) }
+  }
+
+  all
+}
 
 // An outcome's layers, from the top down.
-pub fn layers_of(all: Coats, contests: Contests, outcome: Size) -> List<Layer> {
+fn layers_of(all: Coats, contests: Contests, outcome: Size) -> List<Layer> {
   entries = contests.contenders(outcome)
   covering = entries.filter(entry => contests.can_hide(entry))
   without_any = Way { absent: sheets_of(contests, covering) }
@@ -59,14 +108,6 @@ fn add_way(edit ways: List<Way>, absent: Sheets, holder: Size) {
 // The pages that go one of the ways in each demand. Each of them lacks all of one of `least`, which
 // has at most one member unless it isn't known how some rules rank.
 data Pages { demands: List<[Way]> = [], least: List<Sheets> = [[]] }
-
-// What to leave out for each text color to show on each stack of backgrounds that it can.
-pub fn absences(texts: [read Layer], backgrounds: [read Layer], translucent: Int) -> Set<Sheets> {
-  var found = Set<Sheets>()
-  Pages {}.look_outward(texts, showing => showing.look_down(edit found, backgrounds, translucent))
-  found.retain(absent => not absent.is_empty())
-  found
-}
 
 fn Pages.look_outward(self, texts: [read Layer], visit: fn(Pages)) {
   layer = texts.first() else return
