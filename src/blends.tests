@@ -1,9 +1,10 @@
 // Compares the pairs that are found under a low limit with all of them.
-import ./cascade { Findings }
+import ./cascade
 import ./color { Color }
 import ./helpers { project_of, top_down }
 import ./literals { Span }
 import ./project { Project }
+import ./search { Findings }
 
 type Source = one_rule | several_rules | variable
 type Shade = Int where 0 <= it <= 9

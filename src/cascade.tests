@@ -1,5 +1,6 @@
 import ./browser { Layer, Medium, Switch }
 import ./helpers { as_written, in_words, project_of }
+import ./pair { Pair }
 
 fn pairs_across(sources: [Str]) -> Text {
   project = project_of(sources, ["ink text #333"])

@@ -77,7 +77,7 @@ pub fn Origins.pairs(
     members = [sighting.text] + sighting.stack
     if not members.any(paint => @is_traced(paint)) {
       pairs.push(sighting.pair(paints))
-    } else if seen.put(members.map(paint => @identity(paint))) {
+    } else if seen.put(@identities(members)) {
       pairs.append(@pairs_of(paints, sighting, edit blends, is_wanted))
     }
   }
@@ -87,8 +87,8 @@ pub fn Origins.pairs(
 
 pub fn Origins.is_traced(self, paint: Size) -> Bool { @by_paint[paint] != untraced }
 
-pub fn Origins.identity(self, paint: Size) -> Identity {
-  if @is_traced(paint) { :shared(@by_paint[paint]) } else { :own(paint) }
+pub fn Origins.identities(self, paints: [Size]) -> List<Identity> {
+  paints.map(paint => if @is_traced(paint) { :shared(@by_paint[paint]) } else { :own(paint) })
 }
 
 // One for each choice of its paints' origins that go together, if that has a wanted literal.
