@@ -1,6 +1,5 @@
-import ./browser { Layer, Medium, Switch }
-import ./helpers { as_written, in_words, project_of }
-import ./pair { Pair }
+// Examples of the pairs that are known. The models are in empty_rules.tests and shown.tests.
+import ./helpers { in_words, project_of }
 
 fn pairs_across(sources: [Str]) -> Text {
   project = project_of(sources, ["ink text #333"])
@@ -196,247 +195,10 @@ test "the eight nearest text colors that need a state meet a background that nee
   expect not pairs_in(source + states).contains("#222 on #eee")
 }
 
-// A slow model of narrower forms: it compares every two selectors, and writes out the empty rules.
-table Compound | css: Str      | asks: Str {
-  card         | ".card"       | "card"
-  selected     | ".on.card"    | "card on"
-  hovered      | ".card:hover" | "card hover"
-  paragraph    | "p"           | "p"
-  both         | "p.card"      | "card p"
-  anything     | "*"           | ""
-}
-
-table Page   | css: Str    | html: Str   | body: Str {
-  html_theme | "html.dark" | "html dark" | "body"
-  body_theme | "body.dark" | "html"      | "body dark"
-}
-
-type Coloring = nothing | text | background | translucent | cleared
-
-data Link { compound: Compound, is_child: Bool }
-data Asked { words: Str, is_child: Bool }
-type Links = List<Link> where 1 <= it.size <= 3
-
-data Drawn {
-  page: Page?,
-  links: Links,
-  coloring: Coloring,
-  medium: Medium?,
-  is_in_second_file: Bool,
-}
-
-fn css_of(links: [Link]) -> Text {
-  links.map(link => (if link.is_child { " > " } else { " " }) + link.compound.css).join("")
-}
-
-fn Drawn.selector(self) -> Text {
-  "{@page?.css else ""} {@links[0].compound.css}{css_of(@links[1..])}"
-}
-
-fn Drawn.in_medium(self, rule: Str) -> Text {
-  if @medium is some(medium) { "{medium.css} \{ {rule} }\n" } else { "{rule}\n" }
-}
-
-fn Drawn.at_rest(self) -> Drawn {
-  var resting = Drawn { ..self, page: none, medium: none }
-  for at, link in @links {
-    if link.compound is :hovered { resting.links[at].compound = :card }
-  }
-
-  resting
-}
-
-// What the first `count` links ask for.
-fn Drawn.asked(self, count: Size) -> List<Asked> {
-  List.filled_by(count, at => {
-    Asked { words: @links[at].compound.asks, is_child: at > 0 and @links[at].is_child }
-  })
-}
-
-fn asks_all_of(narrow: [Asked], wide: [Asked]) -> Bool {
-  wanted = wide.last() else return true
-  given = narrow.last() else return false
-  if not wanted.words.words().all(word => given.words.words().has(word)) { return false }
-
-  (above, wanted_above) = (narrow[..narrow.size - 1], wide[..wide.size - 1])
-  if wanted.is_child { return given.is_child and asks_all_of(above, wanted_above) }
-  List.filled_by(above.size + 1, end => asks_all_of(above[..end], wanted_above)).has(true)
-}
-
-fn empty_rules(inner: Drawn, form: Drawn) -> Text {
-  if form.coloring is :nothing { return "" }
-
-  page: List<Asked> = [
-    Asked { words: form.page?.html else "html", is_child: false },
-    Asked { words: form.page?.body else "body", is_child: true },
-  ]
-  theme: List<Asked> = match inner.page {
-    some(:html_theme) => [Asked { words: "html dark", is_child: false }]
-    some(:body_theme) => [Asked { words: "body dark", is_child: false }]
-    none => []
-  }
-
-  var rules = ""
-  for count in 1..inner.links.size {
-    last = inner.links[count - 1]
-    (given, ancestor) = (page + form.asked(form.links.size), theme + inner.asked(count))
-    is_nested = not inner.links[count].is_child
-      and asks_all_of(given, ancestor + [Asked { words: last.compound.asks, is_child: false }])
-    if asks_all_of(given, ancestor) or is_nested {
-      rules += inner.in_medium("{form.selector()}{css_of(inner.links[count..])} \{}")
-    }
-
-    is_alone = form.page is none and form.links.size == 1 and last.compound is not :anything
-    if is_alone
-        and asks_all_of(form.asked(1), [Asked { words: last.compound.asks, is_child: false }]) {
-      var narrowed = copy inner
-      narrowed.links[count - 1].compound = form.links[0].compound
-      rules += inner.in_medium("{narrowed.selector()} \{}")
-    }
-  }
-
-  rules
-}
-
-// The pairs on just those elements that some selector spells out in full. If `follows_children`,
-// they're also put where a rule for every child reaches them.
-fn spelled_out_pairs(project: Project, follows_children: Bool = false) -> List<Pair> {
-  all_coats = Coats.of(project)
-  var search =
-    Search.of(project, all_coats, Limit.joined.most, Counting { steps_left: Limit.blends.most })
-  parents = Parents.of(if follows_children { search.contests.colored() } else { Set() })
-  for position, sheet in project.sheets {
-    for block, list in project.selectors[position] {
-      for selector in list {
-        parents.each_place(matching.lineage_of(selector), place => {
-          search.pair_on_element(place, coats.scope_of(sheet, block).conditions)
-        })
-      }
-    }
-  }
-
-  search.finish().pairs
-}
-
-test "narrower forms make just the pairs that empty rules for them would" (drawn: List<Drawn>) {
-  rules = drawn.first_items(10)
-  var first = "", second = "", empty = ""
-  for n, rule in rules {
-    declaration = match rule.coloring {
-      :nothing => "margin: {n}px"
-      :text => "color: #11{n}"
-      :background => "background: #ee{n}"
-      :translucent => "background: #dd{n}8"
-      :cleared => "color: #22{n}; background: none"
-    }
-
-    edit file = if rule.is_in_second_file { second } else { first }
-    file += rule.in_medium("{rule.selector()} \{ {declaration} }")
-  }
-
-  all = Set.of(rules + rules.map(rule => rule.at_rest()))
-  for rule in all {
-    empty += rule.in_medium("{rule.selector()} \{}")
-    for form in all { empty += empty_rules(rule, form) }
-  }
-
-  (project, spelled_out) = (project_of([first, second]), project_of([first, second, empty]))
-  expect as_written(project, known_pairs(project).pairs).sorted()
-    == as_written(spelled_out, spelled_out_pairs(spelled_out, follows_children: true)).sorted()
-}
-
-// Each rule's number has to be one digit.
-type Rules = List<browser.Rule> where it.size <= 7
-
-// A smallest set of switches that makes a rule color one element.
-data Need { layer: Layer, switches: List<Switch> }
-
-fn needs_of(page: browser.Page, rule: browser.Rule, value: Text?) -> List<Need> {
-  color = value else return []
-  worlds = browser.subsets(page.switches()).map(switches => (switches, page.switched(switches)))
-  page.named().flat_map(position => {
-    enough = worlds.filter(((_, world)) => world.applies(rule, position)).map(each => copy each.0)
-    enough
-      .filter(all => not enough.any(part => part != all and part.all(each => all.has(each))))
-      .map(switches => Need { layer: Layer { position, color }, switches })
-  })
-}
-
-// What the browser shows on the page as it is, with what each rule needs, and where a text color
-// meets a background with just what those two need.
-fn promised(page: browser.Page, rules: [browser.Rule], order: [Size]) -> List<List<Text>> {
-  inks = order.flat_map(n => needs_of(page, rules[n], rules[n].text_color(n)))
-  papers = order.flat_map(n => needs_of(page, rules[n], rules[n].background(n)))
-  worlds = [page] + (inks + papers).map(need => page.switched(need.switches))
-  var all = worlds.filter_map(world => world.shown(rules, order))
-  for ink in inks {
-    for paper in papers {
-      layers = page.switched(ink.switches + paper.switches).shown(rules, order) else continue
-      if layers.has(ink.layer) and layers.has(paper.layer) { all.push(layers) }
-    }
-  }
-
-  all.map(layers => layers.map(layer => layer.color))
-}
-
 test "a theme's text meets its translucent background on another theme's" {
   source = `li.card li:hover { color: #110 } html.dark { background: #dd18 }`
     + `body.dark li:hover { color: #112; background: #dd28 }`
   expect pairs_in(source).contains("#112 on #dd28 on #dd18")
-}
-
-test "what a browser shows on a selector's element, as written or at rest, is a known pair" (
-  rules: Rules,
-  in_first_file: u8,
-) {
-  numbers = List.filled_by(rules.size, n => Size(n))
-  cut = Int(in_first_file) % (rules.size + 1)
-  (first, second) = (numbers[..cut], numbers[cut..])
-  sources = [first, second].map(file => file.map(n => rules[n].css(n)).join(""))
-  project = project_of(sources.map(source => source[..]))
-  known = as_written(project, known_pairs(project, join_limit: 1_000).pairs)
-
-  for page in Set.of(rules.map(rule => rule.page()) + rules.map(rule => rule.page().at_rest())) {
-    // A page may load the two files in either order.
-    for order in [first + second, second + first] {
-      for colors in promised(page, rules, order) {
-        expect known.has(colors) or colors.count(color => color.starts_with("#dd")) > 3
-      }
-    }
-  }
-}
-
-test "a pair on a selector's element is one that a browser can show there" (rules: Rules) {
-  numbers = List.filled_by(rules.size, n => Size(n))
-  var possible = Set<List<Text>>()
-  for rule in rules {
-    page = rule.page()
-    for switches in browser.subsets(page.switches()) {
-      layers = page.switched(switches).shown(rules, numbers) else continue
-      possible.add(layers.map(layer => layer.color))
-    }
-  }
-
-  project = project_of([numbers.map(n => rules[n].css(n)).join("")])
-  for colors in as_written(project, spelled_out_pairs(project)) { expect possible.has(colors) }
-}
-
-test "a pair across stylesheets is one that a browser can show with some of them" (
-  drawn: List<(browser.Rule, u8)>,
-) {
-  rules = drawn.first_items(5).map(each => copy each.0)
-  numbers = List.filled_by(rules.size, n => Size(n))
-  files = List.filled_by(3, file => numbers.filter(n => Int(drawn[n].1) % 3 == file))
-  sources = files.map(file => file.map(n => rules[n].css(n)).join(""))
-  project = project_of(sources.map(source => source[..]))
-  worlds = rules.flat_map(rule => {
-    browser.subsets(rule.page().switches()).map(switches => rule.page().switched(switches))
-  })
-
-  for colors in as_written(project, spelled_out_pairs(project)) {
-    expect browser.subsets(files)
-      .any(loaded => { worlds.any(world => world.may_show(colors, rules, loaded)) })
-  }
 }
 
 test "a rule hides a pair from the file of its text or of its background, and from no other" {
@@ -550,40 +312,6 @@ test "a selector meets one that it implies" {
 
 test "text in a card is in one of the card's children" {
   expect pairs_in(`.card > * { background: #eee } .card p { color: #111 }`).contains("#111 on #eee")
-}
-
-test "where every child is colored, a descendant is paired as that child and inside it" (
-  outer: browser.Path,
-  inner: browser.Compound,
-  paper: browser.Paper,
-  needs_hover: Bool,
-  others: Rules,
-) {
-  if outer.links.is_empty() and outer.root == :dark_html { return }
-
-  (any_child, plain) = (
-    browser.Link { compound: :anything, is_child: true },
-    browser.Link { compound: inner, is_child: false },
-  )
-
-  endings: List<List<browser.Link>> = [
-    [browser.Link { ..any_child, compound: if needs_hover { :hovered } else { :anything } }],
-    [plain],
-    [any_child, plain],
-    [browser.Link { ..plain, is_child: true }],
-  ]
-  paths = endings.map(links => browser.Path { ..outer, links: outer.links.first_items(2) + links })
-  rules = others.first_items(5) + [
-    browser.Rule { path: paths[0], medium: none, ink: none, paper, is_important: false },
-    browser.Rule { path: paths[1], medium: none, ink: :solid, paper: none, is_important: false },
-  ]
-
-  numbers = List.filled_by(rules.size, n => Size(n))
-  project = project_of([numbers.map(n => rules[n].css(n)).join("")])
-  known = as_written(project, known_pairs(project, join_limit: 1_000).pairs)
-  for colors in paths[2..].flat_map(path => promised(path.page(), rules, numbers)) {
-    expect known.has(colors) or colors.count(color => color.starts_with("#dd")) > 3
-  }
 }
 
 test "a stylesheet that's absent reveals nothing, however many of its rules would" {

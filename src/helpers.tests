@@ -1,8 +1,14 @@
+import ./blends { Counting }
+import ./children { Parents }
+import ./coats { Coats }
 import ./color
 import ./length
+import ./matching
 import ./pair { Paint, Pair }
 import ./palette { Palette, Value }
 import ./project { Project }
+import ./search { Search }
+import ./shortfalls { Limit }
 import ./stylesheet
 import ./token_file
 
@@ -62,4 +68,24 @@ pub fn in_words(pairs: [Pair], name: fn(Paint) -> Text) -> List<Text> {
   })
 
   phrases.sorted()
+}
+
+// The pairs on just those elements that some selector spells out in full. If `follows_children`,
+// they're also put where a rule for every child reaches them.
+pub fn spelled_out_pairs(project: Project, follows_children: Bool = false) -> List<Pair> {
+  all_coats = Coats.of(project)
+  var search =
+    Search.of(project, all_coats, Limit.joined.most, Counting { steps_left: Limit.blends.most })
+  parents = Parents.of(if follows_children { search.contests.colored() } else { Set() })
+  for position, sheet in project.sheets {
+    for block, list in project.selectors[position] {
+      for selector in list {
+        parents.each_place(matching.lineage_of(selector), place => {
+          search.pair_on_element(place, coats.scope_of(sheet, block).conditions)
+        })
+      }
+    }
+  }
+
+  search.finish().pairs
 }
