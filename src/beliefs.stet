@@ -43,7 +43,8 @@ pub fn Beliefs.has_stake(self, belief: Belief, paints: [Size]) -> Bool {
 pub fn Beliefs.judge(self, sighting: Sighting, source: Source) -> Belief? {
   if not @is_worth(:believed, sighting) { return none }
 
-  contrast = sighting.pair(@coats.paints).contrast_before()
+  layers = sighting.stack.map(paint => @coats.paints[paint].rgba)
+  contrast = color.contrast_on_layers(@coats.paints[sighting.text].rgba, layers)
   is_one_rule =
     sighting.stack.last() is some(top) and @coats.rules[sighting.text] == @coats.rules[top]
   if is_one_rule or contrast >= min(source.least_believable, @threshold) { return :believed }

@@ -76,7 +76,8 @@ pub fn Origins.pairs(
   for sighting in sightings {
     members = [sighting.text] + sighting.stack
     if not members.any(paint => @is_traced(paint)) {
-      pairs.push(sighting.pair(paints))
+      backgrounds = sighting.stack.map(paint => paints[paint])
+      pairs.push(Pair { text: paints[sighting.text], backgrounds })
     } else if seen.put(@identities(members)) {
       pairs.append(@pairs_of(paints, sighting, edit blends, is_wanted))
     }

@@ -3,31 +3,22 @@
 import ./beliefs { Source }
 import ./blends { Approach }
 import ./coats { Coats, Film }
-import ./contests { Contests, Match }
+import ./contests { Contests }
 import ./films
-import ./joins { Joins }
 import ./pages { Absences, Sheets }
 import ./pair { Pair }
 import ./pairing { Ink, Pairing }
 import ./project { Project }
+import ./scenes { Scene, Scenes }
 import ./selectors { Step }
 import ./shortfalls { Shortfalls }
 
-// Past this many, the scenes are forgotten. That costs time, and loses no pair.
-const most_scenes = 100_000
-
-// The outcomes of the contests that give an element its colors in some circumstances, from the
-// element outward. The first may be for its own text.
-data Scene { texts: List<Size> = [], backgrounds: List<Size> = [], has_own_text: Bool = false }
-
-// Many elements come to the same scene, so `scenes` has those that are already paired.
 pub type Search<A: Approach> {
   coats: read Coats,
   pub readonly contests: Contests,
-  joins: Joins,
+  scenes: Scenes,
   absences: Absences = Absences.new(),
   pairing: Pairing<A>,
-  scenes: Set<Scene> = Set(),
 }
 
 // `pairs` leaves out those in which nothing can be replaced.
@@ -42,7 +33,7 @@ pub fn Search.of(
   Search {
     coats: all,
     contests: Contests.of(project, all),
-    joins: Joins.new(all, join_limit),
+    scenes: Scenes.new(all, join_limit),
     pairing: Pairing.new(project, all, approach),
   }
 }
@@ -52,36 +43,15 @@ pub fn Search.shortfalls(self) -> edit Shortfalls { @pairing.dealer.shortfalls }
 
 pub fn Search.pair_within_rules(edit self) { @pairing.add_within_rules() }
 
+// Pairs each scene on the page that has every stylesheet, and then on those where other colors
+// show.
 pub fn Search.pair_on_element(edit self, lineage: [Step], conditions: [Text]) {
-  if @scenes.size > most_scenes { @scenes.clear() }
   @pairing.forget_if_full()
-
-  contests = @contests.on_element(lineage, conditions)
-  var scene = Scene {}
-  for circumstances in @joins.worth_trying(edit @contests, contests) {
-    scene.clear()
-    for contest in contests {
-      outcome = @contests.outcome(contest, circumstances) else continue
-      Match { surface, level, .. } = @contests.matches(contest)[0]
-      if surface is :text { scene.texts.push(outcome) } else { scene.backgrounds.push(outcome) }
-      if surface is :text and level == lineage.size - 1 { scene.has_own_text = true }
+  for scene in @scenes.new_on(edit @contests, lineage, conditions) {
+    @pair_on_page(scene, [])
+    for absent in @absences.of(@coats, @contests, scene.texts, scene.backgrounds) {
+      @pair_on_page(scene, absent)
     }
-
-    if not scene.texts.is_empty() and @scenes.add(scene) { @pair_in(scene) }
-  }
-}
-
-fn Scene.clear(edit self) {
-  @texts.clear()
-  @backgrounds.clear()
-  @has_own_text = false
-}
-
-// On the page that has every stylesheet, and then on those where other colors show.
-fn Search.pair_in(edit self, scene: Scene) {
-  @pair_on_page(scene, [])
-  for absent in @absences.of(@coats, @contests, scene.texts, scene.backgrounds) {
-    @pair_on_page(scene, absent)
   }
 }
 
@@ -112,7 +82,7 @@ pub fn Search.finish(edit self) -> Findings {
   var shortfalls = copy @shortfalls()
   shortfalls.add_all(@coats.shortfalls)
   shortfalls.add_all(@contests.shortfalls)
-  shortfalls.add_all(@joins.shortfalls)
+  shortfalls.add_all(@scenes.joins.shortfalls)
   shortfalls.add_all(@pairing.dealer.blends.shortfalls)
   Findings { pairs, shortfalls }
 }

@@ -1,12 +1,7 @@
 // Collects the pairs as they're found, and decides which text stays on the white page.
-import ./pair { Paint, Pair }
 
 // These are positions in the list of paints. The stack goes from the bottom up.
 pub data Sighting { text: Size, stack: List<Size> }
-
-pub fn Sighting.pair(self, paints: [Paint]) -> Pair {
-  Pair { text: paints[@text], backgrounds: @stack.map(paint => paints[paint]) }
-}
 
 // A faint pair may never show, so it doesn't cover the white page for its text.
 pub type Belief = believed | faint

@@ -52,18 +52,19 @@ fn lay(
   var stacks = List<List<Size>>()
   for position, shown in backgrounds {
     veils = veils_in(dealer.coats, shown)
-    beneath = if translucent_left > 0 and not veils.is_empty() {
+    is_blended = translucent_left > 0 and not veils.is_empty()
+    beneath = if is_blended {
       lay(edit dealer, backgrounds[position + 1..], translucent_left - 1)
     } else {
       []
     }
 
-    dealt = dealer.deal(:veil, veils, beneath)
+    dealt = if is_blended { dealer.deal(:veil, veils, beneath) } else { [] }
     var turn = 0
     for paint in shown.paints {
       if dealer.coats.is_opaque(paint) {
         stacks.push([paint])
-      } else {
+      } else if is_blended {
         for stack in dealt[turn] { stacks.push(beneath[stack] + [paint]) }
         turn += 1
       }
