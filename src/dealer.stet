@@ -12,50 +12,34 @@ pub data Dealer<A: Approach> {
   shortfalls: Shortfalls = Shortfalls {},
 }
 
-// Some paints and the stacks that they meet. `fixed` and `varying` have the stacks' positions.
-data Meetings {
-  paints: Size,
-  varying_paints: Size,
-  fixed: List<Size> = [],
-  varying: List<Size> = [],
-}
-
 pub fn Dealer.new(coats: read Coats, take approach: A) -> Dealer<A> {
   Dealer { coats, blends: Blends.new(coats.paints, coats.rules, approach) }
 }
 
 // For each paint, the positions of the stacks that it's tried on.
 pub fn Dealer.deal(edit self, top: Top, paints: [Size], stacks: [List<Size>]) -> List<List<Size>> {
-  meetings = Meetings.of(@coats, paints, stacks)
-  @blends.afford_meetings(top, stacks, meetings.unshared())
-  if @blends.thinned(top, paints, stacks, meetings.unshared()) is some(lists) { return lists }
+  sharers = paints.count(paint => @is_varying(paint))
+  var fixed = List<Size>(), varying = List<Size>()
+  if sharers > 0 {
+    for at, stack in stacks {
+      if stack.any(paint => @is_varying(paint)) { varying.push(at) } else { fixed.push(at) }
+    }
+  }
+
+  // The meetings that the varying paints share have a limit of their own.
+  meetings = paints.size * stacks.size - sharers * varying.size
+  @blends.afford_meetings(top, stacks, meetings)
+  if @blends.thinned(top, paints, stacks, meetings) is some(lists) { return lists }
 
   var turn: Size = 0
   paints.map(paint => {
-    if not @coats.paints[paint].is_varying { return List.filled_by(stacks.size, stack => stack) }
+    if not @is_varying(paint) { return List.filled_by(stacks.size, stack => stack) }
 
-    partners = combinations.partners(turn, meetings.varying_paints, meetings.varying.size)
-    if partners.size < meetings.varying.size { @shortfalls.add(:meetings, @coats.rules[paint]) }
+    partners = combinations.partners(turn, sharers, varying.size)
+    if partners.size < varying.size { @shortfalls.add(:meetings, @coats.rules[paint]) }
     turn += 1
-    meetings.fixed + partners.map(partner => meetings.varying[partner])
+    fixed + partners.map(partner => varying[partner])
   })
 }
 
-fn Meetings.of(coats: Coats, paints: [Size], stacks: [List<Size>]) -> Meetings {
-  var meetings = Meetings {
-    paints: paints.size,
-    varying_paints: paints.count(paint => coats.paints[paint].is_varying),
-  }
-
-  for position, stack in stacks {
-    is_varying = stack.any(paint => coats.paints[paint].is_varying)
-    if is_varying { meetings.varying.push(position) } else { meetings.fixed.push(position) }
-  }
-
-  meetings
-}
-
-// The number of meetings, apart from those that the varying paints share.
-fn Meetings.unshared(self) -> Int {
-  @paints * @fixed.size + (@paints - @varying_paints) * @varying.size
-}
+fn Dealer.is_varying(self, paint: Size) -> Bool { @coats.paints[paint].is_varying }
