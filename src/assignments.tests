@@ -289,3 +289,30 @@ test "faint text stays visible on variables, and a hack in one covers nothing" w
   ]
   expect_run(entries, [("a.css", source)], report, flags: "--variables")
 }
+
+test "the faint pair that's named is the first one found that isn't covered" with scenarios {
+  // The veil is first found on the white page in `.a p`, where b.css covers that.
+  source = """
+    body \{ color: #999 }
+    .a p, .b p, p \{ background: #0001 }
+    .b \{ background: #eee }
+    """
+  report = """
+    Replaced:
+      a.css:1:15 #999 -> var(--muted), exact
+      a.css:3:18 #eee -> var(--wash), exact
+      b.css:1:18 #000 -> var(--night), exact
+
+    Kept to protect contrast:
+      a.css:2:29 #0001: --veil would take its contrast with a.css:1:15 #999 from 2.11 to 1.13
+
+    Replaced 3 values. Kept for contrast: 1. No close token: 0. Skipped: 0.
+    """
+  entries = [
+    "muted text #999",
+    "wash background #eee",
+    "night background #000",
+    "veil background #0006 for #0001",
+  ]
+  expect_run(entries, [("a.css", source), ("b.css", `.a { background: #000 }`)], report)
+}

@@ -21,8 +21,9 @@ pub type Sightings {
   // Each of these is on the white page, and counts if it never shows on one list of covers.
   waiting: Map<Sighting, Set<Size>> = Map(),
 
-  // These wait in the same way if they have covers. But they stay in the order in which they were
-  // found on each page, which decides the pair that the report names.
+  // Each of these is with its covers, if it has any. They aren't in `waiting`, where a sighting
+  // takes its place even from a page that turns out to be covered. That would change their order,
+  // and so the pair that the report names.
   faint: Set<(Sighting, Size?)> = Set(),
 }
 
